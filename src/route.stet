@@ -1,0 +1,141 @@
+// What the coordinator loads before the convoy sets out: the road, its stopping places, the radio
+// range and the trucks. README.md describes the file.
+import unicode
+import ./units { Metres, MovingSpeed }
+
+// `room` is a number of trucks.
+pub data Stop { name: Text, at: Metres, room: Size }
+
+pub data Route {
+  name: Text,
+  length: Metres,
+  radio_range: Metres,
+  // The speed that's assumed for a truck when it has no pace of its own to go by.
+  planned_speed: MovingSpeed,
+  // A truck is silent once its last report is older than this.
+  silent_after: Duration,
+  trucks: List<Text>,
+  // The nearest to the start comes first.
+  stops: List<Stop>,
+}
+
+pub data BadRoute { reason: Text }
+
+// A route whose file has only partly been read.
+type Draft {
+  name: Text? = none,
+  length: Metres? = none,
+  radio_range: Metres? = none,
+  planned_speed: MovingSpeed? = none,
+  silent_after: Duration? = none,
+  trucks: List<Text> = [],
+  stops: List<Stop> = [],
+}
+
+const usual_speed = 30_000
+const usual_silence = 10m
+
+pub fn parse(text: Str) -> Route {
+  var draft = Draft {}
+  for index, line in text.trim_prefix("\u{feff}").lines() {
+    if line.is_blank() or line.trim().starts_with("#") { continue }
+    draft.read_line(unicode.words(line)) catch bad {
+      fail BadRoute { reason: "line {index + 1}: {bad.reason}" }
+    }
+  }
+
+  draft.finish()
+}
+
+fn Draft.read_line(edit self, words: [Str]) {
+  match words {
+    ["route", _, ..] => set_once(edit @name, words[1..].join(" "))
+    ["length", km, "km"] => set_once(edit @length, positive_distance(km))
+    ["radio", km, "km"] => set_once(edit @radio_range, positive_distance(km))
+    ["speed", km, "km/h"] => set_once(edit @planned_speed, speed(km))
+    ["silence", minutes, "min"] => set_once(edit @silent_after, 1m * positive_count(minutes))
+    ["trucks", _, ..] => for name in words[1..] { @add_truck(name) }
+    ["stop", km, "km", "room", room, _, ..] =>
+      @add_stop(Stop { name: words[5..].join(" "), at: distance(km), room: positive_count(room) })
+    else => fail BadRoute { reason: "expected {line_form(words.first() else "")}" }
+  }
+}
+
+table line_form(keyword: Str) -> Str {
+  "route"   => "route NAME"
+  "length"  => "length N km"
+  "radio"   => "radio N km"
+  "speed"   => "speed N km/h"
+  "silence" => "silence N min"
+  "trucks"  => "trucks NAME NAME ..."
+  "stop"    => "stop N km room N NAME"
+  else      => "route, length, radio, speed, silence, trucks or stop"
+}
+
+fn set_once<T: Owned>(edit setting: T?, take value: T) {
+  if setting is not none { fail BadRoute { reason: "that was already given" } }
+  setting = some(value)
+}
+
+fn distance(km: Str) -> Metres {
+  units.parse_km(km)
+    else fail BadRoute { reason: "{km} isn't a number from 0 to 40000, with up to 3 decimals" }
+}
+
+fn positive_distance(km: Str) -> Metres {
+  metres = distance(km)
+  if metres == 0 { fail BadRoute { reason: "that has to be more than 0 km" } }
+  metres
+}
+
+fn speed(km: Str) -> MovingSpeed {
+  MovingSpeed.of(distance(km)) else fail BadRoute { reason: "that has to be at least 1 km/h" }
+}
+
+fn positive_count(digits: Str) -> Size {
+  if digits.to_int() is some(number) and Size.of(number) is some(count) and count > 0 {
+    return count
+  }
+
+  fail BadRoute { reason: "{digits} isn't a whole number above 0" }
+}
+
+fn Draft.add_truck(edit self, name: Str) {
+  if @trucks.any(other => unicode.name_key(other) == unicode.name_key(name)) {
+    fail BadRoute { reason: "there are two trucks called {name}" }
+  }
+
+  @trucks.push(name)
+}
+
+// The log names a stop by its distance, so no two may share one.
+fn Draft.add_stop(edit self, take stop: Stop) {
+  if @stops.any(other => other.at == stop.at) {
+    fail BadRoute { reason: "there are two stops at {units.exact_km(stop.at)} km" }
+  }
+
+  @stops.push(stop)
+}
+
+fn Draft.finish(self) -> Route {
+  length = @length else fail missing("length")
+  radio_range = @radio_range else fail missing("radio")
+  if @trucks.is_empty() { fail missing("trucks") }
+  if @stops.first_where(stop => stop.at > length) is some(stop) {
+    fail BadRoute { reason: "{stop.name} is beyond the end of the route" }
+  }
+
+  Route {
+    name: @name else "Convoy",
+    length,
+    radio_range,
+    planned_speed: @planned_speed else usual_speed,
+    silent_after: @silent_after else usual_silence,
+    trucks: @trucks,
+    stops: @stops.sorted_by(stop => stop.at),
+  }
+}
+
+fn missing(keyword: Str) -> BadRoute {
+  BadRoute { reason: "it needs the line: {line_form(keyword)}" }
+}

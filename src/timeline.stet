@@ -1,0 +1,45 @@
+// Values in the order of their times, whatever order they arrived in. Reports are relayed from
+// truck to truck, so an old one often turns up after a newer one.
+
+pub data Dated<T> { time: Moment, value: T }
+
+pub type Timeline<T> { pub readonly items: List<Dated<T>> = [] }
+  claim every later in 0..@items.size {
+    every earlier in 0..later { @items[earlier].time < @items[later].time }
+  }
+
+pub fn Timeline.new<T>() -> Timeline<T> { Timeline { items: [] } }
+
+// A value that has the same time as an earlier one replaces it.
+pub fn Timeline.put<T: Plain>(edit self, time: Moment, value: T) {
+  place = @items.partition_point(item => item.time < time)
+  if place < @items.size and @items[place].time == time {
+    @items[place] = Dated { time, value }
+  } else {
+    @items.insert(place, Dated { time, value })
+  }
+}
+
+// Returns the last item that's dated at or before that moment.
+pub fn Timeline.latest<T: Plain>(self, moment: Moment) -> Dated<T>? {
+  claim (result is none) == @items.all(item => item.time > moment)
+  claim if result is some(found) {
+    found.time <= moment
+      and @items.any(item => identical(item, found))
+      and @items.all(item => item.time <= found.time or item.time > moment)
+  }
+
+  count = @items.partition_point(item => item.time <= moment)
+  if count == 0 { none } else { @items[count - 1] }
+}
+
+test "the latest value is found, in whatever order they were put" (puts: List<(u8, u8)>, at: u8) {
+  var timeline = Timeline<u8>.new(), expected: (u8, u8)? = none
+  for (second, value) in puts {
+    timeline.put(Moment.from_seconds(second), value)
+    if second <= at and second >= (expected?.0 else 0) { expected = (second, value) }
+  }
+
+  expect timeline.latest(Moment.from_seconds(at))
+    == expected.map(((second, value)) => Dated { time: Moment.from_seconds(second), value })
+}

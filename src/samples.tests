@@ -1,4 +1,6 @@
-// A route and a clock for the other tests to share.
+// A route, a clock and a short way to write a log, for the other tests to share.
+import ./convoy { Convoy }
+import ./entry
 import ./route { Route }
 
 pub const route_text = """
@@ -19,3 +21,23 @@ pub fn sample_route() -> Route {
 
 // Counts from 08:00 UTC on 1 March 2027.
 pub fn minute(count: Int) -> Moment { Moment.from_seconds(1_803_888_000) + 1m * count }
+
+// Turns lines that begin with a minute, such as "5 Alpha 2 km", into a log.
+pub fn log_text(lines: [Str]) -> Text {
+  var log = ""
+  for line in lines {
+    (count, rest) = line.cut(' ')
+    log.add("{minute(count.to_int() else panic("it has no minute"))} {rest else ""}\n")
+  }
+
+  log
+}
+
+pub fn convoy_after(lines: [Str]) -> Convoy {
+  var convoy = Convoy.new(sample_route())
+  for line in log_text(lines).lines() {
+    convoy.apply(entry.parse(line)) catch bad { panic("{line}: {bad.message}") }
+  }
+
+  convoy
+}

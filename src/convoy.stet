@@ -1,0 +1,79 @@
+// All that's known about the convoy: the route, and everything that the log has said.
+import unicode
+import ./entry { BadEntry, Entry, News }
+import ./route { Route }
+import ./timeline { Timeline }
+import ./units { Metres }
+
+pub type Truck {
+  pub readonly name: Text,
+  // Whether the route's file names it. Other call signs are kept too, so that a truck that's added
+  // late has its earlier reports.
+  pub readonly is_listed: Bool,
+  pub readonly reports: Timeline<Metres> = Timeline.new(),
+  // True from when it's added, and false from when it's removed.
+  pub readonly membership: Timeline<Bool> = Timeline.new(),
+}
+
+pub fn Truck.is_counted(self, moment: Moment) -> Bool {
+  // **Head count.** Time alone never takes a truck out: that needs a removal in the meantime.
+  claim if @is_listed and not @membership.items.any(change => not change.value) { result }
+  claim every joined in @membership.items {
+    if joined.value and joined.time <= moment and not @is_removed_between(joined.time, moment) {
+      result
+    }
+  }
+
+  @membership.latest(moment)?.value else @is_listed
+}
+
+spec fn Truck.is_removed_between(self, from: Moment, to: Moment) -> Bool {
+  @membership.items.any(change => not change.value and from <= change.time <= to)
+}
+
+fn Truck.apply(edit self, time: Moment, news: News) {
+  claim if news is not :removed {
+    every moment: Moment {
+      if (old self).is_counted(moment) { @is_counted(moment) }
+    }
+  }
+
+  match news {
+    :report(position) => @reports.put(time, position)
+    :removed => @membership.put(time, false)
+    :added => @membership.put(time, true)
+  }
+}
+
+// The trucks are keyed by `unicode.name_key`, so the case of a call sign doesn't matter.
+pub type Convoy { pub readonly route: Route, pub readonly trucks: Map<Text, Truck> }
+
+pub fn Convoy.new(take route: Route) -> Convoy {
+  var trucks = Map<Text, Truck>()
+  for name in route.trucks {
+    trucks[unicode.name_key(name)] = Truck { name, is_listed: true }
+  }
+
+  Convoy { route, trucks }
+}
+
+pub fn Convoy.apply(edit self, entry: Entry) {
+  // **Head count.** No entry takes a truck out, at any moment, except that truck's own removal.
+  claim every key, truck in old @trucks {
+    is_removal_of(entry, key) or every moment: Moment {
+      if truck.is_counted(moment) { @trucks.has(key) and @trucks[key].is_counted(moment) }
+    }
+  }
+
+  match entry.event {
+    :truck(name, news) => {
+      if news is :report(position) and position > @route.length { fail BadEntry.off_route }
+      key = unicode.name_key(name)
+      @trucks.get_or_insert_by(key, () => Truck { name, is_listed: false }).apply(entry.time, news)
+    }
+  }
+}
+
+spec fn is_removal_of(entry: Entry, key: Str) -> Bool {
+  entry.event is :truck(name, :removed) and unicode.name_key(name) == key
+}

@@ -1,0 +1,49 @@
+// One line of the log, such as `2027-03-01T08:00:00Z Alpha 12.5 km`.
+//
+// Every kind of line ends in a fixed word. So one that a crash or a radio has cut short can't be
+// taken for another, as "Alpha 12" could for "Alpha 12.5".
+import time
+import unicode
+import ./units { Metres }
+
+// What's said about one truck.
+pub type News = report(Metres) | removed | added
+
+pub type Event = truck(Text, News)
+
+// The time is in whole seconds.
+pub data Entry { time: Moment, event: Event }
+
+pub table BadEntry | message: Str {
+  not_text         | "it isn't UTF-8 text"
+  bad_time         | "it doesn't begin with a time such as 2027-03-01T08:00:00Z"
+  bad_distance     | "its distance isn't a number of kilometres"
+  bad_form         | "expected TIME TRUCK N km"
+  off_route        | "its distance is beyond the end of the route"
+}
+
+pub fn parse(line: Str) -> Entry {
+  words = unicode.words(line)
+  [stamp, ..] = words else fail BadEntry.bad_time
+  moment = time.parse(stamp) else fail BadEntry.bad_time
+  event: Event = match words[1..] {
+    [name, km, "km"] => :truck(name, :report(distance(km)))
+    [name, "removed"] => :truck(name, :removed)
+    [name, "added"] => :truck(name, :added)
+    else => fail BadEntry.bad_form
+  }
+
+  Entry { time: moment.round_down(1s), event }
+}
+
+fn distance(km: Str) -> Metres { units.parse_km(km) else fail BadEntry.bad_distance }
+
+pub fn Entry.line(self) -> Text {
+  rest = match @event {
+    :truck(name, :report(position)) => "{name} {units.exact_km(position)} km"
+    :truck(name, :removed) => "{name} removed"
+    :truck(name, :added) => "{name} added"
+  }
+
+  "{time.Timestamp.of(@time)} {rest}"
+}

@@ -3,6 +3,7 @@ import unicode
 import ./entry { BadEntry, Entry, News }
 import ./route { Route }
 import ./timeline { Timeline }
+import ./track { Report }
 import ./units { Metres }
 
 pub type Truck {
@@ -72,6 +73,11 @@ pub fn Convoy.apply(edit self, entry: Entry) {
       @trucks.get_or_insert_by(key, () => Truck { name, is_listed: false }).apply(entry.time, news)
     }
   }
+}
+
+// A truck whose last report isn't fresh is silent.
+pub fn Convoy.is_fresh(self, report: Report, moment: Moment) -> Bool {
+  moment - report.time <= @route.silent_after
 }
 
 spec fn is_removal_of(entry: Entry, key: Str) -> Bool {

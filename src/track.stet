@@ -12,6 +12,19 @@ const pace_baseline = 3m
 // A pace is `assumed` until the truck has reports that are far enough apart to measure it.
 pub type Pace = assumed | stopped | moving(MovingSpeed)
 
+pub fn Pace.measured(self) -> Speed? {
+  match self {
+    :assumed => none
+    :stopped => 0
+    :moving(speed) => speed
+  }
+}
+
+// Trucks park over a stretch of road, so one that's this near to a place is there.
+pub const parking_distance = 200
+
+pub fn has_reached(position: Metres, place: Metres) -> Bool { position >= place - parking_distance }
+
 // Where a truck is at one moment.
 pub data Fix { position: Metres, is_estimate: Bool, pace: Pace, last_report: Report }
 

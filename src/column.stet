@@ -1,0 +1,104 @@
+// The convoy at one moment: its order, its length and the truck that sets its pace.
+import ./convoy { Convoy, Truck }
+import ./track { Fix, Report }
+import ./units { Metres, Speed }
+
+// A truck that has reported, and so has a place in the column.
+pub data Placed { name: Text, fix: Fix, is_silent: Bool }
+
+pub type Column {
+  pub readonly moment: Moment,
+  // The leader comes first.
+  pub readonly placed: List<Placed>,
+  // The trucks that are counted, but have never reported.
+  pub readonly unheard: List<Text>,
+}
+  claim is_leader_first(@placed)
+
+pub spec fn is_leader_first(placed: [Placed]) -> Bool {
+  every behind in 0..placed.size {
+    every ahead in 0..behind { placed[ahead].fix.position >= placed[behind].fix.position }
+  }
+}
+
+pub fn Column.at(convoy: Convoy, moment: Moment) -> Column {
+  claim result.moment == moment
+
+  // **Head count.** Every truck that's counted is in the column, silent or not.
+  claim result.head_count() == convoy.trucks.values().count(truck => truck.is_counted(moment))
+
+  // **One moment.** Each position is for this moment, and is marked unless it was reported for it.
+  claim every each in result.placed {
+    any truck in convoy.trucks.values() {
+      truck.name == each.name and track.is_honest(each.fix, truck.reports, moment)
+    }
+  }
+
+  var placed = List<Placed>(), unheard = List<Text>()
+  for _, truck in convoy.trucks {
+    if not truck.is_counted(moment) { continue }
+    match place(convoy, truck, moment) {
+      some(found) => placed.push(found)
+      none => unheard.push(truck.name)
+    }
+  }
+
+  // A silent truck that has caught up with another stays behind it.
+  placed.sort_by(truck => (-truck.fix.position, truck.is_silent))
+  Column { moment, placed, unheard }
+}
+
+fn place(convoy: Convoy, truck: Truck, moment: Moment) -> Placed? {
+  claim if result is some(found) {
+    found.name == truck.name and track.is_honest(found.fix, truck.reports, moment)
+  }
+
+  last = try truck.reports.latest(moment)
+  is_silent = not convoy.is_fresh(last, moment)
+  limit = if is_silent { unseen_limit(convoy, last, moment) } else { convoy.route.length }
+  fix = try track.fix_at(truck.reports, moment, convoy.route, limit)
+  Placed { name: truck.name, fix, is_silent }
+}
+
+// How far a silent truck can have driven without being seen. That's up to the nearest truck that's
+// still heard, and that wasn't behind it at its last report.
+fn unseen_limit(convoy: Convoy, last: Report, moment: Moment) -> Metres {
+  var limit = convoy.route.length
+  for _, other in convoy.trucks {
+    newest = other.reports.latest(moment) else continue
+    if not convoy.is_fresh(newest, moment) or not other.is_counted(moment) { continue }
+    then = track.fix_at(other.reports, last.time, convoy.route, convoy.route.length) else continue
+    now = track.fix_at(other.reports, moment, convoy.route, convoy.route.length) else continue
+    if then.position >= last.value { limit = min(limit, now.position) }
+  }
+
+  limit
+}
+
+pub fn Column.head_count(self) -> Int { @placed.size + @unheard.size }
+
+// The distance from the leader to the last truck that has a position.
+pub fn Column.length(self) -> Metres? {
+  claim (result is none) == @placed.is_empty()
+  claim if result is some(length) {
+    every a in @placed {
+      every b in @placed { a.fix.position - b.fix.position <= length }
+    }
+  }
+
+  Metres((try @placed.first()).fix.position - (try @placed.last()).fix.position)
+}
+
+// The slowest truck that's still short of `goal`. Of several, it's the one in front, which holds up
+// the others. A pace that's only assumed doesn't count.
+pub fn Column.pace_setter(self, goal: Metres) -> Size? {
+  var slowest: (Size, Speed)? = none
+  for index, truck in @placed {
+    speed = truck.fix.pace.measured() else continue
+    if track.has_reached(truck.fix.position, goal) { continue }
+    if slowest is some((_, least)) and least <= speed { continue }
+    slowest = (index, speed)
+  }
+
+  slowest?.0
+}

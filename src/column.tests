@@ -1,0 +1,64 @@
+import ./samples { convoy_after, minute }
+
+fn column_after(lines: [Str], now: Int) -> Column { Column.at(convoy_after(lines), minute(now)) }
+
+// Each truck and its kilometre, with ~ for an estimate and ? for silence.
+fn order(lines: [Str], now: Int) -> Text {
+  column_after(lines, now).placed
+    .map(truck => {
+      mark = if truck.is_silent { "?" } else if truck.fix.is_estimate { "~" } else { "" }
+      "{truck.name} {mark}{units.exact_km(truck.fix.position)}"
+    })
+    .join(", ")
+}
+
+fn pace_setter_after(lines: [Str], now: Int) -> Text {
+  column = column_after(lines, now)
+  if column.pace_setter(100_000) is some(index) { column.placed[index].name } else { "nobody" }
+}
+
+test "trucks are compared at one moment, and not by their last reports" {
+  lines: List<Str> = ["0 Alpha 10 km", "6 Bravo 12 km", "6 Charlie 9 km"]
+  expect order(lines, 6) == "Alpha ~13, Bravo 12, Charlie 9"
+  expect column_after(lines, 6).length() == some(4000)
+}
+
+test "a truck that has never reported is counted, but has no place" {
+  column = column_after(["0 Bravo 1 km"], 0)
+  expect column.head_count() == 3 and column.unheard == ["Alpha", "Charlie"]
+  expect column.length() == some(0) and column_after([], 0).length() is none
+}
+
+test "a truck is silent once its report is older than the route allows" {
+  expect order(["0 Alpha 0 km"], 10) == "Alpha ~5"
+  expect order(["0 Alpha 0 km"], 11) == "Alpha ?5.5"
+}
+
+test "a removed truck leaves the column" {
+  lines: List<Str> = ["0 Alpha 9 km", "0 Bravo 1 km", "0 Alpha removed"]
+  expect order(lines, 0) == "Bravo 1" and column_after(lines, 0).head_count() == 2
+}
+
+test "a silent truck isn't estimated to overtake one that's heard" {
+  expect order(["0 Alpha 1 km", "0 Bravo 2 km", "60 Bravo 8 km"], 60) == "Bravo 8, Alpha ?8"
+}
+
+test "a silent leader drives on, and isn't held back by a truck that's silent or removed" {
+  expect order(["0 Alpha 3 km", "0 Bravo 2 km", "60 Bravo 8 km"], 60) == "Alpha ?33, Bravo 8"
+  expect order(["0 Alpha 1 km", "0 Bravo 2 km", "5 Bravo 2 km"], 60) == "Alpha ?31, Bravo ?2"
+  expect order(["0 Alpha 1 km", "0 Bravo 2 km", "60 Bravo 8 km", "60 Bravo removed"], 60)
+    == "Alpha ?31"
+}
+
+test "the slowest truck sets the pace, and of two it's the one in front" {
+  start: List<Str> = ["0 Alpha 3 km", "0 Bravo 2 km", "0 Charlie 1 km"]
+  expect pace_setter_after(start, 6) == "nobody"
+  expect pace_setter_after(start + ["6 Alpha 6 km", "6 Bravo 4 km", "6 Charlie 2 km"], 6)
+    == "Charlie"
+  expect pace_setter_after(start + ["6 Alpha 6 km", "6 Bravo 4 km", "6 Charlie 3 km"], 6) == "Bravo"
+}
+
+test "a truck that has arrived doesn't set the pace" {
+  lines: List<Str> = ["0 Alpha 99.9 km", "6 Alpha 99.9 km", "0 Bravo 90 km", "6 Bravo 93 km"]
+  expect pace_setter_after(lines, 6) == "Bravo"
+}

@@ -1,0 +1,90 @@
+// Where the front should wait, and for how long.
+import ./column { Column, Placed }
+import ./route { Stop }
+import ./track
+import ./units { Metres, MovingSpeed }
+
+// The nearest stop that will do, since that's where the convoy is whole again soonest.
+pub fn recommend(stops: [Stop], column: Column) -> Stop? {
+  claim (result is none)
+    == (column.placed.is_empty() or not stops.any(stop => will_do(stop, column)))
+
+  claim if result is some(chosen) {
+    stops.has(chosen) and will_do(chosen, column) and every stop in stops {
+      if will_do(stop, column) { chosen.at <= stop.at }
+    }
+  }
+
+  leader = try column.placed.first()
+  stops
+    .filter(stop => stop.at > leader.fix.position and stop.room >= column.head_count())
+    .min_by(stop => stop.at)
+}
+
+// **Regrouping.** No truck has to turn back for the place, and none is left out on the road.
+pub spec fn will_do(stop: Stop, column: Column) -> Bool {
+  column.placed.all(truck => truck.fix.position < stop.at)
+    and stop.room >= column.placed.size + column.unheard.size
+}
+
+pub data Wait {
+  leader_due_in: Duration,
+  // From the leader's arrival to the last truck's.
+  length: Duration,
+  // The truck that's due last, as an index into the column.
+  last_truck: Size,
+  // Trucks that may take much longer, because they're stopped or silent, or have never reported.
+  doubtful: List<Text>,
+}
+
+pub fn wait_at(place: Metres, column: Column, planned_speed: MovingSpeed) -> Wait {
+  require not column.placed.is_empty()
+
+  // **The wait.** It lasts until every truck with a position is due, and no longer.
+  claim result.length >= 0s
+    and result.leader_due_in == due_in(column.placed[0], place, planned_speed)
+  claim every truck in column.placed {
+    due_in(truck, place, planned_speed) <= result.leader_due_in + result.length
+  }
+
+  claim result.last_truck < column.placed.size
+    and due_in(column.placed[result.last_truck], place, planned_speed)
+      == result.leader_due_in + result.length
+
+  // A truck with no position can't be waited out, so it has to be named.
+  claim every name in column.unheard { result.doubtful.has(name) }
+
+  due = column.placed.map(truck => due_in(truck, place, planned_speed))
+
+  // Of several that are due together, the rearmost is the last.
+  var last_truck: Size = 0
+  for index in 0..due.size {
+    if due[index] >= due[last_truck] { last_truck = index }
+  }
+
+  doubtful = column.placed[1..].filter(truck => is_doubtful(truck, place)).map(truck => truck.name)
+  Wait {
+    leader_due_in: due[0],
+    length: due[last_truck] - due[0],
+    last_truck,
+    doubtful: doubtful + column.unheard,
+  }
+}
+
+// A truck that's stopped is taken to set off now, at the planned speed.
+fn due_in(truck: Placed, place: Metres, planned_speed: MovingSpeed) -> Duration {
+  claim 0s <= result <= 40_000h
+
+  if track.has_reached(truck.fix.position, place) { return 0s }
+  speed = if truck.fix.pace is :moving(own) { own } else { planned_speed }
+  track.driving_time(place - truck.fix.position, speed)
+}
+
+fn is_doubtful(truck: Placed, place: Metres) -> Bool {
+  not has_reported_at(truck, place) and (truck.is_silent or truck.fix.pace is :stopped)
+}
+
+// An estimate isn't enough to say that a truck has arrived.
+pub fn has_reported_at(truck: Placed, place: Metres) -> Bool {
+  track.has_reached(truck.fix.last_report.value, place)
+}

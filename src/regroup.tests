@@ -1,0 +1,50 @@
+// The sample route has Ford at 20 km with room for 2, Well at 30 for 3, and Quarry at 60 for 9.
+import ./samples { convoy_after, minute, sample_route }
+
+fn column_after(lines: [Str], now: Int) -> Column { Column.at(convoy_after(lines), minute(now)) }
+
+fn place_after(lines: [Str], now: Int) -> Text {
+  recommend(sample_route().stops, column_after(lines, now))?.name else "nowhere"
+}
+
+fn wait_at_well(lines: [Str], now: Int) -> Wait {
+  wait_at(30_000, column_after(lines, now), 30_000)
+}
+
+test "a stop without room for every truck is passed over, even if some have never reported" {
+  expect place_after(["0 Alpha 5 km"], 0) == "Well"
+  expect place_after(["0 Alpha 5 km", "0 Delta added"], 0) == "Quarry"
+}
+
+test "a silent truck needs room until it's removed" {
+  lines: List<Str> = ["0 Bravo 1 km", "5 Bravo 1 km", "90 Alpha 5 km", "91 Bravo removed"]
+  expect place_after(lines, 90) == "Well" and place_after(lines, 91) == "Ford"
+}
+
+test "a stop that the leader has reached, or is estimated to have, isn't ahead" {
+  expect place_after(["0 Alpha 29.999 km"], 0) == "Well"
+  expect place_after(["0 Alpha 30 km"], 0) == "Quarry"
+  expect place_after(["0 Alpha 29 km"], 3) == "Quarry"
+}
+
+test "there's no advice after the last stop, or before the first report" {
+  expect place_after(["0 Alpha 60 km"], 0) == "nowhere" and place_after([], 0) == "nowhere"
+}
+
+test "the front waits for the truck that's due last, which needn't be the rearmost" {
+  before: List<Str> = ["0 Alpha 16 km", "0 Bravo 14 km", "0 Charlie 7 km"]
+  expect wait_at_well(before + ["6 Alpha 20 km", "6 Bravo 15 km", "6 Charlie 10 km"], 6)
+    == Wait { leader_due_in: 15m, length: 75m, last_truck: 1, doubtful: [] }
+}
+
+test "there's no wait if the others will catch the leader up" {
+  before: List<Str> = ["0 Alpha 19 km", "0 Bravo 15 km", "0 Charlie removed"]
+  expect wait_at_well(before + ["6 Alpha 20 km", "6 Bravo 19 km"], 6).length == 0s
+}
+
+test "a truck that's stopped, silent or never heard puts the wait in doubt" {
+  expect wait_at_well(["0 Bravo 10 km", "6 Bravo 10 km", "6 Alpha 20 km"], 6)
+    == Wait { leader_due_in: 20m, length: 20m, last_truck: 1, doubtful: ["Bravo", "Charlie"] }
+  expect wait_at_well(["0 Bravo 0 km", "20 Charlie 19 km", "20 Alpha 20 km"], 20).doubtful
+    == ["Bravo"]
+}

@@ -39,7 +39,7 @@ pub fn links(column: Column, range: Metres) -> List<Link?> {
 
 // **Groups.** Trucks that are in range of each other share a group. Where two are out of range, and
 // no truck that's heard lies between them, they don't. No group's number is used again behind it.
-spec fn are_right(links: [Link?], placed: [Placed], range: Int) -> Bool {
+pub spec fn are_right(links: [Link?], placed: [Placed], range: Int) -> Bool {
   links.size <= placed.size and every back in 0..links.size {
     (links[back] is none) == placed[back].is_silent and every front in 0..back {
       if links[front] is some(a) and links[back] is some(b) {

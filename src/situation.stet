@@ -1,0 +1,61 @@
+// Everything that the screen says about the convoy, worked out for one moment.
+import ./column { Column }
+import ./convoy { Convoy }
+import ./radio { Link }
+import ./regroup { Wait }
+import ./route { Stop }
+
+pub type Advice = no_reports | no_place | regroup(Stop, Wait)
+
+// `links` has an item for each of the column's placed trucks, and `pace_setter` is one's index.
+pub data Situation { column: Column, links: List<Link?>, pace_setter: Size?, advice: Advice }
+
+pub fn Situation.at(convoy: Convoy, moment: Moment) -> Situation {
+  claim result.column.moment == moment
+  claim result.links.size == result.column.placed.size
+    and radio.are_right(result.links, result.column.placed, convoy.route.radio_range)
+
+  // **Regrouping.** The place has room for the whole head count, and is ahead of every truck, both
+  // where it's estimated to be and where it last said that it was.
+  claim if result.advice is :regroup(stop, _) {
+    convoy.route.stops.has(stop)
+      and stop.room >= convoy.trucks.values().count(truck => truck.is_counted(moment))
+      and result.column.placed.all(truck => {
+        truck.fix.position < stop.at and truck.fix.last_report.value < stop.at
+      })
+  }
+
+  claim if result.advice is :no_place {
+    not convoy.route.stops.any(stop => regroup.will_do(stop, result.column))
+  }
+
+  claim (result.advice is :no_reports) == result.column.placed.is_empty()
+
+  column = Column.at(convoy, moment)
+  Situation {
+    links: radio.links(column, convoy.route.radio_range),
+    pace_setter: column.pace_setter(convoy.route.length),
+    advice: advise(convoy, column),
+    column,
+  }
+}
+
+fn advise(convoy: Convoy, column: Column) -> Advice {
+  if column.placed.is_empty() { return :no_reports }
+  stop = regroup.recommend(convoy.route.stops, column) else return :no_place
+  :regroup(stop, regroup.wait_at(stop.at, column, convoy.route.planned_speed))
+}
+
+// The convoy is only `together` when every truck is heard. With one group and a truck that isn't,
+// it's `unsure`.
+pub type Cohesion = no_contact | together | unsure | split(Int)
+
+pub fn Situation.cohesion(self) -> Cohesion {
+  match radio.group_count(@links) {
+    0 => :no_contact
+    1 => if @column.unheard.is_empty() and @silent_count() == 0 { :together } else { :unsure }
+    count => :split(count)
+  }
+}
+
+pub fn Situation.silent_count(self) -> Int { @column.placed.count(truck => truck.is_silent) }

@@ -1,0 +1,100 @@
+// The situation in words. Every figure that rests on an estimate begins with ~.
+import zone { Zone }
+import ./column { Placed }
+import ./regroup { Wait }
+import ./route { Route, Stop }
+import ./situation { Situation }
+import ./track { Pace }
+import ./units { Metres }
+
+// To the nearest 100 m.
+pub fn km(distance: Metres) -> Text { tenths((distance + 50) / 100) }
+
+// Rounds up, so that a gap that's just out of range doesn't look as if it were just in.
+pub fn gap_km(gap: Metres) -> Text { tenths(gap.ceil_div(100)) }
+
+fn tenths(count: Int) -> Text { "{count / 10}.{count % 10}" }
+
+pub fn marked(text: Str, is_estimate: Bool) -> Text {
+  if is_estimate { "~{text}" } else { text }
+}
+
+// Rounds up, so that a wait is never shown to end early.
+pub fn span(time: Duration) -> Text {
+  minutes = time.ms().ceil_div(60_000)
+  if minutes < 60 { "{minutes} min" } else { "{minutes / 60} h {(minutes % 60).zero_pad(2)} min" }
+}
+
+pub fn age(time: Duration) -> Text {
+  if time < 1m { "{time.seconds()} s ago" } else { "{span(time.round_down(1m))} ago" }
+}
+
+pub fn pace(of: Pace, route: Route) -> Text {
+  match of {
+    :assumed => "({km_per_hour(route.planned_speed)})"
+    :stopped => "stopped"
+    :moving(speed) => km_per_hour(speed)
+  }
+}
+
+pub fn km_per_hour(speed: Int) -> Text { "{(speed + 500) / 1000} km/h" }
+
+pub fn position(truck: Placed) -> Text {
+  marked("{km(truck.fix.position)} km", truck.fix.is_estimate)
+}
+
+// Names a few, and counts the rest.
+pub fn names(all: [Text]) -> Text {
+  if all.size <= 3 { all.join(", ") } else { "{all[..2].join(", ")} and {all.size - 2} more" }
+}
+
+pub fn head_count(now: Situation) -> Text {
+  var text = now.column.head_count().with_noun("truck", "trucks")
+  if now.silent_count() > 0 { text.add(", {now.silent_count()} silent") }
+  if not now.column.unheard.is_empty() { text.add(", {now.column.unheard.size} never heard") }
+  text
+}
+
+pub fn length_and_pace(now: Situation, route: Route) -> Text {
+  length = now.column.length() else return ""
+  is_estimate = now.column.placed.any(truck => truck.fix.is_estimate)
+  column = "The column is {marked(km(length), is_estimate)} km long."
+  setter = now.column.placed[now.pace_setter else return column]
+  speed = pace(setter.fix.pace, route)
+  "{column} {setter.name} sets the pace: {speed}{if setter.is_silent { " when last heard" } else { "" }}."
+}
+
+// The first line is a headline.
+pub fn advice(now: Situation, local: Zone) -> List<Text> {
+  match now.advice {
+    :no_reports => ["Waiting for the first report."]
+    :no_place => [
+      "No stop ahead has room for {now.column.head_count().with_noun("truck", "trucks")}.",
+    ]
+    :regroup(stop, wait) => {
+      verb = if now.cohesion() is :split(_) { "Regroup at" } else { "If needed, regroup at" }
+      ["{verb} {place(stop)}.", journey(now, wait, local)] + doubts(wait)
+    }
+  }
+}
+
+fn place(stop: Stop) -> Text { "{stop.name}, km {km(stop.at)}, with room for {stop.room}" }
+
+fn journey(now: Situation, wait: Wait, local: Zone) -> Text {
+  arrival = "{now.column.placed[0].name} gets there in ~{span(wait.leader_due_in)}"
+  if wait.length == 0s {
+    return if wait.doubtful.is_empty() { "{arrival}, and needn't wait." } else { "{arrival}." }
+  }
+
+  "{arrival}, and waits ~{span(wait.length)} for {last_arrival(now, wait, local)}."
+}
+
+fn last_arrival(now: Situation, wait: Wait, local: Zone) -> Text {
+  due = (now.column.moment + wait.leader_due_in + wait.length).round_up(1m)
+  "{now.column.placed[wait.last_truck].name}, until ~{local.format("%H:%M", due)}"
+}
+
+fn doubts(wait: Wait) -> List<Text> {
+  if wait.doubtful.is_empty() { return [] }
+  ["The wait may be much longer. Stopped or not heard: {names(wait.doubtful)}."]
+}

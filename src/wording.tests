@@ -1,0 +1,65 @@
+import ./samples { convoy_after, minute, sample_route }
+
+const moving: List<Text> = ["0 Alpha 16 km", "0 Bravo 14 km", "0 Charlie 7 km"]
+
+fn situation_after(lines: [Text], now: Int) -> Situation {
+  Situation.at(convoy_after(lines.map(line => line[..])), minute(now))
+}
+
+fn advice_after(lines: [Text], now: Int) -> List<Text> {
+  advice(situation_after(lines, now), Zone.new_utc())
+}
+
+test span {
+  0s       => "0 min"
+  1s       => "1 min"
+  59m      => "59 min"
+  59m + 1s => "1 h 00 min"
+  125m     => "2 h 05 min"
+}
+
+test "positions are rounded to the nearest 100 m, and gaps upward" {
+  expect km(4049) == "4.0" and km(4050) == "4.1" and gap_km(4000) == "4.0" and gap_km(4001) == "4.1"
+}
+
+test "a split convoy is told where to regroup, and how long the front will wait" {
+  expect advice_after(moving + ["6 Alpha 20 km", "6 Bravo 17 km", "6 Charlie 9 km"], 6) == [
+    "Regroup at Well, km 30.0, with room for 3.",
+    "Alpha gets there in ~15 min, and waits ~48 min for Charlie, until ~09:09.",
+  ]
+}
+
+test "a convoy that's together is told where it could regroup" {
+  expect advice_after(["0 Alpha 5 km", "0 Bravo 5 km", "0 Charlie 5 km"], 0) == [
+    "If needed, regroup at Well, km 30.0, with room for 3.",
+    "Alpha gets there in ~50 min, and needn't wait.",
+  ]
+}
+
+test "it isn't said that there's no wait while a truck is missing" {
+  expect advice_after(["0 Alpha 5 km"], 0)[1..] == [
+    "Alpha gets there in ~50 min.",
+    "The wait may be much longer. Stopped or not heard: Bravo, Charlie.",
+  ]
+}
+
+test "it says so when there's nowhere to go, or nothing to go on" {
+  expect advice_after(["0 Alpha 70 km"], 0) == ["No stop ahead has room for 3 trucks."]
+  expect advice_after([], 0) == ["Waiting for the first report."]
+}
+
+test "the length is marked once it rests on an estimate" {
+  expect length_and_pace(situation_after(moving, 0), sample_route()) == "The column is 9.0 km long."
+  expect length_and_pace(situation_after(moving + ["6 Charlie 9 km"], 6), sample_route())
+    == "The column is ~10.0 km long. Charlie sets the pace: 20 km/h."
+}
+
+test "the convoy is only together when every truck is heard" {
+  close: List<Text> = ["0 Alpha 3 km", "0 Bravo 2 km"]
+  expect situation_after(close + ["0 Charlie 1 km"], 0).cohesion() == :together
+  expect situation_after(close, 0).cohesion() == :unsure
+  expect situation_after(close + ["-9 Charlie 0 km"], 2).cohesion() == :unsure
+  expect situation_after(close, 11).cohesion() == :no_contact
+  expect situation_after(moving, 0).cohesion() == :split(2)
+  expect head_count(situation_after(close, 11)) == "3 trucks, 2 silent, 1 never heard"
+}

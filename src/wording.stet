@@ -26,7 +26,7 @@ pub fn span(time: Duration) -> Text {
 }
 
 pub fn age(time: Duration) -> Text {
-  if time < 1m { "{time.seconds()} s ago" } else { "{span(time.round_down(1m))} ago" }
+  if time < 1m { "{time.seconds()} s" } else { span(time.round_down(1m)) }
 }
 
 pub fn pace(of: Pace, route: Route) -> Text {

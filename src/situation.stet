@@ -7,6 +7,13 @@ import ./route { Stop }
 
 pub type Advice = no_reports | no_place | regroup(Stop, Wait)
 
+pub fn Advice.stop(self) -> Stop? {
+  match self {
+    :regroup(stop, _) => stop
+    :no_reports | :no_place => none
+  }
+}
+
 // `links` has an item for each of the column's placed trucks, and `pace_setter` is one's index.
 pub data Situation { column: Column, links: List<Link?>, pace_setter: Size?, advice: Advice }
 

@@ -8,8 +8,9 @@ pub const faint = Style { dim: true }
 pub const strong = Style { bold: true }
 pub const caution = Style { color: :yellow }
 pub const alarm = Style { color: :red, bold: true }
+pub const chosen = Style { color: :cyan, bold: true }
 
-const group_colors: [Color; 4] = [:green, :cyan, :magenta, :blue]
+const group_colors: [Color; 3] = [:green, :magenta, :blue]
 
 // A truck has its group's color, unless it's silent.
 pub fn truck(link: Link?) -> Style {

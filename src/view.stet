@@ -2,6 +2,7 @@
 import extra/term_ui as ui
 import extra/tui { Color, Run, Style }
 import ./app { App }
+import ./pictures
 import ./situation { Cohesion }
 import ./styles
 import ./truck_table
@@ -9,16 +10,22 @@ import ./units
 import ./wording
 
 const tick = 500ms
+const rows_for_pictures = 18
 
 // This runs again after every key or timer, so it only changes the state inside a handler.
 pub fn show(edit app: App, now: Moment) {
   if ui.every("tick", tick) { app.update(now) }
 
   title_bar(app)
-  ui.column(height: :fill, gap: 1, padding: (1, 0), () => {
-    summary(app)
-    advice(app)
-    truck_table.show(edit app)
+  ui.with_size((_, rows) => {
+    // On a short screen, the table matters more than the pictures.
+    is_tall = rows >= rows_for_pictures
+    ui.column(height: :fill, gap: if is_tall { 1 } else { 0 }, padding: (1, 0), () => {
+      summary(app)
+      if is_tall { route_and_column(app) }
+      advice(app)
+      truck_table.show(edit app)
+    })
   })
 
   if ui.is_pressed(:char('q'), help: "quit") { ui.quit() }
@@ -30,7 +37,7 @@ fn title_bar(app: App) {
   clock = app.local.format("%a %H:%M:%S", app.situation.column.moment)
   ui.row(gap: 2, padding: (1, 0), style: style, () => {
     ui.label(app.route().name, style: style, width: :fill)
-    ui.label("~ estimate", style: Style { reverse: true })
+    ui.label("~ ○ estimate", style: Style { reverse: true })
     ui.label(clock, style: style)
   })
 }
@@ -57,10 +64,22 @@ fn badge(cohesion: Cohesion) -> (Text, Color) {
   }
 }
 
+fn route_and_column(app: App) {
+  ui.column(() => {
+    ui.canvas(height: :fixed(2), (edit frame) => {
+      pictures.draw_route(edit frame, app.situation, app.route())
+    })
+
+    ui.canvas(height: :fixed(2), (edit frame) => {
+      pictures.draw_column(edit frame, app.situation, app.route().radio_range)
+    })
+  })
+}
+
 fn advice(app: App) {
   ui.column(
     () => for index, line in wording.advice(app.situation, app.local) {
-      ui.text(line, style: if index == 0 { styles.strong } else { styles.plain })
+      ui.text(line, style: if index == 0 { styles.chosen } else { styles.plain })
     }
   )
 }

@@ -48,7 +48,7 @@ fn Desk.wait(edit self, time: Duration) {
 
 test "the screen has the order, the groups, the pace and the advice" {
   var desk = Desk.open(split, 6)
-  expect desk.shows("Port to Camp ~ estimate Mon 08:06:00")
+  expect desk.shows("Port to Camp ~ ○ estimate Mon 08:06:00")
   expect desk.shows("SPLIT INTO 2 GROUPS 3 trucks. Radios reach 4 km.")
   expect desk.shows("The column is ~11.0 km long. Charlie sets the pace: 20 km/h.")
   expect desk.shows("Regroup at Well, km 30.0, with room for 3.")

@@ -1,0 +1,117 @@
+// Two pictures, each of two rows: the whole route with its stops, and a close-up of the column with
+// its radio links. In both, the convoy drives to the right.
+import extra/tui { Frame, Style }
+import ./column { Placed }
+import ./route { Route, Stop }
+import ./situation { Situation }
+import ./styles
+import ./units { Metres }
+
+// The columns that are kept for the last label, to the right of each line.
+const margin = 10
+
+// Spreads `length` metres of road, beginning at `start`, over the columns from 0 to `last_column`.
+type Scale { start: Int, length: Int, last_column: Int }
+
+fn Scale.column(self, position: Metres) -> Int {
+  ((position - @start) * @last_column + @length / 2) / @length
+}
+
+fn truck_mark(truck: Placed) -> Str {
+  if truck.is_silent { "?" } else if truck.fix.is_estimate { "○" } else { "●" }
+}
+
+fn draw_line(edit frame: Frame, row: Int, from: Int, to: Int, stroke: Str, style: Style) {
+  for column in from..=to { frame.put(column, row, stroke, style) }
+}
+
+pub fn draw_route(edit frame: Frame, now: Situation, route: Route) {
+  if frame.columns <= margin { return }
+  scale = Scale { start: 0, length: route.length, last_column: frame.columns - margin }
+  draw_line(edit frame, 0, 0, scale.last_column, "─", styles.faint)
+  frame.put(scale.last_column + 1, 0, "┤ {(route.length + 500) / 1000} km", styles.faint)
+
+  chosen = now.advice.stop()
+  for stop in route.stops {
+    mark = if stop.room < now.column.head_count() { "×" } else { "◇" }
+    frame.put(scale.column(stop.at), 0, mark, stop_style(stop, now))
+  }
+
+  for index, truck in reverse now.column.placed {
+    frame.put(
+      scale.column(truck.fix.position),
+      0,
+      truck_mark(truck),
+      styles.truck(now.links[index]),
+    )
+  }
+
+  if chosen is some(stop) { frame.put(scale.column(stop.at), 0, "◆", styles.chosen) }
+
+  // Where names would overlap, the chosen stop comes first, and then those that are still ahead.
+  var taken = List<(Int, Int)>()
+  for stop in route.stops.sorted_by(stop => (some(stop) != chosen, not is_ahead(stop, now))) {
+    label = "{stop.name} ({stop.room})"
+    width = tui.display_width(label)
+    start = max(min(scale.column(stop.at) - width / 2, frame.columns - width), 0)
+    if taken.any(((from, to)) => start <= to and from <= start + width) { continue }
+    taken.push((start, start + width))
+    frame.put(start, 1, label, stop_style(stop, now))
+  }
+}
+
+fn is_ahead(stop: Stop, now: Situation) -> Bool {
+  now.column.placed.first().map(leader => stop.at > leader.fix.position) else true
+}
+
+fn stop_style(stop: Stop, now: Situation) -> Style {
+  if some(stop) == now.advice.stop() { return styles.chosen }
+  if is_ahead(stop, now) and stop.room >= now.column.head_count() {
+    styles.plain
+  } else {
+    styles.faint
+  }
+}
+
+pub fn draw_column(edit frame: Frame, now: Situation, range: Metres) {
+  if frame.columns <= margin { return }
+  column_length = now.column.length() else return
+
+  // It's never closer than one radio's range, so that trucks which are parked together look it.
+  length = max(column_length, range)
+  start = now.column.placed[0].fix.position - length
+  scale = Scale { start, length, last_column: frame.columns - margin }
+  frame.put(scale.last_column + 1, 1, "▶", styles.truck(now.links[0]))
+  for index, truck in now.column.placed {
+    gap = now.links[index]?.gap else continue
+    (from, to) = (scale.column(truck.fix.position), scale.column(Metres(truck.fix.position + gap)))
+    style = styles.gap(gap, range)
+    draw_line(edit frame, 1, from, to, if gap > range { "·" } else { "━" }, style)
+    if gap > range {
+      label = if to - from > 18 { " ✕ out of range " } else { "✕" }
+      frame.put((from + to + 1 - tui.display_width(label)) / 2, 1, label, style)
+    }
+  }
+
+  draw_trucks(edit frame, now, scale)
+}
+
+// Trucks that share a cell are named after the first, as in "Alpha+2". Where a name doesn't fit,
+// the truck's number in the table stands for it.
+fn draw_trucks(edit frame: Frame, now: Situation, scale: Scale) {
+  var index = 0, next_label = frame.columns + 1
+  for together in now.column.placed.chunks_by(truck => scale.column(truck.fix.position)) {
+    (first, style) = (together[0], styles.truck(now.links[index]))
+    column = scale.column(first.fix.position)
+    frame.put(column, 1, truck_mark(first), style)
+
+    others = if together.size > 1 { "+{together.size - 1}" } else { "" }
+    labels: List<Text> = ["{first.name}{others}", "{index + 1}{others}"]
+    if labels.first_where(label => column + tui.display_width(label) < next_label) is some(label) {
+      frame.put(column, 0, label, style)
+    }
+
+    next_label = column
+    index += together.size
+  }
+}

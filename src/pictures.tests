@@ -1,0 +1,40 @@
+import ./samples { convoy_after, minute, sample_route }
+
+fn rows(frame: Frame) -> List<Text> { frame.text().lines().map(line => Text(line.trim_end())) }
+
+fn route_picture(lines: [Str], now: Int) -> List<Text> {
+  var frame = Frame.new((60, 2))
+  draw_route(edit frame, Situation.at(convoy_after(lines), minute(now)), sample_route())
+  rows(frame)
+}
+
+fn column_picture(lines: [Str], now: Int) -> List<Text> {
+  var frame = Frame.new((50, 2))
+  draw_column(edit frame, Situation.at(convoy_after(lines), minute(now)), 4000)
+  rows(frame)
+}
+
+test "the route shows the trucks, and which stops have room" {
+  expect route_picture(["0 Alpha 10 km", "2 Bravo 4 km"], 2) == [
+    "──●───○───×────◆──────────────◇────────────────────┤ 100 km",
+    "           Well (3)      Quarry (9)",
+  ]
+}
+
+test "the close-up shows the links, and where they're broken" {
+  expect column_picture(["0 Alpha 9 km", "2 Bravo 7 km", "2 Charlie 0 km"], 2) == [
+    "Charlie                     Bravo       Alpha",
+    "●····· ✕ out of range ······●━━━━━━━━━━━○▶",
+  ]
+}
+
+test "a silent truck has no link, and trucks that are side by side share a label" {
+  expect column_picture(["0 Charlie 0 km", "12 Alpha 8 km", "12 Bravo 8 km"], 12) == [
+    "                    Charlie             Alpha+1",
+    "                    ?                   ●▶",
+  ]
+}
+
+test "a name that doesn't fit gives way to the truck's number" {
+  expect column_picture(["0 Alpha 8 km", "0 Bravo 7.7 km"], 0)[0].trim() == "2  Alpha"
+}

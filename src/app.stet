@@ -1,8 +1,13 @@
 // The state of the interface, and what the coordinator can do to it.
 import zone { Zone }
+import ./entry { Entry }
 import ./logbook { Logbook }
 import ./route { Route }
 import ./situation { Situation }
+import ./typed_report
+
+// A question that's open. It names its truck, since the table may change underneath it.
+pub type Dialog = report(Text)
 
 pub type App {
   pub readonly logbook: Logbook,
@@ -12,6 +17,10 @@ pub type App {
   pub readonly log_problem: Text? = none,
   // The selection is a name, so it stays on its truck when the order changes.
   selected: Text = "",
+  pub readonly dialog: Dialog? = none,
+  pub typed: Text = "",
+  // Why the dialog's last answer wasn't accepted.
+  pub readonly refusal: Text = "",
 }
 
 pub fn App.new(take logbook: Logbook, take local: Zone, now: Moment) -> App {
@@ -37,4 +46,42 @@ pub fn App.selected_row(self) -> Size { @row_names().find(@selected) else 0 }
 
 pub fn App.select_row(edit self, row: Size) {
   if @row_names().get(row) is some(name) { @selected = name }
+}
+
+fn App.selected_name(self) -> Text? { @row_names().get(@selected_row()) }
+
+fn App.open(edit self, take dialog: Dialog, typed: Str = "") {
+  (@dialog, @typed, @refusal) = (some(dialog), Text(typed), "")
+}
+
+pub fn App.close_dialog(edit self) { @dialog = none }
+
+pub fn App.ask_for_report(edit self, typed: Str) {
+  if @selected_name() is some(name) { @open(:report(name), typed) }
+}
+
+// The dialog only closes once its answer is in the log.
+pub fn App.confirm(edit self, now: Moment) {
+  dialog = @dialog else return
+  answer = @answer(dialog, now.round_down(1s)) catch mistake {
+    @refusal = mistake.message
+    return
+  }
+
+  @logbook.add(answer) catch e {
+    @refusal = "Not saved: {e}"
+    return
+  }
+
+  @close_dialog()
+  @update(now)
+}
+
+fn App.answer(self, dialog: Dialog, now: Moment) -> Entry {
+  match dialog {
+    :report(name) => {
+      report = typed_report.parse(@typed, @route().length, now, @local)
+      Entry { time: report.time, event: :truck(name, :report(report.value)) }
+    }
+  }
 }

@@ -2,8 +2,11 @@
 // added to it and then read back, like a line from any other program.
 import io
 import ./convoy { Convoy }
-import ./entry { BadEntry }
+import ./entry { BadEntry, Entry }
 import ./route { Route }
+
+// The screen is frozen while another program has the log locked, so it doesn't wait for long.
+const lock_wait = 2s
 
 pub data Skipped { line_number: Int, reason: BadEntry }
 
@@ -63,4 +66,9 @@ pub fn Logbook.refresh(edit self) {
   if stat == @stat { return }
   @contents.catch_up(io.read(@path))
   @stat = stat
+}
+
+// The entry is on the disk when this returns. The next `refresh` reads it.
+pub fn Logbook.add(self, new_entry: Entry) {
+  io.append_lines(@path, "{new_entry.line()}\n", wait: lock_wait)
 }

@@ -2,6 +2,7 @@
 import extra/term_ui as ui
 import extra/tui { Color, Run, Style }
 import ./app { App }
+import ./dialogs
 import ./pictures
 import ./situation { Cohesion }
 import ./styles
@@ -10,7 +11,7 @@ import ./units
 import ./wording
 
 const tick = 500ms
-const rows_for_pictures = 18
+const rows_for_pictures = 19
 
 // This runs again after every key or timer, so it only changes the state inside a handler.
 pub fn show(edit app: App, now: Moment) {
@@ -28,8 +29,18 @@ pub fn show(edit app: App, now: Moment) {
     })
   })
 
+  log_keys(edit app)
   if ui.is_pressed(:char('q'), help: "quit") { ui.quit() }
   ui.key_help()
+  dialogs.show(edit app, now)
+}
+
+// The keys that lead to an entry in the log.
+fn log_keys(edit app: App) {
+  if ui.is_pressed(:char('r'), help: "report") or ui.is_pressed(:enter) { app.ask_for_report("") }
+  for digit in "0123456789".chars {
+    if ui.is_pressed(:char(digit)) { app.ask_for_report("{digit}") }
+  }
 }
 
 fn title_bar(app: App) {
@@ -65,7 +76,7 @@ fn badge(cohesion: Cohesion) -> (Text, Color) {
 }
 
 fn route_and_column(app: App) {
-  ui.column(() => {
+  ui.column(gap: 1, () => {
     ui.canvas(height: :fixed(2), (edit frame) => {
       pictures.draw_route(edit frame, app.situation, app.route())
     })

@@ -8,6 +8,7 @@ import ./samples { log_text, minute, sample_route }
 with Fs, Disk, FileInfo, FileControl = FakeDisk.new()
 
 const down = "\x1b[B"
+const escape = "\x1b"
 
 // At minute 6, Charlie is out of range and slowest.
 const split: [Str; 6] = [
@@ -46,6 +47,8 @@ fn Desk.wait(edit self, time: Duration) {
   _ = @frame()
 }
 
+fn last_logged() -> Text { io.read_text("log").lines().last() else "" }
+
 test "the screen has the order, the groups, the pace and the advice" {
   var desk = Desk.open(split, 6)
   expect desk.shows("Port to Camp ~ ○ estimate Mon 08:06:00")
@@ -73,6 +76,48 @@ test "a report from another program appears, and the selection stays on its truc
   desk.wait(tick)
   expect desk.shows("1 Bravo 1 21.0 km")
   expect ui.highlighted_text(desk.frame()).contains("21.0 km")
+}
+
+test "a typed report is saved and shown" {
+  var desk = Desk.open(split, 6)
+  desk.press(down + each("r17.5\r", "\r17.5\r", "17.5\r"))
+  expect last_logged() == "2027-03-01T08:06:00Z Bravo 17.5 km"
+  expect desk.shows("2 Bravo 1 17.5 km 2.5 km") and desk.app.dialog is none
+}
+
+test "a report goes to the truck that was asked about, though the order has changed" {
+  var desk = Desk.open(split, 6)
+  desk.press("r2")
+  io.append_lines("log", log_text(["6 Bravo 25 km"]))
+  desk.wait(1s)
+  expect desk.app.row_names()[0] == "Bravo"
+  desk.press("1\r")
+  expect last_logged() == "2027-03-01T08:06:01Z Alpha 21 km"
+}
+
+test "a report that's refused can be corrected, or dropped" {
+  var desk = Desk.open([], 0)
+  desk.press("125\r")
+  expect desk.shows("That's beyond the end of the route.") and last_logged() == ""
+  desk.press("\x7f.5\rr99" + escape)
+  expect last_logged() == "2027-03-01T08:00:00Z Alpha 12.5 km" and desk.app.dialog is none
+}
+
+test "a report that can't be saved isn't shown, and can be tried again" {
+  var desk = Desk.open([], 0)
+  Fs.free_bytes = 0
+  desk.press("5\r")
+  expect desk.shows("Not saved") and desk.app.situation.column.placed.is_empty()
+  Fs.free_bytes = 1_000_000
+  desk.press("\r")
+  expect desk.shows("1 Alpha 1 5.0 km")
+}
+
+test "a report that follows a torn line is kept, and the torn one isn't" {
+  var desk = Desk.open([], 0)
+  io.save("log", "2027-03-01T08:00:00Z Bravo 12")
+  desk.press("5\r")
+  expect desk.shows("1 Alpha 1 5.0 km") and desk.shows("? Bravo silent")
 }
 
 test "a screen of any size can be drawn" (columns: u8, rows: u8) {

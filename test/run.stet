@@ -33,6 +33,11 @@ fn main() {
   wait_for(terminal, edit screen, "Waiting for the first report")
   io.append_lines("log", "{Clock.now()} Alpha 20 km\n{Clock.now()} Bravo 10 km\n")
   wait_for(terminal, edit screen, "Regroup at Well")
+
+  // Bravo reports that it has caught up.
+  terminal.add("\x1b[B19.5\r".bytes)
+  wait_for(terminal, edit screen, "TOGETHER")
+  if not io.read_text("log").ends_with(" Bravo 19.5 km\n") { panic("the report wasn't saved") }
   terminal.add("q".bytes)
 
   // Read to the end, since it can't end while the terminal's buffer is full.

@@ -1,4 +1,5 @@
 // The state of the interface, and what the coordinator can do to it.
+import unicode
 import zone { Zone }
 import ./entry { Entry }
 import ./logbook { Logbook }
@@ -7,7 +8,9 @@ import ./situation { Situation }
 import ./typed_report
 
 // A question that's open. It names its truck, since the table may change underneath it.
-pub type Dialog = report(Text)
+pub type Dialog = report(Text) | remove(Text) | add
+
+type Refusal { reason: Text }
 
 pub type App {
   pub readonly logbook: Logbook,
@@ -60,11 +63,18 @@ pub fn App.ask_for_report(edit self, typed: Str) {
   if @selected_name() is some(name) { @open(:report(name), typed) }
 }
 
+pub fn App.ask_to_remove(edit self) {
+  if @selected_name() is some(name) { @open(:remove(name)) }
+}
+
+pub fn App.ask_to_add(edit self) { @open(:add) }
+
 // The dialog only closes once its answer is in the log.
 pub fn App.confirm(edit self, now: Moment) {
   dialog = @dialog else return
-  answer = @answer(dialog, now.round_down(1s)) catch mistake {
-    @refusal = mistake.message
+  @update(now)
+  answer = @answer(dialog) catch refusal {
+    @refusal = refusal.reason
     return
   }
 
@@ -77,11 +87,26 @@ pub fn App.confirm(edit self, now: Moment) {
   @update(now)
 }
 
-fn App.answer(self, dialog: Dialog, now: Moment) -> Entry {
+fn App.answer(self, dialog: Dialog) -> Entry {
+  now = @situation.column.moment
   match dialog {
     :report(name) => {
-      report = typed_report.parse(@typed, @route().length, now, @local)
+      report = typed_report.parse(@typed, @route().length, now, @local) catch mistake {
+        fail Refusal { reason: mistake.message }
+      }
+
       Entry { time: report.time, event: :truck(name, :report(report.value)) }
     }
+    :remove(name) => Entry { time: now, event: :truck(name, :removed) }
+    :add => Entry { time: now, event: :truck(@new_call_sign(), :added) }
   }
+}
+
+fn App.new_call_sign(self) -> Text {
+  [name] = unicode.words(@typed) else fail Refusal { reason: "A call sign is one word." }
+  if @row_names().any(counted => unicode.name_key(counted) == unicode.name_key(name)) {
+    fail Refusal { reason: "{name} is already in the head count." }
+  }
+
+  name
 }

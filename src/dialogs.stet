@@ -14,7 +14,29 @@ pub fn show(edit app: App, now: Moment) {
       "Report from {name}",
       "Kilometres from the start. For a late report, add the time that it was for, as in 12.5 09:41.",
     )
+    :remove(name) => ask_for_yes(
+      edit app,
+      now,
+      "Remove {name} from the head count?",
+      "The front will no longer wait for it, and no room will be kept for it.",
+    )
+    :add => ask_for_text(
+      edit app,
+      now,
+      "Add a truck to the head count",
+      "Its call sign. This also brings back a truck that was removed.",
+    )
   }
+}
+
+// It takes y and not Enter, which a hurried coordinator is pressing all the time.
+fn ask_for_yes(edit app: App, now: Moment, title: Str, explanation: Str) {
+  ui.dialog("yes", title, width: width, () => {
+    ui.text(explanation)
+    if ui.is_pressed(:char('y')) { app.confirm(now) }
+    if ui.is_pressed(:char('n')) { app.close_dialog() }
+    footer(edit app, "y confirms, and n or Esc cancels.")
+  })
 }
 
 fn ask_for_text(edit app: App, now: Moment, title: Str, explanation: Str) {

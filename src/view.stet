@@ -41,6 +41,9 @@ fn log_keys(edit app: App) {
   for digit in "0123456789".chars {
     if ui.is_pressed(:char(digit)) { app.ask_for_report("{digit}") }
   }
+
+  if ui.is_pressed(:char('a'), help: "add") { app.ask_to_add() }
+  if ui.is_pressed(:char('x'), help: "remove") { app.ask_to_remove() }
 }
 
 fn title_bar(app: App) {

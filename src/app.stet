@@ -5,10 +5,11 @@ import ./entry { Entry }
 import ./logbook { Logbook }
 import ./route { Route }
 import ./situation { Situation }
+import ./track { Report }
 import ./typed_report
 
 // A question that's open. It names its truck, since the table may change underneath it.
-pub type Dialog = report(Text) | remove(Text) | add
+pub type Dialog = report(Text) | withdraw(Text, Report) | remove(Text) | add
 
 type Refusal { reason: Text }
 
@@ -63,6 +64,11 @@ pub fn App.ask_for_report(edit self, typed: Str) {
   if @selected_name() is some(name) { @open(:report(name), typed) }
 }
 
+pub fn App.ask_to_withdraw(edit self) {
+  truck = @situation.column.placed.get(@selected_row()) else return
+  @open(:withdraw(truck.name, truck.fix.last_report))
+}
+
 pub fn App.ask_to_remove(edit self) {
   if @selected_name() is some(name) { @open(:remove(name)) }
 }
@@ -97,6 +103,7 @@ fn App.answer(self, dialog: Dialog) -> Entry {
 
       Entry { time: report.time, event: :truck(name, :report(report.value)) }
     }
+    :withdraw(name, report) => Entry { time: report.time, event: :truck(name, :withdrawn) }
     :remove(name) => Entry { time: now, event: :truck(name, :removed) }
     :add => Entry { time: now, event: :truck(@new_call_sign(), :added) }
   }

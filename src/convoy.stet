@@ -41,6 +41,7 @@ fn Truck.apply(edit self, time: Moment, news: News) {
 
   match news {
     :report(position) => @reports.put(time, position)
+    :withdrawn => @reports.remove(time)
     :removed => @membership.put(time, false)
     :added => @membership.put(time, true)
   }

@@ -2,6 +2,7 @@
 import extra/term_ui as ui
 import ./app { App }
 import ./styles
+import ./units
 
 const width: ui.Length = :fixed(58)
 
@@ -13,6 +14,12 @@ pub fn show(edit app: App, now: Moment) {
       now,
       "Report from {name}",
       "Kilometres from the start. For a late report, add the time that it was for, as in 12.5 09:41.",
+    )
+    :withdraw(name, report) => ask_for_yes(
+      edit app,
+      now,
+      "Withdraw this report from {name}?",
+      "{units.exact_km(report.value)} km at {app.local.format("%H:%M:%S", report.time)}",
     )
     :remove(name) => ask_for_yes(
       edit app,

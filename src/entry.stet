@@ -6,8 +6,8 @@ import time
 import unicode
 import ./units { Metres }
 
-// What's said about one truck.
-pub type News = report(Metres) | removed | added
+// What's said about one truck. `withdrawn` takes back its report that has the entry's time.
+pub type News = report(Metres) | withdrawn | removed | added
 
 pub type Event = truck(Text, News)
 
@@ -28,6 +28,7 @@ pub fn parse(line: Str) -> Entry {
   moment = time.parse(stamp) else fail BadEntry.bad_time
   event: Event = match words[1..] {
     [name, km, "km"] => :truck(name, :report(distance(km)))
+    [name, "withdrawn"] => :truck(name, :withdrawn)
     [name, "removed"] => :truck(name, :removed)
     [name, "added"] => :truck(name, :added)
     else => fail BadEntry.bad_form
@@ -41,6 +42,7 @@ fn distance(km: Str) -> Metres { units.parse_km(km) else fail BadEntry.bad_dista
 pub fn Entry.line(self) -> Text {
   rest = match @event {
     :truck(name, :report(position)) => "{name} {units.exact_km(position)} km"
+    :truck(name, :withdrawn) => "{name} withdrawn"
     :truck(name, :removed) => "{name} removed"
     :truck(name, :added) => "{name} added"
   }

@@ -20,6 +20,10 @@ pub fn Timeline.put<T: Plain>(edit self, time: Moment, value: T) {
   }
 }
 
+pub fn Timeline.remove<T: Plain>(edit self, time: Moment) {
+  if @items.find_last_where(item => item.time == time) is some(place) { @items.remove(place) }
+}
+
 // Returns the last item that's dated at or before that moment.
 pub fn Timeline.latest<T: Plain>(self, moment: Moment) -> Dated<T>? {
   claim (result is none) == @items.all(item => item.time > moment)

@@ -42,6 +42,7 @@ fn log_keys(edit app: App) {
     if ui.is_pressed(:char(digit)) { app.ask_for_report("{digit}") }
   }
 
+  if ui.is_pressed(:char('w'), help: "withdraw") { app.ask_to_withdraw() }
   if ui.is_pressed(:char('a'), help: "add") { app.ask_to_add() }
   if ui.is_pressed(:char('x'), help: "remove") { app.ask_to_remove() }
 }

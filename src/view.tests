@@ -120,6 +120,23 @@ test "a report that follows a torn line is kept, and the torn one isn't" {
   expect desk.shows("1 Alpha 1 5.0 km") and desk.shows("? Bravo silent")
 }
 
+test "a mistyped report is withdrawn, even if a newer one arrives meanwhile" {
+  var desk = Desk.open(["0 Alpha 4 km", "5 Alpha 65 km"], 6)
+  desk.press("w")
+  expect desk.shows("65 km at 08:05:00")
+  io.append_lines("log", log_text(["6 Alpha 7 km"]))
+  desk.wait(tick)
+  desk.press("y")
+  expect last_logged() == "2027-03-01T08:05:00Z Alpha withdrawn"
+  expect desk.shows("1 Alpha 1 7.0 km » 30 km/h")
+}
+
+test "a truck whose only report is withdrawn stays in the head count" {
+  var desk = Desk.open(["0 Alpha 4 km"], 0)
+  desk.press("wyw")
+  expect desk.shows("3 trucks, 3 never heard.") and desk.app.dialog is none
+}
+
 test "a truck is only removed after y, and then needs no room" {
   var desk = Desk.open(["0 Alpha 5 km"], 0)
   desk.press(down + "x" + each("n", escape, "\r" + escape) + "y")

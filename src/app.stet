@@ -3,13 +3,19 @@ import unicode
 import zone { Zone }
 import ./entry { Entry }
 import ./logbook { Logbook }
-import ./route { Route }
+import ./route { Route, Stop }
 import ./situation { Situation }
 import ./track { Report }
 import ./typed_report
 
 // A question that's open. It names its truck, since the table may change underneath it.
-pub type Dialog = report(Text) | withdraw(Text, Report) | remove(Text) | add
+pub type Dialog =
+  | report(Text)
+  | withdraw(Text, Report)
+  | remove(Text)
+  | add
+  | hold(Stop)
+  | lift_hold(Stop)
 
 type Refusal { reason: Text }
 
@@ -75,6 +81,11 @@ pub fn App.ask_to_remove(edit self) {
 
 pub fn App.ask_to_add(edit self) { @open(:add) }
 
+pub fn App.ask_about_hold(edit self) {
+  if @situation.hold is some(called) { return @open(:lift_hold(called.stop)) }
+  if @situation.advice is :regroup(stop, _) { @open(:hold(stop)) }
+}
+
 // The dialog only closes once its answer is in the log.
 pub fn App.confirm(edit self, now: Moment) {
   dialog = @dialog else return
@@ -106,6 +117,15 @@ fn App.answer(self, dialog: Dialog) -> Entry {
     :withdraw(name, report) => Entry { time: report.time, event: :truck(name, :withdrawn) }
     :remove(name) => Entry { time: now, event: :truck(name, :removed) }
     :add => Entry { time: now, event: :truck(@new_call_sign(), :added) }
+    :hold(stop) => {
+      // The convoy has driven on while the question was open.
+      if @situation.advice.stop() != some(stop) {
+        fail Refusal { reason: "{stop.name} is no longer the place to regroup." }
+      }
+
+      Entry { time: now, event: :hold(stop.at) }
+    }
+    :lift_hold(_) => Entry { time: now, event: :hold_lifted }
   }
 }
 

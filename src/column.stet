@@ -1,5 +1,6 @@
 // The convoy at one moment: its order, its length and the truck that sets its pace.
 import ./convoy { Convoy, Truck }
+import ./hold
 import ./track { Fix, Report }
 import ./units { Metres, Speed }
 
@@ -34,10 +35,11 @@ pub fn Column.at(convoy: Convoy, moment: Moment) -> Column {
     }
   }
 
+  goal = hold.goal(convoy, moment)
   var placed = List<Placed>(), unheard = List<Text>()
   for _, truck in convoy.trucks {
     if not truck.is_counted(moment) { continue }
-    match place(convoy, truck, moment) {
+    match place(convoy, truck, moment, goal) {
       some(found) => placed.push(found)
       none => unheard.push(truck.name)
     }
@@ -48,27 +50,27 @@ pub fn Column.at(convoy: Convoy, moment: Moment) -> Column {
   Column { moment, placed, unheard }
 }
 
-fn place(convoy: Convoy, truck: Truck, moment: Moment) -> Placed? {
+fn place(convoy: Convoy, truck: Truck, moment: Moment, goal: Metres) -> Placed? {
   claim if result is some(found) {
     found.name == truck.name and track.is_honest(found.fix, truck.reports, moment)
   }
 
   last = try truck.reports.latest(moment)
   is_silent = not convoy.is_fresh(last, moment)
-  limit = if is_silent { unseen_limit(convoy, last, moment) } else { convoy.route.length }
+  limit = if is_silent { unseen_limit(convoy, last, moment, goal) } else { goal }
   fix = try track.fix_at(truck.reports, moment, convoy.route, limit)
   Placed { name: truck.name, fix, is_silent }
 }
 
 // How far a silent truck can have driven without being seen. That's up to the nearest truck that's
 // still heard, and that wasn't behind it at its last report.
-fn unseen_limit(convoy: Convoy, last: Report, moment: Moment) -> Metres {
-  var limit = convoy.route.length
+fn unseen_limit(convoy: Convoy, last: Report, moment: Moment, goal: Metres) -> Metres {
+  var limit = goal
   for _, other in convoy.trucks {
     newest = other.reports.latest(moment) else continue
     if not convoy.is_fresh(newest, moment) or not other.is_counted(moment) { continue }
-    then = track.fix_at(other.reports, last.time, convoy.route, convoy.route.length) else continue
-    now = track.fix_at(other.reports, moment, convoy.route, convoy.route.length) else continue
+    then = track.fix_at(other.reports, last.time, convoy.route, goal) else continue
+    now = track.fix_at(other.reports, moment, convoy.route, goal) else continue
     if then.position >= last.value { limit = min(limit, now.position) }
   }
 

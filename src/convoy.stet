@@ -48,7 +48,13 @@ fn Truck.apply(edit self, time: Moment, news: News) {
 }
 
 // The trucks are keyed by `unicode.name_key`, so the case of a call sign doesn't matter.
-pub type Convoy { pub readonly route: Route, pub readonly trucks: Map<Text, Truck> }
+pub type Convoy {
+  pub readonly route: Route,
+  pub readonly trucks: Map<Text, Truck>,
+  // The stop that the front is told to wait at, as an index into the route's, or none once it's let
+  // go.
+  pub readonly holds: Timeline<Size?> = Timeline.new(),
+}
 
 pub fn Convoy.new(take route: Route) -> Convoy {
   var trucks = Map<Text, Truck>()
@@ -73,6 +79,11 @@ pub fn Convoy.apply(edit self, entry: Entry) {
       key = unicode.name_key(name)
       @trucks.get_or_insert_by(key, () => Truck { name, is_listed: false }).apply(entry.time, news)
     }
+    :hold(place) => {
+      index = @route.stops.find_where(stop => stop.at == place) else fail BadEntry.no_stop
+      @holds.put(entry.time, index)
+    }
+    :hold_lifted => @holds.put(entry.time, none)
   }
 }
 

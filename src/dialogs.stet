@@ -33,6 +33,18 @@ pub fn show(edit app: App, now: Moment) {
       "Add a truck to the head count",
       "Its call sign. This also brings back a truck that was removed.",
     )
+    :hold(stop) => ask_for_yes(
+      edit app,
+      now,
+      "Hold the front at {stop.name}?",
+      "Confirm once you've told the leader to wait there.",
+    )
+    :lift_hold(stop) => ask_for_yes(
+      edit app,
+      now,
+      "Lift the hold at {stop.name}?",
+      "Confirm once you've told the leader to drive on.",
+    )
   }
 }
 

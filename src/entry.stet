@@ -9,7 +9,8 @@ import ./units { Metres }
 // What's said about one truck. `withdrawn` takes back its report that has the entry's time.
 pub type News = report(Metres) | withdrawn | removed | added
 
-pub type Event = truck(Text, News)
+// `hold` says that the front has been told to wait, at the stop that's that far along.
+pub type Event = truck(Text, News) | hold(Metres) | hold_lifted
 
 // The time is in whole seconds.
 pub data Entry { time: Moment, event: Event }
@@ -20,6 +21,7 @@ pub table BadEntry | message: Str {
   bad_distance     | "its distance isn't a number of kilometres"
   bad_form         | "expected TIME TRUCK N km"
   off_route        | "its distance is beyond the end of the route"
+  no_stop          | "the route has no stop at that distance"
 }
 
 pub fn parse(line: Str) -> Entry {
@@ -31,6 +33,8 @@ pub fn parse(line: Str) -> Entry {
     [name, "withdrawn"] => :truck(name, :withdrawn)
     [name, "removed"] => :truck(name, :removed)
     [name, "added"] => :truck(name, :added)
+    ["hold", "at", km, "km"] => :hold(distance(km))
+    ["hold", "lifted"] => :hold_lifted
     else => fail BadEntry.bad_form
   }
 
@@ -45,6 +49,8 @@ pub fn Entry.line(self) -> Text {
     :truck(name, :withdrawn) => "{name} withdrawn"
     :truck(name, :removed) => "{name} removed"
     :truck(name, :added) => "{name} added"
+    :hold(place) => "hold at {units.exact_km(place)} km"
+    :hold_lifted => "hold lifted"
   }
 
   "{time.Timestamp.of(@time)} {rest}"

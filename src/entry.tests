@@ -20,6 +20,13 @@ fn expect_whole_or_refused(entry: Entry) {
 }
 
 test "a line reads back, and no shorter part of it is an entry" (second: u32, news: News) {
-  name = each("Alpha", "7", "km", "removed", "Éclair")
+  name = each("Alpha", "7", "km", "hold", "removed", "Éclair")
   expect_whole_or_refused(Entry { time: Moment.from_seconds(second), event: :truck(name, news) })
+}
+
+test "so does a hold's" (place: Metres) {
+  expect_whole_or_refused(Entry {
+    time: minute(0),
+    event: each(Event.hold(place), Event.hold_lifted),
+  })
 }

@@ -1,21 +1,28 @@
 // Everything that the screen says about the convoy, worked out for one moment.
 import ./column { Column }
 import ./convoy { Convoy }
+import ./hold { Hold }
 import ./radio { Link }
 import ./regroup { Wait }
 import ./route { Stop }
 
-pub type Advice = no_reports | no_place | regroup(Stop, Wait)
+pub type Advice = no_reports | no_place | regroup(Stop, Wait) | holding(Stop, Wait)
 
 pub fn Advice.stop(self) -> Stop? {
   match self {
-    :regroup(stop, _) => stop
+    :regroup(stop, _) | :holding(stop, _) => stop
     :no_reports | :no_place => none
   }
 }
 
 // `links` has an item for each of the column's placed trucks, and `pace_setter` is one's index.
-pub data Situation { column: Column, links: List<Link?>, pace_setter: Size?, advice: Advice }
+pub data Situation {
+  column: Column,
+  links: List<Link?>,
+  pace_setter: Size?,
+  hold: Hold?,
+  advice: Advice,
+}
 
 pub fn Situation.at(convoy: Convoy, moment: Moment) -> Situation {
   claim result.column.moment == moment
@@ -32,6 +39,10 @@ pub fn Situation.at(convoy: Convoy, moment: Moment) -> Situation {
       })
   }
 
+  claim if result.advice is :holding(stop, _) {
+    stop.room >= convoy.trucks.values().count(truck => truck.is_counted(moment))
+  }
+
   claim if result.advice is :no_place {
     not convoy.route.stops.any(stop => regroup.will_do(stop, result.column))
   }
@@ -41,7 +52,8 @@ pub fn Situation.at(convoy: Convoy, moment: Moment) -> Situation {
   column = Column.at(convoy, moment)
   Situation {
     links: radio.links(column, convoy.route.radio_range),
-    pace_setter: column.pace_setter(convoy.route.length),
+    pace_setter: column.pace_setter(hold.goal(convoy, moment)),
+    hold: Hold.at(convoy, moment),
     advice: advise(convoy, column),
     column,
   }
@@ -49,6 +61,10 @@ pub fn Situation.at(convoy: Convoy, moment: Moment) -> Situation {
 
 fn advise(convoy: Convoy, column: Column) -> Advice {
   if column.placed.is_empty() { return :no_reports }
+  if hold.stop_in_force(convoy, column.moment) is some(held) {
+    return :holding(held, regroup.wait_at(held.at, column, convoy.route.planned_speed))
+  }
+
   stop = regroup.recommend(convoy.route.stops, column) else return :no_place
   :regroup(stop, regroup.wait_at(stop.at, column, convoy.route.planned_speed))
 }

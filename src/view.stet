@@ -43,6 +43,8 @@ fn log_keys(edit app: App) {
   }
 
   if ui.is_pressed(:char('w'), help: "withdraw") { app.ask_to_withdraw() }
+  hold_help = if app.situation.hold is none { "hold" } else { "lift hold" }
+  if ui.is_pressed(:char('h'), help: hold_help) { app.ask_about_hold() }
   if ui.is_pressed(:char('a'), help: "add") { app.ask_to_add() }
   if ui.is_pressed(:char('x'), help: "remove") { app.ask_to_remove() }
 }

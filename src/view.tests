@@ -171,6 +171,36 @@ test "with every truck removed, one can still be added" {
   expect desk.app.row_names() == ["Echo"]
 }
 
+test "a hold is called, counts down as the trucks come in, and is lifted" {
+  var desk = Desk.open(split, 6)
+  desk.press("hy")
+  expect last_logged() == "2027-03-01T08:06:00Z hold at 30 km"
+  expect desk.shows("Holding at Well")
+    and desk.shows("Alpha gets there in ~15 min, and waits ~48 min")
+
+  io.append_lines("log", log_text(["36 Alpha 30.1 km", "36 Bravo 29.9 km", "36 Charlie 19 km"]))
+  desk.wait(30m)
+  expect desk.shows("2 of 3 reported there. It's ~33 min more for Charlie, until ~09:09.")
+
+  // Charlie is estimated to be there, but only its report says so.
+  desk.wait(40m)
+  expect desk.shows("2 of 3 reported there. Waiting to hear from the rest.")
+  desk.press(down + down + "30\r")
+  expect desk.shows("Every truck has reported there.")
+
+  desk.press("hy")
+  expect last_logged() == "2027-03-01T09:16:00Z hold lifted" and desk.app.situation.hold is none
+}
+
+test "a hold isn't called at a stop that the leader reached while the question was open" {
+  var desk = Desk.open(["0 Alpha 29 km"], 0)
+  desk.press("h")
+  desk.wait(3m)
+  desk.press("y")
+  expect desk.shows("Well is no longer the place to regroup.")
+    and not last_logged().contains("hold")
+}
+
 test "a screen of any size can be drawn" (columns: u8, rows: u8) {
   var desk = Desk.open(split, 6, (Int(columns), Int(rows)))
   desk.wait(tick)

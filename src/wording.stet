@@ -75,6 +75,15 @@ pub fn advice(now: Situation, local: Zone) -> List<Text> {
       verb = if now.cohesion() is :split(_) { "Regroup at" } else { "If needed, regroup at" }
       ["{verb} {place(stop)}.", journey(now, wait, local)] + doubts(wait)
     }
+    :holding(stop, wait) => {
+      progress = if wait.leader_due_in > 0s {
+        journey(now, wait, local)
+      } else {
+        gathering(now, stop, wait, local)
+      }
+
+      ["Holding at {place(stop)}.", progress] + doubts(wait)
+    }
   }
 }
 
@@ -87,6 +96,17 @@ fn journey(now: Situation, wait: Wait, local: Zone) -> Text {
   }
 
   "{arrival}, and waits ~{span(wait.length)} for {last_arrival(now, wait, local)}."
+}
+
+fn gathering(now: Situation, stop: Stop, wait: Wait, local: Zone) -> Text {
+  arrived = now.column.placed.count(truck => regroup.has_reported_at(truck, stop.at))
+  if arrived == now.column.head_count() {
+    return "Every truck has reported there. The front can go on."
+  }
+
+  tally = "{arrived} of {now.column.head_count()} reported there."
+  if wait.length == 0s { return "{tally} Waiting to hear from the rest." }
+  "{tally} It's ~{span(wait.length)} more for {last_arrival(now, wait, local)}."
 }
 
 fn last_arrival(now: Situation, wait: Wait, local: Zone) -> Text {

@@ -1,0 +1,38 @@
+import ./entry { Entry }
+import ./samples { convoy_after, minute }
+import ./situation { Situation }
+
+// The front is told to wait at Well, which is at 30 km and has room for 3.
+const called: [Str; 2] = ["0 Alpha 29 km", "0 hold at 30 km"]
+
+fn after(more: [Str], now: Int) -> Situation {
+  Situation.at(convoy_after(called + more), minute(now))
+}
+
+test "an estimate stops at the hold, until that's lifted" {
+  expect after(["5 hold lifted"], 4).column.placed[0].fix.position == 30_000
+  expect after(["5 hold lifted"], 4).advice is :holding(Stop { at: 30_000, .. }, _)
+  expect after(["5 hold lifted"], 5).advice is :regroup(Stop { at: 60_000, .. }, _)
+}
+
+test "a hold is void once a truck reports from beyond where it could be parked" {
+  expect after(["4 Alpha 30.2 km"], 4).hold?.standing == some(:in_force)
+  now = after(["4 Bravo 30.201 km"], 4)
+  expect now.hold?.standing == some(:passed_by("Bravo"))
+  expect now.advice is :regroup(Stop { at: 60_000, .. }, _)
+}
+
+test "a removed truck can go on ahead" {
+  expect after(["4 Bravo 35 km", "4 Bravo removed"], 4).hold?.standing == some(:in_force)
+}
+
+test "a hold is void once the head count outgrows the stop" {
+  now = after(["1 Delta added"], 1)
+  expect now.hold?.standing == some(:too_small)
+    and now.advice is :regroup(Stop { at: 60_000, .. }, _)
+}
+
+test "a hold has to be at a stop" {
+  var convoy = convoy_after([])
+  expect convoy.apply(Entry { time: minute(0), event: :hold(31_000) }) fails :no_stop
+}

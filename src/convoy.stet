@@ -92,6 +92,20 @@ pub fn Convoy.is_fresh(self, report: Report, moment: Moment) -> Bool {
   moment - report.time <= @route.silent_after
 }
 
+// The times of the earliest and the latest entries that still stand.
+pub fn Convoy.period(self) -> (Moment, Moment)? {
+  var times = @holds.ends()
+  for _, truck in @trucks { times.append(truck.reports.ends() + truck.membership.ends()) }
+  (try times.min(), try times.max())
+}
+
+// The trucks that someone has taken out of the head count.
+pub fn Convoy.removed(self, moment: Moment) -> List<Text> {
+  @trucks.filter_map((_, truck) => {
+    if truck.membership.latest(moment)?.value == some(false) { truck.name } else { none }
+  })
+}
+
 spec fn is_removal_of(entry: Entry, key: Str) -> Bool {
   entry.event is :truck(name, :removed) and unicode.name_key(name) == key
 }

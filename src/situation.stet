@@ -20,6 +20,7 @@ pub data Situation {
   column: Column,
   links: List<Link?>,
   pace_setter: Size?,
+  removed: List<Text>,
   hold: Hold?,
   advice: Advice,
 }
@@ -53,6 +54,7 @@ pub fn Situation.at(convoy: Convoy, moment: Moment) -> Situation {
   Situation {
     links: radio.links(column, convoy.route.radio_range),
     pace_setter: column.pace_setter(hold.goal(convoy, moment)),
+    removed: convoy.removed(moment),
     hold: Hold.at(convoy, moment),
     advice: advise(convoy, column),
     column,

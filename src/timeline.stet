@@ -24,6 +24,11 @@ pub fn Timeline.remove<T: Plain>(edit self, time: Moment) {
   if @items.find_last_where(item => item.time == time) is some(place) { @items.remove(place) }
 }
 
+// The first time and the last, if there are any.
+pub fn Timeline.ends<T: Plain>(self) -> List<Moment> {
+  if @items.is_empty() { [] } else { [@items[0].time, @items[@items.size - 1].time] }
+}
+
 // Returns the last item that's dated at or before that moment.
 pub fn Timeline.latest<T: Plain>(self, moment: Moment) -> Dated<T>? {
   claim (result is none) == @items.all(item => item.time > moment)

@@ -1,6 +1,7 @@
 // What the screen shows, and what each key does.
 import extra/term_ui as ui
 import extra/tui { Color, Run, Style }
+import ./alerts
 import ./app { App }
 import ./dialogs
 import ./pictures
@@ -28,6 +29,8 @@ pub fn show(edit app: App, now: Moment) {
       truck_table.show(edit app)
     })
   })
+
+  for alert in alerts.all(app) { ui.text(" ! {alert}", style: styles.caution) }
 
   log_keys(edit app)
   if ui.is_pressed(:char('q'), help: "quit") { ui.quit() }

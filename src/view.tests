@@ -145,7 +145,7 @@ test "a truck is only removed after y, and then needs no room" {
   expect desk.shows("Remove Bravo from the head count?")
   desk.press("y")
   expect last_logged() == "2027-03-01T08:00:00Z Bravo removed"
-  expect desk.shows("2 trucks") and desk.shows("regroup at Ford")
+  expect desk.shows("2 trucks (Bravo removed), 1 never heard.") and desk.shows("regroup at Ford")
 }
 
 test "a truck is added, or brought back with its reports" {
@@ -199,6 +199,42 @@ test "a hold isn't called at a stop that the leader reached while the question w
   desk.press("y")
   expect desk.shows("Well is no longer the place to regroup.")
     and not last_logged().contains("hold")
+}
+
+fn alerts_after(lines: [Str], at: Int) -> List<Text> { alerts.all(Desk.open(lines, at).app) }
+
+test "an ordinary split has no alerts" { expect alerts_after(split, 6).is_empty() }
+
+test "each reason for doubt has its alert" {
+  expect alerts_after(["0 hold at 30 km", "1 Alpha 31 km"], 1)
+    == ["The hold at Well is void: Alpha has passed it."]
+  expect alerts_after(["0 hold at 20 km"], 1)
+    == ["The hold at Ford is void: it only has room for 2."]
+  expect alerts_after(["0 Alpha 3 km", "20 Bravo 2 km"], 20)
+    == ["Alpha is shown leading, but hasn't been heard since km 3.0."]
+  expect alerts_after(["0 Alpha 3 km", "6 Alpha 63 km"], 6)
+    == ["Alpha's reports mean 600 km/h. Is one of them wrong?"]
+  expect alerts_after(["180 Alpha 3 km"], 0)
+    == ["Entries dated up to 3 h 00 min from now don't count yet. Is a clock wrong?"]
+  expect alerts_after(["0 Alpha", "0 Alpha 3 km", "0 Bravo 3"], 0)
+    == ["Skipped log line 3, and 1 before it: expected TIME TRUCK N km."]
+}
+
+test "a call sign outside the head count is pointed out while it's heard" {
+  lines: List<Str> = ["0 Alfa 3 km", "0 Bravo 1 km", "1 Bravo removed", "2 Bravo 2 km"]
+  expect alerts_after(lines[..3], 1) == ["Heard, but not in the head count: Alfa."]
+  expect alerts_after(lines, 2) == ["Heard, but not in the head count: Bravo, Alfa."]
+  expect alerts_after(lines, 13).is_empty()
+}
+
+test "the convoy stays on the screen while the log can't be read" {
+  var desk = Desk.open(split, 6)
+  io.rename("log", "moved")
+  desk.wait(tick)
+  expect desk.shows("! New reports can't be read") and desk.shows("1 Alpha 1 20.0 km")
+  io.rename("moved", "log")
+  desk.wait(tick)
+  expect not desk.shows("!")
 }
 
 test "a screen of any size can be drawn" (columns: u8, rows: u8) {

@@ -50,6 +50,7 @@ pub fn names(all: [Text]) -> Text {
 
 pub fn head_count(now: Situation) -> Text {
   var text = now.column.head_count().with_noun("truck", "trucks")
+  if not now.removed.is_empty() { text.add(" ({names(now.removed)} removed)") }
   if now.silent_count() > 0 { text.add(", {now.silent_count()} silent") }
   if not now.column.unheard.is_empty() { text.add(", {now.column.unheard.size} never heard") }
   text

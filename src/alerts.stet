@@ -1,0 +1,85 @@
+// Reasons to doubt what the screen shows. The most serious come first.
+import ./app { App }
+import ./convoy { Convoy }
+import ./hold { Hold }
+import ./logbook { Contents }
+import ./situation { Situation }
+import ./wording
+
+// No supply truck is this fast, so such a pace comes from a wrong report.
+const unlikely_speed = 130_000
+
+pub fn all(app: App) -> List<Text> {
+  (now, contents) = (app.situation, app.logbook.contents)
+  found: List<Text?> = [
+    app.log_problem.map(problem => "New reports can't be read: {problem}"),
+    void_hold(now.hold),
+    silent_leader(now),
+    unlikely_pace(now),
+    strangers(contents.convoy, now.column.moment),
+    dated_ahead(app),
+    skipped_lines(contents),
+    if contents.is_unfinished { "The log's last line is unfinished or wrong." } else { none },
+  ]
+
+  found.filter_map(alert => alert)
+}
+
+fn void_hold(called: Hold?) -> Text? {
+  Hold { stop, standing } = try called
+  match standing {
+    :in_force => none
+    :too_small => "The hold at {stop.name} is void: it only has room for {stop.room}."
+    :passed_by(name) => "The hold at {stop.name} is void: {name} has passed it."
+  }
+}
+
+fn silent_leader(now: Situation) -> Text? {
+  leader = try now.column.placed.first()
+  if not leader.is_silent { return none }
+  "{leader.name} is shown leading, but hasn't been heard since km {wording.km(leader.fix.last_report.value)}."
+}
+
+fn unlikely_pace(now: Situation) -> Text? {
+  for truck in now.column.placed {
+    if truck.fix.pace is :moving(speed) and speed > unlikely_speed {
+      return "{truck.name}'s reports mean {wording.km_per_hour(speed)}. Is one of them wrong?"
+    }
+  }
+
+  none
+}
+
+// Call signs that were heard lately, though they were never added, or since they were removed.
+fn strangers(convoy: Convoy, moment: Moment) -> Text? {
+  names: List<Text> = convoy.trucks.filter_map((_, truck) => {
+    last = try truck.reports.latest(moment)
+    is_news = truck.membership.latest(moment).map(change => change.time < last.time) else true
+    if is_news and convoy.is_fresh(last, moment) and not truck.is_counted(moment) {
+      truck.name
+    } else {
+      none
+    }
+  })
+
+  if names.is_empty() { none } else { "Heard, but not in the head count: {wording.names(names)}." }
+}
+
+// Clocks that differ by under a minute aren't worth an alert.
+fn dated_ahead(app: App) -> Text? {
+  (_, last) = try app.logbook.contents.convoy.period()
+  ahead = last - app.situation.column.moment
+  if ahead < 1m { return none }
+  "Entries dated up to {wording.span(ahead)} from now don't count yet. Is a clock wrong?"
+}
+
+fn skipped_lines(contents: Contents) -> Text? {
+  last = try contents.skipped.last()
+  others = if contents.skipped.size > 1 {
+    ", and {contents.skipped.size - 1} before it"
+  } else {
+    ""
+  }
+
+  "Skipped log line {last.line_number}{others}: {last.reason.message}."
+}

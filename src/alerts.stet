@@ -67,6 +67,7 @@ fn strangers(convoy: Convoy, moment: Moment) -> Text? {
 
 // Clocks that differ by under a minute aren't worth an alert.
 fn dated_ahead(app: App) -> Text? {
+  if app.replay is not none { return none }
   (_, last) = try app.logbook.contents.convoy.period()
   ahead = last - app.situation.column.moment
   if ahead < 1m { return none }

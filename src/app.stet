@@ -3,6 +3,7 @@ import unicode
 import zone { Zone }
 import ./entry { Entry }
 import ./logbook { Logbook }
+import ./replay { Replay }
 import ./route { Route, Stop }
 import ./situation { Situation }
 import ./track { Report }
@@ -23,6 +24,8 @@ pub type App {
   pub readonly logbook: Logbook,
   pub readonly local: Zone,
   pub readonly situation: Situation,
+  // A replay has its own clock, and adds nothing to the log.
+  pub replay: Replay? = none,
   // Why the log couldn't be read, the last time that it was tried.
   pub readonly log_problem: Text? = none,
   // The selection is a name, so it stays on its truck when the order changes.
@@ -38,13 +41,20 @@ pub fn App.new(take logbook: Logbook, take local: Zone, now: Moment) -> App {
   App { logbook, local, situation }
 }
 
+// Returns none if the log has nothing to replay.
+pub fn App.replaying(take logbook: Logbook, take local: Zone) -> App? {
+  (start, end) = try logbook.contents.convoy.period()
+  App { ..App.new(logbook, local, start), replay: Replay.new(start, end) }
+}
+
 pub fn App.route(self) -> read Route { @logbook.contents.convoy.route }
 
-// Reads what's new in the log, and moves the display on to that moment.
+// Reads what's new in the log, and moves the display on to now, or to the replay's moment.
 pub fn App.update(edit self, now: Moment) {
   @log_problem = none
   @logbook.refresh() catch e { @log_problem = "{e}" }
-  @situation = Situation.at(@logbook.contents.convoy, now.round_down(1s))
+  moment = @replay?.moment else now
+  @situation = Situation.at(@logbook.contents.convoy, moment.round_down(1s))
 }
 
 // The rows of the table: the column from the front, and then the trucks that have never reported.

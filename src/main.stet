@@ -1,4 +1,4 @@
-// convoy ROUTE LOG
+// convoy ROUTE LOG [--replay]
 //
 // Shows a relief convoy's order, its radio groups and where it should regroup.
 import cli
@@ -14,7 +14,11 @@ import ./route
 import ./view
 
 // Follows a convoy along ROUTE, by the reports in LOG. Those that you type are added to LOG.
-data Options { route: cli.File, log: cli.File }
+data Options {
+  route: cli.File,
+  log: cli.File,
+  replay: Bool,  // watch LOG from its start, at a minute each second, and change nothing
+}
 
 Options is cli.Cli { route as "ROUTE", log as "LOG" }
 
@@ -37,7 +41,8 @@ fn load(options: Options) -> App {
   }
 
   local = zone.local(system.time_zone()) catch e { fail Failure { message: "{e}" } }
-  App.new(opened, local, Clock.now())
+  if not options.replay { return App.new(opened, local, Clock.now()) }
+  App.replaying(opened, local) else fail Failure { message: "the log has nothing to replay" }
 }
 
 // The state grows with the log, so it isn't copied for each event. Nothing is lost if the program

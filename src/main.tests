@@ -49,3 +49,9 @@ test "it says which line of the route is wrong" {
   expect main() == 1
   expect Log.lines == ["convoy: can't use the route: line 2: expected length N km"]
 }
+
+test "there's no replay of a log that isn't there" {
+  Env.arguments = ["route", "other", "--replay"]
+  Stdin.after(1s, "q")
+  expect main() == 1 and Log.lines == ["convoy: the log has nothing to replay"]
+}

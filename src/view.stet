@@ -12,11 +12,15 @@ import ./units
 import ./wording
 
 const tick = 500ms
+const replay_step = 5m
 const rows_for_pictures = 19
 
 // This runs again after every key or timer, so it only changes the state inside a handler.
 pub fn show(edit app: App, now: Moment) {
-  if ui.every("tick", tick) { app.update(now) }
+  if ui.every("tick", tick) {
+    if edit app.replay is some(replay) { replay.play_for(tick) }
+    app.update(now)
+  }
 
   title_bar(app)
   ui.with_size((_, rows) => {
@@ -32,7 +36,7 @@ pub fn show(edit app: App, now: Moment) {
 
   for alert in alerts.all(app) { ui.text(" ! {alert}", style: styles.caution) }
 
-  log_keys(edit app)
+  if app.replay is none { log_keys(edit app) } else { replay_keys(edit app, now) }
   if ui.is_pressed(:char('q'), help: "quit") { ui.quit() }
   ui.key_help()
   dialogs.show(edit app, now)
@@ -52,13 +56,39 @@ fn log_keys(edit app: App) {
   if ui.is_pressed(:char('x'), help: "remove") { app.ask_to_remove() }
 }
 
+fn replay_keys(edit app: App, now: Moment) {
+  edit replay = app.replay else return
+  if ui.is_pressed(:char(' '), help: if replay.is_paused { "play" } else { "pause" }) {
+    replay.toggle_pause()
+  } else if ui.is_pressed(:left, help: "5 min back") {
+    replay.skip(-replay_step)
+  } else if ui.is_pressed(:right, help: "5 min on") {
+    replay.skip(replay_step)
+  } else {
+    return
+  }
+
+  app.update(now)
+}
+
+fn mode(app: App) -> Text {
+  replay = app.replay else return "LIVE"
+  if replay.moment == replay.end {
+    "REPLAY ENDED"
+  } else if replay.is_paused {
+    "REPLAY PAUSED"
+  } else {
+    "REPLAY"
+  }
+}
+
 fn title_bar(app: App) {
   style = Style { reverse: true, bold: true }
   clock = app.local.format("%a %H:%M:%S", app.situation.column.moment)
   ui.row(gap: 2, padding: (1, 0), style: style, () => {
     ui.label(app.route().name, style: style, width: :fill)
     ui.label("~ ○ estimate", style: Style { reverse: true })
-    ui.label(clock, style: style)
+    ui.label("{mode(app)} {clock}", style: style)
   })
 }
 

@@ -8,6 +8,8 @@ import ./samples { log_text, minute, sample_route }
 with Fs, Disk, FileInfo, FileControl = FakeDisk.new()
 
 const down = "\x1b[B"
+const right = "\x1b[C"
+const left = "\x1b[D"
 const escape = "\x1b"
 
 // At minute 6, Charlie is out of range and slowest.
@@ -51,7 +53,7 @@ fn last_logged() -> Text { io.read_text("log").lines().last() else "" }
 
 test "the screen has the order, the groups, the pace and the advice" {
   var desk = Desk.open(split, 6)
-  expect desk.shows("Port to Camp ~ ○ estimate Mon 08:06:00")
+  expect desk.shows("Port to Camp ~ ○ estimate LIVE Mon 08:06:00")
   expect desk.shows("SPLIT INTO 2 GROUPS 3 trucks. Radios reach 4 km.")
   expect desk.shows("The column is ~11.0 km long. Charlie sets the pace: 20 km/h.")
   expect desk.shows("Regroup at Well, km 30.0, with room for 3.")
@@ -235,6 +237,40 @@ test "the convoy stays on the screen while the log can't be read" {
   io.rename("moved", "log")
   desk.wait(tick)
   expect not desk.shows("!")
+}
+
+fn Desk.replaying(lines: [Str]) -> Desk {
+  var desk = Desk.open(lines, 9999)
+  desk.app = App.replaying(Logbook.open("log", sample_route()), Zone.new_utc())
+    else panic("the log is empty")
+  desk
+}
+
+test "a replay shows only what was known at its moment" {
+  var desk = Desk.replaying(split)
+  expect desk.shows("REPLAY Mon 08:00:00")
+    and desk.shows("1 Alpha 1 16.0 km")
+    and not desk.shows("!")
+  desk.wait(tick)
+  desk.wait(tick)
+  expect desk.shows("REPLAY Mon 08:01:00") and desk.shows("1 Alpha 1 ~16.5 km (30 km/h) 16.0 km")
+}
+
+test "a replay can be paused, and stepped as far as either end" {
+  var desk = Desk.replaying(split)
+  desk.press(" " + right)
+  desk.wait(tick)
+  expect desk.shows("REPLAY PAUSED Mon 08:05:00")
+  desk.press(right)
+  expect desk.shows("REPLAY ENDED Mon 08:06:00")
+  desk.press(left + left)
+  expect desk.shows("REPLAY PAUSED Mon 08:00:00")
+}
+
+test "a replay never adds to the log" {
+  var desk = Desk.replaying(split)
+  desk.press("5\rxywyhyaDelta\r")
+  expect io.read_text("log") == log_text(split)
 }
 
 test "a screen of any size can be drawn" (columns: u8, rows: u8) {

@@ -79,6 +79,11 @@ fn unseen_limit(convoy: Convoy, last: Report, moment: Moment, goal: Metres) -> M
 
 pub fn Column.head_count(self) -> Int { @placed.size + @unheard.size }
 
+// Whether that place is still ahead of the leader.
+pub fn Column.is_short_of(self, place: Metres) -> Bool {
+  @placed.is_empty() or @placed[0].fix.position < place
+}
+
 // The distance from the leader to the last truck that has a position.
 pub fn Column.length(self) -> Metres? {
   claim (result is none) == @placed.is_empty()

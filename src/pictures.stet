@@ -17,8 +17,11 @@ fn Scale.column(self, position: Metres) -> Int {
   ((position - @start) * @last_column + @length / 2) / @length
 }
 
-fn truck_mark(truck: Placed) -> Str {
-  if truck.is_silent { "?" } else if truck.fix.is_estimate { "○" } else { "●" }
+// Trucks that share a cell get the mark of the least certain, so that an estimate can't hide behind
+// a report.
+fn mark_for(trucks: [Placed]) -> Str {
+  if trucks.any(truck => truck.is_silent) { return "?" }
+  if trucks.any(truck => truck.fix.is_estimate) { "○" } else { "●" }
 }
 
 fn draw_line(edit frame: Frame, row: Int, from: Int, to: Int, stroke: Str, style: Style) {
@@ -37,20 +40,22 @@ pub fn draw_route(edit frame: Frame, now: Situation, route: Route) {
     frame.put(scale.column(stop.at), 0, mark, stop_style(stop, now))
   }
 
-  for index, truck in reverse now.column.placed {
-    frame.put(
-      scale.column(truck.fix.position),
-      0,
-      truck_mark(truck),
-      styles.truck(now.links[index]),
-    )
+  var index = 0
+  for together in now.column.placed.chunks_by(truck => scale.column(truck.fix.position)) {
+    column = scale.column(together[0].fix.position)
+    frame.put(column, 0, mark_for(together), styles.truck(now.links[index]))
+    index += together.size
   }
 
   if chosen is some(stop) { frame.put(scale.column(stop.at), 0, "◆", styles.chosen) }
 
-  // Where names would overlap, the chosen stop comes first, and then those that are still ahead.
+  // Where names would overlap, the chosen stop comes first, and then others that would do.
   var taken = List<(Int, Int)>()
-  for stop in route.stops.sorted_by(stop => (some(stop) != chosen, not is_ahead(stop, now))) {
+  by_rank = route.stops.sorted_by(stop => {
+    (some(stop) != chosen, not is_usable(stop, now), not now.column.is_short_of(stop.at))
+  })
+
+  for stop in by_rank {
     label = "{stop.name} ({stop.room})"
     width = tui.display_width(label)
     start = max(min(scale.column(stop.at) - width / 2, frame.columns - width), 0)
@@ -60,17 +65,13 @@ pub fn draw_route(edit frame: Frame, now: Situation, route: Route) {
   }
 }
 
-fn is_ahead(stop: Stop, now: Situation) -> Bool {
-  now.column.placed.first().map(leader => stop.at > leader.fix.position) else true
+fn is_usable(stop: Stop, now: Situation) -> Bool {
+  now.column.is_short_of(stop.at) and stop.room >= now.column.head_count()
 }
 
 fn stop_style(stop: Stop, now: Situation) -> Style {
   if some(stop) == now.advice.stop() { return styles.chosen }
-  if is_ahead(stop, now) and stop.room >= now.column.head_count() {
-    styles.plain
-  } else {
-    styles.faint
-  }
+  if is_usable(stop, now) { styles.plain } else { styles.faint }
 }
 
 pub fn draw_column(edit frame: Frame, now: Situation, range: Metres) {
@@ -103,7 +104,7 @@ fn draw_trucks(edit frame: Frame, now: Situation, scale: Scale) {
   for together in now.column.placed.chunks_by(truck => scale.column(truck.fix.position)) {
     (first, style) = (together[0], styles.truck(now.links[index]))
     column = scale.column(first.fix.position)
-    frame.put(column, 1, truck_mark(first), style)
+    frame.put(column, 1, mark_for(together), style)
 
     others = if together.size > 1 { "+{together.size - 1}" } else { "" }
     labels: List<Text> = ["{first.name}{others}", "{index + 1}{others}"]

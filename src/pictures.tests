@@ -38,3 +38,8 @@ test "a silent truck has no link, and trucks that are side by side share a label
 test "a name that doesn't fit gives way to the truck's number" {
   expect column_picture(["0 Alpha 8 km", "0 Bravo 7.7 km"], 0)[0].trim() == "2  Alpha"
 }
+
+test "a cell that holds an estimate isn't drawn as a report" {
+  lines: List<Str> = ["0 Bravo 9.5 km", "1 Alpha 10.01 km"]
+  expect column_picture(lines, 1)[1].trim() == "○▶" and not route_picture(lines, 1)[0].contains("●")
+}

@@ -15,9 +15,9 @@ pub fn recommend(stops: [Stop], column: Column) -> Stop? {
     }
   }
 
-  leader = try column.placed.first()
+  if column.placed.is_empty() { return none }
   stops
-    .filter(stop => stop.at > leader.fix.position and stop.room >= column.head_count())
+    .filter(stop => column.is_short_of(stop.at) and stop.room >= column.head_count())
     .min_by(stop => stop.at)
 }
 

@@ -55,7 +55,7 @@ test "the screen has the order, the groups, the pace and the advice" {
   var desk = Desk.open(split, 6)
   expect desk.shows("Port to Camp ~ ○ estimate LIVE Mon 08:06:00")
   expect desk.shows("SPLIT INTO 2 GROUPS 3 trucks. Radios reach 4 km.")
-  expect desk.shows("The column is ~11.0 km long. Charlie sets the pace: 20 km/h.")
+  expect desk.shows("The column is ~11.0 km long. Charlie sets the pace, at 20 km/h.")
   expect desk.shows("Regroup at Well, km 30.0, with room for 3.")
   expect desk.shows("Alpha gets there in ~15 min, and waits ~48 min for Charlie, until ~09:09.")
   expect desk.shows("1 Alpha 1 20.0 km 40 km/h 20.0 km 0 s")

@@ -61,17 +61,19 @@ pub fn length_and_pace(now: Situation, route: Route) -> Text {
   is_estimate = now.column.placed.any(truck => truck.fix.is_estimate)
   column = "The column is {marked(km(length), is_estimate)} km long."
   setter = now.column.placed[now.pace_setter else return column]
-  speed = pace(setter.fix.pace, route)
-  "{column} {setter.name} sets the pace: {speed}{if setter.is_silent { " when last heard" } else { "" }}."
+  when = if setter.is_silent { " when last heard" } else { "" }
+  if setter.fix.pace is :stopped {
+    return "{column} {setter.name} sets the pace, at a standstill{when}."
+  }
+
+  "{column} {setter.name} sets the pace, at {pace(setter.fix.pace, route)}{when}."
 }
 
 // The first line is a headline.
-pub fn advice(now: Situation, local: Zone) -> List<Text> {
+pub fn advice(now: Situation, route: Route, local: Zone) -> List<Text> {
   match now.advice {
     :no_reports => ["Waiting for the first report."]
-    :no_place => [
-      "No stop ahead has room for {now.column.head_count().with_noun("truck", "trucks")}.",
-    ]
+    :no_place => [nowhere(now, route)]
     :regroup(stop, wait) => {
       verb = if now.cohesion() is :split(_) { "Regroup at" } else { "If needed, regroup at" }
       ["{verb} {place(stop)}.", journey(now, wait, local)] + doubts(wait)
@@ -88,10 +90,25 @@ pub fn advice(now: Situation, local: Zone) -> List<Text> {
   }
 }
 
+fn nowhere(now: Situation, route: Route) -> Text {
+  if route.stops.any(stop => now.column.is_short_of(stop.at)) {
+    "No stop ahead has room for {now.column.head_count().with_noun("truck", "trucks")}."
+  } else {
+    "There are no more stops ahead of {now.column.placed[0].name}."
+  }
+}
+
 fn place(stop: Stop) -> Text { "{stop.name}, km {km(stop.at)}, with room for {stop.room}" }
 
 fn journey(now: Situation, wait: Wait, local: Zone) -> Text {
-  arrival = "{now.column.placed[0].name} gets there in ~{span(wait.leader_due_in)}"
+  leader = now.column.placed[0]
+  subject = if leader.fix.pace is :stopped {
+    "If it sets off now, {leader.name}"
+  } else {
+    leader.name
+  }
+
+  arrival = "{subject} gets there in ~{span(wait.leader_due_in)}"
   if wait.length == 0s {
     return if wait.doubtful.is_empty() { "{arrival}, and needn't wait." } else { "{arrival}." }
   }

@@ -7,7 +7,7 @@ fn situation_after(lines: [Text], now: Int) -> Situation {
 }
 
 fn advice_after(lines: [Text], now: Int) -> List<Text> {
-  advice(situation_after(lines, now), Zone.new_utc())
+  advice(situation_after(lines, now), sample_route(), Zone.new_utc())
 }
 
 test span {
@@ -44,14 +44,23 @@ test "it isn't said that there's no wait while a truck is missing" {
 }
 
 test "it says so when there's nowhere to go, or nothing to go on" {
-  expect advice_after(["0 Alpha 70 km"], 0) == ["No stop ahead has room for 3 trucks."]
+  expect advice_after(["0 Alpha 70 km"], 0) == ["There are no more stops ahead of Alpha."]
+  crowd: List<Text> = List.filled_by(7, number => "0 T{number} added")
+  expect advice_after(crowd + ["0 Alpha 1 km"], 0) == ["No stop ahead has room for 10 trucks."]
   expect advice_after([], 0) == ["Waiting for the first report."]
+}
+
+test "a leader that has stopped isn't taken for one that's on its way" {
+  lines: List<Text> = ["0 Alpha 5 km", "5 Alpha 5 km"]
+  expect advice_after(lines, 5)[1] == "If it sets off now, Alpha gets there in ~50 min."
+  expect length_and_pace(situation_after(lines, 30), sample_route())
+    .ends_with("Alpha sets the pace, at a standstill when last heard.")
 }
 
 test "the length is marked once it rests on an estimate" {
   expect length_and_pace(situation_after(moving, 0), sample_route()) == "The column is 9.0 km long."
   expect length_and_pace(situation_after(moving + ["6 Charlie 9 km"], 6), sample_route())
-    == "The column is ~10.0 km long. Charlie sets the pace: 20 km/h."
+    == "The column is ~10.0 km long. Charlie sets the pace, at 20 km/h."
 }
 
 test "the convoy is only together when every truck is heard" {

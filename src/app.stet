@@ -31,6 +31,7 @@ pub type App {
   // The selection is a name, so it stays on its truck when the order changes.
   selected: Text = "",
   pub readonly dialog: Dialog? = none,
+  pub shows_legend: Bool = false,
   pub typed: Text = "",
   // Why the dialog's last answer wasn't accepted.
   pub readonly refusal: Text = "",

@@ -37,9 +37,11 @@ pub fn show(edit app: App, now: Moment) {
   for alert in alerts.all(app) { ui.text(" ! {alert}", style: styles.caution) }
 
   if app.replay is none { log_keys(edit app) } else { replay_keys(edit app, now) }
+  if ui.is_pressed(:char('?'), help: "legend") { app.shows_legend = true }
   if ui.is_pressed(:char('q'), help: "quit") { ui.quit() }
   ui.key_help()
   dialogs.show(edit app, now)
+  if app.shows_legend { legend(edit app) }
 }
 
 // The keys that lead to an entry in the log.
@@ -132,4 +134,31 @@ fn advice(app: App) {
       ui.text(line, style: if index == 0 { styles.chosen } else { styles.plain })
     }
   )
+}
+
+const marks: [(Str, Str); 10] = [
+  ("●", "a position that was reported for this very second"),
+  ("○ ~", "an estimate, from the last report and the pace"),
+  ("?", "a silent truck, which isn't counted on to relay"),
+  ("━", "a radio link, yellow when it's nearly at its limit"),
+  ("✕", "a gap that the radios can't cover"),
+  ("»", "the truck that sets the pace"),
+  ("(30 km/h)", "the planned speed, until a pace can be measured"),
+  ("◆", "the place to regroup"),
+  ("◇ ×", "a stop with room for every truck, and one without"),
+  ("Ford (3)", "a stop, and how many trucks it has room for"),
+]
+
+fn legend(edit app: App) {
+  ui.dialog("legend", "What the marks mean", width: :fixed(68), () => {
+    for (mark, meaning) in marks {
+      ui.row(() => {
+        ui.label(mark, style: styles.strong, width: :fixed(11))
+        ui.text(meaning, width: :fill)
+      })
+    }
+
+    ui.label("Esc closes this.", style: styles.faint)
+    if ui.is_pressed(:escape) or ui.is_pressed(:char('?')) { app.shows_legend = false }
+  })
 }

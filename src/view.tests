@@ -273,6 +273,15 @@ test "a replay never adds to the log" {
   expect io.read_text("log") == log_text(split)
 }
 
+test "the legend opens and closes, and all the keys are listed" {
+  var desk = Desk.open(split + ["6 hold at 30 km"], 6)
+  expect desk.shows("r report w withdraw h lift hold a add x remove ? legend q quit")
+  desk.press("?")
+  expect desk.shows("○ ~ an estimate, from the last report and the pace")
+  desk.press(each(escape, "?"))
+  expect not desk.shows("What the marks mean")
+}
+
 test "a screen of any size can be drawn" (columns: u8, rows: u8) {
   var desk = Desk.open(split, 6, (Int(columns), Int(rows)))
   desk.wait(tick)

@@ -286,3 +286,25 @@ test "a screen of any size can be drawn" (columns: u8, rows: u8) {
   var desk = Desk.open(split, 6, (Int(columns), Int(rows)))
   desk.wait(tick)
 }
+
+type Choices = List<u8> where it.size <= 40
+
+test "whatever is pressed, a restart shows the same, and only y removes a truck" (
+  choices: Choices,
+) {
+  var desk = Desk.open(split, 6)
+  for choice in choices {
+    before = desk.app.row_names()
+    was_asking = desk.app.dialog is some(:remove(_))
+    events = desk.session.active_events()
+    event = events[choice % events.size]
+    desk.session.send_event(event)
+    desk.wait(1m)
+    if not (was_asking and event is :key(:char('y'), _)) {
+      expect before.all(name => desk.app.row_names().has(name))
+    }
+  }
+
+  restarted = App.new(Logbook.open("log", sample_route()), Zone.new_utc(), desk.now)
+  expect restarted.situation == desk.app.situation and restarted.logbook.contents.skipped.is_empty()
+}

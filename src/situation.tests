@@ -1,0 +1,172 @@
+// Compares the whole situation with a slow model, which works straight from the list of entries by
+// the rules in README.md, and shares no code with the program.
+import ./samples { convoy_after, minute }
+
+// Delta isn't in the sample route's list.
+type Sign = alpha | bravo | charlie | delta
+type Minute = Int where 0 <= it <= 30
+type Kilometre = Int where 14 <= it <= 34
+
+// A hold is at Well. Reports have three cases, to make them the commonest step.
+type Deed =
+  | at(Kilometre)
+  | also_at(Kilometre)
+  | again_at(Kilometre)
+  | withdraw
+  | remove
+  | add
+  | hold
+  | lift
+
+data Step { time: Minute, sign: Sign, deed: Deed }
+
+table call_sign(sign: Sign) -> Str {
+  :alpha   => "Alpha"
+  :bravo   => "Bravo"
+  :charlie => "Charlie"
+  :delta   => "Delta"
+}
+
+fn Step.line(self) -> Text {
+  name = call_sign(@sign)
+  match @deed {
+    :at(km) | :also_at(km) | :again_at(km) => "{@time} {name} {km} km"
+    :withdraw => "{@time} {name} withdrawn"
+    :remove => "{@time} {name} removed"
+    :add => "{@time} {name} added"
+    :hold => "{@time} hold at 30 km"
+    :lift => "{@time} hold lifted"
+  }
+}
+
+type Model { steps: List<Step>, now: Int }
+
+// Goes through the minutes so far, and through each one's steps in the order they were written.
+fn Model.is_on(self, at_first: Bool, switch: fn(Step) -> Bool?) -> Bool {
+  var is_on = at_first
+  for time in 0..=@now {
+    for step in @steps {
+      if step.time == time { is_on = switch(step) else is_on }
+    }
+  }
+
+  is_on
+}
+
+fn Model.counted(self) -> List<Sign> {
+  Sign.all.filter(sign => @is_on(sign != :delta, step => {
+    if step.sign == sign and step.deed is :add | :remove { step.deed is :add } else { none }
+  }))
+}
+
+// The minute and the metres of the last report by that time.
+fn Model.last_report(self, sign: Sign, by: Int) -> (Int, Int)? {
+  for time in reverse 0..=by {
+    var metres: Int? = none
+    for step in @steps.filter(each => each.sign == sign and each.time == time) {
+      if step.deed is :at(km) | :also_at(km) | :again_at(km) { metres = km * 1000 }
+      if step.deed is :withdraw { metres = none }
+    }
+
+    if metres is some(found) { return (time, found) }
+  }
+
+  none
+}
+
+fn Model.is_holding(self) -> Bool {
+  @is_on(false, step => if step.deed is :hold | :lift { step.deed is :hold } else { none })
+    and @counted().size <= 3
+    and @counted().all(sign => (@last_report(sign, @now)?.1 else 0) <= 30_200)
+}
+
+fn Model.is_heard(self, sign: Sign) -> Bool {
+  @last_report(sign, @now) is some((time, _)) and @now - time <= 10
+}
+
+// In metres an hour, or 0 if it's stopped.
+fn Model.speed(self, sign: Sign, by: Int) -> Int {
+  (time, metres) = @last_report(sign, by) else panic("it has reported")
+  (earlier_time, earlier_metres) = @last_report(sign, time - 3) else return 30_000
+  speed = (metres - earlier_metres) * 60 / (time - earlier_time)
+  if speed < 1000 { 0 } else { speed }
+}
+
+fn Model.reckoned(self, sign: Sign, at: Int) -> Int? {
+  (time, metres) = try @last_report(sign, at)
+  goal = if @is_holding() { 30_000 } else { 100_000 }
+  max(metres, min(goal, metres + @speed(sign, at) * (at - time) / 60))
+}
+
+fn Model.position(self, sign: Sign) -> Int? {
+  (time, metres) = try @last_report(sign, @now)
+  var position = try @reckoned(sign, @now)
+  if @is_heard(sign) { return position }
+  for other in @counted().filter(each => @is_heard(each)) {
+    if @reckoned(other, time) is some(then) and then >= metres {
+      position = max(metres, min(position, try @reckoned(other, @now)))
+    }
+  }
+
+  position
+}
+
+// Passes a message on until it can go no further.
+fn Model.can_reach(self, from: Sign, to: Sign) -> Bool {
+  heard = @counted().filter(sign => @is_heard(sign))
+  var reached = heard.filter(sign => sign == from)
+  for _ in heard {
+    reached = heard.filter(next => reached.any(sign => {
+      ((@position(sign) else 0) - (@position(next) else 0)).abs() <= 4000
+    }))
+  }
+
+  reached.has(to)
+}
+
+fn Model.place(self) -> Int? {
+  front = try @counted().filter_map(sign => @position(sign)).max()
+  if @is_holding() { return 30_000 }
+  for (at, room) in [(20_000, 2), (30_000, 3), (60_000, 9)] {
+    if at > front and room >= @counted().size { return at }
+  }
+
+  none
+}
+
+fn Model.ms_to(self, sign: Sign, place: Int) -> Int? {
+  left = place - try @position(sign)
+  speed = if @speed(sign, @now) == 0 { 30_000 } else { @speed(sign, @now) }
+  if left <= 200 { 0 } else { (left * 3_600_000).ceil_div(speed) }
+}
+
+fn sign_of(name: Str) -> Sign {
+  Sign.from_name(name.lower_ascii()) else panic("it's one of the four")
+}
+
+test "the situation agrees with a slow model" (steps: List<Step>, at: Minute) {
+  model = Model { steps, now: at }
+  lines = steps.map(step => step.line())
+  now = Situation.at(convoy_after(lines.map(line => line[..])), minute(at))
+  signs = now.column.placed.map(truck => sign_of(truck.name))
+
+  unheard = now.column.unheard.map(name => sign_of(name))
+  expect (signs + unheard).sorted_by(sign => Int(sign)) == model.counted()
+  expect unheard.all(sign => model.position(sign) is none)
+
+  for index, truck in now.column.placed {
+    expect model.position(signs[index]) == some(truck.fix.position)
+    expect truck.is_silent != model.is_heard(signs[index])
+    expect truck.fix.is_estimate == (model.last_report(signs[index], at)?.0 != some(at))
+    for other, link in now.links {
+      expect model.can_reach(signs[index], signs[other])
+        == (link is not none and link?.group == now.links[index]?.group)
+    }
+  }
+
+  expect now.advice.stop().map(stop => Int(stop.at)) == model.place()
+  if now.advice is :regroup(stop, wait) | :holding(stop, wait) {
+    due = signs.filter_map(sign => model.ms_to(sign, stop.at))
+    expect wait.leader_due_in.ms() == due[0] and some(due[0] + wait.length.ms()) == due.max()
+  }
+}

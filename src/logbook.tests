@@ -64,3 +64,12 @@ test "a file that vanishes is an error, and nothing is forgotten" {
   expect logbook.refresh() fails io.Error { reason: :missing, .. }
   expect positions(logbook.contents) == [1000]
 }
+
+const example_route: [u8] = embed "../examples/pass.route"
+const example_log: [u8] = embed "../examples/pass.log"
+
+test "the example's route and log are read without a complaint" {
+  var contents = Contents.new(route.parse(example_route.utf8_lossy()))
+  contents.catch_up(example_log)
+  expect contents.skipped.is_empty() and not contents.is_unfinished
+}

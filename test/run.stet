@@ -1,6 +1,4 @@
 // Types into the built program, PROGRAM, on a terminal of its own, and checks what it draws.
-//
-// Keep this to starting, a key or two and quitting. Test whole screens with a ui.Session.
 import exec
 import io
 import net
@@ -9,14 +7,21 @@ import tasks
 import extra/tui
 
 // Plays the program's output on `screen`, which is a terminal emulator, until that shows `text`.
+// The program's clock never stops drawing, so the whole wait has a limit too.
 fn wait_for(terminal: net.Conn, edit screen: tui.Pane, text: Str) {
+  deadline = Clock.monotonic() + 30s
   while not screen.frame(0).text().contains(text) {
-    output = tasks.limit_waits(10s, () => terminal.next()) catch _ { none }
-    _ = screen.push(output else panic("it didn't show {text}, but {screen.frame(0).text()}"))
+    output = tasks.limit_waits(30s, () => terminal.next()) catch _ { none }
+    if output is some(bytes) and Clock.monotonic() < deadline {
+      _ = screen.push(bytes)
+    } else {
+      panic("it didn't show {text}, but {screen.frame(0).text()}")
+    }
   }
 }
 
-fn main() {
+// Starts the program on the files route and log, runs `drive`, and quits.
+fn with_program<E>(drive: fn(net.Conn, edit tui.Pane) fails E) {
   program = settings.program("PROGRAM") else panic("PROGRAM isn't set")
   options = exec.Start {
     input: :terminal,
@@ -26,21 +31,55 @@ fn main() {
     input_permit: exec.any_input(),
   }
 
-  io.save("route", "length 90 km\nradio 4 km\ntrucks Alpha Bravo\nstop 50 km room 2 Well\n")
   :started(child) = exec.start("{program} route log", options) else panic("it didn't start")
   terminal = Exec.stream(child, :input) else panic("it has no terminal")
   var screen = tui.Pane.new(80, 24, 0)
-  wait_for(terminal, edit screen, "Waiting for the first report")
-  io.append_lines("log", "{Clock.now()} Alpha 20 km\n{Clock.now()} Bravo 10 km\n")
-  wait_for(terminal, edit screen, "Regroup at Well")
-
-  // Bravo reports that it has caught up.
-  terminal.add("\x1b[B19.5\r".bytes)
-  wait_for(terminal, edit screen, "TOGETHER")
-  if not io.read_text("log").ends_with(" Bravo 19.5 km\n") { panic("the report wasn't saved") }
+  drive(terminal, edit screen)
   terminal.add("q".bytes)
 
   // Read to the end, since it can't end while the terminal's buffer is full.
-  while tasks.limit_waits(10s, () => terminal.next()) is not none {}
+  while tasks.limit_waits(30s, () => terminal.next()) is not none {}
   if not exec.wait_for_end(child) is :exited(0) { panic("it didn't end cleanly") }
+}
+
+fn small_convoy() {
+  io.save("route", "length 90 km\nradio 4 km\ntrucks Alpha Bravo\nstop 50 km room 2 Well\n")
+  with_program((terminal, edit screen) => {
+    wait_for(terminal, edit screen, "Waiting for the first report")
+    io.append_lines("log", "{Clock.now()} Alpha 20 km\n{Clock.now()} Bravo 10 km\n")
+    wait_for(terminal, edit screen, "Regroup at Well")
+
+    // Bravo reports that it has caught up.
+    terminal.add("\x1b[B19.5\r".bytes)
+    wait_for(terminal, edit screen, "TOGETHER")
+    if not io.read_text("log").ends_with(" Bravo 19.5 km\n") { panic("the report wasn't saved") }
+  })
+}
+
+// A thousand trucks have reported each minute for eight hours, and half fell silent an hour ago.
+fn huge_convoy() {
+  names = List.filled_by(1000, number => "T{number}")
+  io.save(
+    "route",
+    "length 3000 km\nradio 4 km\ntrucks {names.join(" ")}\nstop 2000 km room 1000 Plain",
+  )
+  var log = "", now = Clock.now()
+  for minute in 0..=480 {
+    for number, name in names {
+      if number % 2 == 1 and minute > 420 { continue }
+      log.add("{now - 1m * (480 - minute)} {name} {number + minute} km\n")
+    }
+  }
+
+  io.save("log", log)
+  with_program((terminal, edit screen) => {
+    wait_for(terminal, edit screen, "1,000 trucks, 500 silent")
+    io.append_lines("log", "{Clock.now()} T998 1500 km\n")
+    wait_for(terminal, edit screen, "SPLIT INTO 2 GROUPS")
+  })
+}
+
+fn main() {
+  small_convoy()
+  huge_convoy()
 }

@@ -101,6 +101,13 @@ pub fn App.ask_about_hold(edit self) {
 pub fn App.confirm(edit self, now: Moment) {
   dialog = @dialog else return
   @update(now)
+
+  // Adding to a log that has vanished would begin a new one, and forget the journey so far.
+  if @log_problem is some(problem) {
+    @refusal = "Not saved: {problem}"
+    return
+  }
+
   answer = @answer(dialog) catch refusal {
     @refusal = refusal.reason
     return

@@ -229,11 +229,14 @@ test "a call sign outside the head count is pointed out while it's heard" {
   expect alerts_after(lines, 13).is_empty()
 }
 
-test "the convoy stays on the screen while the log can't be read" {
+test "the convoy stays on the screen, and nothing is saved, while the log can't be read" {
   var desk = Desk.open(split, 6)
   io.rename("log", "moved")
   desk.wait(tick)
   expect desk.shows("! New reports can't be read") and desk.shows("1 Alpha 1 20.0 km")
+  desk.press("21\r")
+  expect desk.shows("Not saved") and not io.exists("log")
+  desk.press(escape)
   io.rename("moved", "log")
   desk.wait(tick)
   expect not desk.shows("!")

@@ -93,6 +93,10 @@ pub fn Column.length(self) -> Metres? {
     }
   }
 
+  claim if result is some(length) {
+    length == @placed[0].fix.position - @placed[@placed.size - 1].fix.position
+  }
+
   Metres((try @placed.first()).fix.position - (try @placed.last()).fix.position)
 }
 

@@ -57,6 +57,10 @@ pub type Convoy {
 }
 
 pub fn Convoy.new(take route: Route) -> Convoy {
+  // **Head count.** Every truck that the route names begins as listed, with nothing said about it.
+  claim every name in route.trucks { result.trucks.has(unicode.name_key(name)) }
+  claim every _, truck in result.trucks { truck.is_listed and truck.membership.items.is_empty() }
+
   var trucks = Map<Text, Truck>()
   for name in route.trucks {
     trucks[unicode.name_key(name)] = Truck { name, is_listed: true }

@@ -73,7 +73,11 @@ pub fn wait_at(place: Metres, column: Column, planned_speed: MovingSpeed) -> Wai
 
 // A truck that's stopped is taken to set off now, at the planned speed.
 fn due_in(truck: Placed, place: Metres, planned_speed: MovingSpeed) -> Duration {
-  claim 0s <= result <= 40_000h
+  // It's time enough for a moving truck to get within parking distance, at its own pace.
+  claim result >= 0s
+  claim if truck.fix.pace is :moving(own) {
+    own * result.ms() >= (place - track.parking_distance - truck.fix.position) * 3_600_000
+  }
 
   if track.has_reached(truck.fix.position, place) { return 0s }
   speed = if truck.fix.pace is :moving(own) { own } else { planned_speed }

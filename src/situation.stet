@@ -40,6 +40,12 @@ pub fn Situation.at(convoy: Convoy, moment: Moment) -> Situation {
       })
   }
 
+  claim if result.advice is :regroup(chosen, _) {
+    every stop in convoy.route.stops {
+      if regroup.will_do(stop, result.column) { chosen.at <= stop.at }
+    }
+  }
+
   claim if result.advice is :holding(stop, _) {
     stop.room >= convoy.trucks.values().count(truck => truck.is_counted(moment))
   }

@@ -21,3 +21,27 @@
    never shown where they can.
 5. The front is never told to expect a wait that ends before the last truck is due.
 6. What the screen has accepted is in the log, and is still there after a restart.
+
+## Other rules
+- An estimate is the last report plus the pace since then. It ends at the route's end, or at a hold.
+- A pace is measured from the last report back to the newest one that's at least 3 minutes older.
+  Under 1 km/h, or backwards, is stopped.
+- A truck that has never reported has no position, but is counted and needs room.
+- A gap of exactly the radio range is in range. The convoy is "together" only if every truck is heard.
+- The pace setter is the slowest truck with a measured pace that hasn't arrived. Of two, it's the one
+  in front.
+- For the wait, a stopped truck is taken to set off now at the planned speed. Any truck behind the
+  leader that's stopped, silent or never heard is named as a reason that the wait may be longer.
+- A truck within 200 m of a stop is at it. Only its own report counts it in at a hold.
+- A hold is void while a counted truck's last report is more than 200 m past it, or the head count is
+  more than its room. The usual advice then returns, with an alert until the hold is lifted.
+- A report doesn't add a truck, or bring a removed one back. It raises an alert until it's stale.
+- A pace over 130 km/h raises an alert, but the reports still count until one is withdrawn.
+- The case of a call sign doesn't matter. Of two entries about the same thing in the same second, the
+  later line stands.
+- An entry that's dated ahead of the computer's clock counts only once that time comes.
+- Times are shown and typed in the computer's time zone. A typed time is within the past 12 hours.
+- A distance has at most three decimals, and is at most 40,000 km. No two stops share one.
+- A bad line in the log is skipped, with an alert. A bad line in the route stops the program at once.
+- The log is the whole record: if it's edited or emptied, the screen follows. While it can't be read,
+  the screen carries on from what it had, with an alert, and nothing can be saved.

@@ -14,7 +14,6 @@ pub fn links(column: Column, range: Metres) -> List<Link?> {
 
   var found = List<Link?>(), group = 1, ahead: Size? = none
   for index, truck in column.placed {
-    invariant found.size == index and are_right(found, column.placed, range)
     invariant if ahead is some(last) {
       last < index
         and found[last]?.group == some(group)

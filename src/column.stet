@@ -28,10 +28,16 @@ pub fn Column.at(convoy: Convoy, moment: Moment) -> Column {
   // **Head count.** Every truck that's counted is in the column, silent or not.
   claim result.head_count() == convoy.trucks.values().count(truck => truck.is_counted(moment))
 
+  claim result.placed.size == convoy.trucks.values().count(truck => {
+    truck.is_counted(moment) and truck.reports.items.any(report => report.time <= moment)
+  })
+
   // **One moment.** Each position is for this moment, and is marked unless it was reported for it.
   claim every each in result.placed {
     any truck in convoy.trucks.values() {
-      truck.name == each.name and track.is_honest(each.fix, truck.reports, moment)
+      truck.is_counted(moment)
+        and truck.name == each.name
+        and track.is_honest(each.fix, truck.reports, moment)
     }
   }
 

@@ -18,7 +18,10 @@ pub type Truck {
 
 pub fn Truck.is_counted(self, moment: Moment) -> Bool {
   // **Head count.** Time alone never takes a truck out: that needs a removal in the meantime.
-  claim if @is_listed and not @membership.items.any(change => not change.value) { result }
+  claim if @is_listed and @membership.items.all(change => change.value or change.time > moment) {
+    result
+  }
+
   claim every joined in @membership.items {
     if joined.value and joined.time <= moment and not @is_removed_between(joined.time, moment) {
       result

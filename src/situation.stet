@@ -26,7 +26,7 @@ pub data Situation {
 }
 
 pub fn Situation.at(convoy: Convoy, moment: Moment) -> Situation {
-  claim result.column.moment == moment
+  claim identical(result.column, Column.at(convoy, moment))
   claim result.links.size == result.column.placed.size
     and radio.are_right(result.links, result.column.placed, convoy.route.radio_range)
 
@@ -46,8 +46,14 @@ pub fn Situation.at(convoy: Convoy, moment: Moment) -> Situation {
     }
   }
 
+  claim if result.advice is :regroup(stop, wait) | :holding(stop, wait) {
+    wait == regroup.wait_at(stop.at, result.column, convoy.route.planned_speed)
+  }
+
   claim if result.advice is :holding(stop, _) {
-    stop.room >= convoy.trucks.values().count(truck => truck.is_counted(moment))
+    result.hold is some(Hold { stop: held, standing: :in_force })
+      and held == stop
+      and stop.room >= convoy.trucks.values().count(truck => truck.is_counted(moment))
   }
 
   claim if result.advice is :no_place {

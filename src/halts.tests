@@ -1,0 +1,110 @@
+// What's shown while a truck stands, and once it sets off again.
+import time
+import zone { Zone }
+import ./column { Placed }
+import ./logbook { Contents }
+import ./route { Route }
+import ./samples { log_text, minute }
+import ./situation { Situation }
+import ./wording
+
+const example_route: [u8] = embed "../examples/pass.route"
+const example_log: [u8] = embed "../examples/pass.log"
+
+const pair_route = """
+  length 64 km
+  radio 3 km
+  speed 30 km/h
+  silence 10 min
+  trucks Alpha Bravo
+  stop 30 km room 5 Quarry
+  stop 50 km room 5 Mill
+  """
+
+type Display { route: Route, now: Situation }
+
+fn Display.of(route_text: Str, log: [u8], moment: Moment) -> Display {
+  var contents = Contents.new(route.parse(route_text))
+  contents.catch_up(log)
+  expect contents.skipped.is_empty()
+  Display { route: contents.convoy.route, now: Situation.at(contents.convoy, moment) }
+}
+
+fn example_at(clock: Str) -> Display {
+  moment = time.parse("2027-01-05T{clock}Z") else panic("it's a time of day")
+  Display.of(example_route.utf8_lossy(), example_log, moment)
+}
+
+fn pair_after(lines: [Str], now: Int) -> Display {
+  Display.of(pair_route, log_text(lines), minute(now))
+}
+
+fn Display.truck(self, name: Str) -> Placed {
+  @now.column.placed.first_where(truck => truck.name == name) else panic("it has reported")
+}
+
+fn Display.position(self, name: Str) -> Text { wording.position(@truck(name)) }
+
+fn Display.pace(self, name: Str) -> Text { wording.pace(@truck(name).fix.pace, @route) }
+
+fn Display.says(self, text: Str) -> Bool {
+  advice = wording.advice(@now, @route, Zone.new_utc())
+  "{wording.length_and_pace(@now, @route)} {advice.join(" ")}".contains(text)
+}
+
+test "in the example, a truck that has just pulled out doesn't keep the front waiting for hours" {
+  shown = example_at("07:45:00")
+  expect shown.position("Foxtrot") == "~31.7 km" and shown.pace("Foxtrot") == "(30 km/h)"
+  expect shown.says("regroup at Keshi Camp")
+  expect shown.says("Alpha gets there in ~58 min, and waits ~8 min for Golf")
+}
+
+test "in the example, a truck that's parked at the hold doesn't drive off when that's lifted" {
+  shown = example_at("07:38:00")
+  expect shown.position("Foxtrot") == "~29.9 km" and shown.pace("Foxtrot") == "stopped"
+  expect shown.now.column.placed.all(truck => truck.fix.position <= 30_000)
+}
+
+// Bravo stands at minute 5, and has just pulled out at minute 10.
+const pulled_out: List<Str> = [
+  "5 Alpha 10 km", "10 Alpha 12.5 km",
+  "0 Bravo 9.8 km", "5 Bravo 9.8 km", "10 Bravo 10 km",
+]
+
+test "a pace isn't measured from a standing report" {
+  shown = pair_after(pulled_out, 10)
+  expect shown.pace("Bravo") == "(30 km/h)" and shown.says("Alpha sets the pace, at 30 km/h.")
+  expect shown.says("at Quarry")
+  expect shown.says("Alpha gets there in ~35 min, and waits ~5 min for Bravo")
+}
+
+test "the pace is measured again once the halt is behind it" {
+  shown = pair_after(pulled_out + ["15 Alpha 15 km", "15 Bravo 12 km"], 15)
+  expect shown.says("Bravo sets the pace, at 24 km/h.")
+  expect shown.says("Alpha gets there in ~30 min, and waits ~15 min for Bravo")
+}
+
+test "a truck that really crawls after a halt is waited for" {
+  shown = pair_after(pulled_out + ["15 Alpha 15 km", "15 Bravo 10.25 km"], 15)
+  expect shown.says("Bravo sets the pace, at 3 km/h.") and shown.says("waits ~6 h 05 min for Bravo")
+}
+
+test "a pace needs three minutes of reports after the last standing one" {
+  lines = pulled_out + ["12 Bravo 10.8 km", "13 Bravo 11.2 km"]
+  expect pair_after(lines, 12).pace("Bravo") == "(30 km/h)"
+  expect pair_after(lines, 13).pace("Bravo") == "24 km/h"
+}
+
+test "trucks that reported at a hold are still stopped once it's lifted" {
+  lines: List<Str> = [
+    "0 hold at 30 km", "6 hold lifted",
+    "0 Alpha 30 km", "5 Alpha 30 km", "0 Bravo 29.6 km", "4 Bravo 29.9 km",
+  ]
+
+  shown = pair_after(lines, 10)
+  expect shown.now.column.placed[0].name == "Alpha"
+  expect shown.position("Alpha") == "~30.0 km" and shown.pace("Alpha") == "stopped"
+  expect shown.position("Bravo") == "~29.9 km" and shown.pace("Bravo") == "stopped"
+  expect shown.says("at Mill")
+  expect shown.says("If it sets off now, Alpha gets there in ~40 min, and waits ~1 min for Bravo")
+}

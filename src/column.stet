@@ -33,11 +33,13 @@ pub fn Column.at(convoy: Convoy, moment: Moment) -> Column {
   })
 
   // **One moment.** Each position is for this moment, and is marked unless it was reported for it.
+  // **Halts.** No pace is measured across one.
   claim every each in result.placed {
     any truck in convoy.trucks.values() {
       truck.is_counted(moment)
         and truck.name == each.name
         and track.is_honest(each.fix, truck.reports, moment)
+        and track.respects_halts(each.fix, truck.reports, convoy.holds, convoy.route)
     }
   }
 
@@ -58,7 +60,9 @@ pub fn Column.at(convoy: Convoy, moment: Moment) -> Column {
 
 fn place(convoy: Convoy, truck: Truck, moment: Moment, goal: Metres) -> Placed? {
   claim if result is some(found) {
-    found.name == truck.name and track.is_honest(found.fix, truck.reports, moment)
+    found.name == truck.name
+      and track.is_honest(found.fix, truck.reports, moment)
+      and track.respects_halts(found.fix, truck.reports, convoy.holds, convoy.route)
   }
 
   last = try truck.reports.latest(moment)

@@ -3,7 +3,7 @@ import unicode
 import ./entry { BadEntry, Entry, News }
 import ./route { Route }
 import ./timeline { Timeline }
-import ./track { Report }
+import ./track { Holds, Report }
 import ./units { Metres }
 
 pub type Truck {
@@ -54,9 +54,7 @@ fn Truck.apply(edit self, time: Moment, news: News) {
 pub type Convoy {
   pub readonly route: Route,
   pub readonly trucks: Map<Text, Truck>,
-  // The stop that the front is told to wait at, as an index into the route's, or none once it's let
-  // go.
-  pub readonly holds: Timeline<Size?> = Timeline.new(),
+  pub readonly holds: Holds = Timeline.new(),
 }
 
 pub fn Convoy.new(take route: Route) -> Convoy {

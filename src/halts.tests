@@ -6,6 +6,7 @@ import ./logbook { Contents }
 import ./route { Route }
 import ./samples { log_text, minute }
 import ./situation { Situation }
+import ./units { Metres }
 import ./wording
 
 const example_route: [u8] = embed "../examples/pass.route"
@@ -108,3 +109,53 @@ test "trucks that reported at a hold are still stopped once it's lifted" {
   expect shown.says("at Mill")
   expect shown.says("If it sets off now, Alpha gets there in ~40 min, and waits ~1 min for Bravo")
 }
+
+// A whole number of metres a minute, from a crawl of 1.02 km/h to 36 km/h, so reports are exact.
+type MetresAMinute = Int where 17 <= it <= 600
+type Minutes = Int where 1 <= it <= 6
+type Drive = List<Minutes> where it.size <= 6
+
+// Bravo drives to Quarry, stands there, and drives on at another speed. Each list has the minutes
+// between its reports. The halt is known by two reports from there, or by one during a hold.
+data Journey {
+  speed_before: MetresAMinute,
+  before: Drive,
+  is_held: Bool,
+  halt: Drive,
+  pulls_out_after: Minutes,
+  speed_after: MetresAMinute,
+  after: Drive,
+}
+
+test "however long a truck stood, it's next shown at the pace that it drives" (journey: Journey) {
+  var lines = List<Text>(), now = -journey.before.sum()
+  for gap in journey.before {
+    lines.push(bravo_at(now, 30_000 + now * journey.speed_before))
+    now += gap
+  }
+
+  lines.push(bravo_at(0, 30_000))
+  for gap in journey.halt + if journey.is_held { [] } else { [3] } {
+    now += gap
+    lines.push(bravo_at(now, 30_000))
+  }
+
+  left = now + journey.pulls_out_after
+  if journey.is_held { lines.append(["0 hold at 30 km", "{left} hold lifted"]) }
+  parked = pair_after(lines.map(line => line[..]), left + 60).truck("Bravo").fix
+  expect parked.pace == :stopped and parked.position == 30_000
+
+  // Pulling out slowly can itself read as standing, so a pace is only owed after a while.
+  now = left
+  for gap in journey.after + [6, 6, 6] {
+    now += gap
+    lines.push(bravo_at(now, 30_000 + (now - left) * journey.speed_after))
+    if pair_after(lines.map(line => line[..]), now).truck("Bravo").fix.pace is :moving(speed) {
+      expect speed == journey.speed_after * 60
+    }
+  }
+
+  expect pair_after(lines.map(line => line[..]), now).truck("Bravo").fix.pace is :moving(_)
+}
+
+fn bravo_at(at: Int, metres: Int) -> Text { "{at} Bravo {units.exact_km(Metres(metres))} km" }

@@ -6,16 +6,20 @@ import ./samples { convoy_after, minute }
 type Sign = alpha | bravo | charlie | delta
 type Minute = Int where 0 <= it <= 30
 type Kilometre = Int where 14 <= it <= 34
+type HundredMetres = Int where -3 <= it <= 3
 
-// A hold is at Well. Reports have three cases, to make them the commonest step.
+// A hold is at Well or at Ford. Reports have several cases, to make them the commonest step.
 type Deed =
   | at(Kilometre)
   | also_at(Kilometre)
   | again_at(Kilometre)
+  | near_well(HundredMetres)
+  | near_ford(HundredMetres)
   | withdraw
   | remove
   | add
   | hold
+  | hold_at_ford
   | lift
 
 data Step { time: Minute, sign: Sign, deed: Deed }
@@ -27,14 +31,26 @@ table call_sign(sign: Sign) -> Str {
   :delta   => "Delta"
 }
 
+fn Deed.metres(self) -> Int? {
+  match self {
+    :at(km) | :also_at(km) | :again_at(km) => km * 1000
+    :near_well(offset) => 30_000 + offset * 100
+    :near_ford(offset) => 20_000 + offset * 100
+    else => none
+  }
+}
+
 fn Step.line(self) -> Text {
   name = call_sign(@sign)
   match @deed {
     :at(km) | :also_at(km) | :again_at(km) => "{@time} {name} {km} km"
+    :near_well(offset) => "{@time} {name} {(300 + offset) / 10}.{(300 + offset) % 10} km"
+    :near_ford(offset) => "{@time} {name} {(200 + offset) / 10}.{(200 + offset) % 10} km"
     :withdraw => "{@time} {name} withdrawn"
     :remove => "{@time} {name} removed"
     :add => "{@time} {name} added"
     :hold => "{@time} hold at 30 km"
+    :hold_at_ford => "{@time} hold at 20 km"
     :lift => "{@time} hold lifted"
   }
 }
@@ -64,7 +80,7 @@ fn Model.last_report(self, sign: Sign, by: Int) -> (Int, Int)? {
   for time in reverse 0..=by {
     var metres: Int? = none
     for step in @steps.filter(each => each.sign == sign and each.time == time) {
-      if step.deed is :at(km) | :also_at(km) | :again_at(km) { metres = km * 1000 }
+      metres = step.deed.metres() else metres
       if step.deed is :withdraw { metres = none }
     }
 
@@ -74,27 +90,55 @@ fn Model.last_report(self, sign: Sign, by: Int) -> (Int, Int)? {
   none
 }
 
-fn Model.is_holding(self) -> Bool {
-  @is_on(false, step => if step.deed is :hold | :lift { step.deed is :hold } else { none })
-    and @counted().size <= 3
-    and @counted().all(sign => (@last_report(sign, @now)?.1 else 0) <= 30_200)
+// The metres and the room of the stop where a hold stands at that time, void or not.
+fn Model.hold_called(self, by: Int) -> (Int, Int)? {
+  var called: (Int, Int)? = none
+  for time in 0..=by {
+    for step in @steps.filter(each => each.time == time) {
+      if step.deed is :hold { called = (30_000, 3) }
+      if step.deed is :hold_at_ford { called = (20_000, 2) }
+      if step.deed is :lift { called = none }
+    }
+  }
+
+  called
+}
+
+fn Model.held_at(self) -> Int? {
+  (at, room) = try @hold_called(@now)
+  is_passed = @counted().any(sign => (@last_report(sign, @now)?.1 else 0) > at + 200)
+  if is_passed or @counted().size > room { none } else { at }
 }
 
 fn Model.is_heard(self, sign: Sign) -> Bool {
   @last_report(sign, @now) is some((time, _)) and @now - time <= 10
 }
 
-// In metres an hour, or 0 if it's stopped.
-fn Model.speed(self, sign: Sign, by: Int) -> Int {
+// Whether the last report by that time is a standing report.
+fn Model.stands(self, sign: Sign, by: Int) -> Bool {
   (time, metres) = @last_report(sign, by) else panic("it has reported")
-  (earlier_time, earlier_metres) = @last_report(sign, time - 3) else return 30_000
-  speed = (metres - earlier_metres) * 60 / (time - earlier_time)
-  if speed < 1000 { 0 } else { speed }
+  if @hold_called(time) is some((at, _)) and (metres - at).abs() <= 200 { return true }
+  (earlier_time, earlier_metres) = @last_report(sign, time - 3) else return false
+  (metres - earlier_metres) * 60 / (time - earlier_time) < 1000
 }
+
+// In metres an hour, 0 if it's stopped, or none if it isn't known.
+fn Model.pace(self, sign: Sign, by: Int) -> Int? {
+  if @stands(sign, by) { return 0 }
+  (time, metres) = @last_report(sign, by) else panic("it has reported")
+  (earlier_time, earlier_metres) = try @last_report(sign, time - 3)
+  for between in earlier_time..time {
+    if @stands(sign, between) { return none }
+  }
+
+  (metres - earlier_metres) * 60 / (time - earlier_time)
+}
+
+fn Model.speed(self, sign: Sign, by: Int) -> Int { @pace(sign, by) else 30_000 }
 
 fn Model.reckoned(self, sign: Sign, at: Int) -> Int? {
   (time, metres) = try @last_report(sign, at)
-  goal = if @is_holding() { 30_000 } else { 100_000 }
+  goal = @held_at() else 100_000
   max(metres, min(goal, metres + @speed(sign, at) * (at - time) / 60))
 }
 
@@ -126,7 +170,7 @@ fn Model.can_reach(self, from: Sign, to: Sign) -> Bool {
 
 fn Model.place(self) -> Int? {
   front = try @counted().filter_map(sign => @position(sign)).max()
-  if @is_holding() { return 30_000 }
+  if @held_at() is some(at) { return at }
   for (at, room) in [(20_000, 2), (30_000, 3), (60_000, 9)] {
     if at > front and room >= @counted().size { return at }
   }
@@ -156,6 +200,7 @@ test "the situation agrees with a slow model" (steps: List<Step>, at: Minute) {
 
   for index, truck in now.column.placed {
     expect model.position(signs[index]) == some(truck.fix.position)
+    expect truck.fix.pace.measured().map(speed => Int(speed)) == model.pace(signs[index], at)
     expect truck.is_silent != model.is_heard(signs[index])
     expect truck.fix.is_estimate == (model.last_report(signs[index], at)?.0 != some(at))
     for other, link in now.links {

@@ -5,6 +5,10 @@ import ./units { Metres, MovingSpeed, Speed }
 
 pub type Report = Dated<Metres>
 
+// The stop that the front is told to wait at, as an index into the route's, or none once it's let
+// go.
+pub type Holds = Timeline<Size?>
+
 // Distances are often reported to the nearest 100 m, so a pace over less time would be mostly
 // noise.
 const pace_baseline = 3m
@@ -54,6 +58,56 @@ pub spec fn is_honest(fix: Fix, reports: Timeline<Metres>, moment: Moment) -> Bo
     and fix.position >= fix.last_report.value
     and (fix.is_estimate
       or (fix.last_report.time == moment and fix.position == fix.last_report.value))
+}
+
+// **Halts.** A truck that was last known to be standing is stopped, where it reported. Any other
+// has a pace exactly when it wasn't known to stand in the time that's measured, and that's its own
+// pace however slow.
+pub spec fn respects_halts(
+  fix: Fix,
+  reports: Timeline<Metres>,
+  holds: Holds,
+  route: Route,
+) -> Bool {
+  last = fix.last_report
+  (fix.pace is :stopped) == was_standing(last, reports, holds, route)
+    and (fix.pace is not :stopped or fix.position == last.value)
+    and (fix.pace is :moving(_)) == (any from in reports.items {
+      is_baseline(from, last, reports) and every report in reports.items {
+        if from.time <= report.time <= last.time { not was_standing(report, reports, holds, route) }
+      }
+    })
+    and every from in reports.items {
+      if fix.pace is :moving(speed) and is_baseline(from, last, reports) {
+        speed == (last.value - from.value) * 3_600_000 / (last.time - from.time).ms()
+      }
+    }
+}
+
+// Whether `from` is the newest report that's at least 3 minutes older than `to`.
+spec fn is_baseline(from: Report, to: Report, reports: Timeline<Metres>) -> Bool {
+  to.time - from.time >= 3m
+    and reports.items.all(other => other.time <= from.time or to.time - other.time < 3m)
+}
+
+// It had made under 1 km/h, or was within 200 m of the stop where a hold then stood.
+spec fn was_standing(
+  report: Report,
+  reports: Timeline<Metres>,
+  holds: Holds,
+  route: Route,
+) -> Bool {
+  (any from in reports.items {
+    is_baseline(from, report, reports)
+      and (report.value - from.value) * 3600 < (report.time - from.time).ms()
+  })
+    or any called in holds.items {
+      called.time <= report.time
+        and holds.items.all(next => next.time <= called.time or next.time > report.time)
+        and called.value is some(index)
+        and route.stops.get(index) is some(stop)
+        and stop.at - 200 <= report.value <= stop.at + 200
+    }
 }
 
 // A truck that has gone backwards counts as stopped, since it's getting no nearer.

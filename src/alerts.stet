@@ -1,9 +1,11 @@
 // Reasons to doubt what the screen shows. The most serious come first.
+import unicode
 import ./app { App }
 import ./convoy { Convoy }
 import ./hold { Hold }
 import ./logbook { Contents }
 import ./situation { Situation }
+import ./track
 import ./wording
 
 // No supply truck is this fast, so such a pace comes from a wrong report.
@@ -15,7 +17,7 @@ pub fn all(app: App) -> List<Text> {
     app.log_problem.map(problem => "New reports can't be read: {problem}"),
     void_hold(now.hold),
     silent_leader(now),
-    unlikely_pace(now),
+    unlikely_pace(contents.convoy, now),
     strangers(contents.convoy, now.column.moment),
     dated_ahead(app),
     skipped_lines(contents),
@@ -40,9 +42,12 @@ fn silent_leader(now: Situation) -> Text? {
   "{leader.name} is shown leading, but hasn't been heard since km {wording.km(leader.fix.last_report.value)}."
 }
 
-fn unlikely_pace(now: Situation) -> Text? {
+// It goes by the reports and not by the pace that's shown, since a halt can't explain too high a
+// speed.
+fn unlikely_pace(convoy: Convoy, now: Situation) -> Text? {
   for truck in now.column.placed {
-    if truck.fix.pace is :moving(speed) and speed > unlikely_speed {
+    reports = convoy.trucks[unicode.name_key(truck.name)].reports
+    if track.speed_up_to(truck.fix.last_report, reports) is some(speed) and speed > unlikely_speed {
       return "{truck.name}'s reports mean {wording.km_per_hour(speed)}. Is one of them wrong?"
     }
   }

@@ -68,7 +68,7 @@ fn place(convoy: Convoy, truck: Truck, moment: Moment, goal: Metres) -> Placed? 
   last = try truck.reports.latest(moment)
   is_silent = not convoy.is_fresh(last, moment)
   limit = if is_silent { unseen_limit(convoy, last, moment, goal) } else { goal }
-  fix = try track.fix_at(truck.reports, moment, convoy.route, limit)
+  fix = try track.fix_at(truck.reports, moment, convoy.holds, convoy.route, limit)
   Placed { name: truck.name, fix, is_silent }
 }
 
@@ -79,8 +79,8 @@ fn unseen_limit(convoy: Convoy, last: Report, moment: Moment, goal: Metres) -> M
   for _, other in convoy.trucks {
     newest = other.reports.latest(moment) else continue
     if not convoy.is_fresh(newest, moment) or not other.is_counted(moment) { continue }
-    then = track.fix_at(other.reports, last.time, convoy.route, goal) else continue
-    now = track.fix_at(other.reports, moment, convoy.route, goal) else continue
+    then = track.fix_at(other.reports, last.time, convoy.holds, convoy.route, goal) else continue
+    now = track.fix_at(other.reports, moment, convoy.holds, convoy.route, goal) else continue
     if then.position >= last.value { limit = min(limit, now.position) }
   }
 

@@ -110,6 +110,42 @@ test "trucks that reported at a hold are still stopped once it's lifted" {
   expect shown.says("If it sets off now, Alpha gets there in ~40 min, and waits ~1 min for Bravo")
 }
 
+fn bravos_pace(lines: [Str]) -> Text { pair_after(lines, 20).pace("Bravo") }
+
+test "a report stands at a hold within 200 m of its stop, on either side" {
+  for km in ["29.8", "30.2"] {
+    expect bravos_pace(["0 hold at 30 km", "5 Bravo {km} km"]) == "stopped"
+  }
+
+  for km in ["29.799", "30.201", "50"] {
+    expect bravos_pace(["0 hold at 30 km", "5 Bravo {km} km"]) == "(30 km/h)"
+  }
+}
+
+test "a hold stands from when it's called, until but not including when it's lifted or replaced" {
+  ending = each("7 hold lifted", "7 hold at 50 km")
+  paces = [4, 5, 6, 7].map(at => bravos_pace(["{at} Bravo 30 km", ending, "5 hold at 30 km"]))
+  expect paces == ["(30 km/h)", "stopped", "stopped", "(30 km/h)"]
+}
+
+test "a hold stands even while it's void" {
+  expect bravos_pace(["0 hold at 30 km", "1 Alpha 35 km", "5 Bravo 30 km"]) == "stopped"
+}
+
+test "a standing report between the two that a pace is measured from leaves it unknown" {
+  lines: List<Str> = ["0 Bravo 29 km", "2 Bravo 30 km", "4 Bravo 30.4 km"]
+  expect bravos_pace(lines) == "21 km/h"
+  expect bravos_pace(lines + ["1 hold at 30 km", "3 hold lifted"]) == "(30 km/h)"
+}
+
+test "late, replaced and withdrawn reports make or unmake a halt by their times" {
+  lines: List<Str> = ["0 Bravo 10 km", "10 Bravo 11 km"]
+  expect bravos_pace(lines) == "6 km/h"
+  expect bravos_pace(lines + ["5 Bravo 10 km"]) == "(30 km/h)"
+  expect bravos_pace(lines + ["5 Bravo 10 km", "5 Bravo 10.25 km"]) == "9 km/h"
+  expect bravos_pace(lines + ["5 Bravo 10 km", "5 Bravo withdrawn"]) == "6 km/h"
+}
+
 // A whole number of metres a minute, from a crawl of 1.02 km/h to 36 km/h, so reports are exact.
 type MetresAMinute = Int where 17 <= it <= 600
 type Minutes = Int where 1 <= it <= 6

@@ -42,6 +42,14 @@ pub fn Timeline.latest<T: Plain>(self, moment: Moment) -> Dated<T>? {
   if count == 0 { none } else { @items[count - 1] }
 }
 
+// The items that are dated from `from` up to, but not including, `until`.
+pub fn Timeline.between<T: Plain>(self, from: Moment, until: Moment) -> [Dated<T>] {
+  require from <= until
+
+  start = @items.partition_point(item => item.time < from)
+  @items[start..@items.partition_point(item => item.time < until)]
+}
+
 test "the latest value is found, in whatever order they were put" (puts: List<(u8, u8)>, at: u8) {
   var timeline = Timeline<u8>.new(), expected: (u8, u8)? = none
   for (second, value) in puts {

@@ -13,7 +13,8 @@ pub type Holds = Timeline<Size?>
 // noise.
 const pace_baseline = 3m
 
-// A pace is `assumed` until the truck has reports that are far enough apart to measure it.
+// A pace is `assumed` until the truck has reports that are far enough apart to measure it, with no
+// halt among them.
 pub type Pace = assumed | stopped | moving(MovingSpeed)
 
 pub fn Pace.measured(self) -> Speed? {
@@ -34,12 +35,19 @@ pub data Fix { position: Metres, is_estimate: Bool, pace: Pace, last_report: Rep
 
 // Only reports up to that moment are used, so looking back shows what was known then. `limit` is
 // the furthest that the truck may be estimated to have driven.
-pub fn fix_at(reports: Timeline<Metres>, moment: Moment, route: Route, limit: Metres) -> Fix? {
+pub fn fix_at(
+  reports: Timeline<Metres>,
+  moment: Moment,
+  holds: Holds,
+  route: Route,
+  limit: Metres,
+) -> Fix? {
   claim (result is none) == reports.items.all(report => report.time > moment)
   claim if result is some(fix) { is_honest(fix, reports, moment) }
+  claim if result is some(fix) { respects_halts(fix, reports, holds, route) }
 
   last = try reports.latest(moment)
-  pace = pace_before(reports, last)
+  pace = pace_before(reports, last, holds, route)
   position = match pace {
     :stopped => last.value
     :assumed => drive(last.value, route.planned_speed, moment - last.time, limit)
@@ -110,11 +118,40 @@ spec fn was_standing(
     }
 }
 
-// A truck that has gone backwards counts as stopped, since it's getting no nearer.
-fn pace_before(reports: Timeline<Metres>, last: Report) -> Pace {
-  earlier = reports.latest(last.time - pace_baseline) else return :assumed
-  speed = (last.value - earlier.value) * 3_600_000 / (last.time - earlier.time).ms()
-  if speed < units.slowest_moving { :stopped } else { :moving(MovingSpeed(speed)) }
+// Reports can't tell when a truck stopped or started, so a pace isn't measured across a halt.
+fn pace_before(reports: Timeline<Metres>, last: Report, holds: Holds, route: Route) -> Pace {
+  if is_standing(last, reports, holds, route) { return :stopped }
+  from = baseline(last, reports) else return :assumed
+  if reports.between(from.time, last.time).any(each => is_standing(each, reports, holds, route)) {
+    return :assumed
+  }
+
+  :moving(MovingSpeed(average_speed(from, last)))
+}
+
+// A truck that has gone backwards counts as standing, since it's getting no nearer. So does one at
+// a hold, even a void one, since it was told to wait there.
+fn is_standing(report: Report, reports: Timeline<Metres>, holds: Holds, route: Route) -> Bool {
+  if holds.latest(report.time)?.value is some(index)
+      and (report.value - route.stops[index].at).abs() <= parking_distance {
+    return true
+  }
+
+  speed_up_to(report, reports) is some(speed) and speed < units.slowest_moving
+}
+
+// The speed that a report means if it's taken at face value, with any halt counted in.
+pub fn speed_up_to(report: Report, reports: Timeline<Metres>) -> Int? {
+  average_speed(try baseline(report, reports), report)
+}
+
+// The report that a pace is measured from.
+fn baseline(report: Report, reports: Timeline<Metres>) -> Report? {
+  reports.latest(report.time - pace_baseline)
+}
+
+fn average_speed(from: Report, to: Report) -> Int {
+  (to.value - from.value) * 3_600_000 / (to.time - from.time).ms()
 }
 
 fn drive(from: Metres, speed: MovingSpeed, time: Duration, limit: Metres) -> Metres {

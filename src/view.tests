@@ -187,7 +187,8 @@ test "a hold is called, counts down as the trucks come in, and is lifted" {
   // Charlie is estimated to be there, but only its report says so.
   desk.wait(40m)
   expect desk.shows("2 of 3 reported there. Waiting to hear from the rest.")
-  desk.press(down + down + "30\r")
+  expect desk.shows("2 Charlie silent ~30.0 km") and desk.shows("3 Bravo silent ~29.9 km stopped")
+  desk.press(down + "30\r")
   expect desk.shows("Every truck has reported there.")
 
   desk.press("hy")
@@ -220,6 +221,23 @@ test "each reason for doubt has its alert" {
     == ["Entries dated up to 3 h 00 min from now don't count yet. Is a clock wrong?"]
   expect alerts_after(["0 Alpha", "0 Alpha 3 km", "0 Bravo 3"], 0)
     == ["Skipped log line 3, and 1 before it: expected TIME TRUCK N km."]
+}
+
+test "a wild report is warned of after a halt or at a hold too, where it gives no pace" {
+  expect alerts_after(["0 Alpha 3 km", "4 Alpha 3 km", "10 Alpha 63 km"], 10)
+    == ["Alpha's reports mean 600 km/h. Is one of them wrong?"]
+  expect alerts_after(["0 hold at 30 km", "0 Alpha 2 km", "3 Alpha 30 km"], 3)
+    == ["Alpha's reports mean 560 km/h. Is one of them wrong?"]
+}
+
+test "a truck that's parked at a hold is shown stopped until it reports from beyond it" {
+  var desk = Desk.open(["0 hold at 30 km", "0 Alpha 29.6 km", "4 Alpha 29.9 km"], 6)
+  desk.press("h")
+  desk.press("y")
+  desk.wait(4m)
+  expect desk.shows("1 Alpha 1 ~29.9 km » stopped 29.9 km 6 min")
+  desk.press("30.5\r")
+  expect desk.shows("1 Alpha 1 30.5 km (30 km/h) 30.5 km 0 s")
 }
 
 test "a call sign outside the head count is pointed out while it's heard" {

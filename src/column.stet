@@ -1,6 +1,7 @@
 // The convoy at one moment: its order, its length and the truck that sets its pace.
 import ./convoy { Convoy, Truck }
 import ./hold
+import ./timeline { Timeline }
 import ./track { Fix, Report }
 import ./units { Metres, Speed }
 
@@ -44,10 +45,11 @@ pub fn Column.at(convoy: Convoy, moment: Moment) -> Column {
   }
 
   goal = hold.goal(convoy, moment)
+  heard = heard_at(convoy, moment, goal)
   var placed = List<Placed>(), unheard = List<Text>()
   for _, truck in convoy.trucks {
     if not truck.is_counted(moment) { continue }
-    match place(convoy, truck, moment, goal) {
+    match place(convoy, heard, truck, moment, goal) {
       some(found) => placed.push(found)
       none => unheard.push(truck.name)
     }
@@ -58,7 +60,7 @@ pub fn Column.at(convoy: Convoy, moment: Moment) -> Column {
   Column { moment, placed, unheard }
 }
 
-fn place(convoy: Convoy, truck: Truck, moment: Moment, goal: Metres) -> Placed? {
+fn place(convoy: Convoy, heard: [Heard], truck: Truck, moment: Moment, goal: Metres) -> Placed? {
   claim if result is some(found) {
     found.name == truck.name
       and track.is_honest(found.fix, truck.reports, moment)
@@ -67,24 +69,39 @@ fn place(convoy: Convoy, truck: Truck, moment: Moment, goal: Metres) -> Placed? 
 
   last = try truck.reports.latest(moment)
   is_silent = not convoy.is_fresh(last, moment)
-  limit = if is_silent { unseen_limit(convoy, last, moment, goal) } else { goal }
+  limit = if is_silent { unseen_limit(convoy, heard, last, goal) } else { goal }
   fix = try track.fix_at(truck.reports, moment, convoy.holds, convoy.route, limit)
   Placed { name: truck.name, fix, is_silent }
 }
 
 // How far a silent truck can have driven without being seen. That's up to the nearest truck that's
 // still heard, and that wasn't behind it at its last report.
-fn unseen_limit(convoy: Convoy, last: Report, moment: Moment, goal: Metres) -> Metres {
+fn unseen_limit(convoy: Convoy, heard: [Heard], last: Report, goal: Metres) -> Metres {
   var limit = goal
-  for _, other in convoy.trucks {
-    newest = other.reports.latest(moment) else continue
-    if not convoy.is_fresh(newest, moment) or not other.is_counted(moment) { continue }
-    then = track.fix_at(other.reports, last.time, convoy.holds, convoy.route, goal) else continue
-    now = track.fix_at(other.reports, moment, convoy.holds, convoy.route, goal) else continue
-    if then.position >= last.value { limit = min(limit, now.position) }
+  for other in heard {
+    if other.position >= limit { continue }
+    if track.is_as_far_as(last.value, other.reports, last.time, convoy.holds, convoy.route, goal) {
+      limit = other.position
+    }
   }
 
   limit
+}
+
+// A truck that's counted and isn't silent, and where it is now.
+type Heard { reports: read Timeline<Metres>, position: Metres }
+
+fn heard_at(convoy: Convoy, moment: Moment, goal: Metres) -> List<Heard> {
+  var heard = List<Heard>()
+  for _, truck in convoy.trucks {
+    if not truck.is_counted(moment) { continue }
+    fix = track.fix_at(truck.reports, moment, convoy.holds, convoy.route, goal) else continue
+    if convoy.is_fresh(fix.last_report, moment) {
+      heard.push(Heard { reports: truck.reports, position: fix.position })
+    }
+  }
+
+  heard
 }
 
 pub fn Column.head_count(self) -> Int { @placed.size + @unheard.size }

@@ -57,6 +57,28 @@ pub fn fix_at(
   Fix { position, is_estimate: last.time != moment, pace, last_report: last }
 }
 
+// Whether the truck's fix for that moment is at `place` or beyond. This is asked about every pair
+// of a silent truck and a heard one, so it only looks for a halt if that could change the answer.
+pub fn is_as_far_as(
+  place: Metres,
+  reports: Timeline<Metres>,
+  moment: Moment,
+  holds: Holds,
+  route: Route,
+  limit: Metres,
+) -> Bool {
+  claim if result { reports.items.any(report => report.time <= moment) }
+  claim if fix_at(reports, moment, holds, route, limit) is some(fix) {
+    result == (fix.position >= place)
+  }
+
+  last = reports.latest(moment) else return false
+  if last.value >= place { return true }
+  fastest = MovingSpeed(max(route.planned_speed, speed_up_to(last, reports) else 0))
+  if drive(last.value, fastest, moment - last.time, limit) < place { return false }
+  fix_at(reports, moment, holds, route, limit) is some(fix) and fix.position >= place
+}
+
 // The fix starts from the truck's newest report, and never falls behind that. Unless it's marked as
 // an estimate, it's exactly what the truck reported for that very moment.
 pub spec fn is_honest(fix: Fix, reports: Timeline<Metres>, moment: Moment) -> Bool {
@@ -94,8 +116,8 @@ pub spec fn respects_halts(
 
 // Whether `from` is the newest report that's at least 3 minutes older than `to`.
 spec fn is_baseline(from: Report, to: Report, reports: Timeline<Metres>) -> Bool {
-  to.time - from.time >= 3m
-    and reports.items.all(other => other.time <= from.time or to.time - other.time < 3m)
+  from.time <= to.time - 3m
+    and reports.items.all(other => other.time <= from.time or other.time > to.time - 3m)
 }
 
 // It had made under 1 km/h, or was within 200 m of the stop where a hold then stood.
@@ -132,6 +154,8 @@ fn pace_before(reports: Timeline<Metres>, last: Report, holds: Holds, route: Rou
 // A truck that has gone backwards counts as standing, since it's getting no nearer. So does one at
 // a hold, even a void one, since it was told to wait there.
 fn is_standing(report: Report, reports: Timeline<Metres>, holds: Holds, route: Route) -> Bool {
+  claim result == was_standing(report, reports, holds, route)
+
   if holds.latest(report.time)?.value is some(index)
       and (report.value - route.stops[index].at).abs() <= parking_distance {
     return true

@@ -1,16 +1,13 @@
 # Notes
 
 ## Open questions about the spec
-- **Can a silent truck relay?** The spec doesn't say. Its radio may be dead, so it's never counted
-  on to bridge a gap.
-- **Where is a silent truck?** It's estimated to drive on at its last pace, but never to overtake a
-  truck that's still heard. So a silent leader that has broken down is shown too far ahead, until
-  someone reports its position or removes it.
-- **What happens when the leader reaches the regrouping place?** The place is then no longer ahead
-  of the leader, and the advice would move on to the next one just as the front begins to wait. So
-  the coordinator can call a *hold* at the recommended place, which stays until it's lifted.
-- **What is "room"?** It's a number of trucks, and not a length of road.
-- **How do reports arrive?** The coordinator types them, or another program adds them to the log.
+- **Should a crawl that's too slow for its reports count as a halt?** Under 2 km/h, a truck that
+  reports often, to the nearest 100 m, sometimes shows no progress in 3 minutes. That's a standing
+  report, so the rule for halts and rule 8 pull apart. The rule for halts is followed: at 1.5 km/h
+  with a report each minute, the truck is shown by turns as stopped and at the planned speed.
+- **Has a leader that's parked just short of a stop reached it?** For the advice it hasn't. So if a
+  hold is lifted while no truck has reported from the stop's own distance or beyond, that stop is
+  recommended again until one does.
 
 ## Rules that must always hold
 1. The front is never sent to a place that the leader has already reached, or to one without room
@@ -21,11 +18,17 @@
    never shown where they can.
 5. The front is never told to expect a wait that ends before the last truck is due.
 6. What the screen has accepted is in the log, and is still there after a restart.
+7. Time that a truck is known to have spent standing never counts toward its driving pace.
+8. A truck that really crawls is still shown at its own pace, and the front is told to wait for it.
 
 ## Other rules
 - An estimate is the last report plus the pace since then. It ends at the route's end, or at a hold.
-- A pace is measured from the last report back to the newest one that's at least 3 minutes older.
-  Under 1 km/h, or backwards, is stopped.
+- A silent truck doesn't relay. It's estimated to drive on, but never to overtake a truck that's heard
+  and was level with it or ahead at its last report.
+- The coordinator can call a *hold* at the recommended stop, which stays until it's lifted.
+- For standing reports, a hold stands from the second that it's called until, but not including, the
+  second that it's lifted or replaced, even while it's void.
+- Late, replaced and withdrawn reports count by their times, for halts as for all else.
 - A truck that has never reported has no position, but is counted and needs room.
 - A gap of exactly the radio range is in range. The convoy is "together" only if every truck is heard.
 - The pace setter is the slowest truck with a measured pace that hasn't arrived. Of two, it's the one
@@ -36,7 +39,9 @@
 - A hold is void while a counted truck's last report is more than 200 m past it, or the head count is
   more than its room. The usual advice then returns, with an alert until the hold is lifted.
 - A report doesn't add a truck, or bring a removed one back. It raises an alert until it's stale.
-- A pace over 130 km/h raises an alert, but the reports still count until one is withdrawn.
+- Reports that mean over 130 km/h raise an alert, even across a halt, but still count until one is
+  withdrawn.
+- Room is a number of trucks. Reports are typed, or added to the log.
 - The case of a call sign doesn't matter. Of two entries about the same thing in the same second, the
   later line stands.
 - An entry that's dated ahead of the computer's clock counts only once that time comes.

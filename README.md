@@ -71,6 +71,17 @@ files, a line that begins with # is a comment.
 
 `withdrawn` takes back the report that has the same time.
 
+## Paces and halts
+A pace is measured from a truck's last report back to the newest one that's at least 3 minutes older,
+but never across a known halt. A report is a *standing report* if that measure gives under 1 km/h, or
+backwards, or if it's within 200 m of a stop where a hold stood at the time.
+
+- A truck whose last report is a standing report is stopped, even after the hold is lifted.
+- If the report that its pace would be measured from is a standing report, or one since then is, its
+  pace isn't known yet. The planned speed is used, and shown in brackets, and it can't set the pace.
+- Every other pace is as measured, however slow. So a halt that leaves no standing report still reads
+  as slow driving.
+
 ## What's proved
 - A recommended stop is ahead of every truck's estimate and last report, and has room for the whole
   head count. It's the nearest such stop, and once a counted truck has reported, one is recommended
@@ -79,6 +90,8 @@ files, a line that begins with # is a comment.
   The column has as many trucks as the head count, silent or not.
 - The trucks are in order of their positions for one moment, and the length runs from the first to
   the last. A position that isn't flagged as an estimate is what that truck reported for that moment.
+- A truck is stopped, at the place that it reported, just when its last report is a standing report.
+  No pace is measured from or across a standing report, and every other is as measured, however slow.
 - Trucks that are heard, and are in range of each other, share a group. A group never spans a gap
   that's out of range and has no heard truck in it.
 - The wait runs from when the leader is due to when the last truck with a position is due, and every
@@ -86,7 +99,8 @@ files, a line that begins with # is a comment.
 
 ## What's only tested
 The estimates themselves, who counts as silent, when a hold has been passed and the times that trucks
-are due are compared with a slow model on generated logs. The pace setter, reading the two files, the
-keys, and the words and marks on the screen have example tests. Saving is tested with a full disk, a
-power cut and three coordinators at once. test/run.stet types into the built program, and gives it
-1,000 trucks with 450,000 reports.
+are due are compared with a slow model on generated logs. Generated journeys check that a truck is shown at
+its true speed after a halt. The pace setter, reading the two files, the keys, and the words and marks
+on the screen have example tests. Saving is tested with a full disk, a power cut and three
+coordinators at once. test/run.stet types into the built program, and gives it 1,000 trucks with
+450,000 reports.

@@ -56,6 +56,9 @@ pub type Convoy {
   pub readonly trucks: Map<Text, Truck>,
   pub readonly holds: Holds = Timeline.new(),
 }
+  claim every called in @holds.items {
+    if called.value is some(index) { index < @route.stops.size }
+  }
 
 pub fn Convoy.new(take route: Route) -> Convoy {
   // **Head count.** Every truck that the route names begins as listed, with nothing said about it.

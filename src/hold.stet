@@ -16,6 +16,21 @@ pub fn Hold.at(convoy: Convoy, moment: Moment) -> Hold? {
     stop.room >= convoy.trucks.values().count(truck => truck.is_counted(moment))
   }
 
+  // **Holds.** It's the one that was called last, and it's void for these reasons and no others.
+  claim result?.stop == called_stop(convoy, moment)
+  claim if result is some(Hold { stop, standing }) {
+    (standing is :in_force) == not is_void(stop, convoy, moment)
+  }
+
+  // The reason that's given is true.
+  claim if result is some(Hold { stop, standing: :too_small }) {
+    stop.room < convoy.trucks.values().count(truck => truck.is_counted(moment))
+  }
+
+  claim if result is some(Hold { stop, standing: :passed_by(name) }) {
+    any _, truck in convoy.trucks { truck.name == name and is_beyond(truck, stop, moment) }
+  }
+
   stop = convoy.route.stops[try convoy.holds.latest(moment)?.value]
   for _, truck in convoy.trucks {
     if truck.is_counted(moment) and has_passed(truck, stop, moment) {
@@ -25,6 +40,23 @@ pub fn Hold.at(convoy: Convoy, moment: Moment) -> Hold? {
 
   head_count = convoy.trucks.count((_, truck) => truck.is_counted(moment))
   Hold { stop, standing: if stop.room < head_count { :too_small } else { :in_force } }
+}
+
+// The stop of the hold that stands at that moment, even if it's void.
+pub spec fn called_stop(convoy: Convoy, moment: Moment) -> Stop? {
+  convoy.route.stops.get(try convoy.holds.latest(moment)?.value)
+}
+
+pub spec fn is_void(stop: Stop, convoy: Convoy, moment: Moment) -> Bool {
+  stop.room < convoy.trucks.values().count(truck => truck.is_counted(moment))
+    or any _, truck in convoy.trucks { is_beyond(truck, stop, moment) }
+}
+
+// The truck is counted, and its last report is from more than 200 m past the stop.
+spec fn is_beyond(truck: Truck, stop: Stop, moment: Moment) -> Bool {
+  truck.is_counted(moment)
+    and truck.reports.latest(moment) is some(last)
+    and last.value - stop.at > 200
 }
 
 fn has_passed(truck: Truck, stop: Stop, moment: Moment) -> Bool {
@@ -37,5 +69,12 @@ pub fn stop_in_force(convoy: Convoy, moment: Moment) -> Stop? {
 
 // Where the trucks are driving to.
 pub fn goal(convoy: Convoy, moment: Moment) -> Metres {
+  claim result
+    == if called_stop(convoy, moment) is some(stop) and not is_void(stop, convoy, moment) {
+      stop.at
+    } else {
+      convoy.route.length
+    }
+
   stop_in_force(convoy, moment)?.at else convoy.route.length
 }

@@ -22,6 +22,11 @@ test "a hold is void once a truck reports from beyond where it could be parked" 
   expect now.advice is :regroup(Stop { at: 60_000, .. }, _)
 }
 
+test "a void hold is in force again if the report from beyond it is withdrawn or corrected" {
+  mended = each("4 Bravo withdrawn", "4 Bravo 30.1 km", "5 Bravo 30 km")
+  expect after(["4 Bravo 31 km", mended], 5).hold?.standing == some(:in_force)
+}
+
 test "a removed truck can go on ahead" {
   expect after(["4 Bravo 35 km", "4 Bravo removed"], 4).hold?.standing == some(:in_force)
 }

@@ -56,6 +56,13 @@ pub fn Situation.at(convoy: Convoy, moment: Moment) -> Situation {
       and stop.room >= convoy.trucks.values().count(truck => truck.is_counted(moment))
   }
 
+  // **Holds.** The front is held just while a hold stands and isn't void.
+  claim result.hold == Hold.at(convoy, moment)
+  claim (result.advice is :holding(_, _))
+    == (not result.column.placed.is_empty()
+      and hold.called_stop(convoy, moment) is some(stop)
+      and not hold.is_void(stop, convoy, moment))
+
   claim if result.advice is :no_place {
     not convoy.route.stops.any(stop => regroup.will_do(stop, result.column))
   }

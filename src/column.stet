@@ -1,6 +1,7 @@
 // The convoy at one moment: its order, its length and the truck that sets its pace.
 import ./convoy { Convoy, Truck }
 import ./hold
+import ./route { Route }
 import ./timeline { Timeline }
 import ./track { Fix, Report }
 import ./units { Metres, Speed }
@@ -44,6 +45,11 @@ pub fn Column.at(convoy: Convoy, moment: Moment) -> Column {
     }
   }
 
+  // **Estimates.** A silent truck may be held back, but any other has driven on at its pace.
+  claim every each in result.placed {
+    is_estimated_right(each, convoy.route, moment, hold.goal(convoy, moment))
+  }
+
   goal = hold.goal(convoy, moment)
   heard = heard_at(convoy, moment, goal)
   var placed = List<Placed>(), unheard = List<Text>()
@@ -60,11 +66,21 @@ pub fn Column.at(convoy: Convoy, moment: Moment) -> Column {
   Column { moment, placed, unheard }
 }
 
+spec fn is_estimated_right(truck: Placed, route: Route, moment: Moment, goal: Int) -> Bool {
+  age = moment - truck.fix.last_report.time
+  reckoned = track.reckoned(truck.fix, moment, route, goal)
+  truck.fix.is_estimate == (age > 0s)
+    and truck.is_silent == (age > route.silent_after)
+    and truck.fix.position <= reckoned
+    and (truck.is_silent or truck.fix.position == reckoned)
+}
+
 fn place(convoy: Convoy, heard: [Heard], truck: Truck, moment: Moment, goal: Metres) -> Placed? {
   claim if result is some(found) {
     found.name == truck.name
       and track.is_honest(found.fix, truck.reports, moment)
       and track.respects_halts(found.fix, truck.reports, convoy.holds, convoy.route)
+      and is_estimated_right(found, convoy.route, moment, goal)
   }
 
   last = try truck.reports.latest(moment)

@@ -45,6 +45,10 @@ pub fn fix_at(
   claim (result is none) == reports.items.all(report => report.time > moment)
   claim if result is some(fix) { is_honest(fix, reports, moment) }
   claim if result is some(fix) { respects_halts(fix, reports, holds, route) }
+  claim if result is some(fix) {
+    fix.position == reckoned(fix, moment, route, limit)
+      and fix.is_estimate == (fix.last_report.time < moment)
+  }
 
   last = try reports.latest(moment)
   pace = pace_before(reports, last, holds, route)
@@ -88,6 +92,19 @@ pub spec fn is_honest(fix: Fix, reports: Timeline<Metres>, moment: Moment) -> Bo
     and fix.position >= fix.last_report.value
     and (fix.is_estimate
       or (fix.last_report.time == moment and fix.position == fix.last_report.value))
+}
+
+// **Estimates.** The last report plus the pace since then, in whole metres. It ends at `limit`,
+// unless the report itself is beyond that.
+pub spec fn reckoned(fix: Fix, moment: Moment, route: Route, limit: Int) -> Int {
+  speed: Int = match fix.pace {
+    :stopped => 0
+    :assumed => route.planned_speed
+    :moving(own) => own
+  }
+
+  last = fix.last_report
+  max(last.value, min(last.value + speed * (moment - last.time).ms() / 3_600_000, limit))
 }
 
 // **Halts.** A truck that was last known to be standing is stopped, where it reported. Any other
@@ -182,6 +199,7 @@ fn drive(from: Metres, speed: MovingSpeed, time: Duration, limit: Metres) -> Met
   require time >= 0s
   claim result >= from
   claim if time == 0s { result == from }
+  claim result == max(from, min(from + speed * time.ms() / 3_600_000, limit))
 
   if from >= limit { return from }
   if time >= driving_time(limit - from, speed) { return limit }

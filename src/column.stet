@@ -30,6 +30,11 @@ pub fn Column.at(convoy: Convoy, moment: Moment) -> Column {
   // **Head count.** Every truck that's counted is in the column, silent or not.
   claim result.head_count() == convoy.trucks.values().count(truck => truck.is_counted(moment))
 
+  // Each is there exactly once, and a truck that isn't counted isn't there.
+  claim every _, truck in convoy.trucks {
+    times_named(truck.name, result.placed, result.unheard) == Int(truck.is_counted(moment))
+  }
+
   claim result.placed.size == convoy.trucks.values().count(truck => {
     truck.is_counted(moment) and truck.reports.items.any(report => report.time <= moment)
   })
@@ -54,6 +59,10 @@ pub fn Column.at(convoy: Convoy, moment: Moment) -> Column {
   heard = heard_at(convoy, moment, goal)
   var placed = List<Placed>(), unheard = List<Text>()
   for _, truck in convoy.trucks {
+    invariant every key, each in convoy.trucks {
+      times_named(each.name, placed, unheard) == Int(each.is_counted(moment) and not _rest.has(key))
+    }
+
     if not truck.is_counted(moment) { continue }
     match place(convoy, heard, truck, moment, goal) {
       some(found) => placed.push(found)
@@ -66,6 +75,10 @@ pub fn Column.at(convoy: Convoy, moment: Moment) -> Column {
   Column { moment, placed, unheard }
 }
 
+spec fn times_named(name: Str, placed: [Placed], unheard: [Text]) -> Int {
+  placed.count(truck => truck.name == name) + unheard.count(other => other == name)
+}
+
 spec fn is_estimated_right(truck: Placed, route: Route, moment: Moment, goal: Int) -> Bool {
   age = moment - truck.fix.last_report.time
   reckoned = track.reckoned(truck.fix, moment, route, goal)
@@ -76,6 +89,7 @@ spec fn is_estimated_right(truck: Placed, route: Route, moment: Moment, goal: In
 }
 
 fn place(convoy: Convoy, heard: [Heard], truck: Truck, moment: Moment, goal: Metres) -> Placed? {
+  claim (result is not none) == truck.reports.items.any(report => report.time <= moment)
   claim if result is some(found) {
     found.name == truck.name
       and track.is_honest(found.fix, truck.reports, moment)

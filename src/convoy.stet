@@ -28,6 +28,14 @@ pub fn Truck.is_counted(self, moment: Moment) -> Bool {
     }
   }
 
+  // Nor is a truck counted unless it was listed or added, and hasn't been removed since.
+  claim if result {
+    (@is_listed and @membership.items.all(change => change.value or change.time > moment))
+      or any joined in @membership.items {
+        joined.value and joined.time <= moment and not @is_removed_between(joined.time, moment)
+      }
+  }
+
   @membership.latest(moment)?.value else @is_listed
 }
 
@@ -56,6 +64,8 @@ pub type Convoy {
   pub readonly trucks: Map<Text, Truck>,
   pub readonly holds: Holds = Timeline.new(),
 }
+  // So no two trucks have the same call sign.
+  claim every key, truck in @trucks { unicode.name_key(truck.name) == key }
   claim every called in @holds.items {
     if called.value is some(index) { index < @route.stops.size }
   }

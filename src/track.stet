@@ -126,7 +126,8 @@ pub spec fn respects_halts(
     })
     and every from in reports.items {
       if fix.pace is :moving(speed) and is_baseline(from, last, reports) {
-        speed == (last.value - from.value) * 3_600_000 / (last.time - from.time).ms()
+        elapsed = (last.time - from.time).ms()
+        elapsed > 0 and speed == (last.value - from.value) * 3_600_000 / elapsed
       }
     }
 }

@@ -17,6 +17,14 @@ pub type Column {
   pub readonly unheard: List<Text>,
 }
   claim is_leader_first(@placed)
+  // A silent truck that has caught up with a heard one is listed behind it.
+  claim every behind in 0..@placed.size {
+    every ahead in 0..behind {
+      if @placed[ahead].is_silent and not @placed[behind].is_silent {
+        @placed[ahead].fix.position > @placed[behind].fix.position
+      }
+    }
+  }
 
 pub spec fn is_leader_first(placed: [Placed]) -> Bool {
   every behind in 0..placed.size {
@@ -55,6 +63,19 @@ pub fn Column.at(convoy: Convoy, moment: Moment) -> Column {
     is_estimated_right(each, convoy.route, moment, hold.goal(convoy, moment))
   }
 
+  // **Silence.** A silent truck is held back by the heard trucks that were ahead, and nothing else.
+  claim every each in result.placed {
+    if each.is_silent {
+      is_held_back_right(each.fix, convoy, moment, hold.goal(convoy, moment))
+    } else {
+      any _, truck in convoy.trucks {
+        truck.name == each.name
+          and heard_position(truck, convoy, moment, hold.goal(convoy, moment))
+            == some(each.fix.position)
+      }
+    }
+  }
+
   goal = hold.goal(convoy, moment)
   heard = heard_at(convoy, moment, goal)
   var placed = List<Placed>(), unheard = List<Text>()
@@ -88,13 +109,93 @@ spec fn is_estimated_right(truck: Placed, route: Route, moment: Moment, goal: In
     and (truck.is_silent or truck.fix.position == reckoned)
 }
 
+// It has passed no heard truck that was level with it or ahead, except by its own report. If it's
+// short of where its pace would take it, it's up against one of those.
+spec fn is_held_back_right(fix: Fix, convoy: Convoy, moment: Moment, goal: Metres) -> Bool {
+  last = fix.last_report
+  (every _, other in convoy.trucks {
+    if heard_position(other, convoy, moment, goal) is some(position)
+        and was_as_far(other.reports, last, convoy, goal) {
+      fix.position <= max(last.value, position)
+    }
+  })
+    and (fix.position == track.reckoned(fix, moment, convoy.route, goal)
+      or any _, other in convoy.trucks {
+        heard_position(other, convoy, moment, goal) is some(position)
+          and was_as_far(other.reports, last, convoy, goal)
+          and fix.position == max(last.value, position)
+      })
+}
+
+// Where the truck is, if it's counted and isn't silent.
+spec fn heard_position(truck: Truck, convoy: Convoy, moment: Moment, goal: Metres) -> Int? {
+  fix = try track.fix_at(truck.reports, moment, convoy.holds, convoy.route, goal)
+  is_heard = truck.is_counted(moment) and moment - fix.last_report.time <= convoy.route.silent_after
+  if is_heard { fix.position } else { none }
+}
+
+// Whether a truck was level with `last` or ahead at its time, by its report or by its estimate.
+spec fn was_as_far(reports: Timeline<Metres>, last: Report, convoy: Convoy, goal: Metres) -> Bool {
+  (reports.latest(last.time) is some(report) and report.value >= last.value)
+    or (track.fix_at(reports, last.time, convoy.holds, convoy.route, goal) is some(then)
+      and then.position >= last.value)
+}
+
+spec fn are_all_heard(heard: [Heard], convoy: Convoy, moment: Moment, goal: Metres) -> Bool {
+  (every _, truck in convoy.trucks {
+    if heard_position(truck, convoy, moment, goal) is some(position) {
+      any each in heard {
+        identical(each.reports, truck.reports) and each.position == position
+      }
+    }
+  })
+    and every each in heard {
+      any _, truck in convoy.trucks {
+        identical(each.reports, truck.reports)
+          and heard_position(truck, convoy, moment, goal) == some(each.position)
+      }
+    }
+}
+
+// **Silence.** A truck that's heard, and had reported from as far as a silent one by the time of
+// that one's last report, is listed ahead of it unless it has since come back behind that report.
+pub proof fn silent_trucks_never_overtake(
+  convoy: Convoy,
+  moment: Moment,
+  silent: Size,
+  heard: Size,
+) {
+  spec placed = Column.at(convoy, moment).placed
+
+  require silent < placed.size and placed[silent].is_silent
+  require heard < placed.size and not placed[heard].is_silent
+
+  spec last = placed[silent].fix.last_report
+  claim every _, truck in convoy.trucks {
+    if truck.name == placed[heard].name
+        and truck.reports.latest(last.time) is some(then)
+        and then.value >= last.value {
+      heard < silent or placed[heard].fix.position < last.value
+    }
+  }
+}
+
 fn place(convoy: Convoy, heard: [Heard], truck: Truck, moment: Moment, goal: Metres) -> Placed? {
+  proved require truck.is_counted(moment) and are_all_heard(heard, convoy, moment, goal)
   claim (result is not none) == truck.reports.items.any(report => report.time <= moment)
   claim if result is some(found) {
     found.name == truck.name
       and track.is_honest(found.fix, truck.reports, moment)
       and track.respects_halts(found.fix, truck.reports, convoy.holds, convoy.route)
       and is_estimated_right(found, convoy.route, moment, goal)
+  }
+
+  claim if result is some(found) {
+    if found.is_silent {
+      is_held_back_right(found.fix, convoy, moment, goal)
+    } else {
+      heard_position(truck, convoy, moment, goal) == some(found.fix.position)
+    }
   }
 
   last = try truck.reports.latest(moment)
@@ -107,6 +208,14 @@ fn place(convoy: Convoy, heard: [Heard], truck: Truck, moment: Moment, goal: Met
 // How far a silent truck can have driven without being seen. That's up to the nearest truck that's
 // still heard, and that wasn't behind it at its last report.
 fn unseen_limit(convoy: Convoy, heard: [Heard], last: Report, goal: Metres) -> Metres {
+  claim result <= goal and every other in heard {
+    if was_as_far(other.reports, last, convoy, goal) { result <= other.position }
+  }
+
+  claim result == goal or any other in heard {
+    was_as_far(other.reports, last, convoy, goal) and result == other.position
+  }
+
   var limit = goal
   for other in heard {
     if other.position >= limit { continue }
@@ -122,6 +231,8 @@ fn unseen_limit(convoy: Convoy, heard: [Heard], last: Report, goal: Metres) -> M
 type Heard { reports: read Timeline<Metres>, position: Metres }
 
 fn heard_at(convoy: Convoy, moment: Moment, goal: Metres) -> List<Heard> {
+  claim are_all_heard(result, convoy, moment, goal)
+
   var heard = List<Heard>()
   for _, truck in convoy.trucks {
     if not truck.is_counted(moment) { continue }

@@ -43,6 +43,16 @@ test "a silent truck isn't estimated to overtake one that's heard" {
   expect order(["0 Alpha 1 km", "0 Bravo 2 km", "60 Bravo 8 km"], 60) == "Bravo 8, Alpha ?8"
 }
 
+test "a truck that's level holds a silent one back, whether by its report or by its estimate" {
+  bravo = each("6 Bravo 5 km", "0 Bravo 2 km")
+  expect order([bravo, "6 Alpha 5 km", "60 Bravo 8 km"], 60) == "Bravo 8, Alpha ?8"
+  expect order([bravo, "6 Alpha 5.001 km", "60 Bravo 8 km"], 60) == "Alpha ?32.001, Bravo 8"
+}
+
+test "a silent truck stays at its report if the truck ahead of it has turned back" {
+  expect order(["0 Alpha 5 km", "0 Bravo 6 km", "60 Bravo 4 km"], 60) == "Alpha ?5, Bravo 4"
+}
+
 test "a silent leader drives on, and isn't held back by a truck that's silent or removed" {
   expect order(["0 Alpha 3 km", "0 Bravo 2 km", "60 Bravo 8 km"], 60) == "Alpha ?33, Bravo 8"
   expect order(["0 Alpha 1 km", "0 Bravo 2 km", "5 Bravo 2 km"], 60) == "Alpha ?31, Bravo ?2"

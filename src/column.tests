@@ -1,4 +1,5 @@
 import ./samples { convoy_after, minute }
+import ./scenes { Scene }
 
 fn column_after(lines: [Str], now: Int) -> Column { Column.at(convoy_after(lines), minute(now)) }
 
@@ -58,6 +59,25 @@ test "a silent leader drives on, and isn't held back by a truck that's silent or
   expect order(["0 Alpha 1 km", "0 Bravo 2 km", "5 Bravo 2 km"], 60) == "Alpha ?31, Bravo ?2"
   expect order(["0 Alpha 1 km", "0 Bravo 2 km", "60 Bravo 8 km", "60 Bravo removed"], 60)
     == "Alpha ?31"
+}
+
+// This compares two screens, as a coordinator would, and knows nothing of how a truck is held back.
+test "a silent truck never gets in front of a heard one that was shown ahead of it" (scene: Scene) {
+  convoy = convoy_after(scene.lines().map(line => line[..]))
+  for now in 11..=40 {
+    placed = Column.at(convoy, minute(now)).placed
+    for row, silent in placed {
+      if not silent.is_silent { continue }
+      last = silent.fix.last_report
+      ahead = Column.at(convoy, last.time).placed.filter(truck => truck.fix.position >= last.value)
+      for behind in placed[row + 1..] {
+        if behind.is_silent or not ahead.any(truck => truck.name == behind.name) { continue }
+
+        // The silent truck hasn't moved, so it's the other that has come back.
+        expect silent.fix.position == last.value and behind.fix.position < last.value
+      }
+    }
+  }
 }
 
 test "the slowest truck sets the pace, and of two it's the one in front" {

@@ -1,59 +1,7 @@
 // Compares the whole situation with a slow model, which works straight from the list of entries by
 // the rules in README.md, and shares no code with the program.
 import ./samples { convoy_after, minute }
-
-// Delta isn't in the sample route's list.
-type Sign = alpha | bravo | charlie | delta
-type Minute = Int where 0 <= it <= 30
-type Kilometre = Int where 14 <= it <= 34
-type HundredMetres = Int where -3 <= it <= 3
-
-// A hold is at Well or at Ford. Reports have several cases, to make them the commonest step.
-type Deed =
-  | at(Kilometre)
-  | also_at(Kilometre)
-  | again_at(Kilometre)
-  | near_well(HundredMetres)
-  | near_ford(HundredMetres)
-  | withdraw
-  | remove
-  | add
-  | hold
-  | hold_at_ford
-  | lift
-
-data Step { time: Minute, sign: Sign, deed: Deed }
-
-table call_sign(sign: Sign) -> Str {
-  :alpha   => "Alpha"
-  :bravo   => "Bravo"
-  :charlie => "Charlie"
-  :delta   => "Delta"
-}
-
-fn Deed.metres(self) -> Int? {
-  match self {
-    :at(km) | :also_at(km) | :again_at(km) => km * 1000
-    :near_well(offset) => 30_000 + offset * 100
-    :near_ford(offset) => 20_000 + offset * 100
-    else => none
-  }
-}
-
-fn Step.line(self) -> Text {
-  name = call_sign(@sign)
-  match @deed {
-    :at(km) | :also_at(km) | :again_at(km) => "{@time} {name} {km} km"
-    :near_well(offset) => "{@time} {name} {(300 + offset) / 10}.{(300 + offset) % 10} km"
-    :near_ford(offset) => "{@time} {name} {(200 + offset) / 10}.{(200 + offset) % 10} km"
-    :withdraw => "{@time} {name} withdrawn"
-    :remove => "{@time} {name} removed"
-    :add => "{@time} {name} added"
-    :hold => "{@time} hold at 30 km"
-    :hold_at_ford => "{@time} hold at 20 km"
-    :lift => "{@time} hold lifted"
-  }
-}
+import ./scenes { Minute, Scene, Sign, Step }
 
 type Model { steps: List<Step>, now: Int }
 
@@ -189,6 +137,14 @@ fn sign_of(name: Str) -> Sign {
 }
 
 test "the situation agrees with a slow model" (steps: List<Step>, at: Minute) {
+  expect_agreement(steps, at)
+}
+
+test "it agrees when every truck is on the road, too" (scene: Scene) {
+  for at in 0..=30 by 3 { expect_agreement(scene.steps(), at) }
+}
+
+fn expect_agreement(steps: List<Step>, at: Int) {
   model = Model { steps, now: at }
   lines = steps.map(step => step.line())
   now = Situation.at(convoy_after(lines.map(line => line[..])), minute(at))

@@ -271,8 +271,15 @@ pub fn Column.length(self) -> Metres? {
 // The slowest truck that's still short of `goal`. Of several, it's the one in front, which holds up
 // the others. A pace that's only assumed doesn't count.
 pub fn Column.pace_setter(self, goal: Metres) -> Size? {
+  claim is_pace_setter(result, @placed, goal)
+
   var slowest: (Size, Speed)? = none
   for index, truck in @placed {
+    invariant is_pace_setter(slowest?.0, @placed[..index], goal)
+    invariant if slowest is some((setter, least)) {
+      pace_short_of(goal, @placed[setter]) == some(least)
+    }
+
     speed = truck.fix.pace.measured() else continue
     if track.has_reached(truck.fix.position, goal) { continue }
     if slowest is some((_, least)) and least <= speed { continue }
@@ -280,4 +287,26 @@ pub fn Column.pace_setter(self, goal: Metres) -> Size? {
   }
 
   slowest?.0
+}
+
+// **The pace setter.** No truck that could set the pace is slower, and none in front is as slow.
+pub spec fn is_pace_setter(setter: Size?, placed: [Placed], goal: Int) -> Bool {
+  index = setter else return placed.all(truck => pace_short_of(goal, truck) is none)
+  index < placed.size
+    and pace_short_of(goal, placed[index]) is some(least)
+    and every other, truck in placed {
+      if pace_short_of(goal, truck) is some(speed) {
+        least < speed or (least == speed and index <= other)
+      }
+    }
+}
+
+// The truck's measured pace, if it has one and is more than 200 m short of `goal`.
+spec fn pace_short_of(goal: Int, truck: Placed) -> Int? {
+  if goal - truck.fix.position <= 200 { return none }
+  match truck.fix.pace {
+    :assumed => none
+    :stopped => 0
+    :moving(speed) => speed
+  }
 }

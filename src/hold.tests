@@ -15,6 +15,11 @@ test "an estimate stops at the hold, until that's lifted" {
   expect after(["5 hold lifted"], 5).advice is :regroup(Stop { at: 60_000, .. }, _)
 }
 
+test "a truck that's parked at the hold doesn't set the pace, until that's lifted" {
+  lines: List<Str> = ["4 Alpha 29.8 km", "0 Bravo 20 km", "4 Bravo 22 km", "5 hold lifted"]
+  expect after(lines, 4).pace_setter == some(1) and after(lines, 5).pace_setter == some(0)
+}
+
 test "a hold is void once a truck reports from beyond where it could be parked" {
   expect after(["4 Alpha 30.2 km"], 4).hold?.standing == some(:in_force)
   now = after(["4 Bravo 30.201 km"], 4)

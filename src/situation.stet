@@ -1,5 +1,5 @@
 // Everything that the screen says about the convoy, worked out for one moment.
-import ./column { Column }
+import ./column { Column, is_pace_setter }
 import ./convoy { Convoy }
 import ./hold { Hold }
 import ./radio { Link }
@@ -29,6 +29,13 @@ pub fn Situation.at(convoy: Convoy, moment: Moment) -> Situation {
   claim identical(result.column, Column.at(convoy, moment))
   claim result.links.size == result.column.placed.size
     and radio.are_right(result.links, result.column.placed, convoy.route.radio_range)
+
+  claim is_pace_setter(result.pace_setter, result.column.placed, hold.goal(convoy, moment))
+
+  // A truck that has done as it was told, and parked at the hold, is never blamed for the pace.
+  claim if result.advice is :holding(stop, _) and result.pace_setter is some(index) {
+    result.column.placed[index].fix.last_report.value < stop.at - 200
+  }
 
   // **Regrouping.** The place has room for the whole head count, and is ahead of every truck, both
   // where it's estimated to be and where it last said that it was.

@@ -132,6 +132,14 @@ fn Model.ms_to(self, sign: Sign, place: Int) -> Int? {
   if left <= 200 { 0 } else { (left * 3_600_000).ceil_div(speed) }
 }
 
+// `order` is the column's, from the front.
+fn Model.pace_setter(self, order: [Sign]) -> Sign? {
+  goal = @held_at() else 100_000
+  driving = order.filter(sign => @position(sign) is some(metres) and goal - metres > 200)
+  least = try driving.filter_map(sign => @pace(sign, @now)).min()
+  driving.first_where(sign => @pace(sign, @now) == some(least))
+}
+
 fn sign_of(name: Str) -> Sign {
   Sign.from_name(name.lower_ascii()) else panic("it's one of the four")
 }
@@ -165,6 +173,7 @@ fn expect_agreement(steps: List<Step>, at: Int) {
     }
   }
 
+  expect now.pace_setter.map(index => signs[index]) == model.pace_setter(signs)
   expect now.advice.stop().map(stop => Int(stop.at)) == model.place()
   if now.advice is :regroup(stop, wait) | :holding(stop, wait) {
     due = signs.filter_map(sign => model.ms_to(sign, stop.at))

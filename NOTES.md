@@ -34,7 +34,8 @@
 - The pace setter is the slowest truck with a measured pace that hasn't arrived. Of two, it's the one
   in front.
 - For the wait, a stopped truck is taken to set off now at the planned speed. Any truck behind the
-  leader that's stopped, silent or never heard is named as a reason that the wait may be longer.
+  leader that's stopped, silent or never heard is named as a reason that the wait may be longer,
+  unless it has reported from the stop.
 - A truck within 200 m of a stop is at it. Only its own report counts it in at a hold.
 - A hold is void while a counted truck's last report is more than 200 m past it, or the head count is
   more than its room. The usual advice then returns, with an alert until the hold is lifted.

@@ -54,6 +54,19 @@ pub fn wait_at(place: Metres, column: Column, planned_speed: MovingSpeed) -> Wai
   // A truck with no position can't be waited out, so it has to be named.
   claim every name in column.unheard { result.doubtful.has(name) }
 
+  // **Doubts.** So is each truck behind the leader that may be held up, and no other.
+  claim every index in 1..column.placed.size {
+    if may_be_held_up(column.placed[index], place) {
+      result.doubtful.has(column.placed[index].name)
+    }
+  }
+
+  claim every name in result.doubtful {
+    column.unheard.has(name) or any index in 1..column.placed.size {
+      column.placed[index].name == name and may_be_held_up(column.placed[index], place)
+    }
+  }
+
   due = column.placed.map(truck => due_in(truck, place, planned_speed))
 
   // Of several that are due together, the rearmost is the last.
@@ -69,6 +82,11 @@ pub fn wait_at(place: Metres, column: Column, planned_speed: MovingSpeed) -> Wai
     last_truck,
     doubtful: doubtful + column.unheard,
   }
+}
+
+// It's stopped or silent, and last reported from more than 200 m short of the place.
+spec fn may_be_held_up(truck: Placed, place: Int) -> Bool {
+  (truck.fix.pace is :stopped or truck.is_silent) and place - truck.fix.last_report.value > 200
 }
 
 // A truck that's stopped is taken to set off now, at the planned speed.

@@ -48,3 +48,15 @@ test "a truck that's stopped, silent or never heard puts the wait in doubt" {
   expect wait_at_well(["0 Bravo 0 km", "20 Charlie 19 km", "20 Alpha 20 km"], 20).doubtful
     == ["Bravo"]
 }
+
+test "a silent truck is in doubt until its own report is from the stop, whatever its estimate" {
+  others: List<Str> = ["0 hold at 30 km", "20 Alpha 30 km", "20 Charlie 30 km"]
+  expect column_after(others + ["0 Bravo 29.799 km"], 20).placed[2].fix.position == 30_000
+  expect wait_at_well(others + ["0 Bravo 29.799 km"], 20).doubtful == ["Bravo"]
+  expect wait_at_well(others + ["0 Bravo 29.8 km"], 20).doubtful.is_empty()
+}
+
+test "the leader isn't named as a doubt, though it's stopped or silent" {
+  lines: List<Str> = ["0 Alpha 20 km", "5 Alpha 20 km", "15 Bravo 9 km", "15 Charlie 8 km"]
+  expect wait_at_well(lines, each(15, 16)).doubtful.is_empty()
+}

@@ -140,6 +140,14 @@ fn Model.pace_setter(self, order: [Sign]) -> Sign? {
   driving.first_where(sign => @pace(sign, @now) == some(least))
 }
 
+// In the order of their call signs.
+fn Model.doubts(self, leader: Sign, place: Int) -> List<Sign> {
+  @counted().filter(sign => {
+    (_, metres) = @last_report(sign, @now) else return true
+    sign != leader and place - metres > 200 and (@stands(sign, @now) or not @is_heard(sign))
+  })
+}
+
 fn sign_of(name: Str) -> Sign {
   Sign.from_name(name.lower_ascii()) else panic("it's one of the four")
 }
@@ -178,5 +186,7 @@ fn expect_agreement(steps: List<Step>, at: Int) {
   if now.advice is :regroup(stop, wait) | :holding(stop, wait) {
     due = signs.filter_map(sign => model.ms_to(sign, stop.at))
     expect wait.leader_due_in.ms() == due[0] and some(due[0] + wait.length.ms()) == due.max()
+    expect some(wait.last_truck) == due.find_last_where(ms => some(ms) == due.max())
+    expect wait.doubtful.sorted().map(name => sign_of(name)) == model.doubts(signs[0], stop.at)
   }
 }

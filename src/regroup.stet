@@ -97,9 +97,22 @@ fn due_in(truck: Placed, place: Metres, planned_speed: MovingSpeed) -> Duration 
     own * result.ms() >= (place - track.parking_distance - truck.fix.position) * 3_600_000
   }
 
+  // A truck within 200 m is there. Any other is due in the millisecond that it gets to the place.
+  claim (result == 0s) == (place - truck.fix.position <= 200)
+  claim if result > 0s {
+    match truck.fix.pace {
+      :moving(own) => is_time_to_drive(result, place - truck.fix.position, own)
+      :stopped | :assumed => is_time_to_drive(result, place - truck.fix.position, planned_speed)
+    }
+  }
+
   if track.has_reached(truck.fix.position, place) { return 0s }
   speed = if truck.fix.pace is :moving(own) { own } else { planned_speed }
   track.driving_time(place - truck.fix.position, speed)
+}
+
+spec fn is_time_to_drive(time: Duration, metres: Int, metres_an_hour: Int) -> Bool {
+  metres_an_hour * (time.ms() - 1) < metres * 3_600_000 <= metres_an_hour * time.ms()
 }
 
 fn is_doubtful(truck: Placed, place: Metres) -> Bool {

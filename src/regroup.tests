@@ -60,3 +60,10 @@ test "the leader isn't named as a doubt, though it's stopped or silent" {
   lines: List<Str> = ["0 Alpha 20 km", "5 Alpha 20 km", "15 Bravo 9 km", "15 Charlie 8 km"]
   expect wait_at_well(lines, each(15, 16)).doubtful.is_empty()
 }
+
+test "a truck with no pace of its own is due at the planned speed, whatever that is" {
+  bravo = each("0 Bravo 10 km", "5 Bravo 10 km")
+  column = column_after([bravo, "6 Bravo 10 km", "0 Alpha 20 km", "6 Alpha 24 km"], 6)
+  expect wait_at(30_000, column, 20_000) is Wait { last_truck: 1, .. }
+  expect wait_at(30_000, column, 20_000).length == 1h - 9m
+}

@@ -50,12 +50,33 @@ fn Truck.apply(edit self, time: Moment, news: News) {
     }
   }
 
+  claim @has_taken_in(time, news, old self)
+
   match news {
     :report(position) => @reports.put(time, position)
     :withdrawn => @reports.remove(time)
     :removed => @membership.put(time, false)
     :added => @membership.put(time, true)
   }
+}
+
+// The news stands for its time, and nothing else about the truck has changed.
+spec fn Truck.has_taken_in(self, time: Moment, news: News, before: Truck) -> Bool {
+  @name == before.name
+    and @is_listed == before.is_listed
+    and match news {
+      :report(_) | :withdrawn =>
+        @reports.differs_only_at(time, before.reports) and identical(@membership, before.membership)
+      :added | :removed =>
+        @membership.differs_only_at(time, before.membership) and identical(@reports, before.reports)
+    }
+    and match news {
+      :report(position) =>
+        @reports.items.any(report => report.time == time and report.value == position)
+      :withdrawn => @reports.items.all(report => report.time != time)
+      :added => @is_counted(time)
+      :removed => not @is_counted(time)
+    }
 }
 
 // The trucks are keyed by `unicode.name_key`, so the case of a call sign doesn't matter.
@@ -91,6 +112,16 @@ pub fn Convoy.apply(edit self, entry: Entry) {
     }
   }
 
+  // **Entries.** One is only refused if its distance doesn't fit the route, and then changes
+  // nothing.
+  claim fails == match entry.event {
+    :truck(_, :report(position)) => position > @route.length
+    :hold(place) => @route.stops.all(stop => stop.at != place)
+    else => false
+  }
+
+  claim if fails { identical(self, old self) } else { @has_taken_in(entry, old self) }
+
   match entry.event {
     :truck(name, news) => {
       if news is :report(position) and position > @route.length { fail BadEntry.off_route }
@@ -102,6 +133,30 @@ pub fn Convoy.apply(edit self, entry: Entry) {
       @holds.put(entry.time, index)
     }
     :hold_lifted => @holds.put(entry.time, none)
+  }
+}
+
+// The entry stands for its time, and nothing else has changed. A new call sign isn't listed.
+spec fn Convoy.has_taken_in(self, entry: Entry, before: Convoy) -> Bool {
+  identical(@route, before.route) and match entry.event {
+    :truck(name, news) => {
+      key = unicode.name_key(name)
+      was = before.trucks.get(key) else Truck { name, is_listed: false }
+      @trucks.get(key) is some(truck)
+        and truck.has_taken_in(entry.time, news, was)
+        and identical(@holds, before.holds)
+        and every other: Text {
+          other == key or identical(@trucks.get(other), before.trucks.get(other))
+        }
+    }
+    :hold(_) | :hold_lifted => identical(@trucks, before.trucks)
+      and @holds.differs_only_at(entry.time, before.holds)
+      and any called in @holds.items {
+        called.time == entry.time and match called.value {
+          some(index) => entry.event is :hold(place) and @route.stops[index].at == place
+          none => entry.event is :hold_lifted
+        }
+      }
   }
 }
 

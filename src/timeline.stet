@@ -12,6 +12,9 @@ pub fn Timeline.new<T>() -> Timeline<T> { Timeline { items: [] } }
 
 // A value that has the same time as an earlier one replaces it.
 pub fn Timeline.put<T: Plain>(edit self, time: Moment, value: T) {
+  claim @items.any(item => item.time == time and identical(item.value, value))
+  claim @differs_only_at(time, old self)
+
   place = @items.partition_point(item => item.time < time)
   if place < @items.size and @items[place].time == time {
     @items[place] = Dated { time, value }
@@ -21,7 +24,15 @@ pub fn Timeline.put<T: Plain>(edit self, time: Moment, value: T) {
 }
 
 pub fn Timeline.remove<T: Plain>(edit self, time: Moment) {
+  claim @items.all(item => item.time != time)
+  claim @differs_only_at(time, old self)
+
   if @items.find_last_where(item => item.time == time) is some(place) { @items.remove(place) }
+}
+
+pub spec fn Timeline.differs_only_at<T: Plain>(self, time: Moment, other: Timeline<T>) -> Bool {
+  @items.all(item => item.time == time or other.items.any(each => identical(each, item)))
+    and other.items.all(item => item.time == time or @items.any(each => identical(each, item)))
 }
 
 // The first time and the last, if there are any.

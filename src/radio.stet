@@ -11,6 +11,8 @@ pub data Link { group: Int, gap: Metres? }
 pub fn links(column: Column, range: Metres) -> List<Link?> {
   claim result.size == column.placed.size
   claim are_right(result, column.placed, range)
+  claim are_gaps_right(result, column.placed)
+  claim group_count(result) == fronts_among(column.placed, column.placed.size, range)
 
   var found = List<Link?>(), group = 1, ahead: Size? = none
   for index, truck in column.placed {
@@ -22,12 +24,19 @@ pub fn links(column: Column, range: Metres) -> List<Link?> {
       are_silent(column.placed, 0, index)
     }
 
+    invariant are_gaps_right(found, column.placed)
+    invariant group_count(found) == fronts_among(column.placed, index, range)
+    invariant group_count(found) == if ahead is none { 0 } else { group }
+    invariant ahead is not none or group == 1
+
     if truck.is_silent {
       found.push(none)
       continue
     }
 
     gap = ahead.map(last => Metres(column.placed[last].fix.position - truck.fix.position))
+    prove is_front(column.placed, index, range)
+      == (gap is none or (gap is some(hop) and hop > range))
     if gap is some(hop) and hop > range { group += 1 }
     found.push(Link { group, gap })
     ahead = index
@@ -50,6 +59,31 @@ pub spec fn are_right(links: [Link?], placed: [Placed], range: Int) -> Bool {
         true
       }
     }
+  }
+}
+
+// A gap is the distance to the nearest truck ahead that's heard.
+pub spec fn are_gaps_right(links: [Link?], placed: [Placed]) -> Bool {
+  links.size <= placed.size and every back in 0..links.size {
+    if links[back] is some(link) {
+      (link.gap is none) == are_silent(placed, 0, back) and every front in 0..back {
+        if not placed[front].is_silent and are_silent(placed, front + 1, back) {
+          link.gap is some(gap) and gap == placed[front].fix.position - placed[back].fix.position
+        }
+      }
+    }
+  }
+}
+
+// **Splits.** How many of the first trucks are heard, but have no heard truck in range ahead. Each
+// of those is the front of a group.
+pub spec fn fronts_among(placed: [Placed], count: Int, range: Int) -> Int {
+  range_list(0, count).count(index => is_front(placed, index, range))
+}
+
+spec fn is_front(placed: [Placed], index: Int, range: Int) -> Bool {
+  placed.get(index) is some(truck) and not truck.is_silent and every ahead in 0..index {
+    placed[ahead].is_silent or placed[ahead].fix.position - truck.fix.position > range
   }
 }
 

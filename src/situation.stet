@@ -30,6 +30,11 @@ pub fn Situation.at(convoy: Convoy, moment: Moment) -> Situation {
   claim result.links.size == result.column.placed.size
     and radio.are_right(result.links, result.column.placed, convoy.route.radio_range)
 
+  claim radio.are_gaps_right(result.links, result.column.placed)
+
+  // **Splits.** The headline has the true number of groups, and "together" means every truck.
+  claim is_headline_right(result.cohesion(), result.column, convoy.route.radio_range)
+
   claim is_pace_setter(result.pace_setter, result.column.placed, hold.goal(convoy, moment))
 
   // A truck that has done as it was told, and parked at the hold, is never blamed for the pace.
@@ -106,6 +111,17 @@ pub fn Situation.cohesion(self) -> Cohesion {
     0 => :no_contact
     1 => if @column.unheard.is_empty() and @silent_count() == 0 { :together } else { :unsure }
     count => :split(count)
+  }
+}
+
+spec fn is_headline_right(cohesion: Cohesion, column: Column, range: Int) -> Bool {
+  groups = radio.fronts_among(column.placed, column.placed.size, range)
+  is_everyone_heard = column.unheard.is_empty() and column.placed.all(truck => not truck.is_silent)
+  match cohesion {
+    :no_contact => groups == 0
+    :together => groups == 1 and is_everyone_heard
+    :unsure => groups == 1 and not is_everyone_heard
+    :split(count) => groups > 1 and count == groups
   }
 }
 

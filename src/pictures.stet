@@ -20,6 +20,8 @@ fn Scale.column(self, position: Metres) -> Int {
 // Trucks that share a cell get the mark of the least certain, so that an estimate can't hide behind
 // a report.
 fn mark_for(trucks: [Placed]) -> Str {
+  claim if trucks.any(truck => truck.fix.is_estimate) { result != "●" }
+
   if trucks.any(truck => truck.is_silent) { return "?" }
   if trucks.any(truck => truck.fix.is_estimate) { "○" } else { "●" }
 }

@@ -39,6 +39,10 @@ pub fn show(edit app: App) {
 }
 
 fn placed_cell(app: App, row: Size, field: Field) -> Run {
+  claim if field is :position {
+    result.text.starts_with("~") == app.situation.column.placed[row].fix.is_estimate
+  }
+
   now = app.situation
   truck = now.column.placed[row]
   link = now.links[row]
@@ -65,6 +69,18 @@ fn placed_cell(app: App, row: Size, field: Field) -> Run {
 }
 
 fn gap_cell(app: App, row: Size) -> Run {
+  // A gap is marked if the truck at either end of it is estimated.
+  spec placed = app.situation.column.placed
+  claim if app.situation.links[row]?.gap is not none {
+    every ahead in 0..row {
+      if not placed[ahead].is_silent
+          and placed[ahead + 1..row].all(truck => truck.is_silent)
+          and (placed[ahead].fix.is_estimate or placed[row].fix.is_estimate) {
+        result.text.starts_with("~") or result.text.starts_with("✕ ~")
+      }
+    }
+  }
+
   now = app.situation
   gap = now.links[row]?.gap else return Run { text: "" }
   ahead = now.column.placed[..row].last_where(truck => not truck.is_silent)

@@ -40,6 +40,8 @@ pub fn pace(of: Pace, route: Route) -> Text {
 pub fn km_per_hour(speed: Int) -> Text { "{(speed + 500) / 1000} km/h" }
 
 pub fn position(truck: Placed) -> Text {
+  claim result.starts_with("~") == truck.fix.is_estimate
+
   marked("{km(truck.fix.position)} km", truck.fix.is_estimate)
 }
 
@@ -57,6 +59,10 @@ pub fn head_count(now: Situation) -> Text {
 }
 
 pub fn length_and_pace(now: Situation, route: Route) -> Text {
+  claim if now.column.placed.any(truck => truck.fix.is_estimate) {
+    result.starts_with("The column is ~")
+  }
+
   length = now.column.length() else return ""
   is_estimate = now.column.placed.any(truck => truck.fix.is_estimate)
   column = "The column is {marked(km(length), is_estimate)} km long."

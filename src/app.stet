@@ -99,6 +99,10 @@ pub fn App.ask_about_hold(edit self) {
 
 // The dialog only closes once its answer is in the log.
 pub fn App.confirm(edit self, now: Moment) {
+  // **Saving.** It closes just when the entry has been saved, and that's the answer's entry.
+  claim (old @dialog is not none and @dialog is none) == Logbook.add returned _
+  claim before Logbook.add(_, saved) { last App.answer returned answer and answer == saved }
+
   dialog = @dialog else return
   @update(now)
 
@@ -123,6 +127,9 @@ pub fn App.confirm(edit self, now: Moment) {
 }
 
 fn App.answer(self, dialog: Dialog) -> Entry {
+  // **Head count.** Only the question about removing a truck can lead to its removal.
+  claim if succeeds and result.event is :truck(name, :removed) { dialog == :remove(name) }
+
   now = @situation.column.moment
   match dialog {
     :report(name) => {

@@ -70,5 +70,11 @@ pub fn Logbook.refresh(edit self) {
 
 // The entry is on the disk when this returns. The next `refresh` reads it.
 pub fn Logbook.add(self, new_entry: Entry) {
+  claim if succeeds {
+    any io.append_lines(path, lines) returned _ {
+      identical(path, @path) and lines == new_entry.line().bytes + ['\n']
+    }
+  }
+
   io.append_lines(@path, "{new_entry.line()}\n", wait: lock_wait)
 }

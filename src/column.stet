@@ -3,7 +3,7 @@ import ./convoy { Convoy, Truck }
 import ./hold
 import ./route { Route }
 import ./timeline { Timeline }
-import ./track { Fix, Report }
+import ./track { Fix, KnownPaces, Report }
 import ./units { Metres, Speed }
 
 // A truck that has reported, and so has a place in the column.
@@ -78,14 +78,16 @@ pub fn Column.at(convoy: Convoy, moment: Moment) -> Column {
 
   goal = hold.goal(convoy, moment)
   heard = heard_at(convoy, moment, goal)
+  var paces = List.filled(heard.size, KnownPaces())
   var placed = List<Placed>(), unheard = List<Text>()
   for _, truck in convoy.trucks {
+    invariant are_paces_right(paces, heard, convoy)
     invariant every key, each in convoy.trucks {
       times_named(each.name, placed, unheard) == Int(each.is_counted(moment) and not _rest.has(key))
     }
 
     if not truck.is_counted(moment) { continue }
-    match place(convoy, heard, truck, moment, goal) {
+    match place(convoy, heard, edit paces, truck, moment, goal) {
       some(found) => placed.push(found)
       none => unheard.push(truck.name)
     }
@@ -142,6 +144,7 @@ spec fn was_as_far(reports: Timeline<Metres>, last: Report, convoy: Convoy, goal
 }
 
 spec fn are_all_heard(heard: [Heard], convoy: Convoy, moment: Moment, goal: Metres) -> Bool {
+  opaque
   (every _, truck in convoy.trucks {
     if heard_position(truck, convoy, moment, goal) is some(position) {
       any each in heard {
@@ -180,8 +183,17 @@ pub proof fn silent_trucks_never_overtake(
   }
 }
 
-fn place(convoy: Convoy, heard: [Heard], truck: Truck, moment: Moment, goal: Metres) -> Placed? {
+fn place(
+  convoy: Convoy,
+  heard: [Heard],
+  edit paces: [KnownPaces],
+  truck: Truck,
+  moment: Moment,
+  goal: Metres,
+) -> Placed? {
   proved require truck.is_counted(moment) and are_all_heard(heard, convoy, moment, goal)
+  proved require are_paces_right(paces, heard, convoy)
+  claim are_paces_right(paces, heard, convoy)
   claim (result is not none) == truck.reports.items.any(report => report.time <= moment)
   claim if result is some(found) {
     found.name == truck.name
@@ -200,14 +212,22 @@ fn place(convoy: Convoy, heard: [Heard], truck: Truck, moment: Moment, goal: Met
 
   last = try truck.reports.latest(moment)
   is_silent = not convoy.is_fresh(last, moment)
-  limit = if is_silent { unseen_limit(convoy, heard, last, goal) } else { goal }
+  limit = if is_silent { unseen_limit(convoy, heard, edit paces, last, goal) } else { goal }
   fix = try track.fix_at(truck.reports, moment, convoy.holds, convoy.route, limit)
   Placed { name: truck.name, fix, is_silent }
 }
 
 // How far a silent truck can have driven without being seen. That's up to the nearest truck that's
 // still heard, and that wasn't behind it at its last report.
-fn unseen_limit(convoy: Convoy, heard: [Heard], last: Report, goal: Metres) -> Metres {
+fn unseen_limit(
+  convoy: Convoy,
+  heard: [Heard],
+  edit paces: [KnownPaces],
+  last: Report,
+  goal: Metres,
+) -> Metres {
+  proved require are_paces_right(paces, heard, convoy)
+  claim are_paces_right(paces, heard, convoy)
   claim result <= goal and every other in heard {
     if was_as_far(other.reports, last, convoy, goal) { result <= other.position }
   }
@@ -217,9 +237,17 @@ fn unseen_limit(convoy: Convoy, heard: [Heard], last: Report, goal: Metres) -> M
   }
 
   var limit = goal
-  for other in heard {
+  for index, other in heard {
     if other.position >= limit { continue }
-    if track.is_as_far_as(last.value, other.reports, last.time, convoy.holds, convoy.route, goal) {
+    if track.is_as_far_as(
+      last.value,
+      other.reports,
+      last.time,
+      convoy.holds,
+      convoy.route,
+      goal,
+      edit paces[index],
+    ) {
       limit = other.position
     }
   }
@@ -229,6 +257,14 @@ fn unseen_limit(convoy: Convoy, heard: [Heard], last: Report, goal: Metres) -> M
 
 // A truck that's counted and isn't silent, and where it is now.
 type Heard { reports: read Timeline<Metres>, position: Metres }
+
+// `paces` has an item for each of the heard trucks.
+spec fn are_paces_right(paces: [KnownPaces], heard: [Heard], convoy: Convoy) -> Bool {
+  opaque
+  paces.size == heard.size and every index, each in heard {
+    track.are_paces_of(paces[index], each.reports, convoy.holds, convoy.route)
+  }
+}
 
 fn heard_at(convoy: Convoy, moment: Moment, goal: Metres) -> List<Heard> {
   claim are_all_heard(result, convoy, moment, goal)

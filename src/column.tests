@@ -50,6 +50,15 @@ test "a truck that's level holds a silent one back, whether by its report or by 
   expect order([bravo, "6 Alpha 5.001 km", "60 Bravo 8 km"], 60) == "Alpha ?32.001, Bravo 8"
 }
 
+test "each silent truck is compared with where the heard one's pace had taken it by then" {
+  // Bravo drives at 12 km/h, so it's at km 2.4 in minute 7, and at km 2.6 in minute 8.
+  bravo: List<Str> = ["0 Bravo 1 km", "5 Bravo 2 km", "60 Bravo 8 km"]
+  expect order(bravo + ["7 Alpha 2.5 km", "8 Charlie 2.5 km"], 60)
+    == "Alpha ?29, Bravo 8, Charlie ?8"
+  expect order(bravo + ["8 Alpha 2.5 km", "7 Charlie 2.5 km"], 60)
+    == "Charlie ?29, Bravo 8, Alpha ?8"
+}
+
 test "a silent truck stays at its report if the truck ahead of it has turned back" {
   expect order(["0 Alpha 5 km", "0 Bravo 6 km", "60 Bravo 4 km"], 60) == "Alpha ?5, Bravo 4"
 }

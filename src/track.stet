@@ -52,17 +52,36 @@ pub fn fix_at(
 
   last = try reports.latest(moment)
   pace = pace_before(reports, last, holds, route)
-  position = match pace {
+  position = estimate(last, pace, moment, route, limit)
+  Fix { position, is_estimate: last.time != moment, pace, last_report: last }
+}
+
+fn estimate(last: Report, pace: Pace, moment: Moment, route: Route, limit: Metres) -> Metres {
+  match pace {
     :stopped => last.value
     :assumed => drive(last.value, route.planned_speed, moment - last.time, limit)
     :moving(speed) => drive(last.value, speed, moment - last.time, limit)
   }
+}
 
-  Fix { position, is_estimate: last.time != moment, pace, last_report: last }
+// The paces that have been worked out for one truck so far, by the report that each is measured to.
+pub type KnownPaces = Map<Report, Pace>
+
+pub spec fn are_paces_of(
+  known: KnownPaces,
+  reports: Timeline<Metres>,
+  holds: Holds,
+  route: Route,
+) -> Bool {
+  every last, pace in known {
+    pace_before(reports, last, holds, route) returns _
+      and pace_before(reports, last, holds, route) == pace
+  }
 }
 
 // Whether the truck's fix for that moment is at `place` or beyond. This is asked about every pair
-// of a silent truck and a heard one, so it only looks for a halt if that could change the answer.
+// of a silent truck and a heard one, so it only looks for a halt if that could change the answer,
+// and only once for each report.
 pub fn is_as_far_as(
   place: Metres,
   reports: Timeline<Metres>,
@@ -70,7 +89,10 @@ pub fn is_as_far_as(
   holds: Holds,
   route: Route,
   limit: Metres,
+  edit known: KnownPaces,
 ) -> Bool {
+  proved require are_paces_of(known, reports, holds, route)
+  claim are_paces_of(known, reports, holds, route)
   claim if result { reports.items.any(report => report.time <= moment) }
   claim if fix_at(reports, moment, holds, route, limit) is some(fix) {
     result == (fix.position >= place)
@@ -80,7 +102,8 @@ pub fn is_as_far_as(
   if last.value >= place { return true }
   fastest = MovingSpeed(max(route.planned_speed, speed_up_to(last, reports) else 0))
   if drive(last.value, fastest, moment - last.time, limit) < place { return false }
-  fix_at(reports, moment, holds, route, limit) is some(fix) and fix.position >= place
+  pace = known.get_or_insert_by(last, () => pace_before(reports, last, holds, route))
+  estimate(last, pace, moment, route, limit) >= place
 }
 
 // The fix starts from the truck's newest report, and never falls behind that. Unless it's marked as

@@ -56,6 +56,18 @@ fn falling_silent(place: Int, second: Int) -> Int? {
   if place % 2 == 1 and second > 200 + place / 3 { none } else { place * 50 + second * 5 }
 }
 
+// The slow rear half isn't heard for a while, and the front half falls silent meanwhile. Only a
+// rear truck's own pace can tell whether it had caught up by then.
+fn blackout(place: Int, second: Int) -> Int? {
+  is_heard = if place < truck_count / 2 {
+    second <= 200 or second >= 600
+  } else {
+    second <= place / 2 + 99
+  }
+
+  if is_heard { place + place / (truck_count / 2) * 500 + second * 2 } else { none }
+}
+
 fn main() {
   all_heard = time_for(convoy_of((number, second) => some(number * 50 + second * 5)), 0)
   check("listed from the tail", convoy_of(falling_silent), all_heard)
@@ -64,4 +76,6 @@ fn main() {
     convoy_of((number, second) => falling_silent(truck_count - 1 - number, second)),
     all_heard,
   )
+
+  check("after a blackout", convoy_of(blackout), all_heard)
 }

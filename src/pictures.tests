@@ -21,6 +21,10 @@ test "the route shows the trucks, and which stops have room" {
   ]
 }
 
+test "a stop with room for exactly the head count has room" {
+  expect route_picture(["0 Alpha 40 km"], 0)[0].starts_with("──────────×────◇────●")
+}
+
 test "the close-up shows the links, and where they're broken" {
   expect column_picture(["0 Alpha 9 km", "2 Bravo 7 km", "2 Charlie 0 km"], 2) == [
     "Charlie                     Bravo       Alpha",

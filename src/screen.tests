@@ -9,6 +9,7 @@ import ./logbook { Logbook }
 import ./samples { log_text, minute, sample_route }
 import ./scenes { Scene, Step }
 import ./situation { Situation }
+import ./units
 import ./view
 
 with Fs, Disk, FileInfo, FileControl = FakeDisk.new()
@@ -98,6 +99,31 @@ test "every distance that rests on an estimate has its mark, and no other does" 
     screen.expect_marks_in_picture('┤', 0, 100_000)
     length = max(placed[0].fix.position - placed[placed.size - 1].fix.position, 4000)
     screen.expect_marks_in_picture('▶', placed[0].fix.position - length, length)
+  }
+}
+
+// Reads a figure such as "~12.5".
+fn metres_in(figure: Str) -> Int {
+  units.parse_km(figure.trim_prefix("~")) else panic("{figure} isn't a distance")
+}
+
+test "every truck has a row, with its position, its group and any gap that's too wide" (
+  scene: Scene,
+) {
+  for at in 0..=30 by 6 {
+    screen = Screen.of(scene, at)
+    first_row = screen.row_with("Gap ahead") + 1
+    for index, truck in screen.now.column.placed {
+      (cells, link) = (screen.cells(index), screen.now.links[index])
+      expect -50 < metres_in(cells[3]) - truck.fix.position <= 50
+      expect cells[2] == if link is some(heard) { "{heard.group}" } else { "silent" }
+      expect screen.lines[first_row + index].contains("✕") == ((link?.gap else 0) > 4000)
+      if link?.gap is some(gap) { expect gap <= metres_in(cells[5]) < gap + 100 }
+    }
+
+    for index, name in screen.now.column.unheard {
+      expect screen.cells(screen.now.column.placed.size + index)[1] == name
+    }
   }
 }
 

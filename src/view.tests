@@ -63,6 +63,31 @@ test "the screen has the order, the groups, the pace and the advice" {
   expect desk.shows("3 Charlie 2 9.0 km ✕ ~8.0 km » 20 km/h 9.0 km 0 s")
 }
 
+test "the headline only says together if every truck is heard" {
+  close: List<Str> = ["0 Alpha 3 km", "0 Bravo 2 km"]
+  var desk = Desk.open(close + ["0 Charlie 1 km"], 0)
+  expect desk.shows("TOGETHER 3 trucks.")
+  desk = Desk.open(close + ["-11 Charlie 1 km"], 0)
+  expect desk.shows("NOT ALL HEARD 3 trucks, 1 silent.")
+}
+
+test "each truck that's out of everyone's range is a group of its own" {
+  var desk = Desk.open(["0 Alpha 15 km", "0 Bravo 10 km", "0 Charlie 5 km"], 0)
+  expect desk.shows("SPLIT INTO 3 GROUPS") and desk.shows("3 Charlie 3 5.0 km ✕ 5.0 km")
+}
+
+test "a gap of exactly the range is shown as a link, and a metre more isn't" {
+  var desk = Desk.open(["0 Alpha 8.001 km", "0 Bravo 4 km", "0 Charlie 0 km"], 0)
+  expect desk.shows("2 Bravo 2 4.0 km ✕ 4.1 km") and desk.shows("3 Charlie 2 0.0 km 4.0 km")
+  expect desk.shows("━●·") and desk.shows("·●▶")
+}
+
+test "a gap's mark goes by the heard trucks at its ends, and not by a silent one between them" {
+  lines: List<Str> = ["0 Bravo 4 km", "5 Bravo 4 km", "20 Alpha 5 km", "20 Charlie 2 km"]
+  var desk = Desk.open(lines, 20)
+  expect desk.shows("2 Bravo silent ~4.0 km") and desk.shows("3 Charlie 1 2.0 km 3.0 km")
+}
+
 test "silent trucks keep their rows" {
   var desk = Desk.open(["0 Bravo 2 km"], 0)
   desk.wait(2h)
@@ -221,6 +246,13 @@ test "each reason for doubt has its alert" {
     == ["Entries dated up to 3 h 00 min from now don't count yet. Is a clock wrong?"]
   expect alerts_after(["0 Alpha", "0 Alpha 3 km", "0 Bravo 3"], 0)
     == ["Skipped log line 3, and 1 before it: expected TIME TRUCK N km."]
+}
+
+test "a last line that's cut short has an alert" {
+  var desk = Desk.open([], 0)
+  io.save("log", "2027-03-01T08:00:00Z Bravo 12")
+  desk.wait(tick)
+  expect alerts.all(desk.app) == ["The log's last line is unfinished or wrong."]
 }
 
 test "a wild report is warned of after a halt or at a hold too, where it gives no pace" {

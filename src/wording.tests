@@ -29,6 +29,15 @@ test "a split convoy is told where to regroup, and how long the front will wait"
   ]
 }
 
+test "the end of a wait is rounded up" {
+  expect advice_after(["0 Alpha 5 km", "0 Bravo 5 km", "0 Charlie 4.999 km"], 0)[1]
+    == "Alpha gets there in ~50 min, and waits ~1 min for Charlie, until ~08:51."
+}
+
+test "trucks that aren't named are counted" {
+  expect names(["A", "B", "C"]) == "A, B, C" and names(["A", "B", "C", "D"]) == "A, B and 2 more"
+}
+
 test "a convoy that's together is told where it could regroup" {
   expect advice_after(["0 Alpha 5 km", "0 Bravo 5 km", "0 Charlie 5 km"], 0) == [
     "If needed, regroup at Well, km 30.0, with room for 3.",

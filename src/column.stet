@@ -271,6 +271,15 @@ fn heard_at(convoy: Convoy, moment: Moment, goal: Metres) -> List<Heard> {
 
   var heard = List<Heard>()
   for _, truck in convoy.trucks {
+    // Each heard truck so far is in the list. Saying so keeps the proof quick.
+    invariant every key, done in convoy.trucks {
+      if not _rest.has(key) and heard_position(done, convoy, moment, goal) is some(position) {
+        any each in heard {
+          identical(each.reports, done.reports) and each.position == position
+        }
+      }
+    }
+
     if not truck.is_counted(moment) { continue }
     fix = track.fix_at(truck.reports, moment, convoy.holds, convoy.route, goal) else continue
     if convoy.is_fresh(fix.last_report, moment) {
@@ -311,6 +320,7 @@ pub fn Column.pace_setter(self, goal: Metres) -> Size? {
 
   var slowest: (Size, Speed)? = none
   for index, truck in @placed {
+    // `slowest` is the pace setter among the trucks so far, with its pace.
     invariant is_pace_setter(slowest?.0, @placed[..index], goal)
     invariant if slowest is some((setter, least)) {
       pace_short_of(goal, @placed[setter]) == some(least)

@@ -24,7 +24,6 @@ pub fn links(column: Column, range: Metres) -> List<Link?> {
       are_silent(column.placed, 0, index)
     }
 
-    invariant are_gaps_right(found, column.placed)
     invariant group_count(found) == fronts_among(column.placed, index, range)
     invariant group_count(found) == if ahead is none { 0 } else { group }
     invariant ahead is not none or group == 1

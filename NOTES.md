@@ -24,15 +24,16 @@
 ## Other rules
 - An estimate is the last report plus the pace since then. It ends at the route's end, or at a hold.
 - A silent truck doesn't relay. It's estimated to drive on, but never to overtake a truck that's heard
-  and was level with it or ahead at its last report.
+  and was level with it or ahead at its last report. If that one turns back, the silent truck goes no
+  further back than its own report.
 - The coordinator can call a *hold* at the recommended stop, which stays until it's lifted.
 - For standing reports, a hold stands from the second that it's called until, but not including, the
   second that it's lifted or replaced, even while it's void.
 - Late, replaced and withdrawn reports count by their times, for halts as for all else.
 - A truck that has never reported has no position, but is counted and needs room.
 - A gap of exactly the radio range is in range. The convoy is "together" only if every truck is heard.
-- The pace setter is the slowest truck with a measured pace that hasn't arrived. Of two, it's the one
-  in front.
+- The pace setter is the slowest truck with a measured pace that hasn't arrived at the hold or the
+  route's end, even by its estimate. Of two, it's the one in front.
 - For the wait, a stopped truck is taken to set off now at the planned speed. Any truck behind the
   leader that's stopped, silent or never heard is named as a reason that the wait may be longer,
   unless it has reported from the stop.

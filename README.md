@@ -83,24 +83,52 @@ backwards, or if it's within 200 m of a stop where a hold stood at the time.
   as slow driving.
 
 ## What's proved
-- A recommended stop is ahead of every truck's estimate and last report, and has room for the whole
-  head count. It's the nearest such stop, and once a counted truck has reported, one is recommended
-  whenever there is one and no hold is in force. A hold is in force only while there's room for all.
-- Neither time nor any entry takes a truck out of the head count, except that truck's own removal.
-  The column has as many trucks as the head count, silent or not.
-- The trucks are in order of their positions for one moment, and the length runs from the first to
-  the last. A position that isn't flagged as an estimate is what that truck reported for that moment.
-- A truck is stopped, at the place that it reported, just when its last report is a standing report.
-  No pace is measured from or across a standing report, and every other is as measured, however slow.
-- Trucks that are heard, and are in range of each other, share a group. A group never spans a gap
-  that's out of range and has no heard truck in it.
-- The wait runs from when the leader is due to when the last truck with a position is due, and every
-  truck with no position is listed as a doubt.
+These hold for any route and any entries, once they've been parsed. They're about the answers that
+are given: it isn't proved that the program never panics.
+
+- **Entries.** One that fits the route takes effect for its own time, and changes nothing else. One
+  that doesn't fit changes nothing.
+- **Head count.** A truck is counted just if it was listed or added, and hasn't been removed since.
+  Neither time nor any other entry takes it out. Each counted truck is in the column exactly once,
+  silent or not, and no other truck is.
+- **Order.** The trucks are in order of their positions for one moment, and the length runs from the
+  first to the last. A position is flagged as an estimate just if it wasn't reported for that moment.
+- **Estimates.** A heard truck is at its last report plus its pace since then, though it's not driven
+  past the route's end or a hold in force. A truck is silent just when its last report is too old.
+- **Silence.** A silent truck drives on in the same way, but never past a heard one that was level
+  with it or ahead at its last report. Nothing else holds it back, and it's never behind its report.
+- **Halts.** A truck is stopped, at the place that it reported, just when its last report is a standing
+  report. No pace is measured from or across one, and every other is as measured, however slow.
+- **The pace setter** has the slowest measured pace among the trucks that are over 200 m short of the
+  hold in force, or else of the route's end. Of two, it's the one in front.
+- **Groups.** Trucks that are heard, and are in range of each other, share a group. A group never spans
+  a gap that's out of range and has no heard truck in it. A gap is the distance to the nearest heard
+  truck ahead. The number of groups is right, and the convoy is together just when there's one group
+  and every truck is heard.
+- **Regrouping.** A recommended stop is ahead of every truck's estimate and last report, and has room
+  for the whole head count. It's the nearest such stop, and once a counted truck has reported, one is
+  recommended whenever there is one and no hold is in force.
+- **Holds.** The hold that was called last, unless it's lifted, is void just while a counted truck's
+  last report is over 200 m past it, or it hasn't room for all. Otherwise it's in force.
+- **The wait** runs from when the leader is due to when the last truck with a position is due. A truck
+  within 200 m is due now. Any other is due at its own pace, or at the planned speed if it's stopped or
+  has no pace yet.
+- **Doubts.** They're the trucks with no position, and those behind the leader that are stopped or
+  silent and last reported from over 200 m short of the stop.
+- **Marks.** The text of a position, a gap or the length has its ~ if it rests on an estimate. The mark
+  that's chosen for trucks in a picture isn't ● if one of them is an estimate. Putting these on the
+  screen is only tested.
+- **Saving.** Confirming a question only closes it once its line has been added to the log's file. That
+  the line reads back, and is still there after a restart, is only tested.
 
 ## What's only tested
-The estimates themselves, who counts as silent, when a hold has been passed and the times that trucks
-are due are compared with a slow model on generated logs. Generated journeys check that a truck is shown at
-its true speed after a halt. The pace setter, reading the two files, the keys, and the words and marks
-on the screen have example tests. Saving is tested with a full disk, a power cut and three
-coordinators at once. test/run.stet types into the built program, and gives it 1,000 trucks with
-450,000 reports.
+- **From the log to the situation.** Reading the two files has example tests, and generated entries
+  are written and read back. A slow model works out the whole situation from generated logs. Generated
+  journeys check a truck's speed after a halt, and compare two moments for overtaking.
+- **The screen.** Generated screens are read back as text. That checks each truck's row, the marks in
+  the table and both pictures, and that the advice's times are marked and rounded up. The headline's
+  words, the alerts and the keys have example tests, and random keys are followed by a restart.
+- **Saving** is tested with a full disk, a power cut and three coordinators at once.
+- **Size.** test/run.stet types into the built program, and gives it 1,000 trucks with 450,000 reports.
+  test/speed.stet limits the CPU time for placing 1,000 trucks that report each second, when half of
+  them have fallen silent.

@@ -43,9 +43,7 @@ pub fn Column.at(convoy: Convoy, moment: Moment) -> Column {
     times_named(truck.name, result.placed, result.unheard) == Int(truck.is_counted(moment))
   }
 
-  claim result.placed.size == convoy.trucks.values().count(truck => {
-    truck.is_counted(moment) and truck.reports.items.any(report => report.time <= moment)
-  })
+  claim result.placed.size == convoy.trucks.values().count(truck => has_position(truck, moment))
 
   // **One moment.** Each position is for this moment, and is marked unless it was reported for it.
   // **Halts.** No pace is measured across one.
@@ -86,6 +84,8 @@ pub fn Column.at(convoy: Convoy, moment: Moment) -> Column {
       times_named(each.name, placed, unheard) == Int(each.is_counted(moment) and not _rest.has(key))
     }
 
+    // Saying so keeps the proof of how many are placed quick.
+    prove truck.is_counted(moment) or not has_position(truck, moment)
     if not truck.is_counted(moment) { continue }
     match place(convoy, heard, edit paces, truck, moment, goal) {
       some(found) => placed.push(found)
@@ -96,6 +96,11 @@ pub fn Column.at(convoy: Convoy, moment: Moment) -> Column {
   // A silent truck that has caught up with another stays behind it.
   placed.sort_by(truck => (-truck.fix.position, truck.is_silent))
   Column { moment, placed, unheard }
+}
+
+spec fn has_position(truck: Truck, moment: Moment) -> Bool {
+  opaque
+  truck.is_counted(moment) and truck.reports.items.any(report => report.time <= moment)
 }
 
 spec fn times_named(name: Str, placed: [Placed], unheard: [Text]) -> Int {
@@ -194,7 +199,7 @@ fn place(
   proved require truck.is_counted(moment) and are_all_heard(heard, convoy, moment, goal)
   proved require are_paces_right(paces, heard, convoy)
   claim are_paces_right(paces, heard, convoy)
-  claim (result is not none) == truck.reports.items.any(report => report.time <= moment)
+  claim (result is not none) == has_position(truck, moment)
   claim if result is some(found) {
     found.name == truck.name
       and track.is_honest(found.fix, truck.reports, moment)
@@ -280,9 +285,19 @@ fn heard_at(convoy: Convoy, moment: Moment, goal: Metres) -> List<Heard> {
       }
     }
 
+    // And nothing else is.
+    invariant every each in heard {
+      any _, done in convoy.trucks {
+        identical(each.reports, done.reports)
+          and heard_position(done, convoy, moment, goal) == some(each.position)
+      }
+    }
+
     if not truck.is_counted(moment) { continue }
     fix = track.fix_at(truck.reports, moment, convoy.holds, convoy.route, goal) else continue
     if convoy.is_fresh(fix.last_report, moment) {
+      // This is the truck that the last invariant asks for.
+      prove heard_position(truck, convoy, moment, goal) == some(fix.position)
       heard.push(Heard { reports: truck.reports, position: fix.position })
     }
   }

@@ -158,6 +158,15 @@ test "a mistyped report is withdrawn, even if a newer one arrives meanwhile" {
   expect desk.shows("1 Alpha 1 7.0 km » 30 km/h")
 }
 
+test "a report isn't withdrawn if it was corrected while the question was open" {
+  var desk = Desk.open(["0 Alpha 4 km", "5 Alpha 65 km"], 6)
+  desk.press("w")
+  io.append_lines("log", log_text(["5 Alpha 6.5 km"]))
+  desk.press("y")
+  expect last_logged() == "2027-03-01T08:05:00Z Alpha 6.5 km"
+  expect desk.shows("That report has already been replaced or withdrawn.")
+}
+
 test "a truck whose only report is withdrawn stays in the head count" {
   var desk = Desk.open(["0 Alpha 4 km"], 0)
   desk.press("wyw")
@@ -227,6 +236,15 @@ test "a hold isn't called at a stop that the leader reached while the question w
   desk.press("y")
   expect desk.shows("Well is no longer the place to regroup.")
     and not last_logged().contains("hold")
+}
+
+test "a hold that was called while the question about another was open isn't lifted" {
+  var desk = Desk.open(["0 Alpha 10 km", "0 hold at 30 km"], 1)
+  desk.press("h")
+  io.append_lines("log", log_text(["1 hold lifted", "1 hold at 60 km"]))
+  desk.press("y")
+  expect last_logged() == "2027-03-01T08:01:00Z hold at 60 km"
+  expect desk.shows("The hold at Well has already been lifted or replaced.")
 }
 
 fn alerts_after(lines: [Str], at: Int) -> List<Text> { alerts.all(Desk.open(lines, at).app) }

@@ -2,6 +2,7 @@
 import unicode
 import zone { Zone }
 import ./entry { Entry }
+import ./hold
 import ./logbook { Logbook }
 import ./replay { Replay }
 import ./route { Route, Stop }
@@ -103,6 +104,9 @@ pub fn App.confirm(edit self, now: Moment) {
   claim (old @dialog is not none and @dialog is none) == Logbook.add returned _
   claim before Logbook.add(_, saved) { last App.answer returned answer and answer == saved }
 
+  // The answer is checked against the log as it is now, and not as the screen last showed it.
+  claim before App.answer(_, _) { last Logbook.refresh returned _ }
+
   dialog = @dialog else return
   @update(now)
 
@@ -127,8 +131,11 @@ pub fn App.confirm(edit self, now: Moment) {
 }
 
 fn App.answer(self, dialog: Dialog) -> Entry {
-  // **Head count.** Only the question about removing a truck can lead to its removal.
-  claim if succeeds and result.event is :truck(name, :removed) { dialog == :remove(name) }
+  // **Questions.** The entry does what the question said, to the convoy as it now is.
+  claim if succeeds { @is_what_was_asked(result, dialog) }
+
+  // A question that takes y is only refused if what it names has gone.
+  claim if dialog is not :report(_) | :add { fails == not @still_applies(dialog) }
 
   now = @situation.column.moment
   match dialog {
@@ -151,6 +158,31 @@ fn App.answer(self, dialog: Dialog) -> Entry {
       Entry { time: now, event: :hold(stop.at) }
     }
     :lift_hold(_) => Entry { time: now, event: :hold_lifted }
+  }
+}
+
+spec fn App.is_what_was_asked(self, entry: Entry, dialog: Dialog) -> Bool {
+  is_now = entry.time == @situation.column.moment
+  @still_applies(dialog) and match entry.event {
+    :truck(name, :report(_)) => dialog == :report(name)
+    :truck(name, :withdrawn) =>
+      dialog is :withdraw(asked, report) and asked == name and report.time == entry.time
+    :truck(name, :removed) => dialog == :remove(name) and is_now
+    :truck(_, :added) => dialog is :add and is_now
+    :hold(place) => dialog is :hold(stop) and stop.at == place and is_now
+    :hold_lifted => dialog is :lift_hold(_) and is_now
+  }
+}
+
+// The report, the advice or the hold that the question names is still the one that stands.
+spec fn App.still_applies(self, dialog: Dialog) -> Bool {
+  convoy = @logbook.contents.convoy
+  match dialog {
+    :withdraw(name, report) =>
+      convoy.trucks.get(unicode.name_key(name)) is some(truck) and truck.reports.items.has(report)
+    :hold(stop) => @situation.advice.stop() == some(stop)
+    :lift_hold(stop) => hold.called_stop(convoy, @situation.column.moment) == some(stop)
+    :report(_) | :remove(_) | :add => true
   }
 }
 

@@ -27,6 +27,8 @@
   and was level with it or ahead at its last report. If that one turns back, the silent truck goes no
   further back than its own report.
 - The coordinator can call a *hold* at the recommended stop, which stays until it's lifted.
+- y is refused if the report, the recommended stop or the hold that the question names has changed
+  since it was asked. That's checked just before the line is added, and not under the log's lock.
 - For standing reports, a hold stands from the second that it's called until, but not including, the
   second that it's lifted or replaced, even while it's void.
 - Late, replaced and withdrawn reports count by their times, for halts as for all else.

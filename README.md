@@ -118,6 +118,9 @@ are given: it isn't proved that the program never panics.
 - **Marks.** The text of a position, a gap or the length has its ~ if it rests on an estimate. The mark
   that's chosen for trucks in a picture isn't ● if one of them is an estimate. Putting these on the
   screen is only tested.
+- **Questions.** The entry for an answer is of the kind that was asked about, and for the truck or the
+  stop that was named. The log is read again first, and y is only accepted if the report, the advice
+  or the hold that was named still stands. What a typed distance, time or call sign means is only tested.
 - **Saving.** Confirming a question only closes it once its line has been added to the log's file. That
   the line reads back, and is still there after a restart, is only tested.
 

@@ -2,7 +2,7 @@
 import unicode
 import zone { Zone }
 import ./entry { Entry }
-import ./hold
+import ./hold { Hold }
 import ./logbook { Logbook }
 import ./replay { Replay }
 import ./route { Route, Stop }
@@ -137,7 +137,8 @@ fn App.answer(self, dialog: Dialog) -> Entry {
   // A question that takes y is only refused if what it names has gone.
   claim if dialog is not :report(_) | :add { fails == not @still_applies(dialog) }
 
-  now = @situation.column.moment
+  // The convoy has driven on while the question was open, and others may have added to the log.
+  (convoy, now) = (@logbook.contents.convoy, @situation.column.moment)
   match dialog {
     :report(name) => {
       report = typed_report.parse(@typed, @route().length, now, @local) catch mistake {
@@ -146,18 +147,29 @@ fn App.answer(self, dialog: Dialog) -> Entry {
 
       Entry { time: report.time, event: :truck(name, :report(report.value)) }
     }
-    :withdraw(name, report) => Entry { time: report.time, event: :truck(name, :withdrawn) }
+    :withdraw(name, report) => {
+      if convoy.trucks.get(unicode.name_key(name))?.reports.latest(report.time) != some(report) {
+        fail Refusal { reason: "That report has already been replaced or withdrawn." }
+      }
+
+      Entry { time: report.time, event: :truck(name, :withdrawn) }
+    }
     :remove(name) => Entry { time: now, event: :truck(name, :removed) }
     :add => Entry { time: now, event: :truck(@new_call_sign(), :added) }
     :hold(stop) => {
-      // The convoy has driven on while the question was open.
       if @situation.advice.stop() != some(stop) {
         fail Refusal { reason: "{stop.name} is no longer the place to regroup." }
       }
 
       Entry { time: now, event: :hold(stop.at) }
     }
-    :lift_hold(_) => Entry { time: now, event: :hold_lifted }
+    :lift_hold(stop) => {
+      if Hold.at(convoy, now)?.stop != some(stop) {
+        fail Refusal { reason: "The hold at {stop.name} has already been lifted or replaced." }
+      }
+
+      Entry { time: now, event: :hold_lifted }
+    }
   }
 }
 

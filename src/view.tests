@@ -163,7 +163,7 @@ test "a report isn't withdrawn if it was corrected while the question was open" 
   desk.press("w")
   io.append_lines("log", log_text(["5 Alpha 6.5 km"]))
   desk.press("y")
-  expect last_logged() == "2027-03-01T08:05:00Z Alpha 6.5 km"
+  expect last_logged() == "2027-03-01T08:05:00.000Z Alpha 6.5 km"
   expect desk.shows("That report has already been replaced or withdrawn.")
 }
 
@@ -243,7 +243,7 @@ test "a hold that was called while the question about another was open isn't lif
   desk.press("h")
   io.append_lines("log", log_text(["1 hold lifted", "1 hold at 60 km"]))
   desk.press("y")
-  expect last_logged() == "2027-03-01T08:01:00Z hold at 60 km"
+  expect last_logged() == "2027-03-01T08:01:00.000Z hold at 60 km"
   expect desk.shows("The hold at Well has already been lifted or replaced.")
 }
 

@@ -50,6 +50,22 @@ test "a truck that's level holds a silent one back, whether by its report or by 
   expect order([bravo, "6 Alpha 5.001 km", "60 Bravo 8 km"], 60) == "Alpha ?32.001, Bravo 8"
 }
 
+test "a silent tail doesn't take the lead because its report was the first to come in" {
+  others: List<Str> = ["1 Alpha 3 km", "1 Bravo 2 km", "60 Alpha 17 km", "60 Bravo 16 km"]
+  expect order(others + ["0 Charlie 1 km"], 60) == "Alpha 17, Bravo 16, Charlie ?16"
+}
+
+test "nor because the truck ahead was still thought to be parked" {
+  alpha: List<Str> = ["0 Alpha 5 km", "5 Alpha 5 km", "10 Alpha 7 km", "60 Alpha 17 km"]
+  expect order(alpha + ["9 Bravo 5.4 km"], 60) == "Alpha 17, Bravo ?17"
+}
+
+test "a silent truck stays behind one that has passed it, though that one then slows down" {
+  bravo: List<Str> = ["0 Bravo 1 km", "5 Bravo 4 km", "60 Bravo 12 km", "0 Alpha 2 km"]
+  expect order(bravo + ["10 Bravo 7 km"], 60) == "Bravo 12, Alpha ?12"
+  expect order(bravo + ["10 Bravo 6.999 km"], 60) == "Alpha ?32, Bravo 12"
+}
+
 test "each silent truck is compared with where the heard one's pace had taken it by then" {
   // Bravo drives at 12 km/h, so it's at km 2.4 in minute 7, and at km 2.6 in minute 8.
   bravo: List<Str> = ["0 Bravo 1 km", "5 Bravo 2 km", "60 Bravo 8 km"]

@@ -116,20 +116,20 @@ spec fn is_estimated_right(truck: Placed, route: Route, moment: Moment, goal: In
     and (truck.is_silent or truck.fix.position == reckoned)
 }
 
-// It has passed no heard truck that was level with it or ahead, except by its own report. If it's
-// short of where its pace would take it, it's up against one of those.
+// It has passed no heard truck that has been level with it or ahead, except by its own report. If
+// it's short of where its pace would take it, it's up against one of those.
 spec fn is_held_back_right(fix: Fix, convoy: Convoy, moment: Moment, goal: Metres) -> Bool {
   last = fix.last_report
   (every _, other in convoy.trucks {
     if heard_position(other, convoy, moment, goal) is some(position)
-        and was_as_far(other.reports, last, convoy, goal) {
+        and has_been_ahead(other.reports, fix, convoy, moment, goal) {
       fix.position <= max(last.value, position)
     }
   })
     and (fix.position == track.reckoned(fix, moment, convoy.route, goal)
       or any _, other in convoy.trucks {
         heard_position(other, convoy, moment, goal) is some(position)
-          and was_as_far(other.reports, last, convoy, goal)
+          and has_been_ahead(other.reports, fix, convoy, moment, goal)
           and fix.position == max(last.value, position)
       })
 }
@@ -139,6 +139,21 @@ spec fn heard_position(truck: Truck, convoy: Convoy, moment: Moment, goal: Metre
   fix = try track.fix_at(truck.reports, moment, convoy.holds, convoy.route, goal)
   is_heard = truck.is_counted(moment) and moment - fix.last_report.time <= convoy.route.silent_after
   if is_heard { fix.position } else { none }
+}
+
+// Whether a truck was level with the silent one or ahead at that one's last report, or has since
+// reported from as far as that one's pace had taken it.
+spec fn has_been_ahead(
+  reports: Timeline<Metres>,
+  silent: Fix,
+  convoy: Convoy,
+  moment: Moment,
+  goal: Metres,
+) -> Bool {
+  was_as_far(reports, silent.last_report, convoy, goal) or any report in reports.items {
+    silent.last_report.time < report.time <= moment
+      and report.value >= track.reckoned(silent, report.time, convoy.route, goal)
+  }
 }
 
 // Whether a truck was level with `last` or ahead at its time, by its report or by its estimate.

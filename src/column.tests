@@ -105,6 +105,28 @@ test "a silent truck never gets in front of a heard one that was shown ahead of 
   }
 }
 
+// This follows the screens minute by minute. With no hold and no third truck, nothing else can have
+// kept the silent truck's estimate back.
+test "of two trucks, a silent one never takes the lead once the other has reported from ahead" (
+  scene: Scene,
+) {
+  steps = scene.steps().filter(step => step.sign != :charlie and step.deed.metres() is not none)
+  lines = steps.map(step => step.line())
+  convoy = convoy_after(lines.map(line => line[..]))
+  var passed: (Text, Report)? = none
+  for now in 0..=40 {
+    [front, back] = Column.at(convoy, minute(now)).placed else continue
+    if front.is_silent
+        and not back.is_silent
+        and passed == some((front.name, front.fix.last_report)) {
+      expect back.fix.position < front.fix.last_report.value
+        and front.fix.position == front.fix.last_report.value
+    }
+
+    if not front.fix.is_estimate { passed = (back.name, back.fix.last_report) }
+  }
+}
+
 test "the slowest truck sets the pace, and of two it's the one in front" {
   start: List<Str> = ["0 Alpha 3 km", "0 Bravo 2 km", "0 Charlie 1 km"]
   expect pace_setter_after(start, 6) == "nobody"

@@ -95,12 +95,26 @@ fn Model.position(self, sign: Sign) -> Int? {
   var position = try @reckoned(sign, @now)
   if @is_heard(sign) { return position }
   for other in @counted().filter(each => @is_heard(each)) {
-    if @reckoned(other, time) is some(then) and then >= metres {
+    if (@reckoned(other, time) is some(then) and then >= metres) or @has_passed(other, sign, time) {
       position = max(metres, min(position, try @reckoned(other, @now)))
     }
   }
 
   position
+}
+
+// Since that minute, `other` has reported from as far as `sign` was reckoned to be.
+fn Model.has_passed(self, other: Sign, sign: Sign, since: Int) -> Bool {
+  for time in since + 1..=@now {
+    if @last_report(other, time) is some((reported, metres))
+        and reported == time
+        and @reckoned(sign, time) is some(then)
+        and metres >= then {
+      return true
+    }
+  }
+
+  false
 }
 
 // Passes a message on until it can go no further.

@@ -24,8 +24,9 @@
 ## Other rules
 - An estimate is the last report plus the pace since then. It ends at the route's end, or at a hold.
 - A silent truck doesn't relay. It's estimated to drive on, but never to overtake a truck that's heard
-  and was level with it or ahead at its last report. If that one turns back, the silent truck goes no
-  further back than its own report.
+  and has been level with it or ahead: at its last report, or by a report since then from as far as its
+  own pace had taken it. If that one turns back, the silent truck goes no further back than its own
+  report.
 - The coordinator can call a *hold* at the recommended stop, which stays until it's lifted.
 - y is refused if the report, the recommended stop or the hold that the question names has changed
   since it was asked. That's checked just before the line is added, and not under the log's lock.

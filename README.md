@@ -96,7 +96,8 @@ are given: it isn't proved that the program never panics.
 - **Estimates.** A heard truck is at its last report plus its pace since then, though it's not driven
   past the route's end or a hold in force. A truck is silent just when its last report is too old.
 - **Silence.** A silent truck drives on in the same way, but never past a heard one that was level
-  with it or ahead at its last report. Nothing else holds it back, and it's never behind its report.
+  with it or ahead at its last report, or has since reported from as far as its pace had taken it.
+  Nothing else holds it back, and it's never behind its report.
 - **Halts.** A truck is stopped, at the place that it reported, just when its last report is a standing
   report. No pace is measured from or across one, and every other is as measured, however slow.
 - **The pace setter** has the slowest measured pace among the trucks that are over 200 m short of the

@@ -3,7 +3,7 @@ import ./convoy { Convoy, Truck }
 import ./hold
 import ./route { Route }
 import ./timeline { Timeline }
-import ./track { Fix, KnownPaces, Report }
+import ./track { Fix, KnownPaces, Pace, Report }
 import ./units { Metres, Speed }
 
 // A truck that has reported, and so has a place in the column.
@@ -61,7 +61,7 @@ pub fn Column.at(convoy: Convoy, moment: Moment) -> Column {
     is_estimated_right(each, convoy.route, moment, hold.goal(convoy, moment))
   }
 
-  // **Silence.** A silent truck is held back by the heard trucks that were ahead, and nothing else.
+  // **Silence.** A silent truck is held back by heard trucks that have been ahead, and no others.
   claim every each in result.placed {
     if each.is_silent {
       is_held_back_right(each.fix, convoy, moment, hold.goal(convoy, moment))
@@ -84,6 +84,10 @@ pub fn Column.at(convoy: Convoy, moment: Moment) -> Column {
       times_named(each.name, placed, unheard) == Int(each.is_counted(moment) and not _rest.has(key))
     }
 
+    invariant every each in placed {
+      any _, done in convoy.trucks { is_placed_right(each, done, convoy, moment, goal) }
+    }
+
     // Saying so keeps the proof of how many are placed quick.
     prove truck.is_counted(moment) or not has_position(truck, moment)
     if not truck.is_counted(moment) { continue }
@@ -95,6 +99,10 @@ pub fn Column.at(convoy: Convoy, moment: Moment) -> Column {
 
   // A silent truck that has caught up with another stays behind it.
   placed.sort_by(truck => (-truck.fix.position, truck.is_silent))
+  prove every each in placed {
+    any _, done in convoy.trucks { is_placed_right(each, done, convoy, moment, goal) }
+  }
+
   Column { moment, placed, unheard }
 }
 
@@ -107,9 +115,30 @@ spec fn times_named(name: Str, placed: [Placed], unheard: [Text]) -> Int {
   placed.count(truck => truck.name == name) + unheard.count(other => other == name)
 }
 
+// All that the column claims of one truck's place.
+spec fn is_placed_right(
+  found: Placed,
+  truck: Truck,
+  convoy: Convoy,
+  moment: Moment,
+  goal: Metres,
+) -> Bool {
+  opaque
+  truck.is_counted(moment)
+    and found.name == truck.name
+    and track.is_honest(found.fix, truck.reports, moment)
+    and track.respects_halts(found.fix, truck.reports, convoy.holds, convoy.route)
+    and is_estimated_right(found, convoy.route, moment, goal)
+    and if found.is_silent {
+      is_held_back_right(found.fix, convoy, moment, goal)
+    } else {
+      heard_position(truck, convoy, moment, goal) == some(found.fix.position)
+    }
+}
+
 spec fn is_estimated_right(truck: Placed, route: Route, moment: Moment, goal: Int) -> Bool {
   age = moment - truck.fix.last_report.time
-  reckoned = track.reckoned(truck.fix, moment, route, goal)
+  reckoned = track.reckoned(truck.fix.last_report, truck.fix.pace, moment, route, goal)
   truck.fix.is_estimate == (age > 0s)
     and truck.is_silent == (age > route.silent_after)
     and truck.fix.position <= reckoned
@@ -119,17 +148,18 @@ spec fn is_estimated_right(truck: Placed, route: Route, moment: Moment, goal: In
 // It has passed no heard truck that has been level with it or ahead, except by its own report. If
 // it's short of where its pace would take it, it's up against one of those.
 spec fn is_held_back_right(fix: Fix, convoy: Convoy, moment: Moment, goal: Metres) -> Bool {
+  opaque
   last = fix.last_report
   (every _, other in convoy.trucks {
     if heard_position(other, convoy, moment, goal) is some(position)
-        and has_been_ahead(other.reports, fix, convoy, moment, goal) {
+        and has_been_ahead(other.reports, last, fix.pace, convoy, moment, goal) {
       fix.position <= max(last.value, position)
     }
   })
-    and (fix.position == track.reckoned(fix, moment, convoy.route, goal)
+    and (fix.position == track.reckoned(last, fix.pace, moment, convoy.route, goal)
       or any _, other in convoy.trucks {
         heard_position(other, convoy, moment, goal) is some(position)
-          and has_been_ahead(other.reports, fix, convoy, moment, goal)
+          and has_been_ahead(other.reports, last, fix.pace, convoy, moment, goal)
           and fix.position == max(last.value, position)
       })
 }
@@ -145,15 +175,14 @@ spec fn heard_position(truck: Truck, convoy: Convoy, moment: Moment, goal: Metre
 // reported from as far as that one's pace had taken it.
 spec fn has_been_ahead(
   reports: Timeline<Metres>,
-  silent: Fix,
+  last: Report,
+  pace: Pace,
   convoy: Convoy,
   moment: Moment,
   goal: Metres,
 ) -> Bool {
-  was_as_far(reports, silent.last_report, convoy, goal) or any report in reports.items {
-    silent.last_report.time < report.time <= moment
-      and report.value >= track.reckoned(silent, report.time, convoy.route, goal)
-  }
+  was_as_far(reports, last, convoy, goal)
+    or reports.items.any(report => track.is_passing(report, last, pace, moment, convoy.route, goal))
 }
 
 // Whether a truck was level with `last` or ahead at its time, by its report or by its estimate.
@@ -201,6 +230,21 @@ pub proof fn silent_trucks_never_overtake(
       heard < silent or placed[heard].fix.position < last.value
     }
   }
+
+  spec goal = hold.goal(convoy, moment)
+  prove is_held_back_right(placed[silent].fix, convoy, moment, goal)
+  prove every _, truck in convoy.trucks {
+    if truck.name == placed[heard].name {
+      heard_position(truck, convoy, moment, goal) == some(placed[heard].fix.position)
+    }
+  }
+
+  prove every _, truck in convoy.trucks {
+    if truck.name == placed[heard].name
+        and has_been_ahead(truck.reports, last, placed[silent].fix.pace, convoy, moment, goal) {
+      placed[silent].fix.position <= max(last.value, placed[heard].fix.position)
+    }
+  }
 }
 
 fn place(
@@ -215,51 +259,43 @@ fn place(
   proved require are_paces_right(paces, heard, convoy)
   claim are_paces_right(paces, heard, convoy)
   claim (result is not none) == has_position(truck, moment)
-  claim if result is some(found) {
-    found.name == truck.name
-      and track.is_honest(found.fix, truck.reports, moment)
-      and track.respects_halts(found.fix, truck.reports, convoy.holds, convoy.route)
-      and is_estimated_right(found, convoy.route, moment, goal)
-  }
+  claim if result is some(found) { is_placed_right(found, truck, convoy, moment, goal) }
 
-  claim if result is some(found) {
-    if found.is_silent {
-      is_held_back_right(found.fix, convoy, moment, goal)
-    } else {
-      heard_position(truck, convoy, moment, goal) == some(found.fix.position)
-    }
-  }
-
-  last = try truck.reports.latest(moment)
-  is_silent = not convoy.is_fresh(last, moment)
-  limit = if is_silent { unseen_limit(convoy, heard, edit paces, last, goal) } else { goal }
-  fix = try track.fix_at(truck.reports, moment, convoy.holds, convoy.route, limit)
-  Placed { name: truck.name, fix, is_silent }
+  fix = try track.fix_at(truck.reports, moment, convoy.holds, convoy.route, goal)
+  is_silent = not convoy.is_fresh(fix.last_report, moment)
+  if not is_silent { return Placed { name: truck.name, fix, is_silent } }
+  position = max(fix.last_report.value, unseen_limit(convoy, heard, edit paces, fix, moment, goal))
+  Placed { name: truck.name, fix: Fix { ..fix, position }, is_silent }
 }
 
-// How far a silent truck can have driven without being seen. That's up to the nearest truck that's
-// still heard, and that wasn't behind it at its last report.
+// How far a silent truck can have driven without being seen. That's as far as its own fix, or up to
+// the nearest truck that's still heard, and that has been level with it or ahead.
 fn unseen_limit(
   convoy: Convoy,
   heard: [Heard],
   edit paces: [KnownPaces],
-  last: Report,
+  silent: Fix,
+  moment: Moment,
   goal: Metres,
 ) -> Metres {
   proved require are_paces_right(paces, heard, convoy)
   claim are_paces_right(paces, heard, convoy)
-  claim result <= goal and every other in heard {
-    if was_as_far(other.reports, last, convoy, goal) { result <= other.position }
+  claim result <= silent.position and every other in heard {
+    if has_been_ahead(other.reports, silent.last_report, silent.pace, convoy, moment, goal) {
+      result <= other.position
+    }
   }
 
-  claim result == goal or any other in heard {
-    was_as_far(other.reports, last, convoy, goal) and result == other.position
+  claim result == silent.position or any other in heard {
+    has_been_ahead(other.reports, silent.last_report, silent.pace, convoy, moment, goal)
+      and result == other.position
   }
 
-  var limit = goal
+  last = silent.last_report
+  var limit = silent.position
   for index, other in heard {
     if other.position >= limit { continue }
-    if track.is_as_far_as(
+    was_ahead = track.is_as_far_as(
       last.value,
       other.reports,
       last.time,
@@ -267,7 +303,12 @@ fn unseen_limit(
       convoy.route,
       goal,
       edit paces[index],
-    ) {
+    )
+
+    if was_ahead
+        or track.has_passed(
+          last, silent.pace, other.reports, other.furthest, moment, convoy.route, goal,
+        ) {
       limit = other.position
     }
   }
@@ -276,7 +317,8 @@ fn unseen_limit(
 }
 
 // A truck that's counted and isn't silent, and where it is now.
-type Heard { reports: read Timeline<Metres>, position: Metres }
+type Heard { reports: read Timeline<Metres>, furthest: List<Metres>, position: Metres }
+  claim track.is_high_water(@furthest, @reports)
 
 // `paces` has an item for each of the heard trucks.
 spec fn are_paces_right(paces: [KnownPaces], heard: [Heard], convoy: Convoy) -> Bool {
@@ -313,7 +355,8 @@ fn heard_at(convoy: Convoy, moment: Moment, goal: Metres) -> List<Heard> {
     if convoy.is_fresh(fix.last_report, moment) {
       // This is the truck that the last invariant asks for.
       prove heard_position(truck, convoy, moment, goal) == some(fix.position)
-      heard.push(Heard { reports: truck.reports, position: fix.position })
+      furthest = track.furthest_so_far(truck.reports)
+      heard.push(Heard { reports: truck.reports, furthest, position: fix.position })
     }
   }
 

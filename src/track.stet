@@ -46,7 +46,7 @@ pub fn fix_at(
   claim if result is some(fix) { is_honest(fix, reports, moment) }
   claim if result is some(fix) { respects_halts(fix, reports, holds, route) }
   claim if result is some(fix) {
-    fix.position == reckoned(fix, moment, route, limit)
+    fix.position == reckoned(fix.last_report, fix.pace, moment, route, limit)
       and fix.is_estimate == (fix.last_report.time < moment)
   }
 
@@ -106,6 +106,69 @@ pub fn is_as_far_as(
   estimate(last, pace, moment, route, limit) >= place
 }
 
+// For each of a truck's reports, the furthest that it had reported by then.
+pub fn furthest_so_far(reports: Timeline<Metres>) -> List<Metres> {
+  claim is_high_water(result, reports)
+
+  var furthest = List<Metres>()
+  for report in reports.items { furthest.push(max(report.value, furthest.last() else 0)) }
+  furthest
+}
+
+// No item is behind its own report, or behind an earlier item.
+pub spec fn is_high_water(furthest: [Metres], reports: Timeline<Metres>) -> Bool {
+  furthest.size == reports.items.size and every later in 0..furthest.size {
+    reports.items[later].value <= furthest[later]
+      and every earlier in 0..later { furthest[earlier] <= furthest[later] }
+  }
+}
+
+// Whether one of `reports` has passed a silent truck, whose last report and pace are given. This is
+// asked about every pair of a silent truck and a heard one. An estimate never falls back, so it
+// skips the reports that are all short of where the silent truck already was.
+pub fn has_passed(
+  last: Report,
+  pace: Pace,
+  reports: Timeline<Metres>,
+  furthest: [Metres],
+  moment: Moment,
+  route: Route,
+  limit: Metres,
+) -> Bool {
+  proved require is_high_water(furthest, reports)
+  claim result == reports.items.any(report => is_passing(report, last, pace, moment, route, limit))
+
+  var index = reports.items.partition_point(report => report.time <= last.time)
+  while reports.items.get(index) is some(report) and report.time <= moment {
+    invariant every done in 0..index {
+      not is_passing(reports.items[done], last, pace, moment, route, limit)
+    }
+
+    place = estimate(last, pace, report.time, route, limit)
+    if report.value >= place { return true }
+    index = if furthest[index] < place {
+      furthest.partition_point(far => far < place)
+    } else {
+      index + 1
+    }
+  }
+
+  false
+}
+
+// The report came after the silent truck's last, from as far as that one's pace had taken it.
+pub spec fn is_passing(
+  report: Report,
+  last: Report,
+  pace: Pace,
+  moment: Moment,
+  route: Route,
+  limit: Int,
+) -> Bool {
+  last.time < report.time <= moment
+    and report.value >= reckoned(last, pace, report.time, route, limit)
+}
+
 // The fix starts from the truck's newest report, and never falls behind that. Unless it's marked as
 // an estimate, it's exactly what the truck reported for that very moment.
 pub spec fn is_honest(fix: Fix, reports: Timeline<Metres>, moment: Moment) -> Bool {
@@ -119,14 +182,13 @@ pub spec fn is_honest(fix: Fix, reports: Timeline<Metres>, moment: Moment) -> Bo
 
 // **Estimates.** The last report plus the pace since then, in whole metres. It ends at `limit`,
 // unless the report itself is beyond that.
-pub spec fn reckoned(fix: Fix, moment: Moment, route: Route, limit: Int) -> Int {
-  speed: Int = match fix.pace {
+pub spec fn reckoned(last: Report, pace: Pace, moment: Moment, route: Route, limit: Int) -> Int {
+  speed: Int = match pace {
     :stopped => 0
     :assumed => route.planned_speed
     :moving(own) => own
   }
 
-  last = fix.last_report
   max(last.value, min(last.value + speed * (moment - last.time).ms() / 3_600_000, limit))
 }
 

@@ -11,10 +11,10 @@ const truck_count = 1000
 const start = Moment.from_seconds(1_803_888_000)
 const seconds_driven = 1200
 
-// The screen is worked out twice a second, so this is half of a core. It takes about 20 ms.
+// The screen is worked out twice a second, so this is half of a core. It takes about 60 ms.
 const longest = 250ms
 
-// Silence about doubles the work. If each silent truck takes fixes of the heard ones, it's over
+// Silence about triples the work. If each silent truck takes fixes of the heard ones, it's over
 // fifty times as much.
 const most_times_slower = 10
 

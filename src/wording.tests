@@ -34,6 +34,17 @@ test "the end of a wait is rounded up" {
     == "Alpha gets there in ~50 min, and waits ~1 min for Charlie, until ~08:51."
 }
 
+test "a wait that ends on another day says which, by the local calendar" {
+  crawl: List<Text> = ["0 Alpha 31 km", "0 Bravo 29 km", "6 Alpha 34 km", "6 Bravo 29.1 km"]
+  expect advice_after(crawl, 6)[1]
+    == "Alpha gets there in ~52 min, and waits ~30 h 02 min for Bravo, until ~15:00 on Tue 2 Mar."
+
+  // In this zone, it's 23:30 on Sunday.
+  west = zone.parse_posix("PST8") else panic("that's a zone")
+  now = situation_after(["-30 Alpha 20 km", "-30 Bravo 15 km"], -30)
+  expect advice(now, sample_route(), west)[1].ends_with("until ~00:00 on Mon 1 Mar.")
+}
+
 test "trucks that aren't named are counted" {
   expect names(["A", "B", "C"]) == "A, B, C" and names(["A", "B", "C", "D"]) == "A, B and 2 more"
 }

@@ -139,6 +139,9 @@ fn expect_rounded_up(shown: Duration?, time: Duration) {
   expect shown is some(span) and time <= span < time + 1m
 }
 
+// The scenes begin on Monday 1 March, and the longest wait is for 50 km at 1 km/h.
+const days: [Str; 3] = ["", " on Tue 2 Mar", " on Wed 3 Mar"]
+
 test "every time in the advice is marked, and none is early" (scene: Scene) {
   for at in 0..=30 by 6 {
     screen = Screen.of(scene, at)
@@ -163,6 +166,7 @@ test "every time in the advice is marked, and none is early" (scene: Scene) {
     expect_rounded_up(span_after("waits ", advice) else span_after("It's ", advice), wait.length)
     minutes = 8 * 60 + at + (wait.leader_due_in + wait.length).ms().ceil_div(60_000)
     clock = "{(minutes / 60 % 24).zero_pad(2)}:{(minutes % 60).zero_pad(2)}"
-    expect advice.contains("for {screen.now.column.placed[wait.last_truck].name}, until ~{clock}.")
+    last_truck = screen.now.column.placed[wait.last_truck].name
+    expect advice.contains("for {last_truck}, until ~{clock}{days[minutes / (24 * 60)]}.")
   }
 }

@@ -1,3 +1,4 @@
+import time
 import ./samples { convoy_after, minute, sample_route }
 
 const moving: List<Text> = ["0 Alpha 16 km", "0 Bravo 14 km", "0 Charlie 7 km"]
@@ -43,6 +44,34 @@ test "a wait that ends on another day says which, by the local calendar" {
   west = zone.parse_posix("PST8") else panic("that's a zone")
   now = situation_after(["-30 Alpha 20 km", "-30 Bravo 15 km"], -30)
   expect advice(now, sample_route(), west)[1].ends_with("until ~00:00 on Mon 1 Mar.")
+}
+
+type MinuteOfDay = Int where 0 <= it < 24 * 60
+type MetresAMinute = Int where 17 <= it <= 100
+
+// Reads the end of a wait as a coordinator would: it's today, unless it names a day in March.
+test "a wait's end is read as the minute that the last truck is due, however far off that is" (
+  start: MinuteOfDay,
+  crawl: MetresAMinute,
+) {
+  now = situation_after(
+    [
+      "{start} Alpha 50 km",
+      "{start - 10} Bravo 0 km",
+      "{start} Bravo {units.exact_km(crawl * 10)} km",
+    ],
+    start,
+  )
+
+  (_, some(end)) = advice(now, sample_route(), Zone.new_utc())[1].cut_text("until ~")
+    else panic("the front has to wait")
+  day = match end.words().list() {
+    [_, "on", _, number, "Mar."] => number.to_int() else panic("it's a day of the month")
+    else => Int(time.date(minute(start)).day)
+  }
+
+  shown = time.parse("2027-03-{day.zero_pad(2)}T{end[..5]}:00Z")
+  expect shown == some(minute(start + (60_000 - crawl * 10).ceil_div(crawl)))
 }
 
 test "trucks that aren't named are counted" {

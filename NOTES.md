@@ -51,6 +51,7 @@
   later line stands.
 - An entry that's dated ahead of the computer's clock counts only once that time comes.
 - Times are shown and typed in the computer's time zone. A typed time is within the past 12 hours.
+  The end of a wait has its day, unless that's today.
 - A distance has at most three decimals, and is at most 40,000 km. No two stops share one.
 - A bad line in the log is skipped, with an alert. A bad line in the route stops the program at once.
 - The log is the whole record: if it's edited or emptied, the screen follows. While it can't be read,

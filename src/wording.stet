@@ -135,7 +135,9 @@ fn gathering(now: Situation, stop: Stop, wait: Wait, local: Zone) -> Text {
 
 fn last_arrival(now: Situation, wait: Wait, local: Zone) -> Text {
   due = (now.column.moment + wait.leader_due_in + wait.length).round_up(1m)
-  "{now.column.placed[wait.last_truck].name}, until ~{local.format("%H:%M", due)}"
+  is_today = local.to_local(due).date == local.to_local(now.column.moment).date
+  end = local.format(if is_today { "%H:%M" } else { "%H:%M on %a %-d %b" }, due)
+  "{now.column.placed[wait.last_truck].name}, until ~{end}"
 }
 
 fn doubts(wait: Wait) -> List<Text> {

@@ -280,6 +280,15 @@ test "a wild report is warned of after a halt or at a hold too, where it gives n
     == ["Alpha's reports mean 560 km/h. Is one of them wrong?"]
 }
 
+test "a wild report is warned of if it's backwards, or soon after another" {
+  expect alerts_after(["0 Alpha 40 km", "4 Alpha 4.2 km"], 4)
+    == ["Alpha's reports mean 537 km/h. Is one of them wrong?"]
+  expect alerts_after(["0 Alpha 4 km", "2 Alpha 50 km"], 2)
+    == ["Alpha's reports mean 1380 km/h. Is one of them wrong?"]
+  expect alerts_after(["0 Alpha 4 km", "60 Alpha 5 km", "61 Alpha 55 km"], 61)
+    == ["Alpha's reports mean 3000 km/h. Is one of them wrong?"]
+}
+
 test "a truck that's parked at a hold is shown stopped until it reports from beyond it" {
   var desk = Desk.open(["0 hold at 30 km", "0 Alpha 29.6 km", "4 Alpha 29.9 km"], 6)
   desk.press("h")

@@ -44,8 +44,9 @@
 - A hold is void while a counted truck's last report is more than 200 m past it, or the head count is
   more than its room. The usual advice then returns, with an alert until the hold is lifted.
 - A report doesn't add a truck, or bring a removed one back. It raises an alert until it's stale.
-- Reports that mean over 130 km/h raise an alert, even across a halt, but still count until one is
-  withdrawn.
+- Reports that mean over 130 km/h, forwards or backwards, raise an alert, even across a halt, but still
+  count until one is withdrawn. A truck's last report is compared with each earlier one, back to the
+  newest that's 3 minutes older, and is allowed at least 3 minutes.
 - Room is a number of trucks. Reports are typed, or added to the log.
 - The case of a call sign doesn't matter. Of two entries about the same thing in the same second, the
   later line stands.

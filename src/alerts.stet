@@ -47,7 +47,7 @@ fn silent_leader(now: Situation) -> Text? {
 fn unlikely_pace(convoy: Convoy, now: Situation) -> Text? {
   for truck in now.column.placed {
     reports = convoy.trucks[unicode.name_key(truck.name)].reports
-    if track.speed_up_to(truck.fix.last_report, reports) is some(speed) and speed > unlikely_speed {
+    if track.speed_over(unlikely_speed, truck.fix.last_report, reports) is some(speed) {
       return "{truck.name}'s reports mean {wording.km_per_hour(speed)}. Is one of them wrong?"
     }
   }

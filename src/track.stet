@@ -268,8 +268,20 @@ fn is_standing(report: Report, reports: Timeline<Metres>, holds: Holds, route: R
 }
 
 // The speed that a report means if it's taken at face value, with any halt counted in.
-pub fn speed_up_to(report: Report, reports: Timeline<Metres>) -> Int? {
+fn speed_up_to(report: Report, reports: Timeline<Metres>) -> Int? {
   average_speed(try baseline(report, reports), report)
+}
+
+// A speed over `limit`, forwards or backwards, that it takes to get to `report` from one of those
+// since its baseline. One that's under 3 minutes older is allowed that long, so noise isn't enough.
+pub fn speed_over(limit: Speed, report: Report, reports: Timeline<Metres>) -> Int? {
+  since = baseline(report, reports)?.time else report.time - pace_baseline
+  from = try reports.between(since, report.time).first_where(earlier => {
+    allowed = max(report.time - earlier.time, pace_baseline)
+    (report.value - earlier.value).abs() * 3_600_000 / allowed.ms() > limit
+  })
+
+  average_speed(from, report).abs()
 }
 
 // The report that a pace is measured from.

@@ -112,6 +112,12 @@ test "a typed report is saved and shown" {
   expect desk.shows("2 Bravo 1 17.5 km 2.5 km") and desk.app.dialog is none
 }
 
+test "a report that begins with its decimal point keeps it" {
+  var desk = Desk.open([], 0)
+  desk.press(".5\r")
+  expect last_logged() == "2027-03-01T08:00:00Z Alpha 0.5 km"
+}
+
 test "a report goes to the truck that was asked about, though the order has changed" {
   var desk = Desk.open(split, 6)
   desk.press("r2")

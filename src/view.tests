@@ -118,6 +118,20 @@ test "a report that begins with its decimal point keeps it" {
   expect last_logged() == "2027-03-01T08:00:00Z Alpha 0.5 km"
 }
 
+type NumberKeys = List<u8> where it.size <= 4
+
+fn logged_after(keys: Str) -> Text {
+  var desk = Desk.open([], 0)
+  desk.press(keys)
+  last_logged()
+}
+
+test "a number means the same, or is refused, whether or not r comes first" (choices: NumberKeys) {
+  keys = "0159.,-+"
+  number = choices.map(choice => "{Char(keys[choice % keys.size])}").join("")
+  expect logged_after("{number}\r") == logged_after("r{number}\r")
+}
+
 test "a report goes to the truck that was asked about, though the order has changed" {
   var desk = Desk.open(split, 6)
   desk.press("r2")

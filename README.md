@@ -35,7 +35,7 @@ It fits a terminal of 80 by 24. A replay runs at a minute each second, and chang
 | Key | What it does |
 |-|-|
 | Up, Down | Select a truck |
-| r, Enter or a digit | Type its report: `12.5` for kilometres from the start, or `12.5 09:41` if it's late |
+| r, Enter or a number | Type its report: `12.5` for kilometres from the start, or `12.5 09:41` if it's late |
 | w | Withdraw its last report |
 | h | Hold the front at the recommended stop, or lift the hold |
 | x, a | Remove the truck from the head count, or add one |

@@ -47,8 +47,10 @@ pub fn show(edit app: App, now: Moment) {
 // The keys that lead to an entry in the log.
 fn log_keys(edit app: App) {
   if ui.is_pressed(:char('r'), help: "report") or ui.is_pressed(:enter) { app.ask_for_report("") }
-  for digit in "0123456789".chars {
-    if ui.is_pressed(:char(digit)) { app.ask_for_report("{digit}") }
+
+  // A point or a sign begins a report too, or the digits after it would pass for the whole number.
+  for key in "0123456789.,-+".chars {
+    if ui.is_pressed(:char(key)) { app.ask_for_report("{key}") }
   }
 
   if ui.is_pressed(:char('w'), help: "withdraw") { app.ask_to_withdraw() }

@@ -55,3 +55,12 @@ test "there's no replay of a log that isn't there" {
   Stdin.after(1s, "q")
   expect main() == 1 and Log.lines == ["convoy: the log has nothing to replay"]
 }
+
+test "the route's file isn't taken as the log" {
+  Env.arguments = ["route", each("route", "./route")]
+  Stdin.after(1s, "5\r")
+  Stdin.after(2s, "q")
+  code = main()
+  expect io.read_text("route") == route_text
+  expect code == 1 and Log.lines == ["convoy: the log can't be the route's own file"]
+}

@@ -36,6 +36,14 @@ fn load(options: Options) -> App {
     fail Failure { message: "can't use the route: {system.unquoted_line(bad.reason)}" }
   }
 
+  is_route = io.is_same_file(options.route.path(), options.log.path()) catch e {
+    fail Failure { message: "can't read the log: {e}" }
+  }
+
+  if is_route {
+    fail Failure { message: "the log can't be the route's own file" }
+  }
+
   opened = Logbook.open(options.log.path(), planned) catch e {
     fail Failure { message: "can't read the log: {e}" }
   }

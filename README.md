@@ -91,6 +91,8 @@ are given: it isn't proved that the program never panics.
 - **Head count.** A truck is counted just if it was listed or added, and hasn't been removed since.
   Neither time nor any other entry takes it out. Each counted truck is in the column exactly once,
   silent or not, and no other truck is.
+- **One moment.** Each update works the whole situation out afresh, from the log as it was last read,
+  for the clock's second or the replay's. That the screen keeps being updated is only tested.
 - **Order.** The trucks are in order of their positions for one moment, and the length runs from the
   first to the last. A position is flagged as an estimate just if it wasn't reported for that moment.
 - **Estimates.** A heard truck is at its last report plus its pace since then, though it's not driven
@@ -121,7 +123,8 @@ are given: it isn't proved that the program never panics.
   screen is only tested.
 - **Questions.** The entry for an answer is of the kind that was asked about, and for the truck or the
   stop that was named. The log is read again first, and y is only accepted if the report, the advice
-  or the hold that was named still stands. What a typed distance, time or call sign means is only tested.
+  or the hold that was named still stands. An answer that isn't saved is given a reason. What a typed
+  distance, time or call sign means is only tested.
 - **Saving.** Confirming a question only closes it once its line has been added to the log's file. That
   the line reads back, and is still there after a restart, is only tested.
 
@@ -130,8 +133,9 @@ are given: it isn't proved that the program never panics.
   are written and read back. A slow model works out the whole situation from generated logs. Generated
   journeys check a truck's speed after a halt, and compare two moments for overtaking.
 - **The screen.** Generated screens are read back as text. That checks each truck's row, the marks in
-  the table and both pictures, and that the advice's times are marked and rounded up. The headline's
-  words, the alerts and the keys have example tests, and random keys are followed by a restart.
+  the table and both pictures, and that the advice's times are marked and rounded up. Generated crawls
+  check the day that a wait ends, and generated drives the alert for a wild report. The headline's
+  words, the other alerts and the keys have example tests, and random keys are followed by a restart.
 - **Saving** is tested with a full disk, a power cut and three coordinators at once.
 - **Size.** test/run.stet types into the built program, and gives it 1,000 trucks with 450,000 reports.
   test/speed.stet limits the CPU time for placing 1,000 trucks that report each second, when half of

@@ -53,6 +53,12 @@ pub fn App.route(self) -> read Route { @logbook.contents.convoy.route }
 
 // Reads what's new in the log, and moves the display on to now, or to the replay's moment.
 pub fn App.update(edit self, now: Moment) {
+  // **One moment.** What's shown is never left over from an earlier moment, or an earlier log.
+  claim identical(
+    @situation,
+    Situation.at(@logbook.contents.convoy, (@replay?.moment else now).round_down(1s)),
+  )
+
   @log_problem = none
   @logbook.refresh() catch e { @log_problem = "{e}" }
   moment = @replay?.moment else now
@@ -105,7 +111,12 @@ pub fn App.confirm(edit self, now: Moment) {
   claim before Logbook.add(_, saved) { last App.answer returned answer and answer == saved }
 
   // The answer is checked against the log as it is now, and not as the screen last showed it.
-  claim before App.answer(_, _) { last Logbook.refresh returned _ }
+  claim before App.answer(_, _) {
+    App.update(now: now) returned _ and last Logbook.refresh returned _
+  }
+
+  // A question that stays open says why.
+  claim @dialog is none or not @refusal.is_empty()
 
   dialog = @dialog else return
   @update(now)

@@ -96,6 +96,13 @@ pub fn Convoy.new(take route: Route) -> Convoy {
   claim every name in route.trucks { result.trucks.has(unicode.name_key(name)) }
   claim every _, truck in result.trucks { truck.is_listed and truck.membership.items.is_empty() }
 
+  // Nothing is made up: no other truck, and no report or hold.
+  claim every _, truck in result.trucks {
+    route.trucks.has(truck.name) and truck.reports.items.is_empty()
+  }
+
+  claim identical(result.route, route) and result.holds.items.is_empty()
+
   var trucks = Map<Text, Truck>()
   for name in route.trucks {
     trucks[unicode.name_key(name)] = Truck { name, is_listed: true }

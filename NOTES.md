@@ -8,6 +8,18 @@
 - **Has a leader that's parked just short of a stop reached it?** For the advice it hasn't. So if a
   hold is lifted while no truck has reported from the stop's own distance or beyond, that stop is
   recommended again until one does.
+- **Should an estimate remember that it was held back?** It doesn't: it's always the last report plus
+  the pace since then, cut short by what holds it now. The other way is to drive on from where it was
+  held, which needs the estimates' history. As it is:
+  - A leader that reported km 29.5, and is shown waiting at a hold at km 30, leaps to km 34.3 when
+    that's lifted 9 minutes later. The screen shows a split until it reports.
+  - A truck that has been silent for 70 minutes behind a slow one leaps from km 9 to km 36, and leads,
+    when the slow one falls silent too.
+  - A silent truck that's held behind one truck follows it past a third, which had only got ahead of
+    where it was shown, and not of where its own pace would have taken it.
+- **Should a wrong report be withdrawn from the screen once a newer one has come?** `w` only takes back
+  the last, so an older one needs a line in the log, or the newer ones withdrawn first. Until then it
+  counts, and one that's too far ahead keeps a silent leader behind that truck.
 
 ## Rules that must always hold
 1. The front is never sent to a place that the leader has already reached, or to one without room

@@ -1,0 +1,104 @@
+// An estimate that was held back doesn't leap down the road when that ends.
+import time
+import ./logbook { Contents }
+import ./route
+import ./situation { Situation }
+import ./wording
+
+const route_text = """
+  length 64 km
+  radio 3 km
+  speed 30 km/h
+  silence 10 min
+  trucks Alpha Bravo Charlie
+  stop 20 km room 10 Well
+  stop 30 km room 10 Quarry
+  stop 43 km room 10 Shrine
+  stop 64 km room 10 Camp
+  """
+
+// Each line begins with a time of day, such as 08:00:00.
+fn shown_at(clock: Str, lines: [Str]) -> Situation {
+  var contents = Contents.new(route.parse(route_text))
+  for_log = lines.map(line => "2027-03-01T{line[..8]}Z{line[8..]}\n")
+  contents.catch_up(for_log.join(""))
+  expect contents.skipped.is_empty()
+  Situation.at(contents.convoy, time.parse("2027-03-01T{clock}Z") else panic("it's a time of day"))
+}
+
+// The trucks from the front, with ? for silence.
+fn order(now: Situation) -> Text {
+  now.column.placed
+    .map(truck => "{truck.name}{if truck.is_silent { "?" } else { "" }} {wording.position(truck)}")
+    .join(", ")
+}
+
+fn alpha_at(clock: Str, lines: [Str]) -> Text {
+  placed = shown_at(clock, lines).column.placed
+  wording.position(placed.first_where(truck => truck.name == "Alpha") else panic("it has reported"))
+}
+
+// Alpha is due at Quarry at 08:06.
+const waiting: List<Str> = [
+  "08:00:00 Alpha 27 km",
+  "08:01:00 hold at 30 km",
+  "08:05:00 Alpha 29.5 km",
+]
+
+test "lifting a hold after a short wait doesn't split the convoy" {
+  lines = waiting + ["08:13:00 Bravo 30 km", "08:13:00 Charlie 30 km", "08:14:00 hold lifted"]
+  now = shown_at("08:14:00", lines)
+  expect order(now) == "Alpha ~30.0 km, Bravo ~30.0 km, Charlie ~30.0 km"
+  expect now.cohesion() == :together
+  expect alpha_at("08:15:00", lines) == "~30.5 km"
+}
+
+const long_wait: List<Str> =
+  waiting + ["08:45:00 Bravo 30 km", "08:45:00 Charlie 30 km", "08:46:00 hold lifted"]
+
+test "a silent truck stays behind those that reported from the stop while it waited there" {
+  now = shown_at("08:47:00", long_wait)
+  expect order(now) == "Bravo ~30.0 km, Charlie ~30.0 km, Alpha? ~30.0 km"
+  expect now.advice is :regroup(stop, _) and stop.name == "Shrine"
+}
+
+test "the screen is the same if the lifting is logged first, and the rest newest first" {
+  expect shown_at("08:47:00", long_wait.reversed()) == shown_at("08:47:00", long_wait)
+}
+
+test "a truck drives on from each hold since its last report" {
+  lines = waiting + ["08:20:00 hold at 43 km", "09:00:00 hold lifted"]
+  expect ["08:30:00", "08:50:00", "09:10:00"].map(clock => alpha_at(clock, lines))
+    == ["~35.0 km", "~43.0 km", "~48.0 km"]
+}
+
+test "a hold leaves no trace if it's lifted before the truck is due, or while it's void" {
+  expect alpha_at("08:10:00", waiting + ["08:05:30 hold lifted"]) == "~32.0 km"
+  expect alpha_at("08:14:00", waiting + ["08:10:00 Bravo 31 km", "08:12:00 hold lifted"])
+    == "~34.0 km"
+}
+
+test "only a hold's last second decides whether it was void" {
+  lifted = waiting + ["08:12:00 hold lifted"]
+  expect alpha_at("08:14:00", lifted + ["08:11:59 Bravo 31 km"]) == "~34.0 km"
+  expect alpha_at("08:14:00", lifted + ["08:12:00 Bravo 31 km"]) == "~31.0 km"
+  expect alpha_at("08:14:00", lifted + ["08:10:00 Bravo 31 km", "08:11:59 Bravo removed"])
+    == "~31.0 km"
+}
+
+test "a truck that was held just past the stop drives on from its own report" {
+  lines: List<Str> = ["08:00:00 Alpha 30.2 km", "08:01:00 hold at 30 km", "08:06:00 hold lifted"]
+  expect alpha_at("08:06:00", lines) == "~30.2 km" and alpha_at("08:08:00", lines) == "~31.2 km"
+}
+
+test "a hold never held a truck that was beyond it, and outside the head count" {
+  lines: List<Str> = [
+    "08:00:00 Alpha removed",
+    "08:00:00 Alpha 30.3 km",
+    "08:01:00 hold at 30 km",
+    "08:06:00 hold lifted",
+    "08:07:00 Alpha added",
+  ]
+
+  expect alpha_at("08:08:00", lines) == "~34.3 km"
+}

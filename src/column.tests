@@ -1,3 +1,4 @@
+import ./entry { Entry, Event }
 import ./samples { convoy_after, minute }
 import ./scenes { Scene }
 
@@ -124,6 +125,27 @@ test "of two trucks, a silent one never takes the lead once the other has report
     }
 
     if not front.fix.is_estimate { passed = (back.name, back.fix.last_report) }
+  }
+}
+
+fn expect_none_further(after: Column, before: Column) {
+  for truck in after.placed {
+    was = before.placed.first_where(other => other.name == truck.name) else panic("it had a place")
+    expect truck.fix.position <= was.fix.position
+  }
+}
+
+// This compares the screen for one second, before the order is given and after.
+test "lifting or replacing a hold never moves a truck forward in that second" (scene: Scene) {
+  convoy = convoy_after(scene.lines().map(line => line[..]))
+  orders: List<Event> = [:hold_lifted, :hold(20_000), :hold(30_000), :hold(60_000)]
+  for now in 0..=40 {
+    time = minute(now) + 30s
+    for event in orders {
+      var after = copy convoy
+      after.apply(Entry { time, event })
+      expect_none_further(Column.at(after, time), Column.at(convoy, time))
+    }
   }
 }
 

@@ -8,7 +8,7 @@ pub type Kilometre = Int where 14 <= it <= 34
 pub type HundredMetres = Int where -3 <= it <= 3
 pub type Near = Metres where 10_000 <= it <= 70_000
 
-// A hold is at Well or at Ford. Reports have several cases, to make them the commonest step.
+// A plain `hold` is at Well. Reports have several cases, to make them the commonest step.
 pub type Deed =
   | at(Kilometre)
   | also_at(Kilometre)
@@ -21,6 +21,7 @@ pub type Deed =
   | add
   | hold
   | hold_at_ford
+  | hold_at_quarry
   | lift
 
 pub data Step { time: Minute, sign: Sign, deed: Deed }
@@ -54,6 +55,7 @@ pub fn Step.line(self) -> Text {
     :add => "{@time} {name} added"
     :hold => "{@time} hold at 30 km"
     :hold_at_ford => "{@time} hold at 20 km"
+    :hold_at_quarry => "{@time} hold at 60 km"
     :lift => "{@time} hold lifted"
   }
 }

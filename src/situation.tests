@@ -1,7 +1,7 @@
 // Compares the whole situation with a slow model, which works straight from the list of entries by
 // the rules in README.md, and shares no code with the program.
 import ./samples { convoy_after, minute }
-import ./scenes { Minute, Scene, Sign, Step }
+import ./scenes { Deed, Minute, Scene, Sign, Step }
 
 type Model { steps: List<Step>, now: Int }
 
@@ -45,6 +45,7 @@ fn Model.hold_called(self, by: Int) -> (Int, Int)? {
     for step in @steps.filter(each => each.time == time) {
       if step.deed is :hold { called = (30_000, 3) }
       if step.deed is :hold_at_ford { called = (20_000, 2) }
+      if step.deed is :hold_at_quarry { called = (60_000, 9) }
       if step.deed is :lift { called = none }
     }
   }
@@ -56,6 +57,15 @@ fn Model.held_at(self) -> Int? {
   (at, room) = try @hold_called(@now)
   is_passed = @counted().any(sign => (@last_report(sign, @now)?.1 else 0) > at + 200)
   if is_passed or @counted().size > room { none } else { at }
+}
+
+// The place of a hold that was in force until it was lifted or replaced in that minute.
+fn Model.let_go_from(self, time: Int) -> Int? {
+  is_ended = @steps.any(step => {
+    step.time == time and step.deed is :hold | :hold_at_ford | :hold_at_quarry | :lift
+  })
+
+  if is_ended { Model { steps: @steps, now: time - 1 }.held_at() } else { none }
 }
 
 fn Model.is_heard(self, sign: Sign) -> Bool {
@@ -84,19 +94,29 @@ fn Model.pace(self, sign: Sign, by: Int) -> Int? {
 
 fn Model.speed(self, sign: Sign, by: Int) -> Int { @pace(sign, by) else 30_000 }
 
-fn Model.reckoned(self, sign: Sign, at: Int) -> Int? {
+// Drives the truck on from its report a minute at a time, in sixtieths of a metre, until `at`. Each
+// hold that has ended by `as_of` puts it back to where it was held.
+fn Model.reckoned(self, sign: Sign, at: Int, as_of: Int) -> Int? {
   (time, metres) = try @last_report(sign, at)
-  goal = @held_at() else 100_000
-  max(metres, min(goal, metres + @speed(sign, at) * (at - time) / 60))
+  var sixtieths = metres * 60, speed = @speed(sign, at)
+  for next in time + 1..=as_of {
+    if next <= at { sixtieths += speed }
+    if @let_go_from(next) is some(stop) and metres <= stop + 200 {
+      sixtieths = min(sixtieths, max(metres, stop) * 60)
+    }
+  }
+
+  max(metres, min(@held_at() else 100_000, sixtieths / 60))
 }
 
 fn Model.position(self, sign: Sign) -> Int? {
   (time, metres) = try @last_report(sign, @now)
-  var position = try @reckoned(sign, @now)
+  var position = try @reckoned(sign, @now, @now)
   if @is_heard(sign) { return position }
   for other in @counted().filter(each => @is_heard(each)) {
-    if (@reckoned(other, time) is some(then) and then >= metres) or @has_passed(other, sign, time) {
-      position = max(metres, min(position, try @reckoned(other, @now)))
+    if (@reckoned(other, time, time) is some(then) and then >= metres)
+        or @has_passed(other, sign, time) {
+      position = max(metres, min(position, try @reckoned(other, @now, @now)))
     }
   }
 
@@ -108,7 +128,7 @@ fn Model.has_passed(self, other: Sign, sign: Sign, since: Int) -> Bool {
   for time in since + 1..=@now {
     if @last_report(other, time) is some((reported, metres))
         and reported == time
-        and @reckoned(sign, time) is some(then)
+        and @reckoned(sign, time, @now) is some(then)
         and metres >= then {
       return true
     }
@@ -172,6 +192,20 @@ test "the situation agrees with a slow model" (steps: List<Step>, at: Minute) {
 
 test "it agrees when every truck is on the road, too" (scene: Scene) {
   for at in 0..=30 by 3 { expect_agreement(scene.steps(), at) }
+}
+
+type Order = well | quarry | lift
+type Orders = List<(Minute, Order)> where it.size <= 4
+
+table deed_for(order: Order) -> Deed {
+  :well   => :hold
+  :quarry => :hold_at_quarry
+  :lift   => :lift
+}
+
+test "it agrees as holds come and go" (scene: Scene, orders: Orders) {
+  steps = orders.map(((time, order)) => Step { time, sign: :alpha, deed: deed_for(order) })
+  for at in [15, 30, 45] { expect_agreement(scene.steps() + steps, at) }
 }
 
 fn expect_agreement(steps: List<Step>, at: Int) {

@@ -11,8 +11,6 @@
 - **Should an estimate remember that it was held back?** It doesn't: it's always the last report plus
   the pace since then, cut short by what holds it now. The other way is to drive on from where it was
   held, which needs the estimates' history. As it is:
-  - A leader that reported km 29.5, and is shown waiting at a hold at km 30, leaps to km 34.3 when
-    that's lifted 9 minutes later. The screen shows a split until it reports.
   - A truck that has been silent for 70 minutes behind a slow one leaps from km 9 to km 36, and leads,
     when the slow one falls silent too.
   - A silent truck that's held behind one truck follows it past a third, which had only got ahead of
@@ -32,9 +30,16 @@
 6. What the screen has accepted is in the log, and is still there after a restart.
 7. Time that a truck is known to have spent standing never counts toward its driving pace.
 8. A truck that really crawls is still shown at its own pace, and the front is told to wait for it.
+9. Lifting or replacing a hold never moves a truck forward in that second.
 
 ## Other rules
 - An estimate is the last report plus the pace since then. It ends at the route's end, or at a hold.
+- When a hold is lifted or replaced, an estimate that it had cut short drives on from where it was
+  held, from that second, at the same pace. That goes for every hold since the truck's last report,
+  and for "as far as its own pace had taken it" below.
+- A hold holds nothing back in hindsight if it was void in its last second, which is the one before it
+  was lifted or replaced. Nor does it hold a truck that had reported from over 200 m past it, and was
+  outside the head count then.
 - A silent truck doesn't relay. It's estimated to drive on, but never to overtake a truck that's heard
   and has been level with it or ahead: at its last report, or by a report since then from as far as its
   own pace had taken it. If that one turns back, the silent truck goes no further back than its own

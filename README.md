@@ -96,7 +96,9 @@ are given: it isn't proved that the program never panics.
 - **Order.** The trucks are in order of their positions for one moment, and the length runs from the
   first to the last. A position is flagged as an estimate just if it wasn't reported for that moment.
 - **Estimates.** A heard truck is at its last report plus its pace since then, though it's not driven
-  past the route's end or a hold in force. A truck is silent just when its last report is too old.
+  past the route's end or a hold in force. If an earlier hold had cut that short, and wasn't void in
+  its last second, it has driven on from where it was held since that hold ended. A truck is silent
+  just when its last report is too old.
 - **Silence.** A silent truck drives on in the same way, but never past a heard one that was level
   with it or ahead at its last report, or has since reported from as far as its pace had taken it.
   Nothing else holds it back, and it's never behind its report.

@@ -3,7 +3,7 @@ import ./convoy { Convoy, Truck }
 import ./hold
 import ./route { Route }
 import ./timeline { Timeline }
-import ./track { Fix, KnownPaces, Pace, Report }
+import ./track { Fix, KnownPaces, Limits, Pace, Report }
 import ./units { Metres, Speed }
 
 // A truck that has reported, and so has a place in the column.
@@ -58,24 +58,24 @@ pub fn Column.at(convoy: Convoy, moment: Moment) -> Column {
 
   // **Estimates.** A silent truck may be held back, but any other has driven on at its pace.
   claim every each in result.placed {
-    is_estimated_right(each, convoy.route, moment, hold.goal(convoy, moment))
+    is_estimated_right(each, convoy.route, moment, hold.limits(convoy, moment))
   }
 
   // **Silence.** A silent truck is held back by heard trucks that have been ahead, and no others.
   claim every each in result.placed {
     if each.is_silent {
-      is_held_back_right(each.fix, convoy, moment, hold.goal(convoy, moment))
+      is_held_back_right(each.fix, convoy, moment, hold.limits(convoy, moment))
     } else {
       any _, truck in convoy.trucks {
         truck.name == each.name
-          and heard_position(truck, convoy, moment, hold.goal(convoy, moment))
+          and heard_position(truck, convoy, moment, hold.limits(convoy, moment))
             == some(each.fix.position)
       }
     }
   }
 
-  goal = hold.goal(convoy, moment)
-  heard = heard_at(convoy, moment, goal)
+  limits = hold.limits(convoy, moment)
+  heard = heard_at(convoy, moment, limits)
   var paces = List.filled(heard.size, KnownPaces())
   var placed = List<Placed>(), unheard = List<Text>()
   for _, truck in convoy.trucks {
@@ -85,13 +85,13 @@ pub fn Column.at(convoy: Convoy, moment: Moment) -> Column {
     }
 
     invariant every each in placed {
-      any _, done in convoy.trucks { is_placed_right(each, done, convoy, moment, goal) }
+      any _, done in convoy.trucks { is_placed_right(each, done, convoy, moment, limits) }
     }
 
     // Saying so keeps the proof of how many are placed quick.
     prove truck.is_counted(moment) or not has_position(truck, moment)
     if not truck.is_counted(moment) { continue }
-    match place(convoy, heard, edit paces, truck, moment, goal) {
+    match place(convoy, heard, edit paces, truck, moment, limits) {
       some(found) => placed.push(found)
       none => unheard.push(truck.name)
     }
@@ -100,7 +100,7 @@ pub fn Column.at(convoy: Convoy, moment: Moment) -> Column {
   // A silent truck that has caught up with another stays behind it.
   placed.sort_by(truck => (-truck.fix.position, truck.is_silent))
   prove every each in placed {
-    any _, done in convoy.trucks { is_placed_right(each, done, convoy, moment, goal) }
+    any _, done in convoy.trucks { is_placed_right(each, done, convoy, moment, limits) }
   }
 
   Column { moment, placed, unheard }
@@ -121,24 +121,24 @@ spec fn is_placed_right(
   truck: Truck,
   convoy: Convoy,
   moment: Moment,
-  goal: Metres,
+  limits: Limits,
 ) -> Bool {
   opaque
   truck.is_counted(moment)
     and found.name == truck.name
     and track.is_honest(found.fix, truck.reports, moment)
     and track.respects_halts(found.fix, truck.reports, convoy.holds, convoy.route)
-    and is_estimated_right(found, convoy.route, moment, goal)
+    and is_estimated_right(found, convoy.route, moment, limits)
     and if found.is_silent {
-      is_held_back_right(found.fix, convoy, moment, goal)
+      is_held_back_right(found.fix, convoy, moment, limits)
     } else {
-      heard_position(truck, convoy, moment, goal) == some(found.fix.position)
+      heard_position(truck, convoy, moment, limits) == some(found.fix.position)
     }
 }
 
-spec fn is_estimated_right(truck: Placed, route: Route, moment: Moment, goal: Int) -> Bool {
+spec fn is_estimated_right(truck: Placed, route: Route, moment: Moment, limits: Limits) -> Bool {
   age = moment - truck.fix.last_report.time
-  reckoned = track.reckoned(truck.fix.last_report, truck.fix.pace, moment, route, goal)
+  reckoned = track.reckoned(truck.fix.last_report, truck.fix.pace, moment, moment, route, limits)
   truck.fix.is_estimate == (age > 0s)
     and truck.is_silent == (age > route.silent_after)
     and truck.fix.position <= reckoned
@@ -147,26 +147,26 @@ spec fn is_estimated_right(truck: Placed, route: Route, moment: Moment, goal: In
 
 // It has passed no heard truck that has been level with it or ahead, except by its own report. If
 // it's short of where its pace would take it, it's up against one of those.
-spec fn is_held_back_right(fix: Fix, convoy: Convoy, moment: Moment, goal: Metres) -> Bool {
+spec fn is_held_back_right(fix: Fix, convoy: Convoy, moment: Moment, limits: Limits) -> Bool {
   opaque
   last = fix.last_report
   (every _, other in convoy.trucks {
-    if heard_position(other, convoy, moment, goal) is some(position)
-        and has_been_ahead(other.reports, last, fix.pace, convoy, moment, goal) {
+    if heard_position(other, convoy, moment, limits) is some(position)
+        and has_been_ahead(other.reports, last, fix.pace, convoy, moment, limits) {
       fix.position <= max(last.value, position)
     }
   })
-    and (fix.position == track.reckoned(last, fix.pace, moment, convoy.route, goal)
+    and (fix.position == track.reckoned(last, fix.pace, moment, moment, convoy.route, limits)
       or any _, other in convoy.trucks {
-        heard_position(other, convoy, moment, goal) is some(position)
-          and has_been_ahead(other.reports, last, fix.pace, convoy, moment, goal)
+        heard_position(other, convoy, moment, limits) is some(position)
+          and has_been_ahead(other.reports, last, fix.pace, convoy, moment, limits)
           and fix.position == max(last.value, position)
       })
 }
 
 // Where the truck is, if it's counted and isn't silent.
-spec fn heard_position(truck: Truck, convoy: Convoy, moment: Moment, goal: Metres) -> Int? {
-  fix = try track.fix_at(truck.reports, moment, convoy.holds, convoy.route, goal)
+spec fn heard_position(truck: Truck, convoy: Convoy, moment: Moment, limits: Limits) -> Int? {
+  fix = try track.fix_at(truck.reports, moment, convoy.holds, convoy.route, limits)
   is_heard = truck.is_counted(moment) and moment - fix.last_report.time <= convoy.route.silent_after
   if is_heard { fix.position } else { none }
 }
@@ -179,23 +179,30 @@ spec fn has_been_ahead(
   pace: Pace,
   convoy: Convoy,
   moment: Moment,
-  goal: Metres,
+  limits: Limits,
 ) -> Bool {
-  was_as_far(reports, last, convoy, goal)
-    or reports.items.any(report => track.is_passing(report, last, pace, moment, convoy.route, goal))
+  was_as_far(reports, last, convoy, limits)
+    or reports.items.any(
+      report => track.is_passing(report, last, pace, moment, convoy.route, limits)
+    )
 }
 
 // Whether a truck was level with `last` or ahead at its time, by its report or by its estimate.
-spec fn was_as_far(reports: Timeline<Metres>, last: Report, convoy: Convoy, goal: Metres) -> Bool {
+spec fn was_as_far(
+  reports: Timeline<Metres>,
+  last: Report,
+  convoy: Convoy,
+  limits: Limits,
+) -> Bool {
   (reports.latest(last.time) is some(report) and report.value >= last.value)
-    or (track.fix_at(reports, last.time, convoy.holds, convoy.route, goal) is some(then)
+    or (track.fix_at(reports, last.time, convoy.holds, convoy.route, limits) is some(then)
       and then.position >= last.value)
 }
 
-spec fn are_all_heard(heard: [Heard], convoy: Convoy, moment: Moment, goal: Metres) -> Bool {
+spec fn are_all_heard(heard: [Heard], convoy: Convoy, moment: Moment, limits: Limits) -> Bool {
   opaque
   (every _, truck in convoy.trucks {
-    if heard_position(truck, convoy, moment, goal) is some(position) {
+    if heard_position(truck, convoy, moment, limits) is some(position) {
       any each in heard {
         identical(each.reports, truck.reports) and each.position == position
       }
@@ -204,7 +211,7 @@ spec fn are_all_heard(heard: [Heard], convoy: Convoy, moment: Moment, goal: Metr
     and every each in heard {
       any _, truck in convoy.trucks {
         identical(each.reports, truck.reports)
-          and heard_position(truck, convoy, moment, goal) == some(each.position)
+          and heard_position(truck, convoy, moment, limits) == some(each.position)
       }
     }
 }
@@ -231,17 +238,17 @@ pub proof fn silent_trucks_never_overtake(
     }
   }
 
-  spec goal = hold.goal(convoy, moment)
-  prove is_held_back_right(placed[silent].fix, convoy, moment, goal)
+  spec limits = hold.limits(convoy, moment)
+  prove is_held_back_right(placed[silent].fix, convoy, moment, limits)
   prove every _, truck in convoy.trucks {
     if truck.name == placed[heard].name {
-      heard_position(truck, convoy, moment, goal) == some(placed[heard].fix.position)
+      heard_position(truck, convoy, moment, limits) == some(placed[heard].fix.position)
     }
   }
 
   prove every _, truck in convoy.trucks {
     if truck.name == placed[heard].name
-        and has_been_ahead(truck.reports, last, placed[silent].fix.pace, convoy, moment, goal) {
+        and has_been_ahead(truck.reports, last, placed[silent].fix.pace, convoy, moment, limits) {
       placed[silent].fix.position <= max(last.value, placed[heard].fix.position)
     }
   }
@@ -253,18 +260,19 @@ fn place(
   edit paces: [KnownPaces],
   truck: Truck,
   moment: Moment,
-  goal: Metres,
+  limits: Limits,
 ) -> Placed? {
-  proved require truck.is_counted(moment) and are_all_heard(heard, convoy, moment, goal)
+  proved require truck.is_counted(moment) and are_all_heard(heard, convoy, moment, limits)
   proved require are_paces_right(paces, heard, convoy)
   claim are_paces_right(paces, heard, convoy)
   claim (result is not none) == has_position(truck, moment)
-  claim if result is some(found) { is_placed_right(found, truck, convoy, moment, goal) }
+  claim if result is some(found) { is_placed_right(found, truck, convoy, moment, limits) }
 
-  fix = try track.fix_at(truck.reports, moment, convoy.holds, convoy.route, goal)
+  fix = try track.fix_at(truck.reports, moment, convoy.holds, convoy.route, limits)
   is_silent = not convoy.is_fresh(fix.last_report, moment)
   if not is_silent { return Placed { name: truck.name, fix, is_silent } }
-  position = max(fix.last_report.value, unseen_limit(convoy, heard, edit paces, fix, moment, goal))
+  position =
+    max(fix.last_report.value, unseen_limit(convoy, heard, edit paces, fix, moment, limits))
   Placed { name: truck.name, fix: Fix { ..fix, position }, is_silent }
 }
 
@@ -276,18 +284,18 @@ fn unseen_limit(
   edit paces: [KnownPaces],
   silent: Fix,
   moment: Moment,
-  goal: Metres,
+  limits: Limits,
 ) -> Metres {
   proved require are_paces_right(paces, heard, convoy)
   claim are_paces_right(paces, heard, convoy)
   claim result <= silent.position and every other in heard {
-    if has_been_ahead(other.reports, silent.last_report, silent.pace, convoy, moment, goal) {
+    if has_been_ahead(other.reports, silent.last_report, silent.pace, convoy, moment, limits) {
       result <= other.position
     }
   }
 
   claim result == silent.position or any other in heard {
-    has_been_ahead(other.reports, silent.last_report, silent.pace, convoy, moment, goal)
+    has_been_ahead(other.reports, silent.last_report, silent.pace, convoy, moment, limits)
       and result == other.position
   }
 
@@ -301,13 +309,13 @@ fn unseen_limit(
       last.time,
       convoy.holds,
       convoy.route,
-      goal,
+      limits,
       edit paces[index],
     )
 
     if was_ahead
         or track.has_passed(
-          last, silent.pace, other.reports, other.furthest, moment, convoy.route, goal,
+          last, silent.pace, other.reports, other.furthest, moment, convoy.route, limits,
         ) {
       limit = other.position
     }
@@ -328,14 +336,14 @@ spec fn are_paces_right(paces: [KnownPaces], heard: [Heard], convoy: Convoy) -> 
   }
 }
 
-fn heard_at(convoy: Convoy, moment: Moment, goal: Metres) -> List<Heard> {
-  claim are_all_heard(result, convoy, moment, goal)
+fn heard_at(convoy: Convoy, moment: Moment, limits: Limits) -> List<Heard> {
+  claim are_all_heard(result, convoy, moment, limits)
 
   var heard = List<Heard>()
   for _, truck in convoy.trucks {
     // Each heard truck so far is in the list. Saying so keeps the proof quick.
     invariant every key, done in convoy.trucks {
-      if not _rest.has(key) and heard_position(done, convoy, moment, goal) is some(position) {
+      if not _rest.has(key) and heard_position(done, convoy, moment, limits) is some(position) {
         any each in heard {
           identical(each.reports, done.reports) and each.position == position
         }
@@ -346,15 +354,15 @@ fn heard_at(convoy: Convoy, moment: Moment, goal: Metres) -> List<Heard> {
     invariant every each in heard {
       any _, done in convoy.trucks {
         identical(each.reports, done.reports)
-          and heard_position(done, convoy, moment, goal) == some(each.position)
+          and heard_position(done, convoy, moment, limits) == some(each.position)
       }
     }
 
     if not truck.is_counted(moment) { continue }
-    fix = track.fix_at(truck.reports, moment, convoy.holds, convoy.route, goal) else continue
+    fix = track.fix_at(truck.reports, moment, convoy.holds, convoy.route, limits) else continue
     if convoy.is_fresh(fix.last_report, moment) {
       // This is the truck that the last invariant asks for.
-      prove heard_position(truck, convoy, moment, goal) == some(fix.position)
+      prove heard_position(truck, convoy, moment, limits) == some(fix.position)
       furthest = track.furthest_so_far(truck.reports)
       heard.push(Heard { reports: truck.reports, furthest, position: fix.position })
     }

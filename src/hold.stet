@@ -2,7 +2,8 @@
 // once the leader has reached it, and stops the estimates from driving past.
 import ./convoy { Convoy, Truck }
 import ./route { Stop }
-import ./track
+import ./timeline { Timeline }
+import ./track { Limits, Release }
 import ./units { Metres }
 
 // A hold is void if the head count outgrows the stop, or a truck reports from beyond it.
@@ -77,4 +78,31 @@ pub fn goal(convoy: Convoy, moment: Moment) -> Metres {
     }
 
   stop_in_force(convoy, moment)?.at else convoy.route.length
+}
+
+pub fn limits(convoy: Convoy, moment: Moment) -> Limits {
+  claim result.goal == goal(convoy, moment)
+
+  // **Holds.** Estimates remember each hold that has ended, unless it was void in its last second.
+  claim every release in result.releases.items { is_release(release, convoy, moment) }
+  claim every release: Release {
+    if is_release(release, convoy, moment) { result.releases.items.has(release) }
+  }
+
+  var releases = Timeline<Metres>.new()
+  for order in convoy.holds.items {
+    if order.time > moment { break }
+    if stop_in_force(convoy, order.time - 1s) is some(stop) { releases.put(order.time, stop.at) }
+  }
+
+  Limits { goal: goal(convoy, moment), releases }
+}
+
+spec fn is_release(release: Release, convoy: Convoy, moment: Moment) -> Bool {
+  last_second = release.time - 1s
+  release.time <= moment
+    and convoy.holds.items.any(order => order.time == release.time)
+    and called_stop(convoy, last_second) is some(stop)
+    and not is_void(stop, convoy, last_second)
+    and release.value == stop.at
 }

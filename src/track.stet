@@ -33,35 +33,70 @@ pub fn has_reached(position: Metres, place: Metres) -> Bool { position >= place 
 // Where a truck is at one moment.
 pub data Fix { position: Metres, is_estimate: Bool, pace: Pace, last_report: Report }
 
-// Only reports up to that moment are used, so looking back shows what was known then. `limit` is
-// the furthest that the truck may be estimated to have driven.
+// The second that a hold in force was lifted or replaced, and the place where it had been.
+pub type Release = Dated<Metres>
+
+// What cuts an estimate short: the place that the trucks are driving to now, and earlier holds.
+pub data Limits { goal: Metres, releases: Timeline<Metres> }
+
+// Only reports and releases up to that moment are used, so looking back shows what was known then.
 pub fn fix_at(
   reports: Timeline<Metres>,
   moment: Moment,
   holds: Holds,
   route: Route,
-  limit: Metres,
+  limits: Limits,
 ) -> Fix? {
   claim (result is none) == reports.items.all(report => report.time > moment)
   claim if result is some(fix) { is_honest(fix, reports, moment) }
   claim if result is some(fix) { respects_halts(fix, reports, holds, route) }
   claim if result is some(fix) {
-    fix.position == reckoned(fix.last_report, fix.pace, moment, route, limit)
+    fix.position == reckoned(fix.last_report, fix.pace, moment, moment, route, limits)
       and fix.is_estimate == (fix.last_report.time < moment)
   }
 
   last = try reports.latest(moment)
   pace = pace_before(reports, last, holds, route)
-  position = estimate(last, pace, moment, route, limit)
+  position = estimate(last, pace, moment, moment, route, limits)
   Fix { position, is_estimate: last.time != moment, pace, last_report: last }
 }
 
-fn estimate(last: Report, pace: Pace, moment: Moment, route: Route, limit: Metres) -> Metres {
-  match pace {
-    :stopped => last.value
-    :assumed => drive(last.value, route.planned_speed, moment - last.time, limit)
-    :moving(speed) => drive(last.value, speed, moment - last.time, limit)
+// Where the truck's own pace had taken it by `time`, given the holds that had ended by `as_of`.
+fn estimate(
+  last: Report,
+  pace: Pace,
+  time: Moment,
+  as_of: Moment,
+  route: Route,
+  limits: Limits,
+) -> Metres {
+  claim result == reckoned(last, pace, time, as_of, route, limits)
+
+  speed = match pace {
+    :stopped => return last.value
+    :assumed => route.planned_speed
+    :moving(own) => own
   }
+
+  var position = drive(last.value, speed, time - last.time, limits.goal)
+  for index, release in reverse limits.releases.items {
+    invariant is_least(
+      position,
+      last,
+      speed,
+      time,
+      as_of,
+      limits.releases.items[index..],
+      limits.goal,
+    )
+
+    if release.time <= last.time { break }
+    if release.time > as_of or last.value > release.value + parking_distance { continue }
+    held_at = max(last.value, release.value)
+    position = min(position, drive(held_at, speed, max(time - release.time, 0s), limits.goal))
+  }
+
+  position
 }
 
 // The paces that have been worked out for one truck so far, by the report that each is measured to.
@@ -88,22 +123,22 @@ pub fn is_as_far_as(
   moment: Moment,
   holds: Holds,
   route: Route,
-  limit: Metres,
+  limits: Limits,
   edit known: KnownPaces,
 ) -> Bool {
   proved require are_paces_of(known, reports, holds, route)
   claim are_paces_of(known, reports, holds, route)
   claim if result { reports.items.any(report => report.time <= moment) }
-  claim if fix_at(reports, moment, holds, route, limit) is some(fix) {
+  claim if fix_at(reports, moment, holds, route, limits) is some(fix) {
     result == (fix.position >= place)
   }
 
   last = reports.latest(moment) else return false
   if last.value >= place { return true }
   fastest = MovingSpeed(max(route.planned_speed, speed_up_to(last, reports) else 0))
-  if drive(last.value, fastest, moment - last.time, limit) < place { return false }
+  if drive(last.value, fastest, moment - last.time, limits.goal) < place { return false }
   pace = known.get_or_insert_by(last, () => pace_before(reports, last, holds, route))
-  estimate(last, pace, moment, route, limit) >= place
+  estimate(last, pace, moment, moment, route, limits) >= place
 }
 
 // For each of a truck's reports, the furthest that it had reported by then.
@@ -133,18 +168,18 @@ pub fn has_passed(
   furthest: [Metres],
   moment: Moment,
   route: Route,
-  limit: Metres,
+  limits: Limits,
 ) -> Bool {
   proved require is_high_water(furthest, reports)
-  claim result == reports.items.any(report => is_passing(report, last, pace, moment, route, limit))
+  claim result == reports.items.any(report => is_passing(report, last, pace, moment, route, limits))
 
   var index = reports.items.partition_point(report => report.time <= last.time)
   while reports.items.get(index) is some(report) and report.time <= moment {
     invariant every done in 0..index {
-      not is_passing(reports.items[done], last, pace, moment, route, limit)
+      not is_passing(reports.items[done], last, pace, moment, route, limits)
     }
 
-    place = estimate(last, pace, report.time, route, limit)
+    place = estimate(last, pace, report.time, moment, route, limits)
     if report.value >= place { return true }
     index = if furthest[index] < place {
       furthest.partition_point(far => far < place)
@@ -163,10 +198,10 @@ pub spec fn is_passing(
   pace: Pace,
   moment: Moment,
   route: Route,
-  limit: Int,
+  limits: Limits,
 ) -> Bool {
   last.time < report.time <= moment
-    and report.value >= reckoned(last, pace, report.time, route, limit)
+    and report.value >= reckoned(last, pace, report.time, moment, route, limits)
 }
 
 // The fix starts from the truck's newest report, and never falls behind that. Unless it's marked as
@@ -180,16 +215,79 @@ pub spec fn is_honest(fix: Fix, reports: Timeline<Metres>, moment: Moment) -> Bo
       or (fix.last_report.time == moment and fix.position == fix.last_report.value))
 }
 
-// **Estimates.** The last report plus the pace since then, in whole metres. It ends at `limit`,
-// unless the report itself is beyond that.
-pub spec fn reckoned(last: Report, pace: Pace, moment: Moment, route: Route, limit: Int) -> Int {
-  speed: Int = match pace {
+// **Estimates.** The last report plus the pace since then, up to the goal. But it's no further than
+// the truck could have got by waiting at any hold since that report, until that ended.
+pub spec fn reckoned(
+  last: Report,
+  pace: Pace,
+  time: Moment,
+  as_of: Moment,
+  route: Route,
+  limits: Limits,
+) -> Int {
+  claim is_least(
+    result,
+    last,
+    speed_of(pace, route),
+    time,
+    as_of,
+    limits.releases.items,
+    limits.goal,
+  )
+
+  speed = speed_of(pace, route)
+  unheld = driven(last.value, speed, (time - last.time).ms(), limits.goal)
+  after_holds = limits.releases.items
+    .filter(release => could_have_held(release, last, as_of))
+    .map(release => resumed(release, last, speed, time, limits.goal))
+
+  min(unheld, after_holds.min() else unheld)
+}
+
+// The position is the least of where the truck would be with no hold, and after each of those.
+spec fn is_least(
+  position: Int,
+  last: Report,
+  speed: Int,
+  time: Moment,
+  as_of: Moment,
+  releases: [Release],
+  goal: Int,
+) -> Bool {
+  unheld = driven(last.value, speed, (time - last.time).ms(), goal)
+  position <= unheld
+    and (every release in releases {
+      if could_have_held(release, last, as_of) {
+        position <= resumed(release, last, speed, time, goal)
+      }
+    })
+    and (position == unheld or any release in releases {
+      could_have_held(release, last, as_of)
+        and position == resumed(release, last, speed, time, goal)
+    })
+}
+
+spec fn speed_of(pace: Pace, route: Route) -> Int {
+  match pace {
     :stopped => 0
     :assumed => route.planned_speed
     :moving(own) => own
   }
+}
 
-  max(last.value, min(last.value + speed * (moment - last.time).ms() / 3_600_000, limit))
+// Where the truck would be if it had waited at the hold until its release.
+spec fn resumed(release: Release, last: Report, speed: Int, time: Moment, goal: Int) -> Int {
+  driven(max(last.value, release.value), speed, max((time - release.time).ms(), 0), goal)
+}
+
+// The hold has ended since the truck's last report, and that wasn't from over 200 m past it.
+spec fn could_have_held(release: Release, last: Report, as_of: Moment) -> Bool {
+  last.time < release.time <= as_of and last.value - release.value <= 200
+}
+
+// In whole metres. It ends at `goal`, unless it began beyond that.
+spec fn driven(from: Int, speed: Int, ms: Int, goal: Int) -> Int {
+  max(from, min(from + speed * ms / 3_600_000, goal))
 }
 
 // **Halts.** A truck that was last known to be standing is stopped, where it reported. Any other

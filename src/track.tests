@@ -4,7 +4,10 @@ import ./samples { minute, sample_route }
 fn fix_after(reports: [(Int, Metres)], now: Int) -> Fix? {
   var track = Timeline<Metres>.new()
   for (at, position) in reports { track.put(minute(at), position) }
-  fix_at(track, minute(now), Holds.new(), sample_route(), 100_000)
+  fix_at(track, minute(now), Holds.new(), sample_route(), Limits {
+    goal: 100_000,
+    releases: Timeline.new(),
+  })
 }
 
 test "a position is only a report at the moment that it was reported for" {

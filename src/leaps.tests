@@ -102,3 +102,43 @@ test "a hold never held a truck that was beyond it, and outside the head count" 
 
   expect alpha_at("08:08:00", lines) == "~34.3 km"
 }
+
+test "a long-silent tail stays behind when the trucks ahead fall silent too" {
+  lines: List<Str> = [
+    "08:00:00 Alpha 4 km",
+    "08:00:00 Bravo 3 km",
+    "08:00:00 Charlie 0 km",
+    "08:05:00 Charlie 2.5 km",
+    "09:00:00 Alpha 16 km",
+    "09:00:00 Bravo 15 km",
+  ]
+
+  now = shown_at("09:15:00", lines)
+  expect order(now) == "Alpha? ~19.0 km, Bravo? ~18.0 km, Charlie? ~18.0 km"
+  expect now.cohesion() == :no_contact
+  expect now.advice is :regroup(stop, _) and stop.name == "Well"
+}
+
+test "a silent truck goes no further than the one ahead is shown, if that's held back too" {
+  // Charlie was never level with Alpha, but it was ahead of Bravo, which was ahead of Alpha.
+  lines: List<Str> = [
+    "08:00:00 Alpha 1 km",
+    "08:00:00 Bravo 2 km",
+    "08:05:00 Bravo 3 km",
+    "08:01:00 Charlie 1 km",
+    "08:05:00 Charlie 3 km",
+    "08:09:00 Charlie 3.2 km",
+  ]
+
+  expect order(shown_at("09:09:00", lines)) == "Charlie? ~6.2 km, Bravo? ~6.2 km, Alpha? ~6.2 km"
+}
+
+test "of silent trucks in one place, the one heard later is listed first" {
+  lines: List<Str> = ["08:00:00 Alpha 60 km", "08:02:00 Bravo 50 km", "08:01:00 Charlie 55 km"]
+  expect order(shown_at("10:00:00", lines)) == "Bravo? ~64.0 km, Charlie? ~64.0 km, Alpha? ~64.0 km"
+}
+
+test "neither of two trucks that were last heard in the same second holds the other back" {
+  lines: List<Str> = ["08:00:00 Bravo 2 km", "08:05:00 Bravo 2 km", "08:05:00 Alpha 1 km"]
+  expect order(shown_at("09:05:00", lines)) == "Alpha? ~31.0 km, Bravo? ~2.0 km"
+}

@@ -128,10 +128,10 @@ test "of two trucks, a silent one never takes the lead once the other has report
   }
 }
 
-fn expect_none_further(after: Column, before: Column) {
+fn expect_none_further(after: Column, before: Column, by_more_than: Int = 0) {
   for truck in after.placed {
     was = before.placed.first_where(other => other.name == truck.name) else panic("it had a place")
-    expect truck.fix.position <= was.fix.position
+    expect truck.fix.position <= was.fix.position + by_more_than
   }
 }
 
@@ -146,6 +146,18 @@ test "lifting or replacing a hold never moves a truck forward in that second" (s
       after.apply(Entry { time, event })
       expect_none_further(Column.at(after, time), Column.at(convoy, time))
     }
+  }
+}
+
+// A scene's entries are on whole minutes, so all that happens a second later is that trucks drive
+// on, and fall silent.
+test "a truck falling silent never moves another one forward" (scene: Scene) {
+  convoy = convoy_after(scene.lines().map(line => line[..]))
+  for now in 10..=40 {
+    before = Column.at(convoy, minute(now))
+    fastest = before.placed.map(truck => Int(truck.fix.pace.measured() else 30_000)).max() else 0
+    after = Column.at(convoy, minute(now) + 1s)
+    expect_none_further(after, before, by_more_than: fastest.ceil_div(3600))
   }
 }
 

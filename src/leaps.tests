@@ -120,7 +120,7 @@ test "a long-silent tail stays behind when the trucks ahead fall silent too" {
 }
 
 test "a silent truck goes no further than the one ahead is shown, if that's held back too" {
-  // Charlie was never level with Alpha, but it was ahead of Bravo, which was ahead of Alpha.
+  // Charlie was never level with Alpha. But it was level with Bravo, which was ahead of Alpha.
   lines: List<Str> = [
     "08:00:00 Alpha 1 km",
     "08:00:00 Bravo 2 km",

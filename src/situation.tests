@@ -113,14 +113,23 @@ fn Model.position(self, sign: Sign) -> Int? {
   (time, metres) = try @last_report(sign, @now)
   var position = try @reckoned(sign, @now, @now)
   if @is_heard(sign) { return position }
-  for other in @counted().filter(each => @is_heard(each)) {
+  for other in @counted()
+      .filter(each => @last_report(each, @now) is some((later, _)) and later > time) {
     if (@reckoned(other, time, time) is some(then) and then >= metres)
         or @has_passed(other, sign, time) {
-      position = max(metres, min(position, try @reckoned(other, @now, @now)))
+      position = max(metres, min(position, try @position(other)))
     }
   }
 
   position
+}
+
+// From the front. In one place, the heard trucks come first, and then the one that was heard later.
+fn Model.order(self) -> List<Sign> {
+  @counted().filter(sign => @position(sign) is not none).sorted_by(sign => {
+    heard_at = if @is_heard(sign) { @now } else { @last_report(sign, @now)?.0 else 0 }
+    (-(@position(sign) else 0), -heard_at)
+  })
 }
 
 // Since that minute, `other` has reported from as far as `sign` was reckoned to be.
@@ -218,6 +227,7 @@ fn expect_agreement(steps: List<Step>, at: Int) {
   expect (signs + unheard).sorted_by(sign => Int(sign)) == model.counted()
   expect unheard.all(sign => model.position(sign) is none)
 
+  expect signs == model.order()
   for index, truck in now.column.placed {
     expect model.position(signs[index]) == some(truck.fix.position)
     expect truck.fix.pace.measured().map(speed => Int(speed)) == model.pace(signs[index], at)

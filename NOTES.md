@@ -11,8 +11,6 @@
 - **Should an estimate remember that it was held back?** It doesn't: it's always the last report plus
   the pace since then, cut short by what holds it now. The other way is to drive on from where it was
   held, which needs the estimates' history. As it is:
-  - A truck that has been silent for 70 minutes behind a slow one leaps from km 9 to km 36, and leads,
-    when the slow one falls silent too.
   - A silent truck that's held behind one truck follows it past a third, which had only got ahead of
     where it was shown, and not of where its own pace would have taken it.
 - **Should a wrong report be withdrawn from the screen once a newer one has come?** `w` only takes back
@@ -31,6 +29,7 @@
 7. Time that a truck is known to have spent standing never counts toward its driving pace.
 8. A truck that really crawls is still shown at its own pace, and the front is told to wait for it.
 9. Lifting or replacing a hold never moves a truck forward in that second.
+10. A truck falling silent never moves another one forward.
 
 ## Other rules
 - An estimate is the last report plus the pace since then. It ends at the route's end, or at a hold.
@@ -40,10 +39,11 @@
 - A hold holds nothing back in hindsight if it was void in its last second, which is the one before it
   was lifted or replaced. Nor does it hold a truck that had reported from over 200 m past it, and was
   outside the head count then.
-- A silent truck doesn't relay. It's estimated to drive on, but never to overtake a truck that's heard
-  and has been level with it or ahead: at its last report, or by a report since then from as far as its
-  own pace had taken it. If that one turns back, the silent truck goes no further back than its own
-  report.
+- A silent truck doesn't relay. It's estimated to drive on, but stays behind every counted truck that
+  was heard later than it and has been level with it or ahead, whether that one is heard now or not.
+  Level means at its last report, or by a report since then from as far as its own pace had taken it.
+  It goes no further than where that one is shown, and never behind its own report.
+- Of trucks in one place, the heard ones are listed first, and then the one that was heard later.
 - The coordinator can call a *hold* at the recommended stop, which stays until it's lifted.
 - y is refused if the report, the recommended stop or the hold that the question names has changed
   since it was asked. That's checked just before the line is added, and not under the log's lock.

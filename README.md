@@ -99,9 +99,10 @@ are given: it isn't proved that the program never panics.
   past the route's end or a hold in force. If an earlier hold had cut that short, and wasn't void in
   its last second, it has driven on from where it was held since that hold ended. A truck is silent
   just when its last report is too old.
-- **Silence.** A silent truck drives on in the same way, but never past a heard one that was level
-  with it or ahead at its last report, or has since reported from as far as its pace had taken it.
-  Nothing else holds it back, and it's never behind its report.
+- **Silence.** A silent truck drives on in the same way, but never past where a truck that was heard
+  later is shown, if that one was level with it or ahead at its last report, or has since reported from
+  as far as its pace had taken it. Nothing else holds it back, and it's never behind its report. In one
+  place, it's listed behind the trucks that are heard or were heard later.
 - **Halts.** A truck is stopped, at the place that it reported, just when its last report is a standing
   report. No pace is measured from or across one, and every other is as measured, however slow.
 - **The pace setter** has the slowest measured pace among the trucks that are over 200 m short of the
@@ -140,5 +141,5 @@ are given: it isn't proved that the program never panics.
   words, the other alerts and the keys have example tests, and random keys are followed by a restart.
 - **Saving** is tested with a full disk, a power cut and three coordinators at once.
 - **Size.** test/run.stet types into the built program, and gives it 1,000 trucks with 450,000 reports.
-  test/speed.stet limits the CPU time for placing 1,000 trucks that report each second, when half of
-  them have fallen silent.
+  test/speed.stet limits the CPU time for placing 1,000 trucks that report each second, when half or
+  all of them have fallen silent.

@@ -1,4 +1,5 @@
 // The convoy at one moment: its order, its length and the truck that sets its pace.
+import unicode
 import ./convoy { Convoy, Truck }
 import ./hold
 import ./route { Route }
@@ -17,10 +18,12 @@ pub type Column {
   pub readonly unheard: List<Text>,
 }
   claim is_leader_first(@placed)
-  // A silent truck that has caught up with a heard one is listed behind it.
+  // In one place, a silent truck is listed behind those that are heard, or were heard later.
   claim every behind in 0..@placed.size {
     every ahead in 0..behind {
-      if @placed[ahead].is_silent and not @placed[behind].is_silent {
+      if @placed[ahead].is_silent
+          and (not @placed[behind].is_silent
+            or @placed[behind].fix.last_report.time > @placed[ahead].fix.last_report.time) {
         @placed[ahead].fix.position > @placed[behind].fix.position
       }
     }
@@ -61,49 +64,84 @@ pub fn Column.at(convoy: Convoy, moment: Moment) -> Column {
     is_estimated_right(each, convoy.route, moment, hold.limits(convoy, moment))
   }
 
-  // **Silence.** A silent truck is held back by heard trucks that have been ahead, and no others.
+  // Each truck is shown as its own reports have it, except that a silent one may be further back.
+  claim every each in result.placed {
+    is_placed_right(each, convoy, moment, hold.limits(convoy, moment))
+  }
+
+  // **Silence.** A silent truck is held back by those that were heard later and have been ahead,
+  // and by no others.
   claim every each in result.placed {
     if each.is_silent {
-      is_held_back_right(each.fix, convoy, moment, hold.limits(convoy, moment))
-    } else {
-      any _, truck in convoy.trucks {
-        truck.name == each.name
-          and heard_position(truck, convoy, moment, hold.limits(convoy, moment))
-            == some(each.fix.position)
-      }
+      is_held_back_right(each.fix, result.placed, convoy, moment, hold.limits(convoy, moment))
     }
   }
 
   limits = hold.limits(convoy, moment)
-  heard = heard_at(convoy, moment, limits)
-  var paces = List.filled(heard.size, KnownPaces())
+  var (placed, unheard) = place_all(convoy, moment, limits)
+  placed.sort_by(truck => silence(truck, moment))
+  hold_back(edit placed, convoy, moment, limits)
+  placed.sort_by(truck => (-truck.fix.position, silence(truck, moment)))
+  prove every each in placed { is_placed_right(each, convoy, moment, limits) }
+  prove every each in placed {
+    any _, truck in convoy.trucks {
+      truck.is_counted(moment)
+        and truck.name == each.name
+        and track.is_honest(each.fix, truck.reports, moment)
+        and track.respects_halts(each.fix, truck.reports, convoy.holds, convoy.route)
+    }
+  }
+
+  Column { moment, placed, unheard }
+}
+
+// Returns the counted trucks, each where its own pace has taken it, and those with no report.
+fn place_all(convoy: Convoy, moment: Moment, limits: Limits) -> (List<Placed>, List<Text>) {
+  claim result.0.size + result.1.size
+    == convoy.trucks.values().count(truck => truck.is_counted(moment))
+  claim result.0.size == convoy.trucks.values().count(truck => has_position(truck, moment))
+  claim every _, truck in convoy.trucks {
+    times_named(truck.name, result.0, result.1) == Int(truck.is_counted(moment))
+  }
+
+  claim every each in result.0 { on_its_own(each.name, convoy, moment, limits) == some(each) }
+
   var placed = List<Placed>(), unheard = List<Text>()
   for _, truck in convoy.trucks {
-    invariant are_paces_right(paces, heard, convoy)
     invariant every key, each in convoy.trucks {
       times_named(each.name, placed, unheard) == Int(each.is_counted(moment) and not _rest.has(key))
     }
 
-    invariant every each in placed {
-      any _, done in convoy.trucks { is_placed_right(each, done, convoy, moment, limits) }
-    }
+    invariant every each in placed { on_its_own(each.name, convoy, moment, limits) == some(each) }
 
     // Saying so keeps the proof of how many are placed quick.
     prove truck.is_counted(moment) or not has_position(truck, moment)
     if not truck.is_counted(moment) { continue }
-    match place(convoy, heard, edit paces, truck, moment, limits) {
+    match place(convoy, truck, moment, limits) {
       some(found) => placed.push(found)
       none => unheard.push(truck.name)
     }
   }
 
-  // A silent truck that has caught up with another stays behind it.
-  placed.sort_by(truck => (-truck.fix.position, truck.is_silent))
-  prove every each in placed {
-    any _, done in convoy.trucks { is_placed_right(each, done, convoy, moment, limits) }
+  (placed, unheard)
+}
+
+fn place(convoy: Convoy, truck: Truck, moment: Moment, limits: Limits) -> Placed? {
+  proved require truck.is_counted(moment)
+  proved require convoy.trucks.get(unicode.name_key(truck.name)) is some(known)
+    and identical(known, truck)
+  claim (result is not none) == has_position(truck, moment)
+  claim if result is some(found) {
+    found.name == truck.name and on_its_own(found.name, convoy, moment, limits) == result
   }
 
-  Column { moment, placed, unheard }
+  fix = try track.fix_at(truck.reports, moment, convoy.holds, convoy.route, limits)
+  Placed { name: truck.name, fix, is_silent: not convoy.is_fresh(fix.last_report, moment) }
+}
+
+// A key that sorts the heard trucks first, as equals, and the rest by how long they've been silent.
+fn silence(truck: Placed, moment: Moment) -> (Bool, Duration) {
+  (truck.is_silent, if truck.is_silent { moment - truck.fix.last_report.time } else { 0s })
 }
 
 spec fn has_position(truck: Truck, moment: Moment) -> Bool {
@@ -115,25 +153,16 @@ spec fn times_named(name: Str, placed: [Placed], unheard: [Text]) -> Int {
   placed.count(truck => truck.name == name) + unheard.count(other => other == name)
 }
 
-// All that the column claims of one truck's place.
-spec fn is_placed_right(
-  found: Placed,
-  truck: Truck,
-  convoy: Convoy,
-  moment: Moment,
-  limits: Limits,
-) -> Bool {
-  opaque
-  truck.is_counted(moment)
-    and found.name == truck.name
-    and track.is_honest(found.fix, truck.reports, moment)
-    and track.respects_halts(found.fix, truck.reports, convoy.holds, convoy.route)
-    and is_estimated_right(found, convoy.route, moment, limits)
-    and if found.is_silent {
-      is_held_back_right(found.fix, convoy, moment, limits)
-    } else {
-      heard_position(truck, convoy, moment, limits) == some(found.fix.position)
-    }
+// The counted truck of that name, as it would be shown if no other held it back.
+spec fn on_its_own(name: Str, convoy: Convoy, moment: Moment, limits: Limits) -> Placed? {
+  truck = try convoy.trucks.get(unicode.name_key(name))
+  fix = try track.fix_at(truck.reports, moment, convoy.holds, convoy.route, limits)
+  is_silent = moment - fix.last_report.time > convoy.route.silent_after
+  if truck.is_counted(moment) { Placed { name: truck.name, fix, is_silent } } else { none }
+}
+
+spec fn is_placed_right(found: Placed, convoy: Convoy, moment: Moment, limits: Limits) -> Bool {
+  on_its_own(found.name, convoy, moment, limits) is some(own) and is_moved_back(found, own)
 }
 
 spec fn is_estimated_right(truck: Placed, route: Route, moment: Moment, limits: Limits) -> Bool {
@@ -145,30 +174,39 @@ spec fn is_estimated_right(truck: Placed, route: Route, moment: Moment, limits: 
     and (truck.is_silent or truck.fix.position == reckoned)
 }
 
-// It has passed no heard truck that has been level with it or ahead, except by its own report. If
-// it's short of where its pace would take it, it's up against one of those.
-spec fn is_held_back_right(fix: Fix, convoy: Convoy, moment: Moment, limits: Limits) -> Bool {
-  opaque
+// It has passed no truck that it must stay behind, except by its own report. If it's short of where
+// its pace would take it, it's up against one of those.
+spec fn is_held_back_right(
+  fix: Fix,
+  placed: [Placed],
+  convoy: Convoy,
+  moment: Moment,
+  limits: Limits,
+) -> Bool {
   last = fix.last_report
-  (every _, other in convoy.trucks {
-    if heard_position(other, convoy, moment, limits) is some(position)
-        and has_been_ahead(other.reports, last, fix.pace, convoy, moment, limits) {
-      fix.position <= max(last.value, position)
+  (every other in placed {
+    if must_stay_behind(fix, other, convoy, moment, limits) {
+      fix.position <= max(last.value, other.fix.position)
     }
   })
     and (fix.position == track.reckoned(last, fix.pace, moment, moment, convoy.route, limits)
-      or any _, other in convoy.trucks {
-        heard_position(other, convoy, moment, limits) is some(position)
-          and has_been_ahead(other.reports, last, fix.pace, convoy, moment, limits)
-          and fix.position == max(last.value, position)
+      or any other in placed {
+        must_stay_behind(fix, other, convoy, moment, limits)
+          and fix.position == max(last.value, other.fix.position)
       })
 }
 
-// Where the truck is, if it's counted and isn't silent.
-spec fn heard_position(truck: Truck, convoy: Convoy, moment: Moment, limits: Limits) -> Int? {
-  fix = try track.fix_at(truck.reports, moment, convoy.holds, convoy.route, limits)
-  is_heard = truck.is_counted(moment) and moment - fix.last_report.time <= convoy.route.silent_after
-  if is_heard { fix.position } else { none }
+// The other truck was heard later than the silent one, and has been level with it or ahead.
+spec fn must_stay_behind(
+  silent: Fix,
+  other: Placed,
+  convoy: Convoy,
+  moment: Moment,
+  limits: Limits,
+) -> Bool {
+  other.fix.last_report.time > silent.last_report.time
+    and convoy.trucks.get(unicode.name_key(other.name)) is some(truck)
+    and has_been_ahead(truck.reports, silent.last_report, silent.pace, convoy, moment, limits)
 }
 
 // Whether a truck was level with the silent one or ahead at that one's last report, or has since
@@ -181,6 +219,7 @@ spec fn has_been_ahead(
   moment: Moment,
   limits: Limits,
 ) -> Bool {
+  opaque
   was_as_far(reports, last, convoy, limits)
     or reports.items.any(
       report => track.is_passing(report, last, pace, moment, convoy.route, limits)
@@ -199,176 +238,116 @@ spec fn was_as_far(
       and then.position >= last.value)
 }
 
-spec fn are_all_heard(heard: [Heard], convoy: Convoy, moment: Moment, limits: Limits) -> Bool {
-  opaque
-  (every _, truck in convoy.trucks {
-    if heard_position(truck, convoy, moment, limits) is some(position) {
-      any each in heard {
-        identical(each.reports, truck.reports) and each.position == position
-      }
-    }
-  })
-    and every each in heard {
-      any _, truck in convoy.trucks {
-        identical(each.reports, truck.reports)
-          and heard_position(truck, convoy, moment, limits) == some(each.position)
-      }
-    }
-}
-
-// **Silence.** A truck that's heard, and had reported from as far as a silent one by the time of
-// that one's last report, is listed ahead of it unless it has since come back behind that report.
+// **Silence.** A truck that's heard or was heard later than a silent one, and had reported from as
+// far by the time of that one's last report, is listed ahead of it unless it's now shown behind
+// that report.
 pub proof fn silent_trucks_never_overtake(
   convoy: Convoy,
   moment: Moment,
   silent: Size,
-  heard: Size,
+  other: Size,
 ) {
   spec placed = Column.at(convoy, moment).placed
 
   require silent < placed.size and placed[silent].is_silent
-  require heard < placed.size and not placed[heard].is_silent
 
   spec last = placed[silent].fix.last_report
+
+  require other < placed.size
+  require not placed[other].is_silent or placed[other].fix.last_report.time > last.time
+
   claim every _, truck in convoy.trucks {
-    if truck.name == placed[heard].name
+    if truck.name == placed[other].name
         and truck.reports.latest(last.time) is some(then)
         and then.value >= last.value {
-      heard < silent or placed[heard].fix.position < last.value
-    }
-  }
-
-  spec limits = hold.limits(convoy, moment)
-  prove is_held_back_right(placed[silent].fix, convoy, moment, limits)
-  prove every _, truck in convoy.trucks {
-    if truck.name == placed[heard].name {
-      heard_position(truck, convoy, moment, limits) == some(placed[heard].fix.position)
-    }
-  }
-
-  prove every _, truck in convoy.trucks {
-    if truck.name == placed[heard].name
-        and has_been_ahead(truck.reports, last, placed[silent].fix.pace, convoy, moment, limits) {
-      placed[silent].fix.position <= max(last.value, placed[heard].fix.position)
+      other < silent or placed[other].fix.position < last.value
     }
   }
 }
 
-fn place(
-  convoy: Convoy,
-  heard: [Heard],
-  edit paces: [KnownPaces],
-  truck: Truck,
-  moment: Moment,
-  limits: Limits,
-) -> Placed? {
-  proved require truck.is_counted(moment) and are_all_heard(heard, convoy, moment, limits)
-  proved require are_paces_right(paces, heard, convoy)
-  claim are_paces_right(paces, heard, convoy)
-  claim (result is not none) == has_position(truck, moment)
-  claim if result is some(found) { is_placed_right(found, truck, convoy, moment, limits) }
+// The trucks come in the order of `silence`, so each is settled before it holds any other back.
+fn hold_back(edit placed: [Placed], convoy: Convoy, moment: Moment, limits: Limits) {
+  proved require every each in placed {
+    on_its_own(each.name, convoy, moment, limits) == some(each)
+  }
 
-  fix = try track.fix_at(truck.reports, moment, convoy.holds, convoy.route, limits)
-  is_silent = not convoy.is_fresh(fix.last_report, moment)
-  if not is_silent { return Placed { name: truck.name, fix, is_silent } }
-  position =
-    max(fix.last_report.value, unseen_limit(convoy, heard, edit paces, fix, moment, limits))
-  Placed { name: truck.name, fix: Fix { ..fix, position }, is_silent }
-}
-
-// How far a silent truck can have driven without being seen. That's as far as its own fix, or up to
-// the nearest truck that's still heard, and that has been level with it or ahead.
-fn unseen_limit(
-  convoy: Convoy,
-  heard: [Heard],
-  edit paces: [KnownPaces],
-  silent: Fix,
-  moment: Moment,
-  limits: Limits,
-) -> Metres {
-  proved require are_paces_right(paces, heard, convoy)
-  claim are_paces_right(paces, heard, convoy)
-  claim result <= silent.position and every other in heard {
-    if has_been_ahead(other.reports, silent.last_report, silent.pace, convoy, moment, limits) {
-      result <= other.position
+  proved require every behind in 0..placed.size {
+    every ahead in 0..behind {
+      if placed[ahead].is_silent {
+        placed[behind].fix.last_report.time <= placed[ahead].fix.last_report.time
+      }
     }
   }
 
-  claim result == silent.position or any other in heard {
-    has_been_ahead(other.reports, silent.last_report, silent.pace, convoy, moment, limits)
-      and result == other.position
+  claim every index, each in placed { is_moved_back(each, (old placed)[index]) }
+  claim every name: Text {
+    placed.count(truck => truck.name == name) == (old placed).count(truck => truck.name == name)
   }
 
-  last = silent.last_report
-  var limit = silent.position
-  for index, other in heard {
-    if other.position >= limit { continue }
-    was_ahead = track.is_as_far_as(
+  claim every each in placed {
+    if each.is_silent { is_held_back_right(each.fix, placed, convoy, moment, limits) }
+  }
+
+  for index in 0..placed.size {
+    invariant every at, each in placed { is_moved_back(each, (old placed)[at]) }
+    invariant every each in placed {
+      if each.is_silent {
+        is_held_back_right(each.fix, placed[..index], convoy, moment, limits)
+      }
+    }
+
+    keep_behind(placed[index], edit placed[index + 1..], convoy, moment, limits)
+  }
+}
+
+// Only a silent truck's position has changed, and that's no further back than its report.
+spec fn is_moved_back(truck: Placed, was: Placed) -> Bool {
+  truck == Placed { ..was, fix: Fix { ..was.fix, position: truck.fix.position } }
+    and was.fix.last_report.value <= truck.fix.position <= was.fix.position
+    and (was.is_silent or truck.fix.position == was.fix.position)
+}
+
+// Moves back each of the trucks that must stay behind `other`, and has got past it.
+fn keep_behind(
+  other: Placed,
+  edit trucks: [Placed],
+  convoy: Convoy,
+  moment: Moment,
+  limits: Limits,
+) {
+  proved require every truck in trucks { truck.fix.last_report.value <= truck.fix.position }
+  claim every index, truck in trucks {
+    was = (old trucks)[index]
+    is_moved_back(truck, was)
+      and truck.fix.position
+        == if was.is_silent and must_stay_behind(was.fix, other, convoy, moment, limits) {
+          min(was.fix.position, max(was.fix.last_report.value, other.fix.position))
+        } else {
+          was.fix.position
+        }
+  }
+
+  reports = convoy.trucks[unicode.name_key(other.name)].reports
+  furthest = track.furthest_so_far(reports)
+  var paces = KnownPaces()
+  for edit truck in trucks {
+    invariant track.are_paces_of(paces, reports, convoy.holds, convoy.route)
+
+    last = truck.fix.last_report
+    if not truck.is_silent or other.fix.last_report.time <= last.time { continue }
+    if truck.fix.position <= other.fix.position { continue }
+    if track.is_as_far_as(
       last.value,
-      other.reports,
+      reports,
       last.time,
       convoy.holds,
       convoy.route,
       limits,
-      edit paces[index],
-    )
-
-    if was_ahead
-        or track.has_passed(
-          last, silent.pace, other.reports, other.furthest, moment, convoy.route, limits,
-        ) {
-      limit = other.position
+      edit paces,
+    ) or track.has_passed(last, truck.fix.pace, reports, furthest, moment, convoy.route, limits) {
+      truck.fix.position = max(last.value, other.fix.position)
     }
   }
-
-  limit
-}
-
-// A truck that's counted and isn't silent, and where it is now.
-type Heard { reports: read Timeline<Metres>, furthest: List<Metres>, position: Metres }
-  claim track.is_high_water(@furthest, @reports)
-
-// `paces` has an item for each of the heard trucks.
-spec fn are_paces_right(paces: [KnownPaces], heard: [Heard], convoy: Convoy) -> Bool {
-  opaque
-  paces.size == heard.size and every index, each in heard {
-    track.are_paces_of(paces[index], each.reports, convoy.holds, convoy.route)
-  }
-}
-
-fn heard_at(convoy: Convoy, moment: Moment, limits: Limits) -> List<Heard> {
-  claim are_all_heard(result, convoy, moment, limits)
-
-  var heard = List<Heard>()
-  for _, truck in convoy.trucks {
-    // Each heard truck so far is in the list. Saying so keeps the proof quick.
-    invariant every key, done in convoy.trucks {
-      if not _rest.has(key) and heard_position(done, convoy, moment, limits) is some(position) {
-        any each in heard {
-          identical(each.reports, done.reports) and each.position == position
-        }
-      }
-    }
-
-    // And nothing else is.
-    invariant every each in heard {
-      any _, done in convoy.trucks {
-        identical(each.reports, done.reports)
-          and heard_position(done, convoy, moment, limits) == some(each.position)
-      }
-    }
-
-    if not truck.is_counted(moment) { continue }
-    fix = track.fix_at(truck.reports, moment, convoy.holds, convoy.route, limits) else continue
-    if convoy.is_fresh(fix.last_report, moment) {
-      // This is the truck that the last invariant asks for.
-      prove heard_position(truck, convoy, moment, limits) == some(fix.position)
-      furthest = track.furthest_so_far(truck.reports)
-      heard.push(Heard { reports: truck.reports, furthest, position: fix.position })
-    }
-  }
-
-  heard
 }
 
 pub fn Column.head_count(self) -> Int { @placed.size + @unheard.size }

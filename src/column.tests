@@ -80,9 +80,9 @@ test "a silent truck stays at its report if the truck ahead of it has turned bac
   expect order(["0 Alpha 5 km", "0 Bravo 6 km", "60 Bravo 4 km"], 60) == "Alpha ?5, Bravo 4"
 }
 
-test "a silent leader drives on, and isn't held back by a truck that's silent or removed" {
+test "a silent leader drives on, and only a counted truck holds a silent one back" {
   expect order(["0 Alpha 3 km", "0 Bravo 2 km", "60 Bravo 8 km"], 60) == "Alpha ?33, Bravo 8"
-  expect order(["0 Alpha 1 km", "0 Bravo 2 km", "5 Bravo 2 km"], 60) == "Alpha ?31, Bravo ?2"
+  expect order(["0 Alpha 1 km", "0 Bravo 2 km", "5 Bravo 2 km"], 60) == "Bravo ?2, Alpha ?2"
   expect order(["0 Alpha 1 km", "0 Bravo 2 km", "60 Bravo 8 km", "60 Bravo removed"], 60)
     == "Alpha ?31"
 }

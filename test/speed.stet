@@ -11,11 +11,12 @@ const truck_count = 1000
 const start = Moment.from_seconds(1_803_888_000)
 const seconds_driven = 1200
 
-// The screen is worked out twice a second, so this is half of a core. It takes about 60 ms.
+// The screen is worked out twice a second, so this is half of a core. It takes about 40 ms.
 const longest = 250ms
 
-// Silence about triples the work. If each silent truck takes fixes of the heard ones, it's over
-// fifty times as much.
+// With half of the trucks silent, it's up to five times the work. If each silent truck takes fixes
+// of the heard ones, it's over fifty times as much. With all of them silent, there are twice the
+// pairs.
 const most_times_slower = 10
 
 // `report` takes a truck's number and a second, and returns the metres that it reported, if any.
@@ -44,11 +45,13 @@ fn time_for(convoy: Convoy, silent_count: Int) -> Duration {
   best
 }
 
-// Half of the convoy's trucks are silent.
-fn check(title: Str, convoy: Convoy, all_heard: Duration) {
-  time = time_for(convoy, truck_count / 2)
+fn check(title: Str, convoy: Convoy, all_heard: Duration, silent_count: Int = truck_count / 2) {
+  time = time_for(convoy, silent_count)
   Console.print("{title}: {time}, against {all_heard} with every truck heard")
-  if time > longest or time > all_heard * most_times_slower { panic("{title}: it's too slow") }
+  halves_silent = silent_count / (truck_count / 2)
+  if time > longest or time > all_heard * most_times_slower * halves_silent {
+    panic("{title}: it's too slow")
+  }
 }
 
 // The trucks are 50 m apart at 18 km/h, and every other one falls silent, each at its own time.
@@ -68,6 +71,11 @@ fn blackout(place: Int, second: Int) -> Int? {
   if is_heard { place + place / (truck_count / 2) * 500 + second * 2 } else { none }
 }
 
+// Every truck falls silent, the front first, so each is compared with all that are behind it.
+fn fading(place: Int, second: Int) -> Int? {
+  if second > 599 - place / 2 { none } else { place * 50 + second * 5 }
+}
+
 fn main() {
   all_heard = time_for(convoy_of((number, second) => some(number * 50 + second * 5)), 0)
   check("listed from the tail", convoy_of(falling_silent), all_heard)
@@ -78,4 +86,5 @@ fn main() {
   )
 
   check("after a blackout", convoy_of(blackout), all_heard)
+  check("with no contact", convoy_of(fading), all_heard, silent_count: truck_count)
 }

@@ -326,6 +326,25 @@ test "a call sign outside the head count is pointed out while it's heard" {
   expect alerts_after(lines, 13).is_empty()
 }
 
+test "a misspelled removal isn't shown as one, and is pointed out until it's stale" {
+  var desk = Desk.open(["0 Brav removed"], 10)
+  expect desk.shows("3 trucks, 3 never heard.")
+  expect desk.shows("! Never in the head count, so not removed: Brav.")
+  desk.wait(1s)
+  expect desk.shows("3 trucks, 3 never heard.") and not desk.shows("Brav.")
+
+  desk = Desk.open(["0 Bravo removed"], 10)
+  expect desk.shows("2 trucks (Bravo removed)") and alerts.all(desk.app).is_empty()
+}
+
+test "a misspelled removal's alert ends once that call sign is added" {
+  lines: List<Str> = ["0 Delta removed", "2 delta added", "4 Delta removed"]
+  expect alerts_after(lines[..1], 1) == ["Never in the head count, so not removed: Delta."]
+  expect alerts_after(lines[..2], 2).is_empty() and alerts_after(lines, 4).is_empty()
+  var desk = Desk.open(lines, 4)
+  expect desk.shows("3 trucks (Delta removed)")
+}
+
 test "the convoy stays on the screen, and nothing is saved, while the log can't be read" {
   var desk = Desk.open(split, 6)
   io.rename("log", "moved")

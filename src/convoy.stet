@@ -39,6 +39,11 @@ pub fn Truck.is_counted(self, moment: Moment) -> Bool {
   @membership.latest(moment)?.value else @is_listed
 }
 
+spec fn Truck.has_been_counted(self, moment: Moment) -> Bool {
+  @is_listed
+    or any change in @membership.items { change.time <= moment and @is_counted(change.time) }
+}
+
 spec fn Truck.is_removed_between(self, from: Moment, to: Moment) -> Bool {
   @membership.items.any(change => not change.value and from <= change.time <= to)
 }
@@ -181,6 +186,15 @@ pub fn Convoy.period(self) -> (Moment, Moment)? {
 
 // The trucks that someone has taken out of the head count.
 pub fn Convoy.removed(self, moment: Moment) -> List<Text> {
+  // **Removals.** They're just the trucks that have been in the head count, and aren't now.
+  claim every _, truck in @trucks {
+    result.has(truck.name) == (truck.has_been_counted(moment) and not truck.is_counted(moment))
+  }
+
+  claim every name in result {
+    any _, truck in @trucks { truck.name == name }
+  }
+
   @trucks.filter_map((_, truck) => {
     if truck.membership.latest(moment)?.value == some(false) { truck.name } else { none }
   })

@@ -61,6 +61,9 @@
 - A hold is void while a counted truck's last report is more than 200 m past it, or the head count is
   more than its room. The usual advice then returns, with an alert until the hold is lifted.
 - A report doesn't add a truck, or bring a removed one back. It raises an alert until it's stale.
+- A call sign that had never been listed or added isn't named as removed. Removing it raises an alert,
+  until that line is older than the route's `silence` or the call sign is added. An addition doesn't
+  count if a removal in the same second has replaced it.
 - Reports that mean over 130 km/h, forwards or backwards, raise an alert, even across a halt, but still
   count until one is withdrawn. A truck's last report is compared with each earlier one, back to the
   newest that's 3 minutes older, and is allowed at least 3 minutes.

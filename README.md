@@ -91,6 +91,9 @@ are given: it isn't proved that the program never panics.
 - **Head count.** A truck is counted just if it was listed or added, and hasn't been removed since.
   Neither time nor any other entry takes it out. Each counted truck is in the column exactly once,
   silent or not, and no other truck is.
+- **Removals.** The trucks that are listed as removed are just those that have been counted, and aren't
+  now. Any other call sign that's removed is picked out for an alert, until that line is older than
+  `silence` or it's added. Putting these on the screen is only tested.
 - **One moment.** Each update works the whole situation out afresh, from the log as it was last read,
   for the clock's second or the replay's. That the screen keeps being updated is only tested.
 - **Order.** The trucks are in order of their positions for one moment, and the length runs from the

@@ -18,6 +18,7 @@ pub fn all(app: App) -> List<Text> {
     void_hold(now.hold),
     silent_leader(now),
     unlikely_pace(contents.convoy, now),
+    wrong_removals(contents.convoy, now.column.moment),
     strangers(contents.convoy, now.column.moment),
     dated_ahead(app),
     skipped_lines(contents),
@@ -53,6 +54,12 @@ fn unlikely_pace(convoy: Convoy, now: Situation) -> Text? {
   }
 
   none
+}
+
+fn wrong_removals(convoy: Convoy, moment: Moment) -> Text? {
+  names = convoy.wrongly_removed(moment)
+  if names.is_empty() { return none }
+  "Never in the head count, so not removed: {wording.names(names)}."
 }
 
 // Call signs that were heard lately, though they were never added, or since they were removed.

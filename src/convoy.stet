@@ -39,6 +39,13 @@ pub fn Truck.is_counted(self, moment: Moment) -> Bool {
   @membership.latest(moment)?.value else @is_listed
 }
 
+// Whether it had been listed or added by then.
+fn Truck.has_joined(self, moment: Moment) -> Bool {
+  claim result == @has_been_counted(moment)
+
+  @is_listed or @membership.items.any(change => change.value and change.time <= moment)
+}
+
 spec fn Truck.has_been_counted(self, moment: Moment) -> Bool {
   @is_listed
     or any change in @membership.items { change.time <= moment and @is_counted(change.time) }
@@ -196,7 +203,23 @@ pub fn Convoy.removed(self, moment: Moment) -> List<Text> {
   }
 
   @trucks.filter_map((_, truck) => {
-    if truck.membership.latest(moment)?.value == some(false) { truck.name } else { none }
+    if truck.has_joined(moment) and not truck.is_counted(moment) { truck.name } else { none }
+  })
+}
+
+// The call signs that a recent line has removed, though they've never been in the head count.
+pub fn Convoy.wrongly_removed(self, moment: Moment) -> List<Text> {
+  claim every _, truck in @trucks {
+    result.has(truck.name)
+      == (not truck.has_been_counted(moment) and any change in truck.membership.items {
+        not change.value and change.time <= moment and moment - change.time <= @route.silent_after
+      })
+  }
+
+  @trucks.filter_map((_, truck) => {
+    removal = try truck.membership.latest(moment)
+    is_recent = moment - removal.time <= @route.silent_after
+    if is_recent and not truck.has_joined(moment) { truck.name } else { none }
   })
 }
 

@@ -79,6 +79,7 @@ pub fn Situation.at(convoy: Convoy, moment: Moment) -> Situation {
     not convoy.route.stops.any(stop => regroup.will_do(stop, result.column))
   }
 
+  claim result.removed == convoy.removed(moment)
   claim (result.advice is :no_reports) == result.column.placed.is_empty()
 
   column = Column.at(convoy, moment)

@@ -38,3 +38,31 @@ test "a long call sign is shortened in its middle, and the figures are whole" {
 test "a call sign that just fits is whole" {
   expect rows_for(["UNHCR-Van-1"], 80)[0][1] == "UNHCR-Van-1"
 }
+
+type Letters = List<u8> where it.size <= 30
+type TruckCount = Int where 1 <= it <= 16
+type Columns = Int where 77 <= it <= 120  // With fewer, the figures don't fit for any call sign.
+
+// One is two columns wide, and one is a letter and its accent.
+const letters: [Str; 4] = ["a", "-", "車", "e\u{301}"]
+
+// With more than about ten trucks, a scroll bar takes a column too.
+test "whatever the call signs, the figures are the same, and each sign keeps both its ends" (
+  choices: Letters,
+  count: TruckCount,
+  columns: Columns,
+) {
+  middle = choices.map(choice => Text(letters[choice % letters.size])).join("")
+  names = List.filled_by(count, index => "UN{middle}{index.zero_pad(2)}")
+  plain = rows_for(List.filled_by(count, index => "T{index}"), columns)
+  for index, row in rows_for(names, columns) {
+    expect row[2..].join(" ").trim_suffix("┃") == plain[index][2..].join(" ").trim_suffix("┃")
+    match row[1].cut_text("…") {
+      (start, some(end)) => {
+        expect start.size >= 2 and names[index].starts_with(start)
+        expect end.size >= 2 and names[index].ends_with(end) and not end.starts_with("\u{301}")
+      }
+      (whole, none) => expect whole == names[index]
+    }
+  }
+}

@@ -68,6 +68,8 @@
   count until one is withdrawn. A truck's last report is compared with each earlier one, back to the
   newest that's 3 minutes older, and is allowed at least 3 minutes.
 - Room is a number of trucks. Reports are typed, or added to the log.
+- In the table, a call sign that would crowd out the figures is shortened in its middle, with "…",
+  though never to under 7 columns.
 - The case of a call sign doesn't matter. Of two entries about the same thing in the same second, the
   later line stands.
 - An entry that's dated ahead of the computer's clock counts only once that time comes.

@@ -140,8 +140,9 @@ are given: it isn't proved that the program never panics.
   journeys check a truck's speed after a halt, and compare two moments for overtaking.
 - **The screen.** Generated screens are read back as text. That checks each truck's row, the marks in
   the table and both pictures, and that the advice's times are marked and rounded up. Generated crawls
-  check the day that a wait ends, and generated drives the alert for a wild report. The headline's
-  words, the other alerts and the keys have example tests, and random keys are followed by a restart.
+  check the day that a wait ends, generated drives the alert for a wild report, and generated call
+  signs that the figures stay whole. The headline's words, the other alerts and the keys have example
+  tests, and random keys are followed by a restart.
 - **Saving** is tested with a full disk, a power cut and three coordinators at once.
 - **Size.** test/run.stet types into the built program, and gives it 1,000 trucks with 450,000 reports.
   test/speed.stet limits the CPU time for placing 1,000 trucks that report each second, when half or

@@ -1,4 +1,5 @@
 // The table that has a row for each truck in the head count.
+import unicode
 import extra/term_ui as ui
 import extra/tui { Run, Style }
 import ./app { App }
@@ -17,9 +18,30 @@ table Field | title: Str  | width: Size | align: ui.Align {
 }
 
 pub fn show(edit app: App) {
-  longest_name = app.row_names().map(name => tui.display_width(name)).max() else 0
+  ui.with_size((columns, rows) => show_rows(edit app, name_width(app, columns, rows)))
+}
+
+// The call signs get what they need, out of the room that the figures leave.
+fn name_width(app: App, columns: Size, rows: Size) -> Size {
+  names = app.row_names()
+  longest = names.map(name => tui.display_width(name)).max() else 0
+
+  // There's a space between columns, and a scroll bar unless the heading and every row fit.
+  others = Field.all.filter(field => field is not :truck).sum(field => field.width + 1)
+  scroll_bar = if names.size < rows { 0 } else { 1 }
+  max(Field.truck.width, min(longest, columns - others - scroll_bar))
+}
+
+// Call signs often differ only at one end, so it's the middle that goes.
+fn shortened(name: Str, width: Size) -> Text {
+  if tui.display_width(name) <= width { return name }
+  start = unicode.truncate(name, width / 2, ellipsis: "")
+  start + unicode.truncate_start(name, width - tui.display_width(start))
+}
+
+fn show_rows(edit app: App, for_name: Size) {
   columns = Field.all.map(field => {
-    width = if field is :truck { max(field.width, longest_name) } else { field.width }
+    width = if field is :truck { for_name } else { field.width }
     ui.TableColumn { title: field.title, width: :fixed(width), align: field.align }
   })
 
@@ -32,7 +54,8 @@ pub fn show(edit app: App) {
       unheard_cell(app.situation.column.unheard[row - app.situation.column.placed.size], field)
     }
 
-    ui.label(run.text, style: run.style, align: field.align)
+    text = if field is :truck { shortened(run.text, for_name) } else { run.text }
+    ui.label(text, style: run.style, align: field.align)
   })
 
   app.select_row(selected)

@@ -23,7 +23,7 @@ fn rows_for(names: [Text], columns: Int) -> List<List<Text>> {
 
   frame.text()
     .lines()
-    .map(line => line.words().map(word => Text(word)))
+    .map(line => line.trim_suffix("┃").words().map(word => Text(word)))
     .filter(words => words.get(2) == some("silent"))
 }
 
@@ -37,6 +37,13 @@ test "a long call sign is shortened in its middle, and the figures are whole" {
 
 test "a call sign that just fits is whole" {
   expect rows_for(["UNHCR-Van-1"], 80)[0][1] == "UNHCR-Van-1"
+}
+
+test "wide letters and a scroll bar leave the age whole" {
+  expect rows_for(["UN車車a00"], 77)[0][1..].join(" ")
+    == "UN車…a00 silent ~38.5 km (30 km/h) 1.0 km 1 h 15 min"
+  rows = rows_for(List.filled_by(10, index => "UNaaaa0{index}"), 78)
+  expect rows.size < 10 and rows.all(row => row.last_items(4).join(" ") == "1 h 15 min")
 }
 
 type Letters = List<u8> where it.size <= 30
@@ -56,7 +63,7 @@ test "whatever the call signs, the figures are the same, and each sign keeps bot
   names = List.filled_by(count, index => "UN{middle}{index.zero_pad(2)}")
   plain = rows_for(List.filled_by(count, index => "T{index}"), columns)
   for index, row in rows_for(names, columns) {
-    expect row[2..].join(" ").trim_suffix("┃") == plain[index][2..].join(" ").trim_suffix("┃")
+    expect row[2..] == plain[index][2..]
     match row[1].cut_text("…") {
       (start, some(end)) => {
         expect start.size >= 2 and names[index].starts_with(start)

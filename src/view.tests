@@ -160,6 +160,13 @@ test "a report that can't be saved isn't shown, and can be tried again" {
   expect desk.shows("1 Alpha 1 5.0 km")
 }
 
+test "a report isn't accepted if the log is the null device" {
+  var desk = Desk.open([], 0)
+  desk.app = App.new(Logbook.open("/dev/null", sample_route()), Zone.new_utc(), minute(0))
+  desk.press("5\r")
+  expect desk.shows("Not saved") and desk.app.dialog is not none
+}
+
 test "a report that follows a torn line is kept, and the torn one isn't" {
   var desk = Desk.open([], 0)
   io.save("log", "2027-03-01T08:00:00Z Bravo 12")

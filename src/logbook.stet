@@ -76,5 +76,12 @@ pub fn Logbook.add(self, new_entry: Entry) {
     }
   }
 
+  // A device or a pipe would take the line, and never give it back.
+  claim before io.append_lines(path, _) {
+    last io.stat(checked) returned found
+      and identical(checked, path)
+      and (found is none or found?.kind == some(:file))
+  }
+
   io.append_lines(@path, "{new_entry.line()}\n", wait: lock_wait)
 }

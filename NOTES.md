@@ -79,3 +79,5 @@
 - A bad line in the log is skipped, with an alert. A bad line in the route stops the program at once.
 - The log is the whole record: if it's edited or emptied, the screen follows. While it can't be read,
   the screen carries on from what it had, with an alert, and nothing can be saved.
+- Nothing is saved to a log that isn't an ordinary file, such as the null device. The question stays
+  open, and says why.

@@ -131,8 +131,9 @@ are given: it isn't proved that the program never panics.
   stop that was named. The log is read again first, and y is only accepted if the report, the advice
   or the hold that was named still stands. An answer that isn't saved is given a reason. What a typed
   distance, time or call sign means is only tested.
-- **Saving.** Confirming a question only closes it once its line has been added to the log's file. That
-  the line reads back, and is still there after a restart, is only tested.
+- **Saving.** Confirming a question only closes it once its line has been added to the log's file, and
+  none is added to a log that was just found to be a device or a pipe. That the line reads back, and is
+  still there after a restart, is only tested.
 
 ## What's only tested
 - **From the log to the situation.** Reading the two files has example tests, and generated entries

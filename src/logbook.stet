@@ -83,5 +83,6 @@ pub fn Logbook.add(self, new_entry: Entry) {
       and (found is none or found?.kind == some(:file))
   }
 
+  if io.stat(@path) is some(found) and found.kind is not :file { fail io.error(@path, :not_file) }
   io.append_lines(@path, "{new_entry.line()}\n", wait: lock_wait)
 }

@@ -1,25 +1,16 @@
 # Notes
 
 ## Open questions about the spec
-- **Should a crawl that's too slow for its reports count as a halt?** Under 2 km/h, a truck that
-  reports often, to the nearest 100 m, sometimes shows no progress in 3 minutes. That's a standing
-  report, so the rule for halts and rule 8 pull apart. The rule for halts is followed: at 1.5 km/h
-  with a report each minute, the truck is shown by turns as stopped and at the planned speed.
-- **Has a leader that's parked just short of a stop reached it?** For the advice it hasn't. So if a
-  hold is lifted while no truck has reported from the stop's own distance or beyond, that stop is
-  recommended again until one does.
-- **Should an estimate remember that it was held back?** It doesn't: it's always the last report plus
-  the pace since then, cut short by what holds it now. The other way is to drive on from where it was
-  held, which needs the estimates' history. As it is:
-  - A silent truck that's held behind one truck follows it past a third, which had only got ahead of
-    where it was shown, and not of where its own pace would have taken it.
-- **Should a wrong report be withdrawn from the screen once a newer one has come?** `w` only takes back
-  the last, so an older one needs a line in the log, or the newer ones withdrawn first. Until then it
-  counts, and one that's too far ahead keeps a silent leader behind that truck.
+- **Has a truck that reports from just short of a hold been level with a silent one that waits there?**
+  It's counted in at the hold from 200 m short, but the rule for silence asks for "as far as", to the
+  metre. So if the others only report km 29.9 from a hold at km 30, the silent truck is shown in front
+  of them, and drives on from km 30 when that's lifted, with the alert for a silent leader.
 
 ## Rules that must always hold
 1. The front is never sent to a place that the leader has already reached, or to one without room
-   for every truck. If there's a place that will do, the nearest is recommended.
+   for every truck. If there's a place that will do, the nearest is recommended. A stop isn't reached
+   until a truck is shown at its own distance or beyond, so a leader that's parked just short can still
+   be held there.
 2. No truck drops out of the head count unless someone removes it, however long it's silent.
 3. All positions on the screen are for the same moment, and an estimate never passes for a report.
 4. Trucks are never shown as one group across a gap that their radios can't cover, and a split is
@@ -27,7 +18,8 @@
 5. The front is never told to expect a wait that ends before the last truck is due.
 6. What the screen has accepted is in the log, and is still there after a restart.
 7. Time that a truck is known to have spent standing never counts toward its driving pace.
-8. A truck that really crawls is still shown at its own pace, and the front is told to wait for it.
+8. A truck that really crawls is still shown at its own pace, and the front is told to wait for it. A
+   crawl that's too slow for its reports to show counts as a halt.
 9. Lifting or replacing a hold never moves a truck forward in that second.
 10. A truck falling silent never moves another one forward.
 
@@ -39,12 +31,14 @@
 - A hold holds nothing back in hindsight if it was void in its last second, which is the one before it
   was lifted or replaced. Nor does it hold a truck that had reported from over 200 m past it, and was
   outside the head count then.
+- An estimate remembers nothing else of having been held back.
 - A silent truck doesn't relay. It's estimated to drive on, but stays behind every counted truck that
   was heard later than it and has been level with it or ahead, whether that one is heard now or not.
   Level means at its last report, or by a report since then from as far as its own pace had taken it.
   It goes no further than where that one is shown, and never behind its own report.
 - Of trucks in one place, the heard ones are listed first, and then the one that was heard later.
 - The coordinator can call a *hold* at the recommended stop, which stays until it's lifted.
+- w takes back only a truck's last report.
 - y is refused if the report, the recommended stop or the hold that the question names has changed
   since it was asked. That's checked just before the line is added, and not under the log's lock.
 - For standing reports, a hold stands from the second that it's called until, but not including, the
@@ -57,7 +51,8 @@
 - For the wait, a stopped truck is taken to set off now at the planned speed. Any truck behind the
   leader that's stopped, silent or never heard is named as a reason that the wait may be longer,
   unless it has reported from the stop.
-- A truck within 200 m of a stop is at it. Only its own report counts it in at a hold.
+- A truck within 200 m of a stop is at it, except for choosing the stop (rule 1). Only its own report
+  counts it in at a hold.
 - A hold is void while a counted truck's last report is more than 200 m past it, or the head count is
   more than its room. The usual advice then returns, with an alert until the hold is lifted.
 - A report doesn't add a truck, or bring a removed one back. It raises an alert until it's stale.

@@ -69,7 +69,9 @@ files, a line that begins with # is a comment.
     2027-01-05T06:44:00Z hold at 30 km
     2027-01-05T07:40:00Z hold lifted
 
-`withdrawn` takes back the report that has the same time.
+`withdrawn` takes back the report that has the same time. `w` only takes back a truck's last report. To
+withdraw an older one, find its line in the log, and add a line with the same time and call sign and
+the word `withdrawn`, as for Bravo above.
 
 ## Paces and halts
 A pace is measured from a truck's last report back to the newest one that's at least 3 minutes older,
@@ -81,6 +83,19 @@ backwards, or if it's within 200 m of a stop where a hold stood at the time.
   pace isn't known yet. The planned speed is used, and shown in brackets, and it can't set the pace.
 - Every other pace is as measured, however slow. So a halt that leaves no standing report still reads
   as slow driving.
+- A crawl that's too slow for its reports to show counts as a halt. With exact reports, the limit is
+  1 km/h. With reports to the nearest 100 m it's 2 km/h, and a slower truck may be shown by turns as
+  stopped and at the planned speed.
+
+## Estimates
+An estimate is the last report plus the pace since then. It waits at a hold, and drives on from there
+when that's lifted or replaced. A silent truck also stays behind each truck that was heard later than
+it and has been level with it or ahead, even if that one has fallen silent too.
+
+An estimate remembers nothing else of having been held back, so:
+
+- It can still jump forward when a hold turns void, or when the truck ahead is removed.
+- A silent truck can follow the one that holds it back past a third truck.
 
 ## What's proved
 These hold for any route and any entries, once they've been parsed. They're about the answers that

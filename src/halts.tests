@@ -90,6 +90,27 @@ test "a truck that really crawls after a halt is waited for" {
   expect shown.says("Bravo sets the pace, at 3 km/h.") and shown.says("waits ~6 h 05 min for Bravo")
 }
 
+test "a crawl that's too slow for its reports to show counts as a halt" {
+  // That's 1.5 km/h, to the nearest 100 m.
+  lines: List<Str> = ["0 Bravo 10.1 km", "1 Bravo 10.1 km", "2 Bravo 10.1 km", "3 Bravo 10.1 km"]
+  expect pair_after(lines, 3).pace("Bravo") == "stopped"
+}
+
+type Crawl = Int where 2000 <= it <= 4000
+
+test "from 2 km/h, reports to the nearest 100 m never show a halt" (
+  start: u8,
+  metres_an_hour: Crawl,
+  gaps: Drive,
+) {
+  var lines = List<Text>(), now = 0
+  for gap in gaps {
+    now += gap
+    lines.push(bravo_at(now, (Int(start) + now * metres_an_hour / 60 + 50) / 100 * 100))
+    expect pair_after(lines.map(line => line[..]), now).pace("Bravo") != "stopped"
+  }
+}
+
 test "a pace needs three minutes of reports after the last standing one" {
   lines = pulled_out + ["12 Bravo 10.8 km", "13 Bravo 11.2 km"]
   expect pair_after(lines, 12).pace("Bravo") == "(30 km/h)"

@@ -256,6 +256,14 @@ test "a hold is called, counts down as the trucks come in, and is lifted" {
   expect last_logged() == "2027-03-01T09:16:00Z hold lifted" and desk.app.situation.hold is none
 }
 
+test "a leader that's parked just short of a stop can still be held there" {
+  var desk = Desk.open(["0 Alpha 29.999 km", "5 Alpha 29.999 km"], 6)
+  desk.press("hy")
+  expect desk.shows("Holding at Well")
+  desk = Desk.open(["0 Alpha 30 km", "5 Alpha 30 km"], 6)
+  expect desk.shows("regroup at Quarry")
+}
+
 test "a hold isn't called at a stop that the leader reached while the question was open" {
   var desk = Desk.open(["0 Alpha 29 km"], 0)
   desk.press("h")

@@ -133,7 +133,10 @@ are given: it isn't proved that the program never panics.
   for the whole head count. It's the nearest such stop, and once a counted truck has reported, one is
   recommended whenever there is one and no hold is in force.
 - **Holds.** The hold that was called last, unless it's lifted, is void just while a counted truck's
-  last report is over 200 m past it, or it hasn't room for all. Otherwise it's in force.
+  last report is over 200 m past it, or it hasn't room for all. Otherwise it's in force. Lifting
+  or replacing one that's in force, and was a second before, takes no truck's own estimate further in
+  that second, for the same report and pace. That no truck then moves forward in the column is only
+  tested, and so is that none does when another falls silent.
 - **The wait** runs from when the leader is due to when the last truck with a position is due. A truck
   within 200 m is due now. Any other is due at its own pace, or at the planned speed if it's stopped or
   has no pace yet.
@@ -153,7 +156,8 @@ are given: it isn't proved that the program never panics.
 ## What's only tested
 - **From the log to the situation.** Reading the two files has example tests, and generated entries
   are written and read back. A slow model works out the whole situation from generated logs. Generated
-  journeys check a truck's speed after a halt, and compare two moments for overtaking.
+  journeys check a truck's speed after a halt, and compare two moments for overtaking. They also
+  compare the column before and after a hold ends, and before and after a truck falls silent.
 - **The screen.** Generated screens are read back as text. That checks each truck's row, the marks in
   the table and both pictures, and that the advice's times are marked and rounded up. Generated crawls
   check the day that a wait ends, generated drives the alert for a wild report, and generated call

@@ -3,7 +3,7 @@
 import ./convoy { Convoy, Truck }
 import ./route { Stop }
 import ./timeline { Timeline }
-import ./track { Limits, Release }
+import ./track { Limits, Pace, Release, Report }
 import ./units { Metres }
 
 // A hold is void if the head count outgrows the stop, or a truck reports from beyond it.
@@ -105,4 +105,46 @@ spec fn is_release(release: Release, convoy: Convoy, moment: Moment) -> Bool {
     and called_stop(convoy, last_second) is some(stop)
     and not is_void(stop, convoy, last_second)
     and release.value == stop.at
+}
+
+// **No leaps.** Take a hold that's in force, and was a second ago. Lifting or replacing it now puts
+// no truck's own estimate further on than it would have been, whatever the truck's report and pace.
+pub proof fn ending_a_hold_moves_no_estimate_on(
+  held: Convoy,
+  ended: Convoy,
+  moment: Moment,
+  last: Report,
+  pace: Pace,
+) {
+  require identical(ended.route, held.route) and identical(ended.trucks, held.trucks)
+  require ended.holds.differs_only_at(moment, held.holds)
+  require ended.holds.items.any(order => order.time == moment)
+  require called_stop(held, moment) is some(stop)
+    and called_stop(held, moment - 1s) == some(stop)
+    and not is_void(stop, held, moment)
+    and not is_void(stop, held, moment - 1s)
+    and last.value - stop.at <= 200
+  require last.time <= moment
+  require moment - 1s < moment  // It isn't the first moment that there is.
+
+  claim track.reckoned(last, pace, moment, moment, held.route, limits(ended, moment))
+    <= track.reckoned(last, pace, moment, moment, held.route, limits(held, moment))
+
+  spec before = limits(held, moment)
+  spec after = limits(ended, moment)
+  prove every release in before.releases.items { after.releases.items.has(release) } by {
+    is_same_before(held, ended, moment, release.time - 1s)
+    prove is_release(release, ended, moment)
+  }
+
+  spec newest = Release { time: moment, value: before.goal }
+  is_same_before(held, ended, moment, moment - 1s)
+  prove is_release(newest, ended, moment)
+  track.released_at_goal(last, pace, moment, held.route, before, after)
+}
+
+proof fn is_same_before(held: Convoy, ended: Convoy, moment: Moment, time: Moment) {
+  require identical(ended.route, held.route) and ended.holds.differs_only_at(moment, held.holds)
+  require time < moment
+  claim called_stop(ended, time) == called_stop(held, time)
 }

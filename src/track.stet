@@ -290,6 +290,22 @@ spec fn driven(from: Int, speed: Int, ms: Int, goal: Int) -> Int {
   max(from, min(from + speed * ms / 3_600_000, goal))
 }
 
+// A goal that turns into a release holds an estimate back just as far, in that second.
+pub proof fn released_at_goal(
+  last: Report,
+  pace: Pace,
+  moment: Moment,
+  route: Route,
+  before: Limits,
+  after: Limits,
+) {
+  require last.time <= moment and last.value - before.goal <= 200
+  require every release in before.releases.items { after.releases.items.has(release) }
+  require after.releases.items.has(Release { time: moment, value: before.goal })
+  claim reckoned(last, pace, moment, moment, route, after)
+    <= reckoned(last, pace, moment, moment, route, before)
+}
+
 // **Halts.** A truck that was last known to be standing is stopped, where it reported. Any other
 // has a pace exactly when it wasn't known to stand in the time that's measured, and that's its own
 // pace however slow.

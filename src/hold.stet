@@ -137,9 +137,6 @@ pub proof fn ending_a_hold_moves_no_estimate_on(
     prove is_release(release, ended, moment)
   }
 
-  spec newest = Release { time: moment, value: before.goal }
-  is_same_before(held, ended, moment, moment - 1s)
-  prove is_release(newest, ended, moment)
   track.released_at_goal(last, pace, moment, held.route, before, after)
 }
 

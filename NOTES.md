@@ -27,15 +27,17 @@
 - An estimate is the last report plus the pace since then. It ends at the route's end, or at a hold.
 - When a hold is lifted or replaced, an estimate that it had cut short drives on from where it was
   held, from that second, at the same pace. That goes for every hold since the truck's last report,
-  and for "as far as its own pace had taken it" below.
+  and for "as far as its own pace had taken it" below, which is never past a hold that has held the
+  truck since, even one that was called later.
 - A hold holds nothing back in hindsight if it was void in its last second, which is the one before it
-  was lifted or replaced. Nor does it hold a truck that had reported from over 200 m past it, and was
-  outside the head count then.
-- An estimate remembers nothing else of having been held back.
+  was lifted or replaced. That includes one that only comes into force in the very second that it ends.
+  Nor does a hold keep back a truck that had reported from over 200 m past it, and was outside the
+  head count then.
 - A silent truck doesn't relay. It's estimated to drive on, but stays behind every counted truck that
   was heard later than it and has been level with it or ahead, whether that one is heard now or not.
   Level means at its last report, or by a report since then from as far as its own pace had taken it.
   It goes no further than where that one is shown, and never behind its own report.
+- An estimate remembers nothing else of having been held back.
 - Of trucks in one place, the heard ones are listed first, and then the one that was heard later.
 - The coordinator can call a *hold* at the recommended stop, which stays until it's lifted.
 - w takes back only a truck's last report.

@@ -80,6 +80,8 @@ pub fn goal(convoy: Convoy, moment: Moment) -> Metres {
   stop_in_force(convoy, moment)?.at else convoy.route.length
 }
 
+// Works out the ended holds from the log each time, so a late line counts as if it had been on
+// time.
 pub fn limits(convoy: Convoy, moment: Moment) -> Limits {
   claim result.goal == goal(convoy, moment)
 

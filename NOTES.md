@@ -1,10 +1,7 @@
 # Notes
 
 ## Open questions about the spec
-- **Has a truck that reports from just short of a hold been level with a silent one that waits there?**
-  It's counted in at the hold from 200 m short, but the rule for silence asks for "as far as", to the
-  metre. So if the others only report km 29.9 from a hold at km 30, the silent truck is shown in front
-  of them, and drives on from km 30 when that's lifted, with the alert for a silent leader.
+None.
 
 ## Rules that must always hold
 1. The front is never sent to a place that the leader has already reached, or to one without room
@@ -22,9 +19,29 @@
    crawl that's too slow for its reports to show counts as a halt.
 9. Lifting or replacing a hold never moves a truck forward in that second.
 10. A truck falling silent never moves another one forward.
+11. A truck that keeps exactly to the planned speeds is estimated where it really is, and is due when
+    it really arrives, to within rounding.
+12. With no slow road, every truck drives at its measured pace all the way, or at the route's `speed`
+    if it has none, and the slowest sets the pace. Slow road costs such a journey no time on a screen.
 
 ## Other rules
-- An estimate is the last report plus the pace since then. It ends at the route's end, or at a hold.
+- A stretch of slow road includes its start, and not its end. Its start is before its end, its end is
+  on the route, and its speed is from 1 km/h to the route's `speed`. Any other is a bad line.
+- The planned speed at a place is that of the last line that covers it: the route's in order, and then
+  the log's by time. Lines in the same second all count, in their order. With none, it's `speed`.
+- Each screen uses the road as it's known at that screen's moment, even for driving that came earlier.
+- A truck's *share* is the planned time between the two reports that its pace is measured from,
+  divided by the time that it took. On each piece of road it drives at the middle one of its measured
+  pace, the planned speed there, and its share of that. With no pace, it drives at the planned speed.
+  That goes for every use of a pace to drive. Standing reports and the alert for 130 km/h go by
+  measured speeds alone.
+- Speeds are whole metres an hour. So is a share, as the speed that it means on good road, and two that
+  round down to the same are equal.
+- s asks for a stretch, as three numbers, and logs it for now. The question lists the slow road that
+  stands, with neighbouring stretches of the same speed as one, and counts what doesn't fit.
+- A pace in brackets is the planned speed where the truck is shown. The route's picture has ≈ in each
+  cell that has any slow road, unless a truck or a stop is drawn there.
+- An estimate is the last report plus the driving since then. It ends at the route's end, or at a hold.
 - When a hold is lifted or replaced, an estimate that it had cut short drives on from where it was
   held, from that second, at the same pace. That goes for every hold since the truck's last report,
   and for "as far as its own pace had taken it" below, which is never past a hold that has held the
@@ -37,6 +54,8 @@
   was heard later than it and has been level with it or ahead, whether that one is heard now or not.
   Level means at its last report, or by a report since then from as far as its own pace had taken it.
   It goes no further than where that one is shown, and never behind its own report.
+- "As far as" is exact to the metre, even at a hold. So a silent truck that waits at km 30 stays ahead
+  of those that report km 29.9.
 - An estimate remembers nothing else of having been held back.
 - Of trucks in one place, the heard ones are listed first, and then the one that was heard later.
 - The coordinator can call a *hold* at the recommended stop, which stays until it's lifted.
@@ -48,9 +67,9 @@
 - Late, replaced and withdrawn reports count by their times, for halts as for all else.
 - A truck that has never reported has no position, but is counted and needs room.
 - A gap of exactly the radio range is in range. The convoy is "together" only if every truck is heard.
-- The pace setter is the slowest truck with a measured pace that hasn't arrived at the hold or the
-  route's end, even by its estimate. Of two, it's the one in front.
-- For the wait, a stopped truck is taken to set off now at the planned speed. Any truck behind the
+- The pace setter has the lowest share of the trucks with a measured pace that haven't arrived at the
+  hold or the route's end, even by their estimates. A stopped truck's is 0. Of two, it's the one in front.
+- For the wait, a stopped truck is taken to set off now at the planned speeds. Any truck behind the
   leader that's stopped, silent or never heard is named as a reason that the wait may be longer,
   unless it has reported from the stop.
 - A truck within 200 m of a stop is at it, except for choosing the stop (rule 1). Only its own report

@@ -50,6 +50,12 @@ test "it says which line of the route is wrong" {
   expect Log.lines == ["convoy: can't use the route: line 2: expected length N km"]
 }
 
+test "slow road that's off the route stops the program" {
+  Fs.write_file("route", "length 64 km\nradio 3 km\ntrucks A\nslow from 12 km to 65 km at 12 km/h")
+  Stdin.after(1s, "q")
+  expect main() == 1 and Log.lines.any(line => line.ends_with("a stretch has to end on the route"))
+}
+
 test "there's no replay of a log that isn't there" {
   Env.arguments = ["route", "other", "--replay"]
   Stdin.after(1s, "q")

@@ -1,6 +1,7 @@
 // What the coordinator loads before the convoy sets out: the road, its stopping places, the radio
 // range and the trucks. README.md describes the file.
 import unicode
+import ./stretch { Stretch }
 import ./units { Metres, MovingSpeed }
 
 // `room` is a number of trucks.
@@ -10,13 +11,15 @@ pub data Route {
   name: Text,
   length: Metres,
   radio_range: Metres,
-  // The speed that's assumed for a truck when it has no pace of its own to go by.
+  // The planned speed wherever the road isn't slow.
   planned_speed: MovingSpeed,
   // A truck is silent once its last report is older than this.
   silent_after: Duration,
   trucks: List<Text>,
   // The nearest to the start comes first.
   stops: List<Stop>,
+  // In the file's order. They may overlap.
+  slow: List<Stretch>,
 }
 
 pub data BadRoute { reason: Text }
@@ -30,6 +33,7 @@ type Draft {
   silent_after: Duration? = none,
   trucks: List<Text> = [],
   stops: List<Stop> = [],
+  slow: List<Stretch> = [],
 }
 
 const usual_speed = 30_000
@@ -57,6 +61,8 @@ fn Draft.read_line(edit self, words: [Str]) {
     ["trucks", _, ..] => for name in words[1..] { @add_truck(name) }
     ["stop", km, "km", "room", room, _, ..] =>
       @add_stop(Stop { name: words[5..].join(" "), at: distance(km), room: positive_count(room) })
+    ["slow", "from", from, "km", "to", to, "km", "at", km, "km/h"] =>
+      @slow.push(stretch.parse(from, to, km) catch flaw { fail BadRoute { reason: flaw.message } })
     else => fail BadRoute { reason: "expected {line_form(words.first() else "")}" }
   }
 }
@@ -69,7 +75,8 @@ table line_form(keyword: Str) -> Str {
   "silence" => "silence N min"
   "trucks"  => "trucks NAME NAME ..."
   "stop"    => "stop N km room N NAME"
-  else      => "route, length, radio, speed, silence, trucks or stop"
+  "slow"    => "slow from N km to N km at N km/h"
+  else      => "route, length, radio, speed, silence, trucks, stop or slow"
 }
 
 fn set_once<T: Owned>(edit setting: T?, take value: T) {
@@ -125,7 +132,7 @@ fn Draft.finish(self) -> Route {
     fail BadRoute { reason: "{stop.name} is beyond the end of the route" }
   }
 
-  Route {
+  route = Route {
     name: @name else "Convoy",
     length,
     radio_range,
@@ -133,7 +140,16 @@ fn Draft.finish(self) -> Route {
     silent_after: @silent_after else usual_silence,
     trucks: @trucks,
     stops: @stops.sorted_by(stop => stop.at),
+    slow: @slow,
   }
+
+  for given in @slow {
+    if given.flaw_on(route) is some(flaw) {
+      fail BadRoute { reason: "{given.line()}: {flaw.message}" }
+    }
+  }
+
+  route
 }
 
 fn missing(keyword: Str) -> BadRoute {

@@ -94,5 +94,5 @@ fn skipped_lines(contents: Contents) -> Text? {
     ""
   }
 
-  "Skipped log line {last.line_number}{others}: {last.reason.message}."
+  "Skipped log line {last.line_number}{others}: {last.reason.message()}."
 }

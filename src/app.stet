@@ -194,6 +194,7 @@ spec fn App.is_what_was_asked(self, entry: Entry, dialog: Dialog) -> Bool {
     :truck(_, :added) => dialog is :add and is_now
     :hold(place) => dialog is :hold(stop) and stop.at == place and is_now
     :hold_lifted => dialog is :lift_hold(_) and is_now
+    :slow(_) => false
   }
 }
 

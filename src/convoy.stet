@@ -2,7 +2,8 @@
 import unicode
 import ./entry { BadEntry, Entry, News }
 import ./route { Route }
-import ./timeline { Timeline }
+import ./stretch { Stretch }
+import ./timeline { Dated, Timeline }
 import ./track { Holds, Report }
 import ./units { Metres }
 
@@ -96,6 +97,8 @@ pub type Convoy {
   pub readonly route: Route,
   pub readonly trucks: Map<Text, Truck>,
   pub readonly holds: Holds = Timeline.new(),
+  // The log's slow road, by time. It isn't a Timeline, since lines in the same second all count.
+  pub readonly slow: List<Dated<Stretch>> = [],
 }
   // So no two trucks have the same call sign.
   claim every key, truck in @trucks { unicode.name_key(truck.name) == key }
@@ -103,17 +106,21 @@ pub type Convoy {
     if called.value is some(index) { index < @route.stops.size }
   }
 
+  claim every later in 0..@slow.size {
+    every earlier in 0..later { @slow[earlier].time <= @slow[later].time }
+  }
+
 pub fn Convoy.new(take route: Route) -> Convoy {
   // **Head count.** Every truck that the route names begins as listed, with nothing said about it.
   claim every name in route.trucks { result.trucks.has(unicode.name_key(name)) }
   claim every _, truck in result.trucks { truck.is_listed and truck.membership.items.is_empty() }
 
-  // Nothing is made up: no other truck, and no report or hold.
+  // Nothing is made up: no other truck, and no report, hold or slow road.
   claim every _, truck in result.trucks {
     route.trucks.has(truck.name) and truck.reports.items.is_empty()
   }
 
-  claim identical(result.route, route) and result.holds.items.is_empty()
+  claim identical(result.route, route) and result.holds.items.is_empty() and result.slow.is_empty()
 
   var trucks = Map<Text, Truck>()
   for name in route.trucks {
@@ -131,11 +138,12 @@ pub fn Convoy.apply(edit self, entry: Entry) {
     }
   }
 
-  // **Entries.** One is only refused if its distance doesn't fit the route, and then changes
+  // **Entries.** One is only refused if it doesn't fit the route, and then changes
   // nothing.
   claim fails == match entry.event {
     :truck(_, :report(position)) => position > @route.length
     :hold(place) => @route.stops.all(stop => stop.at != place)
+    :slow(given) => given.to > @route.length or given.speed > @route.planned_speed
     else => false
   }
 
@@ -152,6 +160,11 @@ pub fn Convoy.apply(edit self, entry: Entry) {
       @holds.put(entry.time, index)
     }
     :hold_lifted => @holds.put(entry.time, none)
+    :slow(given) => {
+      if given.flaw_on(@route) is some(flaw) { fail BadEntry.bad_stretch(flaw) }
+      place = @slow.partition_point(line => line.time <= entry.time)
+      @slow.insert(place, Dated { time: entry.time, value: given })
+    }
   }
 }
 
@@ -164,17 +177,26 @@ spec fn Convoy.has_taken_in(self, entry: Entry, before: Convoy) -> Bool {
       @trucks.get(key) is some(truck)
         and truck.has_taken_in(entry.time, news, was)
         and identical(@holds, before.holds)
+        and identical(@slow, before.slow)
         and every other: Text {
           other == key or identical(@trucks.get(other), before.trucks.get(other))
         }
     }
     :hold(_) | :hold_lifted => identical(@trucks, before.trucks)
+      and identical(@slow, before.slow)
       and @holds.differs_only_at(entry.time, before.holds)
       and any called in @holds.items {
         called.time == entry.time and match called.value {
           some(index) => entry.event is :hold(place) and @route.stops[index].at == place
           none => entry.event is :hold_lifted
         }
+      }
+    :slow(given) => identical(@trucks, before.trucks)
+      and identical(@holds, before.holds)
+      and any place in 0..@slow.size {
+        @slow[place] == Dated { time: entry.time, value: given }
+          and @slow.without(place) == before.slow
+          and every later in place + 1..@slow.size { @slow[later].time > entry.time }
       }
   }
 }
@@ -186,7 +208,7 @@ pub fn Convoy.is_fresh(self, report: Report, moment: Moment) -> Bool {
 
 // The times of the earliest and the latest entries that still stand.
 pub fn Convoy.period(self) -> (Moment, Moment)? {
-  var times = @holds.ends()
+  var times = @holds.ends() + @slow.map(line => line.time)
   for _, truck in @trucks { times.append(truck.reports.ends() + truck.membership.ends()) }
   (try times.min(), try times.max())
 }

@@ -36,3 +36,14 @@ test "a report from beyond the end of the route is refused" {
 
   expect convoy.trucks["alpha"].reports.items.size == 1
 }
+
+test "slow road is kept in order of time, and every line in the same second is kept" {
+  convoy = convoy_after([
+    "5 slow from 3 km to 9 km at 10 km/h",
+    "5 slow from 1 km to 9 km at 10 km/h",
+    "2 slow from 2 km to 9 km at 10 km/h",
+  ])
+
+  expect convoy.slow.map(line => line.value.from) == [2000, 3000, 1000]
+  expect convoy.period() == some((minute(2), minute(5)))
+}

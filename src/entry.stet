@@ -4,24 +4,39 @@
 // taken for another, as "Alpha 12" could for "Alpha 12.5".
 import time
 import unicode
+import ./stretch { Flaw, Stretch }
 import ./units { Metres }
 
 // What's said about one truck. `withdrawn` takes back its report that has the entry's time.
 pub type News = report(Metres) | withdrawn | removed | added
 
 // `hold` says that the front has been told to wait, at the stop that's that far along.
-pub type Event = truck(Text, News) | hold(Metres) | hold_lifted
+pub type Event = truck(Text, News) | hold(Metres) | hold_lifted | slow(Stretch)
 
 // The time is in whole seconds.
 pub data Entry { time: Moment, event: Event }
 
-pub table BadEntry | message: Str {
-  not_text         | "it isn't UTF-8 text"
-  bad_time         | "it doesn't begin with a time such as 2027-03-01T08:00:00Z"
-  bad_distance     | "its distance isn't a number of kilometres"
-  bad_form         | "expected TIME TRUCK N km"
-  off_route        | "its distance is beyond the end of the route"
-  no_stop          | "the route has no stop at that distance"
+pub type BadEntry =
+  | not_text
+  | bad_time
+  | bad_distance
+  | bad_form
+  | off_route
+  | no_stop
+  | bad_slow_form
+  | bad_stretch(Flaw)
+
+pub fn BadEntry.message(self) -> Str {
+  match self {
+    :not_text => "it isn't UTF-8 text"
+    :bad_time => "it doesn't begin with a time such as 2027-03-01T08:00:00Z"
+    :bad_distance => "its distance isn't a number of kilometres"
+    :bad_form => "expected TIME TRUCK N km"
+    :off_route => "its distance is beyond the end of the route"
+    :no_stop => "the route has no stop at that distance"
+    :bad_slow_form => "expected TIME slow from N km to N km at N km/h"
+    :bad_stretch(flaw) => flaw.message
+  }
 }
 
 pub fn parse(line: Str) -> Entry {
@@ -35,6 +50,9 @@ pub fn parse(line: Str) -> Entry {
     [name, "added"] => :truck(name, :added)
     ["hold", "at", km, "km"] => :hold(distance(km))
     ["hold", "lifted"] => :hold_lifted
+    ["slow", "from", from, "km", "to", to, "km", "at", km, "km/h"] =>
+      :slow(stretch.parse(from, to, km) catch flaw { fail BadEntry.bad_stretch(flaw) })
+    ["slow", "from", ..] => fail BadEntry.bad_slow_form
     else => fail BadEntry.bad_form
   }
 
@@ -51,6 +69,7 @@ pub fn Entry.line(self) -> Text {
     :truck(name, :added) => "{name} added"
     :hold(place) => "hold at {units.exact_km(place)} km"
     :hold_lifted => "hold lifted"
+    :slow(given) => given.line()
   }
 
   "{time.Timestamp.of(@time)} {rest}"

@@ -30,3 +30,11 @@ test "so does a hold's" (place: Metres) {
     event: each(Event.hold(place), Event.hold_lifted),
   })
 }
+
+test "so does a stretch of slow road's" (given: Stretch) {
+  expect_whole_or_refused(Entry { time: minute(0), event: :slow(given) })
+}
+
+test "a truck can still be called slow" {
+  expect parse("2027-03-01T08:05:00Z slow 12 km").event == :truck("slow", :report(12_000))
+}

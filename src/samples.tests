@@ -36,7 +36,7 @@ pub fn log_text(lines: [Str]) -> Text {
 pub fn convoy_after(lines: [Str]) -> Convoy {
   var convoy = Convoy.new(sample_route())
   for line in log_text(lines).lines() {
-    convoy.apply(entry.parse(line)) catch bad { panic("{line}: {bad.message}") }
+    convoy.apply(entry.parse(line)) catch bad { panic("{line}: {bad.message()}") }
   }
 
   convoy

@@ -301,6 +301,17 @@ test "each reason for doubt has its alert" {
     == ["Skipped log line 3, and 1 before it: expected TIME TRUCK N km."]
 }
 
+test "slow road in the log that's wrong or cut short is skipped, with an alert" {
+  expect alerts_after(["0 slow from 12 km to 101 km at 12 km/h"], 0)
+    == ["Skipped log line 1: a stretch has to end on the route."]
+  expect alerts_after(["0 slow from 12 km to 18 km at 31 km/h"], 0)
+    == ["Skipped log line 1: a stretch's speed can't be over the route's."]
+  expect alerts_after(["0 slow from 18 km to 12 km at 12 km/h"], 0)
+    == ["Skipped log line 1: a stretch has to start before it ends."]
+  expect alerts_after([each("0 slow from 12 km", "0 slow from 12 km to 18 km at 12 km")], 0)
+    == ["Skipped log line 1: expected TIME slow from N km to N km at N km/h."]
+}
+
 test "a last line that's cut short has an alert" {
   var desk = Desk.open([], 0)
   io.save("log", "2027-03-01T08:00:00Z Bravo 12")

@@ -1,6 +1,7 @@
 // All that's known about the convoy: the route, and everything that the log has said.
 import unicode
 import ./entry { BadEntry, Entry, News }
+import ./road { Road }
 import ./route { Route }
 import ./stretch { Stretch }
 import ./timeline { Dated, Timeline }
@@ -200,6 +201,8 @@ spec fn Convoy.has_taken_in(self, entry: Entry, before: Convoy) -> Bool {
       }
   }
 }
+
+pub fn Convoy.road_at(self, moment: Moment) -> Road { road.known_at(@route, @slow, moment) }
 
 // A truck whose last report isn't fresh is silent.
 pub fn Convoy.is_fresh(self, report: Report, moment: Moment) -> Bool {

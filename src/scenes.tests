@@ -101,3 +101,32 @@ pub fn Scene.steps(self) -> List<Step> {
 }
 
 pub fn Scene.lines(self) -> List<Text> { @steps().map(step => step.line()) }
+
+// 30 km/h clears the road. At 7 km/h, few times or distances come out whole.
+pub table Going | km_per_hour: Int {
+  climb         | 12
+  mud           | 7
+  clear         | 30
+  rough         | 24
+  washed_out    | 1
+}
+
+pub type Length = Int where 1 <= it <= 9
+pub data SlowLine { time: Minute, from: Kilometre, km: Length, going: Going }
+pub type SlowLines = List<SlowLine> where it.size <= 5
+
+pub fn SlowLine.line(self) -> Text {
+  "{@time} slow from {@from} km to {@from + @km} km at {@going.km_per_hour} km/h"
+}
+
+// A slow model of the planned speed at a place, as it's known in that minute.
+pub fn planned_at(lines: [SlowLine], now: Int, place: Int) -> Int {
+  var speed = 30_000, said_at = 0
+  for line in lines {
+    if said_at <= line.time <= now and line.from <= place / 1000 < line.from + line.km {
+      (speed, said_at) = (line.going.km_per_hour * 1000, line.time)
+    }
+  }
+
+  speed
+}

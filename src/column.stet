@@ -1,11 +1,12 @@
 // The convoy at one moment: its order, its length and the truck that sets its pace.
 import unicode
 import ./convoy { Convoy, Truck }
+import ./driving { Share }
 import ./hold
 import ./route { Route }
 import ./timeline { Timeline }
 import ./track { Fix, KnownPaces, Limits, Pace, Report }
-import ./units { Metres, Speed }
+import ./units { Metres }
 
 // A truck that has reported, and so has a place in the column.
 pub data Placed { name: Text, fix: Fix, is_silent: Bool }
@@ -55,7 +56,13 @@ pub fn Column.at(convoy: Convoy, moment: Moment) -> Column {
       truck.is_counted(moment)
         and truck.name == each.name
         and track.is_honest(each.fix, truck.reports, moment)
-        and track.respects_halts(each.fix, truck.reports, convoy.holds, convoy.route)
+        and track.respects_halts(
+          each.fix,
+          truck.reports,
+          convoy.holds,
+          convoy.route,
+          convoy.road_at(moment),
+        )
     }
   }
 
@@ -88,7 +95,7 @@ pub fn Column.at(convoy: Convoy, moment: Moment) -> Column {
       truck.is_counted(moment)
         and truck.name == each.name
         and track.is_honest(each.fix, truck.reports, moment)
-        and track.respects_halts(each.fix, truck.reports, convoy.holds, convoy.route)
+        and track.respects_halts(each.fix, truck.reports, convoy.holds, convoy.route, limits.road)
     }
   }
 
@@ -331,7 +338,7 @@ fn keep_behind(
   furthest = track.furthest_so_far(reports)
   var paces = KnownPaces()
   for edit truck in trucks {
-    invariant track.are_paces_of(paces, reports, convoy.holds, convoy.route)
+    invariant track.are_paces_of(paces, reports, convoy.holds, convoy.route, limits.road)
 
     last = truck.fix.last_report
     if not truck.is_silent or other.fix.last_report.time <= last.time { continue }
@@ -373,46 +380,46 @@ pub fn Column.length(self) -> Metres? {
   Metres((try @placed.first()).fix.position - (try @placed.last()).fix.position)
 }
 
-// The slowest truck that's still short of `goal`. Of several, it's the one in front, which holds up
-// the others. A pace that's only assumed doesn't count.
+// The truck with the lowest share that's still short of `goal`. Of several, it's the one in front,
+// which holds up the others. A pace that's only assumed doesn't count.
 pub fn Column.pace_setter(self, goal: Metres) -> Size? {
   claim is_pace_setter(result, @placed, goal)
 
-  var slowest: (Size, Speed)? = none
+  var slowest: (Size, Share)? = none
   for index, truck in @placed {
-    // `slowest` is the pace setter among the trucks so far, with its pace.
+    // `slowest` is the pace setter among the trucks so far, with its share.
     invariant is_pace_setter(slowest?.0, @placed[..index], goal)
     invariant if slowest is some((setter, least)) {
-      pace_short_of(goal, @placed[setter]) == some(least)
+      share_short_of(goal, @placed[setter]) == some(least)
     }
 
-    speed = truck.fix.pace.measured() else continue
+    share = truck.fix.pace.share() else continue
     if track.has_reached(truck.fix.position, goal) { continue }
-    if slowest is some((_, least)) and least <= speed { continue }
-    slowest = (index, speed)
+    if slowest is some((_, least)) and least <= share { continue }
+    slowest = (index, share)
   }
 
   slowest?.0
 }
 
-// **The pace setter.** No truck that could set the pace is slower, and none in front is as slow.
+// **The pace setter.** None that could set the pace has a lower share, and none in front as low.
 pub spec fn is_pace_setter(setter: Size?, placed: [Placed], goal: Int) -> Bool {
-  index = setter else return placed.all(truck => pace_short_of(goal, truck) is none)
+  index = setter else return placed.all(truck => share_short_of(goal, truck) is none)
   index < placed.size
-    and pace_short_of(goal, placed[index]) is some(least)
+    and share_short_of(goal, placed[index]) is some(least)
     and every other, truck in placed {
-      if pace_short_of(goal, truck) is some(speed) {
-        least < speed or (least == speed and index <= other)
+      if share_short_of(goal, truck) is some(share) {
+        least < share or (least == share and index <= other)
       }
     }
 }
 
-// The truck's measured pace, if it has one and is more than 200 m short of `goal`.
-spec fn pace_short_of(goal: Int, truck: Placed) -> Int? {
+// The truck's share, if it has one and is more than 200 m short of `goal`.
+spec fn share_short_of(goal: Int, truck: Placed) -> Int? {
   if goal - truck.fix.position <= 200 { return none }
   match truck.fix.pace {
     :assumed => none
     :stopped => 0
-    :moving(speed) => speed
+    :moving(_, share) => share
   }
 }

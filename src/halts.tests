@@ -207,12 +207,12 @@ test "however long a truck stood, it's next shown at the pace that it drives" (j
   for gap in journey.after + [6, 6, 6] {
     now += gap
     lines.push(bravo_at(now, 30_000 + (now - left) * journey.speed_after))
-    if pair_after(lines.map(line => line[..]), now).truck("Bravo").fix.pace is :moving(speed) {
+    if pair_after(lines.map(line => line[..]), now).truck("Bravo").fix.pace is :moving(speed, _) {
       expect speed == journey.speed_after * 60
     }
   }
 
-  expect pair_after(lines.map(line => line[..]), now).truck("Bravo").fix.pace is :moving(_)
+  expect pair_after(lines.map(line => line[..]), now).truck("Bravo").fix.pace is :moving(_, _)
 }
 
 fn bravo_at(at: Int, metres: Int) -> Text { "{at} Bravo {units.exact_km(Metres(metres))} km" }

@@ -83,7 +83,7 @@ pub fn goal(convoy: Convoy, moment: Moment) -> Metres {
 // Works out the ended holds from the log each time, so a late line counts as if it had been on
 // time.
 pub fn limits(convoy: Convoy, moment: Moment) -> Limits {
-  claim result.goal == goal(convoy, moment)
+  claim result.goal == goal(convoy, moment) and identical(result.road, convoy.road_at(moment))
 
   // **Holds.** Estimates remember each hold that has ended, unless it was void in its last second.
   claim every release in result.releases.items { is_release(release, convoy, moment) }
@@ -97,7 +97,7 @@ pub fn limits(convoy: Convoy, moment: Moment) -> Limits {
     if stop_in_force(convoy, order.time - 1s) is some(stop) { releases.put(order.time, stop.at) }
   }
 
-  Limits { goal: goal(convoy, moment), releases }
+  Limits { goal: goal(convoy, moment), releases, road: convoy.road_at(moment) }
 }
 
 spec fn is_release(release: Release, convoy: Convoy, moment: Moment) -> Bool {
@@ -119,6 +119,7 @@ pub proof fn ending_a_hold_moves_no_estimate_on(
   pace: Pace,
 ) {
   require identical(ended.route, held.route) and identical(ended.trucks, held.trucks)
+  require identical(ended.slow, held.slow)
   require ended.holds.differs_only_at(moment, held.holds)
   require ended.holds.items.any(order => order.time == moment)
   require called_stop(held, moment) is some(stop)

@@ -93,7 +93,7 @@ spec fn may_be_held_up(truck: Placed, place: Int) -> Bool {
 fn due_in(truck: Placed, place: Metres, planned_speed: MovingSpeed) -> Duration {
   // It's time enough for a moving truck to get within parking distance, at its own pace.
   claim result >= 0s
-  claim if truck.fix.pace is :moving(own) {
+  claim if truck.fix.pace is :moving(own, _) {
     own * result.ms() >= (place - track.parking_distance - truck.fix.position) * 3_600_000
   }
 
@@ -101,13 +101,13 @@ fn due_in(truck: Placed, place: Metres, planned_speed: MovingSpeed) -> Duration 
   claim (result == 0s) == (place - truck.fix.position <= 200)
   claim if result > 0s {
     match truck.fix.pace {
-      :moving(own) => is_time_to_drive(result, place - truck.fix.position, own)
+      :moving(own, _) => is_time_to_drive(result, place - truck.fix.position, own)
       :stopped | :assumed => is_time_to_drive(result, place - truck.fix.position, planned_speed)
     }
   }
 
   if track.has_reached(truck.fix.position, place) { return 0s }
-  speed = if truck.fix.pace is :moving(own) { own } else { planned_speed }
+  speed = if truck.fix.pace is :moving(own, _) { own } else { planned_speed }
   track.driving_time(place - truck.fix.position, speed)
 }
 

@@ -78,6 +78,13 @@ pub fn Road.speed_of(self, piece: Size) -> MovingSpeed {
   if piece == 0 { @usual } else { @changes[piece - 1].speed }
 }
 
+pub spec fn Road.planned_on(self, piece: Int) -> Int { @changes.get(piece - 1)?.speed else @usual }
+
+// Where the piece ends, for a truck that goes no further than `limit`.
+pub fn Road.end_of(self, piece: Size, limit: Metres) -> Metres {
+  if @changes.get(piece) is some(next) { min(next.at, limit) } else { limit }
+}
+
 pub fn Road.speed_at(self, place: Metres) -> MovingSpeed {
   claim result == @planned_at(place)
 

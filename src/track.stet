@@ -1,4 +1,6 @@
 // Turns one truck's scattered reports into its position at any moment.
+import ./driving { Share }
+import ./road { Road }
 import ./route { Route }
 import ./timeline { Dated, Timeline }
 import ./units { Metres, MovingSpeed, Speed }
@@ -15,13 +17,21 @@ const pace_baseline = 3m
 
 // A pace is `assumed` until the truck has reports that are far enough apart to measure it, with no
 // halt among them.
-pub type Pace = assumed | stopped | moving(MovingSpeed)
+pub type Pace = assumed | stopped | moving(MovingSpeed, Share)
 
 pub fn Pace.measured(self) -> Speed? {
   match self {
     :assumed => none
     :stopped => 0
-    :moving(speed) => speed
+    :moving(speed, _) => speed
+  }
+}
+
+pub fn Pace.share(self) -> Share? {
+  match self {
+    :assumed => none
+    :stopped => 0
+    :moving(_, share) => share
   }
 }
 
@@ -36,8 +46,9 @@ pub data Fix { position: Metres, is_estimate: Bool, pace: Pace, last_report: Rep
 // The second that a hold in force was lifted or replaced, and the place where it had been.
 pub type Release = Dated<Metres>
 
-// What cuts an estimate short: the place that the trucks are driving to now, and earlier holds.
-pub data Limits { goal: Metres, releases: Timeline<Metres> }
+// What cuts an estimate short: the place that the trucks are driving to now, earlier holds, and the
+// road as it's known now.
+pub data Limits { goal: Metres, releases: Timeline<Metres>, road: Road }
 
 // Only reports and releases up to that moment are used, so looking back shows what was known then.
 pub fn fix_at(
@@ -49,14 +60,14 @@ pub fn fix_at(
 ) -> Fix? {
   claim (result is none) == reports.items.all(report => report.time > moment)
   claim if result is some(fix) { is_honest(fix, reports, moment) }
-  claim if result is some(fix) { respects_halts(fix, reports, holds, route) }
+  claim if result is some(fix) { respects_halts(fix, reports, holds, route, limits.road) }
   claim if result is some(fix) {
     fix.position == reckoned(fix.last_report, fix.pace, moment, moment, route, limits)
       and fix.is_estimate == (fix.last_report.time < moment)
   }
 
   last = try reports.latest(moment)
-  pace = pace_before(reports, last, holds, route)
+  pace = pace_before(reports, last, holds, route, limits.road)
   position = estimate(last, pace, moment, moment, route, limits)
   Fix { position, is_estimate: last.time != moment, pace, last_report: last }
 }
@@ -75,7 +86,7 @@ fn estimate(
   speed = match pace {
     :stopped => return last.value
     :assumed => route.planned_speed
-    :moving(own) => own
+    :moving(own, _) => own
   }
 
   var position = drive(last.value, speed, time - last.time, limits.goal)
@@ -107,10 +118,11 @@ pub spec fn are_paces_of(
   reports: Timeline<Metres>,
   holds: Holds,
   route: Route,
+  road: Road,
 ) -> Bool {
   every last, pace in known {
-    pace_before(reports, last, holds, route) returns _
-      and pace_before(reports, last, holds, route) == pace
+    pace_before(reports, last, holds, route, road) returns _
+      and pace_before(reports, last, holds, route, road) == pace
   }
 }
 
@@ -126,8 +138,8 @@ pub fn is_as_far_as(
   limits: Limits,
   edit known: KnownPaces,
 ) -> Bool {
-  proved require are_paces_of(known, reports, holds, route)
-  claim are_paces_of(known, reports, holds, route)
+  proved require are_paces_of(known, reports, holds, route, limits.road)
+  claim are_paces_of(known, reports, holds, route, limits.road)
   claim if result { reports.items.any(report => report.time <= moment) }
   claim if fix_at(reports, moment, holds, route, limits) is some(fix) {
     result == (fix.position >= place)
@@ -137,7 +149,7 @@ pub fn is_as_far_as(
   if last.value >= place { return true }
   fastest = MovingSpeed(max(route.planned_speed, speed_up_to(last, reports) else 0))
   if drive(last.value, fastest, moment - last.time, limits.goal) < place { return false }
-  pace = known.get_or_insert_by(last, () => pace_before(reports, last, holds, route))
+  pace = known.get_or_insert_by(last, () => pace_before(reports, last, holds, route, limits.road))
   estimate(last, pace, moment, moment, route, limits) >= place
 }
 
@@ -271,7 +283,7 @@ spec fn speed_of(pace: Pace, route: Route) -> Int {
   match pace {
     :stopped => 0
     :assumed => route.planned_speed
-    :moving(own) => own
+    :moving(own, _) => own
   }
 }
 
@@ -308,25 +320,28 @@ pub proof fn released_at_goal(
 
 // **Halts.** A truck that was last known to be standing is stopped, where it reported. Any other
 // has a pace exactly when it wasn't known to stand in the time that's measured, and that's its own
-// pace however slow.
+// pace however slow. Its share is for the same two reports.
 pub spec fn respects_halts(
   fix: Fix,
   reports: Timeline<Metres>,
   holds: Holds,
   route: Route,
+  road: Road,
 ) -> Bool {
   last = fix.last_report
   (fix.pace is :stopped) == was_standing(last, reports, holds, route)
     and (fix.pace is not :stopped or fix.position == last.value)
-    and (fix.pace is :moving(_)) == (any from in reports.items {
+    and (fix.pace is :moving(_, _)) == (any from in reports.items {
       is_baseline(from, last, reports) and every report in reports.items {
         if from.time <= report.time <= last.time { not was_standing(report, reports, holds, route) }
       }
     })
     and every from in reports.items {
-      if fix.pace is :moving(speed) and is_baseline(from, last, reports) {
+      if fix.pace is :moving(speed, share) and is_baseline(from, last, reports) {
         elapsed = (last.time - from.time).ms()
-        elapsed > 0 and speed == (last.value - from.value) * 3_600_000 / elapsed
+        elapsed > 0
+          and speed == (last.value - from.value) * 3_600_000 / elapsed
+          and driving.is_share(share, from, last, road)
       }
     }
 }
@@ -358,14 +373,20 @@ spec fn was_standing(
 }
 
 // Reports can't tell when a truck stopped or started, so a pace isn't measured across a halt.
-fn pace_before(reports: Timeline<Metres>, last: Report, holds: Holds, route: Route) -> Pace {
+fn pace_before(
+  reports: Timeline<Metres>,
+  last: Report,
+  holds: Holds,
+  route: Route,
+  road: Road,
+) -> Pace {
   if is_standing(last, reports, holds, route) { return :stopped }
   from = baseline(last, reports) else return :assumed
   if reports.between(from.time, last.time).any(each => is_standing(each, reports, holds, route)) {
     return :assumed
   }
 
-  :moving(MovingSpeed(average_speed(from, last)))
+  :moving(MovingSpeed(average_speed(from, last)), driving.share(from, last, road))
 }
 
 // A truck that has gone backwards counts as standing, since it's getting no nearer. So does one at

@@ -7,6 +7,7 @@ fn fix_after(reports: [(Int, Metres)], now: Int) -> Fix? {
   fix_at(track, minute(now), Holds.new(), sample_route(), Limits {
     goal: 100_000,
     releases: Timeline.new(),
+    road: Road.new(30_000),
   })
 }
 
@@ -21,13 +22,13 @@ test "a truck has no position before its first report" {
 
 test "a truck drives on at the pace of its last few minutes" {
   expect fix_after([(0, 0), (10, 9000), (16, 11_000)], 19)
-    is some(Fix { position: 12_000, pace: :moving(20_000), .. })
+    is some(Fix { position: 12_000, pace: :moving(20_000, 20_000), .. })
 }
 
 test "the planned speed is assumed until reports are three minutes apart" {
   expect fix_after([(0, 0), (2, 100)], 4) is some(Fix { position: 1100, pace: :assumed, .. })
   expect fix_after([(0, 0), (2, 100), (3, 300)], 4)
-    is some(Fix { position: 400, pace: :moving(6000), .. })
+    is some(Fix { position: 400, pace: :moving(6000, 6000), .. })
 }
 
 test "a late report doesn't move a truck back" {

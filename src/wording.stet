@@ -33,7 +33,7 @@ pub fn pace(of: Pace, route: Route) -> Text {
   match of {
     :assumed => "({km_per_hour(route.planned_speed)})"
     :stopped => "stopped"
-    :moving(speed) => km_per_hour(speed)
+    :moving(speed, _) => km_per_hour(speed)
   }
 }
 

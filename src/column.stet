@@ -174,7 +174,7 @@ spec fn is_placed_right(found: Placed, convoy: Convoy, moment: Moment, limits: L
 
 spec fn is_estimated_right(truck: Placed, route: Route, moment: Moment, limits: Limits) -> Bool {
   age = moment - truck.fix.last_report.time
-  reckoned = track.reckoned(truck.fix.last_report, truck.fix.pace, moment, moment, route, limits)
+  reckoned = track.reckoned(truck.fix.last_report, truck.fix.pace, moment, moment, limits)
   truck.fix.is_estimate == (age > 0s)
     and truck.is_silent == (age > route.silent_after)
     and truck.fix.position <= reckoned
@@ -196,7 +196,7 @@ spec fn is_held_back_right(
       fix.position <= max(last.value, other.fix.position)
     }
   })
-    and (fix.position == track.reckoned(last, fix.pace, moment, moment, convoy.route, limits)
+    and (fix.position == track.reckoned(last, fix.pace, moment, moment, limits)
       or any other in placed {
         must_stay_behind(fix, other, convoy, moment, limits)
           and fix.position == max(last.value, other.fix.position)
@@ -228,9 +228,7 @@ spec fn has_been_ahead(
 ) -> Bool {
   opaque
   was_as_far(reports, last, convoy, limits)
-    or reports.items.any(
-      report => track.is_passing(report, last, pace, moment, convoy.route, limits)
-    )
+    or reports.items.any(report => track.is_passing(report, last, pace, moment, limits))
 }
 
 // Whether a truck was level with `last` or ahead at its time, by its report or by its estimate.
@@ -351,7 +349,7 @@ fn keep_behind(
       convoy.route,
       limits,
       edit paces,
-    ) or track.has_passed(last, truck.fix.pace, reports, furthest, moment, convoy.route, limits) {
+    ) or track.has_passed(last, truck.fix.pace, reports, furthest, moment, limits) {
       truck.fix.position = max(last.value, other.fix.position)
     }
   }

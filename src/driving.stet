@@ -1,6 +1,9 @@
 // How a truck's pace carries over from one piece of road to another.
 import ./road { Road }
-import ./track { Report }
+import ./track { Pace, Report }
+import ./units { Metres, MovingSpeed }
+
+const micros_an_hour = 3_600_000_000
 
 // The planned time between two reports, divided by the time that it took. It's kept as the speed
 // that it means on good road, in metres an hour, so with no slow road it's just the measured pace.
@@ -34,4 +37,66 @@ spec fn planned_time(road: Road, piece: Int, from: Int, to: Int) -> Int {
   end = min(road.changes.get(piece)?.at else to, to)
   here = ((end - from) * road.usual * 3_600_000).ceil_div(road.planned_on(piece))
   if end == to { here } else { here + planned_time(road, piece + 1, end, to) }
+}
+
+// A truck that has no pace to go by, or is stopped, drives at the planned speed.
+fn speed_on(piece: Size, pace: Pace, road: Road) -> MovingSpeed {
+  claim result == speed_for(road.planned_on(piece), pace, road.usual)
+
+  planned = road.speed_of(piece)
+  :moving(own, share) = pace else return planned
+
+  // The share was rounded down, so rounding up here gives a whole speed exactly.
+  scaled = (i128(share) * planned + road.usual - 1) / road.usual
+  MovingSpeed(scaled.clamp(min(own, planned), max(own, planned)))
+}
+
+// **Driving.** The middle one of the measured pace, the planned speed and the share of that.
+spec fn speed_for(planned: Int, pace: Pace, usual: MovingSpeed) -> Int {
+  :moving(own, share) = pace else return planned
+  scaled = (share * planned).ceil_div(usual)
+  own + planned + scaled - min(own, min(planned, scaled)) - max(own, max(planned, scaled))
+}
+
+// Where a truck gets to in that time. It ends at `limit`, unless it began beyond that.
+pub fn drive(from: Metres, pace: Pace, time: Duration, limit: Metres, road: Road) -> Metres {
+  require time >= 0s
+  claim result == max(from, min(reached(from, pace, time.ms(), road), limit))
+
+  if from >= limit { return from }
+  var position = from, micros = time.ms() * 1000, piece = road.piece_at(from)
+  loop {
+    end = road.end_of(piece, limit)
+    speed = speed_on(piece, pace, road)
+    if micros < ((end - position) * micros_an_hour).ceil_div(speed) {
+      return position + speed * micros / micros_an_hour
+    }
+
+    if end == limit { return limit }
+
+    // This is rounded down, so that a place which is a whole metre comes out exactly.
+    micros -= (end - position) * micros_an_hour / speed
+    (position, piece) = (end, piece + 1)
+  }
+}
+
+// Where a truck gets to in that many milliseconds, in whole metres, if nothing stops it.
+pub spec fn reached(from: Metres, pace: Pace, ms: Int, road: Road) -> Int {
+  reached_from(road.piece_at(from), from, pace, ms * 1000, road)
+}
+
+// `from` is on that piece. Each piece that's crossed takes a whole number of microseconds.
+spec fn reached_from(piece: Int, from: Int, pace: Pace, micros: Int, road: Road) -> Int {
+  decreases road.changes.size - piece
+
+  speed = speed_for(road.planned_on(piece), pace, road.usual)
+  unchanged = from + speed * micros / 3_600_000_000
+  next = road.changes.get(piece) else return unchanged
+  if unchanged < next.at { return unchanged }
+  reached_from(piece + 1, next.at, pace, micros - (next.at - from) * 3_600_000_000 / speed, road)
+}
+
+// A quick test, for a truck whose speed on any piece is at most `fastest`.
+pub fn is_out_of_reach(distance: Metres, fastest: MovingSpeed, time: Duration) -> Bool {
+  distance * (micros_an_hour / fastest) > time.micros()
 }

@@ -130,8 +130,8 @@ pub proof fn ending_a_hold_moves_no_estimate_on(
   require last.time <= moment
   require moment - 1s < moment  // It isn't the first moment that there is.
 
-  claim track.reckoned(last, pace, moment, moment, held.route, limits(ended, moment))
-    <= track.reckoned(last, pace, moment, moment, held.route, limits(held, moment))
+  claim track.reckoned(last, pace, moment, moment, limits(ended, moment))
+    <= track.reckoned(last, pace, moment, moment, limits(held, moment))
 
   spec before = limits(held, moment)
   spec after = limits(ended, moment)
@@ -140,7 +140,7 @@ pub proof fn ending_a_hold_moves_no_estimate_on(
     prove is_release(release, ended, moment)
   }
 
-  track.released_at_goal(last, pace, moment, held.route, before, after)
+  track.released_at_goal(last, pace, moment, before, after)
 }
 
 proof fn is_same_before(held: Convoy, ended: Convoy, moment: Moment, time: Moment) {

@@ -38,6 +38,8 @@ fn Display.truck(self, name: Str) -> Placed {
   @now.column.placed.first_where(truck => truck.name == name) else panic("it has reported")
 }
 
+fn Display.position(self, name: Str) -> Text { wording.position(@truck(name)) }
+
 fn Display.pace(self, name: Str) -> Text { wording.pace(@truck(name).fix.pace, @route) }
 
 fn Display.says(self, text: Str) -> Bool {
@@ -63,4 +65,48 @@ test "a stopped truck sets the pace, even on road where the plan is to crawl" {
   bog: List<Text> = ["-9 slow from 0 km to 5 km at 1 km/h"]
   expect shown_at(0, bog + drove("Alpha", "9", "9.1") + drove("Bravo", "1", "1.08"))
     .says("Bravo sets the pace, at a standstill.")
+}
+
+test "trucks are estimated to slow down for the climb, and keep their measured paces" {
+  shown = shown_at(9, drove("Alpha", "7.5", "10") + drove("Bravo", "6.5", "9"))
+  expect shown.position("Alpha") == "~13.0 km" and shown.position("Bravo") == "~12.6 km"
+  expect shown.pace("Alpha") == "30 km/h" and shown.pace("Bravo") == "30 km/h"
+}
+
+test "a truck keeps its share beyond the top" {
+  lines = drove("Alpha", "16", "17") + drove("Bravo", "13", "13.5")
+  shown = shown_at(8, lines)
+  expect shown.position("Alpha") == "~19.5 km" and shown.position("Bravo") == "~14.3 km"
+  expect shown_at(49, lines).position("Bravo") == "~19.0 km"
+}
+
+test "after a hold, a truck drives on at the speed of the road beyond it" {
+  orders: List<Text> = [
+    "-4 hold at 30 km",
+    "-3 slow from 30 km to 33 km at 6 km/h",
+    "15 hold lifted",
+  ]
+  lines = drove("Alpha", "27", "29.5") + orders
+  expect [15, 25, 55].map(now => shown_at(now, lines).position("Alpha"))
+    == ["~30.0 km", "~31.0 km", "~38.0 km"]
+}
+
+test "a silent truck is passed by a report from as far as it had climbed, to the metre" {
+  // Alpha has climbed to km 13 by minute 9.
+  lines = drove("Alpha", "7.5", "10") + ["0 Bravo 9 km", "40 Bravo 14 km"]
+  expect shown_at(40, lines + ["9 Bravo 13 km"]).position("Alpha") == "~14.0 km"
+  expect shown_at(40, lines + ["9 Bravo 12.999 km"]).position("Alpha") == "~21.0 km"
+}
+
+test "whether a truck had been level goes by the road as it's known now" {
+  // On good road, Bravo had got to km 4 by Alpha's last report.
+  lines: List<Text> = ["0 Bravo 1 km", "6 Alpha 4 km", "20 Bravo 5 km"]
+  mud: List<Text> = ["21 slow from 2 km to 3 km at 10 km/h"]
+  expect shown_at(20, lines + mud).position("Alpha") == "~5.0 km"
+  expect shown_at(21, lines + mud).position("Alpha") == "~11.5 km"
+}
+
+test "a silent truck that waits at a hold stays ahead of one that reports from just short of it" {
+  lines = drove("Alpha", "27", "29.5") + ["-4 hold at 30 km", "20 Bravo 29.9 km", "21 hold lifted"]
+  expect shown_at(23, lines).position("Alpha") == "~31.0 km"
 }

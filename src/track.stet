@@ -62,49 +62,29 @@ pub fn fix_at(
   claim if result is some(fix) { is_honest(fix, reports, moment) }
   claim if result is some(fix) { respects_halts(fix, reports, holds, route, limits.road) }
   claim if result is some(fix) {
-    fix.position == reckoned(fix.last_report, fix.pace, moment, moment, route, limits)
+    fix.position == reckoned(fix.last_report, fix.pace, moment, moment, limits)
       and fix.is_estimate == (fix.last_report.time < moment)
   }
 
   last = try reports.latest(moment)
   pace = pace_before(reports, last, holds, route, limits.road)
-  position = estimate(last, pace, moment, moment, route, limits)
+  position = estimate(last, pace, moment, moment, limits)
   Fix { position, is_estimate: last.time != moment, pace, last_report: last }
 }
 
 // Where the truck's own pace had taken it by `time`, given the holds that had ended by `as_of`.
-fn estimate(
-  last: Report,
-  pace: Pace,
-  time: Moment,
-  as_of: Moment,
-  route: Route,
-  limits: Limits,
-) -> Metres {
-  claim result == reckoned(last, pace, time, as_of, route, limits)
+fn estimate(last: Report, pace: Pace, time: Moment, as_of: Moment, limits: Limits) -> Metres {
+  claim result == reckoned(last, pace, time, as_of, limits)
 
-  speed = match pace {
-    :stopped => return last.value
-    :assumed => route.planned_speed
-    :moving(own, _) => own
-  }
-
-  var position = drive(last.value, speed, time - last.time, limits.goal)
+  if pace is :stopped { return last.value }
+  var position = driving.drive(last.value, pace, time - last.time, limits.goal, limits.road)
   for index, release in reverse limits.releases.items {
-    invariant is_least(
-      position,
-      last,
-      speed,
-      time,
-      as_of,
-      limits.releases.items[index..],
-      limits.goal,
-    )
+    invariant is_least(position, last, pace, time, as_of, limits.releases.items[index..], limits)
 
     if release.time <= last.time { break }
     if release.time > as_of or last.value > release.value + parking_distance { continue }
-    held_at = max(last.value, release.value)
-    position = min(position, drive(held_at, speed, max(time - release.time, 0s), limits.goal))
+    (held_at, since) = (max(last.value, release.value), max(time - release.time, 0s))
+    position = min(position, driving.drive(held_at, pace, since, limits.goal, limits.road))
   }
 
   position
@@ -147,10 +127,11 @@ pub fn is_as_far_as(
 
   last = reports.latest(moment) else return false
   if last.value >= place { return true }
-  fastest = MovingSpeed(max(route.planned_speed, speed_up_to(last, reports) else 0))
-  if drive(last.value, fastest, moment - last.time, limits.goal) < place { return false }
+  if limits.goal < place { return false }
+  fastest = MovingSpeed(max(limits.road.usual, speed_up_to(last, reports) else 0))
+  if driving.is_out_of_reach(place - last.value, fastest, moment - last.time) { return false }
   pace = known.get_or_insert_by(last, () => pace_before(reports, last, holds, route, limits.road))
-  estimate(last, pace, moment, moment, route, limits) >= place
+  estimate(last, pace, moment, moment, limits) >= place
 }
 
 // For each of a truck's reports, the furthest that it had reported by then.
@@ -179,19 +160,18 @@ pub fn has_passed(
   reports: Timeline<Metres>,
   furthest: [Metres],
   moment: Moment,
-  route: Route,
   limits: Limits,
 ) -> Bool {
   proved require is_high_water(furthest, reports)
-  claim result == reports.items.any(report => is_passing(report, last, pace, moment, route, limits))
+  claim result == reports.items.any(report => is_passing(report, last, pace, moment, limits))
 
   var index = reports.items.partition_point(report => report.time <= last.time)
   while reports.items.get(index) is some(report) and report.time <= moment {
     invariant every done in 0..index {
-      not is_passing(reports.items[done], last, pace, moment, route, limits)
+      not is_passing(reports.items[done], last, pace, moment, limits)
     }
 
-    place = estimate(last, pace, report.time, moment, route, limits)
+    place = estimate(last, pace, report.time, moment, limits)
     if report.value >= place { return true }
     index = if furthest[index] < place {
       furthest.partition_point(far => far < place)
@@ -209,11 +189,10 @@ pub spec fn is_passing(
   last: Report,
   pace: Pace,
   moment: Moment,
-  route: Route,
   limits: Limits,
 ) -> Bool {
   last.time < report.time <= moment
-    and report.value >= reckoned(last, pace, report.time, moment, route, limits)
+    and report.value >= reckoned(last, pace, report.time, moment, limits)
 }
 
 // The fix starts from the truck's newest report, and never falls behind that. Unless it's marked as
@@ -227,31 +206,15 @@ pub spec fn is_honest(fix: Fix, reports: Timeline<Metres>, moment: Moment) -> Bo
       or (fix.last_report.time == moment and fix.position == fix.last_report.value))
 }
 
-// **Estimates.** The last report plus the pace since then, up to the goal. But it's no further than
-// the truck could have got by waiting at any hold since that report, until that ended.
-pub spec fn reckoned(
-  last: Report,
-  pace: Pace,
-  time: Moment,
-  as_of: Moment,
-  route: Route,
-  limits: Limits,
-) -> Int {
-  claim is_least(
-    result,
-    last,
-    speed_of(pace, route),
-    time,
-    as_of,
-    limits.releases.items,
-    limits.goal,
-  )
+// **Estimates.** The last report plus the driving since then, up to the goal. But it's no further
+// than the truck could have got by waiting at any hold since that report, until that ended.
+pub spec fn reckoned(last: Report, pace: Pace, time: Moment, as_of: Moment, limits: Limits) -> Int {
+  claim is_least(result, last, pace, time, as_of, limits.releases.items, limits)
 
-  speed = speed_of(pace, route)
-  unheld = driven(last.value, speed, (time - last.time).ms(), limits.goal)
+  unheld = driven(last.value, pace, (time - last.time).ms(), limits)
   after_holds = limits.releases.items
     .filter(release => could_have_held(release, last, as_of))
-    .map(release => resumed(release, last, speed, time, limits.goal))
+    .map(release => resumed(release, last, pace, time, limits))
 
   min(unheld, after_holds.min() else unheld)
 }
@@ -260,36 +223,28 @@ pub spec fn reckoned(
 spec fn is_least(
   position: Int,
   last: Report,
-  speed: Int,
+  pace: Pace,
   time: Moment,
   as_of: Moment,
   releases: [Release],
-  goal: Int,
+  limits: Limits,
 ) -> Bool {
-  unheld = driven(last.value, speed, (time - last.time).ms(), goal)
+  unheld = driven(last.value, pace, (time - last.time).ms(), limits)
   position <= unheld
     and (every release in releases {
       if could_have_held(release, last, as_of) {
-        position <= resumed(release, last, speed, time, goal)
+        position <= resumed(release, last, pace, time, limits)
       }
     })
     and (position == unheld or any release in releases {
       could_have_held(release, last, as_of)
-        and position == resumed(release, last, speed, time, goal)
+        and position == resumed(release, last, pace, time, limits)
     })
 }
 
-spec fn speed_of(pace: Pace, route: Route) -> Int {
-  match pace {
-    :stopped => 0
-    :assumed => route.planned_speed
-    :moving(own, _) => own
-  }
-}
-
 // Where the truck would be if it had waited at the hold until its release.
-spec fn resumed(release: Release, last: Report, speed: Int, time: Moment, goal: Int) -> Int {
-  driven(max(last.value, release.value), speed, max((time - release.time).ms(), 0), goal)
+spec fn resumed(release: Release, last: Report, pace: Pace, time: Moment, limits: Limits) -> Int {
+  driven(max(last.value, release.value), pace, max((time - release.time).ms(), 0), limits)
 }
 
 // The hold has ended since the truck's last report, and that wasn't from over 200 m past it.
@@ -297,9 +252,10 @@ spec fn could_have_held(release: Release, last: Report, as_of: Moment) -> Bool {
   last.time < release.time <= as_of and last.value - release.value <= 200
 }
 
-// In whole metres. It ends at `goal`, unless it began beyond that.
-spec fn driven(from: Int, speed: Int, ms: Int, goal: Int) -> Int {
-  max(from, min(from + speed * ms / 3_600_000, goal))
+// In whole metres. It ends at the goal, unless it began beyond that.
+spec fn driven(from: Metres, pace: Pace, ms: Int, limits: Limits) -> Int {
+  if pace is :stopped { return from }
+  max(from, min(driving.reached(from, pace, ms, limits.road), limits.goal))
 }
 
 // A goal that turns into a release holds an estimate back just as far, in that second.
@@ -307,15 +263,14 @@ pub proof fn released_at_goal(
   last: Report,
   pace: Pace,
   moment: Moment,
-  route: Route,
   before: Limits,
   after: Limits,
 ) {
   require last.time <= moment and last.value - before.goal <= 200
+  require identical(after.road, before.road)
   require every release in before.releases.items { after.releases.items.has(release) }
   require after.releases.items.has(Release { time: moment, value: before.goal })
-  claim reckoned(last, pace, moment, moment, route, after)
-    <= reckoned(last, pace, moment, moment, route, before)
+  claim reckoned(last, pace, moment, moment, after) <= reckoned(last, pace, moment, moment, before)
 }
 
 // **Halts.** A truck that was last known to be standing is stopped, where it reported. Any other
@@ -426,17 +381,6 @@ fn baseline(report: Report, reports: Timeline<Metres>) -> Report? {
 
 fn average_speed(from: Report, to: Report) -> Int {
   (to.value - from.value) * 3_600_000 / (to.time - from.time).ms()
-}
-
-fn drive(from: Metres, speed: MovingSpeed, time: Duration, limit: Metres) -> Metres {
-  require time >= 0s
-  claim result >= from
-  claim if time == 0s { result == from }
-  claim result == max(from, min(from + speed * time.ms() / 3_600_000, limit))
-
-  if from >= limit { return from }
-  if time >= driving_time(limit - from, speed) { return limit }
-  from + speed * time.ms() / 3_600_000
 }
 
 // Rounds up to a whole millisecond.

@@ -80,6 +80,31 @@ pub fn drive(from: Metres, pace: Pace, time: Duration, limit: Metres, road: Road
   }
 }
 
+// Rounds up to a whole millisecond.
+pub fn time_to(place: Metres, from: Metres, pace: Pace, road: Road) -> Duration {
+  require from < place
+  claim is_time_to(result, place, from, pace, road)
+
+  var position = from, micros = 0, piece = road.piece_at(from)
+  loop {
+    end = road.end_of(piece, place)
+    speed = speed_on(piece, pace, road)
+    if end == place {
+      micros += ((end - position) * micros_an_hour).ceil_div(speed)
+      return Duration.from_ms(micros.ceil_div(1000))
+    }
+
+    micros += (end - position) * micros_an_hour / speed
+    (position, piece) = (end, piece + 1)
+  }
+}
+
+// It's the millisecond in which the truck gets to the place.
+pub spec fn is_time_to(time: Duration, place: Int, from: Metres, pace: Pace, road: Road) -> Bool {
+  time > 0s
+    and reached(from, pace, time.ms() - 1, road) < place <= reached(from, pace, time.ms(), road)
+}
+
 // Where a truck gets to in that many milliseconds, in whole metres, if nothing stops it.
 pub spec fn reached(from: Metres, pace: Pace, ms: Int, road: Road) -> Int {
   reached_from(road.piece_at(from), from, pace, ms * 1000, road)

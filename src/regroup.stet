@@ -1,8 +1,10 @@
 // Where the front should wait, and for how long.
 import ./column { Column, Placed }
+import ./driving
+import ./road { Road }
 import ./route { Stop }
 import ./track
-import ./units { Metres, MovingSpeed }
+import ./units { Metres }
 
 // The nearest stop that will do, since that's where the convoy is whole again soonest.
 pub fn recommend(stops: [Stop], column: Column) -> Stop? {
@@ -37,18 +39,17 @@ pub data Wait {
   doubtful: List<Text>,
 }
 
-pub fn wait_at(place: Metres, column: Column, planned_speed: MovingSpeed) -> Wait {
+pub fn wait_at(place: Metres, column: Column, road: Road) -> Wait {
   require not column.placed.is_empty()
 
   // **The wait.** It lasts until every truck with a position is due, and no longer.
-  claim result.length >= 0s
-    and result.leader_due_in == due_in(column.placed[0], place, planned_speed)
+  claim result.length >= 0s and result.leader_due_in == due_in(column.placed[0], place, road)
   claim every truck in column.placed {
-    due_in(truck, place, planned_speed) <= result.leader_due_in + result.length
+    due_in(truck, place, road) <= result.leader_due_in + result.length
   }
 
   claim result.last_truck < column.placed.size
-    and due_in(column.placed[result.last_truck], place, planned_speed)
+    and due_in(column.placed[result.last_truck], place, road)
       == result.leader_due_in + result.length
 
   // A truck with no position can't be waited out, so it has to be named.
@@ -67,7 +68,7 @@ pub fn wait_at(place: Metres, column: Column, planned_speed: MovingSpeed) -> Wai
     }
   }
 
-  due = column.placed.map(truck => due_in(truck, place, planned_speed))
+  due = column.placed.map(truck => due_in(truck, place, road))
 
   // Of several that are due together, the rearmost is the last.
   var last_truck: Size = 0
@@ -89,30 +90,23 @@ spec fn may_be_held_up(truck: Placed, place: Int) -> Bool {
   (truck.fix.pace is :stopped or truck.is_silent) and place - truck.fix.last_report.value > 200
 }
 
-// A truck that's stopped is taken to set off now, at the planned speed.
-fn due_in(truck: Placed, place: Metres, planned_speed: MovingSpeed) -> Duration {
-  // It's time enough for a moving truck to get within parking distance, at its own pace.
+// A truck that's stopped is taken to set off now, at the planned speeds.
+fn due_in(truck: Placed, place: Metres, road: Road) -> Duration {
+  // With no slow road, it's time enough for a moving truck to get within parking distance, at its
+  // own pace.
   claim result >= 0s
-  claim if truck.fix.pace is :moving(own, _) {
+  claim if road.changes.is_empty() and truck.fix.pace is :moving(own, share) and share == own {
     own * result.ms() >= (place - track.parking_distance - truck.fix.position) * 3_600_000
   }
 
   // A truck within 200 m is there. Any other is due in the millisecond that it gets to the place.
   claim (result == 0s) == (place - truck.fix.position <= 200)
   claim if result > 0s {
-    match truck.fix.pace {
-      :moving(own, _) => is_time_to_drive(result, place - truck.fix.position, own)
-      :stopped | :assumed => is_time_to_drive(result, place - truck.fix.position, planned_speed)
-    }
+    driving.is_time_to(result, place, truck.fix.position, truck.fix.pace, road)
   }
 
   if track.has_reached(truck.fix.position, place) { return 0s }
-  speed = if truck.fix.pace is :moving(own, _) { own } else { planned_speed }
-  track.driving_time(place - truck.fix.position, speed)
-}
-
-spec fn is_time_to_drive(time: Duration, metres: Int, metres_an_hour: Int) -> Bool {
-  metres_an_hour * (time.ms() - 1) < metres * 3_600_000 <= metres_an_hour * time.ms()
+  driving.time_to(place, truck.fix.position, truck.fix.pace, road)
 }
 
 fn is_doubtful(truck: Placed, place: Metres) -> Bool {

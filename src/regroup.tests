@@ -8,7 +8,7 @@ fn place_after(lines: [Str], now: Int) -> Text {
 }
 
 fn wait_at_well(lines: [Str], now: Int) -> Wait {
-  wait_at(30_000, column_after(lines, now), 30_000)
+  wait_at(30_000, column_after(lines, now), Road.new(30_000))
 }
 
 test "a stop without room for every truck is passed over, even if some have never reported" {
@@ -64,6 +64,6 @@ test "the leader isn't named as a doubt, though it's stopped or silent" {
 test "a truck with no pace of its own is due at the planned speed, whatever that is" {
   bravo = each("0 Bravo 10 km", "5 Bravo 10 km")
   column = column_after([bravo, "6 Bravo 10 km", "0 Alpha 20 km", "6 Alpha 24 km"], 6)
-  expect wait_at(30_000, column, 20_000) is Wait { last_truck: 1, .. }
-  expect wait_at(30_000, column, 20_000).length == 1h - 9m
+  expect wait_at(30_000, column, Road.new(20_000)) is Wait { last_truck: 1, .. }
+  expect wait_at(30_000, column, Road.new(20_000)).length == 1h - 9m
 }

@@ -4,6 +4,7 @@ import ./convoy { Convoy }
 import ./hold { Hold }
 import ./radio { Link }
 import ./regroup { Wait }
+import ./road { Road }
 import ./route { Stop }
 
 pub type Advice = no_reports | no_place | regroup(Stop, Wait) | holding(Stop, Wait)
@@ -17,6 +18,7 @@ pub fn Advice.stop(self) -> Stop? {
 
 // `links` has an item for each of the column's placed trucks, and `pace_setter` is one's index.
 pub data Situation {
+  road: Road,
   column: Column,
   links: List<Link?>,
   pace_setter: Size?,
@@ -26,6 +28,7 @@ pub data Situation {
 }
 
 pub fn Situation.at(convoy: Convoy, moment: Moment) -> Situation {
+  claim identical(result.road, convoy.road_at(moment))
   claim identical(result.column, Column.at(convoy, moment))
   claim result.links.size == result.column.placed.size
     and radio.are_right(result.links, result.column.placed, convoy.route.radio_range)
@@ -59,7 +62,7 @@ pub fn Situation.at(convoy: Convoy, moment: Moment) -> Situation {
   }
 
   claim if result.advice is :regroup(stop, wait) | :holding(stop, wait) {
-    wait == regroup.wait_at(stop.at, result.column, convoy.route.planned_speed)
+    wait == regroup.wait_at(stop.at, result.column, result.road)
   }
 
   claim if result.advice is :holding(stop, _) {
@@ -82,25 +85,27 @@ pub fn Situation.at(convoy: Convoy, moment: Moment) -> Situation {
   claim result.removed == convoy.removed(moment)
   claim (result.advice is :no_reports) == result.column.placed.is_empty()
 
+  road = convoy.road_at(moment)
   column = Column.at(convoy, moment)
   Situation {
     links: radio.links(column, convoy.route.radio_range),
     pace_setter: column.pace_setter(hold.goal(convoy, moment)),
     removed: convoy.removed(moment),
     hold: Hold.at(convoy, moment),
-    advice: advise(convoy, column),
+    advice: advise(convoy, column, road),
+    road,
     column,
   }
 }
 
-fn advise(convoy: Convoy, column: Column) -> Advice {
+fn advise(convoy: Convoy, column: Column, road: Road) -> Advice {
   if column.placed.is_empty() { return :no_reports }
   if hold.stop_in_force(convoy, column.moment) is some(held) {
-    return :holding(held, regroup.wait_at(held.at, column, convoy.route.planned_speed))
+    return :holding(held, regroup.wait_at(held.at, column, road))
   }
 
   stop = regroup.recommend(convoy.route.stops, column) else return :no_place
-  :regroup(stop, regroup.wait_at(stop.at, column, convoy.route.planned_speed))
+  :regroup(stop, regroup.wait_at(stop.at, column, road))
 }
 
 // The convoy is only `together` when every truck is heard. With one group and a truck that isn't,

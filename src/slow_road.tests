@@ -50,6 +50,7 @@ fn Display.says(self, text: Str) -> Bool {
 test "a truck that climbs as planned isn't blamed for the pace" {
   shown = shown_at(0, drove("Alpha", "13", "14") + drove("Bravo", "9", "10.5"))
   expect shown.says("Bravo sets the pace, at 18 km/h.") and shown.pace("Alpha") == "12 km/h"
+  expect shown.says("Alpha gets there in ~24 min, and waits ~18 min for Bravo, until ~08:42.")
 }
 
 test "of two with the same share, the one in front sets the pace, however the division comes out" {
@@ -109,4 +110,37 @@ test "whether a truck had been level goes by the road as it's known now" {
 test "a silent truck that waits at a hold stays ahead of one that reports from just short of it" {
   lines = drove("Alpha", "27", "29.5") + ["-4 hold at 30 km", "20 Bravo 29.9 km", "21 hold lifted"]
   expect shown_at(23, lines).position("Alpha") == "~31.0 km"
+}
+
+test "the wait allows for a climb that's still to come" {
+  expect shown_at(0, drove("Alpha", "7.5", "10") + drove("Bravo", "6.5", "9")).says(
+    "Well, km 20.0, with room for 10. Alpha gets there in ~38 min, and waits ~2 min for Bravo, until ~08:40."
+  )
+}
+
+test "the wait allows for the good road beyond a climb" {
+  expect shown_at(0, drove("Alpha", "16", "17") + drove("Bravo", "13", "13.5"))
+    .says("Alpha gets there in ~9 min, and waits ~44 min for Bravo, until ~08:53.")
+}
+
+test "a quick climber isn't taken to speed, nor a crawler to crawl more slowly still" {
+  expect shown_at(0, drove("Alpha", "14", "16") + drove("Bravo", "9.5", "10"))
+    .says("Alpha gets there in ~9 min, and waits ~1 h 31 min for Bravo, until ~09:40.")
+}
+
+test "a share is measured across the foot of a climb, and a truck with no pace keeps to the plan" {
+  shown = shown_at(0, drove("Alpha", "10", "12.2") + ["0 Bravo 12 km"])
+  expect shown.pace("Alpha") == "26 km/h"
+  expect shown.says("Alpha gets there in ~33 min, and waits ~1 min for Bravo")
+}
+
+test "a stopped truck is taken to set off at the planned speed of each piece" {
+  expect shown_at(0, drove("Alpha", "10", "10")).says("Alpha gets there in ~38 min.")
+}
+
+test "sevenths of a millisecond that add up to whole minutes don't make it a minute more" {
+  // At 21 km/h, it's 5 km to the foot and 2 km from the top, with 30 minutes between.
+  lines = drove("Alpha", "5.25", "7")
+  expect shown_at(0, lines).says("Alpha gets there in ~50 min.")
+  expect shown_at(50, lines).truck("Alpha").fix.position == 20_000
 }

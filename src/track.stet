@@ -382,8 +382,3 @@ fn baseline(report: Report, reports: Timeline<Metres>) -> Report? {
 fn average_speed(from: Report, to: Report) -> Int {
   (to.value - from.value) * 3_600_000 / (to.time - from.time).ms()
 }
-
-// Rounds up to a whole millisecond.
-pub fn driving_time(distance: Metres, speed: MovingSpeed) -> Duration {
-  Duration.from_ms((distance * 3_600_000).ceil_div(speed))
-}

@@ -1,6 +1,6 @@
 import ./entry { Entry, Event }
 import ./samples { convoy_after, minute }
-import ./scenes { Scene }
+import ./scenes { Scene, SlowLines }
 
 fn column_after(lines: [Str], now: Int) -> Column { Column.at(convoy_after(lines), minute(now)) }
 
@@ -137,7 +137,19 @@ fn expect_none_further(after: Column, before: Column, by_more_than: Int = 0) {
 
 // This compares the screen for one second, before the order is given and after.
 test "lifting or replacing a hold never moves a truck forward in that second" (scene: Scene) {
-  convoy = convoy_after(scene.lines().map(line => line[..]))
+  expect_no_leap_as_holds_end(convoy_after(scene.lines().map(line => line[..])))
+}
+
+test "nor does it on slow road" (scene: Scene, slow: SlowLines) {
+  expect_no_leap_as_holds_end(on_slow_road(scene, slow))
+}
+
+fn on_slow_road(scene: Scene, slow: SlowLines) -> Convoy {
+  lines = scene.lines() + slow.map(given => given.line())
+  convoy_after(lines.map(line => line[..]))
+}
+
+fn expect_no_leap_as_holds_end(convoy: Convoy) {
   orders: List<Event> = [:hold_lifted, :hold(20_000), :hold(30_000), :hold(60_000)]
   for now in 0..=40 {
     time = minute(now) + 30s
@@ -156,6 +168,18 @@ test "a truck falling silent never moves another one forward" (scene: Scene) {
   for now in 10..=40 {
     before = Column.at(convoy, minute(now))
     fastest = before.placed.map(truck => Int(truck.fix.pace.measured() else 30_000)).max() else 0
+    after = Column.at(convoy, minute(now) + 1s)
+    expect_none_further(after, before, by_more_than: fastest.ceil_div(3600))
+  }
+}
+
+// A truck that climbed slowly may be doing the route's speed by now.
+test "nor does one that falls silent on slow road" (scene: Scene, slow: SlowLines) {
+  convoy = on_slow_road(scene, slow)
+  for now in 10..=40 {
+    before = Column.at(convoy, minute(now))
+    paces = before.placed.filter_map(truck => truck.fix.pace.measured())
+    fastest = max(paces.max() else 0, 30_000)
     after = Column.at(convoy, minute(now) + 1s)
     expect_none_further(after, before, by_more_than: fastest.ceil_div(3600))
   }

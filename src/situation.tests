@@ -1,9 +1,9 @@
 // Compares the whole situation with a slow model, which works straight from the list of entries by
 // the rules in README.md, and shares no code with the program.
 import ./samples { convoy_after, minute }
-import ./scenes { Deed, Minute, Scene, Sign, Step }
+import ./scenes { Deed, Minute, Scene, Sign, SlowLine, SlowLines, Step }
 
-type Model { steps: List<Step>, now: Int }
+type Model { steps: List<Step>, slow: List<SlowLine>, now: Int }
 
 // Goes through the minutes so far, and through each one's steps in the order they were written.
 fn Model.is_on(self, at_first: Bool, switch: fn(Step) -> Bool?) -> Bool {
@@ -65,7 +65,7 @@ fn Model.let_go_from(self, time: Int) -> Int? {
     step.time == time and step.deed is :hold | :hold_at_ford | :hold_at_quarry | :lift
   })
 
-  if is_ended { Model { steps: @steps, now: time - 1 }.held_at() } else { none }
+  if is_ended { Model { ..self, now: time - 1 }.held_at() } else { none }
 }
 
 fn Model.is_heard(self, sign: Sign) -> Bool {
@@ -92,21 +92,76 @@ fn Model.pace(self, sign: Sign, by: Int) -> Int? {
   (metres - earlier_metres) * 60 / (time - earlier_time)
 }
 
-fn Model.speed(self, sign: Sign, by: Int) -> Int { @pace(sign, by) else 30_000 }
+fn Model.planned(self, place: Int) -> Int { scenes.planned_at(@slow, @now, place) }
 
-// Drives the truck on from its report a minute at a time, in sixtieths of a metre, until `at`. Each
-// hold that has ended by `as_of` puts it back to where it was held.
-fn Model.reckoned(self, sign: Sign, at: Int, as_of: Int) -> Int? {
-  (time, metres) = try @last_report(sign, at)
-  var sixtieths = metres * 60, speed = @speed(sign, at)
-  for next in time + 1..=as_of {
-    if next <= at { sixtieths += speed }
-    if @let_go_from(next) is some(stop) and metres <= stop + 200 {
-      sixtieths = min(sixtieths, max(metres, stop) * 60)
+// The next place where the planned speed is different, or else `limit`.
+fn Model.piece_end(self, place: Int, limit: Int) -> Int {
+  var end = limit
+  for line in @slow {
+    for edge in [line.from * 1000, (line.from + line.km) * 1000] {
+      if place < edge < end and @planned(edge) != @planned(place) { end = edge }
     }
   }
 
-  max(metres, min(@held_at() else 100_000, sixtieths / 60))
+  end
+}
+
+// As metres an hour on good road. The planned time is exact, in 168ths of a 30,000th of an hour.
+fn Model.share(self, sign: Sign, by: Int) -> Int? {
+  if (try @pace(sign, by)) == 0 { return 0 }
+  (time, metres) = try @last_report(sign, by)
+  var (earlier_time, place) = try @last_report(sign, time - 3)
+  var planned_time = 0
+  while place < metres {
+    end = @piece_end(place, metres)
+    planned_time += (end - place) * 168 * 30_000 / @planned(place)
+    place = end
+  }
+
+  planned_time * 60 / (168 * (time - earlier_time))
+}
+
+// The measured pace and the share of a truck that's moving.
+fn Model.gait(self, sign: Sign, by: Int) -> (Int, Int)? {
+  pace = try @pace(sign, by)
+  if pace == 0 { none } else { (pace, try @share(sign, by)) }
+}
+
+fn Model.speed(self, gait: (Int, Int)?, place: Int) -> Int {
+  planned = @planned(place)
+  (pace, share) = gait else return planned
+  [pace, planned, (share * planned).ceil_div(30_000)].sorted()[1]
+}
+
+fn Model.drive(self, gait: (Int, Int)?, from: Int, minutes: Int) -> Int {
+  var place = from, micros = minutes * 60_000_000
+  while place < 100_000 {
+    (end, speed) = (@piece_end(place, 100_000), @speed(gait, place))
+    metres = speed * micros / 3_600_000_000
+    if place + metres < end { return place + metres }
+    micros -= (end - place) * 3_600_000_000 / speed
+    place = end
+  }
+
+  place
+}
+
+// Drives the truck on from its report until `at`. Each hold that has ended by `as_of` puts it back
+// to where it was held, if it had got that far, and it starts again from there.
+fn Model.reckoned(self, sign: Sign, at: Int, as_of: Int) -> Int? {
+  (time, metres) = try @last_report(sign, at)
+  if @stands(sign, at) { return metres }
+  gait = @gait(sign, at)
+  var start = metres, started = time
+  for next in time + 1..=as_of {
+    if @let_go_from(next) is some(stop)
+        and metres <= stop + 200
+        and @drive(gait, start, min(next, at) - started) >= max(metres, stop) {
+      (start, started) = (max(metres, stop), min(next, at))
+    }
+  }
+
+  max(metres, min(@held_at() else 100_000, @drive(gait, start, at - started)))
 }
 
 fn Model.position(self, sign: Sign) -> Int? {
@@ -170,17 +225,26 @@ fn Model.place(self) -> Int? {
 }
 
 fn Model.ms_to(self, sign: Sign, place: Int) -> Int? {
-  left = place - try @position(sign)
-  speed = if @speed(sign, @now) == 0 { 30_000 } else { @speed(sign, @now) }
-  if left <= 200 { 0 } else { (left * 3_600_000).ceil_div(speed) }
+  var position = try @position(sign), micros = 0
+  if place - position <= 200 { return 0 }
+  gait = @gait(sign, @now)
+  loop {
+    (end, speed) = (@piece_end(position, place), @speed(gait, position))
+    if end == place {
+      return (micros * speed + (end - position) * 3_600_000_000).ceil_div(speed * 1000)
+    }
+
+    micros += (end - position) * 3_600_000_000 / speed
+    position = end
+  }
 }
 
 // `order` is the column's, from the front.
 fn Model.pace_setter(self, order: [Sign]) -> Sign? {
   goal = @held_at() else 100_000
   driving = order.filter(sign => @position(sign) is some(metres) and goal - metres > 200)
-  least = try driving.filter_map(sign => @pace(sign, @now)).min()
-  driving.first_where(sign => @pace(sign, @now) == some(least))
+  least = try driving.filter_map(sign => @share(sign, @now)).min()
+  driving.first_where(sign => @share(sign, @now) == some(least))
 }
 
 // In the order of their call signs.
@@ -217,9 +281,14 @@ test "it agrees as holds come and go" (scene: Scene, orders: Orders) {
   for at in [15, 30, 45] { expect_agreement(scene.steps() + steps, at) }
 }
 
-fn expect_agreement(steps: List<Step>, at: Int) {
-  model = Model { steps, now: at }
-  lines = steps.map(step => step.line())
+test "it agrees where the road is slow" (scene: Scene, orders: Orders, slow: SlowLines) {
+  steps = orders.map(((time, order)) => Step { time, sign: :alpha, deed: deed_for(order) })
+  for at in [8, 15, 30, 45] { expect_agreement(scene.steps() + steps, at, slow) }
+}
+
+fn expect_agreement(steps: List<Step>, at: Int, slow: [SlowLine] = []) {
+  model = Model { steps, slow, now: at }
+  lines = steps.map(step => step.line()) + slow.map(given => given.line())
   now = Situation.at(convoy_after(lines.map(line => line[..])), minute(at))
   signs = now.column.placed.map(truck => sign_of(truck.name))
 
@@ -231,6 +300,7 @@ fn expect_agreement(steps: List<Step>, at: Int) {
   for index, truck in now.column.placed {
     expect model.position(signs[index]) == some(truck.fix.position)
     expect truck.fix.pace.measured().map(speed => Int(speed)) == model.pace(signs[index], at)
+    expect truck.fix.pace.share().map(share => Int(share)) == model.share(signs[index], at)
     expect truck.is_silent != model.is_heard(signs[index])
     expect truck.fix.is_estimate == (model.last_report(signs[index], at)?.0 != some(at))
     for other, link in now.links {

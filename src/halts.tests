@@ -46,11 +46,11 @@ fn Display.truck(self, name: Str) -> Placed {
 
 fn Display.position(self, name: Str) -> Text { wording.position(@truck(name)) }
 
-fn Display.pace(self, name: Str) -> Text { wording.pace(@truck(name).fix.pace, @route) }
+fn Display.pace(self, name: Str) -> Text { wording.pace(@truck(name).fix, @now.road) }
 
 fn Display.says(self, text: Str) -> Bool {
   advice = wording.advice(@now, @route, Zone.new_utc())
-  "{wording.length_and_pace(@now, @route)} {advice.join(" ")}".contains(text)
+  "{wording.length_and_pace(@now)} {advice.join(" ")}".contains(text)
 }
 
 test "in the example, a truck that has just pulled out doesn't keep the front waiting for hours" {

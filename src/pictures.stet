@@ -36,6 +36,10 @@ pub fn draw_route(edit frame: Frame, now: Situation, route: Route) {
   draw_line(edit frame, 0, 0, scale.last_column, "─", styles.faint)
   frame.put(scale.last_column + 1, 0, "┤ {(route.length + 500) / 1000} km", styles.faint)
 
+  for slow in now.road.slow() {
+    draw_line(edit frame, 0, scale.column(slow.from), scale.column(slow.to - 1), "≈", styles.plain)
+  }
+
   chosen = now.advice.stop()
   for stop in route.stops {
     mark = if stop.room < now.column.head_count() { "×" } else { "◇" }

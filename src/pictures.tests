@@ -25,6 +25,19 @@ test "a stop with room for exactly the head count has room" {
   expect route_picture(["0 Alpha 40 km"], 0)[0].starts_with("──────────×────◇────●")
 }
 
+test "slow road is drawn however short, but not over a truck or a stop" {
+  lines: List<Str> = [
+    "0 Alpha 24 km",
+    "0 slow from 16 km to 34 km at 12 km/h",
+    "0 slow from 50 km to 50.001 km at 29 km/h",
+    "0 slow from 58 km to 63 km at 12 km/h",
+    "0 slow from 99.999 km to 100 km at 1 km/h",
+    "1 slow from 80 km to 90 km at 1 km/h",
+  ]
+
+  expect route_picture(lines, 0)[0] == "────────≈≈×≈●≈≈◆≈≈───────≈───≈◇≈──────────────────≈┤ 100 km"
+}
+
 test "the close-up shows the links, and where they're broken" {
   expect column_picture(["0 Alpha 9 km", "2 Bravo 7 km", "2 Charlie 0 km"], 2) == [
     "Charlie                     Bravo       Alpha",

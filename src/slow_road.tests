@@ -40,11 +40,11 @@ fn Display.truck(self, name: Str) -> Placed {
 
 fn Display.position(self, name: Str) -> Text { wording.position(@truck(name)) }
 
-fn Display.pace(self, name: Str) -> Text { wording.pace(@truck(name).fix.pace, @route) }
+fn Display.pace(self, name: Str) -> Text { wording.pace(@truck(name).fix, @now.road) }
 
 fn Display.says(self, text: Str) -> Bool {
   advice = wording.advice(@now, @route, Zone.new_utc())
-  "{wording.length_and_pace(@now, @route)} {advice.join(" ")}".contains(text)
+  "{wording.length_and_pace(@now)} {advice.join(" ")}".contains(text)
 }
 
 test "a truck that climbs as planned isn't blamed for the pace" {
@@ -130,7 +130,7 @@ test "a quick climber isn't taken to speed, nor a crawler to crawl more slowly s
 
 test "a share is measured across the foot of a climb, and a truck with no pace keeps to the plan" {
   shown = shown_at(0, drove("Alpha", "10", "12.2") + ["0 Bravo 12 km"])
-  expect shown.pace("Alpha") == "26 km/h"
+  expect shown.pace("Alpha") == "26 km/h" and shown.pace("Bravo") == "(12 km/h)"
   expect shown.says("Alpha gets there in ~33 min, and waits ~1 min for Bravo")
 }
 
@@ -143,4 +143,13 @@ test "sevenths of a millisecond that add up to whole minutes don't make it a min
   lines = drove("Alpha", "5.25", "7")
   expect shown_at(0, lines).says("Alpha gets there in ~50 min.")
   expect shown_at(50, lines).truck("Alpha").fix.position == 20_000
+}
+
+test "a pace in brackets is for where the truck is shown, and not where it reported" {
+  expect [0, 2, 31, 32].map(now => shown_at(now, ["0 Alpha 11 km"]).pace("Alpha"))
+    == ["(30 km/h)", "(12 km/h)", "(12 km/h)", "(30 km/h)"]
+
+  // Alpha would be over the top by now, but it's silent, and stays behind Bravo.
+  expect shown_at(40, ["0 Alpha 11 km", "0 Bravo 12 km", "40 Bravo 14 km"]).pace("Alpha")
+    == "(12 km/h)"
 }

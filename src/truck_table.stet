@@ -82,7 +82,7 @@ fn placed_cell(app: App, row: Size, field: Field) -> Run {
     :pace => {
       is_setter = now.pace_setter == some(row)
       Run {
-        text: (if is_setter { "» " } else { "" }) + wording.pace(truck.fix.pace, app.route()),
+        text: (if is_setter { "» " } else { "" }) + wording.pace(truck.fix, now.road),
         style: Style { ..style, bold: is_setter },
       }
     }

@@ -105,7 +105,7 @@ fn summary(app: App) {
       Run { text: " Radios reach {units.exact_km(app.route().radio_range)} km." },
     ])
 
-    ui.text(wording.length_and_pace(app.situation, app.route()))
+    ui.text(wording.length_and_pace(app.situation))
   })
 }
 
@@ -138,14 +138,15 @@ fn advice(app: App) {
   )
 }
 
-const marks: [(Str, Str); 10] = [
+const marks: [(Str, Str); 11] = [
   ("●", "a position that was reported for this very second"),
   ("○ ~", "an estimate, from the last report and the pace"),
   ("?", "a silent truck, which isn't counted on to relay"),
   ("━", "a radio link, yellow when it's nearly at its limit"),
   ("✕", "a gap that the radios can't cover"),
   ("»", "the truck that sets the pace"),
-  ("(30 km/h)", "the planned speed, until a pace can be measured"),
+  ("(30 km/h)", "the planned speed there, until a pace is measured"),
+  ("≈", "slow road, where the planned speed is lower"),
   ("◆", "the place to regroup"),
   ("◇ ×", "a stop with room for every truck, and one without"),
   ("Ford (3)", "a stop, and how many trucks it has room for"),

@@ -423,6 +423,8 @@ test "the legend opens and closes, and all the keys are listed" {
   expect desk.shows("r report w withdraw h lift hold a add x remove ? legend q quit")
   desk.press("?")
   expect desk.shows("○ ~ an estimate, from the last report and the pace")
+  expect desk.shows("≈ slow road, where the planned speed is lower")
+    and desk.shows("Esc closes this.")
   desk.press(each(escape, "?"))
   expect not desk.shows("What the marks mean")
 }

@@ -2,9 +2,10 @@
 import zone { Zone }
 import ./column { Placed }
 import ./regroup { Wait }
+import ./road { Road }
 import ./route { Route, Stop }
 import ./situation { Situation }
-import ./track { Pace }
+import ./track { Fix }
 import ./units { Metres }
 
 // To the nearest 100 m.
@@ -29,9 +30,9 @@ pub fn age(time: Duration) -> Text {
   if time < 1m { "{time.seconds()} s" } else { span(time.round_down(1m)) }
 }
 
-pub fn pace(of: Pace, route: Route) -> Text {
-  match of {
-    :assumed => "({km_per_hour(route.planned_speed)})"
+pub fn pace(fix: Fix, road: Road) -> Text {
+  match fix.pace {
+    :assumed => "({km_per_hour(road.speed_at(fix.position))})"
     :stopped => "stopped"
     :moving(speed, _) => km_per_hour(speed)
   }
@@ -58,7 +59,7 @@ pub fn head_count(now: Situation) -> Text {
   text
 }
 
-pub fn length_and_pace(now: Situation, route: Route) -> Text {
+pub fn length_and_pace(now: Situation) -> Text {
   claim if now.column.placed.any(truck => truck.fix.is_estimate) {
     result.starts_with("The column is ~")
   }
@@ -72,7 +73,7 @@ pub fn length_and_pace(now: Situation, route: Route) -> Text {
     return "{column} {setter.name} sets the pace, at a standstill{when}."
   }
 
-  "{column} {setter.name} sets the pace, at {pace(setter.fix.pace, route)}{when}."
+  "{column} {setter.name} sets the pace, at {pace(setter.fix, now.road)}{when}."
 }
 
 // The first line is a headline.

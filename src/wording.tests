@@ -102,13 +102,13 @@ test "it says so when there's nowhere to go, or nothing to go on" {
 test "a leader that has stopped isn't taken for one that's on its way" {
   lines: List<Text> = ["0 Alpha 5 km", "5 Alpha 5 km"]
   expect advice_after(lines, 5)[1] == "If it sets off now, Alpha gets there in ~50 min."
-  expect length_and_pace(situation_after(lines, 30), sample_route())
+  expect length_and_pace(situation_after(lines, 30))
     .ends_with("Alpha sets the pace, at a standstill when last heard.")
 }
 
 test "the length is marked once it rests on an estimate" {
-  expect length_and_pace(situation_after(moving, 0), sample_route()) == "The column is 9.0 km long."
-  expect length_and_pace(situation_after(moving + ["6 Charlie 9 km"], 6), sample_route())
+  expect length_and_pace(situation_after(moving, 0)) == "The column is 9.0 km long."
+  expect length_and_pace(situation_after(moving + ["6 Charlie 9 km"], 6))
     == "The column is ~10.0 km long. Charlie sets the pace, at 20 km/h."
 }
 

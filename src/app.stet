@@ -7,6 +7,7 @@ import ./logbook { Logbook }
 import ./replay { Replay }
 import ./route { Route, Stop }
 import ./situation { Situation }
+import ./stretch { Stretch }
 import ./track { Report }
 import ./typed_report
 
@@ -18,6 +19,7 @@ pub type Dialog =
   | add
   | hold(Stop)
   | lift_hold(Stop)
+  | slow
 
 type Refusal { reason: Text }
 
@@ -99,6 +101,8 @@ pub fn App.ask_to_remove(edit self) {
 
 pub fn App.ask_to_add(edit self) { @open(:add) }
 
+pub fn App.ask_about_slow_road(edit self) { @open(:slow) }
+
 pub fn App.ask_about_hold(edit self) {
   if @situation.hold is some(called) { return @open(:lift_hold(called.stop)) }
   if @situation.advice is :regroup(stop, _) { @open(:hold(stop)) }
@@ -146,7 +150,7 @@ fn App.answer(self, dialog: Dialog) -> Entry {
   claim if succeeds { @is_what_was_asked(result, dialog) }
 
   // A question that takes y is only refused if what it names has gone.
-  claim if dialog is not :report(_) | :add { fails == not @still_applies(dialog) }
+  claim if dialog is not :report(_) | :add | :slow { fails == not @still_applies(dialog) }
 
   // The convoy has driven on while the question was open, and others may have added to the log.
   (convoy, now) = (@logbook.contents.convoy, @situation.column.moment)
@@ -181,6 +185,7 @@ fn App.answer(self, dialog: Dialog) -> Entry {
 
       Entry { time: now, event: :hold_lifted }
     }
+    :slow => Entry { time: now, event: :slow(@typed_stretch()) }
   }
 }
 
@@ -194,7 +199,10 @@ spec fn App.is_what_was_asked(self, entry: Entry, dialog: Dialog) -> Bool {
     :truck(_, :added) => dialog is :add and is_now
     :hold(place) => dialog is :hold(stop) and stop.at == place and is_now
     :hold_lifted => dialog is :lift_hold(_) and is_now
-    :slow(_) => false
+    :slow(given) => dialog is :slow
+      and is_now
+      and given.to <= @route().length
+      and given.speed <= @route().planned_speed
   }
 }
 
@@ -206,7 +214,7 @@ spec fn App.still_applies(self, dialog: Dialog) -> Bool {
       convoy.trucks.get(unicode.name_key(name)) is some(truck) and truck.reports.items.has(report)
     :hold(stop) => @situation.advice.stop() == some(stop)
     :lift_hold(stop) => hold.called_stop(convoy, @situation.column.moment) == some(stop)
-    :report(_) | :remove(_) | :add => true
+    :report(_) | :remove(_) | :add | :slow => true
   }
 }
 
@@ -218,3 +226,13 @@ fn App.new_call_sign(self) -> Text {
 
   name
 }
+
+fn App.typed_stretch(self) -> Stretch {
+  [from, to, speed] = unicode.words(@typed)
+    else fail Refusal { reason: "Type three numbers: the start, the end and the speed." }
+  given = stretch.parse(from, to, speed) catch flaw { fail refusal_for(flaw) }
+  if given.flaw_on(@route()) is some(flaw) { fail refusal_for(flaw) }
+  given
+}
+
+fn refusal_for(flaw: stretch.Flaw) -> Refusal { Refusal { reason: "Not saved: {flaw.message}." } }

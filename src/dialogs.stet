@@ -2,11 +2,16 @@
 import extra/term_ui as ui
 import ./app { App }
 import ./styles
-import ./units
+import ./units { Metres }
+import ./wording
 
 const width: ui.Length = :fixed(58)
 
-pub fn show(edit app: App, now: Moment) {
+// The rows that the question about slow road needs besides its list, with two for a refusal.
+const rows_around_list = 9
+
+// `rows` is the height that there's room for.
+pub fn show(edit app: App, now: Moment, rows: Size) {
   dialog = app.dialog else return
   match dialog {
     :report(name) => ask_for_text(
@@ -45,6 +50,13 @@ pub fn show(edit app: App, now: Moment) {
       "Lift the hold at {stop.name}?",
       "Confirm once you've told the leader to drive on.",
     )
+    :slow => ask_for_text(
+      edit app,
+      now,
+      "Say where the road is slow",
+      "Its start and end in km, and its speed in km/h, as in 12 18 12. A speed of {units.exact_km(Metres(app.route().planned_speed))} clears it.",
+      wording.slow_road(app.situation.road, max(rows - rows_around_list, 1)),
+    )
   }
 }
 
@@ -58,9 +70,10 @@ fn ask_for_yes(edit app: App, now: Moment, title: Str, explanation: Str) {
   })
 }
 
-fn ask_for_text(edit app: App, now: Moment, title: Str, explanation: Str) {
+fn ask_for_text(edit app: App, now: Moment, title: Str, explanation: Str, list: [Text] = []) {
   ui.dialog("text", title, width: width, () => {
     ui.text(explanation)
+    for line in list { ui.label(line) }
     if ui.text_input("answer", edit app.typed) { app.confirm(now) }
     footer(edit app, "Enter saves it, and Esc cancels.")
   })

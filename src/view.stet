@@ -23,7 +23,10 @@ pub fn show(edit app: App, now: Moment) {
   }
 
   title_bar(app)
+  var free_rows: Size = 0
   ui.with_size((_, rows) => {
+    free_rows = rows
+
     // On a short screen, the table matters more than the pictures.
     is_tall = rows >= rows_for_pictures
     ui.column(height: :fill, gap: if is_tall { 1 } else { 0 }, padding: (1, 0), () => {
@@ -40,7 +43,7 @@ pub fn show(edit app: App, now: Moment) {
   if ui.is_pressed(:char('?'), help: "legend") { app.shows_legend = true }
   if ui.is_pressed(:char('q'), help: "quit") { ui.quit() }
   ui.key_help()
-  dialogs.show(edit app, now)
+  dialogs.show(edit app, now, free_rows)
   if app.shows_legend { legend(edit app) }
 }
 
@@ -56,6 +59,7 @@ fn log_keys(edit app: App) {
   if ui.is_pressed(:char('w'), help: "withdraw") { app.ask_to_withdraw() }
   hold_help = if app.situation.hold is none { "hold" } else { "lift hold" }
   if ui.is_pressed(:char('h'), help: hold_help) { app.ask_about_hold() }
+  if ui.is_pressed(:char('s'), help: "slow") { app.ask_about_slow_road() }
   if ui.is_pressed(:char('a'), help: "add") { app.ask_to_add() }
   if ui.is_pressed(:char('x'), help: "remove") { app.ask_to_remove() }
 }

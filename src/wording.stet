@@ -51,6 +51,23 @@ pub fn names(all: [Text]) -> Text {
   if all.size <= 3 { all.join(", ") } else { "{all[..2].join(", ")} and {all.size - 2} more" }
 }
 
+// A heading, and then at most `room` lines. The last of them counts what doesn't fit.
+pub fn slow_road(road: Road, room: Size) -> List<Text> {
+  require room > 0
+
+  all = road.slow()
+  if all.is_empty() { return ["No road is slow now."] }
+  shown = if all.size <= room { all.size } else { room - 1 }
+  var lines: List<Text> = ["Slow now:"]
+  for slow in all[..shown] {
+    (from, to) = (units.exact_km(slow.from), units.exact_km(slow.to))
+    lines.push("  km {from} to {to}, at {units.exact_km(slow.speed)} km/h")
+  }
+
+  if shown < all.size { lines.push("  and {all.size - shown} more") }
+  lines
+}
+
 pub fn head_count(now: Situation) -> Text {
   var text = now.column.head_count().with_noun("truck", "trucks")
   if not now.removed.is_empty() { text.add(" ({names(now.removed)} removed)") }

@@ -40,15 +40,17 @@ spec fn planned_time(road: Road, piece: Int, from: Int, to: Int) -> Int {
 }
 
 // A truck that has no pace to go by, or is stopped, drives at the planned speed.
-fn speed_on(piece: Size, pace: Pace, road: Road) -> MovingSpeed {
+inline fn speed_on(piece: Size, pace: Pace, road: Road) -> MovingSpeed {
   claim result == speed_for(road.planned_on(piece), pace, road.usual)
 
   planned = road.speed_of(piece)
   :moving(own, share) = pace else return planned
 
+  (slower, faster) = (min(own, planned), max(own, planned))
+  if planned == road.usual { return MovingSpeed(share.clamp(slower, faster)) }
+
   // The share was rounded down, so rounding up here gives a whole speed exactly.
-  scaled = (i128(share) * planned + road.usual - 1) / road.usual
-  MovingSpeed(scaled.clamp(min(own, planned), max(own, planned)))
+  MovingSpeed(((i128(share) * planned + road.usual - 1) / road.usual).clamp(slower, faster))
 }
 
 // **Driving.** The middle one of the measured pace, the planned speed and the share of that.
@@ -59,16 +61,28 @@ spec fn speed_for(planned: Int, pace: Pace, usual: MovingSpeed) -> Int {
 }
 
 // Where a truck gets to in that time. It ends at `limit`, unless it began beyond that.
-pub fn drive(from: Metres, pace: Pace, time: Duration, limit: Metres, road: Road) -> Metres {
+pub inline fn drive(from: Metres, pace: Pace, time: Duration, limit: Metres, road: Road) -> Metres {
   require time >= 0s
   claim result == max(from, min(reached(from, pace, time.ms(), road), limit))
 
   if from >= limit { return from }
+  if not road.changes.is_empty() { return drive_by_pieces(from, pace, time, limit, road) }
+
+  // This is asked for every pair of trucks, and a road with nothing slow needs no search.
+  speed = speed_on(0, pace, road)
+  if i128(speed) * time.ms() >= (limit - from) * 3_600_000 { return limit }
+  from + speed * time.ms() / 3_600_000
+}
+
+fn drive_by_pieces(from: Metres, pace: Pace, time: Duration, limit: Metres, road: Road) -> Metres {
+  require time >= 0s and from < limit
+  claim result == min(reached(from, pace, time.ms(), road), limit)
+
   var position = from, micros = time.ms() * 1000, piece = road.piece_at(from)
   loop {
     end = road.end_of(piece, limit)
     speed = speed_on(piece, pace, road)
-    if micros < ((end - position) * micros_an_hour).ceil_div(speed) {
+    if i128(speed) * micros < (end - position) * micros_an_hour {
       return position + speed * micros / micros_an_hour
     }
 

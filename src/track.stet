@@ -73,7 +73,14 @@ pub fn fix_at(
 }
 
 // Where the truck's own pace had taken it by `time`, given the holds that had ended by `as_of`.
-fn estimate(last: Report, pace: Pace, time: Moment, as_of: Moment, limits: Limits) -> Metres {
+// It's inline for `has_passed`, which may call it for each report of each pair of trucks.
+inline fn estimate(
+  last: Report,
+  pace: Pace,
+  time: Moment,
+  as_of: Moment,
+  limits: Limits,
+) -> Metres {
   claim result == reckoned(last, pace, time, as_of, limits)
 
   if pace is :stopped { return last.value }

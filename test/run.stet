@@ -53,6 +53,12 @@ fn small_convoy() {
     terminal.add("\x1b[B19.5\r".bytes)
     wait_for(terminal, edit screen, "TOGETHER")
     if not io.read_text("log").ends_with(" Bravo 19.5 km\n") { panic("the report wasn't saved") }
+
+    terminal.add("s30 40 10\r".bytes)
+    wait_for(terminal, edit screen, "≈≈≈")
+    terminal.add("s".bytes)
+    wait_for(terminal, edit screen, "km 30 to 40, at 10 km/h")
+    terminal.add("30 40 30\r".bytes)
   })
 }
 
@@ -69,6 +75,11 @@ fn huge_convoy() {
       if number % 2 == 1 and minute > 420 { continue }
       log.add("{now - 1m * (480 - minute)} {name} {number + minute} km\n")
     }
+  }
+
+  // The road is slow in 3,000 places, and each truck is due by way of all that are before the stop.
+  for km in 0..3000 {
+    log.add("{now - 1m} slow from {km} km to {km}.5 km at 20 km/h\n")
   }
 
   io.save("log", log)

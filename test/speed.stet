@@ -5,6 +5,7 @@ import /src/convoy { Convoy }
 import /src/entry { Entry }
 import /src/route
 import /src/situation { Situation }
+import /src/stretch { Stretch }
 import /src/units { Metres }
 
 const truck_count = 1000
@@ -76,6 +77,16 @@ fn fading(place: Int, second: Int) -> Int? {
   if second > 599 - place / 2 { none } else { place * 50 + second * 5 }
 }
 
+// Half of the first 100 km is slow, in a thousand stretches, and the last is logged first.
+fn with_slow_road(take convoy: Convoy) -> Convoy {
+  for number in reverse 0..1000 {
+    given = Stretch { from: number * 100, to: number * 100 + 50, speed: 12_000 }
+    convoy.apply(Entry { time: start, event: :slow(given) })
+  }
+
+  convoy
+}
+
 fn main() {
   all_heard = time_for(convoy_of((number, second) => some(number * 50 + second * 5)), 0)
   check("listed from the tail", convoy_of(falling_silent), all_heard)
@@ -87,4 +98,5 @@ fn main() {
 
   check("after a blackout", convoy_of(blackout), all_heard)
   check("with no contact", convoy_of(fading), all_heard, silent_count: truck_count)
+  check("on slow road", with_slow_road(convoy_of(falling_silent)), all_heard)
 }

@@ -1,4 +1,6 @@
 // How a truck's pace carries over from one piece of road to another.
+part driving_lemmas
+
 import ./road { Road }
 import ./track { Pace, Report }
 import ./units { Metres, MovingSpeed }
@@ -13,9 +15,18 @@ pub fn share(from: Report, to: Report, road: Road) -> Share {
   require from.value < to.value and (to.time - from.time).ms() > 0
   claim is_share(result, from, to, road)
 
+  // **No slow road.** The share is then the measured pace.
+  claim if road.changes.is_empty() {
+    result == (to.value - from.value) * 3_600_000 / (to.time - from.time).ms()
+  }
+
   // Each piece is rounded up, so that a share which is a whole number comes out exactly.
   var planned: i128 = 0, position = from.value, piece = road.piece_at(from.value)
   loop {
+    invariant position < to.value and road.ends_after(piece, position)
+    invariant planned + planned_time(road, piece, position, to.value)
+      == planned_time(road, road.piece_at(from.value), from.value, to.value)
+
     end = road.end_of(piece, to.value)
     speed = road.speed_of(piece)
     planned += (i128(end - position) * road.usual * 3_600_000 + speed - 1) / speed
@@ -43,6 +54,9 @@ spec fn planned_time(road: Road, piece: Int, from: Int, to: Int) -> Int {
 inline fn speed_on(piece: Size, pace: Pace, road: Road) -> MovingSpeed {
   claim result == speed_for(road.planned_on(piece), pace, road.usual)
 
+  // A truck that has kept to the plan is taken to go on doing so, whatever pace that came to.
+  claim if pace.share() == some(road.usual) { result == road.planned_on(piece) }
+
   planned = road.speed_of(piece)
   :moving(own, share) = pace else return planned
 
@@ -55,6 +69,12 @@ inline fn speed_on(piece: Size, pace: Pace, road: Road) -> MovingSpeed {
 
 // **Driving.** The middle one of the measured pace, the planned speed and the share of that.
 spec fn speed_for(planned: Int, pace: Pace, usual: MovingSpeed) -> Int {
+  claim if pace is :moving(own, _) {
+    min(own, planned) <= result <= max(own, planned)
+  } else {
+    result == planned
+  }
+
   :moving(own, share) = pace else return planned
   scaled = (share * planned).ceil_div(usual)
   own + planned + scaled - min(own, min(planned, scaled)) - max(own, max(planned, scaled))
@@ -64,6 +84,11 @@ spec fn speed_for(planned: Int, pace: Pace, usual: MovingSpeed) -> Int {
 pub inline fn drive(from: Metres, pace: Pace, time: Duration, limit: Metres, road: Road) -> Metres {
   require time >= 0s
   claim result == max(from, min(reached(from, pace, time.ms(), road), limit))
+
+  // **No slow road.** The truck then does its measured pace all the way.
+  claim if road.changes.is_empty() and pace is :moving(own, its_share) and its_share == own {
+    result == max(from, min(from + own * time.ms() / 3_600_000, limit))
+  }
 
   if from >= limit { return from }
   if not road.changes.is_empty() { return drive_by_pieces(from, pace, time, limit, road) }
@@ -80,6 +105,10 @@ fn drive_by_pieces(from: Metres, pace: Pace, time: Duration, limit: Metres, road
 
   var position = from, micros = time.ms() * 1000, piece = road.piece_at(from)
   loop {
+    invariant position < limit and micros >= 0 and road.ends_after(piece, position)
+    invariant reached_from(piece, position, pace, micros, road)
+      == reached(from, pace, time.ms(), road)
+
     end = road.end_of(piece, limit)
     speed = speed_on(piece, pace, road)
     if i128(speed) * micros < (end - position) * micros_an_hour {
@@ -101,11 +130,20 @@ pub fn time_to(place: Metres, from: Metres, pace: Pace, road: Road) -> Duration 
 
   var position = from, micros = 0, piece = road.piece_at(from)
   loop {
+    invariant position < place and road.ends_after(piece, position)
+    invariant 0 <= micros <= position * 3_600_000
+    invariant micros + micros_to(place, piece, position, pace, road)
+      == micros_to(place, road.piece_at(from), from, pace, road)
+
     end = road.end_of(piece, place)
     speed = speed_on(piece, pace, road)
     if end == place {
       micros += ((end - position) * micros_an_hour).ceil_div(speed)
-      return Duration.from_ms(micros.ceil_div(1000))
+      prove micros <= place * 3_600_000
+      ms = micros.ceil_div(1000)
+      proof arrives_on_time(place, road.piece_at(from), from, pace, ms * 1000, road)
+      proof arrives_on_time(place, road.piece_at(from), from, pace, (ms - 1) * 1000, road)
+      return Duration.from_ms(ms)
     }
 
     micros += (end - position) * micros_an_hour / speed
@@ -127,6 +165,7 @@ pub spec fn reached(from: Metres, pace: Pace, ms: Int, road: Road) -> Int {
 // `from` is on that piece. Each piece that's crossed takes a whole number of microseconds.
 spec fn reached_from(piece: Int, from: Int, pace: Pace, micros: Int, road: Road) -> Int {
   decreases road.changes.size - piece
+  claim if micros >= 0 and road.ends_after(piece, from) { result >= from }
 
   speed = speed_for(road.planned_on(piece), pace, road.usual)
   unchanged = from + speed * micros / 3_600_000_000
@@ -135,7 +174,8 @@ spec fn reached_from(piece: Int, from: Int, pace: Pace, micros: Int, road: Road)
   reached_from(piece + 1, next.at, pace, micros - (next.at - from) * 3_600_000_000 / speed, road)
 }
 
-// A quick test, for a truck whose speed on any piece is at most `fastest`.
+// A quick test of a truck's reach, on any road. `fastest` is at least its pace and the route's
+// speed.
 pub fn is_out_of_reach(distance: Metres, fastest: MovingSpeed, time: Duration) -> Bool {
-  distance * (micros_an_hour / fastest) > time.micros()
+  distance * (micros_an_hour / fastest) > time.ms() * 1000
 }

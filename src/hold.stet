@@ -129,6 +129,7 @@ pub proof fn ending_a_hold_moves_no_estimate_on(
     and last.value - stop.at <= 200
   require last.time <= moment
   require moment - 1s < moment  // It isn't the first moment that there is.
+  require limits(held, moment) returns _ and limits(ended, moment) returns _
 
   claim track.reckoned(last, pace, moment, moment, limits(ended, moment))
     <= track.reckoned(last, pace, moment, moment, limits(held, moment))
@@ -140,6 +141,7 @@ pub proof fn ending_a_hold_moves_no_estimate_on(
     prove is_release(release, ended, moment)
   }
 
+  prove identical(after.road, before.road)
   track.released_at_goal(last, pace, moment, before, after)
 }
 

@@ -71,6 +71,8 @@ fn Road.lay(edit self, given: Stretch) {
 }
 
 pub fn Road.piece_at(self, place: Metres) -> Size {
+  claim @ends_after(result, place) and @planned_on(result) == @planned_at(place)
+
   @changes.partition_point(change => change.at <= place)
 }
 
@@ -78,7 +80,16 @@ pub fn Road.speed_of(self, piece: Size) -> MovingSpeed {
   if piece == 0 { @usual } else { @changes[piece - 1].speed }
 }
 
-pub spec fn Road.planned_on(self, piece: Int) -> Int { @changes.get(piece - 1)?.speed else @usual }
+pub spec fn Road.planned_on(self, piece: Int) -> Int {
+  claim units.slowest_moving <= result <= @usual
+
+  @changes.get(piece - 1)?.speed else @usual
+}
+
+// The piece is one of the road's, and doesn't end at that place or before it.
+pub spec fn Road.ends_after(self, piece: Int, place: Int) -> Bool {
+  0 <= piece <= @changes.size and (piece == @changes.size or place < @changes[piece].at)
+}
 
 // Where the piece ends, for a truck that goes no further than `limit`.
 pub fn Road.end_of(self, piece: Size, limit: Metres) -> Metres {

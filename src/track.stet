@@ -136,7 +136,11 @@ pub fn is_as_far_as(
   if last.value >= place { return true }
   if limits.goal < place { return false }
   fastest = MovingSpeed(max(limits.road.usual, speed_up_to(last, reports) else 0))
-  if driving.is_out_of_reach(place - last.value, fastest, moment - last.time) { return false }
+  if driving.is_out_of_reach(place - last.value, fastest, moment - last.time) {
+    proof driving.stays_in_reach(last.value, place, (moment - last.time).ms(), fastest, limits.road)
+    return false
+  }
+
   pace = known.get_or_insert_by(last, () => pace_before(reports, last, holds, route, limits.road))
   estimate(last, pace, moment, moment, limits) >= place
 }
@@ -174,12 +178,20 @@ pub fn has_passed(
 
   var index = reports.items.partition_point(report => report.time <= last.time)
   while reports.items.get(index) is some(report) and report.time <= moment {
+    invariant every later in index..reports.items.size { reports.items[later].time > last.time }
     invariant every done in 0..index {
       not is_passing(reports.items[done], last, pace, moment, limits)
     }
 
     place = estimate(last, pace, report.time, moment, limits)
+    prove is_passing(reports.items[index], last, pace, moment, limits) == (report.value >= place)
     if report.value >= place { return true }
+    prove every later in index..reports.items.size {
+      reckoned(last, pace, reports.items[later].time, moment, limits) >= place
+    } by {
+      never_falls_back(last, pace, report.time, reports.items[later].time, moment, limits)
+    }
+
     index = if furthest[index] < place {
       furthest.partition_point(far => far < place)
     } else {
@@ -263,6 +275,37 @@ spec fn could_have_held(release: Release, last: Report, as_of: Moment) -> Bool {
 spec fn driven(from: Metres, pace: Pace, ms: Int, limits: Limits) -> Int {
   if pace is :stopped { return from }
   max(from, min(driving.reached(from, pace, ms, limits.road), limits.goal))
+}
+
+proof fn never_falls_back(
+  last: Report,
+  pace: Pace,
+  earlier: Moment,
+  later: Moment,
+  as_of: Moment,
+  limits: Limits,
+) {
+  require last.time <= earlier <= later
+  claim reckoned(last, pace, earlier, as_of, limits) <= reckoned(last, pace, later, as_of, limits)
+
+  driving.never_falls_back(
+    last.value,
+    pace,
+    (earlier - last.time).ms(),
+    (later - last.time).ms(),
+    limits.road,
+  )
+  prove every release in limits.releases.items {
+    resumed(release, last, pace, earlier, limits) <= resumed(release, last, pace, later, limits)
+  } by {
+    driving.never_falls_back(
+      max(last.value, release.value),
+      pace,
+      max((earlier - release.time).ms(), 0),
+      max((later - release.time).ms(), 0),
+      limits.road,
+    )
+  }
 }
 
 // A goal that turns into a release holds an estimate back just as far, in that second.

@@ -294,6 +294,7 @@ fn hold_back(edit placed: [Placed], convoy: Convoy, moment: Moment, limits: Limi
   }
 
   for index in 0..placed.size {
+    // Trucks are only ever moved back, so one that's settled stays settled.
     invariant every at, each in placed { is_moved_back(each, (old placed)[at]) }
     invariant every each in placed {
       if each.is_silent {

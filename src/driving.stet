@@ -30,7 +30,12 @@ pub fn share(from: Report, to: Report, road: Road) -> Share {
     end = road.end_of(piece, to.value)
     speed = road.speed_of(piece)
     planned += (i128(end - position) * road.usual * 3_600_000 + speed - 1) / speed
-    if end == to.value { return Share(planned / (to.time - from.time).ms()) }
+    if end == to.value {
+      // Saying so keeps the proof of the division quick.
+      prove planned == planned_time(road, road.piece_at(from.value), from.value, to.value)
+      return Share(planned / (to.time - from.time).ms())
+    }
+
     (position, piece) = (end, piece + 1)
   }
 }

@@ -22,9 +22,6 @@ proof fn arrives_on_time(place: Int, piece: Int, from: Int, pace: Pace, micros: 
     left = micros - (next.at - from) * 3_600_000_000 / speed
     if from + speed * micros / 3_600_000_000 >= next.at {
       arrives_on_time(place, piece + 1, next.at, pace, left, road)
-    } else {
-      prove left <= 0
-      prove micros_to(place, piece + 1, next.at, pace, road) > 0
     }
   }
 }
@@ -70,7 +67,4 @@ proof fn takes_time(place: Int, piece: Int, from: Int, pace: Pace, fastest: Int,
 proof fn piece_takes_time(metres: Int, speed: Int, fastest: Int) {
   require metres >= 0 and 0 < speed <= fastest
   claim metres * 3_600_000_000 / speed >= metres * (3_600_000_000 / fastest)
-
-  prove speed * (3_600_000_000 / fastest) <= 3_600_000_000
-  prove metres * (3_600_000_000 / fastest) * speed <= metres * 3_600_000_000
 }

@@ -138,10 +138,8 @@ pub proof fn ending_a_hold_moves_no_estimate_on(
   spec after = limits(ended, moment)
   prove every release in before.releases.items { after.releases.items.has(release) } by {
     is_same_before(held, ended, moment, release.time - 1s)
-    prove is_release(release, ended, moment)
   }
 
-  prove identical(after.road, before.road)
   track.released_at_goal(last, pace, moment, before, after)
 }
 

@@ -184,7 +184,6 @@ pub fn has_passed(
     }
 
     place = estimate(last, pace, report.time, moment, limits)
-    prove is_passing(reports.items[index], last, pace, moment, limits) == (report.value >= place)
     if report.value >= place { return true }
     prove every later in index..reports.items.size {
       reckoned(last, pace, reports.items[later].time, moment, limits) >= place

@@ -88,6 +88,8 @@ spec fn speed_for(planned: Int, pace: Pace, usual: MovingSpeed) -> Int {
 // Where a truck gets to in that time. It ends at `limit`, unless it began beyond that.
 pub inline fn drive(from: Metres, pace: Pace, time: Duration, limit: Metres, road: Road) -> Metres {
   require time >= 0s
+  claim result >= from
+  claim if time == 0s { result == from }
   claim result == max(from, min(reached(from, pace, time.ms(), road), limit))
 
   // **No slow road.** The truck then does its measured pace all the way.

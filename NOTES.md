@@ -1,7 +1,11 @@
 # Notes
 
 ## Open questions about the spec
-None.
+- **Should "within 200 m is at the stop" shrink on very slow road?** I kept it, so a truck is due now
+  once it's 200 m short. That's 24 seconds early at 30 km/h, but 12 minutes at 1 km/h.
+- **Should a truck that keeps to a plan of 1 or 2 km/h ever read as stopped?** Standing reports go by
+  measured speeds alone, so it can if its reports are rounded. It's then not estimated to move, and sets
+  the pace. I took that as rule 8's halt, and as within rule 11's rounding.
 
 ## Rules that must always hold
 1. The front is never sent to a place that the leader has already reached, or to one without room
@@ -22,7 +26,7 @@ None.
 11. A truck that keeps exactly to the planned speeds is estimated where it really is, and is due when
     it really arrives, to within rounding.
 12. With no slow road, every truck drives at its measured pace all the way, or at the route's `speed`
-    if it has none, and the slowest sets the pace. Slow road costs such a journey no time on a screen.
+    if it has none, and the slowest sets the pace. Such a screen is as quick as if slow road didn't exist.
 
 ## Other rules
 - A stretch of slow road includes its start, and not its end. Its start is before its end, its end is
@@ -43,7 +47,7 @@ None.
   cell that has any slow road, unless a truck or a stop is drawn there.
 - An estimate is the last report plus the driving since then. It ends at the route's end, or at a hold.
 - When a hold is lifted or replaced, an estimate that it had cut short drives on from where it was
-  held, from that second, at the same pace. That goes for every hold since the truck's last report,
+  held, from that second, with the same pace and share. That goes for every hold since the truck's last report,
   and for "as far as its own pace had taken it" below, which is never past a hold that has held the
   truck since, even one that was called later.
 - A hold holds nothing back in hindsight if it was void in its last second, which is the one before it

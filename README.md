@@ -38,13 +38,14 @@ It fits a terminal of 80 by 24. A replay runs at a minute each second, and chang
 | r, Enter or a number | Type its report: `12.5` for kilometres from the start, or `12.5 09:41` if it's late |
 | w | Withdraw its last report |
 | h | Hold the front at the recommended stop, or lift the hold |
+| s | Say where the road is slow: `12 18 12` for km 12 to 18 at 12 km/h |
 | x, a | Remove the truck from the head count, or add one |
 | Space, Left, Right | In a replay: pause, or skip five minutes |
 | ?, q | Explain the marks, or quit |
 
 ## The route
-`length`, `radio` and `trucks` are required. `speed` is assumed for a truck until its pace can be
-measured, and `silence` is how old its last report may be before it counts as silent. Their defaults
+`length`, `radio` and `trucks` are required. `speed` is the planned speed wherever the road isn't
+slow, and `silence` is how old a truck's last report may be before it counts as silent. Their defaults
 are below. A call sign is one word, and a stop's `room` is a number of trucks.
 
     route Port Amal to Keshi Camp
@@ -55,6 +56,7 @@ are below. A call sign is one word, and a stop's `room` is a number of trucks.
     trucks Alpha Bravo Charlie
     stop 22 km room 2 Ford
     stop 30 km room 10 Old Quarry
+    slow from 12 km to 18 km at 12 km/h
 
 ## The log
 What you type is added to the log, so a restart carries on where you were. A radio gateway or a second
@@ -68,6 +70,7 @@ files, a line that begins with # is a comment.
     2027-01-05T06:20:00Z Delta added
     2027-01-05T06:44:00Z hold at 30 km
     2027-01-05T07:40:00Z hold lifted
+    2027-01-05T07:45:00Z slow from 33 km to 35.5 km at 8 km/h
 
 `withdrawn` takes back the report that has the same time. `w` only takes back a truck's last report. To
 withdraw an older one, find its line in the log, and add a line with the same time and call sign and
@@ -80,15 +83,43 @@ backwards, or if it's within 200 m of a stop where a hold stood at the time.
 
 - A truck whose last report is a standing report is stopped, even after the hold is lifted.
 - If the report that its pace would be measured from is a standing report, or one since then is, its
-  pace isn't known yet. The planned speed is used, and shown in brackets, and it can't set the pace.
+  pace isn't known yet. It drives at the planned speeds, and can't set the pace. The one for where it's
+  shown is in brackets.
 - Every other pace is as measured, however slow. So a halt that leaves no standing report still reads
   as slow driving.
 - A crawl that's too slow for its reports to show counts as a halt. With exact reports, the limit is
   1 km/h. With reports to the nearest 100 m it's 2 km/h, and a slower truck may be shown by turns as
   stopped and at the planned speed.
 
+## Slow road
+The route can have any number of `slow` lines, and `s` adds one to the log on the way. A stretch includes
+its start and not its end, has to end on the route, and has a speed from 1 km/h to the route's `speed`.
+The route's picture draws it as ≈, and `s` lists the slow road that stands.
+
+The *planned speed* at a place is that of the last line that covers it: the route's in order, and then
+the log's by time. With none, it's `speed`, so giving that speed clears a stretch, or part of one. Each
+screen uses the road as it's known at that moment, even for earlier driving, so estimates may jump when
+a line comes into force.
+
+A truck's *share* is the planned time between the two reports that its pace is measured from, divided
+by the time that it took. The lowest share sets the pace, and a stopped truck's is 0. The screen still
+gives the measured pace. On each piece of road, a truck is taken to drive at the middle one of its
+measured pace, the planned speed there, and its share of that speed.
+
+Say that `speed` is 30 km/h, km 12 to 18 is slow at 12 km/h, and there's a stop at km 20. Each of these
+trucks has reported at 07:55 and at 08:00.
+
+| Reports | Pace | Share | On the climb | On good road | Due at km 20 |
+|-|-|-|-|-|-|
+| km 16, 17 | 12 km/h | 1 | 12, of 12, 12 and 12 | 30, of 12, 30 and 30 | 5 + 4 = 9 min |
+| km 13, 13.5 | 6 km/h | 0.5 | 6, of 6, 12 and 6 | 15, of 6, 30 and 15 | 45 + 8 = 53 min |
+| km 9, 10.5 | 18 km/h | 0.6 | 12, of 18, 12 and 7.2 | 18, of 18, 30 and 18 | 5 + 30 + 7 = 42 min |
+
+So the second sets the pace, and the first waits 44 minutes for it. Without the second, it would be the
+third that sets the pace, though the first is slower for now.
+
 ## Estimates
-An estimate is the last report plus the pace since then. It waits at a hold, and drives on from there
+An estimate is the last report plus the driving since then. It waits at a hold, and drives on from there
 when that's lifted or replaced. A silent truck also stays behind each truck that was heard later than
 it and has been level with it or ahead, even if that one has fallen silent too.
 
@@ -113,7 +144,14 @@ are given: it isn't proved that the program never panics.
   for the clock's second or the replay's. That the screen keeps being updated is only tested.
 - **Order.** The trucks are in order of their positions for one moment, and the length runs from the
   first to the last. A position is flagged as an estimate just if it wasn't reported for that moment.
-- **Estimates.** A heard truck is at its last report plus its pace since then, though it's not driven
+- **The planned speed** at each place is that of the last line that covers it, of those known at the
+  screen's moment. Listing and drawing the slow road is only tested.
+- **Driving.** A share is the planned time between a pace's two reports, over the time taken. On each
+  piece, a truck drives at the middle one of the three speeds, or at the planned speed if it has no pace
+  or its share is 1. Speeds are rounded to a metre an hour, and each piece's time to a microsecond. With
+  no slow road, the share is the measured pace, and the truck does that all the way. That a real truck
+  which keeps to the plan is shown where it is, and is due when it arrives, is only tested.
+- **Estimates.** A heard truck is at its last report plus that driving since then, though it's not driven
   past the route's end or a hold in force. If an earlier hold had cut that short, and wasn't void in
   its last second, it has driven on from where it was held since that hold ended. A truck is silent
   just when its last report is too old.
@@ -123,8 +161,8 @@ are given: it isn't proved that the program never panics.
   place, it's listed behind the trucks that are heard or were heard later.
 - **Halts.** A truck is stopped, at the place that it reported, just when its last report is a standing
   report. No pace is measured from or across one, and every other is as measured, however slow.
-- **The pace setter** has the slowest measured pace among the trucks that are over 200 m short of the
-  hold in force, or else of the route's end. Of two, it's the one in front.
+- **The pace setter** has the lowest share among the trucks that have a measured pace, and are over
+  200 m short of the hold in force, or else of the route's end. Of two, it's the one in front.
 - **Groups.** Trucks that are heard, and are in range of each other, share a group. A group never spans
   a gap that's out of range and has no heard truck in it. A gap is the distance to the nearest heard
   truck ahead. The number of groups is right, and the convoy is together just when there's one group
@@ -138,8 +176,8 @@ are given: it isn't proved that the program never panics.
   that second, for the same report and pace. That no truck then moves forward in the column is only
   tested, and so is that none does when another falls silent.
 - **The wait** runs from when the leader is due to when the last truck with a position is due. A truck
-  within 200 m is due now. Any other is due at its own pace, or at the planned speed if it's stopped or
-  has no pace yet.
+  within 200 m is due now. Any other is due in the millisecond that its driving gets it there, at the
+  planned speeds if it's stopped or has no pace yet.
 - **Doubts.** They're the trucks with no position, and those behind the leader that are stopped or
   silent and last reported from over 200 m short of the stop.
 - **Marks.** The text of a position, a gap or the length has its ~ if it rests on an estimate. The mark
@@ -147,15 +185,16 @@ are given: it isn't proved that the program never panics.
   screen is only tested.
 - **Questions.** The entry for an answer is of the kind that was asked about, and for the truck or the
   stop that was named. The log is read again first, and y is only accepted if the report, the advice
-  or the hold that was named still stands. An answer that isn't saved is given a reason. What a typed
-  distance, time or call sign means is only tested.
+  or the hold that was named still stands. A stretch is only saved if it fits the route. An answer that
+  isn't saved is given a reason. What a typed distance, time, stretch or call sign means is only tested.
 - **Saving.** Confirming a question only closes it once its line has been added to the log's file, and
   none is added to a log that was just found to be a device or a pipe. That the line reads back, and is
   still there after a restart, is only tested.
 
 ## What's only tested
 - **From the log to the situation.** Reading the two files has example tests, and generated entries
-  are written and read back. A slow model works out the whole situation from generated logs. Generated
+  are written and read back. A slow model works out the whole situation from generated logs, with
+  and without slow road. A truck that keeps to generated plans is compared with its estimate. Generated
   journeys check a truck's speed after a halt, and compare two moments for overtaking. They also
   compare the column before and after a hold ends, and before and after a truck falls silent.
 - **The screen.** Generated screens are read back as text. That checks each truck's row, the marks in
@@ -164,6 +203,7 @@ are given: it isn't proved that the program never panics.
   signs that the figures stay whole. The headline's words, the other alerts and the keys have example
   tests, and random keys are followed by a restart.
 - **Saving** is tested with a full disk, a power cut and three coordinators at once.
-- **Size.** test/run.stet types into the built program, and gives it 1,000 trucks with 450,000 reports.
+- **Size.** test/run.stet types into the built program, and gives it 1,000 trucks with 450,000 reports
+  and 3,000 slow stretches.
   test/speed.stet limits the CPU time for placing 1,000 trucks that report each second, when half or
-  all of them have fallen silent.
+  all of them have fallen silent, and among 1,000 slow stretches.

@@ -77,10 +77,11 @@ fn fading(place: Int, second: Int) -> Int? {
   if second > 599 - place / 2 { none } else { place * 50 + second * 5 }
 }
 
-// Half of the first 100 km is slow, in a thousand stretches, and the last is logged first.
+// Half of each of the first thousand kilometres is slow. An estimate takes time for each piece that
+// it crosses, so stretches that are ten times as close take two or three times as long.
 fn with_slow_road(take convoy: Convoy) -> Convoy {
   for number in reverse 0..1000 {
-    given = Stretch { from: number * 100, to: number * 100 + 50, speed: 12_000 }
+    given = Stretch { from: number * 1000, to: number * 1000 + 500, speed: 12_000 }
     convoy.apply(Entry { time: start, event: :slow(given) })
   }
 

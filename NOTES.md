@@ -1,11 +1,10 @@
 # Notes
 
 ## Open questions about the spec
-- **Should "within 200 m is at the stop" shrink on very slow road?** I kept it, so a truck is due now
-  once it's 200 m short. That's 24 seconds early at 30 km/h, but 12 minutes at 1 km/h.
-- **Should a truck that keeps to a plan of 1 or 2 km/h ever read as stopped?** Standing reports go by
-  measured speeds alone, so it can if its reports are rounded. It's then not estimated to move, and sets
-  the pace. I took that as rule 8's halt, and as within rule 11's rounding.
+- **Should m pass over a next stop that's too small, or that the leader has reached?** The ticket says
+  "the next stop", but rule 1 forbids sending the front to such a one. So m offers the nearest stop further
+  on that will do, and the question says which it passes over, and why. It could refuse instead, but
+  then the front couldn't be moved on from a flooded stop at all.
 
 ## Rules that must always hold
 1. The front is never sent to a place that the leader has already reached, or to one without room
@@ -24,9 +23,13 @@
 9. Lifting or replacing a hold never moves a truck forward in that second.
 10. A truck falling silent never moves another one forward.
 11. A truck that keeps exactly to the planned speeds is estimated where it really is, and is due when
-    it really arrives, to within rounding.
+    it really arrives, to within rounding and these two limits. A truck within 200 m of a stop is at it,
+    however slow the road. Standing reports go by measured speeds alone, even where the plan is 1 or 2 km/h.
 12. With no slow road, every truck drives at its measured pace all the way, or at the route's `speed`
     if it has none, and the slowest sets the pace. Such a screen is as quick as if slow road didn't exist.
+13. A move only ever puts the hold at the stop that the question named, and that's further on than the
+    old one.
+14. Moving the hold never moves a truck forward in that second.
 
 ## Other rules
 - A stretch of slow road includes its start, and not its end. Its start is before its end, its end is
@@ -62,7 +65,14 @@
   of those that report km 29.9.
 - An estimate remembers nothing else of having been held back.
 - Of trucks in one place, the heard ones are listed first, and then the one that was heard later.
-- The coordinator can call a *hold* at the recommended stop, which stays until it's lifted.
+- The coordinator can call a *hold* at the recommended stop, which stays until it's lifted or moved.
+- While a hold stands, even a void one, m offers to move it to the nearest stop further on that's ahead
+  of the leader and has room for every truck. If there's none, it says why. A move is one line in the
+  log, the usual `hold at`, for now.
+- y to a move is refused if the hold has been lifted or replaced since the question, even by one at the
+  same stop, or if m would now offer another stop.
+- y to a move is also refused if it would put a truck further on (rule 14). That can only happen in the
+  second that the hold comes into force, so y works a second later.
 - w takes back only a truck's last report.
 - y is refused if the report, the recommended stop or the hold that the question names has changed
   since it was asked. That's checked just before the line is added, and not under the log's lock.
@@ -79,7 +89,7 @@
 - A truck within 200 m of a stop is at it, except for choosing the stop (rule 1). Only its own report
   counts it in at a hold.
 - A hold is void while a counted truck's last report is more than 200 m past it, or the head count is
-  more than its room. The usual advice then returns, with an alert until the hold is lifted.
+  more than its room. The usual advice then returns, with an alert until the hold is lifted or moved.
 - A report doesn't add a truck, or bring a removed one back. It raises an alert until it's stale.
 - A call sign that had never been listed or added isn't named as removed. Removing it raises an alert,
   until that line is older than the route's `silence` or the call sign is added. An addition doesn't

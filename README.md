@@ -118,6 +118,13 @@ trucks has reported at 07:55 and at 08:00.
 So the second sets the pace, and the first waits 44 minutes for it. Without the second, it would be the
 third that sets the pace, though the first is slower for now.
 
+There are two limits on very slow road:
+
+- A truck within 200 m of a stop is at it, however slow the road. So it's due 24 seconds early at
+  30 km/h, but 12 minutes early at 1 km/h.
+- Standing reports go by measured speeds alone, even where the plan is 1 or 2 km/h. So a truck that
+  keeps to such a plan can read as stopped if its reports are rounded, and then sets the pace.
+
 ## Estimates
 An estimate is the last report plus the driving since then. It waits at a hold, and drives on from there
 when that's lifted or replaced. A silent truck also stays behind each truck that was heard later than

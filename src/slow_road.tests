@@ -153,3 +153,15 @@ test "a pace in brackets is for where the truck is shown, and not where it repor
   expect shown_at(40, ["0 Alpha 11 km", "0 Bravo 12 km", "40 Bravo 14 km"]).pace("Alpha")
     == "(12 km/h)"
 }
+
+const bog_before_well: List<Text> = ["-9 slow from 19 km to 20 km at 1 km/h"]
+
+test "a truck within 200 m of a stop is at it, however slow the road" {
+  expect shown_at(0, bog_before_well + ["0 Alpha 19.8 km"]).says("Alpha gets there in ~0 min")
+  expect shown_at(0, bog_before_well + ["0 Alpha 19.799 km"]).says("Alpha gets there in ~13 min")
+}
+
+test "a truck that keeps to a plan of 1 km/h reads as stopped if its reports don't show it" {
+  expect shown_at(0, bog_before_well + drove("Alpha", "19.056", "19.14")).pace("Alpha") == "1 km/h"
+  expect shown_at(0, bog_before_well + drove("Alpha", "19.1", "19.1")).pace("Alpha") == "stopped"
+}

@@ -17,7 +17,10 @@ pub fn recommend(stops: [Stop], column: Column) -> Stop? {
     }
   }
 
-  if column.placed.is_empty() { return none }
+  if column.placed.is_empty() { none } else { nearest_that_will_do(stops, column) }
+}
+
+pub fn nearest_that_will_do(stops: [Stop], column: Column) -> Stop? {
   stops
     .filter(stop => column.is_short_of(stop.at) and stop.room >= column.head_count())
     .min_by(stop => stop.at)

@@ -1,5 +1,6 @@
 // Compares the whole situation with a slow model, which works straight from the list of entries by
 // the rules in README.md, and shares no code with the program.
+import ./hold_move
 import ./samples { convoy_after, minute }
 import ./scenes { Deed, Minute, Scene, Sign, SlowLine, SlowLines, Step }
 
@@ -224,6 +225,17 @@ fn Model.place(self) -> Int? {
   none
 }
 
+// The stop that the hold would be moved from, and the one that it would go to.
+fn Model.move(self) -> (Int, Int)? {
+  (held, _) = try @hold_called(@now)
+  for (at, room) in [(20_000, 2), (30_000, 3), (60_000, 9)] {
+    is_reached = @counted().any(sign => @position(sign) is some(metres) and metres >= at)
+    if at > held and not is_reached and room >= @counted().size { return (held, at) }
+  }
+
+  none
+}
+
 fn Model.ms_to(self, sign: Sign, place: Int) -> Int? {
   var position = try @position(sign), micros = 0
   if place - position <= 200 { return 0 }
@@ -289,7 +301,8 @@ test "it agrees where the road is slow" (scene: Scene, orders: Orders, slow: Slo
 fn expect_agreement(steps: List<Step>, at: Int, slow: [SlowLine] = []) {
   model = Model { steps, slow, now: at }
   lines = steps.map(step => step.line()) + slow.map(given => given.line())
-  now = Situation.at(convoy_after(lines.map(line => line[..])), minute(at))
+  convoy = convoy_after(lines.map(line => line[..]))
+  now = Situation.at(convoy, minute(at))
   signs = now.column.placed.map(truck => sign_of(truck.name))
 
   unheard = now.column.unheard.map(name => sign_of(name))
@@ -316,5 +329,11 @@ fn expect_agreement(steps: List<Step>, at: Int, slow: [SlowLine] = []) {
     expect wait.leader_due_in.ms() == due[0] and some(due[0] + wait.length.ms()) == due.max()
     expect some(wait.last_truck) == due.find_last_where(ms => some(ms) == due.max())
     expect wait.doubtful.sorted().map(name => sign_of(name)) == model.doubts(signs[0], stop.at)
+  }
+
+  match hold_move.offer(convoy, now.column) {
+    :no_hold => expect model.hold_called(at) is none
+    :stuck(_, _) => expect model.hold_called(at) is not none and model.move() is none
+    :possible(move) => expect model.move() == some((Int(move.from.at), Int(move.to.at)))
   }
 }

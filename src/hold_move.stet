@@ -1,0 +1,47 @@
+// Moving a hold on, when the place where the front was to wait turns out to be no good.
+import ./column { Column }
+import ./convoy { Convoy }
+import ./hold
+import ./regroup
+import ./route { Stop }
+
+// The time that the hold was called tells it from a later one at the same stop.
+pub data Move { from: Stop, called_at: Moment, to: Stop }
+
+// Why a hold stays where it is. `none_will_do` means that each stop further on has been reached, or
+// is too small.
+pub type Obstacle = last_stop | none_will_do
+
+pub type Offer = no_hold | stuck(Stop, Obstacle) | possible(Move)
+
+// What can be done with the hold that stands at the column's moment, even if it's void.
+pub fn offer(convoy: Convoy, column: Column) -> Offer {
+  // **Moves.** A hold can be moved whenever a stop further on will do, and to the nearest of them.
+  claim (result is :no_hold) == (hold.called_stop(convoy, column.moment) is none)
+  claim if result is :possible(move) { is_right(move, convoy, column) }
+  claim if result is :stuck(held, obstacle) {
+    hold.called_stop(convoy, column.moment) == some(held)
+      and convoy.route.stops.all(stop => stop.at <= held.at or not regroup.will_do(stop, column))
+      and (obstacle is :last_stop) == convoy.route.stops.all(stop => stop.at <= held.at)
+  }
+
+  order = convoy.holds.latest(column.moment) else return :no_hold
+  from = convoy.route.stops[order.value else return :no_hold]
+  further = convoy.route.stops.filter(stop => stop.at > from.at)
+  if further.is_empty() { return :stuck(from, :last_stop) }
+  to = regroup.nearest_that_will_do(further, column) else return :stuck(from, :none_will_do)
+  :possible(Move { from, called_at: order.time, to })
+}
+
+// It's from the hold that stands, to the nearest stop further on that's ahead of every truck and
+// has room for them all.
+pub spec fn is_right(move: Move, convoy: Convoy, column: Column) -> Bool {
+  hold.called_stop(convoy, column.moment) == some(move.from)
+    and convoy.holds.latest(column.moment)?.time == some(move.called_at)
+    and convoy.route.stops.has(move.to)
+    and move.to.at > move.from.at
+    and regroup.will_do(move.to, column)
+    and every stop in convoy.route.stops {
+      if move.from.at < stop.at < move.to.at { not regroup.will_do(stop, column) }
+    }
+}

@@ -1,0 +1,47 @@
+import ./samples { convoy_after, minute }
+
+// The sample route has Ford at 20 km with room for 2, Well at 30 km for 3 and Quarry at 60 km
+// for 9.
+fn offered(lines: [Str], now: Int = 5) -> Text {
+  convoy = convoy_after(lines)
+  match offer(convoy, Column.at(convoy, minute(now))) {
+    :no_hold => "no hold"
+    :stuck(held, obstacle) => "{held.name}: {obstacle.name}"
+    :possible(move) => "{move.from.name} to {move.to.name}"
+  }
+}
+
+test "a hold moves to the next stop, even before anyone has reported" {
+  expect offered(["0 Alpha 10 km", "0 hold at 30 km"]) == "Well to Quarry"
+  expect offered(["0 Charlie removed", "0 hold at 20 km"]) == "Ford to Well"
+}
+
+test "there's nothing to move before a hold is called, or once it's lifted" {
+  lines: List<Str> = ["0 Alpha 10 km", "2 hold at 30 km", "4 hold lifted"]
+  expect [1, 2, 4].map(now => offered(lines, now)) == ["no hold", "Well to Quarry", "no hold"]
+}
+
+test "a hold at the last stop stays there" {
+  expect offered(["0 Alpha 10 km", "0 hold at 60 km"]) == "Quarry: last_stop"
+}
+
+test "a stop without room for every truck is passed over, even for those never heard" {
+  lines: List<Str> = ["0 Alpha 10 km", "0 hold at 20 km"]
+  expect offered(lines) == "Ford to Well"
+  expect offered(lines + ["1 Delta added"]) == "Ford to Quarry"
+}
+
+test "a stop that the leader has reached is passed over, by its report or its estimate" {
+  expect offered(["0 hold at 20 km", "5 Alpha 29.999 km"]) == "Ford to Well"
+  expect offered(["0 hold at 20 km", each("5 Alpha 30 km", "3 Alpha 29 km")]) == "Ford to Quarry"
+}
+
+test "a leader that waits at the hold hasn't reached the next stop, however long it's been" {
+  expect offered(["0 Alpha 29 km", "0 hold at 30 km"], 600) == "Well to Quarry"
+}
+
+test "a hold stays if no stop further on will do" {
+  expect offered(["0 hold at 30 km", "5 Alpha 60 km"]) == "Well: none_will_do"
+  crowd = List.filled_by(7, number => "0 T{number} added")
+  expect offered(crowd.map(line => line[..]) + ["0 hold at 30 km"]) == "Well: none_will_do"
+}

@@ -3,6 +3,7 @@ import unicode
 import zone { Zone }
 import ./entry { Entry }
 import ./hold { Hold }
+import ./hold_move { Move, Obstacle }
 import ./logbook { Logbook }
 import ./replay { Replay }
 import ./route { Route, Stop }
@@ -19,6 +20,8 @@ pub type Dialog =
   | add
   | hold(Stop)
   | lift_hold(Stop)
+  | move_hold(Move)
+  | cannot_move(Stop, Obstacle)  // This one only explains, and takes no answer.
   | slow
 
 type Refusal { reason: Text }
@@ -108,6 +111,21 @@ pub fn App.ask_about_hold(edit self) {
   if @situation.advice is :regroup(stop, _) { @open(:hold(stop)) }
 }
 
+pub fn App.ask_to_move_hold(edit self) {
+  // **Moves.** The question names the hold that stands, and the stop that it may go to.
+  claim match hold_move.offer(@logbook.contents.convoy, @situation.column) {
+    :no_hold => @dialog == old @dialog
+    :stuck(held, obstacle) => @dialog == some(:cannot_move(held, obstacle))
+    :possible(move) => @dialog == some(:move_hold(move))
+  }
+
+  match hold_move.offer(@logbook.contents.convoy, @situation.column) {
+    :no_hold => {}
+    :stuck(held, obstacle) => @open(:cannot_move(held, obstacle))
+    :possible(move) => @open(:move_hold(move))
+  }
+}
+
 // The dialog only closes once its answer is in the log.
 pub fn App.confirm(edit self, now: Moment) {
   // **Saving.** It closes just when the entry has been saved, and that's the answer's entry.
@@ -179,12 +197,18 @@ fn App.answer(self, dialog: Dialog) -> Entry {
       Entry { time: now, event: :hold(stop.at) }
     }
     :lift_hold(stop) => {
-      if Hold.at(convoy, now)?.stop != some(stop) {
-        fail Refusal { reason: "The hold at {stop.name} has already been lifted or replaced." }
-      }
-
+      if Hold.at(convoy, now)?.stop != some(stop) { fail hold_has_ended(stop) }
       Entry { time: now, event: :hold_lifted }
     }
+    :move_hold(move) => {
+      if not move.is_of_standing_hold(convoy, now) { fail hold_has_ended(move.from) }
+      if hold_move.offer(convoy, @situation.column) != :possible(move) {
+        fail Refusal { reason: "{move.to.name} is no longer the next stop that will do." }
+      }
+
+      Entry { time: now, event: :hold(move.to.at) }
+    }
+    :cannot_move(_, _) => fail Refusal { reason: "There's nothing to confirm." }
     :slow => Entry { time: now, event: :slow(@typed_stretch()) }
   }
 }
@@ -197,7 +221,11 @@ spec fn App.is_what_was_asked(self, entry: Entry, dialog: Dialog) -> Bool {
       dialog is :withdraw(asked, report) and asked == name and report.time == entry.time
     :truck(name, :removed) => dialog == :remove(name) and is_now
     :truck(_, :added) => dialog is :add and is_now
-    :hold(place) => dialog is :hold(stop) and stop.at == place and is_now
+    :hold(place) => is_now and match dialog {
+      :hold(stop) => stop.at == place
+      :move_hold(move) => move.to.at == place and place > move.from.at
+      else => false
+    }
     :hold_lifted => dialog is :lift_hold(_) and is_now
     :slow(given) => dialog is :slow
       and is_now
@@ -214,6 +242,8 @@ spec fn App.still_applies(self, dialog: Dialog) -> Bool {
       convoy.trucks.get(unicode.name_key(name)) is some(truck) and truck.reports.items.has(report)
     :hold(stop) => @situation.advice.stop() == some(stop)
     :lift_hold(stop) => hold.called_stop(convoy, @situation.column.moment) == some(stop)
+    :move_hold(move) => hold_move.offer(convoy, @situation.column) == :possible(move)
+    :cannot_move(_, _) => false
     :report(_) | :remove(_) | :add | :slow => true
   }
 }
@@ -233,6 +263,10 @@ fn App.typed_stretch(self) -> Stretch {
   given = stretch.parse(from, to, speed) catch flaw { fail refusal_for(flaw) }
   if given.flaw_on(@route()) is some(flaw) { fail refusal_for(flaw) }
   given
+}
+
+fn hold_has_ended(stop: Stop) -> Refusal {
+  Refusal { reason: "The hold at {stop.name} has already been lifted or replaced." }
 }
 
 fn refusal_for(flaw: stretch.Flaw) -> Refusal { Refusal { reason: "Not saved: {flaw.message}." } }

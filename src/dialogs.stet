@@ -1,6 +1,8 @@
 // The questions that are asked before anything is added to the log.
 import extra/term_ui as ui
 import ./app { App }
+import ./hold_move { Obstacle }
+import ./route { Stop }
 import ./styles
 import ./units { Metres }
 import ./wording
@@ -50,6 +52,13 @@ pub fn show(edit app: App, now: Moment, rows: Size) {
       "Lift the hold at {stop.name}?",
       "Confirm once you've told the leader to drive on.",
     )
+    :move_hold(move) => ask_for_yes(
+      edit app,
+      now,
+      "Move the hold from {move.from.name} to {move.to.name}?",
+      wording.move(move, app.situation, app.route()),
+    )
+    :cannot_move(held, obstacle) => say_why_not(edit app, held, obstacle)
     :slow => ask_for_text(
       edit app,
       now,
@@ -76,6 +85,14 @@ fn ask_for_text(edit app: App, now: Moment, title: Str, explanation: Str, list: 
     for line in list { ui.label(line) }
     if ui.text_input("answer", edit app.typed) { app.confirm(now) }
     footer(edit app, "Enter saves it, and Esc cancels.")
+  })
+}
+
+fn say_why_not(edit app: App, held: Stop, obstacle: Obstacle) {
+  ui.dialog("why not", "The hold can't be moved", width: width, () => {
+    ui.text(wording.obstacle(held, obstacle))
+    if ui.is_pressed(:char('n')) { app.close_dialog() }
+    footer(edit app, "Esc closes this.")
   })
 }
 

@@ -8,6 +8,14 @@ import ./route { Stop }
 // The time that the hold was called tells it from a later one at the same stop.
 pub data Move { from: Stop, called_at: Moment, to: Stop }
 
+// Whether the hold that it would move hasn't been lifted or replaced.
+pub fn Move.is_of_standing_hold(self, convoy: Convoy, moment: Moment) -> Bool {
+  convoy.holds.latest(moment) is some(order)
+    and order.time == @called_at
+    and order.value is some(index)
+    and convoy.route.stops[index] == @from
+}
+
 // Why a hold stays where it is. `none_will_do` means that each stop further on has been reached, or
 // is too small.
 pub type Obstacle = last_stop | none_will_do

@@ -57,8 +57,9 @@ fn log_keys(edit app: App) {
   }
 
   if ui.is_pressed(:char('w'), help: "withdraw") { app.ask_to_withdraw() }
-  hold_help = if app.situation.hold is none { "hold" } else { "lift hold" }
-  if ui.is_pressed(:char('h'), help: hold_help) { app.ask_about_hold() }
+  is_held = app.situation.hold is not none
+  if ui.is_pressed(:char('h'), help: if is_held { "lift" } else { "hold" }) { app.ask_about_hold() }
+  if is_held and ui.is_pressed(:char('m'), help: "move") { app.ask_to_move_hold() }
   if ui.is_pressed(:char('s'), help: "slow") { app.ask_about_slow_road() }
   if ui.is_pressed(:char('a'), help: "add") { app.ask_to_add() }
   if ui.is_pressed(:char('x'), help: "remove") { app.ask_to_remove() }

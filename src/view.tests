@@ -3,6 +3,7 @@ import io
 import system { FakeDisk }
 import zone { Zone }
 import ./logbook { Logbook }
+import ./route { Route }
 import ./samples { log_text, minute, sample_route }
 
 with Fs, Disk, FileInfo, FileControl = FakeDisk.new()
@@ -23,7 +24,12 @@ type Desk { app: App, session: ui.Session, now: Moment }
 
 fn Desk.open(lines: [Str], at: Int, size: (Int, Int) = (80, 24)) -> Desk {
   io.save("log", log_text(lines))
-  app = App.new(Logbook.open("log", sample_route()), Zone.new_utc(), minute(at))
+  Desk.start(sample_route(), at, size)
+}
+
+// Starts a copy of the display on the log as it is.
+fn Desk.start(route: Route, at: Int, size: (Int, Int) = (80, 24)) -> Desk {
+  app = App.new(Logbook.open("log", route), Zone.new_utc(), minute(at))
   var desk = Desk { app, session: ui.Session.new(size), now: minute(at) }
   _ = desk.frame()
   desk
@@ -282,6 +288,167 @@ test "a hold that was called while the question about another was open isn't lif
   expect desk.shows("The hold at Well has already been lifted or replaced.")
 }
 
+const four_stops: List<Str> = [
+  "stop 20 km room 10 Well",
+  "stop 30 km room 10 Quarry",
+  "stop 43 km room 10 Shrine",
+  "stop 64 km room 10 Camp",
+]
+
+const climbing: List<Str> = ["-5 Alpha 16 km", "0 Alpha 17 km", "-5 Bravo 13 km", "0 Bravo 13.5 km"]
+const held_at_well: List<Str> = ["-1 hold at 20 km"]
+
+// Alpha and Bravo, on a route with a climb before its first stop.
+fn Desk.on_climb(lines: [Str], at: Int, stops: [Str] = four_stops) -> Desk {
+  io.save("log", log_text(lines))
+  settings = """
+    length 64 km
+    radio 3 km
+    speed 30 km/h
+    silence 10 min
+    trucks Alpha Bravo
+    slow from 12 km to 18 km at 12 km/h
+    """
+
+  Desk.start(route.parse("{settings}\n{stops.join("\n")}"), at)
+}
+
+// The words of the dialog that's open, however they're wrapped.
+fn Desk.explains(edit self, text: Str) -> Bool {
+  screen = @frame().text()
+  inside = screen.lines().filter_map(line => line.split_text("│").get(1))
+  inside.join(" ").words().list().join(" ").contains(text)
+}
+
+// The keys add nothing to the log.
+fn Desk.press_in_vain(edit self, keys: Str) {
+  before = io.read_text("log")
+  @press(keys)
+  expect io.read_text("log") == before
+}
+
+test "a hold is moved on to the next stop, but only after y" {
+  var desk = Desk.on_climb(climbing + held_at_well, 0)
+  desk.press("m")
+  expect desk.shows("Move the hold from Well to Quarry?")
+  desk.press_in_vain(each("n", escape, "\r" + escape) + "y")
+  expect desk.app.dialog is none and desk.shows("Holding at Well")
+
+  desk.press("my")
+  expect io.read_text("log")
+    == log_text(climbing + held_at_well) + "2027-03-01T08:00:00Z hold at 30 km\n"
+  expect desk.app.dialog is none and desk.shows("Holding at Quarry")
+  expect desk.shows("Alpha gets there in ~29 min, and waits ~1 h 04 min for Bravo, until ~09:33.")
+}
+
+test "a hold is moved again, in whatever order the route lists its stops" {
+  stops = each([0, 1, 2, 3], [3, 2, 0, 1]).map(index => four_stops[index])
+  var desk = Desk.on_climb(climbing + held_at_well, 0, stops)
+  desk.press("my")
+  desk.wait(1m)
+  desk.press("m")
+  expect desk.shows("Move the hold from Quarry to Shrine?")
+  desk.press("y")
+  expect desk.shows("Alpha gets there in ~54 min, and waits ~1 h 30 min for Bravo, until ~10:25.")
+
+  var restarted = Desk.start(desk.app.route(), 1)
+  expect restarted.frame().text() == desk.frame().text()
+}
+
+const nearly_there: List<Str> = [
+  "-5 Alpha 17 km", "0 Alpha 19.5 km", "-5 Bravo 16 km", "0 Bravo 17 km",
+]
+
+test "a leader that's already waiting drives on from the hold when that's moved" {
+  var desk = Desk.on_climb(nearly_there + held_at_well, 4)
+  expect desk.shows("1 Alpha 1 ~20.0 km")
+  desk.wait(1m)
+  desk.press("my")
+  expect desk.shows("1 Alpha 1 ~20.0 km")
+  expect desk.shows("Alpha gets there in ~20 min, and waits ~4 min for Bravo, until ~08:29.")
+  desk.wait(4m)
+  expect desk.shows("1 Alpha 1 ~22.0 km")
+}
+
+test "a hold can be moved twice in one second, or in the second that it's called" {
+  var desk = Desk.on_climb(nearly_there + held_at_well, 5)
+  desk.press("mymy")
+  expect desk.shows("Holding at Shrine") and desk.shows("1 Alpha 1 ~20.0 km")
+  desk = Desk.on_climb(climbing, 0)
+  desk.press("hymy")
+  expect desk.shows("Holding at Quarry")
+}
+
+test "a hold at the last stop isn't moved" {
+  var desk = Desk.on_climb(climbing + ["-1 hold at 64 km"], 0)
+  desk.press_in_vain("my")
+  expect desk.shows("There's no stop further on than Camp.")
+  desk.press_in_vain(each("n", escape))
+  expect desk.app.dialog is none and desk.shows("Holding at Camp")
+}
+
+test "a hold isn't moved if another copy has lifted, moved or called it again since the question" {
+  var desk = Desk.on_climb(climbing + held_at_well, 0)
+  desk.press("m")
+  var other = Desk.start(desk.app.route(), 0)
+  other.press(each("hy", "my", "hyhy"))
+  desk.press_in_vain("y")
+  expect desk.shows("The hold at Well has already been lifted or replaced.")
+}
+
+test "with no hold, m does nothing and isn't listed" {
+  var desk = Desk.on_climb(climbing, 0)
+  before = desk.frame().text()
+  desk.press_in_vain("my")
+  expect desk.frame().text() == before
+  expect desk.shows("r report w withdraw h hold s slow a add x remove ? legend q quit")
+}
+
+test "a replay has no m" {
+  var desk = Desk.on_climb(climbing + held_at_well, 0)
+  desk.app = App.replaying(desk.app.logbook, Zone.new_utc()) else panic("the log is empty")
+  desk.press(right)
+  desk.press_in_vain("my")
+  expect desk.shows("Holding at Well") and desk.app.dialog is none and not desk.shows("move")
+}
+
+test "the question about a move says which stops it passes over, and why" {
+  var desk = Desk.open(["0 Delta added", "0 hold at 20 km"], 1)
+  desk.press("m")
+  expect desk.shows("Move the hold from Ford to Quarry?")
+    and desk.explains("There's too little room at Well. Confirm")
+
+  desk = Desk.on_climb(held_at_well + ["0 Alpha 44 km"], 0)
+  desk.press("m")
+  expect desk.shows("Move the hold from Well to Camp?")
+    and desk.explains("The leader has reached Quarry, Shrine. Confirm")
+  desk.press("y")
+  expect desk.shows("Holding at Camp") and alerts.all(desk.app).is_empty()
+}
+
+test "a hold isn't moved if no stop further on will do" {
+  var desk = Desk.on_climb(climbing + held_at_well, 0, [four_stops[0], "stop 30 km room 1 Ledge"])
+  desk.press_in_vain("my")
+  expect desk.explains("No stop further on than Well is ahead of the leader and has room for every")
+}
+
+test "a hold isn't moved if the stop that was named has been reached or outgrown since" {
+  var desk = Desk.open(["0 Alpha 10 km", "0 hold at 20 km"], 1)
+  desk.press("m")
+  expect desk.shows("Move the hold from Ford to Well?")
+  io.append_lines("log", log_text([each("1 Bravo 30 km", "1 Delta added")]))
+  desk.press_in_vain("y")
+  expect desk.shows("Well is no longer the next stop that will do.")
+}
+
+test "the question about a move names both stops in full, however long their names" {
+  (from, to) = ("Old Customs House at the Lower Crossing", "Keshi Camp North Distribution Point")
+  stops: List<Text> = ["stop 20 km room 2 {from}", "stop 30 km room 2 {to}"]
+  var desk = Desk.on_climb(climbing + held_at_well, 0, stops.map(stop => stop[..]))
+  desk.press("m")
+  expect desk.explains("wait at {to}, km 30.0, and not at {from}.")
+}
+
 fn alerts_after(lines: [Str], at: Int) -> List<Text> { alerts.all(Desk.open(lines, at).app) }
 
 test "an ordinary split has no alerts" { expect alerts_after(split, 6).is_empty() }
@@ -488,7 +655,7 @@ test "the question lists slow road in order, and counts what doesn't fit" {
 
 test "the legend opens and closes, and all the keys are listed" {
   var desk = Desk.open(split + ["6 hold at 30 km"], 6)
-  expect desk.shows("r report w withdraw h lift hold s slow a add x remove ? legend q quit")
+  expect desk.shows("r report w withdraw h lift m move s slow a add x remove ? legend q quit")
   desk.press("?")
   expect desk.shows("○ ~ an estimate, from the last report and the pace")
   expect desk.shows("≈ slow road, where the planned speed is lower")

@@ -1,6 +1,7 @@
 // The situation in words. Every figure that rests on an estimate begins with ~.
 import zone { Zone }
 import ./column { Placed }
+import ./hold_move { Move, Obstacle }
 import ./regroup { Wait }
 import ./road { Road }
 import ./route { Route, Stop }
@@ -111,6 +112,27 @@ pub fn advice(now: Situation, route: Route, local: Zone) -> List<Text> {
 
       ["Holding at {place(stop)}.", progress] + doubts(wait)
     }
+  }
+}
+
+// It names both stops again, since a question's title is cut short if it's long.
+pub fn move(move: Move, now: Situation, route: Route) -> Text {
+  between = route.stops.filter(stop => move.from.at < stop.at < move.to.at)
+  reached = between.filter(stop => not now.column.is_short_of(stop.at))
+  small = between.filter(stop => stop.room < now.column.head_count())
+  var text = ""
+  if not reached.is_empty() { text.add("The leader has reached {stop_names(reached)}. ") }
+  if not small.is_empty() { text.add("There's too little room at {stop_names(small)}. ") }
+  "{text}Confirm once you've told the leader to wait at {move.to.name}, km {km(move.to.at)}, and not at {move.from.name}."
+}
+
+fn stop_names(stops: [Stop]) -> Text { names(stops.map(stop => stop.name)) }
+
+pub fn obstacle(held: Stop, obstacle: Obstacle) -> Text {
+  match obstacle {
+    :last_stop => "There's no stop further on than {held.name}."
+    :none_will_do =>
+      "No stop further on than {held.name} is ahead of the leader and has room for every truck."
   }
 }
 

@@ -167,7 +167,7 @@ fn App.answer(self, dialog: Dialog) -> Entry {
   // **Questions.** The entry does what the question said, to the convoy as it now is.
   claim if succeeds { @is_what_was_asked(result, dialog) }
 
-  // A question that takes y is only refused if what it names has gone.
+  // A question that takes y is only refused if what it names has gone, or a truck would leap.
   claim if dialog is not :report(_) | :add | :slow { fails == not @still_applies(dialog) }
 
   // The convoy has driven on while the question was open, and others may have added to the log.
@@ -206,7 +206,11 @@ fn App.answer(self, dialog: Dialog) -> Entry {
         fail Refusal { reason: "{move.to.name} is no longer the next stop that will do." }
       }
 
-      Entry { time: now, event: :hold(move.to.at) }
+      if move.takes_a_truck_forward(convoy, @situation.column) {
+        fail Refusal { reason: "The hold has only just taken effect. Try again in a second." }
+      }
+
+      move.entry(now)
     }
     :cannot_move(_, _) => fail Refusal { reason: "There's nothing to confirm." }
     :slow => Entry { time: now, event: :slow(@typed_stretch()) }
@@ -234,7 +238,8 @@ spec fn App.is_what_was_asked(self, entry: Entry, dialog: Dialog) -> Bool {
   }
 }
 
-// The report, the advice or the hold that the question names is still the one that stands.
+// The report, the advice or the hold that the question names is still the one that stands. A move
+// also has to leave every truck where it is, or further back.
 spec fn App.still_applies(self, dialog: Dialog) -> Bool {
   convoy = @logbook.contents.convoy
   match dialog {
@@ -243,6 +248,7 @@ spec fn App.still_applies(self, dialog: Dialog) -> Bool {
     :hold(stop) => @situation.advice.stop() == some(stop)
     :lift_hold(stop) => hold.called_stop(convoy, @situation.column.moment) == some(stop)
     :move_hold(move) => hold_move.offer(convoy, @situation.column) == :possible(move)
+      and not move.takes_a_truck_forward(convoy, @situation.column)
     :cannot_move(_, _) => false
     :report(_) | :remove(_) | :add | :slow => true
   }

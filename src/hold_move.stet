@@ -1,6 +1,7 @@
 // Moving a hold on, when the place where the front was to wait turns out to be no good.
 import ./column { Column }
 import ./convoy { Convoy }
+import ./entry { Entry }
 import ./hold
 import ./regroup
 import ./route { Stop }
@@ -14,6 +15,17 @@ pub fn Move.is_of_standing_hold(self, convoy: Convoy, moment: Moment) -> Bool {
     and order.time == @called_at
     and order.value is some(index)
     and convoy.route.stops[index] == @from
+}
+
+pub fn Move.entry(self, time: Moment) -> Entry { Entry { time, event: :hold(@to.at) } }
+
+// Estimates forget a hold that ends in the very second that it comes into force, so any that it had
+// pulled back would leap on again. This tries the move out, and compares the two columns.
+pub fn Move.takes_a_truck_forward(self, convoy: Convoy, column: Column) -> Bool {
+  var moved = copy convoy
+  moved.apply(@entry(column.moment)) catch _ { panic("it's to one of the route's stops") }
+  shown = Map.of(column.placed, truck => (truck.name, truck.fix.position))
+  Column.at(moved, column.moment).placed.any(truck => truck.fix.position > shown[truck.name])
 }
 
 // Why a hold stays where it is. `none_will_do` means that each stop further on has been reached, or

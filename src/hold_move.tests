@@ -1,4 +1,6 @@
+import ./hold { Hold }
 import ./samples { convoy_after, minute }
+import ./scenes { Minute, Scene, SlowLines }
 
 // The sample route has Ford at 20 km with room for 2, Well at 30 km for 3 and Quarry at 60 km
 // for 9.
@@ -44,4 +46,36 @@ test "a hold stays if no stop further on will do" {
   expect offered(["0 hold at 30 km", "5 Alpha 60 km"]) == "Well: none_will_do"
   crowd = List.filled_by(7, number => "0 T{number} added")
   expect offered(crowd.map(line => line[..]) + ["0 hold at 30 km"]) == "Well: none_will_do"
+}
+
+// A scene's entries are on whole minutes, so only then can a hold have just come into force.
+test "a move puts a hold in force, and would only take a truck forward in the hold's first second" (
+  scene: Scene,
+  slow: SlowLines,
+  called: Minute,
+) {
+  lines = scene.lines() + slow.map(given => given.line()) + ["{called} hold at {each(20, 30)} km"]
+  convoy = convoy_after(lines.map(line => line[..]))
+  for now in called..=40 {
+    for time in [minute(now), minute(now) + 1s] {
+      before = Column.at(convoy, time)
+      :possible(move) = offer(convoy, before) else continue
+      var moved = copy convoy
+      moved.apply(move.entry(time))
+      expect Hold.at(moved, time) == some(Hold { stop: move.to, standing: :in_force })
+
+      after = Column.at(moved, time)
+      leaps = after.placed.any(truck => before.placed.any(was => {
+        was.name == truck.name and was.fix.position < truck.fix.position
+      }))
+
+      expect move.takes_a_truck_forward(convoy, before) == leaps
+      if leaps {
+        expect hold.stop_in_force(convoy, time) == some(move.from)
+        expect hold.stop_in_force(convoy, time - 1s) != some(move.from)
+      } else {
+        expect after.is_short_of(move.to.at)
+      }
+    }
+  }
 }

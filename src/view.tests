@@ -441,6 +441,24 @@ test "a hold isn't moved if the stop that was named has been reached or outgrown
   expect desk.shows("Well is no longer the next stop that will do.")
 }
 
+test "a hold that has only just pulled an estimate back isn't moved until the next second" {
+  // Until minute 9 nothing holds Alpha, which would be at km 24 by then.
+  orders: List<Str> = each(
+    ["9 hold at 20 km"],
+    ["-1 hold at 43 km", "9 hold at 20 km"],
+    ["-1 hold at 20 km", "1 Bravo 21 km", "9 Bravo 19 km"],
+  )
+
+  var desk = Desk.on_climb(nearly_there + orders, 9)
+  expect desk.shows("1 Alpha 1 ~20.0 km")
+  desk.press_in_vain("my")
+  expect desk.explains("Try again in a second.")
+  expect desk.app.situation.column.placed[0].fix.position == 20_000  // The question covers its row.
+  desk.wait(1s)
+  desk.press("y")
+  expect desk.shows("Holding at Quarry") and desk.shows("1 Alpha 1 ~20.0 km")
+}
+
 test "the question about a move names both stops in full, however long their names" {
   (from, to) = ("Old Customs House at the Lower Crossing", "Keshi Camp North Distribution Point")
   stops: List<Text> = ["stop 20 km room 2 {from}", "stop 30 km room 2 {to}"]

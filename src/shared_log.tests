@@ -51,3 +51,31 @@ test "what the screen has accepted survives a power cut" with scenarios {
     expect after.wait_for_exit(5s) == 0
   })
 }
+
+test "two coordinators confirm the same move at once, and the hold only moves one stop"
+    with scenarios {
+  stops = "stop 20 km room 1 Ford\nstop 30 km room 1 Well\nstop 60 km room 1 Quarry"
+  route = "route Port to Camp\nlength 100 km\nradio 4 km\ntrucks Alpha\n{stops}"
+  scenarios.run(main.main, autostart: false, files: [("route", route)], () => {
+    desks = [start(), start()]
+    desks[0].type_text("5\rhy")
+    for desk in desks {
+      expect shows(desk, "Holding at Ford")
+      desk.type_text("m")
+      expect shows(desk, "Move the hold from Ford to Well?")
+    }
+
+    for desk in desks { desk.type_text("y") }
+
+    // If one was refused, its question is still open.
+    for desk in desks { desk.type_text("n") }
+    for desk in desks { expect shows(desk, "Holding at Well") }
+    for desk in desks {
+      desk.type_text("q")
+      expect desk.wait_for_exit(5s) == 0
+    }
+
+    log = read_file("log") else panic("it has entries")
+    expect log.lines()[2..].all(line => line.ends_with(" hold at 30 km"))
+  })
+}

@@ -65,10 +65,8 @@ fn small_convoy() {
 // A thousand trucks have reported each minute for eight hours, and half fell silent an hour ago.
 fn huge_convoy() {
   names = List.filled_by(1000, number => "T{number}")
-  io.save(
-    "route",
-    "length 3000 km\nradio 4 km\ntrucks {names.join(" ")}\nstop 2000 km room 1000 Plain",
-  )
+  stops = "stop 2000 km room 1000 Plain\nstop 2500 km room 1000 Ridge"
+  io.save("route", "length 3000 km\nradio 4 km\ntrucks {names.join(" ")}\n{stops}")
   var log = "", now = Clock.now()
   for minute in 0..=480 {
     for number, name in names {
@@ -87,6 +85,14 @@ fn huge_convoy() {
     wait_for(terminal, edit screen, "1,000 trucks, 500 silent")
     io.append_lines("log", "{Clock.now()} T998 1500 km\n")
     wait_for(terminal, edit screen, "SPLIT INTO 2 GROUPS")
+
+    terminal.add("hy".bytes)
+    wait_for(terminal, edit screen, "Holding at Plain")
+    terminal.add("m".bytes)
+    wait_for(terminal, edit screen, "Move the hold from Plain to Ridge?")
+    terminal.add("y".bytes)
+    wait_for(terminal, edit screen, "Holding at Ridge")
+    if not io.read_text("log").ends_with(" hold at 2500 km\n") { panic("the move wasn't saved") }
   })
 }
 

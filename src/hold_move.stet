@@ -55,7 +55,7 @@ pub fn offer(convoy: Convoy, column: Column) -> Offer {
 
 // It's from the hold that stands, to the nearest stop further on that's ahead of every truck and
 // has room for them all.
-pub spec fn is_right(move: Move, convoy: Convoy, column: Column) -> Bool {
+spec fn is_right(move: Move, convoy: Convoy, column: Column) -> Bool {
   hold.called_stop(convoy, column.moment) == some(move.from)
     and convoy.holds.latest(column.moment)?.time == some(move.called_at)
     and convoy.route.stops.has(move.to)
@@ -64,4 +64,16 @@ pub spec fn is_right(move: Move, convoy: Convoy, column: Column) -> Bool {
     and every stop in convoy.route.stops {
       if move.from.at < stop.at < move.to.at { not regroup.will_do(stop, column) }
     }
+}
+
+// No truck has to turn back for the new place, and none is left out on the road.
+pub proof fn a_move_strands_no_truck(convoy: Convoy, moment: Moment) {
+  require Column.at(convoy, moment) returns _
+
+  claim if offer(convoy, Column.at(convoy, moment)) is :possible(move) {
+    move.to.room >= convoy.trucks.values().count(truck => truck.is_counted(moment))
+      and Column.at(convoy, moment).placed.all(truck => {
+        truck.fix.position < move.to.at and truck.fix.last_report.value < move.to.at
+      })
+  }
 }

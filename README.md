@@ -38,6 +38,7 @@ It fits a terminal of 80 by 24. A replay runs at a minute each second, and chang
 | r, Enter or a number | Type its report: `12.5` for kilometres from the start, or `12.5 09:41` if it's late |
 | w | Withdraw its last report |
 | h | Hold the front at the recommended stop, or lift the hold |
+| m | While a hold stands, move it on to the next stop |
 | s | Say where the road is slow: `12 18 12` for km 12 to 18 at 12 km/h |
 | x, a | Remove the truck from the head count, or add one |
 | Space, Left, Right | In a replay: pause, or skip five minutes |
@@ -75,6 +76,18 @@ files, a line that begins with # is a comment.
 `withdrawn` takes back the report that has the same time. `w` only takes back a truck's last report. To
 withdraw an older one, find its line in the log, and add a line with the same time and call sign and
 the word `withdrawn`, as for Bravo above.
+
+## Moving a hold
+If the place where you've held the front is no good, `m` moves the hold on to the next stop. It asks
+first, as in "Move the hold from Well to Quarry?", and `y` adds one line to the log: the usual `hold at
+30 km`. A truck that was waiting is then estimated to drive on from there. Press `m` again to go further.
+
+- It passes over a stop that hasn't room for every truck, or that the leader has reached, and the question
+  says so. If no stop further on will do, it says why and adds nothing. A void hold can be moved too.
+- `y` is refused if someone has lifted or replaced the hold since you were asked, or if `m` would now
+  offer another stop.
+- No truck moves forward in the second of a move. If one would, which can happen in the very second that
+  the hold comes into force, `y` is refused. Press it again a second later.
 
 ## Paces and halts
 A pace is measured from a truck's last report back to the newest one that's at least 3 minutes older,
@@ -182,6 +195,11 @@ are given: it isn't proved that the program never panics.
   or replacing one that's in force, and was a second before, takes no truck's own estimate further in
   that second, for the same report and pace. That no truck then moves forward in the column is only
   tested, and so is that none does when another falls silent.
+- **Moves.** While a hold stands, the question names it and the nearest stop further on that has room for
+  the whole head count, and is ahead of every truck's estimate and last report. It's asked whenever there's
+  such a stop. y only saves a hold at the stop that was named, and only if the same move would be offered
+  now. That no truck moves forward is checked on every move, by working the column out with it and
+  without. That comparison is only tested, and so is that it only refuses in a hold's first second in force.
 - **The wait** runs from when the leader is due to when the last truck with a position is due. A truck
   within 200 m is due now. Any other is due in the millisecond that its driving gets it there, at the
   planned speeds if it's stopped or has no pace yet.
@@ -203,14 +221,14 @@ are given: it isn't proved that the program never panics.
   are written and read back. A slow model works out the whole situation from generated logs, with
   and without slow road. A truck that keeps to generated plans is compared with its estimate. Generated
   journeys check a truck's speed after a halt, and compare two moments for overtaking. They also
-  compare the column before and after a hold ends, and before and after a truck falls silent.
+  compare the column before and after a hold ends or is moved, and before and after a truck falls silent.
 - **The screen.** Generated screens are read back as text. That checks each truck's row, the marks in
   the table and both pictures, and that the advice's times are marked and rounded up. Generated crawls
   check the day that a wait ends, generated drives the alert for a wild report, and generated call
   signs that the figures stay whole. The headline's words, the other alerts and the keys have example
   tests, and random keys are followed by a restart.
-- **Saving** is tested with a full disk, a power cut and three coordinators at once.
+- **Saving** is tested with a full disk, a power cut and three coordinators at once, or two who move the same hold.
 - **Size.** test/run.stet types into the built program, and gives it 1,000 trucks with 450,000 reports
-  and 3,000 slow stretches.
+  and 3,000 slow stretches, and moves their hold.
   test/speed.stet limits the CPU time for placing 1,000 trucks that report each second, when half or
   all of them have fallen silent, and among 1,000 slow stretches.

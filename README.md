@@ -80,7 +80,8 @@ the word `withdrawn`, as for Bravo above.
 ## Moving a hold
 If the place where you've held the front is no good, `m` moves the hold on to the next stop. It asks
 first, as in "Move the hold from Well to Quarry?", and `y` adds one line to the log: the usual `hold at
-30 km`. A truck that was waiting is then estimated to drive on from there. Press `m` again to go further.
+30 km`. Press `m` again to go further. A truck whose estimate was waiting at the hold drives on from there.
+One that had reported from the hold is shown as stopped until it reports that it has moved.
 
 - It passes over a stop that hasn't room for every truck, or that the leader has reached, and the question
   says so. If no stop further on will do, it says why and adds nothing. A void hold can be moved too.
@@ -149,8 +150,14 @@ An estimate remembers nothing else of having been held back, so:
 - A silent truck can follow the one that holds it back past a third truck.
 
 ## What's proved
-These hold for any route and any entries, once they've been parsed. They're about the answers that
-are given: it isn't proved that the program never panics.
+These hold for any route and any log entries. They're about what the program works out and saves, and
+they all leave three things to tests:
+
+- reading the two files, and noticing that the log has changed;
+- putting the answers on the screen, in words and pictures, and keeping it up to date;
+- what each key does, and that the question on the screen is the one that gets answered.
+
+Nor is it proved that the program never panics or hangs. These are the rules that are proved:
 
 - **Entries.** One that fits the route takes effect for its own time, and changes nothing else. One
   that doesn't fit changes nothing.
@@ -159,13 +166,13 @@ are given: it isn't proved that the program never panics.
   silent or not, and no other truck is.
 - **Removals.** The trucks that are listed as removed are just those that have been counted, and aren't
   now. Any other call sign that's removed is picked out for an alert, until that line is older than
-  `silence` or it's added. Putting these on the screen is only tested.
+  `silence` or it's added.
 - **One moment.** Each update works the whole situation out afresh, from the log as it was last read,
-  for the clock's second or the replay's. That the screen keeps being updated is only tested.
+  for the clock's second or the replay's.
 - **Order.** The trucks are in order of their positions for one moment, and the length runs from the
   first to the last. A position is flagged as an estimate just if it wasn't reported for that moment.
 - **The planned speed** at each place is that of the last line that covers it, of those known at the
-  screen's moment. Listing and drawing the slow road is only tested.
+  screen's moment.
 - **Driving.** A share is the planned time between a pace's two reports, over the time taken. On each
   piece, a truck drives at the middle one of the three speeds, or at the planned speed if it has no pace
   or its share is 1. Speeds are rounded to a metre an hour, and each piece's time to a microsecond. With
@@ -175,10 +182,10 @@ are given: it isn't proved that the program never panics.
   past the route's end or a hold in force. If an earlier hold had cut that short, and wasn't void in
   its last second, it has driven on from where it was held since that hold ended. A truck is silent
   just when its last report is too old.
-- **Silence.** A silent truck drives on in the same way, but never past where a truck that was heard
-  later is shown, if that one was level with it or ahead at its last report, or has since reported from
-  as far as its pace had taken it. Nothing else holds it back, and it's never behind its report. In one
-  place, it's listed behind the trucks that are heard or were heard later.
+- **Silence.** A silent truck drives on in the same way, but doesn't pass a truck that was heard later and
+  has been level with it or ahead. That's judged at the silent truck's last report, and at each of the
+  other's reports since. Nothing else holds it back, and it's never behind its own report. Of trucks in
+  one place, it's listed behind those that are heard or were heard later.
 - **Halts.** A truck is stopped, at the place that it reported, just when its last report is a standing
   report. No pace is measured from or across one, and every other is as measured, however slow.
 - **The pace setter** has the lowest share among the trucks that have a measured pace, and are over
@@ -191,27 +198,31 @@ are given: it isn't proved that the program never panics.
   for the whole head count. It's the nearest such stop, and once a counted truck has reported, one is
   recommended whenever there is one and no hold is in force.
 - **Holds.** The hold that was called last, unless it's lifted, is void just while a counted truck's
-  last report is over 200 m past it, or it hasn't room for all. Otherwise it's in force. Lifting
-  or replacing one that's in force, and was a second before, takes no truck's own estimate further in
-  that second, for the same report and pace. That no truck then moves forward in the column is only
-  tested, and so is that none does when another falls silent.
+  last report is over 200 m past it, or it hasn't room for all. Otherwise it's in force.
+- **No leaps.** Ending a hold that has been in force for at least a second doesn't take a truck's own
+  estimate forward in that second, for the same report and pace. That leaves out how trucks hold each other
+  back, so it's only tested that none on the screen moves forward then, or when another falls silent.
+  Lifting a hold in its very first second in force can make an estimate leap.
 - **Moves.** While a hold stands, the question names it and the nearest stop further on that has room for
   the whole head count, and is ahead of every truck's estimate and last report. It's asked whenever there's
-  such a stop. y only saves a hold at the stop that was named, and only if the same move would be offered
-  now. That no truck moves forward is checked on every move, by working the column out with it and
-  without. That comparison is only tested, and so is that it only refuses in a hold's first second in force.
+  such a stop. `y` only saves a hold at the stop that was named, and only if the same move is still on offer.
+  That no truck moves forward isn't proved, but is checked on every move. It's only tested that this check
+  is right, and that it never refuses a move after the hold's first second in force.
 - **The wait** runs from when the leader is due to when the last truck with a position is due. A truck
   within 200 m is due now. Any other is due in the millisecond that its driving gets it there, at the
   planned speeds if it's stopped or has no pace yet.
 - **Doubts.** They're the trucks with no position, and those behind the leader that are stopped or
   silent and last reported from over 200 m short of the stop.
 - **Marks.** The text of a position, a gap or the length has its ~ if it rests on an estimate. The mark
-  that's chosen for trucks in a picture isn't ● if one of them is an estimate. Putting these on the
-  screen is only tested.
+  that's chosen for trucks in a picture isn't ● if one of them is an estimate. This doesn't cover other
+  words: "The leader has reached Quarry", in the question about a move, may rest on an estimate.
 - **Questions.** The entry for an answer is of the kind that was asked about, and for the truck or the
-  stop that was named. The log is read again first, and y is only accepted if the report, the advice
-  or the hold that was named still stands. A stretch is only saved if it fits the route. An answer that
-  isn't saved is given a reason. What a typed distance, time, stretch or call sign means is only tested.
+  stop that was named. A stretch is only saved if it fits the route, and an answer that isn't saved is
+  given a reason. What a typed distance, time, stretch or call sign means is only tested.
+- **Changes during a question.** The log is read again before an answer is saved. `y` only withdraws a report
+  that still stands, and only calls a hold at the stop that's still advised. It only lifts a hold at the
+  stop that was named, though that may be a new hold there. These checks, and the one for a move, can't see
+  a line that someone adds while yours is being saved, or one that's dated ahead of your clock.
 - **Saving.** Confirming a question only closes it once its line has been added to the log's file, and
   none is added to a log that was just found to be a device or a pipe. That the line reads back, and is
   still there after a restart, is only tested.

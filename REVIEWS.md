@@ -82,3 +82,78 @@ I saw each of these. The rules allow them or name them as gaps, but they could h
     report each minute for 8 hours, half of them silent for the last 7, and 3,000 slow stretches. A key takes 3 s,
     and saving a report 8 s. With five holds called and lifted since, they take 10 s and 20 s. README.md says
     that lines appear within a second. With 300 trucks and 300 stretches, both take under a second.
+
+## 2027-01-09, at 221cfab
+
+This looks where the review above didn't, and the code is the same. On a terminal, I tried typing ahead, pasting,
+resizing, a hang-up, time zones and both changes of the clocks. I tried the example's replay, the two
+pictures, numbers as call signs, several alerts at once, and gateways that write in parts or don't append.
+A log of 864,000 lines loads in 0.3 s, or in 11 s if the newest come first. I found no panic or hang.
+
+The cases use the route and the "now" above. *The usual reports* are Alpha at km 16 and 17, and Bravo at
+km 13 and 13.5, at 07:55 and 08:00.
+
+### Bugs
+
+**1. Esc and the key after it can both be lost, so a cancelled report is saved as part of the next one.**
+- Input: the usual reports, while another program has the log locked with `flock`. Type `2` and Enter, and the
+  screen waits for the lock. Half a second later press Esc, and half a second after that type `17.2`, at
+  three keys a second. Free the lock, and press Enter.
+- Right: `Alpha 17.2 km`. The question says "Esc cancels".
+- Seen: the log gets `Alpha 27.2 km`, which nobody typed, and the advice moves from Well to Quarry. The number
+  is in the question before Enter, and this one raises the alert for 130 km/h, but only just.
+- With no lock, it happens if the next key arrives within about 50 ms of Esc, as it can over a slow link.
+  Sending `1`, Esc, Down, `3.6` and Enter that way saved `Alpha 13.6 km`, in place of `Bravo 3.6 km`.
+
+**2. With numbers as call signs, the close-up puts one truck's call sign on another.**
+- Input: `trucks 1 2 3 4 5 6 7 8 9 10 11 12`, with room for 20 at each stop. At 08:00, trucks 1, 2, 12, 11, 10, 4,
+  5, 6, 7, 8 and 9 report in that order, 400 m apart, from km 19 back to km 15. Truck 3 reports km 5. Use 80 columns.
+- Right: a label that can't be taken for another truck. SPEC.md says that the screen shows their order, and
+  README.md allows any one word as a call sign.
+- Seen: the front group is labelled `9  7 6 5 4 5 4 3 2 1`. So "3" is third from the front and in range, though
+  truck 3 is cut off 10 km behind, where it's also labelled "3". That "3" in front is truck 12, and the "4"
+  and "5" beside it are 11 and 10. Nothing tells a row's number from a call sign. The table is right.
+
+**3. The close-up can show two trucks as one across a split.**
+- Input: a route of 300 km, with `radio 1 km` and a third truck. Charlie has broken down, and reported km 2 at
+  02:50 and 02:55. At 08:00, Alpha reports km 160, and Bravo km 158.9.
+- Right: a ✕ between Alpha and Bravo. Rule 4 says that trucks are never shown as one group across a gap that
+  their radios can't cover, and the legend gives ✕ for such a gap.
+- Seen: one mark, labelled `Alpha+1`, as for trucks that are parked together, and no ✕ in the picture. On the
+  64 km route, with them at km 60 and 58.9, it's `●●`, again with no ✕. The headline and the table are right.
+
+**4. One truck's wild report hides the alert for another's.**
+- Input: `04:55 Alpha 6 km`, `05:00 Alpha 61 km`, `07:55 Bravo 13 km` and `08:00 Bravo 31 km`.
+- Right: Bravo is named or counted too. NOTES.md says that reports that mean over 130 km/h raise an alert.
+- Seen: only "Alpha's reports mean 660 km/h", which is about a report three hours old. The alerts are silent on
+  Bravo's 216 km/h, which sets the pace.
+
+**5. Two more of the table's figures are cut short.** This one is slight, like bug 3 above.
+- Input: a truck last heard 101 h 40 min ago. Or, on a route of 3,000 km, an estimated gap of 1,296 km.
+- Right: the whole figure. Seen: `101 h 40 m…` and `✕ ~1296.0 …`.
+
+### For the owner to decide
+I saw each of these. The rules allow them, but they could hurt. The worst come first.
+
+1. **Should a stop that the hold was moved from be recommended again?** Take the usual reports, a hold at Well,
+   and room for 2 at Quarry. Well is flooded, so move the hold to Quarry. Then add a third truck. The headline
+   advice is "Regroup at Well" again. An alert says that the hold at Quarry is void, but nothing warns of Well.
+2. **Should a saved line that vanishes from the log raise an alert?** Let the gateway write as `gateway > log`
+   would, and not with `>>`. Call a hold, and the screen says "Holding at Well". The gateway's next line
+   overwrites it, and the hold is gone with no alert. README.md doesn't say that a gateway has to append.
+3. **Should `h` be able to hold the front where it's already waiting?** Alpha is due at Well in a few seconds.
+   Press `h`, and tell the leader to wait, as the question says. By then its estimate is at Well, so `y` is
+   refused. Alpha stops there and reports km 20, and `h` only offers Quarry. This follows rule 1, but the
+   order has been given, and only a line that's added to the log by hand can record it.
+4. **Should a late report from an unknown call sign raise an alert?** `07:49 Brvo 14 km`, relayed at 08:00, is
+   already stale, so it's dropped without a word. It's the trucks out of range whose reports come late.
+5. **Should a line that's been joined to a comment raise an alert?** End the log with `# checked by Sam` and no
+   newline, as an editor may. The gateway's next report becomes part of the comment, and is lost with no alert.
+6. **Should saving wait for a gateway that's part of the way through a line?** Let it write `TIME Bravo 1`, type a
+   report for Alpha, and let it finish with `3.6 km`. Alpha's line lands between the halves, and Bravo's report
+   is skipped, with an alert. A gateway that writes in blocks would nearly always be in that state.
+7. **Should the selection go to the leader when its truck is removed?** Select Bravo, and let another copy remove
+   it. Type `13.9` and Enter, and that's saved for Alpha, which goes back 3 km and is "stopped", with no alert.
+   The question's title does name Alpha.
+8. **Should the route refuse a comma or a # among the trucks?** `trucks Alpha, Bravo # fuel` gives four trucks:
+   "Alpha,", "Bravo", "#" and "fuel". Alpha's reports then don't count. The table and an alert show it.

@@ -19,6 +19,17 @@ pub fn sample_route() -> Route {
   route.parse(route_text) catch _ { panic("it's a valid route") }
 }
 
+// A route for two trucks, where every stop has room for them.
+pub const roomy_route_text = """
+  length 64 km
+  radio 3 km
+  trucks Alpha Bravo
+  stop 20 km room 10 Well
+  stop 30 km room 10 Quarry
+  stop 43 km room 10 Shrine
+  stop 64 km room 10 Camp
+  """
+
 // Counts from 08:00 UTC on 1 March 2027.
 pub fn minute(count: Int) -> Moment { Moment.from_seconds(1_803_888_000) + 1m * count }
 

@@ -53,3 +53,50 @@ test "Esc cancels, and the keys that arrive with it count" {
   expect saved_by([(100ms, "1"), (1s, "{esc}3.6\r")]) == ["Alpha 3.6 km"]
   expect saved_by([(100ms, "m"), (1s, "{esc}{down}y")]).is_empty()
 }
+
+// Every question, with an answer that Enter or y would save.
+const questions: [Str; 7] = ["1", "w", "x", "aDelta", "h", "m", "s12 18 12"]
+
+table Press | bytes: Str {
+  three     | "3"
+  point     | "."
+  enter     | "\r"
+  yes       | "y"
+  no        | "n"
+  escape    | "\x1b"
+  next_row  | "\x1b[B"
+  last_row  | "\x1bOF"
+  rub_out   | "\x7f"
+  add       | "a"
+  remove    | "x"
+  capital_p | "P"
+  bracket   | "]"
+  accent    | "é"
+  paste     | "\x1b[200~12\x1b[201~"
+  click     | "\x1b[<0;3;3M\x1b[<0;3;3m"
+  keypad    | "\x1b[E"
+}
+
+type Presses = List<Press> where it.size <= 8
+type Pause = Int where 0 <= it <= 40
+
+test "after Esc, keys do what they would with no question, however the link cuts them up" (
+  question: u8,
+  presses: Presses,
+  cut: u8,
+  pause: Pause,
+) {
+  keys = presses.map(press => Text(press.bytes)) + ["\r", "y"]
+  var slowly = List<Burst>()
+  for index, key in keys { slowly.push((200ms * (index + 1), key)) }
+
+  all = "{questions[question % questions.size]}{esc}{keys.join("")}"
+  start = all.first_bytes(cut % all.size)
+  expect saved_by([(100ms, start), (100ms + 1ms * pause, all[start.size..])]) == saved_by(slowly)
+}
+
+test "no character hides the Esc before it" {
+  key = "{Char(u8(each(32..127)))}"
+  if key == "q" { return }
+  expect saved_by([(100ms, "1{esc}{key}"), (110ms, "3.6\r")]) == saved_by([(100ms, "{key}3.6\r")])
+}

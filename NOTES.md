@@ -30,6 +30,9 @@
 13. A move only ever puts the hold at the stop that the question named, and that's further on than the
     old one.
 14. Moving the hold never moves a truck forward in that second.
+15. Nothing that the coordinator has cancelled is ever saved, alone or as part of another entry. Esc
+    always cancels, and each key after it counts as typed, unless together they're just what a terminal
+    sends for an arrow or the like. README.md gives that limit.
 
 ## Other rules
 - A stretch of slow road includes its start, and not its end. Its start is before its end, its end is

@@ -43,6 +43,13 @@ It fits a terminal of 80 by 24. A replay runs at a minute each second, and chang
 | x, a | Remove the truck from the head count, or add one |
 | Space, Left, Right | In a replay: pause, or skip five minutes |
 | ?, q | Explain the marks, or quit |
+| Esc | Cancel the question that's open |
+
+Each key after Esc counts as typed, however soon it comes, so there are no Alt shortcuts. There's one limit.
+A terminal sends an arrow as Esc, `[` or `O`, and a letter, and its other special keys and its replies in
+much the same way. If `[` or `O` arrives within 50 ms of Esc, and what follows makes up a whole such sequence,
+it's taken as that, and nothing is cancelled. So Esc, `[` and `B` at once are Down. Neither `[` nor `O` does
+anything on the main screen, so you needn't ever type them there.
 
 ## The route
 `length`, `radio` and `trucks` are required. `speed` is the planned speed wherever the road isn't

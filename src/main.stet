@@ -5,10 +5,12 @@ import cli
 import io
 import screen_io { ScreenIo }
 import system
+import tasks
 import terminal
 import zone
 import extra/term_ui as ui
 import ./app { App }
+import ./keyboard { Keyboard }
 import ./logbook { Logbook }
 import ./route
 import ./view
@@ -55,11 +57,15 @@ fn load(options: Options) -> App {
 
 // The state grows with the log, so it isn't copied for each event. Nothing is lost if the program
 // ends without warning, since every change is already in the log.
+fn run_view(edit app: App) -> ui.Ending {
+  ui.run_without_undo((edit provider) => with ui.View = edit provider {
+    view.show(edit app, Clock.now())
+  })
+}
+
 fn run_on_screen(edit app: App) -> ui.Ending {
   (ending, received) = terminal.full_screen(time_to_stop, screen => with ScreenIo = screen.io() {
-    ui.run_without_undo((edit provider) => with ui.View = edit provider {
-      view.show(edit app, Clock.now())
-    })
+    tasks.cancel_when(() => with ScreenIo = Keyboard {} { run_view(edit app) }, keyboard.listen)
   })
 
   // If a signal stopped the program, it exits by that signal once main has returned.

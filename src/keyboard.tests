@@ -100,3 +100,8 @@ test "no character hides the Esc before it" {
   if key == "q" { return }
   expect saved_by([(100ms, "1{esc}{key}"), (110ms, "3.6\r")]) == saved_by([(100ms, "{key}3.6\r")])
 }
+
+test "a report that's cancelled while it waits for the lock isn't saved once that's free" {
+  bursts: List<Burst> = [(200ms, "2\r"), (700ms, esc), (1500ms, "17.2\r")]
+  expect saved_by(bursts, locked_for: 1s) == ["Alpha 17.2 km"]
+}

@@ -105,3 +105,35 @@ test "a report that's cancelled while it waits for the lock isn't saved once tha
   bursts: List<Burst> = [(200ms, "2\r"), (700ms, esc), (1500ms, "17.2\r")]
   expect saved_by(bursts, locked_for: 1s) == ["Alpha 17.2 km"]
 }
+
+type Delay = Int where 0 <= it <= 2500
+type Repeats = Int where 1 <= it <= 3
+
+// An impatient coordinator confirms more than once.
+test "an answer that's cancelled while the log is locked is never saved, however soon that ends" (
+  question: u8,
+  repeats: Repeats,
+  cancel_after: Delay,
+  free_after: Delay,
+  prefers_n: Bool,
+) {
+  asked = questions[question % questions.size]
+  takes_yes = ["w", "x", "h", "m"].has(asked)
+  confirm = if takes_yes { "y" } else { "\r" }
+  cancel = if takes_yes and prefers_n { "n" } else { esc }
+  cancelled_at = 100ms + 1ms * cancel_after
+  freed_at = cancelled_at + 5ms + 1ms * free_after
+  bursts: List<Burst> = [
+    (100ms, "{asked}{confirm.repeat(repeats)}"),
+    (cancelled_at, cancel),
+    (freed_at + 100ms, "17.2\r"),
+  ]
+
+  expect saved_by(bursts, locked_for: freed_at) == ["Alpha 17.2 km"]
+}
+
+test "answers that aren't cancelled wait for the lock, with the keys that are typed behind them" {
+  bursts: List<Burst> = [(100ms, "17.2\r"), (400ms, "aRon\r{down}13.6\rmy")]
+  expect saved_by(bursts, locked_for: 2s)
+    == ["Alpha 17.2 km", "Ron added", "Bravo 13.6 km", "hold at 30 km"]
+}

@@ -76,6 +76,8 @@
   same stop, or if m would now offer another stop.
 - y to a move is also refused if it would put a truck further on (rule 14). That can only happen in the
   second that the hold comes into force, so y works a second later.
+- An answer waits up to 2 seconds for another program's lock on the log, and its question stays on the
+  screen meanwhile. So Esc still cancels it then, as does n if it takes y, and the keys in between are dropped.
 - w takes back only a truck's last report.
 - y is refused if the report, the recommended stop or the hold that the question names has changed
   since it was asked. That's checked just before the line is added, and not under the log's lock.

@@ -126,11 +126,12 @@ pub fn App.ask_to_move_hold(edit self) {
   }
 }
 
-// The dialog only closes once its answer is in the log.
-pub fn App.confirm(edit self, now: Moment) {
+// The dialog only closes once its answer is in the log. While that's locked, `is_cancelled` says
+// whether the coordinator has given up.
+pub fn App.confirm(edit self, now: Moment, is_cancelled: fn() -> Bool) {
   // **Saving.** It closes just when the entry has been saved, and that's the answer's entry.
   claim (old @dialog is not none and @dialog is none) == Logbook.add returned _
-  claim before Logbook.add(_, saved) { last App.answer returned answer and answer == saved }
+  claim before Logbook.add(_, saved, _) { last App.answer returned answer and answer == saved }
 
   // The answer is checked against the log as it is now, and not as the screen last showed it.
   claim before App.answer(_, _) {
@@ -154,7 +155,7 @@ pub fn App.confirm(edit self, now: Moment) {
     return
   }
 
-  @logbook.add(answer) catch e {
+  @logbook.add(answer, is_cancelled) catch e {
     @refusal = "Not saved: {e}"
     return
   }

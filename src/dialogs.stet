@@ -2,6 +2,7 @@
 import extra/term_ui as ui
 import ./app { App }
 import ./hold_move { Obstacle }
+import ./keyboard
 import ./route { Stop }
 import ./styles
 import ./units { Metres }
@@ -73,7 +74,10 @@ pub fn show(edit app: App, now: Moment, rows: Size) {
 fn ask_for_yes(edit app: App, now: Moment, title: Str, explanation: Str) {
   ui.dialog("yes", title, width: width, () => {
     ui.text(explanation)
-    if ui.is_pressed(:char('y')) { app.confirm(now) }
+    if ui.is_pressed(:char('y')) {
+      app.confirm(now, () => keyboard.skip_to([keyboard.escape, "n"]))
+    }
+
     if ui.is_pressed(:char('n')) { app.close_dialog() }
     footer(edit app, "y confirms, and n or Esc cancels.")
   })
@@ -83,7 +87,10 @@ fn ask_for_text(edit app: App, now: Moment, title: Str, explanation: Str, list: 
   ui.dialog("text", title, width: width, () => {
     ui.text(explanation)
     for line in list { ui.label(line) }
-    if ui.text_input("answer", edit app.typed) { app.confirm(now) }
+    if ui.text_input("answer", edit app.typed) {
+      app.confirm(now, () => keyboard.skip_to([keyboard.escape]))
+    }
+
     footer(edit app, "Enter saves it, and Esc cancels.")
   })
 }

@@ -8,7 +8,7 @@ import tasks
 import extra/tui
 
 // Esc in kitty's protocol, which doesn't begin any other key.
-const escape = "\x1b[27u"
+pub const escape = "\x1b[27u"
 
 // This is term_ui's own limit. A longer paste arrives as several.
 const max_paste_bytes = 16 << 20
@@ -18,7 +18,7 @@ const key_arrived = tasks.Notify.new()
 // `keys` has the bytes of each key that term_ui hasn't read yet.
 type Typed { parser: tui.InputParser, keys: Deque<List<u8>> = Deque() }
 
-shared port Keys = Typed { receive, patience, next }
+shared port Keys = Typed { receive, patience, next, skip_to }
 default Keys = Typed { parser: tui.InputParser.new(max_paste_bytes) }
 
 // Takes the terminal's bytes, or none if the rest of a key hasn't come in time.
@@ -56,6 +56,20 @@ fn Typed.next(edit self, max_bytes: Size) -> List<u8>? {
   var key = try @keys.pop_front()
   if key.size > max_bytes { @keys.push_front(key.split_off(max_bytes)) }
   key
+}
+
+fn Typed.skip_to(edit self, wanted: [Str]) -> Bool {
+  is_wanted = @keys.map(key => wanted.any(each => each.bytes == key))
+  for _ in 0..(is_wanted.find(true) else return false) { _ = @keys.pop_front() }
+  true
+}
+
+// For while the screen is kept waiting. Returns true if one of these keys has been typed meanwhile,
+// and then drops the keys before it, so that it comes next.
+pub fn skip_to(wanted: [Str]) -> Bool {
+  // An Esc that has only just come isn't known to be one yet.
+  _ = key_arrived.wait_until(() => Keys.patience() is none)
+  Keys.skip_to(wanted)
 }
 
 // Reads the terminal until that's closed, or this task is canceled.

@@ -1,6 +1,7 @@
 // These tests send a terminal's bytes to the real main, at chosen times. Its clock starts at minute
 // 60, and time is simulated.
 import io
+import sim
 import sockets { FakeSignals }
 import system { FakeDisk, FakeEnv, FakeLog, FakeStdin, FakeStdout }
 import tasks
@@ -117,12 +118,14 @@ test "an answer that's cancelled while the log is locked is never saved, however
   free_after: Delay,
   prefers_n: Bool,
 ) {
+  // With slow fakes, the lock could be free before the answer first meets it.
+  sim.set_max_delay(0ms)
   asked = questions[question % questions.size]
   takes_yes = ["w", "x", "h", "m"].has(asked)
   confirm = if takes_yes { "y" } else { "\r" }
   cancel = if takes_yes and prefers_n { "n" } else { esc }
   cancelled_at = 100ms + 1ms * cancel_after
-  freed_at = cancelled_at + 5ms + 1ms * free_after
+  freed_at = cancelled_at + 1ms + 1ms * free_after
   bursts: List<Burst> = [
     (100ms, "{asked}{confirm.repeat(repeats)}"),
     (cancelled_at, cancel),

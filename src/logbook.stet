@@ -1,12 +1,14 @@
 // Follows the log's file. The file is the only record of the journey: what the coordinator types is
 // added to it and then read back, like a line from any other program.
 import io
+import tasks
 import ./convoy { Convoy }
 import ./entry { BadEntry, Entry }
 import ./route { Route }
 
 // The screen is frozen while another program has the log locked, so it doesn't wait for long.
 const lock_wait = 2s
+const between_tries = 1ms
 
 pub data Skipped { line_number: Int, reason: BadEntry }
 
@@ -68,8 +70,9 @@ pub fn Logbook.refresh(edit self) {
   @stat = stat
 }
 
-// The entry is on the disk when this returns. The next `refresh` reads it.
-pub fn Logbook.add(self, new_entry: Entry) {
+// The entry is on the disk when this returns. The next `refresh` reads it. If the log is locked,
+// `is_cancelled` is asked before each further try.
+pub fn Logbook.add(self, new_entry: Entry, is_cancelled: fn() -> Bool) {
   claim if succeeds {
     any io.append_lines(path, lines) returned _ {
       identical(path, @path) and lines == new_entry.line().bytes + ['\n']
@@ -83,6 +86,16 @@ pub fn Logbook.add(self, new_entry: Entry) {
       and (found is none or found?.kind == some(:file))
   }
 
-  if io.stat(@path) is some(found) and found.kind is not :file { fail io.error(@path, :not_file) }
-  io.append_lines(@path, "{new_entry.line()}\n", wait: lock_wait)
+  deadline = Clock.monotonic() + lock_wait
+  loop {
+    if io.stat(@path) is some(found) and found.kind is not :file { fail io.error(@path, :not_file) }
+    io.append_lines(@path, "{new_entry.line()}\n", wait: 0s) catch e {
+      if e.reason is not :busy { fail e }
+      _ = tasks.sleep(between_tries)
+      if is_cancelled() or Clock.monotonic() >= deadline { fail e }
+      continue
+    }
+
+    return
+  }
 }

@@ -4,7 +4,7 @@ import system { FakeDisk }
 import zone { Zone }
 import ./logbook { Logbook }
 import ./route { Route }
-import ./samples { log_text, minute, sample_route }
+import ./samples { log_text, minute, roomy_route_text, sample_route }
 
 with Fs, Disk, FileInfo, FileControl = FakeDisk.new()
 
@@ -567,6 +567,47 @@ test "the convoy stays on the screen, and nothing is saved, while the log can't 
   io.rename("moved", "log")
   desk.wait(tick)
   expect not desk.shows("!")
+}
+
+// Alpha and Bravo at minute 0, with no slow road.
+fn Desk.on_roomy_route(log: Str) -> Desk {
+  io.save("log", log)
+  Desk.start(route.parse(roomy_route_text), 0)
+}
+
+test "a rotated log has an alert until its entries are back, or the display is restarted" {
+  lines = climbing + ["-10 Charlie added"] + held_at_well
+  var desk = Desk.on_roomy_route(log_text(lines))
+  io.rename("log", "log.1")
+  io.save("log", "2027-03-01T08:00:02Z Alpha 17 km\n2027-03-01T08:00:02Z Bravo 15 km\n")
+  desk.wait(2s)
+  expect desk.shows("TOGETHER 2 trucks.") and desk.app.situation.hold is none
+  alert = "6 entries have gone from the log. The hold at Well is lost. 1 truck has left the head count: Charlie."
+  expect alerts.all(desk.app) == [alert]
+  expect desk.shows("! 6 entries have gone") and desk.shows("Charlie.")
+
+  desk.wait(1h)
+  expect alerts.all(desk.app)[0] == alert and alerts.all(desk.app).size > 1
+  var restarted = Desk.start(desk.app.route(), 60)
+  expect not restarted.shows("gone")
+
+  io.append_lines("log", log_text(lines.reversed()))
+  desk.wait(tick)
+  expect desk.shows("3 trucks") and desk.shows("Holding at Well") and not desk.shows("gone")
+}
+
+test "a hold that the gateway writes over has an alert, and a deleted comment or bad line has none" {
+  var desk = Desk.on_roomy_route("# Monday\nnonsense\n{log_text(climbing)}")
+  io.save("log", log_text(climbing))
+  desk.wait(tick)
+  expect alerts.all(desk.app).is_empty()
+
+  desk.press("hy")
+  expect desk.shows("Holding at Well")
+  io.open_to_write("log").write_at(log_text(climbing).size, "2027-03-01T08:00:01Z Bravo 13.6 km\n")
+  desk.wait(tick)
+  expect desk.app.situation.hold is none and desk.shows("13.6 km")
+  expect desk.shows("! 1 entry has gone from the log. The hold at Well is lost.")
 }
 
 fn Desk.replaying(lines: [Str]) -> Desk {

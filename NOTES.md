@@ -33,6 +33,7 @@
 15. Nothing that the coordinator has cancelled is ever saved, alone or as part of another entry. Esc
     always cancels, and each key after it counts as typed, unless together they're just what a terminal
     sends for an arrow or the like. README.md gives that limit.
+16. While the display runs, no truck or hold is lost from the log without an alert.
 
 ## Other rules
 - A stretch of slow road includes its start, and not its end. Its start is before its end, its end is
@@ -114,5 +115,12 @@
 - A bad line in the log is skipped, with an alert. A bad line in the route stops the program at once.
 - The log is the whole record: if it's edited or emptied, the screen follows. While it can't be read,
   the screen carries on from what it had, with an alert, and nothing can be saved.
+- The alert for lost entries comes ahead of all but that one, in a replay too. Two lines are the same entry if
+  they say the same for the same second, however they're spelled. One that a later line had replaced counts too.
+- That alert names the trucks that would be counted, and the hold that would stand, if the lost entries were
+  back. So a truck that has been added again, or a hold that another has followed, is no longer named.
+- Changing the order of lines, or deleting a repeat, raises no alert, even where that changes which of two
+  entries in the same second stands.
+- An alert takes at most 8 rows, which is room for about 70 call signs. It ends in "…" if there's more.
 - Nothing is saved to a log that isn't an ordinary file, such as the null device. The question stays
   open, and says why.

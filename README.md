@@ -84,6 +84,15 @@ files, a line that begins with # is a comment.
 withdraw an older one, find its line in the log, and add a line with the same time and call sign and
 the word `withdrawn`, as for Bravo above.
 
+**A gateway has to append,** as the shell's `>>` does. With `>` it writes over what others have added. Don't
+rotate the log during a journey either, since it's the only record. The screen follows the log whatever
+happens to it, but raises an alert if an entry that it has read or saved is no longer there:
+
+     ! 6 entries have gone from the log. The hold at Well is lost. 1 truck has left the head count: Charlie.
+
+That stays until they're all back, in any order, or you restart. Deleting a comment, a bad line or a repeat
+loses nothing. Correcting a line in place does lose the old entry, so add a new line instead.
+
 ## Moving a hold
 If the place where you've held the front is no good, `m` moves the hold on to the next stop. It asks
 first, as in "Move the hold from Well to Quarry?", and `y` adds one line to the log: the usual `hold at
@@ -240,6 +249,10 @@ Nor is it proved that the program never panics or hangs. These are the rules tha
   and without slow road. A truck that keeps to generated plans is compared with its estimate. Generated
   journeys check a truck's speed after a halt, and compare two moments for overtaking. They also
   compare the column before and after a hold ends or is moved, and before and after a truck falls silent.
+- **Lost entries.** Generated edits of the log check the alert's count, and generated deletions the trucks
+  and the hold that it names.
+- **Cancelling.** Generated keys are sent to the whole program right behind an Esc, and generated questions
+  are cancelled while the log is locked.
 - **The screen.** Generated screens are read back as text. That checks each truck's row, the marks in
   the table and both pictures, and that the advice's times are marked and rounded up. Generated crawls
   check the day that a wait ends, generated drives the alert for a wild report, and generated call
@@ -247,6 +260,6 @@ Nor is it proved that the program never panics or hangs. These are the rules tha
   tests, and random keys are followed by a restart.
 - **Saving** is tested with a full disk, a power cut and three coordinators at once, or two who move the same hold.
 - **Size.** test/run.stet types into the built program, and gives it 1,000 trucks with 450,000 reports
-  and 3,000 slow stretches, and moves their hold.
+  and 3,000 slow stretches, moves their hold, and empties and restores their log.
   test/speed.stet limits the CPU time for placing 1,000 trucks that report each second, when half or
   all of them have fallen silent, and among 1,000 slow stretches.

@@ -15,6 +15,7 @@ pub fn all(app: App) -> List<Text> {
   (now, contents) = (app.situation, app.logbook.contents)
   found: List<Text?> = [
     app.log_problem.map(problem => "New reports can't be read: {problem}"),
+    lost_entries(contents, now.column.moment),
     void_hold(now.hold),
     silent_leader(now),
     unlikely_pace(contents.convoy, now),
@@ -26,6 +27,20 @@ pub fn all(app: App) -> List<Text> {
   ]
 
   found.filter_map(alert => alert)
+}
+
+fn lost_entries(contents: Contents, moment: Moment) -> Text? {
+  lost = contents.losses
+  if lost.count() == 0 { return none }
+  gone = lost.casualties(contents.convoy, moment)
+  var text = "{lost.count().with_noun("entry has", "entries have")} gone from the log."
+  if gone.hold is some(stop) { text.add(" The hold at {stop.name} is lost.") }
+  if not gone.trucks.is_empty() {
+    count = gone.trucks.size.with_noun("truck has", "trucks have")
+    text.add(" {count} left the head count: {gone.trucks.join(", ")}.")
+  }
+
+  text
 }
 
 fn void_hold(called: Hold?) -> Text? {

@@ -216,6 +216,23 @@ pub fn Convoy.period(self) -> (Moment, Moment)? {
   (try times.min(), try times.max())
 }
 
+// The entries about the head count and the hold, apart from those that a later line has replaced.
+pub fn Convoy.orders(self) -> List<Entry> {
+  var orders = @holds.items.map(called => Entry {
+    time: called.time,
+    event: if called.value is some(index) { :hold(@route.stops[index].at) } else { :hold_lifted },
+  })
+
+  for _, truck in @trucks {
+    for change in truck.membership.items {
+      news: News = if change.value { :added } else { :removed }
+      orders.push(Entry { time: change.time, event: :truck(truck.name, news) })
+    }
+  }
+
+  orders
+}
+
 // The trucks that someone has taken out of the head count.
 pub fn Convoy.removed(self, moment: Moment) -> List<Text> {
   // **Removals.** They're just the trucks that have been in the head count, and aren't now.

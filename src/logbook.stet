@@ -1,14 +1,21 @@
 // Follows the log's file. The file is the only record of the journey: what the coordinator types is
 // added to it and then read back, like a line from any other program.
+import file_details
 import io
 import tasks
+import unix { Metadata }
 import ./convoy { Convoy }
 import ./entry { BadEntry, Entry }
+import ./losses { Losses }
 import ./route { Route }
 
 // The screen is frozen while another program has the log locked, so it doesn't wait for long.
 const lock_wait = 2s
 const between_tries = 1ms
+
+// Two changes within one tick of the disk's clock can leave a file's size and times the same. This
+// is FAT's tick.
+const longest_disk_tick = 2s
 
 pub data Skipped { line_number: Int, reason: BadEntry }
 
@@ -18,6 +25,8 @@ pub type Contents {
   pub readonly skipped: List<Skipped> = [],
   // The text ends in part of a line, which its writer may yet finish.
   pub readonly is_unfinished: Bool = false,
+  // What earlier texts said, and this one doesn't.
+  pub readonly losses: Losses = Losses.new(),
   // The text that has been dealt with, which is kept to tell a log that grew from one that was
   // edited.
   done: List<u8> = [],
@@ -26,11 +35,50 @@ pub type Contents {
 
 pub fn Contents.new(take route: Route) -> Contents { Contents { convoy: Convoy.new(route) } }
 
-// Takes the log's whole text, and only parses what's new, if it can.
-pub fn Contents.catch_up(edit self, text: [u8]) {
-  ended_a_line = @done.is_empty() or @done.ends_with("\n")
-  if not ended_a_line or not text.starts_with(@done) { self = Contents.new(@convoy.route) }
+// Takes the log's whole text, and only parses what's new, if it can. Any entry that was read
+// before, or has been `saved` since, is in `losses` afterwards unless the text has it.
+pub fn Contents.catch_up(edit self, text: [u8], saved: [Entry] = []) {
+  if not @goes_on_in(text) {
+    @losses.look_for(@entries_changed_in(text), in_effect: @convoy.orders())
+    @start_again()
+  }
 
+  @losses.look_for(saved, in_effect: saved)
+  @read_on(text)
+
+  // A saved line that isn't among the new ones may have repeated an old one.
+  if saved.any(each => @losses.has(each)) {
+    @start_again()
+    @read_on(text)
+  }
+}
+
+fn Contents.start_again(edit self) {
+  self = Contents { convoy: Convoy.new(@convoy.route), losses: replace(edit @losses, Losses.new()) }
+}
+
+// Whether the text begins with the lines that have been dealt with, and hasn't added to the last.
+fn Contents.goes_on_in(self, text: [u8]) -> Bool {
+  text.starts_with(@done)
+    and (@done.is_empty()
+      or @done.ends_with("\n")
+      or text[@done.size..].cut('\n').0.trim().is_empty())
+}
+
+// The entries that have been read, apart from those that the text still has on the same line.
+fn Contents.entries_changed_in(self, text: [u8]) -> List<Entry> {
+  bad_lines = Set.of(@skipped.map(line => line.line_number))
+  var new_lines = text.split('\n'), changed = List<Entry>()
+  for index, line in @done.split('\n') {
+    if new_lines.next() == some(line) or bad_lines.has(index + 1) { continue }
+    found = entry_on(line) catch _ { panic("it would have been skipped") }
+    if found is some(was_read) { changed.push(was_read) }
+  }
+
+  changed
+}
+
+fn Contents.read_on(edit self, text: [u8]) {
   var rest = text[@done.size..]
   while rest.find('\n') is some(end) {
     @line_count += 1
@@ -48,12 +96,28 @@ pub fn Contents.catch_up(edit self, text: [u8]) {
 }
 
 fn Contents.read_line(edit self, bytes: [u8]) {
-  text = bytes.utf8() else fail BadEntry.not_text
-  line = text.trim_prefix("\u{feff}").trim()
-  if not line.is_empty() and not line.starts_with("#") { @convoy.apply(entry.parse(line)) }
+  found = entry_on(bytes) else return
+  @convoy.apply(found)
+  @losses.find(found)
 }
 
-pub type Logbook { path: Path, pub readonly contents: Contents, stat: io.Stat? = none }
+// Returns none for a blank line or a comment.
+fn entry_on(bytes: [u8]) -> Entry? {
+  text = bytes.utf8() else fail BadEntry.not_text
+  line = text.trim_prefix("\u{feff}").trim()
+  if line.is_empty() or line.starts_with("#") { none } else { entry.parse(line) }
+}
+
+pub type Logbook {
+  path: Path,
+  pub readonly contents: Contents,
+  // The entries that have been saved since the file was last read.
+  saved: List<Entry> = [],
+  // The file as it was then.
+  version: Metadata? = none,
+  // When to read it once more, even if it looks the same.
+  recheck_at: MonotonicTime? = none,
+}
 
 // A log that doesn't exist yet is an empty one.
 pub fn Logbook.open(path: Path, take route: Route) -> Logbook {
@@ -64,15 +128,25 @@ pub fn Logbook.open(path: Path, take route: Route) -> Logbook {
 
 // If this fails, as when the file has gone, what was read before is kept.
 pub fn Logbook.refresh(edit self) {
-  stat = io.stat(@path)
-  if stat == @stat { return }
-  @contents.catch_up(io.read(@path))
-  @stat = stat
+  // Reading a file may change the time that it was accessed.
+  version = file_details.metadata(@path, follow: true)
+    .map(found => Metadata { ..found, accessed: found.modified })
+  now = Clock.monotonic()
+  is_due = @recheck_at is some(time) and time <= now
+  if version == @version and @saved.is_empty() and not is_due { return }
+
+  @contents.catch_up(io.read(@path), @saved)
+  @saved.clear()
+  if version != @version {
+    (@version, @recheck_at) = (version, some(now + longest_disk_tick))
+  } else if is_due {
+    @recheck_at = none
+  }
 }
 
 // The entry is on the disk when this returns. The next `refresh` reads it. If the log is locked,
 // `is_cancelled` is asked before each further try.
-pub fn Logbook.add(self, new_entry: Entry, is_cancelled: fn() -> Bool) {
+pub fn Logbook.add(edit self, new_entry: Entry, is_cancelled: fn() -> Bool) {
   claim if succeeds {
     any io.append_lines(path, lines) returned _ {
       identical(path, @path) and lines == new_entry.line().bytes + ['\n']
@@ -96,6 +170,6 @@ pub fn Logbook.add(self, new_entry: Entry, is_cancelled: fn() -> Bool) {
       continue
     }
 
-    return
+    return @saved.push(new_entry)
   }
 }

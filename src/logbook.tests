@@ -38,7 +38,7 @@ test "a log says the same however it was read in pieces" (cuts: List<u8>) {
     // A shorter piece after a longer one is a log that was cut back.
     piece = text.first_bytes(cut)
     contents.catch_up(piece)
-    expect contents == contents_of(piece)
+    expect Contents { ..contents, losses: Losses.new() } == contents_of(piece)
   }
 }
 

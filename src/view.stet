@@ -15,6 +15,9 @@ const tick = 500ms
 const replay_step = 5m
 const rows_for_pictures = 19
 
+// One that names hundreds of lost trucks would otherwise push everything else off the screen.
+const rows_for_an_alert = 8
+
 // This runs again after every key or timer, so it only changes the state inside a handler.
 pub fn show(edit app: App, now: Moment) {
   if ui.every("tick", tick) {
@@ -37,7 +40,12 @@ pub fn show(edit app: App, now: Moment) {
     })
   })
 
-  for alert in alerts.all(app) { ui.text(" ! {alert}", style: styles.caution) }
+  for alert in alerts.all(app) {
+    ui.column(
+      height: :at_most(rows_for_an_alert),
+      () => ui.text(" ! {alert}", style: styles.caution),
+    )
+  }
 
   if app.replay is none { log_keys(edit app) } else { replay_keys(edit app, now) }
   if ui.is_pressed(:char('?'), help: "legend") { app.shows_legend = true }

@@ -610,6 +610,26 @@ test "a hold that the gateway writes over has an alert, and a deleted comment or
   expect desk.shows("! 1 entry has gone from the log. The hold at Well is lost.")
 }
 
+test "every lost truck is named, unless they'd crowd out the table and the other alerts" {
+  count = each(50, 1000)
+  added = List.filled_by(count, number => "0 T{number} added")
+  var desk = Desk.on_roomy_route(log_text(climbing + added.map(line => line[..])))
+  io.save("log", log_text(climbing) + "nonsense\n")
+  desk.wait(tick)
+  expect desk.shows("{count.with_commas()} trucks have left the head") and desk.shows("T2, T3,")
+  expect desk.shows("T{count - 1}.") == (count == 50)
+  expect desk.shows("2 Bravo 2") and desk.shows("! Skipped log line 5") and desk.shows("q quit")
+}
+
+test "an unreadable log's alert comes before the one for lost entries" {
+  var desk = Desk.on_roomy_route(log_text(climbing))
+  io.save("log", "")
+  desk.wait(tick)
+  io.remove("log")
+  desk.wait(tick)
+  expect alerts.all(desk.app).map(alert => Text(alert[..11])) == ["New reports", "4 entries h"]
+}
+
 fn Desk.replaying(lines: [Str]) -> Desk {
   var desk = Desk.open(lines, 9999)
   desk.app = App.replaying(Logbook.open("log", sample_route()), Zone.new_utc())

@@ -93,6 +93,18 @@ fn huge_convoy() {
     terminal.add("y".bytes)
     wait_for(terminal, edit screen, "Holding at Ridge")
     if not io.read_text("log").ends_with(" hold at 2500 km\n") { panic("the move wasn't saved") }
+
+    whole = io.read("log")
+    io.save("log", "")
+    wait_for(
+      terminal,
+      edit screen,
+      "454,003 entries have gone from the log. The hold at Ridge is lost.",
+    )
+    io.append_lines("log", whole)
+    wait_for(terminal, edit screen, "Holding at Ridge")
+    wait_for(terminal, edit screen, "h lift")  // The last row has been drawn too.
+    if screen.frame(0).text().contains("have gone") { panic("the alert has stayed") }
   })
 }
 

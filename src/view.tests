@@ -467,6 +467,49 @@ test "the question about a move names both stops in full, however long their nam
   expect desk.explains("wait at {to}, km 30.0, and not at {from}.")
 }
 
+const bravo_behind: List<Str> = ["-5 Bravo 13 km", "0 Bravo 15 km"]
+
+fn Desk.asked_to_move(alpha: [Str]) -> Desk {
+  var desk = Desk.on_roomy_route(log_text(bravo_behind + ["-23 hold at 20 km"] + alpha))
+  desk.press("m")
+  desk
+}
+
+test "the question about a move only says that a stop has been reached if a report shows it" {
+  var desk = Desk.asked_to_move(["-22 Alpha 19.5 km", "-17 Alpha 22 km"])
+  expect desk.shows("Move the hold from Well to Shrine?")
+  expect desk.explains("The leader is estimated to have reached Quarry. Confirm")
+
+  desk = Desk.asked_to_move(["-10 Alpha 28 km", "-5 Alpha 31 km"])
+  expect desk.shows("Move the hold from Well to Shrine?")
+  expect desk.explains("The leader has reached Quarry. Confirm")
+
+  desk = Desk.asked_to_move(["-22 Alpha 40 km", "-17 Alpha 42 km"])
+  expect desk.shows("Move the hold from Well to Camp?")
+  expect desk.explains(
+    "The leader has reached Quarry. The leader is estimated to have reached Shrine. Confirm"
+  )
+}
+
+const nearly_at_camp: List<Str> = ["-23 hold at 43 km", "-22 Alpha 57 km", "-17 Alpha 60 km"]
+
+test "if only an estimate leaves no stop, the advice and m say so" {
+  var desk = Desk.on_roomy_route(log_text(bravo_behind + nearly_at_camp))
+  expect desk.shows("1 Alpha silent ~64.0 km")
+  expect desk.shows("No stop will do. The leader is estimated to have reached Camp.")
+  desk.press("m")
+  expect desk.explains(
+    "No stop further on than Shrine will do. The leader is estimated to have reached Camp."
+  )
+
+  desk.press(escape + "64\r")
+  expect desk.shows("There are no more stops ahead of Alpha.")
+  desk.press("m")
+  expect desk.explains(
+    "No stop further on than Shrine is ahead of the leader and has room for every truck. Esc"
+  )
+}
+
 fn alerts_after(lines: [Str], at: Int) -> List<Text> { alerts.all(Desk.open(lines, at).app) }
 
 test "an ordinary split has no alerts" { expect alerts_after(split, 6).is_empty() }

@@ -5,6 +5,7 @@ import zone { Zone }
 import ./logbook { Logbook }
 import ./route { Route }
 import ./samples { log_text, minute, roomy_route_text, sample_route }
+import ./scenes { Scene }
 
 with Fs, Disk, FileInfo, FileControl = FakeDisk.new()
 
@@ -313,11 +314,13 @@ fn Desk.on_climb(lines: [Str], at: Int, stops: [Str] = four_stops) -> Desk {
   Desk.start(route.parse("{settings}\n{stops.join("\n")}"), at)
 }
 
+fn Desk.explains(edit self, text: Str) -> Bool { @explanation().contains(text) }
+
 // The words of the dialog that's open, however they're wrapped.
-fn Desk.explains(edit self, text: Str) -> Bool {
+fn Desk.explanation(edit self) -> Text {
   screen = @frame().text()
   inside = screen.lines().filter_map(line => line.split_text("│").get(1))
-  inside.join(" ").words().list().join(" ").contains(text)
+  inside.join(" ").words().list().join(" ")
 }
 
 // The keys add nothing to the log.
@@ -508,6 +511,48 @@ test "if only an estimate leaves no stop, the advice and m say so" {
   expect desk.explains(
     "No stop further on than Shrine is ahead of the leader and has room for every truck. Esc"
   )
+}
+
+type Room = Int where 2 <= it <= 4
+
+// The names in the sentence that has that phrase.
+fn named_after(phrase: Str, text: Str) -> Text { text.cut_text(phrase).1?.cut('.').0 else "" }
+
+test "the screen says which stops are reached by a report, and which only by an estimate" (
+  scene: Scene,
+  rooms: [Room; 4],
+) {
+  stops = [(20, "Ford"), (30, "Well"), (43, "Shrine"), (60, "Quarry")]
+  var settings = "length 100 km\nradio 4 km\ntrucks Alpha Bravo Charlie"
+  for index, (km, name) in stops { settings.add("\nstop {km} km room {rooms[index]} {name}") }
+
+  planned = route.parse(settings)
+  io.save("log", log_text(["0 hold at 20 km"] + scene.lines().map(line => line[..])))
+  for at in [6, 30, 55, 90] {
+    var desk = Desk.start(planned, at)
+    now = desk.app.situation
+    reported = now.column.placed.map(truck => truck.fix.last_report.value).max() else continue
+    shown = now.column.placed[0].fix.position
+    might_do =
+      planned.stops.filter(stop => stop.at > reported and stop.room >= now.column.head_count())
+    expect desk.shows("estimated") == (now.advice is :no_place and not might_do.is_empty())
+    if desk.shows("no more stops") { expect reported >= 60_000 }
+
+    desk.press("m")
+    said = desk.explanation()
+    if desk.app.dialog is some(:cannot_move(held, _)) {
+      expect said.contains("estimated") == might_do.any(stop => stop.at > held.at)
+    }
+
+    for stop in planned.stops {
+      is_passed_over =
+        desk.app.dialog is some(:move_hold(move)) and move.from.at < stop.at < move.to.at
+      expect named_after("has reached", said).contains(stop.name)
+        == (is_passed_over and stop.at <= reported)
+      is_estimated = named_after("is estimated to have reached", said).contains(stop.name)
+      if is_estimated or is_passed_over { expect is_estimated == (reported < stop.at <= shown) }
+    }
+  }
 }
 
 fn alerts_after(lines: [Str], at: Int) -> List<Text> { alerts.all(Desk.open(lines, at).app) }

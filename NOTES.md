@@ -1,10 +1,7 @@
 # Notes
 
 ## Open questions about the spec
-- **Should m pass over a next stop that's too small, or that the leader has reached?** The ticket says
-  "the next stop", but rule 1 forbids sending the front to such a one. So m offers the nearest stop further
-  on that will do, and the question says which it passes over, and why. It could refuse instead, but
-  then the front couldn't be moved on from a flooded stop at all.
+None.
 
 ## Rules that must always hold
 1. The front is never sent to a place that the leader has already reached, or to one without room
@@ -34,6 +31,7 @@
     always cancels, and each key after it counts as typed, unless together they're just what a terminal
     sends for an arrow or the like. README.md gives that limit.
 16. While the display runs, no truck or hold is lost from the log without an alert.
+17. The screen never says that a stop has been reached, on an estimate alone, without saying so.
 
 ## Other rules
 - A stretch of slow road includes its start, and not its end. Its start is before its end, its end is
@@ -71,8 +69,13 @@
 - Of trucks in one place, the heard ones are listed first, and then the one that was heard later.
 - The coordinator can call a *hold* at the recommended stop, which stays until it's lifted or moved.
 - While a hold stands, even a void one, m offers to move it to the nearest stop further on that's ahead
-  of the leader and has room for every truck. If there's none, it says why. A move is one line in the
-  log, the usual `hold at`, for now.
+  of the leader and has room for every truck. So it passes over one that's too small or has been reached,
+  and the question says so. If there's none, it says why. A move is one line in the log, the usual
+  `hold at`, for now.
+- "Has reached" is only said of a stop that a counted truck's last report is at or past. Any other "is
+  estimated to have" been reached. If only an estimate rules a stop out, that's also said when the advice or m
+  finds no stop, and when y is refused for that stop. One that's too small as well is put down to its room.
+- If a stop turns out to do while m is saying that none will, it says so, and asks for m again.
 - y to a move is refused if the hold has been lifted or replaced since the question, even by one at the
   same stop, or if m would now offer another stop.
 - y to a move is also refused if it would put a truck further on (rule 14). That can only happen in the

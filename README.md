@@ -101,6 +101,8 @@ One that had reported from the hold is shown as stopped until it reports that it
 
 - It passes over a stop that hasn't room for every truck, or that the leader has reached, and the question
   says so. If no stop further on will do, it says why and adds nothing. A void hold can be moved too.
+- The leader "has reached" a stop only if a counted truck's last report is at it or past it. Otherwise it "is
+  estimated to have reached" it. The advice says the same, if only an estimate leaves no place to regroup.
 - `y` is refused if someone has lifted or replaced the hold since you were asked, or if `m` would now
   offer another stop.
 - No truck moves forward in the second of a move. If one would, which can happen in the very second that
@@ -230,8 +232,10 @@ Nor is it proved that the program never panics or hangs. These are the rules tha
 - **Doubts.** They're the trucks with no position, and those behind the leader that are stopped or
   silent and last reported from over 200 m short of the stop.
 - **Marks.** The text of a position, a gap or the length has its ~ if it rests on an estimate. The mark
-  that's chosen for trucks in a picture isn't ● if one of them is an estimate. This doesn't cover other
-  words: "The leader has reached Quarry", in the question about a move, may rest on an estimate.
+  that's chosen for trucks in a picture isn't ● if one of them is an estimate.
+- **Reached.** A stop is classed as reached by a report just if a counted truck's last report is at it or past
+  it. It's classed as ruled out by an estimate just if it won't do, though it has room for all and no last
+  report has reached it. That the screen's words follow from these is only tested.
 - **Questions.** The entry for an answer is of the kind that was asked about, and for the truck or the
   stop that was named. A stretch is only saved if it fits the route, and an answer that isn't saved is
   given a reason. What a typed distance, time, stretch or call sign means is only tested.

@@ -11,6 +11,7 @@ import ./situation { Situation }
 import ./stretch { Stretch }
 import ./track { Report }
 import ./typed_report
+import ./wording
 
 // A question that's open. It names its truck, since the table may change underneath it.
 pub type Dialog =
@@ -191,9 +192,7 @@ fn App.answer(self, dialog: Dialog) -> Entry {
     :remove(name) => Entry { time: now, event: :truck(name, :removed) }
     :add => Entry { time: now, event: :truck(@new_call_sign(), :added) }
     :hold(stop) => {
-      if @situation.advice.stop() != some(stop) {
-        fail Refusal { reason: "{stop.name} is no longer the place to regroup." }
-      }
+      if @situation.advice.stop() != some(stop) { fail @no_longer(stop, "the place to regroup") }
 
       Entry { time: now, event: :hold(stop.at) }
     }
@@ -204,7 +203,7 @@ fn App.answer(self, dialog: Dialog) -> Entry {
     :move_hold(move) => {
       if not move.is_of_standing_hold(convoy, now) { fail hold_has_ended(move.from) }
       if hold_move.offer(convoy, @situation.column) != :possible(move) {
-        fail Refusal { reason: "{move.to.name} is no longer the next stop that will do." }
+        fail @no_longer(move.to, "the next stop that will do")
       }
 
       if move.takes_a_truck_forward(convoy, @situation.column) {
@@ -270,6 +269,12 @@ fn App.typed_stretch(self) -> Stretch {
   given = stretch.parse(from, to, speed) catch flaw { fail refusal_for(flaw) }
   if given.flaw_on(@route()) is some(flaw) { fail refusal_for(flaw) }
   given
+}
+
+fn App.no_longer(self, stop: Stop, role: Str) -> Refusal {
+  Refusal {
+    reason: "{stop.name} is no longer {role}.{wording.blame_estimate([stop], @situation) else ""}",
+  }
 }
 
 fn hold_has_ended(stop: Stop) -> Refusal {

@@ -97,7 +97,7 @@ fn ask_for_text(edit app: App, now: Moment, title: Str, explanation: Str, list: 
 
 fn say_why_not(edit app: App, held: Stop, obstacle: Obstacle) {
   ui.dialog("why not", "The hold can't be moved", width: width, () => {
-    ui.text(wording.obstacle(held, obstacle))
+    ui.text(wording.obstacle(held, obstacle, app.situation, app.route()))
     if ui.is_pressed(:char('n')) { app.close_dialog() }
     footer(edit app, "Esc closes this.")
   })

@@ -32,6 +32,18 @@ pub spec fn will_do(stop: Stop, column: Column) -> Bool {
     and stop.room >= column.placed.size + column.unheard.size
 }
 
+// The stops that would do, if it weren't for an estimate.
+pub fn ruled_out_by_estimate(stops: [Stop], column: Column) -> List<Stop> {
+  claim every stop in stops {
+    result.has(stop)
+      == (not will_do(stop, column)
+        and stop.room >= column.placed.size + column.unheard.size
+        and column.placed.all(truck => truck.fix.last_report.value < stop.at))
+  }
+
+  stops.filter(stop => stop.room >= column.head_count() and column.reached(stop.at) is :by_estimate)
+}
+
 pub data Wait {
   leader_due_in: Duration,
   // From the leader's arrival to the last truck's.

@@ -513,6 +513,32 @@ test "if only an estimate leaves no stop, the advice and m say so" {
   )
 }
 
+test "the reason why m can't move the hold follows a report that comes while it's shown" {
+  (report, reason) = each(
+    ("0 Alpha 64 km", "is ahead of the leader and has room"),
+    ("0 Alpha 61 km", "Camp will do after all."),
+  )
+
+  var desk = Desk.on_roomy_route(log_text(bravo_behind + nearly_at_camp))
+  desk.press("m")
+  io.append_lines("log", log_text([report]))
+  desk.wait(tick)
+  expect desk.explains(reason) and not desk.shows("estimated")
+}
+
+test "when y is refused, it says if only an estimate has ruled the stop out" {
+  (hold_line, key) = each(("-9 hold lifted", "h"), ("-9 hold at 20 km", "m"))
+  var desk = Desk.on_roomy_route(log_text([hold_line, "0 Alpha 29 km"]))
+  desk.press(key)
+  desk.wait(3m)
+  desk.press_in_vain("y")
+  expect desk.explains(". The leader is estimated to have reached Quarry. y confirms")
+
+  io.append_lines("log", log_text(["3 Alpha 30 km"]))
+  desk.press_in_vain("y")
+  expect desk.explains("Quarry is no longer the") and not desk.explains("estimated")
+}
+
 type Room = Int where 2 <= it <= 4
 
 // The names in the sentence that has that phrase.

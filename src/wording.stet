@@ -118,29 +118,51 @@ pub fn advice(now: Situation, route: Route, local: Zone) -> List<Text> {
 // It names both stops again, since a question's title is cut short if it's long.
 pub fn move(move: Move, now: Situation, route: Route) -> Text {
   between = route.stops.filter(stop => move.from.at < stop.at < move.to.at)
-  reached = between.filter(stop => not now.column.is_short_of(stop.at))
+  reported = between.filter(stop => now.column.reached(stop.at) is :by_report)
+  estimated = between.filter(stop => now.column.reached(stop.at) is :by_estimate)
   small = between.filter(stop => stop.room < now.column.head_count())
   var text = ""
-  if not reached.is_empty() { text.add("The leader has reached {stop_names(reached)}. ") }
+  if not reported.is_empty() { text.add("The leader has reached {stop_names(reported)}. ") }
+  if not estimated.is_empty() { text.add("{estimated_to_have_reached(estimated)} ") }
   if not small.is_empty() { text.add("There's too little room at {stop_names(small)}. ") }
   "{text}Confirm once you've told the leader to wait at {move.to.name}, km {km(move.to.at)}, and not at {move.from.name}."
 }
 
 fn stop_names(stops: [Stop]) -> Text { names(stops.map(stop => stop.name)) }
 
-pub fn obstacle(held: Stop, obstacle: Obstacle) -> Text {
-  match obstacle {
-    :last_stop => "There's no stop further on than {held.name}."
-    :none_will_do =>
+fn estimated_to_have_reached(stops: [Stop]) -> Text {
+  "The leader is estimated to have reached {stop_names(stops)}."
+}
+
+// A sentence to add when none of these stops will do, if only an estimate rules any of them out.
+pub fn blame_estimate(stops: [Stop], now: Situation) -> Text? {
+  doubtful = regroup.ruled_out_by_estimate(stops, now.column)
+  if doubtful.is_empty() { none } else { " {estimated_to_have_reached(doubtful)}" }
+}
+
+pub fn obstacle(held: Stop, obstacle: Obstacle, now: Situation, route: Route) -> Text {
+  if obstacle is :last_stop { return "There's no stop further on than {held.name}." }
+  further = route.stops.filter(stop => stop.at > held.at)
+
+  // A report may have proved an estimate wrong since m was pressed.
+  if regroup.nearest_that_will_do(further, now.column) is some(stop) {
+    return "{stop.name} will do after all. Close this, and press m again."
+  }
+
+  match blame_estimate(further, now) {
+    some(reason) => "No stop further on than {held.name} will do.{reason}"
+    none =>
       "No stop further on than {held.name} is ahead of the leader and has room for every truck."
   }
 }
 
 fn nowhere(now: Situation, route: Route) -> Text {
-  if route.stops.any(stop => now.column.is_short_of(stop.at)) {
-    "No stop ahead has room for {now.column.head_count().with_noun("truck", "trucks")}."
-  } else {
+  if blame_estimate(route.stops, now) is some(reason) {
+    "No stop will do.{reason}"
+  } else if route.stops.all(stop => now.column.reached(stop.at) is :by_report) {
     "There are no more stops ahead of {now.column.placed[0].name}."
+  } else {
+    "No stop ahead has room for {now.column.head_count().with_noun("truck", "trucks")}."
   }
 }
 

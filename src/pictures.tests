@@ -1,4 +1,6 @@
-import ./samples { convoy_after, minute, sample_route }
+import ./convoy { Convoy }
+import ./entry
+import ./samples { convoy_after, log_text, minute, sample_route }
 
 fn rows(frame: Frame) -> List<Text> { frame.text().lines().map(line => Text(line.trim_end())) }
 
@@ -59,4 +61,31 @@ test "a name that doesn't fit gives way to the truck's number" {
 test "a cell that holds an estimate isn't drawn as a report" {
   lines: List<Str> = ["0 Bravo 9.5 km", "1 Alpha 10.01 km"]
   expect column_picture(lines, 1)[1].trim() == "○▶" and not route_picture(lines, 1)[0].contains("●")
+}
+
+// The close-up at minute 0, as wide as it is on a screen of 80 columns. Radios reach 3 km.
+fn close_up(trucks: Str, lines: [Text]) -> List<Text> {
+  var convoy = Convoy.new(route.parse("length 64 km\nradio 3 km\ntrucks {trucks}"))
+  for line in log_text(lines.map(line => line[..])).lines() { convoy.apply(entry.parse(line)) }
+  var frame = Frame.new((78, 2))
+  draw_column(edit frame, Situation.at(convoy, minute(0)), 3000)
+  rows(frame)
+}
+
+test "with numbers as call signs, no truck is labelled with its row's" {
+  var lines: List<Text> = ["0 3 5 km"]
+  for index, name in [1, 2, 12, 11, 10, 4, 5, 6, 7, 8, 9] {
+    lines.push("0 {name} {units.exact_km(19_000 - 400 * index)} km")
+  }
+
+  expect close_up("1 2 3 4 5 6 7 8 9 10 11 12", lines) == [
+    "3                                                9  7 6 5 4       2 1",
+    "●················ ✕ out of range ················●━●●━●━●━●━●━●━●━●━●▶",
+  ]
+}
+
+test "a silent truck isn't drawn over a gap's label" {
+  lines: List<Text> = ["0 Alpha 10 km", "0 Charlie 4.3 km", "-15 Bravo 7 km", "-11 Bravo 7 km"]
+  expect close_up("Alpha Bravo Charlie", lines)[1]
+    == "●·······························? ✕ out of range ···················●▶"
 }

@@ -63,12 +63,17 @@ test "a cell that holds an estimate isn't drawn as a report" {
   expect column_picture(lines, 1)[1].trim() == "○▶" and not route_picture(lines, 1)[0].contains("●")
 }
 
-// The close-up at minute 0, as wide as it is on a screen of 80 columns. Radios reach 3 km.
-fn close_up(trucks: Str, lines: [Text]) -> List<Text> {
+// It's minute 0, and radios reach 3 km.
+fn situation_of(trucks: Str, lines: [Text]) -> Situation {
   var convoy = Convoy.new(route.parse("length 64 km\nradio 3 km\ntrucks {trucks}"))
   for line in log_text(lines.map(line => line[..])).lines() { convoy.apply(entry.parse(line)) }
+  Situation.at(convoy, minute(0))
+}
+
+// It's as wide as on a screen of 80 columns.
+fn close_up(trucks: Str, lines: [Text]) -> List<Text> {
   var frame = Frame.new((78, 2))
-  draw_column(edit frame, Situation.at(convoy, minute(0)), 3000)
+  draw_column(edit frame, situation_of(trucks, lines), 3000)
   rows(frame)
 }
 
@@ -88,4 +93,66 @@ test "a silent truck isn't drawn over a gap's label" {
   lines: List<Text> = ["0 Alpha 10 km", "0 Charlie 4.3 km", "-15 Bravo 7 km", "-11 Bravo 7 km"]
   expect close_up("Alpha Bravo Charlie", lines)[1]
     == "●·······························? ✕ out of range ···················●▶"
+}
+
+// A truck is `at` that many times 100 m. A silent one has stopped there.
+data Parked { at: u8, is_silent: Bool }
+type Trucks = List<Parked> where 1 <= it.size <= 12
+
+data Drawn { placed: List<Placed>, cells: List<Int>, labels: Text, line: List<Char> }
+
+// The last call sign belongs to a truck that has never reported.
+fn draw(trucks: Trucks, name_for: fn(Int) -> Text) -> Drawn {
+  names = List.filled_by(trucks.size + 1, number => name_for(number))
+  var lines = List<Text>()
+  for index, truck in trucks {
+    for time in if truck.is_silent { [-15, -11] } else { [0, 0] } {
+      lines.push("{time} {names[index]} {units.exact_km(Int(truck.at) * 100)} km")
+    }
+  }
+
+  placed = situation_of(names.join(" "), lines).column.placed
+  length = max(placed[0].fix.position - placed[placed.size - 1].fix.position, 3000)
+  start = placed[0].fix.position - length
+  cells = placed.map(truck => (2 * (truck.fix.position - start) * 68 + length) / (2 * length))
+  picture = close_up(names.join(" "), lines)
+  Drawn { placed, cells, labels: picture[0], line: picture[1].char_list() }
+}
+
+test "if a call sign begins with a digit, every label is that of the truck under it" (
+  trucks: Trucks,
+  numbered: u8,
+  are_all_numbered: Bool,
+) {
+  Drawn { placed, cells, labels, .. } = draw(trucks, index => {
+    has_number = are_all_numbered or index == numbered % (trucks.size + 1)
+    if has_number { "{index * 5 % 13 + 1}" } else { "Truck{index}" }
+  })
+
+  var expected = ""
+  for index in reverse 0..placed.size {
+    if index > 0 and cells[index - 1] == cells[index] { continue }
+    others = cells.count(cell => cell == cells[index]) - 1
+    label = if others > 0 { "{placed[index].name}+{others}" } else { placed[index].name }
+    end = if index > 0 { cells[index - 1] - 1 } else { 78 }
+    if cells[index] + label.size <= end { expected = expected.pad_end(cells[index]) + label }
+  }
+
+  expect labels == expected
+}
+
+test "a gap that's out of range has a whole label, if it has a free cell" (trucks: Trucks) {
+  Drawn { placed, cells, line, .. } = draw(trucks, index => "T{index}")
+  for cell in cells { expect line[cell] is '●' | '?' }
+
+  heard = List.filled_by(placed.size, index => index).filter(index => not placed[index].is_silent)
+  for pair in 1..heard.size {
+    (ahead, behind) = (heard[pair - 1], heard[pair])
+    between = line[cells[behind]..cells[ahead]].map(mark => "{mark}").join("")
+    is_split = placed[ahead].fix.position - placed[behind].fix.position > 3000
+    has_free_cell = between.chars.any(mark => mark is not '●' | '?')
+    rest = between.replace(" ✕ out of range ", "✕")
+    expect rest.count("✕") == Int(is_split and has_free_cell)
+    expect rest.chars.all(mark => mark is '●' | '?' | '✕' | '·' | '━')
+  }
 }

@@ -109,6 +109,10 @@ None.
 - Room is a number of trucks. Reports are typed, or added to the log.
 - In the table, a call sign that would crowd out the figures is shortened in its middle, with "…",
   though never to under 7 columns.
+- In the close-up, a truck whose call sign doesn't fit is labelled with its row's number. But if any counted
+  truck's call sign begins with a digit, in any script, such a label is left out.
+- A gap's "✕ out of range" moves aside for a silent truck in the gap, or else shrinks to ✕. It's only left out
+  if the gap has no free cell.
 - The case of a call sign doesn't matter. Of two entries about the same thing in the same second, the
   later line stands.
 - An entry that's dated ahead of the computer's clock counts only once that time comes.

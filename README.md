@@ -258,7 +258,7 @@ Nor is it proved that the program never panics or hangs. These are the rules tha
 - **Cancelling.** Generated keys are sent to the whole program right behind an Esc, and generated questions
   are cancelled while the log is locked.
 - **The screen.** Generated screens are read back as text. That checks each truck's row, the marks in
-  the table and both pictures, and that the advice's times are marked and rounded up. Generated crawls
+  the table and both pictures, the close-up's labels, the words for a stop that's been reached, and that the advice's times are marked and rounded up. Generated crawls
   check the day that a wait ends, generated drives the alert for a wild report, and generated call
   signs that the figures stay whole. The headline's words, the other alerts and the keys have example
   tests, and random keys are followed by a restart.

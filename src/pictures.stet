@@ -1,5 +1,6 @@
 // Two pictures, each of two rows: the whole route with its stops, and a close-up of the column with
 // its radio links. In both, the convoy drives to the right.
+import unicode
 import extra/tui { Frame, Style }
 import ./column { Placed }
 import ./route { Route, Stop }
@@ -89,23 +90,44 @@ pub fn draw_column(edit frame: Frame, now: Situation, range: Metres) {
   start = now.column.placed[0].fix.position - length
   scale = Scale { start, length, last_column: frame.columns - margin }
   frame.put(scale.last_column + 1, 1, "▶", styles.truck(now.links[0]))
+  marks = Set.of(now.column.placed.map(truck => scale.column(truck.fix.position)))
   for index, truck in now.column.placed {
     gap = now.links[index]?.gap else continue
     (from, to) = (scale.column(truck.fix.position), scale.column(Metres(truck.fix.position + gap)))
     style = styles.gap(gap, range)
     draw_line(edit frame, 1, from, to, if gap > range { "·" } else { "━" }, style)
-    if gap > range {
-      label = if to - from > 18 { " ✕ out of range " } else { "✕" }
-      frame.put((from + to + 1 - tui.display_width(label)) / 2, 1, label, style)
+    if gap > range and gap_label(from, to, marks) is some((column, label)) {
+      frame.put(column, 1, label, style)
     }
   }
 
   draw_trucks(edit frame, now, scale)
 }
 
+// The longest label that fits between the trucks' `marks`, and where it starts. That's as near to
+// the middle of the gap as it can be.
+fn gap_label(from: Int, to: Int, marks: Set<Int>) -> (Int, Text)? {
+  labels: List<Str> = if to - from > 18 { [" ✕ out of range ", "✕"] } else { ["✕"] }
+  for label in labels {
+    width = tui.display_width(label)
+    var starts = List<Int>(), free = 0
+    for column in from..to {
+      free = if marks.has(column) { 0 } else { free + 1 }
+      if free >= width { starts.push(column + 1 - width) }
+    }
+
+    middle = (from + to + 1 - width) / 2
+    if starts.min_by(start => (start - middle).abs()) is some(start) { return (start, Text(label)) }
+  }
+
+  none
+}
+
 // Trucks that share a cell are named after the first, as in "Alpha+2". Where a name doesn't fit,
-// the truck's number in the table stands for it.
+// the truck's number in the table stands for it, unless that could be taken for a call sign.
 fn draw_trucks(edit frame: Frame, now: Situation, scale: Scale) {
+  has_numbered_truck = now.column.placed.any(truck => begins_with_digit(truck.name))
+    or now.column.unheard.any(begins_with_digit)
   var index = 0, next_label = frame.columns + 1
   for together in now.column.placed.chunks_by(truck => scale.column(truck.fix.position)) {
     (first, style) = (together[0], styles.truck(now.links[index]))
@@ -113,7 +135,8 @@ fn draw_trucks(edit frame: Frame, now: Situation, scale: Scale) {
     frame.put(column, 1, mark_for(together), style)
 
     others = if together.size > 1 { "+{together.size - 1}" } else { "" }
-    labels: List<Text> = ["{first.name}{others}", "{index + 1}{others}"]
+    var labels: List<Text> = ["{first.name}{others}"]
+    if not has_numbered_truck { labels.push("{index + 1}{others}") }
     if labels.first_where(label => column + tui.display_width(label) < next_label) is some(label) {
       frame.put(column, 0, label, style)
     }
@@ -121,4 +144,8 @@ fn draw_trucks(edit frame: Frame, now: Situation, scale: Scale) {
     next_label = column
     index += together.size
   }
+}
+
+fn begins_with_digit(name: Str) -> Bool {
+  name.chars.first() is some(first) and unicode.is_digit(first)
 }

@@ -1,4 +1,5 @@
 // These tests run the real main on a fake terminal. Time is simulated, so waiting takes no time.
+import file_details
 import sockets { FakeSignals }
 import system { FakeDisk, FakeEnv, FakeLog, FakeStdin, FakeStdout }
 import unix { FakeTerminal }
@@ -69,4 +70,20 @@ test "the route's file isn't taken as the log" {
   code = main()
   expect io.read_text("route") == route_text
   expect code == 1 and Log.lines == ["convoy: the log can't be the route's own file"]
+}
+
+test "a pipe or a device isn't taken as the log" {
+  file_details.make_pipe("pipe", 0o600)
+  Fs.write_file("/dev/radio", log_text(["55 Alpha 5 km"]))
+  log = each("pipe", "/dev/radio")
+  Env.arguments = if each(false, true) { ["route", log, "--replay"] } else { ["route", log] }
+  Stdin.after(1s, "q")
+  expect main() == 1
+  expect Log.lines == ["convoy: can't read the log: \"{log}\": it isn't a regular file"]
+}
+
+test "the null device is taken as an empty log" {
+  Env.arguments = ["route", "/dev/null"]
+  Stdin.after(1s, "q")
+  expect main() == 0 and Stdout.out.contains("Waiting for the first report.")
 }

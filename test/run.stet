@@ -1,5 +1,6 @@
 // Types into the built program, PROGRAM, on a terminal of its own, and checks what it draws.
 import exec
+import file_details
 import io
 import net
 import settings
@@ -108,7 +109,31 @@ fn huge_convoy() {
   })
 }
 
+// Nobody ever writes to the pipe, so reading it would never end.
+fn pipe_as_log() {
+  io.save("route", "length 90 km\nradio 4 km\ntrucks Alpha Bravo\n")
+  io.save("log", "{Clock.now()} Alpha 20 km\n{Clock.now()} Bravo 19.03 km\n")
+  with_program((terminal, edit screen) => {
+    wait_for(terminal, edit screen, "TOGETHER")
+    file_details.make_pipe("pipe", 0o600)
+    io.rename("pipe", "log")
+    wait_for(terminal, edit screen, "New reports can't be read")
+
+    // The clock runs on, and Bravo's estimate with it.
+    wait_for(terminal, edit screen, "~19.1 km")
+  })
+
+  program = settings.program("PROGRAM") else panic("PROGRAM isn't set")
+  ended = exec.run("{program} route log", timeout: 30s)
+  if ended.status is not :exited(1) or not ended.error.contains("can't read the log") {
+    panic("a pipe wasn't refused")
+  }
+
+  io.remove("log")
+}
+
 fn main() {
   small_convoy()
+  pipe_as_log()
   huge_convoy()
 }

@@ -129,5 +129,6 @@ None.
 - Changing the order of lines, or deleting a repeat, raises no alert, even where that changes which of two
   entries in the same second stands.
 - An alert takes at most 8 rows, which is room for about 70 call signs. It ends in "…" if there's more.
-- Nothing is saved to a log that isn't an ordinary file, such as the null device. The question stays
-  open, and says why.
+- A log that's a pipe, a socket or any device but the null device is refused at the start, with a reason and
+  exit status 1. One that turns into such a thing later is a log that can't be read.
+- The null device reads as an empty log. Nothing is saved to it: the question stays open, and says why.

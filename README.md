@@ -93,6 +93,9 @@ happens to it, but raises an alert if an entry that it has read or saved is no l
 That stays until they're all back, in any order, or you restart. Deleting a comment, a bad line or a repeat
 loses nothing. Correcting a line in place does lose the old entry, so add a new line instead.
 
+The log has to be an ordinary file, or `/dev/null`, which is empty and saves nothing. A named pipe or any other
+device is refused at the start. If the log turns into one later, an alert says that it can't be read.
+
 ## Moving a hold
 If the place where you've held the front is no good, `m` moves the hold on to the next stop. It asks
 first, as in "Move the hold from Well to Quarry?", and `y` adds one line to the log: the usual `hold at

@@ -135,12 +135,21 @@ pub fn Logbook.refresh(edit self) {
   is_due = @recheck_at is some(time) and time <= now
   if version == @version and @saved.is_empty() and not is_due { return }
 
-  @contents.catch_up(io.read(@path), @saved)
+  @contents.catch_up(read_log(@path), @saved)
   @saved.clear()
   if version != @version {
     (@version, @recheck_at) = (version, some(now + longest_disk_tick))
   } else if is_due {
     @recheck_at = none
+  }
+}
+
+// Reading a pipe or any other device might never end.
+fn read_log(path: Path) -> List<u8> {
+  if io.is_same_file(path, "/dev/null") {
+    []
+  } else {
+    file_details.open_regular_file(path).read_all()
   }
 }
 

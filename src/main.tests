@@ -79,7 +79,8 @@ test "a pipe or a device isn't taken as the log" {
   Env.arguments = if each(false, true) { ["route", log, "--replay"] } else { ["route", log] }
   Stdin.after(1s, "q")
   expect main() == 1
-  expect Log.lines == ["convoy: can't read the log: \"{log}\": it isn't a regular file"]
+  reason = "it's a pipe, a socket or a device that can't be used here"
+  expect Log.lines == ["convoy: can't read the log: \"{log}\": {reason}"]
 }
 
 test "the null device is taken as an empty log" {

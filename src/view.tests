@@ -1,4 +1,5 @@
 // A Session runs the view with no terminal.
+import file_details
 import io
 import system { FakeDisk }
 import zone { Zone }
@@ -681,6 +682,20 @@ test "the convoy stays on the screen, and nothing is saved, while the log can't 
   io.rename("moved", "log")
   desk.wait(tick)
   expect not desk.shows("!")
+}
+
+test "a log that turns into a pipe is one that can't be read" {
+  var desk = Desk.open(split, 6)
+  io.rename("log", "moved")
+  file_details.make_pipe("log", 0o600)
+  desk.wait(2s)
+  expect desk.shows("! New reports can't be read") and desk.shows("LIVE Mon 08:06:02")
+  expect desk.shows("SPLIT INTO 2 GROUPS 3 trucks.")
+  desk.press("21\r")
+  expect desk.shows("Not saved")
+  io.rename("moved", "log")
+  desk.press("\r")
+  expect desk.shows("1 Alpha 1 21.0 km") and not desk.shows("!")
 }
 
 // Alpha and Bravo at minute 0, with no slow road.

@@ -47,9 +47,9 @@ It fits a terminal of 80 by 24. A replay runs at a minute each second, and chang
 
 Each key after Esc counts as typed, however soon it comes, so there are no Alt shortcuts. There's one limit.
 A terminal sends an arrow as Esc, `[` or `O`, and a letter, and its other special keys and its replies in
-much the same way. If `[` or `O` arrives within 50 ms of Esc, and what follows makes up a whole such sequence,
-it's taken as that, and nothing is cancelled. So Esc, `[` and `B` at once are Down. Neither `[` nor `O` does
-anything on the main screen, so you needn't ever type them there.
+much the same way. If a key is read within 50 ms of Esc, and begins what turns out to be a whole such sequence,
+it's taken as that, and nothing is cancelled. So Esc, `[` and `B` at once are Down. No key that begins one does
+anything on the main screen, so you needn't ever type it after Esc.
 
 ## The route
 `length`, `radio` and `trucks` are required. `speed` is the planned speed wherever the road isn't
@@ -261,11 +261,13 @@ Nor is it proved that the program never panics or hangs. These are the rules tha
 - **Cancelling.** Generated keys are sent to the whole program right behind an Esc, and generated questions
   are cancelled while the log is locked.
 - **The screen.** Generated screens are read back as text. That checks each truck's row, the marks in
-  the table and both pictures, the close-up's labels, the words for a stop that's been reached, and that the advice's times are marked and rounded up. Generated crawls
-  check the day that a wait ends, generated drives the alert for a wild report, and generated call
-  signs that the figures stay whole. The headline's words, the other alerts and the keys have example
-  tests, and random keys are followed by a restart.
+  the table and both pictures, the close-up's labels, the words for a stop that's been reached, and that
+  the advice's times are marked and rounded up. Generated crawls check the day that a wait ends,
+  generated drives the alert for a wild report, and generated call signs that the figures stay whole.
+  The headline's words, the other alerts and the keys have example tests, and random keys are followed
+  by a restart.
 - **Saving** is tested with a full disk, a power cut and three coordinators at once, or two who move the same hold.
+- **A pipe as the log** is tested in the built program, both at the start and later.
 - **Size.** test/run.stet types into the built program, and gives it 1,000 trucks with 450,000 reports
   and 3,000 slow stretches, moves their hold, and empties and restores their log.
   test/speed.stet limits the CPU time for placing 1,000 trucks that report each second, when half or

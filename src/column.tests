@@ -2,10 +2,10 @@ import ./entry { Entry, Event }
 import ./samples { convoy_after, minute }
 import ./scenes { Scene, SlowLines }
 
-fn column_after(lines: [Str], now: Int) -> Column { Column.at(convoy_after(lines), minute(now)) }
+fn column_after(lines: [Text], now: Int) -> Column { Column.at(convoy_after(lines), minute(now)) }
 
 // Each truck and its kilometre, with ~ for an estimate and ? for silence.
-fn order(lines: [Str], now: Int) -> Text {
+fn order(lines: [Text], now: Int) -> Text {
   column_after(lines, now).placed
     .map(truck => {
       mark = if truck.is_silent { "?" } else if truck.fix.is_estimate { "~" } else { "" }
@@ -14,13 +14,13 @@ fn order(lines: [Str], now: Int) -> Text {
     .join(", ")
 }
 
-fn pace_setter_after(lines: [Str], now: Int) -> Text {
+fn pace_setter_after(lines: [Text], now: Int) -> Text {
   column = column_after(lines, now)
   if column.pace_setter(100_000) is some(index) { column.placed[index].name } else { "nobody" }
 }
 
 test "trucks are compared at one moment, and not by their last reports" {
-  lines: List<Str> = ["0 Alpha 10 km", "6 Bravo 12 km", "6 Charlie 9 km"]
+  lines: List<Text> = ["0 Alpha 10 km", "6 Bravo 12 km", "6 Charlie 9 km"]
   expect order(lines, 6) == "Alpha ~13, Bravo 12, Charlie 9"
   expect column_after(lines, 6).length() == some(4000)
 }
@@ -37,7 +37,7 @@ test "a truck is silent once its report is older than the route allows" {
 }
 
 test "a removed truck leaves the column" {
-  lines: List<Str> = ["0 Alpha 9 km", "0 Bravo 1 km", "0 Alpha removed"]
+  lines: List<Text> = ["0 Alpha 9 km", "0 Bravo 1 km", "0 Alpha removed"]
   expect order(lines, 0) == "Bravo 1" and column_after(lines, 0).head_count() == 2
 }
 
@@ -52,24 +52,24 @@ test "a truck that's level holds a silent one back, whether by its report or by 
 }
 
 test "a silent tail doesn't take the lead because its report was the first to come in" {
-  others: List<Str> = ["1 Alpha 3 km", "1 Bravo 2 km", "60 Alpha 17 km", "60 Bravo 16 km"]
+  others: List<Text> = ["1 Alpha 3 km", "1 Bravo 2 km", "60 Alpha 17 km", "60 Bravo 16 km"]
   expect order(others + ["0 Charlie 1 km"], 60) == "Alpha 17, Bravo 16, Charlie ?16"
 }
 
 test "nor because the truck ahead was still thought to be parked" {
-  alpha: List<Str> = ["0 Alpha 5 km", "5 Alpha 5 km", "10 Alpha 7 km", "60 Alpha 17 km"]
+  alpha: List<Text> = ["0 Alpha 5 km", "5 Alpha 5 km", "10 Alpha 7 km", "60 Alpha 17 km"]
   expect order(alpha + ["9 Bravo 5.4 km"], 60) == "Alpha 17, Bravo ?17"
 }
 
 test "a silent truck stays behind one that has passed it, though that one then slows down" {
-  bravo: List<Str> = ["0 Bravo 1 km", "5 Bravo 4 km", "60 Bravo 12 km", "0 Alpha 2 km"]
+  bravo: List<Text> = ["0 Bravo 1 km", "5 Bravo 4 km", "60 Bravo 12 km", "0 Alpha 2 km"]
   expect order(bravo + ["10 Bravo 7 km"], 60) == "Bravo 12, Alpha ?12"
   expect order(bravo + ["10 Bravo 6.999 km"], 60) == "Alpha ?32, Bravo 12"
 }
 
 test "each silent truck is compared with where the heard one's pace had taken it by then" {
   // Bravo drives at 12 km/h, so it's at km 2.4 in minute 7, and at km 2.6 in minute 8.
-  bravo: List<Str> = ["0 Bravo 1 km", "5 Bravo 2 km", "60 Bravo 8 km"]
+  bravo: List<Text> = ["0 Bravo 1 km", "5 Bravo 2 km", "60 Bravo 8 km"]
   expect order(bravo + ["7 Alpha 2.5 km", "8 Charlie 2.5 km"], 60)
     == "Alpha ?29, Bravo 8, Charlie ?8"
   expect order(bravo + ["8 Alpha 2.5 km", "7 Charlie 2.5 km"], 60)
@@ -89,7 +89,7 @@ test "a silent leader drives on, and only a counted truck holds a silent one bac
 
 // This compares two screens, as a coordinator would, and knows nothing of how a truck is held back.
 test "a silent truck never gets in front of a heard one that was shown ahead of it" (scene: Scene) {
-  convoy = convoy_after(scene.lines().map(line => line[..]))
+  convoy = convoy_after(scene.lines())
   for now in 11..=40 {
     placed = Column.at(convoy, minute(now)).placed
     for row, silent in placed {
@@ -112,8 +112,7 @@ test "of two trucks, a silent one never takes the lead once the other has report
   scene: Scene,
 ) {
   steps = scene.steps().filter(step => step.sign != :charlie and step.deed.metres() is not none)
-  lines = steps.map(step => step.line())
-  convoy = convoy_after(lines.map(line => line[..]))
+  convoy = convoy_after(steps.map(step => step.line()))
   var passed: (Text, Report)? = none
   for now in 0..=40 {
     [front, back] = Column.at(convoy, minute(now)).placed else continue
@@ -137,7 +136,7 @@ fn expect_none_further(after: Column, before: Column, by_more_than: Int = 0) {
 
 // This compares the screen for one second, before the order is given and after.
 test "lifting or replacing a hold never moves a truck forward in that second" (scene: Scene) {
-  expect_no_leap_as_holds_end(convoy_after(scene.lines().map(line => line[..])))
+  expect_no_leap_as_holds_end(convoy_after(scene.lines()))
 }
 
 test "nor does it on slow road" (scene: Scene, slow: SlowLines) {
@@ -145,8 +144,7 @@ test "nor does it on slow road" (scene: Scene, slow: SlowLines) {
 }
 
 fn on_slow_road(scene: Scene, slow: SlowLines) -> Convoy {
-  lines = scene.lines() + slow.map(given => given.line())
-  convoy_after(lines.map(line => line[..]))
+  convoy_after(scene.lines() + slow.map(given => given.line()))
 }
 
 fn expect_no_leap_as_holds_end(convoy: Convoy) {
@@ -164,7 +162,7 @@ fn expect_no_leap_as_holds_end(convoy: Convoy) {
 // A scene's entries are on whole minutes, so all that happens a second later is that trucks drive
 // on, and fall silent.
 test "a truck falling silent never moves another one forward" (scene: Scene) {
-  convoy = convoy_after(scene.lines().map(line => line[..]))
+  convoy = convoy_after(scene.lines())
   for now in 10..=40 {
     before = Column.at(convoy, minute(now))
     fastest = before.placed.map(truck => Int(truck.fix.pace.measured() else 30_000)).max() else 0
@@ -186,7 +184,7 @@ test "nor does one that falls silent on slow road" (scene: Scene, slow: SlowLine
 }
 
 test "the slowest truck sets the pace, and of two it's the one in front" {
-  start: List<Str> = ["0 Alpha 3 km", "0 Bravo 2 km", "0 Charlie 1 km"]
+  start: List<Text> = ["0 Alpha 3 km", "0 Bravo 2 km", "0 Charlie 1 km"]
   expect pace_setter_after(start, 6) == "nobody"
   expect pace_setter_after(start + ["6 Alpha 6 km", "6 Bravo 4 km", "6 Charlie 2 km"], 6)
     == "Charlie"
@@ -194,6 +192,6 @@ test "the slowest truck sets the pace, and of two it's the one in front" {
 }
 
 test "a truck that has arrived doesn't set the pace" {
-  lines: List<Str> = ["0 Alpha 99.9 km", "6 Alpha 99.9 km", "0 Bravo 90 km", "6 Bravo 93 km"]
+  lines: List<Text> = ["0 Alpha 99.9 km", "6 Alpha 99.9 km", "0 Bravo 90 km", "6 Bravo 93 km"]
   expect pace_setter_after(lines, 6) == "Bravo"
 }

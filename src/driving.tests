@@ -39,8 +39,7 @@ test "a truck that keeps to the plan is shown where it is, and is due when it ar
   baseline: Baseline,
   wait: Wait,
 ) {
-  lines = slow.map(given => given.line())
-  var convoy = convoy_after(lines.map(line => line[..]))
+  var convoy = convoy_after(slow.map(given => given.line()))
   start = ticks_to(slow, from * 1000)
 
   // The second report is rounded up to a whole metre, which flatters the truck by `error`.

@@ -36,7 +36,7 @@ fn example_at(clock: Str) -> Display {
   Display.of(example_route.utf8_lossy(), example_log, moment)
 }
 
-fn pair_after(lines: [Str], now: Int) -> Display {
+fn pair_after(lines: [Text], now: Int) -> Display {
   Display.of(pair_route, log_text(lines), minute(now))
 }
 
@@ -67,7 +67,7 @@ test "in the example, a truck that's parked at the hold doesn't drive off when t
 }
 
 // Bravo stands at minute 5, and has just pulled out at minute 10.
-const pulled_out: List<Str> = [
+const pulled_out: List<Text> = [
   "5 Alpha 10 km", "10 Alpha 12.5 km",
   "0 Bravo 9.8 km", "5 Bravo 9.8 km", "10 Bravo 10 km",
 ]
@@ -92,7 +92,7 @@ test "a truck that really crawls after a halt is waited for" {
 
 test "a crawl that's too slow for its reports to show counts as a halt" {
   // That's 1.5 km/h, to the nearest 100 m.
-  lines: List<Str> = ["0 Bravo 10.1 km", "1 Bravo 10.1 km", "2 Bravo 10.1 km", "3 Bravo 10.1 km"]
+  lines: List<Text> = ["0 Bravo 10.1 km", "1 Bravo 10.1 km", "2 Bravo 10.1 km", "3 Bravo 10.1 km"]
   expect pair_after(lines, 3).pace("Bravo") == "stopped"
 }
 
@@ -107,7 +107,7 @@ test "from 2 km/h, reports to the nearest 100 m never show a halt" (
   for gap in gaps {
     now += gap
     lines.push(bravo_at(now, (Int(start) + now * metres_an_hour / 60 + 50) / 100 * 100))
-    expect pair_after(lines.map(line => line[..]), now).pace("Bravo") != "stopped"
+    expect pair_after(lines, now).pace("Bravo") != "stopped"
   }
 }
 
@@ -118,7 +118,7 @@ test "a pace needs three minutes of reports after the last standing one" {
 }
 
 test "trucks that reported at a hold are still stopped once it's lifted" {
-  lines: List<Str> = [
+  lines: List<Text> = [
     "0 hold at 30 km", "6 hold lifted",
     "0 Alpha 30 km", "5 Alpha 30 km", "0 Bravo 29.6 km", "4 Bravo 29.9 km",
   ]
@@ -131,7 +131,7 @@ test "trucks that reported at a hold are still stopped once it's lifted" {
   expect shown.says("If it sets off now, Alpha gets there in ~40 min, and waits ~1 min for Bravo")
 }
 
-fn bravos_pace(lines: [Str]) -> Text { pair_after(lines, 20).pace("Bravo") }
+fn bravos_pace(lines: [Text]) -> Text { pair_after(lines, 20).pace("Bravo") }
 
 test "a report stands at a hold within 200 m of its stop, on either side" {
   for km in ["29.8", "30.2"] {
@@ -154,13 +154,13 @@ test "a hold stands even while it's void" {
 }
 
 test "a standing report between the two that a pace is measured from leaves it unknown" {
-  lines: List<Str> = ["0 Bravo 29 km", "2 Bravo 30 km", "4 Bravo 30.4 km"]
+  lines: List<Text> = ["0 Bravo 29 km", "2 Bravo 30 km", "4 Bravo 30.4 km"]
   expect bravos_pace(lines) == "21 km/h"
   expect bravos_pace(lines + ["1 hold at 30 km", "3 hold lifted"]) == "(30 km/h)"
 }
 
 test "late, replaced and withdrawn reports make or unmake a halt by their times" {
-  lines: List<Str> = ["0 Bravo 10 km", "10 Bravo 11 km"]
+  lines: List<Text> = ["0 Bravo 10 km", "10 Bravo 11 km"]
   expect bravos_pace(lines) == "6 km/h"
   expect bravos_pace(lines + ["5 Bravo 10 km"]) == "(30 km/h)"
   expect bravos_pace(lines + ["5 Bravo 10 km", "5 Bravo 10.25 km"]) == "9 km/h"
@@ -199,7 +199,7 @@ test "however long a truck stood, it's next shown at the pace that it drives" (j
 
   left = now + journey.pulls_out_after
   if journey.is_held { lines.append(["0 hold at 30 km", "{left} hold lifted"]) }
-  parked = pair_after(lines.map(line => line[..]), left + 60).truck("Bravo").fix
+  parked = pair_after(lines, left + 60).truck("Bravo").fix
   expect parked.pace == :stopped and parked.position == 30_000
 
   // Pulling out slowly can itself read as standing, so a pace is only owed after a while.
@@ -207,12 +207,12 @@ test "however long a truck stood, it's next shown at the pace that it drives" (j
   for gap in journey.after + [6, 6, 6] {
     now += gap
     lines.push(bravo_at(now, 30_000 + (now - left) * journey.speed_after))
-    if pair_after(lines.map(line => line[..]), now).truck("Bravo").fix.pace is :moving(speed, _) {
+    if pair_after(lines, now).truck("Bravo").fix.pace is :moving(speed, _) {
       expect speed == journey.speed_after * 60
     }
   }
 
-  expect pair_after(lines.map(line => line[..]), now).truck("Bravo").fix.pace is :moving(_, _)
+  expect pair_after(lines, now).truck("Bravo").fix.pace is :moving(_, _)
 }
 
 fn bravo_at(at: Int, metres: Int) -> Text { "{at} Bravo {units.exact_km(Metres(metres))} km" }

@@ -3,9 +3,9 @@ import ./samples { convoy_after, minute }
 import ./situation { Situation }
 
 // The front is told to wait at Well, which is at 30 km and has room for 3.
-const called: [Str; 2] = ["0 Alpha 29 km", "0 hold at 30 km"]
+const called: List<Text> = ["0 Alpha 29 km", "0 hold at 30 km"]
 
-fn after(more: [Str], now: Int) -> Situation {
+fn after(more: [Text], now: Int) -> Situation {
   Situation.at(convoy_after(called + more), minute(now))
 }
 
@@ -16,7 +16,7 @@ test "an estimate stops at the hold, until that's lifted" {
 }
 
 test "a truck that's parked at the hold doesn't set the pace, until that's lifted" {
-  lines: List<Str> = ["4 Alpha 29.8 km", "0 Bravo 20 km", "4 Bravo 22 km", "5 hold lifted"]
+  lines: List<Text> = ["4 Alpha 29.8 km", "0 Bravo 20 km", "4 Bravo 22 km", "5 hold lifted"]
   expect after(lines, 4).pace_setter == some(1) and after(lines, 5).pace_setter == some(0)
 }
 

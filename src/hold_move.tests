@@ -4,7 +4,7 @@ import ./scenes { Minute, Scene, SlowLines }
 
 // The sample route has Ford at 20 km with room for 2, Well at 30 km for 3 and Quarry at 60 km
 // for 9.
-fn offered(lines: [Str], now: Int = 5) -> Text {
+fn offered(lines: [Text], now: Int = 5) -> Text {
   convoy = convoy_after(lines)
   match offer(convoy, Column.at(convoy, minute(now))) {
     :no_hold => "no hold"
@@ -19,7 +19,7 @@ test "a hold moves to the next stop, even before anyone has reported" {
 }
 
 test "there's nothing to move before a hold is called, or once it's lifted" {
-  lines: List<Str> = ["0 Alpha 10 km", "2 hold at 30 km", "4 hold lifted"]
+  lines: List<Text> = ["0 Alpha 10 km", "2 hold at 30 km", "4 hold lifted"]
   expect [1, 2, 4].map(now => offered(lines, now)) == ["no hold", "Well to Quarry", "no hold"]
 }
 
@@ -28,7 +28,7 @@ test "a hold at the last stop stays there" {
 }
 
 test "a stop without room for every truck is passed over, even for those never heard" {
-  lines: List<Str> = ["0 Alpha 10 km", "0 hold at 20 km"]
+  lines: List<Text> = ["0 Alpha 10 km", "0 hold at 20 km"]
   expect offered(lines) == "Ford to Well"
   expect offered(lines + ["1 Delta added"]) == "Ford to Quarry"
 }
@@ -45,7 +45,7 @@ test "a leader that waits at the hold hasn't reached the next stop, however long
 test "a hold stays if no stop further on will do" {
   expect offered(["0 hold at 30 km", "5 Alpha 60 km"]) == "Well: none_will_do"
   crowd = List.filled_by(7, number => "0 T{number} added")
-  expect offered(crowd.map(line => line[..]) + ["0 hold at 30 km"]) == "Well: none_will_do"
+  expect offered(crowd + ["0 hold at 30 km"]) == "Well: none_will_do"
 }
 
 // A scene's entries are on whole minutes, so only then can a hold have just come into force.
@@ -55,7 +55,7 @@ test "a move puts a hold in force, and would only take a truck forward in the ho
   called: Minute,
 ) {
   lines = scene.lines() + slow.map(given => given.line()) + ["{called} hold at {each(20, 30)} km"]
-  convoy = convoy_after(lines.map(line => line[..]))
+  convoy = convoy_after(lines)
   for now in called..=40 {
     for time in [minute(now), minute(now) + 1s] {
       before = Column.at(convoy, time)

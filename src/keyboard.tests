@@ -20,7 +20,7 @@ with Env = FakeEnv { vars: Map(), arguments: ["route", "log"] },
 const esc = "\x1b"
 const down = "\x1b[B"
 
-const journey: [Str; 5] = [
+const journey: List<Text> = [
   "55 Alpha 16 km", "60 Alpha 17 km", "55 Bravo 13 km", "60 Bravo 13.5 km", "59 hold at 20 km",
 ]
 

@@ -18,7 +18,7 @@ const route_text = """
   """
 
 // Each line begins with a time of day, such as 08:00:00.
-fn shown_at(clock: Str, lines: [Str]) -> Situation {
+fn shown_at(clock: Str, lines: [Text]) -> Situation {
   var contents = Contents.new(route.parse(route_text))
   for_log = lines.map(line => "2027-03-01T{line[..8]}Z{line[8..]}\n")
   contents.catch_up(for_log.join(""))
@@ -33,13 +33,13 @@ fn order(now: Situation) -> Text {
     .join(", ")
 }
 
-fn alpha_at(clock: Str, lines: [Str]) -> Text {
+fn alpha_at(clock: Str, lines: [Text]) -> Text {
   placed = shown_at(clock, lines).column.placed
   wording.position(placed.first_where(truck => truck.name == "Alpha") else panic("it has reported"))
 }
 
 // Alpha is due at Quarry at 08:06.
-const waiting: List<Str> = [
+const waiting: List<Text> = [
   "08:00:00 Alpha 27 km",
   "08:01:00 hold at 30 km",
   "08:05:00 Alpha 29.5 km",
@@ -53,7 +53,7 @@ test "lifting a hold after a short wait doesn't split the convoy" {
   expect alpha_at("08:15:00", lines) == "~30.5 km"
 }
 
-const long_wait: List<Str> =
+const long_wait: List<Text> =
   waiting + ["08:45:00 Bravo 30 km", "08:45:00 Charlie 30 km", "08:46:00 hold lifted"]
 
 test "a silent truck stays behind those that reported from the stop while it waited there" {
@@ -87,12 +87,12 @@ test "only a hold's last second decides whether it was void" {
 }
 
 test "a truck that was held just past the stop drives on from its own report" {
-  lines: List<Str> = ["08:00:00 Alpha 30.2 km", "08:01:00 hold at 30 km", "08:06:00 hold lifted"]
+  lines: List<Text> = ["08:00:00 Alpha 30.2 km", "08:01:00 hold at 30 km", "08:06:00 hold lifted"]
   expect alpha_at("08:06:00", lines) == "~30.2 km" and alpha_at("08:08:00", lines) == "~31.2 km"
 }
 
 test "a hold never held a truck that was beyond it, and outside the head count" {
-  lines: List<Str> = [
+  lines: List<Text> = [
     "08:00:00 Alpha removed",
     "08:00:00 Alpha 30.3 km",
     "08:01:00 hold at 30 km",
@@ -104,7 +104,7 @@ test "a hold never held a truck that was beyond it, and outside the head count" 
 }
 
 test "a long-silent tail stays behind when the trucks ahead fall silent too" {
-  lines: List<Str> = [
+  lines: List<Text> = [
     "08:00:00 Alpha 4 km",
     "08:00:00 Bravo 3 km",
     "08:00:00 Charlie 0 km",
@@ -121,7 +121,7 @@ test "a long-silent tail stays behind when the trucks ahead fall silent too" {
 
 test "a silent truck goes no further than the one ahead is shown, if that's held back too" {
   // Charlie was never level with Alpha. But it was level with Bravo, which was ahead of Alpha.
-  lines: List<Str> = [
+  lines: List<Text> = [
     "08:00:00 Alpha 1 km",
     "08:00:00 Bravo 2 km",
     "08:05:00 Bravo 3 km",
@@ -134,11 +134,11 @@ test "a silent truck goes no further than the one ahead is shown, if that's held
 }
 
 test "of silent trucks in one place, the one heard later is listed first" {
-  lines: List<Str> = ["08:00:00 Alpha 60 km", "08:02:00 Bravo 50 km", "08:01:00 Charlie 55 km"]
+  lines: List<Text> = ["08:00:00 Alpha 60 km", "08:02:00 Bravo 50 km", "08:01:00 Charlie 55 km"]
   expect order(shown_at("10:00:00", lines)) == "Bravo? ~64.0 km, Charlie? ~64.0 km, Alpha? ~64.0 km"
 }
 
 test "neither of two trucks that were last heard in the same second holds the other back" {
-  lines: List<Str> = ["08:00:00 Bravo 2 km", "08:05:00 Bravo 2 km", "08:05:00 Alpha 1 km"]
+  lines: List<Text> = ["08:00:00 Bravo 2 km", "08:05:00 Bravo 2 km", "08:05:00 Alpha 1 km"]
   expect order(shown_at("09:05:00", lines)) == "Alpha? ~31.0 km, Bravo? ~2.0 km"
 }

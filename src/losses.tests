@@ -124,7 +124,7 @@ test "the alert names just the trucks and the hold that the lost lines took with
   }
 }
 
-const moving: [Str; 1] = ["0 Alpha 5 km"]
+const moving: List<Text> = ["0 Alpha 5 km"]
 
 // The last line has the same length as the hold's.
 test "a change is noticed even if it leaves the log's size and times as they were" {
@@ -136,7 +136,7 @@ test "a change is noticed even if it leaves the log's size and times as they wer
 }
 
 // The display's Logbook has saved the line, and the log is put back before it looks again.
-fn alert_after_unread(line: Str, lines: [Str]) -> Text {
+fn alert_after_unread(line: Str, lines: [Text]) -> Text {
   io.save("log", log_text(lines))
   var logbook = Logbook.open("log", sample_route())
   logbook.add(entry.parse(log_text([line])), () => false)

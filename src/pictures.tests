@@ -4,13 +4,13 @@ import ./samples { convoy_after, log_text, minute, sample_route }
 
 fn rows(frame: Frame) -> List<Text> { frame.text().lines().map(line => Text(line.trim_end())) }
 
-fn route_picture(lines: [Str], now: Int) -> List<Text> {
+fn route_picture(lines: [Text], now: Int) -> List<Text> {
   var frame = Frame.new((60, 2))
   draw_route(edit frame, Situation.at(convoy_after(lines), minute(now)), sample_route())
   rows(frame)
 }
 
-fn column_picture(lines: [Str], now: Int) -> List<Text> {
+fn column_picture(lines: [Text], now: Int) -> List<Text> {
   var frame = Frame.new((50, 2))
   draw_column(edit frame, Situation.at(convoy_after(lines), minute(now)), 4000)
   rows(frame)
@@ -28,7 +28,7 @@ test "a stop with room for exactly the head count has room" {
 }
 
 test "slow road is drawn however short, but not over a truck or a stop" {
-  lines: List<Str> = [
+  lines: List<Text> = [
     "0 Alpha 24 km",
     "0 slow from 16 km to 34 km at 12 km/h",
     "0 slow from 50 km to 50.001 km at 29 km/h",
@@ -59,14 +59,14 @@ test "a name that doesn't fit gives way to the truck's number" {
 }
 
 test "a cell that holds an estimate isn't drawn as a report" {
-  lines: List<Str> = ["0 Bravo 9.5 km", "1 Alpha 10.01 km"]
+  lines: List<Text> = ["0 Bravo 9.5 km", "1 Alpha 10.01 km"]
   expect column_picture(lines, 1)[1].trim() == "○▶" and not route_picture(lines, 1)[0].contains("●")
 }
 
 // It's minute 0, and radios reach 3 km.
 fn situation_of(trucks: Str, lines: [Text]) -> Situation {
   var convoy = Convoy.new(route.parse("length 64 km\nradio 3 km\ntrucks {trucks}"))
-  for line in log_text(lines.map(line => line[..])).lines() { convoy.apply(entry.parse(line)) }
+  for line in log_text(lines).lines() { convoy.apply(entry.parse(line)) }
   Situation.at(convoy, minute(0))
 }
 

@@ -1,7 +1,7 @@
 import ./samples { convoy_after, minute }
 
 // Each truck's group, from the front, for radios that reach 4 km.
-fn groups(lines: [Str], now: Int) -> List<Int?> {
+fn groups(lines: [Text], now: Int) -> List<Int?> {
   links(Column.at(convoy_after(lines), minute(now)), 4000).map(link => link?.group)
 }
 
@@ -19,7 +19,7 @@ test "trucks side by side are one group" {
 }
 
 test "a silent truck doesn't bridge a gap" {
-  lines: List<Str> = ["0 Bravo 4 km", "5 Bravo 4 km", "20 Alpha 7 km", "20 Charlie 1 km"]
+  lines: List<Text> = ["0 Bravo 4 km", "5 Bravo 4 km", "20 Alpha 7 km", "20 Charlie 1 km"]
   expect groups(lines, 20) == [1, none, 2]
 
   found = links(Column.at(convoy_after(lines), minute(20)), 4000)

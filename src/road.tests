@@ -1,7 +1,7 @@
 import ./samples { convoy_after, minute, sample_route }
 import ./scenes { SlowLines }
 
-fn road_after(lines: [Str], now: Int) -> Road { convoy_after(lines).road_at(minute(now)) }
+fn road_after(lines: [Text], now: Int) -> Road { convoy_after(lines).road_at(minute(now)) }
 
 fn listed(road: Road) -> List<Text> { road.slow().map(given => given.line()) }
 
@@ -41,8 +41,7 @@ test "the log's lines are laid over the route's, and those over each other in or
 }
 
 test "each place has its last line's speed, and is listed just if that's slow" (slow: SlowLines) {
-  lines = slow.map(given => given.line())
-  road = road_after(lines.map(line => line[..]), 20)
+  road = road_after(slow.map(given => given.line()), 20)
   standing = road.slow()
   for place in 0..=60_000 by 500 {
     speed = scenes.planned_at(slow, 20, place)

@@ -34,7 +34,7 @@ pub const roomy_route_text = """
 pub fn minute(count: Int) -> Moment { Moment.from_seconds(1_803_888_000) + 1m * count }
 
 // Turns lines that begin with a minute, such as "5 Alpha 2 km", into a log.
-pub fn log_text(lines: [Str]) -> Text {
+pub fn log_text(lines: [Text]) -> Text {
   var log = ""
   for line in lines {
     (count, rest) = line.cut(' ')
@@ -44,7 +44,7 @@ pub fn log_text(lines: [Str]) -> Text {
   log
 }
 
-pub fn convoy_after(lines: [Str]) -> Convoy {
+pub fn convoy_after(lines: [Text]) -> Convoy {
   var convoy = Convoy.new(sample_route())
   for line in log_text(lines).lines() {
     convoy.apply(entry.parse(line)) catch bad { panic("{line}: {bad.message()}") }

@@ -18,7 +18,7 @@ type Screen { lines: List<Text>, steps: List<Step>, at: Int, now: Situation }
 
 // It's tall enough for every row, whatever alerts there are.
 fn Screen.of(scene: Scene, at: Int) -> Screen {
-  io.save("log", log_text(scene.lines().map(line => line[..])))
+  io.save("log", log_text(scene.lines()))
   var app = App.new(Logbook.open("log", sample_route()), Zone.new_utc(), minute(at))
   var session = ui.Session.new((80, 30))
   frame = session.render((edit provider) => with ui.View = edit provider {

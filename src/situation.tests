@@ -301,7 +301,7 @@ test "it agrees where the road is slow" (scene: Scene, orders: Orders, slow: Slo
 fn expect_agreement(steps: List<Step>, at: Int, slow: [SlowLine] = []) {
   model = Model { steps, slow, now: at }
   lines = steps.map(step => step.line()) + slow.map(given => given.line())
-  convoy = convoy_after(lines.map(line => line[..]))
+  convoy = convoy_after(lines)
   now = Situation.at(convoy, minute(at))
   signs = now.column.placed.map(truck => sign_of(truck.name))
 

@@ -24,7 +24,7 @@ type Display { route: Route, now: Situation }
 
 fn shown_at(now: Int, lines: [Text]) -> Display {
   var contents = Contents.new(route.parse(route_text))
-  contents.catch_up(log_text(lines.map(line => line[..])))
+  contents.catch_up(log_text(lines))
   expect contents.skipped.is_empty()
   Display { route: contents.convoy.route, now: Situation.at(contents.convoy, minute(now)) }
 }

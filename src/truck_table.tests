@@ -14,7 +14,7 @@ with Fs, Disk, FileInfo, FileControl = FakeDisk.new()
 fn rows_for(names: [Text], columns: Int) -> List<List<Text>> {
   planned = route.parse("length 64 km\nradio 3 km\ntrucks {names.join(" ")}")
   lines = List.filled_by(names.size, index => "0 {names[index]} {names.size - index} km")
-  io.save("log", log_text(lines.map(line => line[..])))
+  io.save("log", log_text(lines))
   var app = App.new(Logbook.open("log", planned), Zone.new_utc(), minute(75))
   var session = ui.Session.new((columns, 24))
   frame = session.render((edit provider) => with ui.View = edit provider {

@@ -16,7 +16,7 @@ const left = "\x1b[D"
 const escape = "\x1b"
 
 // At minute 6, Charlie is out of range and slowest.
-const split: [Str; 6] = [
+const split: List<Text> = [
   "0 Alpha 16 km", "0 Bravo 14 km", "0 Charlie 7 km",
   "4 Bravo 16 km", "6 Alpha 20 km", "6 Charlie 9 km",
 ]
@@ -24,7 +24,7 @@ const split: [Str; 6] = [
 // The program on a screen, with a clock that the test moves.
 type Desk { app: App, session: ui.Session, now: Moment }
 
-fn Desk.open(lines: [Str], at: Int, size: (Int, Int) = (80, 24)) -> Desk {
+fn Desk.open(lines: [Text], at: Int, size: (Int, Int) = (80, 24)) -> Desk {
   io.save("log", log_text(lines))
   Desk.start(sample_route(), at, size)
 }
@@ -72,7 +72,7 @@ test "the screen has the order, the groups, the pace and the advice" {
 }
 
 test "the headline only says together if every truck is heard" {
-  close: List<Str> = ["0 Alpha 3 km", "0 Bravo 2 km"]
+  close: List<Text> = ["0 Alpha 3 km", "0 Bravo 2 km"]
   var desk = Desk.open(close + ["0 Charlie 1 km"], 0)
   expect desk.shows("TOGETHER 3 trucks.")
   desk = Desk.open(close + ["-11 Charlie 1 km"], 0)
@@ -91,7 +91,7 @@ test "a gap of exactly the range is shown as a link, and a metre more isn't" {
 }
 
 test "a gap's mark goes by the heard trucks at its ends, and not by a silent one between them" {
-  lines: List<Str> = ["0 Bravo 4 km", "5 Bravo 4 km", "20 Alpha 5 km", "20 Charlie 2 km"]
+  lines: List<Text> = ["0 Bravo 4 km", "5 Bravo 4 km", "20 Alpha 5 km", "20 Charlie 2 km"]
   var desk = Desk.open(lines, 20)
   expect desk.shows("2 Bravo silent ~4.0 km") and desk.shows("3 Charlie 1 2.0 km 3.0 km")
 }
@@ -290,18 +290,21 @@ test "a hold that was called while the question about another was open isn't lif
   expect desk.shows("The hold at Well has already been lifted or replaced.")
 }
 
-const four_stops: List<Str> = [
+const four_stops: List<Text> = [
   "stop 20 km room 10 Well",
   "stop 30 km room 10 Quarry",
   "stop 43 km room 10 Shrine",
   "stop 64 km room 10 Camp",
 ]
 
-const climbing: List<Str> = ["-5 Alpha 16 km", "0 Alpha 17 km", "-5 Bravo 13 km", "0 Bravo 13.5 km"]
-const held_at_well: List<Str> = ["-1 hold at 20 km"]
+const climbing: List<Text> = [
+  "-5 Alpha 16 km", "0 Alpha 17 km", "-5 Bravo 13 km", "0 Bravo 13.5 km",
+]
+
+const held_at_well: List<Text> = ["-1 hold at 20 km"]
 
 // Alpha and Bravo, on a route with a climb before its first stop.
-fn Desk.on_climb(lines: [Str], at: Int, stops: [Str] = four_stops) -> Desk {
+fn Desk.on_climb(lines: [Text], at: Int, stops: [Text] = four_stops) -> Desk {
   io.save("log", log_text(lines))
   settings = """
     length 64 km
@@ -359,7 +362,7 @@ test "a hold is moved again, in whatever order the route lists its stops" {
   expect restarted.frame().text() == desk.frame().text()
 }
 
-const nearly_there: List<Str> = [
+const nearly_there: List<Text> = [
   "-5 Alpha 17 km", "0 Alpha 19.5 km", "-5 Bravo 16 km", "0 Bravo 17 km",
 ]
 
@@ -447,7 +450,7 @@ test "a hold isn't moved if the stop that was named has been reached or outgrown
 
 test "a hold that has only just pulled an estimate back isn't moved until the next second" {
   // Until minute 9 nothing holds Alpha, which would be at km 24 by then.
-  orders: List<Str> = each(
+  orders: List<Text> = each(
     ["9 hold at 20 km"],
     ["-1 hold at 43 km", "9 hold at 20 km"],
     ["-1 hold at 20 km", "1 Bravo 21 km", "9 Bravo 19 km"],
@@ -466,14 +469,14 @@ test "a hold that has only just pulled an estimate back isn't moved until the ne
 test "the question about a move names both stops in full, however long their names" {
   (from, to) = ("Old Customs House at the Lower Crossing", "Keshi Camp North Distribution Point")
   stops: List<Text> = ["stop 20 km room 2 {from}", "stop 30 km room 2 {to}"]
-  var desk = Desk.on_climb(climbing + held_at_well, 0, stops.map(stop => stop[..]))
+  var desk = Desk.on_climb(climbing + held_at_well, 0, stops)
   desk.press("m")
   expect desk.explains("wait at {to}, km 30.0, and not at {from}.")
 }
 
-const bravo_behind: List<Str> = ["-5 Bravo 13 km", "0 Bravo 15 km"]
+const bravo_behind: List<Text> = ["-5 Bravo 13 km", "0 Bravo 15 km"]
 
-fn Desk.asked_to_move(alpha: [Str]) -> Desk {
+fn Desk.asked_to_move(alpha: [Text]) -> Desk {
   var desk = Desk.on_roomy_route(log_text(bravo_behind + ["-23 hold at 20 km"] + alpha))
   desk.press("m")
   desk
@@ -495,7 +498,7 @@ test "the question about a move only says that a stop has been reached if a repo
   )
 }
 
-const nearly_at_camp: List<Str> = ["-23 hold at 43 km", "-22 Alpha 57 km", "-17 Alpha 60 km"]
+const nearly_at_camp: List<Text> = ["-23 hold at 43 km", "-22 Alpha 57 km", "-17 Alpha 60 km"]
 
 test "if only an estimate leaves no stop, the advice and m say so" {
   var desk = Desk.on_roomy_route(log_text(bravo_behind + nearly_at_camp))
@@ -554,7 +557,7 @@ test "the screen says which stops are reached by a report, and which only by an 
   for index, (km, name) in stops { settings.add("\nstop {km} km room {rooms[index]} {name}") }
 
   planned = route.parse(settings)
-  io.save("log", log_text(["0 hold at 20 km"] + scene.lines().map(line => line[..])))
+  io.save("log", log_text(["0 hold at 20 km"] + scene.lines()))
   for at in [6, 30, 55, 90] {
     var desk = Desk.start(planned, at)
     now = desk.app.situation
@@ -582,7 +585,7 @@ test "the screen says which stops are reached by a report, and which only by an 
   }
 }
 
-fn alerts_after(lines: [Str], at: Int) -> List<Text> { alerts.all(Desk.open(lines, at).app) }
+fn alerts_after(lines: [Text], at: Int) -> List<Text> { alerts.all(Desk.open(lines, at).app) }
 
 test "an ordinary split has no alerts" { expect alerts_after(split, 6).is_empty() }
 
@@ -646,7 +649,7 @@ test "a truck that's parked at a hold is shown stopped until it reports from bey
 }
 
 test "a call sign outside the head count is pointed out while it's heard" {
-  lines: List<Str> = ["0 Alfa 3 km", "0 Bravo 1 km", "1 Bravo removed", "2 Bravo 2 km"]
+  lines: List<Text> = ["0 Alfa 3 km", "0 Bravo 1 km", "1 Bravo removed", "2 Bravo 2 km"]
   expect alerts_after(lines[..3], 1) == ["Heard, but not in the head count: Alfa."]
   expect alerts_after(lines, 2) == ["Heard, but not in the head count: Bravo, Alfa."]
   expect alerts_after(lines, 13).is_empty()
@@ -664,7 +667,7 @@ test "a misspelled removal isn't shown as one, and is pointed out until it's sta
 }
 
 test "a misspelled removal's alert ends once that call sign is added" {
-  lines: List<Str> = ["0 Delta removed", "2 delta added", "4 Delta removed"]
+  lines: List<Text> = ["0 Delta removed", "2 delta added", "4 Delta removed"]
   expect alerts_after(lines[..1], 1) == ["Never in the head count, so not removed: Delta."]
   expect alerts_after(lines[..2], 2).is_empty() and alerts_after(lines, 4).is_empty()
   var desk = Desk.open(lines, 4)
@@ -742,7 +745,7 @@ test "a hold that the gateway writes over has an alert, and a deleted comment or
 test "every lost truck is named, unless they'd crowd out the table and the other alerts" {
   count = each(50, 1000)
   added = List.filled_by(count, number => "0 T{number} added")
-  var desk = Desk.on_roomy_route(log_text(climbing + added.map(line => line[..])))
+  var desk = Desk.on_roomy_route(log_text(climbing + added))
   io.save("log", log_text(climbing) + "nonsense\n")
   desk.wait(tick)
   expect desk.shows("{count.with_commas()} trucks have left the head") and desk.shows("T2, T3,")
@@ -759,7 +762,7 @@ test "an unreadable log's alert comes before the one for lost entries" {
   expect alerts.all(desk.app).map(alert => Text(alert[..11])) == ["New reports", "4 entries h"]
 }
 
-fn Desk.replaying(lines: [Str]) -> Desk {
+fn Desk.replaying(lines: [Text]) -> Desk {
   var desk = Desk.open(lines, 9999)
   desk.app = App.replaying(Logbook.open("log", sample_route()), Zone.new_utc())
     else panic("the log is empty")
@@ -849,8 +852,7 @@ fn potholes(count: Int) -> List<Text> {
 
 test "the question lists slow road in order, and counts what doesn't fit" {
   (count, rows) = (each(1, 13, 14, 90), each(16, 24, 40))
-  lines = potholes(count)
-  var desk = Desk.open(lines.map(line => line[..]), 0, (80, rows))
+  var desk = Desk.open(potholes(count), 0, (80, rows))
   desk.press("s" + each("", "1 2 x\r"))
   screen = desk.frame().text()
   listed = screen.lines().filter(line => line.contains("at 7.5 km/h"))

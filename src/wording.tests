@@ -4,7 +4,7 @@ import ./samples { convoy_after, minute, sample_route }
 const moving: List<Text> = ["0 Alpha 16 km", "0 Bravo 14 km", "0 Charlie 7 km"]
 
 fn situation_after(lines: [Text], now: Int) -> Situation {
-  Situation.at(convoy_after(lines.map(line => line[..])), minute(now))
+  Situation.at(convoy_after(lines), minute(now))
 }
 
 fn advice_after(lines: [Text], now: Int) -> List<Text> {

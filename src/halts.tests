@@ -4,7 +4,7 @@ import zone { Zone }
 import ./column { Placed }
 import ./logbook { Contents }
 import ./route { Route }
-import ./samples { log_text, minute }
+import ./samples { camp_route_text, log_text, minute }
 import ./situation { Situation }
 import ./units { Metres }
 import ./wording
@@ -12,15 +12,7 @@ import ./wording
 const example_route: [u8] = embed "../examples/pass.route"
 const example_log: [u8] = embed "../examples/pass.log"
 
-const pair_route = """
-  length 64 km
-  radio 3 km
-  speed 30 km/h
-  silence 10 min
-  trucks Alpha Bravo
-  stop 30 km room 5 Quarry
-  stop 50 km room 5 Mill
-  """
+const pair_stops: List<Text> = ["stop 30 km room 5 Quarry", "stop 50 km room 5 Mill"]
 
 type Display { route: Route, now: Situation }
 
@@ -37,7 +29,7 @@ fn example_at(clock: Str) -> Display {
 }
 
 fn pair_after(lines: [Text], now: Int) -> Display {
-  Display.of(pair_route, log_text(lines), minute(now))
+  Display.of(camp_route_text(stops: pair_stops), log_text(lines), minute(now))
 }
 
 fn Display.truck(self, name: Str) -> Placed {

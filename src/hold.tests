@@ -2,7 +2,7 @@ import ./entry { Entry }
 import ./samples { convoy_after, minute }
 import ./situation { Situation }
 
-// The front is told to wait at Well, which is at 30 km and has room for 3.
+// The front is told to wait at Farm, which is at 30 km and has room for 3.
 const called: List<Text> = ["0 Alpha 29 km", "0 hold at 30 km"]
 
 fn after(more: [Text], now: Int) -> Situation {

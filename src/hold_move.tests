@@ -2,7 +2,7 @@ import ./hold { Hold }
 import ./samples { convoy_after, minute }
 import ./scenes { Minute, Scene, SlowLines }
 
-// The sample route has Ford at 20 km with room for 2, Well at 30 km for 3 and Quarry at 60 km
+// The sample route has Ford at 20 km with room for 2, Farm at 30 km for 3 and Bridge at 60 km
 // for 9.
 fn offered(lines: [Text], now: Int = 5) -> Text {
   convoy = convoy_after(lines)
@@ -14,38 +14,38 @@ fn offered(lines: [Text], now: Int = 5) -> Text {
 }
 
 test "a hold moves to the next stop, even before anyone has reported" {
-  expect offered(["0 Alpha 10 km", "0 hold at 30 km"]) == "Well to Quarry"
-  expect offered(["0 Charlie removed", "0 hold at 20 km"]) == "Ford to Well"
+  expect offered(["0 Alpha 10 km", "0 hold at 30 km"]) == "Farm to Bridge"
+  expect offered(["0 Charlie removed", "0 hold at 20 km"]) == "Ford to Farm"
 }
 
 test "there's nothing to move before a hold is called, or once it's lifted" {
   lines: List<Text> = ["0 Alpha 10 km", "2 hold at 30 km", "4 hold lifted"]
-  expect [1, 2, 4].map(now => offered(lines, now)) == ["no hold", "Well to Quarry", "no hold"]
+  expect [1, 2, 4].map(now => offered(lines, now)) == ["no hold", "Farm to Bridge", "no hold"]
 }
 
 test "a hold at the last stop stays there" {
-  expect offered(["0 Alpha 10 km", "0 hold at 60 km"]) == "Quarry: last_stop"
+  expect offered(["0 Alpha 10 km", "0 hold at 60 km"]) == "Bridge: last_stop"
 }
 
 test "a stop without room for every truck is passed over, even for those never heard" {
   lines: List<Text> = ["0 Alpha 10 km", "0 hold at 20 km"]
-  expect offered(lines) == "Ford to Well"
-  expect offered(lines + ["1 Delta added"]) == "Ford to Quarry"
+  expect offered(lines) == "Ford to Farm"
+  expect offered(lines + ["1 Delta added"]) == "Ford to Bridge"
 }
 
 test "a stop that the leader has reached is passed over, by its report or its estimate" {
-  expect offered(["0 hold at 20 km", "5 Alpha 29.999 km"]) == "Ford to Well"
-  expect offered(["0 hold at 20 km", each("5 Alpha 30 km", "3 Alpha 29 km")]) == "Ford to Quarry"
+  expect offered(["0 hold at 20 km", "5 Alpha 29.999 km"]) == "Ford to Farm"
+  expect offered(["0 hold at 20 km", each("5 Alpha 30 km", "3 Alpha 29 km")]) == "Ford to Bridge"
 }
 
 test "a leader that waits at the hold hasn't reached the next stop, however long it's been" {
-  expect offered(["0 Alpha 29 km", "0 hold at 30 km"], 600) == "Well to Quarry"
+  expect offered(["0 Alpha 29 km", "0 hold at 30 km"], 600) == "Farm to Bridge"
 }
 
 test "a hold stays if no stop further on will do" {
-  expect offered(["0 hold at 30 km", "5 Alpha 60 km"]) == "Well: none_will_do"
+  expect offered(["0 hold at 30 km", "5 Alpha 60 km"]) == "Farm: none_will_do"
   crowd = List.filled_by(7, number => "0 T{number} added")
-  expect offered(crowd + ["0 hold at 30 km"]) == "Well: none_will_do"
+  expect offered(crowd + ["0 hold at 30 km"]) == "Farm: none_will_do"
 }
 
 // A scene's entries are on whole minutes, so only then can a hold have just come into force.

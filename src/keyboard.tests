@@ -7,7 +7,7 @@ import system { FakeDisk, FakeEnv, FakeLog, FakeStdin, FakeStdout }
 import tasks
 import unix { FakeTerminal }
 import ./main
-import ./samples { log_text, roomy_route_text }
+import ./samples { camp_route_text, log_text }
 
 with Env = FakeEnv { vars: Map(), arguments: ["route", "log"] },
   Fs, Disk, FileInfo, FileControl = FakeDisk.new(),
@@ -30,7 +30,7 @@ type Burst = (Duration, Text)
 // Returns what's added to the log, without the times. Another program has it locked at first.
 fn saved_by(bursts: [Burst], locked_for: Duration = 0s) -> List<Text> {
   run_as_written()
-  io.save("route", roomy_route_text)
+  io.save("route", camp_route_text())
   io.save("log", log_text(journey))
   for (time, bytes) in bursts { Stdin.after(time, bytes) }
   Stdin.after(bursts[bursts.size - 1].0 + 2s, "\x03")

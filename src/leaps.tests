@@ -1,25 +1,13 @@
 // An estimate that was held back doesn't leap down the road when that ends.
 import time
 import ./logbook { Contents }
-import ./route
+import ./samples { camp_route }
 import ./situation { Situation }
 import ./wording
 
-const route_text = """
-  length 64 km
-  radio 3 km
-  speed 30 km/h
-  silence 10 min
-  trucks Alpha Bravo Charlie
-  stop 20 km room 10 Well
-  stop 30 km room 10 Quarry
-  stop 43 km room 10 Shrine
-  stop 64 km room 10 Camp
-  """
-
 // Each line begins with a time of day, such as 08:00:00.
 fn shown_at(clock: Str, lines: [Text]) -> Situation {
-  var contents = Contents.new(route.parse(route_text))
+  var contents = Contents.new(camp_route("Alpha Bravo Charlie"))
   for_log = lines.map(line => "2027-03-01T{line[..8]}Z{line[8..]}\n")
   contents.catch_up(for_log.join(""))
   expect contents.skipped.is_empty()

@@ -132,7 +132,7 @@ test "a change is noticed even if it leaves the log's size and times as they wer
   Fs.files["log"] = log_text(moving + ["1 Bravo 13.6 km"]).into_bytes()
   _ = tasks.sleep(2s)
   app.update(minute(1))
-  expect loss_alert(app) == "1 entry has gone from the log. The hold at Well is lost."
+  expect loss_alert(app) == "1 entry has gone from the log. The hold at Farm is lost."
 }
 
 // The display's Logbook has saved the line, and the log is put back before it looks again.
@@ -147,6 +147,6 @@ fn alert_after_unread(line: Str, lines: [Text]) -> Text {
 
 test "an entry that's lost before it's read back is missed too, unless it was a repeat" {
   expect alert_after_unread("1 hold at 60 km", ["1 hold at 30 km"])
-    == "1 entry has gone from the log. The hold at Quarry is lost."
+    == "1 entry has gone from the log. The hold at Bridge is lost."
   expect alert_after_unread("0 Alpha 5 km", moving) == ""
 }

@@ -3,11 +3,11 @@ import file_details
 import sockets { FakeSignals }
 import system { FakeDisk, FakeEnv, FakeLog, FakeStdin, FakeStdout }
 import unix { FakeTerminal }
-import ./samples { log_text, route_text }
+import ./samples { log_text, sample_route_text }
 
 fn disk_with_files() -> FakeDisk {
   var disk = FakeDisk.new()
-  disk.write_file("route", route_text)
+  disk.write_file("route", sample_route_text)
   disk.write_file("log", log_text(["55 Alpha 5 km", "55 Bravo removed", "56 Bravo added"]))
   disk
 }
@@ -23,7 +23,7 @@ with Env = FakeEnv { vars: Map(), arguments: ["route", "log"] },
 test "q quits, and the terminal is put back" {
   Stdin.after(2s, "q")
   expect main() == 0 and Terminal.mode is :normal
-  expect Stdout.out.contains("Well")
+  expect Stdout.out.contains("Farm")
 }
 
 test "Ctrl-C isn't a success" {
@@ -68,7 +68,7 @@ test "the route's file isn't taken as the log" {
   Stdin.after(1s, "5\r")
   Stdin.after(2s, "q")
   code = main()
-  expect io.read_text("route") == route_text
+  expect io.read_text("route") == sample_route_text
   expect code == 1 and Log.lines == ["convoy: the log can't be the route's own file"]
 }
 

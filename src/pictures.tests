@@ -1,6 +1,6 @@
 import ./convoy { Convoy }
 import ./entry
-import ./samples { convoy_after, log_text, minute, sample_route }
+import ./samples { camp_route, convoy_after, log_text, minute, sample_route }
 
 fn rows(frame: Frame) -> List<Text> { frame.text().lines().map(line => Text(line.trim_end())) }
 
@@ -19,7 +19,7 @@ fn column_picture(lines: [Text], now: Int) -> List<Text> {
 test "the route shows the trucks, and which stops have room" {
   expect route_picture(["0 Alpha 10 km", "2 Bravo 4 km"], 2) == [
     "──●───○───×────◆──────────────◇────────────────────┤ 100 km",
-    "           Well (3)      Quarry (9)",
+    "           Farm (3)      Bridge (9)",
   ]
 }
 
@@ -65,7 +65,7 @@ test "a cell that holds an estimate isn't drawn as a report" {
 
 // It's minute 0, and radios reach 3 km.
 fn situation_of(trucks: Str, lines: [Text]) -> Situation {
-  var convoy = Convoy.new(route.parse("length 64 km\nradio 3 km\ntrucks {trucks}"))
+  var convoy = Convoy.new(camp_route(trucks, stops: []))
   for line in log_text(lines).lines() { convoy.apply(entry.parse(line)) }
   Situation.at(convoy, minute(0))
 }

@@ -1,4 +1,4 @@
-// The sample route has Ford at 20 km with room for 2, Well at 30 for 3, and Quarry at 60 for 9.
+// The sample route has Ford at 20 km with room for 2, Farm at 30 for 3, and Bridge at 60 for 9.
 import ./samples { convoy_after, minute, sample_route }
 
 fn column_after(lines: [Text], now: Int) -> Column { Column.at(convoy_after(lines), minute(now)) }
@@ -7,24 +7,24 @@ fn place_after(lines: [Text], now: Int) -> Text {
   recommend(sample_route().stops, column_after(lines, now))?.name else "nowhere"
 }
 
-fn wait_at_well(lines: [Text], now: Int) -> Wait {
+fn wait_at_farm(lines: [Text], now: Int) -> Wait {
   wait_at(30_000, column_after(lines, now), Road.new(30_000))
 }
 
 test "a stop without room for every truck is passed over, even if some have never reported" {
-  expect place_after(["0 Alpha 5 km"], 0) == "Well"
-  expect place_after(["0 Alpha 5 km", "0 Delta added"], 0) == "Quarry"
+  expect place_after(["0 Alpha 5 km"], 0) == "Farm"
+  expect place_after(["0 Alpha 5 km", "0 Delta added"], 0) == "Bridge"
 }
 
 test "a silent truck needs room until it's removed" {
   lines: List<Text> = ["0 Bravo 1 km", "5 Bravo 1 km", "90 Alpha 5 km", "91 Bravo removed"]
-  expect place_after(lines, 90) == "Well" and place_after(lines, 91) == "Ford"
+  expect place_after(lines, 90) == "Farm" and place_after(lines, 91) == "Ford"
 }
 
 test "a stop that the leader has reached, or is estimated to have, isn't ahead" {
-  expect place_after(["0 Alpha 29.999 km"], 0) == "Well"
-  expect place_after(["0 Alpha 30 km"], 0) == "Quarry"
-  expect place_after(["0 Alpha 29 km"], 3) == "Quarry"
+  expect place_after(["0 Alpha 29.999 km"], 0) == "Farm"
+  expect place_after(["0 Alpha 30 km"], 0) == "Bridge"
+  expect place_after(["0 Alpha 29 km"], 3) == "Bridge"
 }
 
 test "there's no advice after the last stop, or before the first report" {
@@ -33,32 +33,32 @@ test "there's no advice after the last stop, or before the first report" {
 
 test "the front waits for the truck that's due last, which needn't be the rearmost" {
   before: List<Text> = ["0 Alpha 16 km", "0 Bravo 14 km", "0 Charlie 7 km"]
-  expect wait_at_well(before + ["6 Alpha 20 km", "6 Bravo 15 km", "6 Charlie 10 km"], 6)
+  expect wait_at_farm(before + ["6 Alpha 20 km", "6 Bravo 15 km", "6 Charlie 10 km"], 6)
     == Wait { leader_due_in: 15m, length: 75m, last_truck: 1, doubtful: [] }
 }
 
 test "there's no wait if the others will catch the leader up" {
   before: List<Text> = ["0 Alpha 19 km", "0 Bravo 15 km", "0 Charlie removed"]
-  expect wait_at_well(before + ["6 Alpha 20 km", "6 Bravo 19 km"], 6).length == 0s
+  expect wait_at_farm(before + ["6 Alpha 20 km", "6 Bravo 19 km"], 6).length == 0s
 }
 
 test "a truck that's stopped, silent or never heard puts the wait in doubt" {
-  expect wait_at_well(["0 Bravo 10 km", "6 Bravo 10 km", "6 Alpha 20 km"], 6)
+  expect wait_at_farm(["0 Bravo 10 km", "6 Bravo 10 km", "6 Alpha 20 km"], 6)
     == Wait { leader_due_in: 20m, length: 20m, last_truck: 1, doubtful: ["Bravo", "Charlie"] }
-  expect wait_at_well(["0 Bravo 0 km", "20 Charlie 19 km", "20 Alpha 20 km"], 20).doubtful
+  expect wait_at_farm(["0 Bravo 0 km", "20 Charlie 19 km", "20 Alpha 20 km"], 20).doubtful
     == ["Bravo"]
 }
 
 test "a silent truck is in doubt until its own report is from the stop, whatever its estimate" {
   others: List<Text> = ["0 hold at 30 km", "20 Alpha 30 km", "20 Charlie 30 km"]
   expect column_after(others + ["0 Bravo 29.799 km"], 20).placed[2].fix.position == 30_000
-  expect wait_at_well(others + ["0 Bravo 29.799 km"], 20).doubtful == ["Bravo"]
-  expect wait_at_well(others + ["0 Bravo 29.8 km"], 20).doubtful.is_empty()
+  expect wait_at_farm(others + ["0 Bravo 29.799 km"], 20).doubtful == ["Bravo"]
+  expect wait_at_farm(others + ["0 Bravo 29.8 km"], 20).doubtful.is_empty()
 }
 
 test "the leader isn't named as a doubt, though it's stopped or silent" {
   lines: List<Text> = ["0 Alpha 20 km", "5 Alpha 20 km", "15 Bravo 9 km", "15 Charlie 8 km"]
-  expect wait_at_well(lines, each(15, 16)).doubtful.is_empty()
+  expect wait_at_farm(lines, each(15, 16)).doubtful.is_empty()
 }
 
 test "a truck with no pace of its own is due at the planned speed, whatever that is" {

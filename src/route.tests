@@ -58,14 +58,14 @@ test refusal {
   "radio 0 km"               => "line 1: that has to be more than 0 km"
   "radio -2 km"              => "line 1: -2 isn't a number from 0 to 40000, with up to 3 decimals"
   "speed 0.5 km/h"           => "line 1: that has to be at least 1 km/h"
-  "stop 5 km room 0 Well"    => "line 1: 0 isn't a whole number above 0"
+  "stop 5 km room 0 Oasis"   => "line 1: 0 isn't a whole number above 0"
   "stop 5 km room 3"         => "line 1: expected stop N km room N NAME"
   "trucks Alpha ALPHA"       => "line 1: there are two trucks called ALPHA"
   "lorries Alpha"            => "line 1: expected route, length, radio, speed, silence, trucks, stop or slow"
 }
 
 test "each stop has to be on the route, at a place of its own" {
-  expect refusal(shortest + "stop 100 km room 9 Camp") == "accepted"
+  expect refusal(shortest + "stop 100 km room 9 Town") == "accepted"
   expect refusal(shortest + "stop 101 km room 9 Sea") == "Sea is beyond the end of the route"
   expect refusal(shortest + "stop 5 km room 9 Left\nstop 5.0 km room 9 Right")
     == "line 5: there are two stops at 5 km"

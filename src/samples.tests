@@ -1,34 +1,47 @@
-// A route, a clock and a short way to write a log, for the other tests to share.
+// Two routes, a clock and a short way to write a log, for the other tests to share.
 import ./convoy { Convoy }
 import ./entry
 import ./route { Route }
 
-pub const route_text = """
-  route Port to Camp
+// The sample route has three trucks, and stops that are only just big enough, or too small.
+pub const sample_route_text = """
+  route Port to Town
   length 100 km
   radio 4 km
   speed 30 km/h
   silence 10 min
   trucks Alpha Bravo Charlie
   stop 20 km room 2 Ford
-  stop 30 km room 3 Well
-  stop 60 km room 9 Quarry
+  stop 30 km room 3 Farm
+  stop 60 km room 9 Bridge
   """
 
-pub fn sample_route() -> Route {
-  route.parse(route_text) catch _ { panic("it's a valid route") }
+pub fn sample_route() -> Route { parsed(sample_route_text) }
+
+// The route to Camp has room to spare at every stop.
+pub const camp_stops: List<Text> = [
+  "stop 20 km room 10 Well",
+  "stop 30 km room 10 Quarry",
+  "stop 43 km room 10 Shrine",
+  "stop 64 km room 10 Camp",
+]
+
+pub fn camp_route_text(trucks: Str = "Alpha Bravo", stops: [Text] = camp_stops) -> Text {
+  "length 64 km\nradio 3 km\nspeed 30 km/h\nsilence 10 min\ntrucks {trucks}\n{stops.join("\n")}\n"
 }
 
-// A route for two trucks, where every stop has room for them.
-pub const roomy_route_text = """
-  length 64 km
-  radio 3 km
-  trucks Alpha Bravo
-  stop 20 km room 10 Well
-  stop 30 km room 10 Quarry
-  stop 43 km room 10 Shrine
-  stop 64 km room 10 Camp
-  """
+pub fn camp_route(trucks: Str = "Alpha Bravo", stops: [Text] = camp_stops) -> Route {
+  parsed(camp_route_text(trucks, stops))
+}
+
+// The route to Camp, with a climb before its first stop.
+pub fn climb_route(stops: [Text] = camp_stops) -> Route {
+  parsed(camp_route_text(stops: stops) + "slow from 12 km to 18 km at 12 km/h")
+}
+
+fn parsed(text: Str) -> Route {
+  route.parse(text) catch bad { panic("{bad.reason}") }
+}
 
 // Counts from 08:00 UTC on 1 March 2027.
 pub fn minute(count: Int) -> Moment { Moment.from_seconds(1_803_888_000) + 1m * count }

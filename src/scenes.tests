@@ -8,12 +8,12 @@ pub type Kilometre = Int where 14 <= it <= 34
 pub type HundredMetres = Int where -3 <= it <= 3
 pub type Near = Metres where 10_000 <= it <= 70_000
 
-// A plain `hold` is at Well. Reports have several cases, to make them the commonest step.
+// A plain `hold` is at Farm. Reports have several cases, to make them the commonest step.
 pub type Deed =
   | at(Kilometre)
   | also_at(Kilometre)
   | again_at(Kilometre)
-  | near_well(HundredMetres)
+  | near_farm(HundredMetres)
   | near_ford(HundredMetres)
   | exactly(Near)
   | withdraw
@@ -21,7 +21,7 @@ pub type Deed =
   | add
   | hold
   | hold_at_ford
-  | hold_at_quarry
+  | hold_at_bridge
   | lift
 
 pub data Step { time: Minute, sign: Sign, deed: Deed }
@@ -36,7 +36,7 @@ table call_sign(sign: Sign) -> Str {
 pub fn Deed.metres(self) -> Int? {
   match self {
     :at(km) | :also_at(km) | :again_at(km) => km * 1000
-    :near_well(offset) => 30_000 + offset * 100
+    :near_farm(offset) => 30_000 + offset * 100
     :near_ford(offset) => 20_000 + offset * 100
     :exactly(metres) => metres
     else => none
@@ -47,7 +47,7 @@ pub fn Step.line(self) -> Text {
   name = call_sign(@sign)
   match @deed {
     :at(km) | :also_at(km) | :again_at(km) => "{@time} {name} {km} km"
-    :near_well(offset) => "{@time} {name} {(300 + offset) / 10}.{(300 + offset) % 10} km"
+    :near_farm(offset) => "{@time} {name} {(300 + offset) / 10}.{(300 + offset) % 10} km"
     :near_ford(offset) => "{@time} {name} {(200 + offset) / 10}.{(200 + offset) % 10} km"
     :exactly(metres) => "{@time} {name} {units.exact_km(metres)} km"
     :withdraw => "{@time} {name} withdrawn"
@@ -55,7 +55,7 @@ pub fn Step.line(self) -> Text {
     :add => "{@time} {name} added"
     :hold => "{@time} hold at 30 km"
     :hold_at_ford => "{@time} hold at 20 km"
-    :hold_at_quarry => "{@time} hold at 60 km"
+    :hold_at_bridge => "{@time} hold at 60 km"
     :lift => "{@time} hold lifted"
   }
 }
@@ -80,7 +80,7 @@ pub data Drive { start: Start, legs: Legs }
 pub type Upsets = List<Step> where it.size <= 4
 
 // Unrelated steps seldom give several trucks a pace at once. Here the three listed trucks all set
-// out at minute 0, between Ford and Well, and each falls silent once its legs run out.
+// out at minute 0, between Ford and Farm, and each falls silent once its legs run out.
 pub data Scene { drives: [Drive; 3], is_held: Bool, upsets: Upsets }
 
 pub fn Scene.steps(self) -> List<Step> {

@@ -2,13 +2,13 @@
 import extra/tui
 import server/scenarios { HostProcess, becomes_true, power_loss, read_file, start_command }
 import ./main
-import ./samples { route_text }
+import ./samples { sample_route_text }
 
 const down = "\x1b[B"
 
 fn start() -> HostProcess {
   started = start_command("route log", has_terminal: true)
-  expect shows(started, "Port to Camp")
+  expect shows(started, "Port to Town")
   started
 }
 
@@ -21,7 +21,7 @@ fn shows(process: HostProcess, text: Str) -> Bool {
 }
 
 test "three coordinators type at once, and each sees every report" with scenarios {
-  scenarios.run(main.main, autostart: false, files: [("route", route_text)], () => {
+  scenarios.run(main.main, autostart: false, files: [("route", sample_route_text)], () => {
     desks = [start(), start(), start()]
     for row, desk in desks {
       desk.type_text(down.repeat(row) + "{row + 1}0")
@@ -39,7 +39,7 @@ test "three coordinators type at once, and each sees every report" with scenario
 }
 
 test "what the screen has accepted survives a power cut" with scenarios {
-  scenarios.run(main.main, autostart: false, files: [("route", route_text)], () => {
+  scenarios.run(main.main, autostart: false, files: [("route", sample_route_text)], () => {
     before = start()
     before.type_text("12.5\r" + down + "xy")
     expect shows(before, "Bravo removed")
@@ -54,22 +54,22 @@ test "what the screen has accepted survives a power cut" with scenarios {
 
 test "two coordinators confirm the same move at once, and the hold only moves one stop"
     with scenarios {
-  stops = "stop 20 km room 1 Ford\nstop 30 km room 1 Well\nstop 60 km room 1 Quarry"
-  route = "route Port to Camp\nlength 100 km\nradio 4 km\ntrucks Alpha\n{stops}"
+  stops = "stop 20 km room 1 Ford\nstop 30 km room 1 Farm\nstop 60 km room 1 Bridge"
+  route = "route Port to Town\nlength 100 km\nradio 4 km\ntrucks Alpha\n{stops}"
   scenarios.run(main.main, autostart: false, files: [("route", route)], () => {
     desks = [start(), start()]
     desks[0].type_text("5\rhy")
     for desk in desks {
       expect shows(desk, "Holding at Ford")
       desk.type_text("m")
-      expect shows(desk, "Move the hold from Ford to Well?")
+      expect shows(desk, "Move the hold from Ford to Farm?")
     }
 
     for desk in desks { desk.type_text("y") }
 
     // If one was refused, its question is still open.
     for desk in desks { desk.type_text("n") }
-    for desk in desks { expect shows(desk, "Holding at Well") }
+    for desk in desks { expect shows(desk, "Holding at Farm") }
     for desk in desks {
       desk.type_text("q")
       expect desk.wait_for_exit(5s) == 0

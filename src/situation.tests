@@ -46,7 +46,7 @@ fn Model.hold_called(self, by: Int) -> (Int, Int)? {
     for step in @steps.filter(each => each.time == time) {
       if step.deed is :hold { called = (30_000, 3) }
       if step.deed is :hold_at_ford { called = (20_000, 2) }
-      if step.deed is :hold_at_quarry { called = (60_000, 9) }
+      if step.deed is :hold_at_bridge { called = (60_000, 9) }
       if step.deed is :lift { called = none }
     }
   }
@@ -63,7 +63,7 @@ fn Model.held_at(self) -> Int? {
 // The place of a hold that was in force until it was lifted or replaced in that minute.
 fn Model.let_go_from(self, time: Int) -> Int? {
   is_ended = @steps.any(step => {
-    step.time == time and step.deed is :hold | :hold_at_ford | :hold_at_quarry | :lift
+    step.time == time and step.deed is :hold | :hold_at_ford | :hold_at_bridge | :lift
   })
 
   if is_ended { Model { ..self, now: time - 1 }.held_at() } else { none }
@@ -279,12 +279,12 @@ test "it agrees when every truck is on the road, too" (scene: Scene) {
   for at in 0..=30 by 3 { expect_agreement(scene.steps(), at) }
 }
 
-type Order = well | quarry | lift
+type Order = farm | bridge | lift
 type Orders = List<(Minute, Order)> where it.size <= 4
 
 table deed_for(order: Order) -> Deed {
-  :well   => :hold
-  :quarry => :hold_at_quarry
+  :farm   => :hold
+  :bridge => :hold_at_bridge
   :lift   => :lift
 }
 

@@ -3,27 +3,14 @@ import zone { Zone }
 import ./column { Placed }
 import ./logbook { Contents }
 import ./route { Route }
-import ./samples { log_text, minute }
+import ./samples { climb_route, log_text, minute }
 import ./situation { Situation }
 import ./wording
-
-const route_text = """
-  length 64 km
-  radio 3 km
-  speed 30 km/h
-  silence 10 min
-  trucks Alpha Bravo
-  stop 20 km room 10 Well
-  stop 30 km room 10 Quarry
-  stop 43 km room 10 Shrine
-  stop 64 km room 10 Camp
-  slow from 12 km to 18 km at 12 km/h
-  """
 
 type Display { route: Route, now: Situation }
 
 fn shown_at(now: Int, lines: [Text]) -> Display {
-  var contents = Contents.new(route.parse(route_text))
+  var contents = Contents.new(climb_route())
   contents.catch_up(log_text(lines))
   expect contents.skipped.is_empty()
   Display { route: contents.convoy.route, now: Situation.at(contents.convoy, minute(now)) }

@@ -3,8 +3,7 @@ import io
 import system { FakeDisk }
 import zone { Zone }
 import ./logbook { Logbook }
-import ./route
-import ./samples { log_text, minute }
+import ./samples { camp_route, log_text, minute }
 import ./view
 
 with Fs, Disk, FileInfo, FileControl = FakeDisk.new()
@@ -12,7 +11,7 @@ with Fs, Disk, FileInfo, FileControl = FakeDisk.new()
 // The words in each row that's on the screen at 09:15. The trucks reported at 08:00, a kilometre
 // apart, and the last from km 1.
 fn rows_for(names: [Text], columns: Int) -> List<List<Text>> {
-  planned = route.parse("length 64 km\nradio 3 km\ntrucks {names.join(" ")}")
+  planned = camp_route(names.join(" "), stops: [])
   lines = List.filled_by(names.size, index => "0 {names[index]} {names.size - index} km")
   io.save("log", log_text(lines))
   var app = App.new(Logbook.open("log", planned), Zone.new_utc(), minute(75))

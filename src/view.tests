@@ -5,7 +5,7 @@ import system { FakeDisk }
 import zone { Zone }
 import ./logbook { Logbook }
 import ./route { Route }
-import ./samples { log_text, minute, roomy_route_text, sample_route }
+import ./samples { camp_route, camp_stops, climb_route, log_text, minute, sample_route }
 import ./scenes { Scene }
 
 with Fs, Disk, FileInfo, FileControl = FakeDisk.new()
@@ -61,10 +61,10 @@ fn last_logged() -> Text { io.read_text("log").lines().last() else "" }
 
 test "the screen has the order, the groups, the pace and the advice" {
   var desk = Desk.open(split, 6)
-  expect desk.shows("Port to Camp ~ ○ estimate LIVE Mon 08:06:00")
+  expect desk.shows("Port to Town ~ ○ estimate LIVE Mon 08:06:00")
   expect desk.shows("SPLIT INTO 2 GROUPS 3 trucks. Radios reach 4 km.")
   expect desk.shows("The column is ~11.0 km long. Charlie sets the pace, at 20 km/h.")
-  expect desk.shows("Regroup at Well, km 30.0, with room for 3.")
+  expect desk.shows("Regroup at Farm, km 30.0, with room for 3.")
   expect desk.shows("Alpha gets there in ~15 min, and waits ~48 min for Charlie, until ~09:09.")
   expect desk.shows("1 Alpha 1 20.0 km 40 km/h 20.0 km 0 s")
   expect desk.shows("2 Bravo 1 ~17.0 km ~3.0 km 30 km/h 16.0 km 2 min")
@@ -211,7 +211,7 @@ test "a truck whose only report is withdrawn stays in the head count" {
 test "a truck is only removed after y, and then needs no room" {
   var desk = Desk.open(["0 Alpha 5 km"], 0)
   desk.press(down + "x" + each("n", escape, "\r" + escape) + "y")
-  expect desk.shows("3 trucks") and desk.shows("regroup at Well")
+  expect desk.shows("3 trucks") and desk.shows("regroup at Farm")
   desk.press("x")
   expect desk.shows("Remove Bravo from the head count?")
   desk.press("y")
@@ -223,7 +223,7 @@ test "a truck is added, or brought back with its reports" {
   var desk = Desk.open(["0 Alpha 5 km", "0 Alpha removed"], 0)
   desk.press("aDelta\raalpha\r")
   expect desk.app.row_names() == ["Alpha", "Bravo", "Charlie", "Delta"]
-  expect desk.shows("1 Alpha 1 5.0 km") and desk.shows("regroup at Quarry")
+  expect desk.shows("1 Alpha 1 5.0 km") and desk.shows("regroup at Bridge")
 }
 
 test "a call sign has to be one word, and new" {
@@ -246,7 +246,7 @@ test "a hold is called, counts down as the trucks come in, and is lifted" {
   var desk = Desk.open(split, 6)
   desk.press("hy")
   expect last_logged() == "2027-03-01T08:06:00Z hold at 30 km"
-  expect desk.shows("Holding at Well")
+  expect desk.shows("Holding at Farm")
     and desk.shows("Alpha gets there in ~15 min, and waits ~48 min")
 
   io.append_lines("log", log_text(["36 Alpha 30.1 km", "36 Bravo 29.9 km", "36 Charlie 19 km"]))
@@ -267,9 +267,9 @@ test "a hold is called, counts down as the trucks come in, and is lifted" {
 test "a leader that's parked just short of a stop can still be held there" {
   var desk = Desk.open(["0 Alpha 29.999 km", "5 Alpha 29.999 km"], 6)
   desk.press("hy")
-  expect desk.shows("Holding at Well")
+  expect desk.shows("Holding at Farm")
   desk = Desk.open(["0 Alpha 30 km", "5 Alpha 30 km"], 6)
-  expect desk.shows("regroup at Quarry")
+  expect desk.shows("regroup at Bridge")
 }
 
 test "a hold isn't called at a stop that the leader reached while the question was open" {
@@ -277,7 +277,7 @@ test "a hold isn't called at a stop that the leader reached while the question w
   desk.press("h")
   desk.wait(3m)
   desk.press("y")
-  expect desk.shows("Well is no longer the place to regroup.")
+  expect desk.shows("Farm is no longer the place to regroup.")
     and not last_logged().contains("hold")
 }
 
@@ -287,15 +287,8 @@ test "a hold that was called while the question about another was open isn't lif
   io.append_lines("log", log_text(["1 hold lifted", "1 hold at 60 km"]))
   desk.press("y")
   expect last_logged() == "2027-03-01T08:01:00.000Z hold at 60 km"
-  expect desk.shows("The hold at Well has already been lifted or replaced.")
+  expect desk.shows("The hold at Farm has already been lifted or replaced.")
 }
-
-const four_stops: List<Text> = [
-  "stop 20 km room 10 Well",
-  "stop 30 km room 10 Quarry",
-  "stop 43 km room 10 Shrine",
-  "stop 64 km room 10 Camp",
-]
 
 const climbing: List<Text> = [
   "-5 Alpha 16 km", "0 Alpha 17 km", "-5 Bravo 13 km", "0 Bravo 13.5 km",
@@ -304,18 +297,9 @@ const climbing: List<Text> = [
 const held_at_well: List<Text> = ["-1 hold at 20 km"]
 
 // Alpha and Bravo, on a route with a climb before its first stop.
-fn Desk.on_climb(lines: [Text], at: Int, stops: [Text] = four_stops) -> Desk {
+fn Desk.on_climb(lines: [Text], at: Int, stops: [Text] = camp_stops) -> Desk {
   io.save("log", log_text(lines))
-  settings = """
-    length 64 km
-    radio 3 km
-    speed 30 km/h
-    silence 10 min
-    trucks Alpha Bravo
-    slow from 12 km to 18 km at 12 km/h
-    """
-
-  Desk.start(route.parse("{settings}\n{stops.join("\n")}"), at)
+  Desk.start(climb_route(stops), at)
 }
 
 fn Desk.explains(edit self, text: Str) -> Bool { @explanation().contains(text) }
@@ -349,7 +333,7 @@ test "a hold is moved on to the next stop, but only after y" {
 }
 
 test "a hold is moved again, in whatever order the route lists its stops" {
-  stops = each([0, 1, 2, 3], [3, 2, 0, 1]).map(index => four_stops[index])
+  stops = each([0, 1, 2, 3], [3, 2, 0, 1]).map(index => camp_stops[index])
   var desk = Desk.on_climb(climbing + held_at_well, 0, stops)
   desk.press("my")
   desk.wait(1m)
@@ -422,8 +406,8 @@ test "a replay has no m" {
 test "the question about a move says which stops it passes over, and why" {
   var desk = Desk.open(["0 Delta added", "0 hold at 20 km"], 1)
   desk.press("m")
-  expect desk.shows("Move the hold from Ford to Quarry?")
-    and desk.explains("There's too little room at Well. Confirm")
+  expect desk.shows("Move the hold from Ford to Bridge?")
+    and desk.explains("There's too little room at Farm. Confirm")
 
   desk = Desk.on_climb(held_at_well + ["0 Alpha 44 km"], 0)
   desk.press("m")
@@ -434,7 +418,7 @@ test "the question about a move says which stops it passes over, and why" {
 }
 
 test "a hold isn't moved if no stop further on will do" {
-  var desk = Desk.on_climb(climbing + held_at_well, 0, [four_stops[0], "stop 30 km room 1 Ledge"])
+  var desk = Desk.on_climb(climbing + held_at_well, 0, [camp_stops[0], "stop 30 km room 1 Ledge"])
   desk.press_in_vain("my")
   expect desk.explains("No stop further on than Well is ahead of the leader and has room for every")
 }
@@ -442,10 +426,10 @@ test "a hold isn't moved if no stop further on will do" {
 test "a hold isn't moved if the stop that was named has been reached or outgrown since" {
   var desk = Desk.open(["0 Alpha 10 km", "0 hold at 20 km"], 1)
   desk.press("m")
-  expect desk.shows("Move the hold from Ford to Well?")
+  expect desk.shows("Move the hold from Ford to Farm?")
   io.append_lines("log", log_text([each("1 Bravo 30 km", "1 Delta added")]))
   desk.press_in_vain("y")
-  expect desk.shows("Well is no longer the next stop that will do.")
+  expect desk.shows("Farm is no longer the next stop that will do.")
 }
 
 test "a hold that has only just pulled an estimate back isn't moved until the next second" {
@@ -552,7 +536,7 @@ test "the screen says which stops are reached by a report, and which only by an 
   scene: Scene,
   rooms: [Room; 4],
 ) {
-  stops = [(20, "Ford"), (30, "Well"), (43, "Shrine"), (60, "Quarry")]
+  stops = [(20, "Ford"), (30, "Farm"), (43, "Tower"), (60, "Bridge")]
   var settings = "length 100 km\nradio 4 km\ntrucks Alpha Bravo Charlie"
   for index, (km, name) in stops { settings.add("\nstop {km} km room {rooms[index]} {name}") }
 
@@ -591,7 +575,7 @@ test "an ordinary split has no alerts" { expect alerts_after(split, 6).is_empty(
 
 test "each reason for doubt has its alert" {
   expect alerts_after(["0 hold at 30 km", "1 Alpha 31 km"], 1)
-    == ["The hold at Well is void: Alpha has passed it."]
+    == ["The hold at Farm is void: Alpha has passed it."]
   expect alerts_after(["0 hold at 20 km"], 1)
     == ["The hold at Ford is void: it only has room for 2."]
   expect alerts_after(["0 Alpha 3 km", "20 Bravo 2 km"], 20)
@@ -704,7 +688,7 @@ test "a log that turns into a pipe is one that can't be read" {
 // Alpha and Bravo at minute 0, with no slow road.
 fn Desk.on_roomy_route(log: Str) -> Desk {
   io.save("log", log)
-  Desk.start(route.parse(roomy_route_text), 0)
+  Desk.start(camp_route(), 0)
 }
 
 test "a rotated log has an alert until its entries are back, or the display is restarted" {

@@ -25,7 +25,7 @@ test "positions are rounded to the nearest 100 m, and gaps upward" {
 
 test "a split convoy is told where to regroup, and how long the front will wait" {
   expect advice_after(moving + ["6 Alpha 20 km", "6 Bravo 17 km", "6 Charlie 9 km"], 6) == [
-    "Regroup at Well, km 30.0, with room for 3.",
+    "Regroup at Farm, km 30.0, with room for 3.",
     "Alpha gets there in ~15 min, and waits ~48 min for Charlie, until ~09:09.",
   ]
 }
@@ -80,7 +80,7 @@ test "trucks that aren't named are counted" {
 
 test "a convoy that's together is told where it could regroup" {
   expect advice_after(["0 Alpha 5 km", "0 Bravo 5 km", "0 Charlie 5 km"], 0) == [
-    "If needed, regroup at Well, km 30.0, with room for 3.",
+    "If needed, regroup at Farm, km 30.0, with room for 3.",
     "Alpha gets there in ~50 min, and needn't wait.",
   ]
 }

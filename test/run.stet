@@ -44,11 +44,11 @@ fn with_program<E>(drive: fn(net.Conn, edit tui.Pane) fails E) {
 }
 
 fn small_convoy() {
-  io.save("route", "length 90 km\nradio 4 km\ntrucks Alpha Bravo\nstop 50 km room 2 Well\n")
+  io.save("route", "length 90 km\nradio 4 km\ntrucks Alpha Bravo\nstop 50 km room 2 Oasis\n")
   with_program((terminal, edit screen) => {
     wait_for(terminal, edit screen, "Waiting for the first report")
     io.append_lines("log", "{Clock.now()} Alpha 20 km\n{Clock.now()} Bravo 10 km\n")
-    wait_for(terminal, edit screen, "Regroup at Well")
+    wait_for(terminal, edit screen, "Regroup at Oasis")
 
     // Bravo reports that it has caught up.
     terminal.add("\x1b[B19.5\r".bytes)

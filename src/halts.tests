@@ -1,48 +1,22 @@
 // What's shown while a truck stands, and once it sets off again.
 import time
-import zone { Zone }
-import ./column { Placed }
-import ./logbook { Contents }
-import ./route { Route }
-import ./samples { camp_route_text, log_text, minute }
-import ./situation { Situation }
+import ./display { Display }
+import ./route
+import ./samples { camp_route, log_text, minute }
 import ./units { Metres }
-import ./wording
 
 const example_route: [u8] = embed "../examples/pass.route"
 const example_log: [u8] = embed "../examples/pass.log"
 
 const pair_stops: List<Text> = ["stop 30 km room 5 Quarry", "stop 50 km room 5 Mill"]
 
-type Display { route: Route, now: Situation }
-
-fn Display.of(route_text: Str, log: [u8], moment: Moment) -> Display {
-  var contents = Contents.new(route.parse(route_text))
-  contents.catch_up(log)
-  expect contents.skipped.is_empty()
-  Display { route: contents.convoy.route, now: Situation.at(contents.convoy, moment) }
-}
-
 fn example_at(clock: Str) -> Display {
   moment = time.parse("2027-01-05T{clock}Z") else panic("it's a time of day")
-  Display.of(example_route.utf8_lossy(), example_log, moment)
+  Display.of(route.parse(example_route.utf8_lossy()), example_log, moment)
 }
 
 fn pair_after(lines: [Text], now: Int) -> Display {
-  Display.of(camp_route_text(stops: pair_stops), log_text(lines), minute(now))
-}
-
-fn Display.truck(self, name: Str) -> Placed {
-  @now.column.placed.first_where(truck => truck.name == name) else panic("it has reported")
-}
-
-fn Display.position(self, name: Str) -> Text { wording.position(@truck(name)) }
-
-fn Display.pace(self, name: Str) -> Text { wording.pace(@truck(name).fix, @now.road) }
-
-fn Display.says(self, text: Str) -> Bool {
-  advice = wording.advice(@now, @route, Zone.new_utc())
-  "{wording.length_and_pace(@now)} {advice.join(" ")}".contains(text)
+  Display.of(camp_route(stops: pair_stops), log_text(lines), minute(now))
 }
 
 test "in the example, a truck that has just pulled out doesn't keep the front waiting for hours" {

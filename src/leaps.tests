@@ -1,18 +1,18 @@
 // An estimate that was held back doesn't leap down the road when that ends.
 import time
-import ./logbook { Contents }
+import ./display { Display }
 import ./samples { camp_route }
 import ./situation { Situation }
 import ./wording
 
 // Each line begins with a time of day, such as 08:00:00.
-fn shown_at(clock: Str, lines: [Text]) -> Situation {
-  var contents = Contents.new(camp_route("Alpha Bravo Charlie"))
-  for_log = lines.map(line => "2027-03-01T{line[..8]}Z{line[8..]}\n")
-  contents.catch_up(for_log.join(""))
-  expect contents.skipped.is_empty()
-  Situation.at(contents.convoy, time.parse("2027-03-01T{clock}Z") else panic("it's a time of day"))
+fn display_at(clock: Str, lines: [Text]) -> Display {
+  log = lines.map(line => "2027-03-01T{line[..8]}Z{line[8..]}\n").join("")
+  moment = time.parse("2027-03-01T{clock}Z") else panic("it's a time of day")
+  Display.of(camp_route("Alpha Bravo Charlie"), log, moment)
 }
+
+fn shown_at(clock: Str, lines: [Text]) -> Situation { display_at(clock, lines).now }
 
 // The trucks from the front, with ? for silence.
 fn order(now: Situation) -> Text {
@@ -21,10 +21,7 @@ fn order(now: Situation) -> Text {
     .join(", ")
 }
 
-fn alpha_at(clock: Str, lines: [Text]) -> Text {
-  placed = shown_at(clock, lines).column.placed
-  wording.position(placed.first_where(truck => truck.name == "Alpha") else panic("it has reported"))
-}
+fn alpha_at(clock: Str, lines: [Text]) -> Text { display_at(clock, lines).position("Alpha") }
 
 // Alpha is due at Quarry at 08:06.
 const waiting: List<Text> = [

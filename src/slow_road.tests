@@ -1,37 +1,14 @@
 // What's shown where the road is slow. A climb from km 12 to km 18 is planned at 12 km/h.
-import zone { Zone }
-import ./column { Placed }
-import ./logbook { Contents }
-import ./route { Route }
+import ./display { Display }
 import ./samples { climb_route, log_text, minute }
-import ./situation { Situation }
-import ./wording
-
-type Display { route: Route, now: Situation }
 
 fn shown_at(now: Int, lines: [Text]) -> Display {
-  var contents = Contents.new(climb_route())
-  contents.catch_up(log_text(lines))
-  expect contents.skipped.is_empty()
-  Display { route: contents.convoy.route, now: Situation.at(contents.convoy, minute(now)) }
+  Display.of(climb_route(), log_text(lines), minute(now))
 }
 
 // The truck's reports at 07:55 and at 08:00.
 fn drove(name: Str, from: Str, to: Str) -> List<Text> {
   ["-5 {name} {from} km", "0 {name} {to} km"]
-}
-
-fn Display.truck(self, name: Str) -> Placed {
-  @now.column.placed.first_where(truck => truck.name == name) else panic("it has reported")
-}
-
-fn Display.position(self, name: Str) -> Text { wording.position(@truck(name)) }
-
-fn Display.pace(self, name: Str) -> Text { wording.pace(@truck(name).fix, @now.road) }
-
-fn Display.says(self, text: Str) -> Bool {
-  advice = wording.advice(@now, @route, Zone.new_utc())
-  "{wording.length_and_pace(@now)} {advice.join(" ")}".contains(text)
 }
 
 test "a truck that climbs as planned isn't blamed for the pace" {

@@ -1,16 +1,11 @@
 // Reads whole screens back as text, on generated logs. Which figures rest on an estimate is worked
 // out from the log, and not from the program's own flags.
-import io
 import system { FakeDisk }
-import zone { Zone }
-import extra/term_ui as ui
-import ./app { App }
-import ./logbook { Logbook }
-import ./samples { log_text, minute, sample_route }
+import ./desk { Desk }
+import ./samples { sample_route }
 import ./scenes { Scene, Step }
 import ./situation { Situation }
 import ./units
-import ./view
 
 with Fs, Disk, FileInfo, FileControl = FakeDisk.new()
 
@@ -18,15 +13,9 @@ type Screen { lines: List<Text>, steps: List<Step>, at: Int, now: Situation }
 
 // It's tall enough for every row, whatever alerts there are.
 fn Screen.of(scene: Scene, at: Int) -> Screen {
-  io.save("log", log_text(scene.lines()))
-  var app = App.new(Logbook.open("log", sample_route()), Zone.new_utc(), minute(at))
-  var session = ui.Session.new((80, 30))
-  frame = session.render((edit provider) => with ui.View = edit provider {
-    view.show(edit app, minute(at))
-  })
-
-  lines = frame.text().lines().map(line => Text(line))
-  Screen { lines, steps: scene.steps(), at, now: app.situation }
+  var desk = Desk.open(sample_route(), scene.lines(), at, (80, 30))
+  lines = desk.frame().text().lines().map(line => Text(line))
+  Screen { lines, steps: scene.steps(), at, now: desk.app.situation }
 }
 
 fn Screen.row_with(self, text: Str) -> Size {

@@ -1,10 +1,7 @@
 // Reads the table back from whole screens.
-import io
 import system { FakeDisk }
-import zone { Zone }
-import ./logbook { Logbook }
-import ./samples { camp_route, log_text, minute }
-import ./view
+import ./desk { Desk }
+import ./samples { camp_route }
 
 with Fs, Disk, FileInfo, FileControl = FakeDisk.new()
 
@@ -13,14 +10,9 @@ with Fs, Disk, FileInfo, FileControl = FakeDisk.new()
 fn rows_for(names: [Text], columns: Int) -> List<List<Text>> {
   planned = camp_route(names.join(" "), stops: [])
   lines = List.filled_by(names.size, index => "0 {names[index]} {names.size - index} km")
-  io.save("log", log_text(lines))
-  var app = App.new(Logbook.open("log", planned), Zone.new_utc(), minute(75))
-  var session = ui.Session.new((columns, 24))
-  frame = session.render((edit provider) => with ui.View = edit provider {
-    view.show(edit app, minute(75))
-  })
-
-  frame.text()
+  var desk = Desk.open(planned, lines, 75, (columns, 24))
+  desk.frame()
+    .text()
     .lines()
     .map(line => line.trim_suffix("┃").words().map(word => Text(word)))
     .filter(words => words.get(2) == some("silent"))

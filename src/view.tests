@@ -3,17 +3,13 @@ import file_details
 import io
 import system { FakeDisk }
 import zone { Zone }
+import ./desk { Desk, down, escape, last_logged, left, right }
 import ./logbook { Logbook }
-import ./route { Route }
+import ./route
 import ./samples { camp_route, camp_stops, climb_route, log_text, minute, sample_route }
 import ./scenes { Scene }
 
 with Fs, Disk, FileInfo, FileControl = FakeDisk.new()
-
-const down = "\x1b[B"
-const right = "\x1b[C"
-const left = "\x1b[D"
-const escape = "\x1b"
 
 // At minute 6, Charlie is out of range and slowest.
 const split: List<Text> = [
@@ -21,46 +17,8 @@ const split: List<Text> = [
   "4 Bravo 16 km", "6 Alpha 20 km", "6 Charlie 9 km",
 ]
 
-// The program on a screen, with a clock that the test moves.
-type Desk { app: App, session: ui.Session, now: Moment }
-
-fn Desk.open(lines: [Text], at: Int, size: (Int, Int) = (80, 24)) -> Desk {
-  io.save("log", log_text(lines))
-  Desk.start(sample_route(), at, size)
-}
-
-// Starts a copy of the display on the log as it is.
-fn Desk.start(route: Route, at: Int, size: (Int, Int) = (80, 24)) -> Desk {
-  app = App.new(Logbook.open("log", route), Zone.new_utc(), minute(at))
-  var desk = Desk { app, session: ui.Session.new(size), now: minute(at) }
-  _ = desk.frame()
-  desk
-}
-
-fn Desk.frame(edit self) -> tui.Frame {
-  @session.render((edit provider) => with ui.View = edit provider { show(edit @app, @now) })
-}
-
-// Runs of spaces become one, so that a test doesn't depend on the widths of columns.
-fn Desk.shows(edit self, text: Str) -> Bool {
-  @frame().text().lines().any(line => line.words().list().join(" ").contains(text))
-}
-
-fn Desk.press(edit self, keys: Str) {
-  @session.send_keys(keys, uses_alt: false)
-  _ = @frame()
-}
-
-fn Desk.wait(edit self, time: Duration) {
-  @now += time
-  @session.advance(time)
-  _ = @frame()
-}
-
-fn last_logged() -> Text { io.read_text("log").lines().last() else "" }
-
 test "the screen has the order, the groups, the pace and the advice" {
-  var desk = Desk.open(split, 6)
+  var desk = Desk.open(sample_route(), split, 6)
   expect desk.shows("Port to Town ~ ○ estimate LIVE Mon 08:06:00")
   expect desk.shows("SPLIT INTO 2 GROUPS 3 trucks. Radios reach 4 km.")
   expect desk.shows("The column is ~11.0 km long. Charlie sets the pace, at 20 km/h.")
@@ -73,31 +31,31 @@ test "the screen has the order, the groups, the pace and the advice" {
 
 test "the headline only says together if every truck is heard" {
   close: List<Text> = ["0 Alpha 3 km", "0 Bravo 2 km"]
-  var desk = Desk.open(close + ["0 Charlie 1 km"], 0)
+  var desk = Desk.open(sample_route(), close + ["0 Charlie 1 km"], 0)
   expect desk.shows("TOGETHER 3 trucks.")
-  desk = Desk.open(close + ["-11 Charlie 1 km"], 0)
+  desk = Desk.open(sample_route(), close + ["-11 Charlie 1 km"], 0)
   expect desk.shows("NOT ALL HEARD 3 trucks, 1 silent.")
 }
 
 test "each truck that's out of everyone's range is a group of its own" {
-  var desk = Desk.open(["0 Alpha 15 km", "0 Bravo 10 km", "0 Charlie 5 km"], 0)
+  var desk = Desk.open(sample_route(), ["0 Alpha 15 km", "0 Bravo 10 km", "0 Charlie 5 km"], 0)
   expect desk.shows("SPLIT INTO 3 GROUPS") and desk.shows("3 Charlie 3 5.0 km ✕ 5.0 km")
 }
 
 test "a gap of exactly the range is shown as a link, and a metre more isn't" {
-  var desk = Desk.open(["0 Alpha 8.001 km", "0 Bravo 4 km", "0 Charlie 0 km"], 0)
+  var desk = Desk.open(sample_route(), ["0 Alpha 8.001 km", "0 Bravo 4 km", "0 Charlie 0 km"], 0)
   expect desk.shows("2 Bravo 2 4.0 km ✕ 4.1 km") and desk.shows("3 Charlie 2 0.0 km 4.0 km")
   expect desk.shows("━●·") and desk.shows("·●▶")
 }
 
 test "a gap's mark goes by the heard trucks at its ends, and not by a silent one between them" {
   lines: List<Text> = ["0 Bravo 4 km", "5 Bravo 4 km", "20 Alpha 5 km", "20 Charlie 2 km"]
-  var desk = Desk.open(lines, 20)
+  var desk = Desk.open(sample_route(), lines, 20)
   expect desk.shows("2 Bravo silent ~4.0 km") and desk.shows("3 Charlie 1 2.0 km 3.0 km")
 }
 
 test "silent trucks keep their rows" {
-  var desk = Desk.open(["0 Bravo 2 km"], 0)
+  var desk = Desk.open(sample_route(), ["0 Bravo 2 km"], 0)
   desk.wait(2h)
   expect desk.shows("NO CONTACT 3 trucks, 1 silent, 2 never heard.")
   expect desk.shows("1 Bravo silent ~62.0 km (30 km/h) 2.0 km 2 h 00 min")
@@ -105,7 +63,7 @@ test "silent trucks keep their rows" {
 }
 
 test "a report from another program appears, and the selection stays on its truck" {
-  var desk = Desk.open(split, 6)
+  var desk = Desk.open(sample_route(), split, 6)
   desk.press(down)
   io.append_lines("log", log_text(["6 Bravo 21 km"]))
   desk.wait(tick)
@@ -114,14 +72,14 @@ test "a report from another program appears, and the selection stays on its truc
 }
 
 test "a typed report is saved and shown" {
-  var desk = Desk.open(split, 6)
+  var desk = Desk.open(sample_route(), split, 6)
   desk.press(down + each("r17.5\r", "\r17.5\r", "17.5\r"))
   expect last_logged() == "2027-03-01T08:06:00Z Bravo 17.5 km"
   expect desk.shows("2 Bravo 1 17.5 km 2.5 km") and desk.app.dialog is none
 }
 
 test "a report that begins with its decimal point keeps it" {
-  var desk = Desk.open([], 0)
+  var desk = Desk.open(sample_route(), [], 0)
   desk.press(".5\r")
   expect last_logged() == "2027-03-01T08:00:00Z Alpha 0.5 km"
 }
@@ -129,7 +87,7 @@ test "a report that begins with its decimal point keeps it" {
 type NumberKeys = List<u8> where it.size <= 4
 
 fn logged_after(keys: Str) -> Text {
-  var desk = Desk.open([], 0)
+  var desk = Desk.open(sample_route(), [], 0)
   desk.press(keys)
   last_logged()
 }
@@ -141,7 +99,7 @@ test "a number means the same, or is refused, whether or not r comes first" (cho
 }
 
 test "a report goes to the truck that was asked about, though the order has changed" {
-  var desk = Desk.open(split, 6)
+  var desk = Desk.open(sample_route(), split, 6)
   desk.press("r2")
   io.append_lines("log", log_text(["6 Bravo 25 km"]))
   desk.wait(1s)
@@ -151,7 +109,7 @@ test "a report goes to the truck that was asked about, though the order has chan
 }
 
 test "a report that's refused can be corrected, or dropped" {
-  var desk = Desk.open([], 0)
+  var desk = Desk.open(sample_route(), [], 0)
   desk.press("125\r")
   expect desk.shows("That's beyond the end of the route.") and last_logged() == ""
   desk.press("\x7f.5\rr99" + escape)
@@ -159,7 +117,7 @@ test "a report that's refused can be corrected, or dropped" {
 }
 
 test "a report that can't be saved isn't shown, and can be tried again" {
-  var desk = Desk.open([], 0)
+  var desk = Desk.open(sample_route(), [], 0)
   Fs.free_bytes = 0
   desk.press("5\r")
   expect desk.shows("Not saved") and desk.app.situation.column.placed.is_empty()
@@ -169,21 +127,21 @@ test "a report that can't be saved isn't shown, and can be tried again" {
 }
 
 test "a report isn't accepted if the log is the null device" {
-  var desk = Desk.open([], 0)
+  var desk = Desk.open(sample_route(), [], 0)
   desk.app = App.new(Logbook.open("/dev/null", sample_route()), Zone.new_utc(), minute(0))
   desk.press("5\r")
   expect desk.shows("Not saved") and desk.app.dialog is not none
 }
 
 test "a report that follows a torn line is kept, and the torn one isn't" {
-  var desk = Desk.open([], 0)
+  var desk = Desk.open(sample_route(), [], 0)
   io.save("log", "2027-03-01T08:00:00Z Bravo 12")
   desk.press("5\r")
   expect desk.shows("1 Alpha 1 5.0 km") and desk.shows("? Bravo silent")
 }
 
 test "a mistyped report is withdrawn, even if a newer one arrives meanwhile" {
-  var desk = Desk.open(["0 Alpha 4 km", "5 Alpha 65 km"], 6)
+  var desk = Desk.open(sample_route(), ["0 Alpha 4 km", "5 Alpha 65 km"], 6)
   desk.press("w")
   expect desk.shows("65 km at 08:05:00")
   io.append_lines("log", log_text(["6 Alpha 7 km"]))
@@ -194,7 +152,7 @@ test "a mistyped report is withdrawn, even if a newer one arrives meanwhile" {
 }
 
 test "a report isn't withdrawn if it was corrected while the question was open" {
-  var desk = Desk.open(["0 Alpha 4 km", "5 Alpha 65 km"], 6)
+  var desk = Desk.open(sample_route(), ["0 Alpha 4 km", "5 Alpha 65 km"], 6)
   desk.press("w")
   io.append_lines("log", log_text(["5 Alpha 6.5 km"]))
   desk.press("y")
@@ -203,13 +161,13 @@ test "a report isn't withdrawn if it was corrected while the question was open" 
 }
 
 test "a truck whose only report is withdrawn stays in the head count" {
-  var desk = Desk.open(["0 Alpha 4 km"], 0)
+  var desk = Desk.open(sample_route(), ["0 Alpha 4 km"], 0)
   desk.press("wyw")
   expect desk.shows("3 trucks, 3 never heard.") and desk.app.dialog is none
 }
 
 test "a truck is only removed after y, and then needs no room" {
-  var desk = Desk.open(["0 Alpha 5 km"], 0)
+  var desk = Desk.open(sample_route(), ["0 Alpha 5 km"], 0)
   desk.press(down + "x" + each("n", escape, "\r" + escape) + "y")
   expect desk.shows("3 trucks") and desk.shows("regroup at Farm")
   desk.press("x")
@@ -220,14 +178,14 @@ test "a truck is only removed after y, and then needs no room" {
 }
 
 test "a truck is added, or brought back with its reports" {
-  var desk = Desk.open(["0 Alpha 5 km", "0 Alpha removed"], 0)
+  var desk = Desk.open(sample_route(), ["0 Alpha 5 km", "0 Alpha removed"], 0)
   desk.press("aDelta\raalpha\r")
   expect desk.app.row_names() == ["Alpha", "Bravo", "Charlie", "Delta"]
   expect desk.shows("1 Alpha 1 5.0 km") and desk.shows("regroup at Bridge")
 }
 
 test "a call sign has to be one word, and new" {
-  var desk = Desk.open([], 0)
+  var desk = Desk.open(sample_route(), [], 0)
   desk.press("a" + each("", "Big Red") + "\r")
   expect desk.shows("A call sign is one word.")
   desk.press(escape + "aBRAVO\r")
@@ -235,7 +193,7 @@ test "a call sign has to be one word, and new" {
 }
 
 test "with every truck removed, one can still be added" {
-  var desk = Desk.open([], 0)
+  var desk = Desk.open(sample_route(), [], 0)
   desk.press("xyxyxyxyr")
   expect desk.shows("0 trucks") and desk.app.dialog is none
   desk.press("aEcho\r")
@@ -243,7 +201,7 @@ test "with every truck removed, one can still be added" {
 }
 
 test "a hold is called, counts down as the trucks come in, and is lifted" {
-  var desk = Desk.open(split, 6)
+  var desk = Desk.open(sample_route(), split, 6)
   desk.press("hy")
   expect last_logged() == "2027-03-01T08:06:00Z hold at 30 km"
   expect desk.shows("Holding at Farm")
@@ -265,15 +223,15 @@ test "a hold is called, counts down as the trucks come in, and is lifted" {
 }
 
 test "a leader that's parked just short of a stop can still be held there" {
-  var desk = Desk.open(["0 Alpha 29.999 km", "5 Alpha 29.999 km"], 6)
+  var desk = Desk.open(sample_route(), ["0 Alpha 29.999 km", "5 Alpha 29.999 km"], 6)
   desk.press("hy")
   expect desk.shows("Holding at Farm")
-  desk = Desk.open(["0 Alpha 30 km", "5 Alpha 30 km"], 6)
+  desk = Desk.open(sample_route(), ["0 Alpha 30 km", "5 Alpha 30 km"], 6)
   expect desk.shows("regroup at Bridge")
 }
 
 test "a hold isn't called at a stop that the leader reached while the question was open" {
-  var desk = Desk.open(["0 Alpha 29 km"], 0)
+  var desk = Desk.open(sample_route(), ["0 Alpha 29 km"], 0)
   desk.press("h")
   desk.wait(3m)
   desk.press("y")
@@ -282,7 +240,7 @@ test "a hold isn't called at a stop that the leader reached while the question w
 }
 
 test "a hold that was called while the question about another was open isn't lifted" {
-  var desk = Desk.open(["0 Alpha 10 km", "0 hold at 30 km"], 1)
+  var desk = Desk.open(sample_route(), ["0 Alpha 10 km", "0 hold at 30 km"], 1)
   desk.press("h")
   io.append_lines("log", log_text(["1 hold lifted", "1 hold at 60 km"]))
   desk.press("y")
@@ -296,30 +254,8 @@ const climbing: List<Text> = [
 
 const held_at_well: List<Text> = ["-1 hold at 20 km"]
 
-// Alpha and Bravo, on a route with a climb before its first stop.
-fn Desk.on_climb(lines: [Text], at: Int, stops: [Text] = camp_stops) -> Desk {
-  io.save("log", log_text(lines))
-  Desk.start(climb_route(stops), at)
-}
-
-fn Desk.explains(edit self, text: Str) -> Bool { @explanation().contains(text) }
-
-// The words of the dialog that's open, however they're wrapped.
-fn Desk.explanation(edit self) -> Text {
-  screen = @frame().text()
-  inside = screen.lines().filter_map(line => line.split_text("│").get(1))
-  inside.join(" ").words().list().join(" ")
-}
-
-// The keys add nothing to the log.
-fn Desk.press_in_vain(edit self, keys: Str) {
-  before = io.read_text("log")
-  @press(keys)
-  expect io.read_text("log") == before
-}
-
 test "a hold is moved on to the next stop, but only after y" {
-  var desk = Desk.on_climb(climbing + held_at_well, 0)
+  var desk = Desk.open(climb_route(), climbing + held_at_well, 0)
   desk.press("m")
   expect desk.shows("Move the hold from Well to Quarry?")
   desk.press_in_vain(each("n", escape, "\r" + escape) + "y")
@@ -334,7 +270,7 @@ test "a hold is moved on to the next stop, but only after y" {
 
 test "a hold is moved again, in whatever order the route lists its stops" {
   stops = each([0, 1, 2, 3], [3, 2, 0, 1]).map(index => camp_stops[index])
-  var desk = Desk.on_climb(climbing + held_at_well, 0, stops)
+  var desk = Desk.open(climb_route(stops), climbing + held_at_well, 0)
   desk.press("my")
   desk.wait(1m)
   desk.press("m")
@@ -342,7 +278,7 @@ test "a hold is moved again, in whatever order the route lists its stops" {
   desk.press("y")
   expect desk.shows("Alpha gets there in ~54 min, and waits ~1 h 30 min for Bravo, until ~10:25.")
 
-  var restarted = Desk.start(desk.app.route(), 1)
+  var restarted = desk.another()
   expect restarted.frame().text() == desk.frame().text()
 }
 
@@ -351,7 +287,7 @@ const nearly_there: List<Text> = [
 ]
 
 test "a leader that's already waiting drives on from the hold when that's moved" {
-  var desk = Desk.on_climb(nearly_there + held_at_well, 4)
+  var desk = Desk.open(climb_route(), nearly_there + held_at_well, 4)
   expect desk.shows("1 Alpha 1 ~20.0 km")
   desk.wait(1m)
   desk.press("my")
@@ -362,16 +298,16 @@ test "a leader that's already waiting drives on from the hold when that's moved"
 }
 
 test "a hold can be moved twice in one second, or in the second that it's called" {
-  var desk = Desk.on_climb(nearly_there + held_at_well, 5)
+  var desk = Desk.open(climb_route(), nearly_there + held_at_well, 5)
   desk.press("mymy")
   expect desk.shows("Holding at Shrine") and desk.shows("1 Alpha 1 ~20.0 km")
-  desk = Desk.on_climb(climbing, 0)
+  desk = Desk.open(climb_route(), climbing, 0)
   desk.press("hymy")
   expect desk.shows("Holding at Quarry")
 }
 
 test "a hold at the last stop isn't moved" {
-  var desk = Desk.on_climb(climbing + ["-1 hold at 64 km"], 0)
+  var desk = Desk.open(climb_route(), climbing + ["-1 hold at 64 km"], 0)
   desk.press_in_vain("my")
   expect desk.shows("There's no stop further on than Camp.")
   desk.press_in_vain(each("n", escape))
@@ -379,16 +315,16 @@ test "a hold at the last stop isn't moved" {
 }
 
 test "a hold isn't moved if another copy has lifted, moved or called it again since the question" {
-  var desk = Desk.on_climb(climbing + held_at_well, 0)
+  var desk = Desk.open(climb_route(), climbing + held_at_well, 0)
   desk.press("m")
-  var other = Desk.start(desk.app.route(), 0)
+  var other = desk.another()
   other.press(each("hy", "my", "hyhy"))
   desk.press_in_vain("y")
   expect desk.shows("The hold at Well has already been lifted or replaced.")
 }
 
 test "with no hold, m does nothing and isn't listed" {
-  var desk = Desk.on_climb(climbing, 0)
+  var desk = Desk.open(climb_route(), climbing, 0)
   before = desk.frame().text()
   desk.press_in_vain("my")
   expect desk.frame().text() == before
@@ -396,20 +332,20 @@ test "with no hold, m does nothing and isn't listed" {
 }
 
 test "a replay has no m" {
-  var desk = Desk.on_climb(climbing + held_at_well, 0)
-  desk.app = App.replaying(desk.app.logbook, Zone.new_utc()) else panic("the log is empty")
+  var desk = Desk.open(climb_route(), climbing + held_at_well, 0)
+  desk.replay()
   desk.press(right)
   desk.press_in_vain("my")
   expect desk.shows("Holding at Well") and desk.app.dialog is none and not desk.shows("move")
 }
 
 test "the question about a move says which stops it passes over, and why" {
-  var desk = Desk.open(["0 Delta added", "0 hold at 20 km"], 1)
+  var desk = Desk.open(sample_route(), ["0 Delta added", "0 hold at 20 km"], 1)
   desk.press("m")
   expect desk.shows("Move the hold from Ford to Bridge?")
     and desk.explains("There's too little room at Farm. Confirm")
 
-  desk = Desk.on_climb(held_at_well + ["0 Alpha 44 km"], 0)
+  desk = Desk.open(climb_route(), held_at_well + ["0 Alpha 44 km"], 0)
   desk.press("m")
   expect desk.shows("Move the hold from Well to Camp?")
     and desk.explains("The leader has reached Quarry, Shrine. Confirm")
@@ -418,13 +354,14 @@ test "the question about a move says which stops it passes over, and why" {
 }
 
 test "a hold isn't moved if no stop further on will do" {
-  var desk = Desk.on_climb(climbing + held_at_well, 0, [camp_stops[0], "stop 30 km room 1 Ledge"])
+  var desk =
+    Desk.open(climb_route([camp_stops[0], "stop 30 km room 1 Ledge"]), climbing + held_at_well, 0)
   desk.press_in_vain("my")
   expect desk.explains("No stop further on than Well is ahead of the leader and has room for every")
 }
 
 test "a hold isn't moved if the stop that was named has been reached or outgrown since" {
-  var desk = Desk.open(["0 Alpha 10 km", "0 hold at 20 km"], 1)
+  var desk = Desk.open(sample_route(), ["0 Alpha 10 km", "0 hold at 20 km"], 1)
   desk.press("m")
   expect desk.shows("Move the hold from Ford to Farm?")
   io.append_lines("log", log_text([each("1 Bravo 30 km", "1 Delta added")]))
@@ -440,7 +377,7 @@ test "a hold that has only just pulled an estimate back isn't moved until the ne
     ["-1 hold at 20 km", "1 Bravo 21 km", "9 Bravo 19 km"],
   )
 
-  var desk = Desk.on_climb(nearly_there + orders, 9)
+  var desk = Desk.open(climb_route(), nearly_there + orders, 9)
   expect desk.shows("1 Alpha 1 ~20.0 km")
   desk.press_in_vain("my")
   expect desk.explains("Try again in a second.")
@@ -453,29 +390,27 @@ test "a hold that has only just pulled an estimate back isn't moved until the ne
 test "the question about a move names both stops in full, however long their names" {
   (from, to) = ("Old Customs House at the Lower Crossing", "Keshi Camp North Distribution Point")
   stops: List<Text> = ["stop 20 km room 2 {from}", "stop 30 km room 2 {to}"]
-  var desk = Desk.on_climb(climbing + held_at_well, 0, stops)
+  var desk = Desk.open(climb_route(stops), climbing + held_at_well, 0)
   desk.press("m")
   expect desk.explains("wait at {to}, km 30.0, and not at {from}.")
 }
 
 const bravo_behind: List<Text> = ["-5 Bravo 13 km", "0 Bravo 15 km"]
 
-fn Desk.asked_to_move(alpha: [Text]) -> Desk {
-  var desk = Desk.on_roomy_route(log_text(bravo_behind + ["-23 hold at 20 km"] + alpha))
-  desk.press("m")
-  desk
-}
-
 test "the question about a move only says that a stop has been reached if a report shows it" {
-  var desk = Desk.asked_to_move(["-22 Alpha 19.5 km", "-17 Alpha 22 km"])
+  lines = bravo_behind + ["-23 hold at 20 km"]
+  var desk = Desk.open(camp_route(), lines + ["-22 Alpha 19.5 km", "-17 Alpha 22 km"], 0)
+  desk.press("m")
   expect desk.shows("Move the hold from Well to Shrine?")
   expect desk.explains("The leader is estimated to have reached Quarry. Confirm")
 
-  desk = Desk.asked_to_move(["-10 Alpha 28 km", "-5 Alpha 31 km"])
+  desk = Desk.open(camp_route(), lines + ["-10 Alpha 28 km", "-5 Alpha 31 km"], 0)
+  desk.press("m")
   expect desk.shows("Move the hold from Well to Shrine?")
   expect desk.explains("The leader has reached Quarry. Confirm")
 
-  desk = Desk.asked_to_move(["-22 Alpha 40 km", "-17 Alpha 42 km"])
+  desk = Desk.open(camp_route(), lines + ["-22 Alpha 40 km", "-17 Alpha 42 km"], 0)
+  desk.press("m")
   expect desk.shows("Move the hold from Well to Camp?")
   expect desk.explains(
     "The leader has reached Quarry. The leader is estimated to have reached Shrine. Confirm"
@@ -485,7 +420,7 @@ test "the question about a move only says that a stop has been reached if a repo
 const nearly_at_camp: List<Text> = ["-23 hold at 43 km", "-22 Alpha 57 km", "-17 Alpha 60 km"]
 
 test "if only an estimate leaves no stop, the advice and m say so" {
-  var desk = Desk.on_roomy_route(log_text(bravo_behind + nearly_at_camp))
+  var desk = Desk.open(camp_route(), bravo_behind + nearly_at_camp, 0)
   expect desk.shows("1 Alpha silent ~64.0 km")
   expect desk.shows("No stop will do. The leader is estimated to have reached Camp.")
   desk.press("m")
@@ -507,7 +442,7 @@ test "the reason why m can't move the hold follows a report that comes while it'
     ("0 Alpha 61 km", "Camp will do after all."),
   )
 
-  var desk = Desk.on_roomy_route(log_text(bravo_behind + nearly_at_camp))
+  var desk = Desk.open(camp_route(), bravo_behind + nearly_at_camp, 0)
   desk.press("m")
   io.append_lines("log", log_text([report]))
   desk.wait(tick)
@@ -516,7 +451,7 @@ test "the reason why m can't move the hold follows a report that comes while it'
 
 test "when y is refused, it says if only an estimate has ruled the stop out" {
   (hold_line, key) = each(("-9 hold lifted", "h"), ("-9 hold at 20 km", "m"))
-  var desk = Desk.on_roomy_route(log_text([hold_line, "0 Alpha 29 km"]))
+  var desk = Desk.open(camp_route(), [hold_line, "0 Alpha 29 km"], 0)
   desk.press(key)
   desk.wait(3m)
   desk.press_in_vain("y")
@@ -543,7 +478,7 @@ test "the screen says which stops are reached by a report, and which only by an 
   planned = route.parse(settings)
   io.save("log", log_text(["0 hold at 20 km"] + scene.lines()))
   for at in [6, 30, 55, 90] {
-    var desk = Desk.start(planned, at)
+    var desk = Desk.start(planned, minute(at))
     now = desk.app.situation
     reported = now.column.placed.map(truck => truck.fix.last_report.value).max() else continue
     shown = now.column.placed[0].fix.position
@@ -569,7 +504,9 @@ test "the screen says which stops are reached by a report, and which only by an 
   }
 }
 
-fn alerts_after(lines: [Text], at: Int) -> List<Text> { alerts.all(Desk.open(lines, at).app) }
+fn alerts_after(lines: [Text], at: Int) -> List<Text> {
+  alerts.all(Desk.open(sample_route(), lines, at).app)
+}
 
 test "an ordinary split has no alerts" { expect alerts_after(split, 6).is_empty() }
 
@@ -600,7 +537,7 @@ test "slow road in the log that's wrong or cut short is skipped, with an alert" 
 }
 
 test "a last line that's cut short has an alert" {
-  var desk = Desk.open([], 0)
+  var desk = Desk.open(sample_route(), [], 0)
   io.save("log", "2027-03-01T08:00:00Z Bravo 12")
   desk.wait(tick)
   expect alerts.all(desk.app) == ["The log's last line is unfinished or wrong."]
@@ -623,7 +560,7 @@ test "a wild report is warned of if it's backwards, or soon after another" {
 }
 
 test "a truck that's parked at a hold is shown stopped until it reports from beyond it" {
-  var desk = Desk.open(["0 hold at 30 km", "0 Alpha 29.6 km", "4 Alpha 29.9 km"], 6)
+  var desk = Desk.open(sample_route(), ["0 hold at 30 km", "0 Alpha 29.6 km", "4 Alpha 29.9 km"], 6)
   desk.press("h")
   desk.press("y")
   desk.wait(4m)
@@ -640,13 +577,13 @@ test "a call sign outside the head count is pointed out while it's heard" {
 }
 
 test "a misspelled removal isn't shown as one, and is pointed out until it's stale" {
-  var desk = Desk.open(["0 Brav removed"], 10)
+  var desk = Desk.open(sample_route(), ["0 Brav removed"], 10)
   expect desk.shows("3 trucks, 3 never heard.")
   expect desk.shows("! Never in the head count, so not removed: Brav.")
   desk.wait(1s)
   expect desk.shows("3 trucks, 3 never heard.") and not desk.shows("Brav.")
 
-  desk = Desk.open(["0 Bravo removed"], 10)
+  desk = Desk.open(sample_route(), ["0 Bravo removed"], 10)
   expect desk.shows("2 trucks (Bravo removed)") and alerts.all(desk.app).is_empty()
 }
 
@@ -654,12 +591,12 @@ test "a misspelled removal's alert ends once that call sign is added" {
   lines: List<Text> = ["0 Delta removed", "2 delta added", "4 Delta removed"]
   expect alerts_after(lines[..1], 1) == ["Never in the head count, so not removed: Delta."]
   expect alerts_after(lines[..2], 2).is_empty() and alerts_after(lines, 4).is_empty()
-  var desk = Desk.open(lines, 4)
+  var desk = Desk.open(sample_route(), lines, 4)
   expect desk.shows("3 trucks (Delta removed)")
 }
 
 test "the convoy stays on the screen, and nothing is saved, while the log can't be read" {
-  var desk = Desk.open(split, 6)
+  var desk = Desk.open(sample_route(), split, 6)
   io.rename("log", "moved")
   desk.wait(tick)
   expect desk.shows("! New reports can't be read") and desk.shows("1 Alpha 1 20.0 km")
@@ -672,7 +609,7 @@ test "the convoy stays on the screen, and nothing is saved, while the log can't 
 }
 
 test "a log that turns into a pipe is one that can't be read" {
-  var desk = Desk.open(split, 6)
+  var desk = Desk.open(sample_route(), split, 6)
   io.rename("log", "moved")
   file_details.make_pipe("log", 0o600)
   desk.wait(2s)
@@ -685,15 +622,9 @@ test "a log that turns into a pipe is one that can't be read" {
   expect desk.shows("1 Alpha 1 21.0 km") and not desk.shows("!")
 }
 
-// Alpha and Bravo at minute 0, with no slow road.
-fn Desk.on_roomy_route(log: Str) -> Desk {
-  io.save("log", log)
-  Desk.start(camp_route(), 0)
-}
-
 test "a rotated log has an alert until its entries are back, or the display is restarted" {
   lines = climbing + ["-10 Charlie added"] + held_at_well
-  var desk = Desk.on_roomy_route(log_text(lines))
+  var desk = Desk.open(camp_route(), lines, 0)
   io.rename("log", "log.1")
   io.save("log", "2027-03-01T08:00:02Z Alpha 17 km\n2027-03-01T08:00:02Z Bravo 15 km\n")
   desk.wait(2s)
@@ -704,7 +635,7 @@ test "a rotated log has an alert until its entries are back, or the display is r
 
   desk.wait(1h)
   expect alerts.all(desk.app)[0] == alert and alerts.all(desk.app).size > 1
-  var restarted = Desk.start(desk.app.route(), 60)
+  var restarted = desk.another()
   expect not restarted.shows("gone")
 
   io.append_lines("log", log_text(lines.reversed()))
@@ -713,7 +644,8 @@ test "a rotated log has an alert until its entries are back, or the display is r
 }
 
 test "a hold that the gateway writes over has an alert, and a deleted comment or bad line has none" {
-  var desk = Desk.on_roomy_route("# Monday\nnonsense\n{log_text(climbing)}")
+  io.save("log", "# Monday\nnonsense\n{log_text(climbing)}")
+  var desk = Desk.start(camp_route(), minute(0))
   io.save("log", log_text(climbing))
   desk.wait(tick)
   expect alerts.all(desk.app).is_empty()
@@ -729,7 +661,7 @@ test "a hold that the gateway writes over has an alert, and a deleted comment or
 test "every lost truck is named, unless they'd crowd out the table and the other alerts" {
   count = each(50, 1000)
   added = List.filled_by(count, number => "0 T{number} added")
-  var desk = Desk.on_roomy_route(log_text(climbing + added))
+  var desk = Desk.open(camp_route(), climbing + added, 0)
   io.save("log", log_text(climbing) + "nonsense\n")
   desk.wait(tick)
   expect desk.shows("{count.with_commas()} trucks have left the head") and desk.shows("T2, T3,")
@@ -738,7 +670,7 @@ test "every lost truck is named, unless they'd crowd out the table and the other
 }
 
 test "an unreadable log's alert comes before the one for lost entries" {
-  var desk = Desk.on_roomy_route(log_text(climbing))
+  var desk = Desk.open(camp_route(), climbing, 0)
   io.save("log", "")
   desk.wait(tick)
   io.remove("log")
@@ -746,15 +678,9 @@ test "an unreadable log's alert comes before the one for lost entries" {
   expect alerts.all(desk.app).map(alert => Text(alert[..11])) == ["New reports", "4 entries h"]
 }
 
-fn Desk.replaying(lines: [Text]) -> Desk {
-  var desk = Desk.open(lines, 9999)
-  desk.app = App.replaying(Logbook.open("log", sample_route()), Zone.new_utc())
-    else panic("the log is empty")
-  desk
-}
-
 test "a replay shows only what was known at its moment" {
-  var desk = Desk.replaying(split)
+  var desk = Desk.open(sample_route(), split, 9999)
+  desk.replay()
   expect desk.shows("REPLAY Mon 08:00:00")
     and desk.shows("1 Alpha 1 16.0 km")
     and not desk.shows("!")
@@ -764,7 +690,8 @@ test "a replay shows only what was known at its moment" {
 }
 
 test "a replay can be paused, and stepped as far as either end" {
-  var desk = Desk.replaying(split)
+  var desk = Desk.open(sample_route(), split, 9999)
+  desk.replay()
   desk.press(" " + right)
   desk.wait(tick)
   expect desk.shows("REPLAY PAUSED Mon 08:05:00")
@@ -775,13 +702,15 @@ test "a replay can be paused, and stepped as far as either end" {
 }
 
 test "a replay never adds to the log" {
-  var desk = Desk.replaying(split)
+  var desk = Desk.open(sample_route(), split, 9999)
+  desk.replay()
   desk.press("5\rxywyhyaDelta\rs12 18 12\r")
   expect io.read_text("log") == log_text(split) and not desk.shows("slow")
 }
 
 test "slow road that's heard of on the way counts from then, and for the driving before it" {
   var desk = Desk.open(
+    sample_route(),
     ["-5 Alpha 7.5 km", "0 Alpha 10 km", "-5 Bravo 6.5 km", "0 Bravo 9 km", "0 Charlie removed"],
     8,
   )
@@ -800,11 +729,10 @@ test "slow road that's heard of on the way counts from then, and for the driving
   expect desk.shows("km 15 to 18, at 12 km/h")
   expect not desk.shows("km 12 to") and not desk.shows("more")
 
-  restarted = App.new(Logbook.open("log", sample_route()), Zone.new_utc(), desk.now)
+  restarted = desk.another().app
   expect restarted.situation == desk.app.situation
 
-  desk.app = App.replaying(Logbook.open("log", sample_route()), Zone.new_utc())
-    else panic("the log is empty")
+  desk.replay()
   for _ in 0..26 { desk.wait(tick) }
   expect desk.shows("REPLAY Mon 08:08:00")
     and desk.shows("1 Alpha 1 ~14.0 km")
@@ -825,7 +753,7 @@ const wrong_stretches: [(Str, Str); 9] = [
 
 test "a wrong stretch is refused with a reason, and adds nothing to the log" {
   (typed, reason) = each(wrong_stretches)
-  var desk = Desk.open([], 0)
+  var desk = Desk.open(sample_route(), [], 0)
   desk.press("s{typed}\r")
   expect desk.shows(reason) and desk.app.dialog == some(:slow) and io.read_text("log") == ""
 }
@@ -836,7 +764,7 @@ fn potholes(count: Int) -> List<Text> {
 
 test "the question lists slow road in order, and counts what doesn't fit" {
   (count, rows) = (each(1, 13, 14, 90), each(16, 24, 40))
-  var desk = Desk.open(potholes(count), 0, (80, rows))
+  var desk = Desk.open(sample_route(), potholes(count), 0, (80, rows))
   desk.press("s" + each("", "1 2 x\r"))
   screen = desk.frame().text()
   listed = screen.lines().filter(line => line.contains("at 7.5 km/h"))
@@ -848,7 +776,7 @@ test "the question lists slow road in order, and counts what doesn't fit" {
 }
 
 test "the legend opens and closes, and all the keys are listed" {
-  var desk = Desk.open(split + ["6 hold at 30 km"], 6)
+  var desk = Desk.open(sample_route(), split + ["6 hold at 30 km"], 6)
   expect desk.shows("r report w withdraw h lift m move s slow a add x remove ? legend q quit")
   desk.press("?")
   expect desk.shows("○ ~ an estimate, from the last report and the pace")
@@ -859,7 +787,7 @@ test "the legend opens and closes, and all the keys are listed" {
 }
 
 test "a screen of any size can be drawn" (columns: u8, rows: u8) {
-  var desk = Desk.open(split, 6, (Int(columns), Int(rows)))
+  var desk = Desk.open(sample_route(), split, 6, (Int(columns), Int(rows)))
   desk.wait(tick)
 }
 
@@ -868,7 +796,7 @@ type Choices = List<u8> where it.size <= 40
 test "whatever is pressed, a restart shows the same, and only y removes a truck" (
   choices: Choices,
 ) {
-  var desk = Desk.open(split, 6)
+  var desk = Desk.open(sample_route(), split, 6)
   for choice in choices {
     before = desk.app.row_names()
     was_asking = desk.app.dialog is some(:remove(_))
@@ -881,6 +809,6 @@ test "whatever is pressed, a restart shows the same, and only y removes a truck"
     }
   }
 
-  restarted = App.new(Logbook.open("log", sample_route()), Zone.new_utc(), desk.now)
+  restarted = desk.another().app
   expect restarted.situation == desk.app.situation and restarted.logbook.contents.skipped.is_empty()
 }

@@ -18,6 +18,12 @@ pub const sample_route_text = """
 
 pub fn sample_route() -> Route { parsed(sample_route_text) }
 
+// On the sample route at minute 6, Charlie is out of range and slowest.
+pub const split: List<Text> = [
+  "0 Alpha 16 km", "0 Bravo 14 km", "0 Charlie 7 km",
+  "4 Bravo 16 km", "6 Alpha 20 km", "6 Charlie 9 km",
+]
+
 // The route to Camp has room to spare at every stop.
 pub const camp_stops: List<Text> = [
   "stop 20 km room 10 Well",
@@ -38,6 +44,13 @@ pub fn camp_route(trucks: Str = "Alpha Bravo", stops: [Text] = camp_stops) -> Ro
 pub fn climb_route(stops: [Text] = camp_stops) -> Route {
   parsed(camp_route_text(stops: stops) + "slow from 12 km to 18 km at 12 km/h")
 }
+
+// At minute 0, both trucks are a little short of Well, and Bravo is out of range.
+pub const usual_reports: List<Text> = [
+  "-5 Alpha 16 km", "0 Alpha 17 km", "-5 Bravo 13 km", "0 Bravo 13.5 km",
+]
+
+pub const held_at_well: List<Text> = ["-1 hold at 20 km"]
 
 fn parsed(text: Str) -> Route {
   route.parse(text) catch bad { panic("{bad.reason}") }

@@ -1,21 +1,13 @@
-// A Session runs the view with no terminal.
+// The screen as a whole. Each of the files view_*.tests has one thing that's done or shown on it.
 import file_details
 import io
 import system { FakeDisk }
-import zone { Zone }
-import ./desk { Desk, down, escape, last_logged, left, right }
-import ./logbook { Logbook }
-import ./route
-import ./samples { camp_route, camp_stops, climb_route, log_text, minute, sample_route }
-import ./scenes { Scene }
+import ./desk { Desk, escape, last_logged, left, right }
+import ./samples {
+  camp_route, climb_route, held_at_well, log_text, minute, sample_route, split, usual_reports,
+}
 
 with Fs, Disk, FileInfo, FileControl = FakeDisk.new()
-
-// At minute 6, Charlie is out of range and slowest.
-const split: List<Text> = [
-  "0 Alpha 16 km", "0 Bravo 14 km", "0 Charlie 7 km",
-  "4 Bravo 16 km", "6 Alpha 20 km", "6 Charlie 9 km",
-]
 
 test "the screen has the order, the groups, the pace and the advice" {
   var desk = Desk.open(sample_route(), split, 6)
@@ -62,446 +54,12 @@ test "silent trucks keep their rows" {
   expect desk.shows("? Alpha silent ? never") and desk.shows("? Charlie silent ? never")
 }
 
-test "a report from another program appears, and the selection stays on its truck" {
-  var desk = Desk.open(sample_route(), split, 6)
-  desk.press(down)
-  io.append_lines("log", log_text(["6 Bravo 21 km"]))
-  desk.wait(tick)
-  expect desk.shows("1 Bravo 1 21.0 km")
-  expect ui.highlighted_text(desk.frame()).contains("21.0 km")
-}
-
-test "a typed report is saved and shown" {
-  var desk = Desk.open(sample_route(), split, 6)
-  desk.press(down + each("r17.5\r", "\r17.5\r", "17.5\r"))
-  expect last_logged() == "2027-03-01T08:06:00Z Bravo 17.5 km"
-  expect desk.shows("2 Bravo 1 17.5 km 2.5 km") and desk.app.dialog is none
-}
-
-test "a report that begins with its decimal point keeps it" {
-  var desk = Desk.open(sample_route(), [], 0)
-  desk.press(".5\r")
-  expect last_logged() == "2027-03-01T08:00:00Z Alpha 0.5 km"
-}
-
-type NumberKeys = List<u8> where it.size <= 4
-
-fn logged_after(keys: Str) -> Text {
-  var desk = Desk.open(sample_route(), [], 0)
-  desk.press(keys)
-  last_logged()
-}
-
-test "a number means the same, or is refused, whether or not r comes first" (choices: NumberKeys) {
-  keys = "0159.,-+"
-  number = choices.map(choice => "{Char(keys[choice % keys.size])}").join("")
-  expect logged_after("{number}\r") == logged_after("r{number}\r")
-}
-
-test "a report goes to the truck that was asked about, though the order has changed" {
-  var desk = Desk.open(sample_route(), split, 6)
-  desk.press("r2")
-  io.append_lines("log", log_text(["6 Bravo 25 km"]))
-  desk.wait(1s)
-  expect desk.app.row_names()[0] == "Bravo"
-  desk.press("1\r")
-  expect last_logged() == "2027-03-01T08:06:01Z Alpha 21 km"
-}
-
-test "a report that's refused can be corrected, or dropped" {
-  var desk = Desk.open(sample_route(), [], 0)
-  desk.press("125\r")
-  expect desk.shows("That's beyond the end of the route.") and last_logged() == ""
-  desk.press("\x7f.5\rr99" + escape)
-  expect last_logged() == "2027-03-01T08:00:00Z Alpha 12.5 km" and desk.app.dialog is none
-}
-
-test "a report that can't be saved isn't shown, and can be tried again" {
-  var desk = Desk.open(sample_route(), [], 0)
-  Fs.free_bytes = 0
-  desk.press("5\r")
-  expect desk.shows("Not saved") and desk.app.situation.column.placed.is_empty()
-  Fs.free_bytes = 1_000_000
-  desk.press("\r")
-  expect desk.shows("1 Alpha 1 5.0 km")
-}
-
-test "a report isn't accepted if the log is the null device" {
-  var desk = Desk.open(sample_route(), [], 0)
-  desk.app = App.new(Logbook.open("/dev/null", sample_route()), Zone.new_utc(), minute(0))
-  desk.press("5\r")
-  expect desk.shows("Not saved") and desk.app.dialog is not none
-}
-
-test "a report that follows a torn line is kept, and the torn one isn't" {
-  var desk = Desk.open(sample_route(), [], 0)
-  io.save("log", "2027-03-01T08:00:00Z Bravo 12")
-  desk.press("5\r")
-  expect desk.shows("1 Alpha 1 5.0 km") and desk.shows("? Bravo silent")
-}
-
-test "a mistyped report is withdrawn, even if a newer one arrives meanwhile" {
-  var desk = Desk.open(sample_route(), ["0 Alpha 4 km", "5 Alpha 65 km"], 6)
-  desk.press("w")
-  expect desk.shows("65 km at 08:05:00")
-  io.append_lines("log", log_text(["6 Alpha 7 km"]))
-  desk.wait(tick)
-  desk.press("y")
-  expect last_logged() == "2027-03-01T08:05:00Z Alpha withdrawn"
-  expect desk.shows("1 Alpha 1 7.0 km » 30 km/h")
-}
-
-test "a report isn't withdrawn if it was corrected while the question was open" {
-  var desk = Desk.open(sample_route(), ["0 Alpha 4 km", "5 Alpha 65 km"], 6)
-  desk.press("w")
-  io.append_lines("log", log_text(["5 Alpha 6.5 km"]))
-  desk.press("y")
-  expect last_logged() == "2027-03-01T08:05:00.000Z Alpha 6.5 km"
-  expect desk.shows("That report has already been replaced or withdrawn.")
-}
-
-test "a truck whose only report is withdrawn stays in the head count" {
-  var desk = Desk.open(sample_route(), ["0 Alpha 4 km"], 0)
-  desk.press("wyw")
-  expect desk.shows("3 trucks, 3 never heard.") and desk.app.dialog is none
-}
-
-test "a truck is only removed after y, and then needs no room" {
-  var desk = Desk.open(sample_route(), ["0 Alpha 5 km"], 0)
-  desk.press(down + "x" + each("n", escape, "\r" + escape) + "y")
-  expect desk.shows("3 trucks") and desk.shows("regroup at Farm")
-  desk.press("x")
-  expect desk.shows("Remove Bravo from the head count?")
-  desk.press("y")
-  expect last_logged() == "2027-03-01T08:00:00Z Bravo removed"
-  expect desk.shows("2 trucks (Bravo removed), 1 never heard.") and desk.shows("regroup at Ford")
-}
-
-test "a truck is added, or brought back with its reports" {
-  var desk = Desk.open(sample_route(), ["0 Alpha 5 km", "0 Alpha removed"], 0)
-  desk.press("aDelta\raalpha\r")
-  expect desk.app.row_names() == ["Alpha", "Bravo", "Charlie", "Delta"]
-  expect desk.shows("1 Alpha 1 5.0 km") and desk.shows("regroup at Bridge")
-}
-
-test "a call sign has to be one word, and new" {
-  var desk = Desk.open(sample_route(), [], 0)
-  desk.press("a" + each("", "Big Red") + "\r")
-  expect desk.shows("A call sign is one word.")
-  desk.press(escape + "aBRAVO\r")
-  expect desk.shows("BRAVO is already in the head count.") and last_logged() == ""
-}
-
-test "with every truck removed, one can still be added" {
-  var desk = Desk.open(sample_route(), [], 0)
-  desk.press("xyxyxyxyr")
-  expect desk.shows("0 trucks") and desk.app.dialog is none
-  desk.press("aEcho\r")
-  expect desk.app.row_names() == ["Echo"]
-}
-
-test "a hold is called, counts down as the trucks come in, and is lifted" {
-  var desk = Desk.open(sample_route(), split, 6)
-  desk.press("hy")
-  expect last_logged() == "2027-03-01T08:06:00Z hold at 30 km"
-  expect desk.shows("Holding at Farm")
-    and desk.shows("Alpha gets there in ~15 min, and waits ~48 min")
-
-  io.append_lines("log", log_text(["36 Alpha 30.1 km", "36 Bravo 29.9 km", "36 Charlie 19 km"]))
-  desk.wait(30m)
-  expect desk.shows("2 of 3 reported there. It's ~33 min more for Charlie, until ~09:09.")
-
-  // Charlie is estimated to be there, but only its report says so.
-  desk.wait(40m)
-  expect desk.shows("2 of 3 reported there. Waiting to hear from the rest.")
-  expect desk.shows("2 Charlie silent ~30.0 km") and desk.shows("3 Bravo silent ~29.9 km stopped")
-  desk.press(down + "30\r")
-  expect desk.shows("Every truck has reported there.")
-
-  desk.press("hy")
-  expect last_logged() == "2027-03-01T09:16:00Z hold lifted" and desk.app.situation.hold is none
-}
-
-test "a leader that's parked just short of a stop can still be held there" {
-  var desk = Desk.open(sample_route(), ["0 Alpha 29.999 km", "5 Alpha 29.999 km"], 6)
-  desk.press("hy")
-  expect desk.shows("Holding at Farm")
-  desk = Desk.open(sample_route(), ["0 Alpha 30 km", "5 Alpha 30 km"], 6)
-  expect desk.shows("regroup at Bridge")
-}
-
-test "a hold isn't called at a stop that the leader reached while the question was open" {
-  var desk = Desk.open(sample_route(), ["0 Alpha 29 km"], 0)
-  desk.press("h")
-  desk.wait(3m)
-  desk.press("y")
-  expect desk.shows("Farm is no longer the place to regroup.")
-    and not last_logged().contains("hold")
-}
-
-test "a hold that was called while the question about another was open isn't lifted" {
-  var desk = Desk.open(sample_route(), ["0 Alpha 10 km", "0 hold at 30 km"], 1)
-  desk.press("h")
-  io.append_lines("log", log_text(["1 hold lifted", "1 hold at 60 km"]))
-  desk.press("y")
-  expect last_logged() == "2027-03-01T08:01:00.000Z hold at 60 km"
-  expect desk.shows("The hold at Farm has already been lifted or replaced.")
-}
-
-const climbing: List<Text> = [
-  "-5 Alpha 16 km", "0 Alpha 17 km", "-5 Bravo 13 km", "0 Bravo 13.5 km",
-]
-
-const held_at_well: List<Text> = ["-1 hold at 20 km"]
-
-test "a hold is moved on to the next stop, but only after y" {
-  var desk = Desk.open(climb_route(), climbing + held_at_well, 0)
-  desk.press("m")
-  expect desk.shows("Move the hold from Well to Quarry?")
-  desk.press_in_vain(each("n", escape, "\r" + escape) + "y")
-  expect desk.app.dialog is none and desk.shows("Holding at Well")
-
-  desk.press("my")
-  expect io.read_text("log")
-    == log_text(climbing + held_at_well) + "2027-03-01T08:00:00Z hold at 30 km\n"
-  expect desk.app.dialog is none and desk.shows("Holding at Quarry")
-  expect desk.shows("Alpha gets there in ~29 min, and waits ~1 h 04 min for Bravo, until ~09:33.")
-}
-
-test "a hold is moved again, in whatever order the route lists its stops" {
-  stops = each([0, 1, 2, 3], [3, 2, 0, 1]).map(index => camp_stops[index])
-  var desk = Desk.open(climb_route(stops), climbing + held_at_well, 0)
-  desk.press("my")
-  desk.wait(1m)
-  desk.press("m")
-  expect desk.shows("Move the hold from Quarry to Shrine?")
-  desk.press("y")
-  expect desk.shows("Alpha gets there in ~54 min, and waits ~1 h 30 min for Bravo, until ~10:25.")
-
-  var restarted = desk.another()
-  expect restarted.frame().text() == desk.frame().text()
-}
-
-const nearly_there: List<Text> = [
-  "-5 Alpha 17 km", "0 Alpha 19.5 km", "-5 Bravo 16 km", "0 Bravo 17 km",
-]
-
-test "a leader that's already waiting drives on from the hold when that's moved" {
-  var desk = Desk.open(climb_route(), nearly_there + held_at_well, 4)
-  expect desk.shows("1 Alpha 1 ~20.0 km")
-  desk.wait(1m)
-  desk.press("my")
-  expect desk.shows("1 Alpha 1 ~20.0 km")
-  expect desk.shows("Alpha gets there in ~20 min, and waits ~4 min for Bravo, until ~08:29.")
-  desk.wait(4m)
-  expect desk.shows("1 Alpha 1 ~22.0 km")
-}
-
-test "a hold can be moved twice in one second, or in the second that it's called" {
-  var desk = Desk.open(climb_route(), nearly_there + held_at_well, 5)
-  desk.press("mymy")
-  expect desk.shows("Holding at Shrine") and desk.shows("1 Alpha 1 ~20.0 km")
-  desk = Desk.open(climb_route(), climbing, 0)
-  desk.press("hymy")
-  expect desk.shows("Holding at Quarry")
-}
-
-test "a hold at the last stop isn't moved" {
-  var desk = Desk.open(climb_route(), climbing + ["-1 hold at 64 km"], 0)
-  desk.press_in_vain("my")
-  expect desk.shows("There's no stop further on than Camp.")
-  desk.press_in_vain(each("n", escape))
-  expect desk.app.dialog is none and desk.shows("Holding at Camp")
-}
-
-test "a hold isn't moved if another copy has lifted, moved or called it again since the question" {
-  var desk = Desk.open(climb_route(), climbing + held_at_well, 0)
-  desk.press("m")
-  var other = desk.another()
-  other.press(each("hy", "my", "hyhy"))
-  desk.press_in_vain("y")
-  expect desk.shows("The hold at Well has already been lifted or replaced.")
-}
-
-test "with no hold, m does nothing and isn't listed" {
-  var desk = Desk.open(climb_route(), climbing, 0)
-  before = desk.frame().text()
-  desk.press_in_vain("my")
-  expect desk.frame().text() == before
-  expect desk.shows("r report w withdraw h hold s slow a add x remove ? legend q quit")
-}
-
 test "a replay has no m" {
-  var desk = Desk.open(climb_route(), climbing + held_at_well, 0)
+  var desk = Desk.open(climb_route(), usual_reports + held_at_well, 0)
   desk.replay()
   desk.press(right)
   desk.press_in_vain("my")
   expect desk.shows("Holding at Well") and desk.app.dialog is none and not desk.shows("move")
-}
-
-test "the question about a move says which stops it passes over, and why" {
-  var desk = Desk.open(sample_route(), ["0 Delta added", "0 hold at 20 km"], 1)
-  desk.press("m")
-  expect desk.shows("Move the hold from Ford to Bridge?")
-    and desk.explains("There's too little room at Farm. Confirm")
-
-  desk = Desk.open(climb_route(), held_at_well + ["0 Alpha 44 km"], 0)
-  desk.press("m")
-  expect desk.shows("Move the hold from Well to Camp?")
-    and desk.explains("The leader has reached Quarry, Shrine. Confirm")
-  desk.press("y")
-  expect desk.shows("Holding at Camp") and alerts.all(desk.app).is_empty()
-}
-
-test "a hold isn't moved if no stop further on will do" {
-  var desk =
-    Desk.open(climb_route([camp_stops[0], "stop 30 km room 1 Ledge"]), climbing + held_at_well, 0)
-  desk.press_in_vain("my")
-  expect desk.explains("No stop further on than Well is ahead of the leader and has room for every")
-}
-
-test "a hold isn't moved if the stop that was named has been reached or outgrown since" {
-  var desk = Desk.open(sample_route(), ["0 Alpha 10 km", "0 hold at 20 km"], 1)
-  desk.press("m")
-  expect desk.shows("Move the hold from Ford to Farm?")
-  io.append_lines("log", log_text([each("1 Bravo 30 km", "1 Delta added")]))
-  desk.press_in_vain("y")
-  expect desk.shows("Farm is no longer the next stop that will do.")
-}
-
-test "a hold that has only just pulled an estimate back isn't moved until the next second" {
-  // Until minute 9 nothing holds Alpha, which would be at km 24 by then.
-  orders: List<Text> = each(
-    ["9 hold at 20 km"],
-    ["-1 hold at 43 km", "9 hold at 20 km"],
-    ["-1 hold at 20 km", "1 Bravo 21 km", "9 Bravo 19 km"],
-  )
-
-  var desk = Desk.open(climb_route(), nearly_there + orders, 9)
-  expect desk.shows("1 Alpha 1 ~20.0 km")
-  desk.press_in_vain("my")
-  expect desk.explains("Try again in a second.")
-  expect desk.app.situation.column.placed[0].fix.position == 20_000  // The question covers its row.
-  desk.wait(1s)
-  desk.press("y")
-  expect desk.shows("Holding at Quarry") and desk.shows("1 Alpha 1 ~20.0 km")
-}
-
-test "the question about a move names both stops in full, however long their names" {
-  (from, to) = ("Old Customs House at the Lower Crossing", "Keshi Camp North Distribution Point")
-  stops: List<Text> = ["stop 20 km room 2 {from}", "stop 30 km room 2 {to}"]
-  var desk = Desk.open(climb_route(stops), climbing + held_at_well, 0)
-  desk.press("m")
-  expect desk.explains("wait at {to}, km 30.0, and not at {from}.")
-}
-
-const bravo_behind: List<Text> = ["-5 Bravo 13 km", "0 Bravo 15 km"]
-
-test "the question about a move only says that a stop has been reached if a report shows it" {
-  lines = bravo_behind + ["-23 hold at 20 km"]
-  var desk = Desk.open(camp_route(), lines + ["-22 Alpha 19.5 km", "-17 Alpha 22 km"], 0)
-  desk.press("m")
-  expect desk.shows("Move the hold from Well to Shrine?")
-  expect desk.explains("The leader is estimated to have reached Quarry. Confirm")
-
-  desk = Desk.open(camp_route(), lines + ["-10 Alpha 28 km", "-5 Alpha 31 km"], 0)
-  desk.press("m")
-  expect desk.shows("Move the hold from Well to Shrine?")
-  expect desk.explains("The leader has reached Quarry. Confirm")
-
-  desk = Desk.open(camp_route(), lines + ["-22 Alpha 40 km", "-17 Alpha 42 km"], 0)
-  desk.press("m")
-  expect desk.shows("Move the hold from Well to Camp?")
-  expect desk.explains(
-    "The leader has reached Quarry. The leader is estimated to have reached Shrine. Confirm"
-  )
-}
-
-const nearly_at_camp: List<Text> = ["-23 hold at 43 km", "-22 Alpha 57 km", "-17 Alpha 60 km"]
-
-test "if only an estimate leaves no stop, the advice and m say so" {
-  var desk = Desk.open(camp_route(), bravo_behind + nearly_at_camp, 0)
-  expect desk.shows("1 Alpha silent ~64.0 km")
-  expect desk.shows("No stop will do. The leader is estimated to have reached Camp.")
-  desk.press("m")
-  expect desk.explains(
-    "No stop further on than Shrine will do. The leader is estimated to have reached Camp."
-  )
-
-  desk.press(escape + "64\r")
-  expect desk.shows("There are no more stops ahead of Alpha.")
-  desk.press("m")
-  expect desk.explains(
-    "No stop further on than Shrine is ahead of the leader and has room for every truck. Esc"
-  )
-}
-
-test "the reason why m can't move the hold follows a report that comes while it's shown" {
-  (report, reason) = each(
-    ("0 Alpha 64 km", "is ahead of the leader and has room"),
-    ("0 Alpha 61 km", "Camp will do after all."),
-  )
-
-  var desk = Desk.open(camp_route(), bravo_behind + nearly_at_camp, 0)
-  desk.press("m")
-  io.append_lines("log", log_text([report]))
-  desk.wait(tick)
-  expect desk.explains(reason) and not desk.shows("estimated")
-}
-
-test "when y is refused, it says if only an estimate has ruled the stop out" {
-  (hold_line, key) = each(("-9 hold lifted", "h"), ("-9 hold at 20 km", "m"))
-  var desk = Desk.open(camp_route(), [hold_line, "0 Alpha 29 km"], 0)
-  desk.press(key)
-  desk.wait(3m)
-  desk.press_in_vain("y")
-  expect desk.explains(". The leader is estimated to have reached Quarry. y confirms")
-
-  io.append_lines("log", log_text(["3 Alpha 30 km"]))
-  desk.press_in_vain("y")
-  expect desk.explains("Quarry is no longer the") and not desk.explains("estimated")
-}
-
-type Room = Int where 2 <= it <= 4
-
-// The names in the sentence that has that phrase.
-fn named_after(phrase: Str, text: Str) -> Text { text.cut_text(phrase).1?.cut('.').0 else "" }
-
-test "the screen says which stops are reached by a report, and which only by an estimate" (
-  scene: Scene,
-  rooms: [Room; 4],
-) {
-  stops = [(20, "Ford"), (30, "Farm"), (43, "Tower"), (60, "Bridge")]
-  var settings = "length 100 km\nradio 4 km\ntrucks Alpha Bravo Charlie"
-  for index, (km, name) in stops { settings.add("\nstop {km} km room {rooms[index]} {name}") }
-
-  planned = route.parse(settings)
-  io.save("log", log_text(["0 hold at 20 km"] + scene.lines()))
-  for at in [6, 30, 55, 90] {
-    var desk = Desk.start(planned, minute(at))
-    now = desk.app.situation
-    reported = now.column.placed.map(truck => truck.fix.last_report.value).max() else continue
-    shown = now.column.placed[0].fix.position
-    might_do =
-      planned.stops.filter(stop => stop.at > reported and stop.room >= now.column.head_count())
-    expect desk.shows("estimated") == (now.advice is :no_place and not might_do.is_empty())
-    if desk.shows("no more stops") { expect reported >= 60_000 }
-
-    desk.press("m")
-    said = desk.explanation()
-    if desk.app.dialog is some(:cannot_move(held, _)) {
-      expect said.contains("estimated") == might_do.any(stop => stop.at > held.at)
-    }
-
-    for stop in planned.stops {
-      is_passed_over =
-        desk.app.dialog is some(:move_hold(move)) and move.from.at < stop.at < move.to.at
-      expect named_after("has reached", said).contains(stop.name)
-        == (is_passed_over and stop.at <= reported)
-      is_estimated = named_after("is estimated to have reached", said).contains(stop.name)
-      if is_estimated or is_passed_over { expect is_estimated == (reported < stop.at <= shown) }
-    }
-  }
 }
 
 fn alerts_after(lines: [Text], at: Int) -> List<Text> {
@@ -559,16 +117,6 @@ test "a wild report is warned of if it's backwards, or soon after another" {
     == ["Alpha's reports mean 3000 km/h. Is one of them wrong?"]
 }
 
-test "a truck that's parked at a hold is shown stopped until it reports from beyond it" {
-  var desk = Desk.open(sample_route(), ["0 hold at 30 km", "0 Alpha 29.6 km", "4 Alpha 29.9 km"], 6)
-  desk.press("h")
-  desk.press("y")
-  desk.wait(4m)
-  expect desk.shows("1 Alpha 1 ~29.9 km » stopped 29.9 km 6 min")
-  desk.press("30.5\r")
-  expect desk.shows("1 Alpha 1 30.5 km (30 km/h) 30.5 km 0 s")
-}
-
 test "a call sign outside the head count is pointed out while it's heard" {
   lines: List<Text> = ["0 Alfa 3 km", "0 Bravo 1 km", "1 Bravo removed", "2 Bravo 2 km"]
   expect alerts_after(lines[..3], 1) == ["Heard, but not in the head count: Alfa."]
@@ -623,7 +171,7 @@ test "a log that turns into a pipe is one that can't be read" {
 }
 
 test "a rotated log has an alert until its entries are back, or the display is restarted" {
-  lines = climbing + ["-10 Charlie added"] + held_at_well
+  lines = usual_reports + ["-10 Charlie added"] + held_at_well
   var desk = Desk.open(camp_route(), lines, 0)
   io.rename("log", "log.1")
   io.save("log", "2027-03-01T08:00:02Z Alpha 17 km\n2027-03-01T08:00:02Z Bravo 15 km\n")
@@ -644,15 +192,16 @@ test "a rotated log has an alert until its entries are back, or the display is r
 }
 
 test "a hold that the gateway writes over has an alert, and a deleted comment or bad line has none" {
-  io.save("log", "# Monday\nnonsense\n{log_text(climbing)}")
+  io.save("log", "# Monday\nnonsense\n{log_text(usual_reports)}")
   var desk = Desk.start(camp_route(), minute(0))
-  io.save("log", log_text(climbing))
+  io.save("log", log_text(usual_reports))
   desk.wait(tick)
   expect alerts.all(desk.app).is_empty()
 
   desk.press("hy")
   expect desk.shows("Holding at Well")
-  io.open_to_write("log").write_at(log_text(climbing).size, "2027-03-01T08:00:01Z Bravo 13.6 km\n")
+  io.open_to_write("log")
+    .write_at(log_text(usual_reports).size, "2027-03-01T08:00:01Z Bravo 13.6 km\n")
   desk.wait(tick)
   expect desk.app.situation.hold is none and desk.shows("13.6 km")
   expect desk.shows("! 1 entry has gone from the log. The hold at Well is lost.")
@@ -661,8 +210,8 @@ test "a hold that the gateway writes over has an alert, and a deleted comment or
 test "every lost truck is named, unless they'd crowd out the table and the other alerts" {
   count = each(50, 1000)
   added = List.filled_by(count, number => "0 T{number} added")
-  var desk = Desk.open(camp_route(), climbing + added, 0)
-  io.save("log", log_text(climbing) + "nonsense\n")
+  var desk = Desk.open(camp_route(), usual_reports + added, 0)
+  io.save("log", log_text(usual_reports) + "nonsense\n")
   desk.wait(tick)
   expect desk.shows("{count.with_commas()} trucks have left the head") and desk.shows("T2, T3,")
   expect desk.shows("T{count - 1}.") == (count == 50)
@@ -670,7 +219,7 @@ test "every lost truck is named, unless they'd crowd out the table and the other
 }
 
 test "an unreadable log's alert comes before the one for lost entries" {
-  var desk = Desk.open(camp_route(), climbing, 0)
+  var desk = Desk.open(camp_route(), usual_reports, 0)
   io.save("log", "")
   desk.wait(tick)
   io.remove("log")

@@ -56,7 +56,7 @@ test "a silent tail doesn't take the lead because its report was the first to co
   expect order(others + ["0 Charlie 1 km"], 60) == "Alpha 17, Bravo 16, Charlie ?16"
 }
 
-test "nor because the truck ahead was still thought to be parked" {
+test "a silent tail doesn't take the lead because the truck ahead was thought to be parked" {
   alpha: List<Text> = ["0 Alpha 5 km", "5 Alpha 5 km", "10 Alpha 7 km", "60 Alpha 17 km"]
   expect order(alpha + ["9 Bravo 5.4 km"], 60) == "Alpha 17, Bravo ?17"
 }
@@ -139,7 +139,10 @@ test "lifting or replacing a hold never moves a truck forward in that second" (s
   expect_no_leap_as_holds_end(convoy_after(scene.lines()))
 }
 
-test "nor does it on slow road" (scene: Scene, slow: SlowLines) {
+test "on slow road, lifting or replacing a hold never moves a truck forward in that second" (
+  scene: Scene,
+  slow: SlowLines,
+) {
   expect_no_leap_as_holds_end(on_slow_road(scene, slow))
 }
 
@@ -172,7 +175,10 @@ test "a truck falling silent never moves another one forward" (scene: Scene) {
 }
 
 // A truck that climbed slowly may be doing the route's speed by now.
-test "nor does one that falls silent on slow road" (scene: Scene, slow: SlowLines) {
+test "on slow road, a truck falling silent never moves another one forward" (
+  scene: Scene,
+  slow: SlowLines,
+) {
   convoy = on_slow_road(scene, slow)
   for now in 10..=40 {
     before = Column.at(convoy, minute(now))

@@ -19,19 +19,19 @@ fn expect_whole_or_refused(entry: Entry) {
   for size in 0..line.size { expect parse(line.first_bytes(size)) fails _ }
 }
 
-test "a line reads back, and no shorter part of it is an entry" (second: u32, news: News) {
+test "a truck's line reads back, and no shorter part of it is an entry" (second: u32, news: News) {
   name = each("Alpha", "7", "km", "hold", "removed", "Éclair")
   expect_whole_or_refused(Entry { time: Moment.from_seconds(second), event: :truck(name, news) })
 }
 
-test "so does a hold's" (place: Metres) {
+test "a hold's line reads back, and no shorter part of it is an entry" (place: Metres) {
   expect_whole_or_refused(Entry {
     time: minute(0),
     event: each(Event.hold(place), Event.hold_lifted),
   })
 }
 
-test "so does a stretch of slow road's" (given: Stretch) {
+test "a line about slow road reads back, and no shorter part of it is an entry" (given: Stretch) {
   expect_whole_or_refused(Entry { time: minute(0), event: :slow(given) })
 }
 

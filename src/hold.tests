@@ -32,7 +32,7 @@ test "a void hold is in force again if the report from beyond it is withdrawn or
   expect after(["4 Bravo 31 km", mended], 5).hold?.standing == some(:in_force)
 }
 
-test "a removed truck can go on ahead" {
+test "a removed truck that goes on ahead doesn't make a hold void" {
   expect after(["4 Bravo 35 km", "4 Bravo removed"], 4).hold?.standing == some(:in_force)
 }
 

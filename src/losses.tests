@@ -145,7 +145,7 @@ fn alert_after_unread(line: Str, lines: [Text]) -> Text {
   loss_alert(App.new(logbook, Zone.new_utc(), minute(1)))
 }
 
-test "an entry that's lost before it's read back is missed too, unless it was a repeat" {
+test "an entry that's lost before it's read back has an alert, unless it was a repeat" {
   expect alert_after_unread("1 hold at 60 km", ["1 hold at 30 km"])
     == "1 entry has gone from the log. The hold at Bridge is lost."
   expect alert_after_unread("0 Alpha 5 km", moving) == ""

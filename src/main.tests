@@ -39,12 +39,12 @@ test "the terminal is put back after SIGTERM" {
   expect Terminal.mode is :normal and Signals.exit_signal == :term
 }
 
-test "it says so if there's no terminal" {
+test "the program says so if there's no terminal" {
   Terminal.attached = false
   expect main() == 1 and Log.lines.any(line => line.contains("can't use the terminal"))
 }
 
-test "it says which line of the route is wrong" {
+test "the program says which line of the route is wrong" {
   Fs.write_file("route", "route Hill\nlength 9")
   Stdin.after(1s, "q")
   expect main() == 1

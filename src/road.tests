@@ -13,7 +13,9 @@ test "a stretch includes its start, and not its end" {
   expect places.map(place => Int(road.speed_at(place))) == [30_000, 12_000, 12_000, 30_000]
 }
 
-test "a line only counts from its own time" { expect road_after([climb], -1).changes.is_empty() }
+test "a line about slow road only counts from its own time" {
+  expect road_after([climb], -1).changes.is_empty()
+}
 
 test "the route's speed clears a stretch, or part of one" {
   expect listed(road_after([climb, "1 slow from 13 km to 15 km at 30 km/h"], 1))
@@ -21,7 +23,7 @@ test "the route's speed clears a stretch, or part of one" {
   expect road_after([climb, "0 slow from 0 km to 100 km at 30 km/h"], 0) == Road.new(30_000)
 }
 
-test "neighbours with the same speed are one stretch" {
+test "neighbouring stretches with the same speed are one" {
   expect listed(road_after([climb, "0 slow from 18 km to 100 km at 12 km/h"], 0))
     == ["slow from 12 km to 100 km at 12 km/h"]
 }

@@ -275,7 +275,7 @@ test "the situation agrees with a slow model" (steps: List<Step>, at: Minute) {
   expect_agreement(steps, at)
 }
 
-test "it agrees when every truck is on the road, too" (scene: Scene) {
+test "the situation agrees with a slow model when every truck is on the road" (scene: Scene) {
   for at in 0..=30 by 3 { expect_agreement(scene.steps(), at) }
 }
 
@@ -288,12 +288,16 @@ table deed_for(order: Order) -> Deed {
   :lift   => :lift
 }
 
-test "it agrees as holds come and go" (scene: Scene, orders: Orders) {
+test "the situation agrees with a slow model as holds come and go" (scene: Scene, orders: Orders) {
   steps = orders.map(((time, order)) => Step { time, sign: :alpha, deed: deed_for(order) })
   for at in [15, 30, 45] { expect_agreement(scene.steps() + steps, at) }
 }
 
-test "it agrees where the road is slow" (scene: Scene, orders: Orders, slow: SlowLines) {
+test "the situation agrees with a slow model where the road is slow" (
+  scene: Scene,
+  orders: Orders,
+  slow: SlowLines,
+) {
   steps = orders.map(((time, order)) => Step { time, sign: :alpha, deed: deed_for(order) })
   for at in [8, 15, 30, 45] { expect_agreement(scene.steps() + steps, at, slow) }
 }

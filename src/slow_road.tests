@@ -38,7 +38,7 @@ test "trucks are estimated to slow down for the climb, and keep their measured p
   expect shown.pace("Alpha") == "30 km/h" and shown.pace("Bravo") == "30 km/h"
 }
 
-test "a truck keeps its share beyond the top" {
+test "a truck keeps its share beyond the top of a climb" {
   lines = drove("Alpha", "16", "17") + drove("Bravo", "13", "13.5")
   shown = shown_at(8, lines)
   expect shown.position("Alpha") == "~19.5 km" and shown.position("Bravo") == "~14.3 km"

@@ -8,7 +8,7 @@ test "a report is for now, unless it has a time" {
   expect typed("100 km 8:21") == Report { time: minute(21), value: 100_000 }
 }
 
-test "a mistake is named" {
+test "a mistake in a typed report is named" {
   expect typed(each("", "km", "twelve", "-1", "1,5")) fails :bad_distance
   expect typed("100.1") fails :off_route
   expect typed(each("12 5", "12 25:00", "12 08:00 am")) fails :bad_time

@@ -46,7 +46,7 @@ test "a last line that's cut short has an alert" {
   expect alerts.all(desk.app) == ["The log's last line is unfinished or wrong."]
 }
 
-test "a wild report is warned of after a halt or at a hold too, where it gives no pace" {
+test "a wild report is warned of after a halt or at a hold, where it gives no pace" {
   expect alerts_after(["0 Alpha 3 km", "4 Alpha 3 km", "10 Alpha 63 km"], 10)
     == ["Alpha's reports mean 600 km/h. Is one of them wrong?"]
   expect alerts_after(["0 hold at 30 km", "0 Alpha 2 km", "3 Alpha 30 km"], 3)

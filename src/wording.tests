@@ -85,14 +85,14 @@ test "a convoy that's together is told where it could regroup" {
   ]
 }
 
-test "it isn't said that there's no wait while a truck is missing" {
+test "the advice doesn't say that there's no wait while a truck is missing" {
   expect advice_after(["0 Alpha 5 km"], 0)[1..] == [
     "Alpha gets there in ~50 min.",
     "The wait may be much longer. Stopped or not heard: Bravo, Charlie.",
   ]
 }
 
-test "it says so when there's nowhere to go, or nothing to go on" {
+test "the advice says so when there's nowhere to go, or nothing to go on" {
   expect advice_after(["0 Alpha 70 km"], 0) == ["There are no more stops ahead of Alpha."]
   crowd: List<Text> = List.filled_by(7, number => "0 T{number} added")
   expect advice_after(crowd + ["0 Alpha 1 km"], 0) == ["No stop ahead has room for 10 trucks."]

@@ -1,7 +1,7 @@
 // The screen as a whole. Each of the files view_*.tests has one thing that's done or shown on it.
 import system { FakeDisk }
 import ./desk { Desk, escape }
-import ./samples { sample_route, split }
+import ./samples { camp_route, sample_route, split, usual_reports }
 
 with Fs, Disk, FileInfo, FileControl = FakeDisk.new()
 
@@ -86,4 +86,37 @@ test "whatever is pressed, a restart shows the same, and only y removes a truck"
 
   restarted = desk.another().app
   expect restarted.situation == desk.app.situation and restarted.logbook.contents.skipped.is_empty()
+}
+
+test "the pictures need 21 rows, and a shorter screen keeps the advice and the table" {
+  rows = each(20, 21)
+  var desk = Desk.open(camp_route(), usual_reports, 0, (80, rows))
+  expect desk.shows("┤ 64 km") == (rows == 21) and desk.shows("▶") == (rows == 21)
+  expect desk.shows("Regroup at Well") and desk.shows("waits ~50 min for Bravo")
+  expect desk.shows("1 Alpha 1 17.0 km") and desk.shows("2 Bravo 2 13.5 km")
+}
+
+// Alpha is parked at km 10, and Bravo at that distance.
+fn parked_with_bravo_at(km: Str) -> Desk {
+  lines: List<Text> = ["-5 Alpha 10 km", "-1 Alpha 10 km", "-5 Bravo {km} km", "-1 Bravo {km} km"]
+  Desk.open(camp_route(), lines, 0)
+}
+
+// The styles of the runs that have that stroke in the close-up.
+fn stroke_styles(edit desk: Desk, stroke: Str) -> List<Style> {
+  runs = desk.frame().runs().first_where(row => row.any(run => run.text.contains("▶")))
+    else panic("the close-up is drawn")
+  runs.filter(run => run.text.contains(stroke)).map(run => run.style)
+}
+
+test "a link is yellow from over three quarters of the range, and a red gap from over all of it" {
+  var desk = parked_with_bravo_at("7.75")
+  expect stroke_styles(edit desk, "━") == [Style {}] and desk.shows("TOGETHER")
+
+  desk = parked_with_bravo_at(each("7.749", "7"))
+  expect stroke_styles(edit desk, "━") == [Style { color: :yellow }] and desk.shows("TOGETHER")
+
+  desk = parked_with_bravo_at("6.999")
+  expect stroke_styles(edit desk, "·") == [Style { color: :red, bold: true }]
+  expect stroke_styles(edit desk, "━").is_empty() and desk.shows("SPLIT INTO 2 GROUPS")
 }

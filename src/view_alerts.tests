@@ -3,7 +3,7 @@ import io
 import system { FakeDisk }
 import ./alerts
 import ./desk { Desk, tick }
-import ./samples { sample_route, split }
+import ./samples { camp_route, log_text, minute, sample_route, split, usual_reports }
 
 with Fs, Disk, FileInfo, FileControl = FakeDisk.new()
 
@@ -86,4 +86,37 @@ test "a misspelled removal's alert ends once that call sign is added" {
   expect alerts_after(lines[..2], 2).is_empty() and alerts_after(lines, 4).is_empty()
   var desk = Desk.open(sample_route(), lines, 4)
   expect desk.shows("3 trucks (Delta removed)")
+}
+
+test "the alerts are shown in order, with the most serious first" {
+  lines: List<Text> = [
+    "-30 hold at 20 km", "-25 Alpha 6 km", "-20 Alpha 21 km", "0 Bravo 13 km",
+    "-1 Brav removed", "-1 Alfa 22 km", "30 Bravo 20 km", "0 Bravo two km",
+  ]
+
+  io.save("log", log_text(lines) + "2027-")
+  var desk = Desk.start(camp_route(), minute(0), (80, 40))
+  screen = desk.frame().text()
+  expect screen.lines().filter_map(line => line.trim().strip_prefix("! ")) == [
+    "The hold at Well is void: Alpha has passed it.",
+    "Alpha is shown leading, but hasn't been heard since km 21.0.",
+    "Alpha's reports mean 180 km/h. Is one of them wrong?",
+    "Never in the head count, so not removed: Brav.",
+    "Heard, but not in the head count: Alfa.",
+    "Entries dated up to 30 min from now don't count yet. Is a clock wrong?",
+    "Skipped log line 8: its distance isn't a number of kilometres.",
+    "The log's last line is unfinished or wrong.",
+  ]
+}
+
+test "a report that's dated ahead waits for its time, and only has an alert if that's far off" {
+  io.save("log", log_text(usual_reports) + "2027-03-01T08:00:30Z Bravo 14 km\n")
+  var desk = Desk.start(camp_route(), minute(0))
+  expect alerts.all(desk.app).is_empty() and desk.shows("6 km/h 13.5 km 0 s")
+  desk.wait(30s)
+  expect desk.shows("km/h 14.0 km 0 s")
+
+  desk = Desk.open(camp_route(), usual_reports + ["2 Bravo 14 km"], 0)
+  expect alerts.all(desk.app)
+    == ["Entries dated up to 2 min from now don't count yet. Is a clock wrong?"]
 }

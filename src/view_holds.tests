@@ -2,7 +2,7 @@
 import io
 import system { FakeDisk }
 import ./desk { Desk, down, last_logged }
-import ./samples { log_text, sample_route, split }
+import ./samples { camp_route, log_text, sample_route, split }
 
 with Fs, Disk, FileInfo, FileControl = FakeDisk.new()
 
@@ -62,4 +62,12 @@ test "a truck that's parked at a hold is shown stopped until it reports from bey
   expect desk.shows("1 Alpha 1 ~29.9 km » stopped 29.9 km 6 min")
   desk.press("30.5\r")
   expect desk.shows("1 Alpha 1 30.5 km (30 km/h) 30.5 km 0 s")
+}
+
+test "with nowhere to hold the front, h asks nothing and y adds nothing" {
+  lines: List<Text> = each([], ["0 Alpha 64 km"])
+  var desk = Desk.open(camp_route(), lines, 0)
+  desk.press("h")
+  expect desk.app.dialog is none
+  desk.press_in_vain("y")
 }

@@ -91,3 +91,32 @@ test "an unreadable log's alert comes before the one for lost entries" {
   desk.wait(tick)
   expect alerts.all(desk.app).map(alert => Text(alert[..11])) == ["New reports", "4 entries h"]
 }
+
+test "a lost truck or hold is no longer named once it's put back by hand" {
+  lost: List<Text> = ["-10 Charlie added", "-2 slow from 12 km to 18 km at 12 km/h"]
+  var desk = Desk.open(camp_route(), usual_reports + lost + held_at_well, 0)
+  expect desk.shows("≈")
+  io.save("log", log_text(usual_reports))
+  desk.wait(tick)
+  expect not desk.shows("≈")
+  expect alerts.all(desk.app) == [
+    "3 entries have gone from the log. The hold at Well is lost. 1 truck has left the head count: Charlie.",
+  ]
+
+  desk.press("aCharlie\r")
+  expect alerts.all(desk.app) == ["3 entries have gone from the log. The hold at Well is lost."]
+  desk.press("hy")
+  expect alerts.all(desk.app) == ["3 entries have gone from the log."]
+}
+
+test "a paused replay follows a loss from the log, and has its alert" {
+  var desk = Desk.open(camp_route(), usual_reports + ["-10 Charlie added"], 0)
+  desk.replay()
+  desk.press(" ")
+  expect desk.shows("REPLAY PAUSED") and desk.shows("3 trucks")
+  io.save("log", log_text(usual_reports))
+  desk.wait(tick)
+  expect desk.shows("2 trucks")
+  expect alerts.all(desk.app)
+    == ["1 entry has gone from the log. 1 truck has left the head count: Charlie."]
+}

@@ -6,7 +6,7 @@ import extra/term_ui as ui
 import ./app { App }
 import ./desk { Desk, down, escape, last_logged, tick }
 import ./logbook { Logbook }
-import ./samples { log_text, minute, sample_route, split }
+import ./samples { camp_route, log_text, minute, sample_route, split }
 
 with Fs, Disk, FileInfo, FileControl = FakeDisk.new()
 
@@ -112,4 +112,12 @@ test "a truck whose only report is withdrawn stays in the head count" {
   var desk = Desk.open(sample_route(), ["0 Alpha 4 km"], 0)
   desk.press("wyw")
   expect desk.shows("3 trucks, 3 never heard.") and desk.app.dialog is none
+}
+
+test "a typed time can be up to twelve hours back, on the day before" {
+  var desk = Desk.open(camp_route(), [], 0)
+  desk.press_in_vain("1 19:59\r")
+  expect desk.shows("That time isn't in the past 12 hours.")
+  desk.press(escape + "1 20:01\r")
+  expect last_logged() == "2027-02-28T20:01:00Z Alpha 1 km"
 }

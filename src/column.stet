@@ -19,6 +19,8 @@ pub type Column {
   pub readonly unheard: List<Text>,
 }
   claim is_leader_first(@placed)
+  // No truck is shown behind its own report, so no report is from further on than the leader.
+  claim every truck in @placed { truck.fix.last_report.value <= truck.fix.position }
   // In one place, a silent truck is listed behind those that are heard, or were heard later.
   claim every behind in 0..@placed.size {
     every ahead in 0..behind {
@@ -357,25 +359,6 @@ fn keep_behind(
 }
 
 pub fn Column.head_count(self) -> Int { @placed.size + @unheard.size }
-
-// Whether that place is still ahead of the leader.
-pub fn Column.is_short_of(self, place: Metres) -> Bool {
-  @placed.is_empty() or @placed[0].fix.position < place
-}
-
-// How it's known that a place is no longer ahead of the leader.
-pub type Reached = not_yet | by_estimate | by_report
-
-pub fn Column.reached(self, place: Metres) -> Reached {
-  // **Reached.** It's a fact just if a truck's last report is at the place or past it.
-  claim (result is :by_report) == @placed.any(truck => truck.fix.last_report.value >= place)
-  claim (result is :not_yet) == every truck in @placed {
-    truck.fix.position < place and truck.fix.last_report.value < place
-  }
-
-  if @placed.any(truck => truck.fix.last_report.value >= place) { return :by_report }
-  if @is_short_of(place) { :not_yet } else { :by_estimate }
-}
 
 // The distance from the leader to the last truck that has a position.
 pub fn Column.length(self) -> Metres? {

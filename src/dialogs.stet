@@ -57,7 +57,7 @@ pub fn show(edit app: App, now: Moment, rows: Size) {
       edit app,
       now,
       "Move the hold from {move.from.name} to {move.to.name}?",
-      wording.move(move, app.situation, app.route()),
+      wording.move(move, move.passed_over(app.route(), app.situation.column)),
     )
     :cannot_move(held, obstacle) => say_why_not(edit app, held, obstacle)
     :slow => ask_for_text(

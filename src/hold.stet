@@ -40,7 +40,7 @@ pub fn Hold.at(convoy: Convoy, moment: Moment) -> Hold? {
   }
 
   head_count = convoy.trucks.count((_, truck) => truck.is_counted(moment))
-  Hold { stop, standing: if stop.room < head_count { :too_small } else { :in_force } }
+  Hold { stop, standing: if stop.has_room_for(head_count) { :in_force } else { :too_small } }
 }
 
 // The stop of the hold that stands at that moment, even if it's void.

@@ -4,7 +4,8 @@ import ./convoy { Convoy }
 import ./entry { Entry }
 import ./hold
 import ./regroup
-import ./route { Stop }
+import ./route { Route, Stop }
+import ./verdict { Verdict }
 
 // The time that the hold was called tells it from a later one at the same stop.
 pub data Move { from: Stop, called_at: Moment, to: Stop }
@@ -15,6 +16,11 @@ pub fn Move.is_of_standing_hold(self, convoy: Convoy, moment: Moment) -> Bool {
     and order.time == @called_at
     and order.value is some(index)
     and convoy.route.stops[index] == @from
+}
+
+// The stops that lie between the old hold and the new one.
+pub fn Move.passed_over(self, route: Route, column: Column) -> List<Verdict> {
+  verdict.judge(route.stops.filter(stop => @from.at < stop.at < @to.at), column)
 }
 
 pub fn Move.entry(self, time: Moment) -> Entry { Entry { time, event: :hold(@to.at) } }

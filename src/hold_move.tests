@@ -74,7 +74,7 @@ test "a move puts a hold in force, and would only take a truck forward in the ho
         expect hold.stop_in_force(convoy, time) == some(move.from)
         expect hold.stop_in_force(convoy, time - 1s) != some(move.from)
       } else {
-        expect after.is_short_of(move.to.at)
+        expect after.placed.all(truck => truck.fix.position < move.to.at)
       }
     }
   }

@@ -7,6 +7,7 @@ import ./route { Route, Stop }
 import ./situation { Situation }
 import ./styles
 import ./units { Metres }
+import ./verdict { Verdict, judge }
 
 // The columns that are kept for the last label, to the right of each line.
 const margin = 10
@@ -42,9 +43,10 @@ pub fn draw_route(edit frame: Frame, now: Situation, route: Route) {
   }
 
   chosen = now.advice.stop()
-  for stop in route.stops {
-    mark = if stop.room < now.column.head_count() { "×" } else { "◇" }
-    frame.put(scale.column(stop.at), 0, mark, stop_style(stop, now))
+  var verdicts = judge(route.stops, now.column)
+  for verdict in verdicts {
+    mark = if verdict.has_room { "◇" } else { "×" }
+    frame.put(scale.column(verdict.stop.at), 0, mark, stop_style(verdict, chosen))
   }
 
   var index = 0
@@ -58,27 +60,24 @@ pub fn draw_route(edit frame: Frame, now: Situation, route: Route) {
 
   // Where names would overlap, the chosen stop comes first, and then others that would do.
   var taken = List<(Int, Int)>()
-  by_rank = route.stops.sorted_by(stop => {
-    (some(stop) != chosen, not is_usable(stop, now), not now.column.is_short_of(stop.at))
+  verdicts.sort_by(verdict => {
+    (some(verdict.stop) != chosen, not verdict.will_do(), verdict.reached is not :not_yet)
   })
 
-  for stop in by_rank {
+  for verdict in verdicts {
+    stop = verdict.stop
     label = "{stop.name} ({stop.room})"
     width = tui.display_width(label)
     start = max(min(scale.column(stop.at) - width / 2, frame.columns - width), 0)
     if taken.any(((from, to)) => start <= to and from <= start + width) { continue }
     taken.push((start, start + width))
-    frame.put(start, 1, label, stop_style(stop, now))
+    frame.put(start, 1, label, stop_style(verdict, chosen))
   }
 }
 
-fn is_usable(stop: Stop, now: Situation) -> Bool {
-  now.column.is_short_of(stop.at) and stop.room >= now.column.head_count()
-}
-
-fn stop_style(stop: Stop, now: Situation) -> Style {
-  if some(stop) == now.advice.stop() { return styles.chosen }
-  if is_usable(stop, now) { styles.plain } else { styles.faint }
+fn stop_style(verdict: Verdict, chosen: Stop?) -> Style {
+  if some(verdict.stop) == chosen { return styles.chosen }
+  if verdict.will_do() { styles.plain } else { styles.faint }
 }
 
 pub fn draw_column(edit frame: Frame, now: Situation, range: Metres) {

@@ -5,6 +5,7 @@ import ./road { Road }
 import ./route { Stop }
 import ./track
 import ./units { Metres }
+import ./verdict
 
 // The nearest stop that will do, since that's where the convoy is whole again soonest.
 pub fn recommend(stops: [Stop], column: Column) -> Stop? {
@@ -21,9 +22,7 @@ pub fn recommend(stops: [Stop], column: Column) -> Stop? {
 }
 
 pub fn nearest_that_will_do(stops: [Stop], column: Column) -> Stop? {
-  stops
-    .filter(stop => column.is_short_of(stop.at) and stop.room >= column.head_count())
-    .min_by(stop => stop.at)
+  verdict.judge(stops, column).filter(each => each.will_do()).min_by(each => each.stop.at)?.stop
 }
 
 // **Regrouping.** No truck has to turn back for the place, and none is left out on the road.
@@ -41,7 +40,9 @@ pub fn ruled_out_by_estimate(stops: [Stop], column: Column) -> List<Stop> {
         and column.placed.all(truck => truck.fix.last_report.value < stop.at))
   }
 
-  stops.filter(stop => stop.room >= column.head_count() and column.reached(stop.at) is :by_estimate)
+  verdict.judge(stops, column)
+    .filter(each => each.has_room and each.reached is :by_estimate)
+    .map(each => each.stop)
 }
 
 pub data Wait {

@@ -7,6 +7,8 @@ import ./units { Metres, MovingSpeed }
 // `room` is a number of trucks.
 pub data Stop { name: Text, at: Metres, room: Size }
 
+pub fn Stop.has_room_for(self, head_count: Int) -> Bool { @room >= head_count }
+
 pub data Route {
   name: Text,
   length: Metres,

@@ -8,6 +8,7 @@ import ./route { Route, Stop }
 import ./situation { Situation }
 import ./track { Fix }
 import ./units { Metres }
+import ./verdict { Verdict }
 
 // To the nearest 100 m.
 pub fn km(distance: Metres) -> Text { tenths((distance + 50) / 100) }
@@ -116,11 +117,10 @@ pub fn advice(now: Situation, route: Route, local: Zone) -> List<Text> {
 }
 
 // It names both stops again, since a question's title is cut short if it's long.
-pub fn move(move: Move, now: Situation, route: Route) -> Text {
-  between = route.stops.filter(stop => move.from.at < stop.at < move.to.at)
-  reported = between.filter(stop => now.column.reached(stop.at) is :by_report)
-  estimated = between.filter(stop => now.column.reached(stop.at) is :by_estimate)
-  small = between.filter(stop => stop.room < now.column.head_count())
+pub fn move(move: Move, passed_over: [Verdict]) -> Text {
+  reported = passed_over.filter(each => each.reached is :by_report).map(each => each.stop)
+  estimated = passed_over.filter(each => each.reached is :by_estimate).map(each => each.stop)
+  small = passed_over.filter(each => not each.has_room).map(each => each.stop)
   var text = ""
   if not reported.is_empty() { text.add("The leader has reached {stop_names(reported)}. ") }
   if not estimated.is_empty() { text.add("{estimated_to_have_reached(estimated)} ") }
@@ -159,7 +159,7 @@ pub fn obstacle(held: Stop, obstacle: Obstacle, now: Situation, route: Route) ->
 fn nowhere(now: Situation, route: Route) -> Text {
   if blame_estimate(route.stops, now) is some(reason) {
     "No stop will do.{reason}"
-  } else if route.stops.all(stop => now.column.reached(stop.at) is :by_report) {
+  } else if verdict.judge(route.stops, now.column).all(each => each.reached is :by_report) {
     "There are no more stops ahead of {now.column.placed[0].name}."
   } else {
     "No stop ahead has room for {now.column.head_count().with_noun("truck", "trucks")}."

@@ -3,7 +3,7 @@ import unicode
 import zone { Zone }
 import ./entry { Entry }
 import ./hold { Hold }
-import ./hold_move { Move, Obstacle }
+import ./hold_move { Move }
 import ./logbook { Logbook }
 import ./replay { Replay }
 import ./route { Route, Stop }
@@ -11,6 +11,7 @@ import ./situation { Situation }
 import ./stretch { Stretch }
 import ./track { Report }
 import ./typed_report
+import ./verdict
 import ./wording
 
 // A question that's open. It names its truck, since the table may change underneath it.
@@ -22,7 +23,7 @@ pub type Dialog =
   | hold(Stop)
   | lift_hold(Stop)
   | move_hold(Move)
-  | cannot_move(Stop, Obstacle)  // This one only explains, and takes no answer.
+  | cannot_move(Stop)  // This one only explains, and takes no answer.
   | slow
 
 type Refusal { reason: Text }
@@ -116,13 +117,13 @@ pub fn App.ask_to_move_hold(edit self) {
   // **Moves.** The question names the hold that stands, and the stop that it may go to.
   claim match hold_move.offer(@logbook.contents.convoy, @situation.column) {
     :no_hold => @dialog == old @dialog
-    :stuck(held, obstacle) => @dialog == some(:cannot_move(held, obstacle))
+    :stuck(held) => @dialog == some(:cannot_move(held))
     :possible(move) => @dialog == some(:move_hold(move))
   }
 
   match hold_move.offer(@logbook.contents.convoy, @situation.column) {
     :no_hold => {}
-    :stuck(held, obstacle) => @open(:cannot_move(held, obstacle))
+    :stuck(held) => @open(:cannot_move(held))
     :possible(move) => @open(:move_hold(move))
   }
 }
@@ -212,7 +213,7 @@ fn App.answer(self, dialog: Dialog) -> Entry {
 
       move.entry(now)
     }
-    :cannot_move(_, _) => fail Refusal { reason: "There's nothing to confirm." }
+    :cannot_move(_) => fail Refusal { reason: "There's nothing to confirm." }
     :slow => Entry { time: now, event: :slow(@typed_stretch()) }
   }
 }
@@ -249,7 +250,7 @@ spec fn App.still_applies(self, dialog: Dialog) -> Bool {
     :lift_hold(stop) => hold.called_stop(convoy, @situation.column.moment) == some(stop)
     :move_hold(move) => hold_move.offer(convoy, @situation.column) == :possible(move)
       and not move.takes_a_truck_forward(convoy, @situation.column)
-    :cannot_move(_, _) => false
+    :cannot_move(_) => false
     :report(_) | :remove(_) | :add | :slow => true
   }
 }
@@ -272,9 +273,7 @@ fn App.typed_stretch(self) -> Stretch {
 }
 
 fn App.no_longer(self, stop: Stop, role: Str) -> Refusal {
-  Refusal {
-    reason: "{stop.name} is no longer {role}.{wording.blame_estimate([stop], @situation) else ""}",
-  }
+  Refusal { reason: wording.no_longer(stop, role, verdict.choose([stop], @situation.column)) }
 }
 
 fn hold_has_ended(stop: Stop) -> Refusal {

@@ -1,7 +1,7 @@
 // The questions that are asked before anything is added to the log.
 import extra/term_ui as ui
 import ./app { App }
-import ./hold_move { Obstacle }
+import ./hold_move
 import ./keyboard
 import ./route { Stop }
 import ./styles
@@ -59,7 +59,7 @@ pub fn show(edit app: App, now: Moment, rows: Size) {
       "Move the hold from {move.from.name} to {move.to.name}?",
       wording.move(move, move.passed_over(app.route(), app.situation.column)),
     )
-    :cannot_move(held, obstacle) => say_why_not(edit app, held, obstacle)
+    :cannot_move(held) => say_why_not(edit app, held)
     :slow => ask_for_text(
       edit app,
       now,
@@ -95,9 +95,11 @@ fn ask_for_text(edit app: App, now: Moment, title: Str, explanation: Str, list: 
   })
 }
 
-fn say_why_not(edit app: App, held: Stop, obstacle: Obstacle) {
+// The reason is worked out each time, since a report may come in while it's shown.
+fn say_why_not(edit app: App, held: Stop) {
+  choice = hold_move.next_after(held, app.route(), app.situation.column)
   ui.dialog("why not", "The hold can't be moved", width: width, () => {
-    ui.text(wording.obstacle(held, obstacle, app.situation, app.route()))
+    ui.text(wording.why_not_moved(held, choice))
     if ui.is_pressed(:char('n')) { app.close_dialog() }
     footer(edit app, "Esc closes this.")
   })

@@ -7,13 +7,13 @@ import ./route { Route }
 import ./situation { Situation }
 import ./wording
 
-pub data Display { route: Route, now: Situation }
+pub data Display { now: Situation }
 
 pub fn Display.of(route: Route, log: [u8], moment: Moment) -> Display {
   var contents = Contents.new(route)
   contents.catch_up(log)
   expect contents.skipped.is_empty()
-  Display { route, now: Situation.at(contents.convoy, moment) }
+  Display { now: Situation.at(contents.convoy, moment) }
 }
 
 pub fn Display.truck(self, name: Str) -> Placed {
@@ -26,6 +26,6 @@ pub fn Display.pace(self, name: Str) -> Text { wording.pace(@truck(name).fix, @n
 
 // It looks in the sentence about the length and the pace, and in the advice.
 pub fn Display.says(self, text: Str) -> Bool {
-  advice = wording.advice(@now, @route, Zone.new_utc())
+  advice = wording.advice(@now, Zone.new_utc())
   "{wording.length_and_pace(@now)} {advice.join(" ")}".contains(text)
 }

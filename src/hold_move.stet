@@ -3,9 +3,8 @@ import ./column { Column }
 import ./convoy { Convoy }
 import ./entry { Entry }
 import ./hold
-import ./regroup
 import ./route { Route, Stop }
-import ./verdict { Verdict }
+import ./verdict { Choice, Verdict }
 
 // The time that the hold was called tells it from a later one at the same stop.
 pub data Move { from: Stop, called_at: Moment, to: Stop }
@@ -34,28 +33,28 @@ pub fn Move.takes_a_truck_forward(self, convoy: Convoy, column: Column) -> Bool 
   Column.at(moved, column.moment).placed.any(truck => truck.fix.position > shown[truck.name])
 }
 
-// Why a hold stays where it is. `none_will_do` means that each stop further on has been reached, or
-// is too small.
-pub type Obstacle = last_stop | none_will_do
+// Where a hold at that stop would go, or why it can't.
+pub fn next_after(held: Stop, route: Route, column: Column) -> Choice {
+  claim (result is :blocked(:no_stops)) == route.stops.all(stop => stop.at <= held.at)
 
-pub type Offer = no_hold | stuck(Stop, Obstacle) | possible(Move)
+  verdict.choose(route.stops.filter(stop => stop.at > held.at), column)
+}
+
+pub type Offer = no_hold | stuck(Stop) | possible(Move)
 
 // What can be done with the hold that stands at the column's moment, even if it's void.
 pub fn offer(convoy: Convoy, column: Column) -> Offer {
   // **Moves.** A hold can be moved whenever a stop further on will do, and to the nearest of them.
   claim (result is :no_hold) == (hold.called_stop(convoy, column.moment) is none)
   claim if result is :possible(move) { is_right(move, convoy, column) }
-  claim if result is :stuck(held, obstacle) {
+  claim if result is :stuck(held) {
     hold.called_stop(convoy, column.moment) == some(held)
-      and convoy.route.stops.all(stop => stop.at <= held.at or not regroup.will_do(stop, column))
-      and (obstacle is :last_stop) == convoy.route.stops.all(stop => stop.at <= held.at)
+      and convoy.route.stops.all(stop => stop.at <= held.at or not verdict.will_do(stop, column))
   }
 
   order = convoy.holds.latest(column.moment) else return :no_hold
   from = convoy.route.stops[order.value else return :no_hold]
-  further = convoy.route.stops.filter(stop => stop.at > from.at)
-  if further.is_empty() { return :stuck(from, :last_stop) }
-  to = regroup.nearest_that_will_do(further, column) else return :stuck(from, :none_will_do)
+  :nearest(to) = next_after(from, convoy.route, column) else return :stuck(from)
   :possible(Move { from, called_at: order.time, to })
 }
 
@@ -66,9 +65,9 @@ spec fn is_right(move: Move, convoy: Convoy, column: Column) -> Bool {
     and convoy.holds.latest(column.moment)?.time == some(move.called_at)
     and convoy.route.stops.has(move.to)
     and move.to.at > move.from.at
-    and regroup.will_do(move.to, column)
+    and verdict.will_do(move.to, column)
     and every stop in convoy.route.stops {
-      if move.from.at < stop.at < move.to.at { not regroup.will_do(stop, column) }
+      if move.from.at < stop.at < move.to.at { not verdict.will_do(stop, column) }
     }
 }
 

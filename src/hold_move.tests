@@ -6,9 +6,10 @@ import ./scenes { Minute, Scene, SlowLines }
 // for 9.
 fn offered(lines: [Text], now: Int = 5) -> Text {
   convoy = convoy_after(lines)
-  match offer(convoy, Column.at(convoy, minute(now))) {
+  column = Column.at(convoy, minute(now))
+  match offer(convoy, column) {
     :no_hold => "no hold"
-    :stuck(held, obstacle) => "{held.name}: {obstacle.name}"
+    :stuck(held) => "{held.name}: {next_after(held, convoy.route, column)}"
     :possible(move) => "{move.from.name} to {move.to.name}"
   }
 }
@@ -24,7 +25,7 @@ test "there's nothing to move before a hold is called, or once it's lifted" {
 }
 
 test "a hold at the last stop stays there" {
-  expect offered(["0 Alpha 10 km", "0 hold at 60 km"]) == "Bridge: last_stop"
+  expect offered(["0 Alpha 10 km", "0 hold at 60 km"]) == "Bridge: blocked(no_stops)"
 }
 
 test "a stop without room for every truck is passed over, even for those never heard" {
@@ -43,9 +44,9 @@ test "a leader that waits at the hold hasn't reached the next stop, however long
 }
 
 test "a hold stays if no stop further on will do" {
-  expect offered(["0 hold at 30 km", "5 Alpha 60 km"]) == "Farm: none_will_do"
+  expect offered(["0 hold at 30 km", "5 Alpha 60 km"]) == "Farm: blocked(all_reached)"
   crowd = List.filled_by(7, number => "0 T{number} added")
-  expect offered(crowd + ["0 hold at 30 km"]) == "Farm: none_will_do"
+  expect offered(crowd + ["0 hold at 30 km"]) == "Farm: blocked(no_room)"
 }
 
 // A scene's entries are on whole minutes, so only then can a hold have just come into force.

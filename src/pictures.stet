@@ -44,9 +44,9 @@ pub fn draw_route(edit frame: Frame, now: Situation, route: Route) {
 
   chosen = now.advice.stop()
   var verdicts = judge(route.stops, now.column)
-  for verdict in verdicts {
-    mark = if verdict.has_room { "◇" } else { "×" }
-    frame.put(scale.column(verdict.stop.at), 0, mark, stop_style(verdict, chosen))
+  for judged in verdicts {
+    mark = if judged.has_room { "◇" } else { "×" }
+    frame.put(scale.column(judged.stop.at), 0, mark, stop_style(judged, chosen))
   }
 
   var index = 0
@@ -60,24 +60,24 @@ pub fn draw_route(edit frame: Frame, now: Situation, route: Route) {
 
   // Where names would overlap, the chosen stop comes first, and then others that would do.
   var taken = List<(Int, Int)>()
-  verdicts.sort_by(verdict => {
-    (some(verdict.stop) != chosen, not verdict.will_do(), verdict.reached is not :not_yet)
+  verdicts.sort_by(judged => {
+    (some(judged.stop) != chosen, not judged.will_do(), judged.reached is not :not_yet)
   })
 
-  for verdict in verdicts {
-    stop = verdict.stop
+  for judged in verdicts {
+    stop = judged.stop
     label = "{stop.name} ({stop.room})"
     width = tui.display_width(label)
     start = max(min(scale.column(stop.at) - width / 2, frame.columns - width), 0)
     if taken.any(((from, to)) => start <= to and from <= start + width) { continue }
     taken.push((start, start + width))
-    frame.put(start, 1, label, stop_style(verdict, chosen))
+    frame.put(start, 1, label, stop_style(judged, chosen))
   }
 }
 
-fn stop_style(verdict: Verdict, chosen: Stop?) -> Style {
-  if some(verdict.stop) == chosen { return styles.chosen }
-  if verdict.will_do() { styles.plain } else { styles.faint }
+fn stop_style(judged: Verdict, chosen: Stop?) -> Style {
+  if some(judged.stop) == chosen { return styles.chosen }
+  if judged.will_do() { styles.plain } else { styles.faint }
 }
 
 pub fn draw_column(edit frame: Frame, now: Situation, range: Metres) {

@@ -1,49 +1,9 @@
-// Where the front should wait, and for how long.
+// How long the front will wait at a stop, and for whom.
 import ./column { Column, Placed }
 import ./driving
 import ./road { Road }
-import ./route { Stop }
 import ./track
 import ./units { Metres }
-import ./verdict
-
-// The nearest stop that will do, since that's where the convoy is whole again soonest.
-pub fn recommend(stops: [Stop], column: Column) -> Stop? {
-  claim (result is none)
-    == (column.placed.is_empty() or not stops.any(stop => will_do(stop, column)))
-
-  claim if result is some(chosen) {
-    stops.has(chosen) and will_do(chosen, column) and every stop in stops {
-      if will_do(stop, column) { chosen.at <= stop.at }
-    }
-  }
-
-  if column.placed.is_empty() { none } else { nearest_that_will_do(stops, column) }
-}
-
-pub fn nearest_that_will_do(stops: [Stop], column: Column) -> Stop? {
-  verdict.judge(stops, column).filter(each => each.will_do()).min_by(each => each.stop.at)?.stop
-}
-
-// **Regrouping.** No truck has to turn back for the place, and none is left out on the road.
-pub spec fn will_do(stop: Stop, column: Column) -> Bool {
-  column.placed.all(truck => truck.fix.position < stop.at)
-    and stop.room >= column.placed.size + column.unheard.size
-}
-
-// The stops that would do, if it weren't for an estimate.
-pub fn ruled_out_by_estimate(stops: [Stop], column: Column) -> List<Stop> {
-  claim every stop in stops {
-    result.has(stop)
-      == (not will_do(stop, column)
-        and stop.room >= column.placed.size + column.unheard.size
-        and column.placed.all(truck => truck.fix.last_report.value < stop.at))
-  }
-
-  verdict.judge(stops, column)
-    .filter(each => each.has_room and each.reached is :by_estimate)
-    .map(each => each.stop)
-}
 
 pub data Wait {
   leader_due_in: Duration,

@@ -1,34 +1,10 @@
-// The sample route has Ford at 20 km with room for 2, Farm at 30 for 3, and Bridge at 60 for 9.
-import ./samples { convoy_after, minute, sample_route }
+// The sample route has Farm at 30 km.
+import ./samples { convoy_after, minute }
 
 fn column_after(lines: [Text], now: Int) -> Column { Column.at(convoy_after(lines), minute(now)) }
 
-fn place_after(lines: [Text], now: Int) -> Text {
-  recommend(sample_route().stops, column_after(lines, now))?.name else "nowhere"
-}
-
 fn wait_at_farm(lines: [Text], now: Int) -> Wait {
   wait_at(30_000, column_after(lines, now), Road.new(30_000))
-}
-
-test "a stop without room for every truck is passed over, even if some have never reported" {
-  expect place_after(["0 Alpha 5 km"], 0) == "Farm"
-  expect place_after(["0 Alpha 5 km", "0 Delta added"], 0) == "Bridge"
-}
-
-test "a silent truck needs room until it's removed" {
-  lines: List<Text> = ["0 Bravo 1 km", "5 Bravo 1 km", "90 Alpha 5 km", "91 Bravo removed"]
-  expect place_after(lines, 90) == "Farm" and place_after(lines, 91) == "Ford"
-}
-
-test "a stop that the leader has reached, or is estimated to have, isn't ahead" {
-  expect place_after(["0 Alpha 29.999 km"], 0) == "Farm"
-  expect place_after(["0 Alpha 30 km"], 0) == "Bridge"
-  expect place_after(["0 Alpha 29 km"], 3) == "Bridge"
-}
-
-test "there's no advice after the last stop, or before the first report" {
-  expect place_after(["0 Alpha 60 km"], 0) == "nowhere" and place_after([], 0) == "nowhere"
 }
 
 test "the front waits for the truck that's due last, which needn't be the rearmost" {

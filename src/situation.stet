@@ -6,13 +6,14 @@ import ./radio { Link }
 import ./regroup { Wait }
 import ./road { Road }
 import ./route { Stop }
+import ./verdict { Obstacle }
 
-pub type Advice = no_reports | no_place | regroup(Stop, Wait) | holding(Stop, Wait)
+pub type Advice = no_reports | no_place(Obstacle) | regroup(Stop, Wait) | holding(Stop, Wait)
 
 pub fn Advice.stop(self) -> Stop? {
   match self {
     :regroup(stop, _) | :holding(stop, _) => stop
-    :no_reports | :no_place => none
+    :no_reports | :no_place(_) => none
   }
 }
 
@@ -57,7 +58,7 @@ pub fn Situation.at(convoy: Convoy, moment: Moment) -> Situation {
 
   claim if result.advice is :regroup(chosen, _) {
     every stop in convoy.route.stops {
-      if regroup.will_do(stop, result.column) { chosen.at <= stop.at }
+      if verdict.will_do(stop, result.column) { chosen.at <= stop.at }
     }
   }
 
@@ -78,8 +79,9 @@ pub fn Situation.at(convoy: Convoy, moment: Moment) -> Situation {
       and hold.called_stop(convoy, moment) is some(stop)
       and not hold.is_void(stop, convoy, moment))
 
-  claim if result.advice is :no_place {
-    not convoy.route.stops.any(stop => regroup.will_do(stop, result.column))
+  claim if result.advice is :no_place(obstacle) {
+    not convoy.route.stops.any(stop => verdict.will_do(stop, result.column))
+      and verdict.choose(convoy.route.stops, result.column) == :blocked(obstacle)
   }
 
   claim result.removed == convoy.removed(moment)
@@ -104,8 +106,10 @@ fn advise(convoy: Convoy, column: Column, road: Road) -> Advice {
     return :holding(held, regroup.wait_at(held.at, column, road))
   }
 
-  stop = regroup.recommend(convoy.route.stops, column) else return :no_place
-  :regroup(stop, regroup.wait_at(stop.at, column, road))
+  match verdict.choose(convoy.route.stops, column) {
+    :nearest(stop) => :regroup(stop, regroup.wait_at(stop.at, column, road))
+    :blocked(obstacle) => :no_place(obstacle)
+  }
 }
 
 // The convoy is only `together` when every truck is heard. With one group and a truck that isn't,

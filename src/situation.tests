@@ -337,7 +337,7 @@ fn expect_agreement(steps: List<Step>, at: Int, slow: [SlowLine] = []) {
 
   match hold_move.offer(convoy, now.column) {
     :no_hold => expect model.hold_called(at) is none
-    :stuck(_, _) => expect model.hold_called(at) is not none and model.move() is none
+    :stuck(_) => expect model.hold_called(at) is not none and model.move() is none
     :possible(move) => expect model.move() == some((Int(move.from.at), Int(move.to.at)))
   }
 }

@@ -38,3 +38,56 @@ spec fn is_right(verdict: Verdict, column: Column) -> Bool {
     })
     and has_room == (stop.room >= column.placed.size + column.unheard.size)
 }
+
+// Why none of some stops will do.
+pub type Obstacle =
+  | no_stops
+  | only_estimate(List<Stop>)  // These would do, if it weren't for an estimate.
+  | all_reached                // Reports show it.
+  | no_room                    // Each that no report has reached is too small.
+
+pub type Choice = nearest(Stop) | blocked(Obstacle)
+
+// The nearest stop that will do, since that's where the convoy is whole again soonest.
+pub fn choose(stops: [Stop], column: Column) -> Choice {
+  claim (result is :blocked(_)) == not stops.any(stop => will_do(stop, column))
+  claim if result is :nearest(chosen) {
+    stops.has(chosen) and will_do(chosen, column) and every stop in stops {
+      if will_do(stop, column) { chosen.at <= stop.at }
+    }
+  }
+
+  claim if result is :blocked(obstacle) { is_true_obstacle(obstacle, stops, column) }
+
+  if stops.is_empty() { return :blocked(:no_stops) }
+  verdicts = judge(stops, column)
+  if verdicts.filter(each => each.will_do()).min_by(each => each.stop.at) is some(best) {
+    return :nearest(best.stop)
+  }
+
+  doubtful = verdicts.filter(each => each.has_room and each.reached is :by_estimate)
+  if not doubtful.is_empty() {
+    return :blocked(:only_estimate(doubtful.map(each => each.stop)))
+  }
+
+  :blocked(if verdicts.all(each => each.reached is :by_report) { :all_reached } else { :no_room })
+}
+
+// **Regrouping.** No truck has to turn back for the place, and none is left out on the road.
+pub spec fn will_do(stop: Stop, column: Column) -> Bool {
+  column.placed.all(truck => truck.fix.position < stop.at)
+    and stop.room >= column.placed.size + column.unheard.size
+}
+
+// An estimate is blamed for just the stops that it alone rules out.
+spec fn is_true_obstacle(obstacle: Obstacle, stops: [Stop], column: Column) -> Bool {
+  (obstacle is :no_stops) == stops.is_empty()
+    and (obstacle is :no_stops | :all_reached)
+      == stops.all(stop => column.placed.any(truck => truck.fix.last_report.value >= stop.at))
+    and every stop in stops {
+      (obstacle is :only_estimate(blamed) and blamed.has(stop))
+        == (not will_do(stop, column)
+          and stop.room >= column.placed.size + column.unheard.size
+          and column.placed.all(truck => truck.fix.last_report.value < stop.at))
+    }
+}

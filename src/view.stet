@@ -145,7 +145,7 @@ fn route_and_column(app: App) {
 
 fn advice(app: App) {
   ui.column(
-    () => for index, line in wording.advice(app.situation, app.route(), app.local) {
+    () => for index, line in wording.advice(app.situation, app.local) {
       ui.text(line, style: if index == 0 { styles.chosen } else { styles.plain })
     }
   )

@@ -236,12 +236,12 @@ test "the screen says which stops are reached by a report, and which only by an 
     shown = now.column.placed[0].fix.position
     might_do =
       planned.stops.filter(stop => stop.at > reported and stop.room >= now.column.head_count())
-    expect desk.shows("estimated") == (now.advice is :no_place and not might_do.is_empty())
+    expect desk.shows("estimated") == (now.advice is :no_place(_) and not might_do.is_empty())
     if desk.shows("no more stops") { expect reported >= 60_000 }
 
     desk.press("m")
     said = desk.explanation()
-    if desk.app.dialog is some(:cannot_move(held, _)) {
+    if desk.app.dialog is some(:cannot_move(held)) {
       expect said.contains("estimated") == might_do.any(stop => stop.at > held.at)
     }
 

@@ -1,14 +1,14 @@
 // The situation in words. Every figure that rests on an estimate begins with ~.
 import zone { Zone }
-import ./column { Placed }
-import ./hold_move { Move, Obstacle }
+import ./column { Column, Placed }
+import ./hold_move { Move }
 import ./regroup { Wait }
 import ./road { Road }
-import ./route { Route, Stop }
+import ./route { Stop }
 import ./situation { Situation }
 import ./track { Fix }
 import ./units { Metres }
-import ./verdict { Verdict }
+import ./verdict { Choice, Obstacle, Verdict }
 
 // To the nearest 100 m.
 pub fn km(distance: Metres) -> Text { tenths((distance + 50) / 100) }
@@ -96,10 +96,10 @@ pub fn length_and_pace(now: Situation) -> Text {
 }
 
 // The first line is a headline.
-pub fn advice(now: Situation, route: Route, local: Zone) -> List<Text> {
+pub fn advice(now: Situation, local: Zone) -> List<Text> {
   match now.advice {
     :no_reports => ["Waiting for the first report."]
-    :no_place => [nowhere(now, route)]
+    :no_place(obstacle) => [nowhere(obstacle, now.column)]
     :regroup(stop, wait) => {
       verb = if now.cohesion() is :split(_) { "Regroup at" } else { "If needed, regroup at" }
       ["{verb} {place(stop)}.", journey(now, wait, local)] + doubts(wait)
@@ -134,35 +134,30 @@ fn estimated_to_have_reached(stops: [Stop]) -> Text {
   "The leader is estimated to have reached {stop_names(stops)}."
 }
 
-// A sentence to add when none of these stops will do, if only an estimate rules any of them out.
-pub fn blame_estimate(stops: [Stop], now: Situation) -> Text? {
-  doubtful = regroup.ruled_out_by_estimate(stops, now.column)
-  if doubtful.is_empty() { none } else { " {estimated_to_have_reached(doubtful)}" }
-}
-
-pub fn obstacle(held: Stop, obstacle: Obstacle, now: Situation, route: Route) -> Text {
-  if obstacle is :last_stop { return "There's no stop further on than {held.name}." }
-  further = route.stops.filter(stop => stop.at > held.at)
-
-  // A report may have proved an estimate wrong since m was pressed.
-  if regroup.nearest_that_will_do(further, now.column) is some(stop) {
-    return "{stop.name} will do after all. Close this, and press m again."
-  }
-
-  match blame_estimate(further, now) {
-    some(reason) => "No stop further on than {held.name} will do.{reason}"
-    none =>
+// `choice` is among the stops beyond the hold. One may have come to do since m was pressed.
+pub fn why_not_moved(held: Stop, choice: Choice) -> Text {
+  match choice {
+    :nearest(stop) => "{stop.name} will do after all. Close this, and press m again."
+    :blocked(:no_stops) => "There's no stop further on than {held.name}."
+    :blocked(:only_estimate(stops)) =>
+      "No stop further on than {held.name} will do. {estimated_to_have_reached(stops)}"
+    :blocked(:all_reached | :no_room) =>
       "No stop further on than {held.name} is ahead of the leader and has room for every truck."
   }
 }
 
-fn nowhere(now: Situation, route: Route) -> Text {
-  if blame_estimate(route.stops, now) is some(reason) {
-    "No stop will do.{reason}"
-  } else if verdict.judge(route.stops, now.column).all(each => each.reached is :by_report) {
-    "There are no more stops ahead of {now.column.placed[0].name}."
-  } else {
-    "No stop ahead has room for {now.column.head_count().with_noun("truck", "trucks")}."
+// Why y is refused for the stop that a question named. `choice` is from that stop alone.
+pub fn no_longer(stop: Stop, role: Str, choice: Choice) -> Text {
+  refusal = "{stop.name} is no longer {role}."
+  :blocked(:only_estimate(stops)) = choice else return refusal
+  "{refusal} {estimated_to_have_reached(stops)}"
+}
+
+fn nowhere(obstacle: Obstacle, column: Column) -> Text {
+  match obstacle {
+    :only_estimate(stops) => "No stop will do. {estimated_to_have_reached(stops)}"
+    :no_stops | :all_reached => "There are no more stops ahead of {column.placed[0].name}."
+    :no_room => "No stop ahead has room for {column.head_count().with_noun("truck", "trucks")}."
   }
 }
 

@@ -1,5 +1,5 @@
 import time
-import ./samples { convoy_after, minute, sample_route }
+import ./samples { convoy_after, minute }
 
 const moving: List<Text> = ["0 Alpha 16 km", "0 Bravo 14 km", "0 Charlie 7 km"]
 
@@ -8,7 +8,7 @@ fn situation_after(lines: [Text], now: Int) -> Situation {
 }
 
 fn advice_after(lines: [Text], now: Int) -> List<Text> {
-  advice(situation_after(lines, now), sample_route(), Zone.new_utc())
+  advice(situation_after(lines, now), Zone.new_utc())
 }
 
 test span {
@@ -43,7 +43,7 @@ test "a wait that ends on another day says which, by the local calendar" {
   // In this zone, it's 23:30 on Sunday.
   west = zone.parse_posix("PST8") else panic("that's a zone")
   now = situation_after(["-30 Alpha 20 km", "-30 Bravo 15 km"], -30)
-  expect advice(now, sample_route(), west)[1].ends_with("until ~00:00 on Mon 1 Mar.")
+  expect advice(now, west)[1].ends_with("until ~00:00 on Mon 1 Mar.")
 }
 
 type MinuteOfDay = Int where 0 <= it < 24 * 60
@@ -63,8 +63,8 @@ test "a wait's end is read as the minute that the last truck is due, however far
     start,
   )
 
-  (_, some(end)) = advice(now, sample_route(), Zone.new_utc())[1].cut_text("until ~")
-    else panic("the front has to wait")
+  (_, some(end)) =
+    advice(now, Zone.new_utc())[1].cut_text("until ~") else panic("the front has to wait")
   day = match end.words().list() {
     [_, "on", _, number, "Mar."] => number.to_int() else panic("it's a day of the month")
     else => Int(time.date(minute(start)).day)

@@ -14,8 +14,9 @@ import ./typed_report
 import ./verdict
 import ./wording
 
-// A question that's open. It names its truck, since the table may change underneath it.
-pub type Dialog =
+// A question's answer is an entry in the log. It names its truck, since the table may change
+// underneath it.
+pub type Question =
   | report(Text)
   | withdraw(Text, Report)
   | remove(Text)
@@ -23,8 +24,10 @@ pub type Dialog =
   | hold(Stop)
   | lift_hold(Stop)
   | move_hold(Move)
-  | cannot_move(Stop)  // This one only explains, and takes no answer.
   | slow
+
+// `cannot_move` explains why the hold at that stop stays there, and takes no answer.
+pub type Dialog = question(Question) | cannot_move(Stop)
 
 type Refusal { reason: Text }
 
@@ -41,7 +44,7 @@ pub type App {
   pub readonly dialog: Dialog? = none,
   pub shows_legend: Bool = false,
   pub typed: Text = "",
-  // Why the dialog's last answer wasn't accepted.
+  // Why the question's last answer wasn't accepted.
   pub readonly refusal: Text = "",
 }
 
@@ -89,28 +92,32 @@ fn App.open(edit self, take dialog: Dialog, typed: Str = "") {
   (@dialog, @typed, @refusal) = (some(dialog), Text(typed), "")
 }
 
+fn App.ask(edit self, take question: Question, typed: Str = "") {
+  @open(:question(question), typed)
+}
+
 pub fn App.close_dialog(edit self) { @dialog = none }
 
 pub fn App.ask_for_report(edit self, typed: Str) {
-  if @selected_name() is some(name) { @open(:report(name), typed) }
+  if @selected_name() is some(name) { @ask(:report(name), typed) }
 }
 
 pub fn App.ask_to_withdraw(edit self) {
   truck = @situation.column.placed.get(@selected_row()) else return
-  @open(:withdraw(truck.name, truck.fix.last_report))
+  @ask(:withdraw(truck.name, truck.fix.last_report))
 }
 
 pub fn App.ask_to_remove(edit self) {
-  if @selected_name() is some(name) { @open(:remove(name)) }
+  if @selected_name() is some(name) { @ask(:remove(name)) }
 }
 
-pub fn App.ask_to_add(edit self) { @open(:add) }
+pub fn App.ask_to_add(edit self) { @ask(:add) }
 
-pub fn App.ask_about_slow_road(edit self) { @open(:slow) }
+pub fn App.ask_about_slow_road(edit self) { @ask(:slow) }
 
 pub fn App.ask_about_hold(edit self) {
-  if @situation.hold is some(called) { return @open(:lift_hold(called.stop)) }
-  if @situation.advice is :regroup(stop, _) { @open(:hold(stop)) }
+  if @situation.hold is some(called) { return @ask(:lift_hold(called.stop)) }
+  if @situation.advice is :regroup(stop, _) { @ask(:hold(stop)) }
 }
 
 pub fn App.ask_to_move_hold(edit self) {
@@ -118,17 +125,17 @@ pub fn App.ask_to_move_hold(edit self) {
   claim match hold_move.offer(@logbook.contents.convoy, @situation.column) {
     :no_hold => @dialog == old @dialog
     :stuck(held) => @dialog == some(:cannot_move(held))
-    :possible(move) => @dialog == some(:move_hold(move))
+    :possible(move) => @dialog == some(:question(:move_hold(move)))
   }
 
   match hold_move.offer(@logbook.contents.convoy, @situation.column) {
     :no_hold => {}
     :stuck(held) => @open(:cannot_move(held))
-    :possible(move) => @open(:move_hold(move))
+    :possible(move) => @ask(:move_hold(move))
   }
 }
 
-// The dialog only closes once its answer is in the log. While that's locked, `is_cancelled` says
+// A question only closes once its answer is in the log. While that's locked, `is_cancelled` says
 // whether the coordinator has given up.
 pub fn App.confirm(edit self, now: Moment, is_cancelled: fn() -> Bool) {
   // **Saving.** It closes just when the entry has been saved, and that's the answer's entry.
@@ -141,9 +148,9 @@ pub fn App.confirm(edit self, now: Moment, is_cancelled: fn() -> Bool) {
   }
 
   // A question that stays open says why.
-  claim @dialog is none or not @refusal.is_empty()
+  claim if @dialog is some(:question(_)) { not @refusal.is_empty() }
 
-  dialog = @dialog else return
+  some(:question(question)) = copy @dialog else return
   @update(now)
 
   // Adding to a log that has vanished would begin a new one, and forget the journey so far.
@@ -152,7 +159,7 @@ pub fn App.confirm(edit self, now: Moment, is_cancelled: fn() -> Bool) {
     return
   }
 
-  answer = @answer(dialog) catch refusal {
+  answer = @answer(question) catch refusal {
     @refusal = refusal.reason
     return
   }
@@ -166,16 +173,16 @@ pub fn App.confirm(edit self, now: Moment, is_cancelled: fn() -> Bool) {
   @update(now)
 }
 
-fn App.answer(self, dialog: Dialog) -> Entry {
+fn App.answer(self, question: Question) -> Entry {
   // **Questions.** The entry does what the question said, to the convoy as it now is.
-  claim if succeeds { @is_what_was_asked(result, dialog) }
+  claim if succeeds { @is_what_was_asked(result, question) }
 
   // A question that takes y is only refused if what it names has gone, or a truck would leap.
-  claim if dialog is not :report(_) | :add | :slow { fails == not @still_applies(dialog) }
+  claim if question is not :report(_) | :add | :slow { fails == not @still_applies(question) }
 
   // The convoy has driven on while the question was open, and others may have added to the log.
   (convoy, now) = (@logbook.contents.convoy, @situation.column.moment)
-  match dialog {
+  match question {
     :report(name) => {
       report = typed_report.parse(@typed, @route().length, now, @local) catch mistake {
         fail Refusal { reason: mistake.message }
@@ -213,26 +220,25 @@ fn App.answer(self, dialog: Dialog) -> Entry {
 
       move.entry(now)
     }
-    :cannot_move(_) => fail Refusal { reason: "There's nothing to confirm." }
     :slow => Entry { time: now, event: :slow(@typed_stretch()) }
   }
 }
 
-spec fn App.is_what_was_asked(self, entry: Entry, dialog: Dialog) -> Bool {
+spec fn App.is_what_was_asked(self, entry: Entry, question: Question) -> Bool {
   is_now = entry.time == @situation.column.moment
-  @still_applies(dialog) and match entry.event {
-    :truck(name, :report(_)) => dialog == :report(name)
+  @still_applies(question) and match entry.event {
+    :truck(name, :report(_)) => question == :report(name)
     :truck(name, :withdrawn) =>
-      dialog is :withdraw(asked, report) and asked == name and report.time == entry.time
-    :truck(name, :removed) => dialog == :remove(name) and is_now
-    :truck(_, :added) => dialog is :add and is_now
-    :hold(place) => is_now and match dialog {
+      question is :withdraw(asked, report) and asked == name and report.time == entry.time
+    :truck(name, :removed) => question == :remove(name) and is_now
+    :truck(_, :added) => question is :add and is_now
+    :hold(place) => is_now and match question {
       :hold(stop) => stop.at == place
       :move_hold(move) => move.to.at == place and place > move.from.at
       else => false
     }
-    :hold_lifted => dialog is :lift_hold(_) and is_now
-    :slow(given) => dialog is :slow
+    :hold_lifted => question is :lift_hold(_) and is_now
+    :slow(given) => question is :slow
       and is_now
       and given.to <= @route().length
       and given.speed <= @route().planned_speed
@@ -241,16 +247,15 @@ spec fn App.is_what_was_asked(self, entry: Entry, dialog: Dialog) -> Bool {
 
 // The report, the advice or the hold that the question names is still the one that stands. A move
 // also has to leave every truck where it is, or further back.
-spec fn App.still_applies(self, dialog: Dialog) -> Bool {
+spec fn App.still_applies(self, question: Question) -> Bool {
   convoy = @logbook.contents.convoy
-  match dialog {
+  match question {
     :withdraw(name, report) =>
       convoy.trucks.get(unicode.name_key(name)) is some(truck) and truck.reports.items.has(report)
     :hold(stop) => @situation.advice.stop() == some(stop)
     :lift_hold(stop) => hold.called_stop(convoy, @situation.column.moment) == some(stop)
     :move_hold(move) => hold_move.offer(convoy, @situation.column) == :possible(move)
       and not move.takes_a_truck_forward(convoy, @situation.column)
-    :cannot_move(_) => false
     :report(_) | :remove(_) | :add | :slow => true
   }
 }

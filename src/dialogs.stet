@@ -1,6 +1,6 @@
 // The questions that are asked before anything is added to the log.
 import extra/term_ui as ui
-import ./app { App }
+import ./app { App, Question }
 import ./hold_move
 import ./keyboard
 import ./route { Stop }
@@ -17,6 +17,13 @@ const rows_around_list = 9
 pub fn show(edit app: App, now: Moment, rows: Size) {
   dialog = app.dialog else return
   match dialog {
+    :question(question) => ask(edit app, question, now, rows)
+    :cannot_move(held) => say_why_not(edit app, held)
+  }
+}
+
+fn ask(edit app: App, question: Question, now: Moment, rows: Size) {
+  match question {
     :report(name) => ask_for_text(
       edit app,
       now,
@@ -59,7 +66,6 @@ pub fn show(edit app: App, now: Moment, rows: Size) {
       "Move the hold from {move.from.name} to {move.to.name}?",
       wording.move(move, move.passed_over(app.route(), app.situation.column)),
     )
-    :cannot_move(held) => say_why_not(edit app, held)
     :slow => ask_for_text(
       edit app,
       now,

@@ -74,7 +74,7 @@ test "whatever is pressed, a restart shows the same, and only y removes a truck"
   var desk = Desk.open(sample_route(), split, 6)
   for choice in choices {
     before = desk.app.row_names()
-    was_asking = desk.app.dialog is some(:remove(_))
+    was_asking = desk.app.dialog is some(:question(:remove(_)))
     events = desk.session.active_events()
     event = events[choice % events.size]
     desk.session.send_event(event)

@@ -247,7 +247,7 @@ test "the screen says which stops are reached by a report, and which only by an 
 
     for stop in planned.stops {
       is_passed_over =
-        desk.app.dialog is some(:move_hold(move)) and move.from.at < stop.at < move.to.at
+        desk.app.dialog is some(:question(:move_hold(move))) and move.from.at < stop.at < move.to.at
       expect named_after("has reached", said).contains(stop.name)
         == (is_passed_over and stop.at <= reported)
       is_estimated = named_after("is estimated to have reached", said).contains(stop.name)

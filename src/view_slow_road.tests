@@ -53,7 +53,9 @@ test "a wrong stretch is refused with a reason, and adds nothing to the log" {
   (typed, reason) = each(wrong_stretches)
   var desk = Desk.open(sample_route(), [], 0)
   desk.press("s{typed}\r")
-  expect desk.shows(reason) and desk.app.dialog == some(:slow) and io.read_text("log") == ""
+  expect desk.shows(reason)
+    and desk.app.dialog == some(:question(:slow))
+    and io.read_text("log") == ""
 }
 
 fn potholes(count: Int) -> List<Text> {

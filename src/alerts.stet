@@ -4,8 +4,8 @@ import ./app { App }
 import ./convoy { Convoy }
 import ./hold { Hold }
 import ./logbook { Contents }
+import ./report
 import ./situation { Situation }
-import ./track
 import ./wording
 
 // No supply truck is this fast, so such a pace comes from a wrong report.
@@ -63,7 +63,7 @@ fn silent_leader(now: Situation) -> Text? {
 fn unlikely_pace(convoy: Convoy, now: Situation) -> Text? {
   for truck in now.column.placed {
     reports = convoy.trucks[unicode.name_key(truck.name)].reports
-    if track.speed_over(unlikely_speed, truck.fix.last_report, reports) is some(speed) {
+    if report.speed_over(unlikely_speed, truck.fix.last_report, reports) is some(speed) {
       return "{truck.name}'s reports mean {wording.km_per_hour(speed)}. Is one of them wrong?"
     }
   }

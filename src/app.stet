@@ -6,10 +6,10 @@ import ./hold { Hold }
 import ./hold_move { Move }
 import ./logbook { Logbook }
 import ./replay { Replay }
+import ./report { Report }
 import ./route { Route, Stop }
 import ./situation { Situation }
 import ./stretch { Stretch }
-import ./track { Report }
 import ./typed_report
 import ./verdict
 import ./wording

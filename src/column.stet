@@ -1,11 +1,12 @@
 // The convoy at one moment: its order, its length and the truck that sets its pace.
 import unicode
 import ./convoy { Convoy, Truck }
-import ./driving { Share }
+import ./driving { Pace, Share }
 import ./hold
+import ./report { Report }
 import ./route { Route }
 import ./timeline { Timeline }
-import ./track { Fix, KnownPaces, Limits, Pace, Report }
+import ./track { Fix, KnownPaces, Limits }
 import ./units { Metres }
 
 // A truck that has reported, and so has a place in the column.

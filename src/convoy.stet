@@ -1,11 +1,12 @@
 // All that's known about the convoy: the route, and everything that the log has said.
 import unicode
 import ./entry { BadEntry, Entry, News }
+import ./report { Report }
 import ./road { Road }
 import ./route { Route }
 import ./stretch { Stretch }
 import ./timeline { Dated, Timeline }
-import ./track { Holds, Report }
+import ./track { Holds }
 import ./units { Metres }
 
 pub type Truck {

@@ -1,15 +1,35 @@
-// How a truck's pace carries over from one piece of road to another.
+// A truck's pace, and how that carries over from one piece of road to another.
 part driving_lemmas
 
+import ./report { Report }
 import ./road { Road }
-import ./track { Pace, Report }
-import ./units { Metres, MovingSpeed }
+import ./units { Metres, MovingSpeed, Speed }
 
 const micros_an_hour = 3_600_000_000
 
 // The planned time between two reports, divided by the time that it took. It's kept as the speed
 // that it means on good road, in metres an hour, so with no slow road it's just the measured pace.
 pub type Share = Int where it >= 0
+
+// A pace is `assumed` until the truck has reports that are far enough apart to measure it, with no
+// halt among them.
+pub type Pace = assumed | stopped | moving(MovingSpeed, Share)
+
+pub fn Pace.measured(self) -> Speed? {
+  match self {
+    :assumed => none
+    :stopped => 0
+    :moving(speed, _) => speed
+  }
+}
+
+pub fn Pace.share(self) -> Share? {
+  match self {
+    :assumed => none
+    :stopped => 0
+    :moving(_, share) => share
+  }
+}
 
 pub fn share(from: Report, to: Report, road: Road) -> Share {
   require from.value < to.value and (to.time - from.time).ms() > 0

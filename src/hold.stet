@@ -1,9 +1,11 @@
 // A hold is the coordinator's order that the front wait at a stop. It keeps that stop on the screen
 // once the leader has reached it, and stops the estimates from driving past.
 import ./convoy { Convoy, Truck }
+import ./driving { Pace }
+import ./report { Report }
 import ./route { Stop }
 import ./timeline { Timeline }
-import ./track { Limits, Pace, Release, Report }
+import ./track { Limits, Release }
 import ./units { Metres }
 
 // A hold is void if the head count outgrows the stop, or a truck reports from beyond it.

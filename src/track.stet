@@ -1,39 +1,14 @@
 // Turns one truck's scattered reports into its position at any moment.
-import ./driving { Share }
+import ./driving { Pace }
+import ./report { Report, average_speed, baseline, speed_up_to }
 import ./road { Road }
 import ./route { Route }
 import ./timeline { Dated, Timeline }
-import ./units { Metres, MovingSpeed, Speed }
-
-pub type Report = Dated<Metres>
+import ./units { Metres, MovingSpeed }
 
 // The stop that the front is told to wait at, as an index into the route's, or none once it's let
 // go.
 pub type Holds = Timeline<Size?>
-
-// Distances are often reported to the nearest 100 m, so a pace over less time would be mostly
-// noise.
-const pace_baseline = 3m
-
-// A pace is `assumed` until the truck has reports that are far enough apart to measure it, with no
-// halt among them.
-pub type Pace = assumed | stopped | moving(MovingSpeed, Share)
-
-pub fn Pace.measured(self) -> Speed? {
-  match self {
-    :assumed => none
-    :stopped => 0
-    :moving(speed, _) => speed
-  }
-}
-
-pub fn Pace.share(self) -> Share? {
-  match self {
-    :assumed => none
-    :stopped => 0
-    :moving(_, share) => share
-  }
-}
 
 // Trucks park over a stretch of road, so one that's this near to a place is there.
 pub const parking_distance = 200
@@ -404,30 +379,4 @@ fn is_standing(report: Report, reports: Timeline<Metres>, holds: Holds, route: R
   }
 
   speed_up_to(report, reports) is some(speed) and speed < units.slowest_moving
-}
-
-// The speed that a report means if it's taken at face value, with any halt counted in.
-fn speed_up_to(report: Report, reports: Timeline<Metres>) -> Int? {
-  average_speed(try baseline(report, reports), report)
-}
-
-// A speed over `limit`, forwards or backwards, that it takes to get to `report` from one of those
-// since its baseline. One that's under 3 minutes older is allowed that long, so noise isn't enough.
-pub fn speed_over(limit: Speed, report: Report, reports: Timeline<Metres>) -> Int? {
-  since = baseline(report, reports)?.time else report.time - pace_baseline
-  from = try reports.between(since, report.time).first_where(earlier => {
-    allowed = max(report.time - earlier.time, pace_baseline)
-    (report.value - earlier.value).abs() * 3_600_000 / allowed.ms() > limit
-  })
-
-  average_speed(from, report).abs()
-}
-
-// The report that a pace is measured from.
-fn baseline(report: Report, reports: Timeline<Metres>) -> Report? {
-  reports.latest(report.time - pace_baseline)
-}
-
-fn average_speed(from: Report, to: Report) -> Int {
-  (to.value - from.value) * 3_600_000 / (to.time - from.time).ms()
 }

@@ -3,7 +3,7 @@
 import time { TimeOfDay }
 import unicode
 import zone { LocalTime, Zone }
-import ./track { Report }
+import ./report { Report }
 import ./units { Metres }
 
 pub table Mistake | message: Str {

@@ -3,6 +3,7 @@ import unicode
 import ./convoy { Convoy, Truck }
 import ./driving { Pace, Share }
 import ./hold
+import ./parking
 import ./report { Report }
 import ./route { Route }
 import ./timeline { Timeline }
@@ -231,7 +232,7 @@ spec fn has_been_ahead(
 ) -> Bool {
   opaque
   was_as_far(reports, last, convoy, limits)
-    or reports.items.any(report => track.is_passing(report, last, pace, moment, limits))
+    or reports.items.any(report => track.is_catching_up(report, last, pace, moment, limits))
 }
 
 // Whether a truck was level with `last` or ahead at its time, by its report or by its estimate.
@@ -353,7 +354,7 @@ fn keep_behind(
       convoy.route,
       limits,
       edit paces,
-    ) or track.has_passed(last, truck.fix.pace, reports, furthest, moment, limits) {
+    ) or track.has_caught_up(last, truck.fix.pace, reports, furthest, moment, limits) {
       truck.fix.position = max(last.value, other.fix.position)
     }
   }
@@ -391,7 +392,7 @@ pub fn Column.pace_setter(self, goal: Metres) -> Size? {
     }
 
     share = truck.fix.pace.share() else continue
-    if track.has_reached(truck.fix.position, goal) { continue }
+    if parking.has_arrived(truck.fix.position, goal) { continue }
     if slowest is some((_, least)) and least <= share { continue }
     slowest = (index, share)
   }

@@ -110,7 +110,7 @@ pub inline fn drive(from: Metres, pace: Pace, time: Duration, limit: Metres, roa
   require time >= 0s
   claim result >= from
   claim if time == 0s { result == from }
-  claim result == max(from, min(reached(from, pace, time.ms(), road), limit))
+  claim result == max(from, min(position_after(from, pace, time.ms(), road), limit))
 
   // **No slow road.** The truck then does its measured pace all the way.
   claim if road.changes.is_empty() and pace is :moving(own, its_share) and its_share == own {
@@ -128,13 +128,13 @@ pub inline fn drive(from: Metres, pace: Pace, time: Duration, limit: Metres, roa
 
 fn drive_by_pieces(from: Metres, pace: Pace, time: Duration, limit: Metres, road: Road) -> Metres {
   require time >= 0s and from < limit
-  claim result == min(reached(from, pace, time.ms(), road), limit)
+  claim result == min(position_after(from, pace, time.ms(), road), limit)
 
   var position = from, micros = time.ms() * 1000, piece = road.piece_at(from)
   loop {
     invariant position < limit and micros >= 0 and road.ends_after(piece, position)
-    invariant reached_from(piece, position, pace, micros, road)
-      == reached(from, pace, time.ms(), road)
+    invariant position_from_piece(piece, position, pace, micros, road)
+      == position_after(from, pace, time.ms(), road)
 
     end = road.end_of(piece, limit)
     speed = speed_on(piece, pace, road)
@@ -181,16 +181,18 @@ pub fn time_to(place: Metres, from: Metres, pace: Pace, road: Road) -> Duration 
 // It's the millisecond in which the truck gets to the place.
 pub spec fn is_time_to(time: Duration, place: Int, from: Metres, pace: Pace, road: Road) -> Bool {
   time > 0s
-    and reached(from, pace, time.ms() - 1, road) < place <= reached(from, pace, time.ms(), road)
+    and position_after(from, pace, time.ms() - 1, road)
+      < place
+      <= position_after(from, pace, time.ms(), road)
 }
 
 // Where a truck gets to in that many milliseconds, in whole metres, if nothing stops it.
-pub spec fn reached(from: Metres, pace: Pace, ms: Int, road: Road) -> Int {
-  reached_from(road.piece_at(from), from, pace, ms * 1000, road)
+pub spec fn position_after(from: Metres, pace: Pace, ms: Int, road: Road) -> Int {
+  position_from_piece(road.piece_at(from), from, pace, ms * 1000, road)
 }
 
 // `from` is on that piece. Each piece that's crossed takes a whole number of microseconds.
-spec fn reached_from(piece: Int, from: Int, pace: Pace, micros: Int, road: Road) -> Int {
+spec fn position_from_piece(piece: Int, from: Int, pace: Pace, micros: Int, road: Road) -> Int {
   decreases road.changes.size - piece
   claim if micros >= 0 and road.ends_after(piece, from) { result >= from }
 
@@ -198,7 +200,13 @@ spec fn reached_from(piece: Int, from: Int, pace: Pace, micros: Int, road: Road)
   unchanged = from + speed * micros / 3_600_000_000
   next = road.changes.get(piece) else return unchanged
   if unchanged < next.at { return unchanged }
-  reached_from(piece + 1, next.at, pace, micros - (next.at - from) * 3_600_000_000 / speed, road)
+  position_from_piece(
+    piece + 1,
+    next.at,
+    pace,
+    micros - (next.at - from) * 3_600_000_000 / speed,
+    road,
+  )
 }
 
 // A quick test of a truck's reach, on any road. `fastest` is at least its pace and the route's

@@ -14,7 +14,7 @@ spec fn micros_to(place: Int, piece: Int, from: Int, pace: Pace, road: Road) -> 
 proof fn arrives_on_time(place: Int, piece: Int, from: Int, pace: Pace, micros: Int, road: Road) {
   require from < place and micros >= 0 and road.ends_after(piece, from)
   decreases road.changes.size - piece
-  claim (reached_from(piece, from, pace, micros, road) >= place)
+  claim (position_from_piece(piece, from, pace, micros, road) >= place)
     == (micros >= micros_to(place, piece, from, pace, road))
 
   speed = speed_for(road.planned_on(piece), pace, road.usual)
@@ -28,9 +28,9 @@ proof fn arrives_on_time(place: Int, piece: Int, from: Int, pace: Pace, micros: 
 
 pub proof fn never_falls_back(from: Metres, pace: Pace, earlier: Int, later: Int, road: Road) {
   require 0 <= earlier <= later
-  claim reached(from, pace, earlier, road) <= reached(from, pace, later, road)
+  claim position_after(from, pace, earlier, road) <= position_after(from, pace, later, road)
 
-  place = reached(from, pace, earlier, road)
+  place = position_after(from, pace, earlier, road)
   if from < place {
     arrives_on_time(place, road.piece_at(from), from, pace, earlier * 1000, road)
     arrives_on_time(place, road.piece_at(from), from, pace, later * 1000, road)
@@ -41,7 +41,7 @@ pub proof fn never_falls_back(from: Metres, pace: Pace, earlier: Int, later: Int
 pub proof fn stays_in_reach(from: Metres, place: Int, ms: Int, fastest: Int, road: Road) {
   require ms >= 0 and fastest > 0 and (place - from) * (3_600_000_000 / fastest) > ms * 1000
   claim every pace: Pace {
-    if is_top_speed(fastest, pace, road) { reached(from, pace, ms, road) < place }
+    if is_top_speed(fastest, pace, road) { position_after(from, pace, ms, road) < place }
   } by {
     if is_top_speed(fastest, pace, road) {
       takes_time(place, road.piece_at(from), from, pace, fastest, road)

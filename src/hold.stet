@@ -2,6 +2,7 @@
 // once the leader has reached it, and stops the estimates from driving past.
 import ./convoy { Convoy, Truck }
 import ./driving { Pace }
+import ./parking
 import ./report { Report }
 import ./route { Stop }
 import ./timeline { Timeline }
@@ -63,7 +64,7 @@ spec fn is_beyond(truck: Truck, stop: Stop, moment: Moment) -> Bool {
 }
 
 fn has_passed(truck: Truck, stop: Stop, moment: Moment) -> Bool {
-  truck.reports.latest(moment) is some(last) and last.value > stop.at + track.parking_distance
+  truck.reports.latest(moment) is some(last) and parking.has_passed(last.value, stop.at)
 }
 
 pub fn stop_in_force(convoy: Convoy, moment: Moment) -> Stop? {

@@ -1,8 +1,8 @@
 // How long the front will wait at a stop, and for whom.
 import ./column { Column, Placed }
 import ./driving
+import ./parking
 import ./road { Road }
-import ./track
 import ./units { Metres }
 
 pub data Wait {
@@ -72,7 +72,7 @@ fn due_in(truck: Placed, place: Metres, road: Road) -> Duration {
   // own pace.
   claim result >= 0s
   claim if road.changes.is_empty() and truck.fix.pace is :moving(own, share) and share == own {
-    own * result.ms() >= (place - track.parking_distance - truck.fix.position) * 3_600_000
+    own * result.ms() >= (place - parking.distance - truck.fix.position) * 3_600_000
   }
 
   // A truck within 200 m is there. Any other is due in the millisecond that it gets to the place.
@@ -81,7 +81,7 @@ fn due_in(truck: Placed, place: Metres, road: Road) -> Duration {
     driving.is_time_to(result, place, truck.fix.position, truck.fix.pace, road)
   }
 
-  if track.has_reached(truck.fix.position, place) { return 0s }
+  if parking.has_arrived(truck.fix.position, place) { return 0s }
   driving.time_to(place, truck.fix.position, truck.fix.pace, road)
 }
 
@@ -91,5 +91,5 @@ fn is_doubtful(truck: Placed, place: Metres) -> Bool {
 
 // An estimate isn't enough to say that a truck has arrived.
 pub fn has_reported_at(truck: Placed, place: Metres) -> Bool {
-  track.has_reached(truck.fix.last_report.value, place)
+  parking.has_arrived(truck.fix.last_report.value, place)
 }

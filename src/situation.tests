@@ -172,7 +172,7 @@ fn Model.position(self, sign: Sign) -> Int? {
   for other in @counted()
       .filter(each => @last_report(each, @now) is some((later, _)) and later > time) {
     if (@reckoned(other, time, time) is some(then) and then >= metres)
-        or @has_passed(other, sign, time) {
+        or @has_caught_up(other, sign, time) {
       position = max(metres, min(position, try @position(other)))
     }
   }
@@ -189,7 +189,7 @@ fn Model.order(self) -> List<Sign> {
 }
 
 // Since that minute, `other` has reported from as far as `sign` was reckoned to be.
-fn Model.has_passed(self, other: Sign, sign: Sign, since: Int) -> Bool {
+fn Model.has_caught_up(self, other: Sign, sign: Sign, since: Int) -> Bool {
   for time in since + 1..=@now {
     if @last_report(other, time) is some((reported, metres))
         and reported == time

@@ -56,7 +56,7 @@ test "after a hold, a truck drives on at the speed of the road beyond it" {
     == ["~30.0 km", "~31.0 km", "~38.0 km"]
 }
 
-test "a silent truck is passed by a report from as far as it had climbed, to the metre" {
+test "a report from as far as a silent truck had climbed catches it up, to the metre" {
   // Alpha has climbed to km 13 by minute 9.
   lines = drove("Alpha", "7.5", "10") + ["0 Bravo 9 km", "40 Bravo 14 km"]
   expect shown_at(40, lines + ["9 Bravo 13 km"]).position("Alpha") == "~14.0 km"

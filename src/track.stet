@@ -1,5 +1,6 @@
 // Turns one truck's scattered reports into its position at any moment.
 import ./driving { Pace }
+import ./parking
 import ./report { Report, average_speed, baseline, speed_up_to }
 import ./road { Road }
 import ./route { Route }
@@ -9,11 +10,6 @@ import ./units { Metres, MovingSpeed }
 // The stop that the front is told to wait at, as an index into the route's, or none once it's let
 // go.
 pub type Holds = Timeline<Size?>
-
-// Trucks park over a stretch of road, so one that's this near to a place is there.
-pub const parking_distance = 200
-
-pub fn has_reached(position: Metres, place: Metres) -> Bool { position >= place - parking_distance }
 
 // Where a truck is at one moment.
 pub data Fix { position: Metres, is_estimate: Bool, pace: Pace, last_report: Report }
@@ -48,7 +44,7 @@ pub fn fix_at(
 }
 
 // Where the truck's own pace had taken it by `time`, given the holds that had ended by `as_of`.
-// It's inline for `has_passed`, which may call it for each report of each pair of trucks.
+// It's inline for `has_caught_up`, which may call it for each report of each pair of trucks.
 inline fn estimate(
   last: Report,
   pace: Pace,
@@ -64,7 +60,7 @@ inline fn estimate(
     invariant is_least(position, last, pace, time, as_of, limits.releases.items[index..], limits)
 
     if release.time <= last.time { break }
-    if release.time > as_of or last.value > release.value + parking_distance { continue }
+    if release.time > as_of or parking.has_passed(last.value, release.value) { continue }
     (held_at, since) = (max(last.value, release.value), max(time - release.time, 0s))
     position = min(position, driving.drive(held_at, pace, since, limits.goal, limits.road))
   }
@@ -137,10 +133,10 @@ pub spec fn is_high_water(furthest: [Metres], reports: Timeline<Metres>) -> Bool
   }
 }
 
-// Whether one of `reports` has passed a silent truck, whose last report and pace are given. This is
-// asked about every pair of a silent truck and a heard one. An estimate never falls back, so it
-// skips the reports that are all short of where the silent truck already was.
-pub fn has_passed(
+// Whether one of `reports` has caught up with a silent truck, whose last report and pace are given.
+// This is asked about every pair of a silent truck and a heard one. An estimate never falls back,
+// so it skips the reports that are all short of where the silent truck already was.
+pub fn has_caught_up(
   last: Report,
   pace: Pace,
   reports: Timeline<Metres>,
@@ -149,13 +145,13 @@ pub fn has_passed(
   limits: Limits,
 ) -> Bool {
   proved require is_high_water(furthest, reports)
-  claim result == reports.items.any(report => is_passing(report, last, pace, moment, limits))
+  claim result == reports.items.any(report => is_catching_up(report, last, pace, moment, limits))
 
   var index = reports.items.partition_point(report => report.time <= last.time)
   while reports.items.get(index) is some(report) and report.time <= moment {
     invariant every later in index..reports.items.size { reports.items[later].time > last.time }
     invariant every done in 0..index {
-      not is_passing(reports.items[done], last, pace, moment, limits)
+      not is_catching_up(reports.items[done], last, pace, moment, limits)
     }
 
     place = estimate(last, pace, report.time, moment, limits)
@@ -177,7 +173,7 @@ pub fn has_passed(
 }
 
 // The report came after the silent truck's last, from as far as that one's pace had taken it.
-pub spec fn is_passing(
+pub spec fn is_catching_up(
   report: Report,
   last: Report,
   pace: Pace,
@@ -248,7 +244,7 @@ spec fn could_have_held(release: Release, last: Report, as_of: Moment) -> Bool {
 // In whole metres. It ends at the goal, unless it began beyond that.
 spec fn driven(from: Metres, pace: Pace, ms: Int, limits: Limits) -> Int {
   if pace is :stopped { return from }
-  max(from, min(driving.reached(from, pace, ms, limits.road), limits.goal))
+  max(from, min(driving.position_after(from, pace, ms, limits.road), limits.goal))
 }
 
 proof fn never_falls_back(
@@ -374,7 +370,7 @@ fn is_standing(report: Report, reports: Timeline<Metres>, holds: Holds, route: R
   claim result == was_standing(report, reports, holds, route)
 
   if holds.latest(report.time)?.value is some(index)
-      and (report.value - route.stops[index].at).abs() <= parking_distance {
+      and parking.is_at(report.value, route.stops[index].at) {
     return true
   }
 

@@ -2,12 +2,13 @@
 import unicode
 import ./convoy { Convoy, Truck }
 import ./driving { Pace, Share }
+import ./estimate { Limits }
 import ./hold
 import ./parking
 import ./report { Report }
 import ./route { Route }
 import ./timeline { Timeline }
-import ./track { Fix, KnownPaces, Limits }
+import ./track { Fix, KnownPaces }
 import ./units { Metres }
 
 // A truck that has reported, and so has a place in the column.
@@ -178,7 +179,7 @@ spec fn is_placed_right(found: Placed, convoy: Convoy, moment: Moment, limits: L
 
 spec fn is_estimated_right(truck: Placed, route: Route, moment: Moment, limits: Limits) -> Bool {
   age = moment - truck.fix.last_report.time
-  reckoned = track.reckoned(truck.fix.last_report, truck.fix.pace, moment, moment, limits)
+  reckoned = estimate.reckoned(truck.fix.last_report, truck.fix.pace, moment, moment, limits)
   truck.fix.is_estimate == (age > 0s)
     and truck.is_silent == (age > route.silent_after)
     and truck.fix.position <= reckoned
@@ -200,7 +201,7 @@ spec fn is_held_back_right(
       fix.position <= max(last.value, other.fix.position)
     }
   })
-    and (fix.position == track.reckoned(last, fix.pace, moment, moment, limits)
+    and (fix.position == estimate.reckoned(last, fix.pace, moment, moment, limits)
       or any other in placed {
         must_stay_behind(fix, other, convoy, moment, limits)
           and fix.position == max(last.value, other.fix.position)

@@ -2,11 +2,11 @@
 // once the leader has reached it, and stops the estimates from driving past.
 import ./convoy { Convoy, Truck }
 import ./driving { Pace }
+import ./estimate { Limits, Release }
 import ./parking
 import ./report { Report }
 import ./route { Stop }
 import ./timeline { Timeline }
-import ./track { Limits, Release }
 import ./units { Metres }
 
 // A hold is void if the head count outgrows the stop, or a truck reports from beyond it.
@@ -134,8 +134,8 @@ pub proof fn ending_a_hold_moves_no_estimate_on(
   require moment - 1s < moment  // It isn't the first moment that there is.
   require limits(held, moment) returns _ and limits(ended, moment) returns _
 
-  claim track.reckoned(last, pace, moment, moment, limits(ended, moment))
-    <= track.reckoned(last, pace, moment, moment, limits(held, moment))
+  claim estimate.reckoned(last, pace, moment, moment, limits(ended, moment))
+    <= estimate.reckoned(last, pace, moment, moment, limits(held, moment))
 
   spec before = limits(held, moment)
   spec after = limits(ended, moment)
@@ -143,7 +143,7 @@ pub proof fn ending_a_hold_moves_no_estimate_on(
     is_same_before(held, ended, moment, release.time - 1s)
   }
 
-  track.released_at_goal(last, pace, moment, before, after)
+  estimate.released_at_goal(last, pace, moment, before, after)
 }
 
 proof fn is_same_before(held: Convoy, ended: Convoy, moment: Moment, time: Moment) {

@@ -1,10 +1,11 @@
 // Turns one truck's scattered reports into its position at any moment.
 import ./driving { Pace }
+import ./estimate { Limits }
 import ./parking
 import ./report { Report, average_speed, baseline, speed_up_to }
 import ./road { Road }
 import ./route { Route }
-import ./timeline { Dated, Timeline }
+import ./timeline { Timeline }
 import ./units { Metres, MovingSpeed }
 
 // The stop that the front is told to wait at, as an index into the route's, or none once it's let
@@ -13,13 +14,6 @@ pub type Holds = Timeline<Size?>
 
 // Where a truck is at one moment.
 pub data Fix { position: Metres, is_estimate: Bool, pace: Pace, last_report: Report }
-
-// The second that a hold in force was lifted or replaced, and the place where it had been.
-pub type Release = Dated<Metres>
-
-// What cuts an estimate short: the place that the trucks are driving to now, earlier holds, and the
-// road as it's known now.
-pub data Limits { goal: Metres, releases: Timeline<Metres>, road: Road }
 
 // Only reports and releases up to that moment are used, so looking back shows what was known then.
 pub fn fix_at(
@@ -33,39 +27,14 @@ pub fn fix_at(
   claim if result is some(fix) { is_honest(fix, reports, moment) }
   claim if result is some(fix) { respects_halts(fix, reports, holds, route, limits.road) }
   claim if result is some(fix) {
-    fix.position == reckoned(fix.last_report, fix.pace, moment, moment, limits)
+    fix.position == estimate.reckoned(fix.last_report, fix.pace, moment, moment, limits)
       and fix.is_estimate == (fix.last_report.time < moment)
   }
 
   last = try reports.latest(moment)
   pace = pace_before(reports, last, holds, route, limits.road)
-  position = estimate(last, pace, moment, moment, limits)
+  position = estimate.position(last, pace, moment, moment, limits)
   Fix { position, is_estimate: last.time != moment, pace, last_report: last }
-}
-
-// Where the truck's own pace had taken it by `time`, given the holds that had ended by `as_of`.
-// It's inline for `has_caught_up`, which may call it for each report of each pair of trucks.
-inline fn estimate(
-  last: Report,
-  pace: Pace,
-  time: Moment,
-  as_of: Moment,
-  limits: Limits,
-) -> Metres {
-  claim result == reckoned(last, pace, time, as_of, limits)
-
-  if pace is :stopped { return last.value }
-  var position = driving.drive(last.value, pace, time - last.time, limits.goal, limits.road)
-  for index, release in reverse limits.releases.items {
-    invariant is_least(position, last, pace, time, as_of, limits.releases.items[index..], limits)
-
-    if release.time <= last.time { break }
-    if release.time > as_of or parking.has_passed(last.value, release.value) { continue }
-    (held_at, since) = (max(last.value, release.value), max(time - release.time, 0s))
-    position = min(position, driving.drive(held_at, pace, since, limits.goal, limits.road))
-  }
-
-  position
 }
 
 // The paces that have been worked out for one truck so far, by the report that each is measured to.
@@ -113,7 +82,7 @@ pub fn is_as_far_as(
   }
 
   pace = known.get_or_insert_by(last, () => pace_before(reports, last, holds, route, limits.road))
-  estimate(last, pace, moment, moment, limits) >= place
+  estimate.position(last, pace, moment, moment, limits) >= place
 }
 
 // For each of a truck's reports, the furthest that it had reported by then.
@@ -154,12 +123,12 @@ pub fn has_caught_up(
       not is_catching_up(reports.items[done], last, pace, moment, limits)
     }
 
-    place = estimate(last, pace, report.time, moment, limits)
+    place = estimate.position(last, pace, report.time, moment, limits)
     if report.value >= place { return true }
     prove every later in index..reports.items.size {
-      reckoned(last, pace, reports.items[later].time, moment, limits) >= place
+      estimate.reckoned(last, pace, reports.items[later].time, moment, limits) >= place
     } by {
-      never_falls_back(last, pace, report.time, reports.items[later].time, moment, limits)
+      estimate.never_falls_back(last, pace, report.time, reports.items[later].time, moment, limits)
     }
 
     index = if furthest[index] < place {
@@ -181,7 +150,7 @@ pub spec fn is_catching_up(
   limits: Limits,
 ) -> Bool {
   last.time < report.time <= moment
-    and report.value >= reckoned(last, pace, report.time, moment, limits)
+    and report.value >= estimate.reckoned(last, pace, report.time, moment, limits)
 }
 
 // The fix starts from the truck's newest report, and never falls behind that. Unless it's marked as
@@ -193,104 +162,6 @@ pub spec fn is_honest(fix: Fix, reports: Timeline<Metres>, moment: Moment) -> Bo
     and fix.position >= fix.last_report.value
     and (fix.is_estimate
       or (fix.last_report.time == moment and fix.position == fix.last_report.value))
-}
-
-// **Estimates.** The last report plus the driving since then, up to the goal. But it's no further
-// than the truck could have got by waiting at any hold since that report, until that ended.
-pub spec fn reckoned(last: Report, pace: Pace, time: Moment, as_of: Moment, limits: Limits) -> Int {
-  claim is_least(result, last, pace, time, as_of, limits.releases.items, limits)
-
-  unheld = driven(last.value, pace, (time - last.time).ms(), limits)
-  after_holds = limits.releases.items
-    .filter(release => could_have_held(release, last, as_of))
-    .map(release => resumed(release, last, pace, time, limits))
-
-  min(unheld, after_holds.min() else unheld)
-}
-
-// The position is the least of where the truck would be with no hold, and after each of those.
-spec fn is_least(
-  position: Int,
-  last: Report,
-  pace: Pace,
-  time: Moment,
-  as_of: Moment,
-  releases: [Release],
-  limits: Limits,
-) -> Bool {
-  unheld = driven(last.value, pace, (time - last.time).ms(), limits)
-  position <= unheld
-    and (every release in releases {
-      if could_have_held(release, last, as_of) {
-        position <= resumed(release, last, pace, time, limits)
-      }
-    })
-    and (position == unheld or any release in releases {
-      could_have_held(release, last, as_of)
-        and position == resumed(release, last, pace, time, limits)
-    })
-}
-
-// Where the truck would be if it had waited at the hold until its release.
-spec fn resumed(release: Release, last: Report, pace: Pace, time: Moment, limits: Limits) -> Int {
-  driven(max(last.value, release.value), pace, max((time - release.time).ms(), 0), limits)
-}
-
-// The hold has ended since the truck's last report, and that wasn't from over 200 m past it.
-spec fn could_have_held(release: Release, last: Report, as_of: Moment) -> Bool {
-  last.time < release.time <= as_of and last.value - release.value <= 200
-}
-
-// In whole metres. It ends at the goal, unless it began beyond that.
-spec fn driven(from: Metres, pace: Pace, ms: Int, limits: Limits) -> Int {
-  if pace is :stopped { return from }
-  max(from, min(driving.position_after(from, pace, ms, limits.road), limits.goal))
-}
-
-proof fn never_falls_back(
-  last: Report,
-  pace: Pace,
-  earlier: Moment,
-  later: Moment,
-  as_of: Moment,
-  limits: Limits,
-) {
-  require last.time <= earlier <= later
-  claim reckoned(last, pace, earlier, as_of, limits) <= reckoned(last, pace, later, as_of, limits)
-
-  driving.never_falls_back(
-    last.value,
-    pace,
-    (earlier - last.time).ms(),
-    (later - last.time).ms(),
-    limits.road,
-  )
-  prove every release in limits.releases.items {
-    resumed(release, last, pace, earlier, limits) <= resumed(release, last, pace, later, limits)
-  } by {
-    driving.never_falls_back(
-      max(last.value, release.value),
-      pace,
-      max((earlier - release.time).ms(), 0),
-      max((later - release.time).ms(), 0),
-      limits.road,
-    )
-  }
-}
-
-// A goal that turns into a release holds an estimate back just as far, in that second.
-pub proof fn released_at_goal(
-  last: Report,
-  pace: Pace,
-  moment: Moment,
-  before: Limits,
-  after: Limits,
-) {
-  require last.time <= moment and last.value - before.goal <= 200
-  require identical(after.road, before.road)
-  require every release in before.releases.items { after.releases.items.has(release) }
-  require after.releases.items.has(Release { time: moment, value: before.goal })
-  claim reckoned(last, pace, moment, moment, after) <= reckoned(last, pace, moment, moment, before)
 }
 
 // **Halts.** A truck that was last known to be standing is stopped, where it reported. Any other

@@ -1,8 +1,8 @@
 // What the program works out for one moment, in its own words but with no screen or file, for the
 // other tests to share.
 import zone { Zone }
-import ./column { Placed }
 import ./logbook { Contents }
+import ./placing { Placed }
 import ./route { Route }
 import ./situation { Situation }
 import ./wording

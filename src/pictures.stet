@@ -2,7 +2,8 @@
 // its radio links. In both, the convoy drives to the right.
 import unicode
 import extra/tui { Frame, Style }
-import ./column { Placed }
+import ./column
+import ./placing { Placed }
 import ./route { Route, Stop }
 import ./situation { Situation }
 import ./styles

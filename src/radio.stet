@@ -1,6 +1,7 @@
 // Which trucks can still pass messages to each other. A message hops from truck to truck, and a
 // silent truck isn't counted on to pass it on.
-import ./column { Column, Placed }
+import ./column { Column }
+import ./placing { Placed }
 import ./units { Metres }
 
 // Groups are numbered from 1, at the front. `gap` is the hop to the nearest truck ahead that isn't

@@ -1,7 +1,8 @@
 // How long the front will wait at a stop, and for whom.
-import ./column { Column, Placed }
+import ./column { Column }
 import ./driving
 import ./parking
+import ./placing { Placed }
 import ./road { Road }
 import ./units { Metres }
 

@@ -1,7 +1,8 @@
 // The situation in words. Every figure that rests on an estimate begins with ~.
 import zone { Zone }
-import ./column { Column, Placed }
+import ./column { Column }
 import ./hold_move { Move }
+import ./placing { Placed }
 import ./regroup { Wait }
 import ./road { Road }
 import ./route { Stop }

@@ -1,15 +1,13 @@
 // The convoy at one moment: its order, its length and the truck that sets its pace.
-import unicode
 import ./convoy { Convoy }
-import ./driving { Pace, Share }
+import ./driving { Share }
 import ./estimate { Limits }
 import ./hold
 import ./parking
 import ./placing { Placed, has_position, on_its_own, times_named }
-import ./report { Report }
 import ./route { Route }
-import ./timeline { Timeline }
-import ./track { Fix, KnownPaces }
+import ./silence
+import ./track
 import ./units { Metres }
 
 pub type Column {
@@ -83,15 +81,21 @@ pub fn Column.at(convoy: Convoy, moment: Moment) -> Column {
   // and by no others.
   claim every each in result.placed {
     if each.is_silent {
-      is_held_back_right(each.fix, result.placed, convoy, moment, hold.limits(convoy, moment))
+      silence.is_held_back_right(
+        each.fix,
+        result.placed,
+        convoy,
+        moment,
+        hold.limits(convoy, moment),
+      )
     }
   }
 
   limits = hold.limits(convoy, moment)
   var (placed, unheard) = placing.place_all(convoy, moment, limits)
-  placed.sort_by(truck => silence(truck, moment))
-  hold_back(edit placed, convoy, moment, limits)
-  placed.sort_by(truck => (-truck.fix.position, silence(truck, moment)))
+  placed.sort_by(truck => silence.rank(truck, moment))
+  silence.hold_back(edit placed, convoy, moment, limits)
+  placed.sort_by(truck => (-truck.fix.position, silence.rank(truck, moment)))
   prove every each in placed { is_placed_right(each, convoy, moment, limits) }
   prove every each in placed {
     any _, truck in convoy.trucks {
@@ -105,13 +109,8 @@ pub fn Column.at(convoy: Convoy, moment: Moment) -> Column {
   Column { moment, placed, unheard }
 }
 
-// A key that sorts the heard trucks first, as equals, and the rest by how long they've been silent.
-fn silence(truck: Placed, moment: Moment) -> (Bool, Duration) {
-  (truck.is_silent, if truck.is_silent { moment - truck.fix.last_report.time } else { 0s })
-}
-
 spec fn is_placed_right(found: Placed, convoy: Convoy, moment: Moment, limits: Limits) -> Bool {
-  on_its_own(found.name, convoy, moment, limits) is some(own) and is_moved_back(found, own)
+  on_its_own(found.name, convoy, moment, limits) is some(own) and silence.is_moved_back(found, own)
 }
 
 spec fn is_estimated_right(truck: Placed, route: Route, moment: Moment, limits: Limits) -> Bool {
@@ -121,181 +120,6 @@ spec fn is_estimated_right(truck: Placed, route: Route, moment: Moment, limits: 
     and truck.is_silent == (age > route.silent_after)
     and truck.fix.position <= reckoned
     and (truck.is_silent or truck.fix.position == reckoned)
-}
-
-// It has passed no truck that it must stay behind, except by its own report. If it's short of where
-// its pace would take it, it's up against one of those.
-spec fn is_held_back_right(
-  fix: Fix,
-  placed: [Placed],
-  convoy: Convoy,
-  moment: Moment,
-  limits: Limits,
-) -> Bool {
-  last = fix.last_report
-  (every other in placed {
-    if must_stay_behind(fix, other, convoy, moment, limits) {
-      fix.position <= max(last.value, other.fix.position)
-    }
-  })
-    and (fix.position == estimate.reckoned(last, fix.pace, moment, moment, limits)
-      or any other in placed {
-        must_stay_behind(fix, other, convoy, moment, limits)
-          and fix.position == max(last.value, other.fix.position)
-      })
-}
-
-// The other truck was heard later than the silent one, and has been level with it or ahead.
-spec fn must_stay_behind(
-  silent: Fix,
-  other: Placed,
-  convoy: Convoy,
-  moment: Moment,
-  limits: Limits,
-) -> Bool {
-  other.fix.last_report.time > silent.last_report.time
-    and convoy.trucks.get(unicode.name_key(other.name)) is some(truck)
-    and has_been_ahead(truck.reports, silent.last_report, silent.pace, convoy, moment, limits)
-}
-
-// Whether a truck was level with the silent one or ahead at that one's last report, or has since
-// reported from as far as that one's pace had taken it.
-spec fn has_been_ahead(
-  reports: Timeline<Metres>,
-  last: Report,
-  pace: Pace,
-  convoy: Convoy,
-  moment: Moment,
-  limits: Limits,
-) -> Bool {
-  opaque
-  was_as_far(reports, last, convoy, limits)
-    or reports.items.any(report => track.is_catching_up(report, last, pace, moment, limits))
-}
-
-// Whether a truck was level with `last` or ahead at its time, by its report or by its estimate.
-spec fn was_as_far(
-  reports: Timeline<Metres>,
-  last: Report,
-  convoy: Convoy,
-  limits: Limits,
-) -> Bool {
-  (reports.latest(last.time) is some(report) and report.value >= last.value)
-    or (track.fix_at(reports, last.time, convoy.holds, convoy.route, limits) is some(then)
-      and then.position >= last.value)
-}
-
-// **Silence.** A truck that's heard or was heard later than a silent one, and had reported from as
-// far by the time of that one's last report, is listed ahead of it unless it's now shown behind
-// that report.
-pub proof fn silent_trucks_never_overtake(
-  convoy: Convoy,
-  moment: Moment,
-  silent: Size,
-  other: Size,
-) {
-  spec placed = Column.at(convoy, moment).placed
-
-  require silent < placed.size and placed[silent].is_silent
-
-  spec last = placed[silent].fix.last_report
-
-  require other < placed.size
-  require not placed[other].is_silent or placed[other].fix.last_report.time > last.time
-
-  claim every _, truck in convoy.trucks {
-    if truck.name == placed[other].name
-        and truck.reports.latest(last.time) is some(then)
-        and then.value >= last.value {
-      other < silent or placed[other].fix.position < last.value
-    }
-  }
-}
-
-// The trucks come in the order of `silence`, so each is settled before it holds any other back.
-fn hold_back(edit placed: [Placed], convoy: Convoy, moment: Moment, limits: Limits) {
-  proved require every each in placed {
-    on_its_own(each.name, convoy, moment, limits) == some(each)
-  }
-
-  proved require every behind in 0..placed.size {
-    every ahead in 0..behind {
-      if placed[ahead].is_silent {
-        placed[behind].fix.last_report.time <= placed[ahead].fix.last_report.time
-      }
-    }
-  }
-
-  claim every index, each in placed { is_moved_back(each, (old placed)[index]) }
-  claim every name: Text {
-    placed.count(truck => truck.name == name) == (old placed).count(truck => truck.name == name)
-  }
-
-  claim every each in placed {
-    if each.is_silent { is_held_back_right(each.fix, placed, convoy, moment, limits) }
-  }
-
-  for index in 0..placed.size {
-    // Trucks are only ever moved back, so one that's settled stays settled.
-    invariant every at, each in placed { is_moved_back(each, (old placed)[at]) }
-    invariant every each in placed {
-      if each.is_silent {
-        is_held_back_right(each.fix, placed[..index], convoy, moment, limits)
-      }
-    }
-
-    keep_behind(placed[index], edit placed[index + 1..], convoy, moment, limits)
-  }
-}
-
-// Only a silent truck's position has changed, and that's no further back than its report.
-spec fn is_moved_back(truck: Placed, was: Placed) -> Bool {
-  truck == Placed { ..was, fix: Fix { ..was.fix, position: truck.fix.position } }
-    and was.fix.last_report.value <= truck.fix.position <= was.fix.position
-    and (was.is_silent or truck.fix.position == was.fix.position)
-}
-
-// Moves back each of the trucks that must stay behind `other`, and has got past it.
-fn keep_behind(
-  other: Placed,
-  edit trucks: [Placed],
-  convoy: Convoy,
-  moment: Moment,
-  limits: Limits,
-) {
-  proved require every truck in trucks { truck.fix.last_report.value <= truck.fix.position }
-  claim every index, truck in trucks {
-    was = (old trucks)[index]
-    is_moved_back(truck, was)
-      and truck.fix.position
-        == if was.is_silent and must_stay_behind(was.fix, other, convoy, moment, limits) {
-          min(was.fix.position, max(was.fix.last_report.value, other.fix.position))
-        } else {
-          was.fix.position
-        }
-  }
-
-  reports = convoy.trucks[unicode.name_key(other.name)].reports
-  furthest = track.furthest_so_far(reports)
-  var paces = KnownPaces()
-  for edit truck in trucks {
-    invariant track.are_paces_of(paces, reports, convoy.holds, convoy.route, limits.road)
-
-    last = truck.fix.last_report
-    if not truck.is_silent or other.fix.last_report.time <= last.time { continue }
-    if truck.fix.position <= other.fix.position { continue }
-    if track.is_as_far_as(
-      last.value,
-      reports,
-      last.time,
-      convoy.holds,
-      convoy.route,
-      limits,
-      edit paces,
-    ) or track.has_caught_up(last, truck.fix.pace, reports, furthest, moment, limits) {
-      truck.fix.position = max(last.value, other.fix.position)
-    }
-  }
 }
 
 pub fn Column.head_count(self) -> Int { @placed.size + @unheard.size }
@@ -357,5 +181,32 @@ spec fn share_short_of(goal: Int, truck: Placed) -> Int? {
     :assumed => none
     :stopped => 0
     :moving(_, share) => share
+  }
+}
+
+// **Silence.** A truck that's heard or was heard later than a silent one, and had reported from as
+// far by the time of that one's last report, is listed ahead of it unless it's now shown behind
+// that report.
+pub proof fn silent_trucks_never_overtake(
+  convoy: Convoy,
+  moment: Moment,
+  silent: Size,
+  other: Size,
+) {
+  spec placed = Column.at(convoy, moment).placed
+
+  require silent < placed.size and placed[silent].is_silent
+
+  spec last = placed[silent].fix.last_report
+
+  require other < placed.size
+  require not placed[other].is_silent or placed[other].fix.last_report.time > last.time
+
+  claim every _, truck in convoy.trucks {
+    if truck.name == placed[other].name
+        and truck.reports.latest(last.time) is some(then)
+        and then.value >= last.value {
+      other < silent or placed[other].fix.position < last.value
+    }
   }
 }

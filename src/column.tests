@@ -1,4 +1,5 @@
 import ./entry { Entry, Event }
+import ./report { Report }
 import ./samples { convoy_after, minute }
 import ./scenes { Scene, SlowLines }
 

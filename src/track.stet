@@ -37,122 +37,6 @@ pub fn fix_at(
   Fix { position, is_estimate: last.time != moment, pace, last_report: last }
 }
 
-// The paces that have been worked out for one truck so far, by the report that each is measured to.
-pub type KnownPaces = Map<Report, Pace>
-
-pub spec fn are_paces_of(
-  known: KnownPaces,
-  reports: Timeline<Metres>,
-  holds: Holds,
-  route: Route,
-  road: Road,
-) -> Bool {
-  every last, pace in known {
-    pace_before(reports, last, holds, route, road) returns _
-      and pace_before(reports, last, holds, route, road) == pace
-  }
-}
-
-// Whether the truck's fix for that moment is at `place` or beyond. This is asked about every pair
-// of a silent truck and a heard one, so it only looks for a halt if that could change the answer,
-// and only once for each report.
-pub fn is_as_far_as(
-  place: Metres,
-  reports: Timeline<Metres>,
-  moment: Moment,
-  holds: Holds,
-  route: Route,
-  limits: Limits,
-  edit known: KnownPaces,
-) -> Bool {
-  proved require are_paces_of(known, reports, holds, route, limits.road)
-  claim are_paces_of(known, reports, holds, route, limits.road)
-  claim if result { reports.items.any(report => report.time <= moment) }
-  claim if fix_at(reports, moment, holds, route, limits) is some(fix) {
-    result == (fix.position >= place)
-  }
-
-  last = reports.latest(moment) else return false
-  if last.value >= place { return true }
-  if limits.goal < place { return false }
-  fastest = MovingSpeed(max(limits.road.usual, speed_up_to(last, reports) else 0))
-  if driving.is_out_of_reach(place - last.value, fastest, moment - last.time) {
-    proof driving.stays_in_reach(last.value, place, (moment - last.time).ms(), fastest, limits.road)
-    return false
-  }
-
-  pace = known.get_or_insert_by(last, () => pace_before(reports, last, holds, route, limits.road))
-  estimate.position(last, pace, moment, moment, limits) >= place
-}
-
-// For each of a truck's reports, the furthest that it had reported by then.
-pub fn furthest_so_far(reports: Timeline<Metres>) -> List<Metres> {
-  claim is_high_water(result, reports)
-
-  var furthest = List<Metres>()
-  for report in reports.items { furthest.push(max(report.value, furthest.last() else 0)) }
-  furthest
-}
-
-// No item is behind its own report, or behind an earlier item.
-pub spec fn is_high_water(furthest: [Metres], reports: Timeline<Metres>) -> Bool {
-  furthest.size == reports.items.size and every later in 0..furthest.size {
-    reports.items[later].value <= furthest[later]
-      and every earlier in 0..later { furthest[earlier] <= furthest[later] }
-  }
-}
-
-// Whether one of `reports` has caught up with a silent truck, whose last report and pace are given.
-// This is asked about every pair of a silent truck and a heard one. An estimate never falls back,
-// so it skips the reports that are all short of where the silent truck already was.
-pub fn has_caught_up(
-  last: Report,
-  pace: Pace,
-  reports: Timeline<Metres>,
-  furthest: [Metres],
-  moment: Moment,
-  limits: Limits,
-) -> Bool {
-  proved require is_high_water(furthest, reports)
-  claim result == reports.items.any(report => is_catching_up(report, last, pace, moment, limits))
-
-  var index = reports.items.partition_point(report => report.time <= last.time)
-  while reports.items.get(index) is some(report) and report.time <= moment {
-    invariant every later in index..reports.items.size { reports.items[later].time > last.time }
-    invariant every done in 0..index {
-      not is_catching_up(reports.items[done], last, pace, moment, limits)
-    }
-
-    place = estimate.position(last, pace, report.time, moment, limits)
-    if report.value >= place { return true }
-    prove every later in index..reports.items.size {
-      estimate.reckoned(last, pace, reports.items[later].time, moment, limits) >= place
-    } by {
-      estimate.never_falls_back(last, pace, report.time, reports.items[later].time, moment, limits)
-    }
-
-    index = if furthest[index] < place {
-      furthest.partition_point(far => far < place)
-    } else {
-      index + 1
-    }
-  }
-
-  false
-}
-
-// The report came after the silent truck's last, from as far as that one's pace had taken it.
-pub spec fn is_catching_up(
-  report: Report,
-  last: Report,
-  pace: Pace,
-  moment: Moment,
-  limits: Limits,
-) -> Bool {
-  last.time < report.time <= moment
-    and report.value >= estimate.reckoned(last, pace, report.time, moment, limits)
-}
-
 // The fix starts from the truck's newest report, and never falls behind that. Unless it's marked as
 // an estimate, it's exactly what the truck reported for that very moment.
 pub spec fn is_honest(fix: Fix, reports: Timeline<Metres>, moment: Moment) -> Bool {
@@ -219,7 +103,7 @@ spec fn was_standing(
 }
 
 // Reports can't tell when a truck stopped or started, so a pace isn't measured across a halt.
-fn pace_before(
+pub fn pace_before(
   reports: Timeline<Metres>,
   last: Report,
   holds: Holds,

@@ -1,11 +1,9 @@
 // The convoy at one moment: its order, its length and the truck that sets its pace.
 import ./convoy { Convoy }
 import ./driving { Share }
-import ./estimate { Limits }
-import ./hold
+import ./estimate
 import ./parking
-import ./placing { Placed, has_position, on_its_own, times_named }
-import ./route { Route }
+import ./placing { Placed, Snapshot, has_position, times_named }
 import ./silence
 import ./track
 import ./units { Metres }
@@ -57,67 +55,52 @@ pub fn Column.at(convoy: Convoy, moment: Moment) -> Column {
       truck.is_counted(moment)
         and truck.name == each.name
         and track.is_honest(each.fix, truck.reports, moment)
-        and track.respects_halts(
-          each.fix,
-          truck.reports,
-          convoy.holds,
-          convoy.route,
-          convoy.road_at(moment),
-        )
+        and track.respects_halts(each.fix, Snapshot.at(convoy, moment).track(truck))
     }
   }
 
   // **Estimates.** A silent truck may be held back, but any other has driven on at its pace.
-  claim every each in result.placed {
-    is_estimated_right(each, convoy.route, moment, hold.limits(convoy, moment))
-  }
+  claim every each in result.placed { is_estimated_right(each, Snapshot.at(convoy, moment)) }
 
   // Each truck is shown as its own reports have it, except that a silent one may be further back.
-  claim every each in result.placed {
-    is_placed_right(each, convoy, moment, hold.limits(convoy, moment))
-  }
+  claim every each in result.placed { is_placed_right(each, Snapshot.at(convoy, moment)) }
 
   // **Silence.** A silent truck is held back by those that were heard later and have been ahead,
   // and by no others.
   claim every each in result.placed {
     if each.is_silent {
-      silence.is_held_back_right(
-        each.fix,
-        result.placed,
-        convoy,
-        moment,
-        hold.limits(convoy, moment),
-      )
+      silence.is_held_back_right(each.fix, result.placed, Snapshot.at(convoy, moment))
     }
   }
 
-  limits = hold.limits(convoy, moment)
-  var (placed, unheard) = placing.place_all(convoy, moment, limits)
+  snapshot = Snapshot.at(convoy, moment)
+  var (placed, unheard) = snapshot.place_all()
   placed.sort_by(truck => silence.rank(truck, moment))
-  silence.hold_back(edit placed, convoy, moment, limits)
+  silence.hold_back(edit placed, snapshot)
   placed.sort_by(truck => (-truck.fix.position, silence.rank(truck, moment)))
-  prove every each in placed { is_placed_right(each, convoy, moment, limits) }
+  prove every each in placed { is_placed_right(each, snapshot) }
   prove every each in placed {
     any _, truck in convoy.trucks {
       truck.is_counted(moment)
         and truck.name == each.name
         and track.is_honest(each.fix, truck.reports, moment)
-        and track.respects_halts(each.fix, truck.reports, convoy.holds, convoy.route, limits.road)
+        and track.respects_halts(each.fix, snapshot.track(truck))
     }
   }
 
   Column { moment, placed, unheard }
 }
 
-spec fn is_placed_right(found: Placed, convoy: Convoy, moment: Moment, limits: Limits) -> Bool {
-  on_its_own(found.name, convoy, moment, limits) is some(own) and silence.is_moved_back(found, own)
+spec fn is_placed_right(found: Placed, snapshot: Snapshot) -> Bool {
+  snapshot.on_its_own(found.name) is some(own) and silence.is_moved_back(found, own)
 }
 
-spec fn is_estimated_right(truck: Placed, route: Route, moment: Moment, limits: Limits) -> Bool {
+spec fn is_estimated_right(truck: Placed, snapshot: Snapshot) -> Bool {
+  Snapshot { convoy, moment, limits } = snapshot
   age = moment - truck.fix.last_report.time
   reckoned = estimate.reckoned(truck.fix.last_report, truck.fix.pace, moment, moment, limits)
   truck.fix.is_estimate == (age > 0s)
-    and truck.is_silent == (age > route.silent_after)
+    and truck.is_silent == (age > convoy.route.silent_after)
     and truck.fix.position <= reckoned
     and (truck.is_silent or truck.fix.position == reckoned)
 }

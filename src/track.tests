@@ -1,14 +1,13 @@
+import ./road { Road }
 import ./samples { minute, sample_route }
 
 // Each report is a minute and a distance.
 fn fix_after(reports: [(Int, Metres)], now: Int) -> Fix? {
-  var track = Timeline<Metres>.new()
-  for (at, position) in reports { track.put(minute(at), position) }
-  fix_at(track, minute(now), Holds.new(), sample_route(), Limits {
-    goal: 100_000,
-    releases: Timeline.new(),
-    road: Road.new(30_000),
-  })
+  var timeline = Timeline<Metres>.new()
+  for (at, position) in reports { timeline.put(minute(at), position) }
+  (holds, planned) = (Holds.new(), sample_route())
+  limits = Limits { goal: 100_000, releases: Timeline.new(), road: Road.new(30_000) }
+  Track { reports: timeline, holds, route: planned, limits }.fix_at(minute(now))
 }
 
 test "a position is only a report at the moment that it was reported for" {

@@ -241,7 +241,7 @@ spec fn App.is_what_was_asked(self, entry: Entry, question: Question) -> Bool {
     :slow(given) => question is :slow
       and is_now
       and given.to <= @route().length
-      and given.speed <= @route().planned_speed
+      and given.speed <= @route().usual_speed
   }
 }
 

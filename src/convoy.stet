@@ -145,7 +145,7 @@ pub fn Convoy.apply(edit self, entry: Entry) {
   claim fails == match entry.event {
     :truck(_, :report(position)) => position > @route.length
     :hold(place) => @route.stops.all(stop => stop.at != place)
-    :slow(given) => given.to > @route.length or given.speed > @route.planned_speed
+    :slow(given) => given.to > @route.length or given.speed > @route.usual_speed
     else => false
   }
 

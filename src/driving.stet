@@ -49,7 +49,7 @@ pub fn share(from: Report, to: Report, road: Road) -> Share {
 
     end = road.end_of(piece, to.value)
     speed = road.speed_of(piece)
-    planned += (i128(end - position) * road.usual * 3_600_000 + speed - 1) / speed
+    planned += (i128(end - position) * road.usual_speed * 3_600_000 + speed - 1) / speed
     if end == to.value {
       // Saying so keeps the proof of the division quick.
       prove planned == planned_time(road, road.piece_at(from.value), from.value, to.value)
@@ -71,29 +71,31 @@ spec fn planned_time(road: Road, piece: Int, from: Int, to: Int) -> Int {
   decreases road.changes.size - piece
 
   end = min(road.changes.get(piece)?.at else to, to)
-  here = ((end - from) * road.usual * 3_600_000).ceil_div(road.planned_on(piece))
+  here = ((end - from) * road.usual_speed * 3_600_000).ceil_div(road.planned_on(piece))
   if end == to { here } else { here + planned_time(road, piece + 1, end, to) }
 }
 
 // A truck that has no pace to go by, or is stopped, drives at the planned speed.
 inline fn speed_on(piece: Size, pace: Pace, road: Road) -> MovingSpeed {
-  claim result == speed_for(road.planned_on(piece), pace, road.usual)
+  claim result == speed_for(road.planned_on(piece), pace, road.usual_speed)
 
   // A truck that has kept to the plan is taken to go on doing so, whatever pace that came to.
-  claim if pace.share() == some(road.usual) { result == road.planned_on(piece) }
+  claim if pace.share() == some(road.usual_speed) { result == road.planned_on(piece) }
 
   planned = road.speed_of(piece)
   :moving(own, share) = pace else return planned
 
   (slower, faster) = (min(own, planned), max(own, planned))
-  if planned == road.usual { return MovingSpeed(share.clamp(slower, faster)) }
+  if planned == road.usual_speed { return MovingSpeed(share.clamp(slower, faster)) }
 
   // The share was rounded down, so rounding up here gives a whole speed exactly.
-  MovingSpeed(((i128(share) * planned + road.usual - 1) / road.usual).clamp(slower, faster))
+  MovingSpeed(
+    ((i128(share) * planned + road.usual_speed - 1) / road.usual_speed).clamp(slower, faster)
+  )
 }
 
 // **Driving.** The middle one of the measured pace, the planned speed and the share of that.
-spec fn speed_for(planned: Int, pace: Pace, usual: MovingSpeed) -> Int {
+spec fn speed_for(planned: Int, pace: Pace, usual_speed: MovingSpeed) -> Int {
   claim if pace is :moving(own, _) {
     min(own, planned) <= result <= max(own, planned)
   } else {
@@ -101,7 +103,7 @@ spec fn speed_for(planned: Int, pace: Pace, usual: MovingSpeed) -> Int {
   }
 
   :moving(own, share) = pace else return planned
-  scaled = (share * planned).ceil_div(usual)
+  scaled = (share * planned).ceil_div(usual_speed)
   own + planned + scaled - min(own, min(planned, scaled)) - max(own, max(planned, scaled))
 }
 
@@ -196,7 +198,7 @@ spec fn position_from_piece(piece: Int, from: Int, pace: Pace, micros: Int, road
   decreases road.changes.size - piece
   claim if micros >= 0 and road.ends_after(piece, from) { result >= from }
 
-  speed = speed_for(road.planned_on(piece), pace, road.usual)
+  speed = speed_for(road.planned_on(piece), pace, road.usual_speed)
   unchanged = from + speed * micros / 3_600_000_000
   next = road.changes.get(piece) else return unchanged
   if unchanged < next.at { return unchanged }

@@ -5,7 +5,7 @@ spec fn micros_to(place: Int, piece: Int, from: Int, pace: Pace, road: Road) -> 
   decreases road.changes.size - piece
   claim if from < place and road.ends_after(piece, from) { result > 0 }
 
-  speed = speed_for(road.planned_on(piece), pace, road.usual)
+  speed = speed_for(road.planned_on(piece), pace, road.usual_speed)
   end = min(road.changes.get(piece)?.at else place, place)
   if end == place { return ((place - from) * 3_600_000_000).ceil_div(speed) }
   (end - from) * 3_600_000_000 / speed + micros_to(place, piece + 1, end, pace, road)
@@ -17,7 +17,7 @@ proof fn arrives_on_time(place: Int, piece: Int, from: Int, pace: Pace, micros: 
   claim (position_from_piece(piece, from, pace, micros, road) >= place)
     == (micros >= micros_to(place, piece, from, pace, road))
 
-  speed = speed_for(road.planned_on(piece), pace, road.usual)
+  speed = speed_for(road.planned_on(piece), pace, road.usual_speed)
   if road.changes.get(piece) is some(next) and next.at < place {
     left = micros - (next.at - from) * 3_600_000_000 / speed
     if from + speed * micros / 3_600_000_000 >= next.at {
@@ -51,7 +51,7 @@ pub proof fn stays_in_reach(from: Metres, place: Int, ms: Int, fastest: Int, roa
 }
 
 pub spec fn is_top_speed(fastest: Int, pace: Pace, road: Road) -> Bool {
-  fastest >= road.usual and fastest >= (pace.measured() else 0)
+  fastest >= road.usual_speed and fastest >= (pace.measured() else 0)
 }
 
 proof fn takes_time(place: Int, piece: Int, from: Int, pace: Pace, fastest: Int, road: Road) {
@@ -60,7 +60,7 @@ proof fn takes_time(place: Int, piece: Int, from: Int, pace: Pace, fastest: Int,
   claim micros_to(place, piece, from, pace, road) >= (place - from) * (3_600_000_000 / fastest)
 
   end = min(road.changes.get(piece)?.at else place, place)
-  piece_takes_time(end - from, speed_for(road.planned_on(piece), pace, road.usual), fastest)
+  piece_takes_time(end - from, speed_for(road.planned_on(piece), pace, road.usual_speed), fastest)
   if end < place { takes_time(place, piece + 1, end, pace, fastest, road) }
 }
 

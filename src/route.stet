@@ -13,8 +13,8 @@ pub data Route {
   name: Text,
   length: Metres,
   radio_range: Metres,
-  // The planned speed wherever the road isn't slow.
-  planned_speed: MovingSpeed,
+  // The file's `speed`, which is the planned speed wherever the road isn't slow.
+  usual_speed: MovingSpeed,
   // A truck is silent once its last report is older than this.
   silent_after: Duration,
   trucks: List<Text>,
@@ -31,15 +31,15 @@ type Draft {
   name: Text? = none,
   length: Metres? = none,
   radio_range: Metres? = none,
-  planned_speed: MovingSpeed? = none,
+  usual_speed: MovingSpeed? = none,
   silent_after: Duration? = none,
   trucks: List<Text> = [],
   stops: List<Stop> = [],
   slow: List<Stretch> = [],
 }
 
-const usual_speed = 30_000
-const usual_silence = 10m
+const default_speed = 30_000
+const default_silence = 10m
 
 pub fn parse(text: Str) -> Route {
   var draft = Draft {}
@@ -58,7 +58,7 @@ fn Draft.read_line(edit self, words: [Str]) {
     ["route", _, ..] => set_once(edit @name, words[1..].join(" "))
     ["length", km, "km"] => set_once(edit @length, positive_distance(km))
     ["radio", km, "km"] => set_once(edit @radio_range, positive_distance(km))
-    ["speed", km, "km/h"] => set_once(edit @planned_speed, speed(km))
+    ["speed", km, "km/h"] => set_once(edit @usual_speed, speed(km))
     ["silence", minutes, "min"] => set_once(edit @silent_after, 1m * positive_count(minutes))
     ["trucks", _, ..] => for name in words[1..] { @add_truck(name) }
     ["stop", km, "km", "room", room, _, ..] =>
@@ -138,8 +138,8 @@ fn Draft.finish(self) -> Route {
     name: @name else "Convoy",
     length,
     radio_range,
-    planned_speed: @planned_speed else usual_speed,
-    silent_after: @silent_after else usual_silence,
+    usual_speed: @usual_speed else default_speed,
+    silent_after: @silent_after else default_silence,
     trucks: @trucks,
     stops: @stops.sorted_by(stop => stop.at),
     slow: @slow,

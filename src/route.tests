@@ -26,7 +26,7 @@ test "every kind of line is read, and the stops are put in order" {
     name: "Port Amal to Keshi",
     length: 96_500,
     radio_range: 3500,
-    planned_speed: 25_000,
+    usual_speed: 25_000,
     silent_after: 15m,
     trucks: ["Alpha", "Bravo", "Charlie"],
     stops: [
@@ -42,7 +42,7 @@ test "every kind of line is read, and the stops are put in order" {
 
 test "the name, the speed and the silence can be left out" {
   route = parse(shortest)
-  expect route.name == "Convoy" and route.planned_speed == 30_000 and route.silent_after == 10m
+  expect route.name == "Convoy" and route.usual_speed == 30_000 and route.silent_after == 10m
 }
 
 test "a file that was saved on Windows is read" {

@@ -151,7 +151,7 @@ fn is_as_far_as(place: Metres, other: Track, moment: Moment, edit known: KnownPa
   last = reports.latest(moment) else return false
   if last.value >= place { return true }
   if limits.goal < place { return false }
-  fastest = MovingSpeed(max(limits.road.usual, speed_up_to(last, reports) else 0))
+  fastest = MovingSpeed(max(limits.road.usual_speed, speed_up_to(last, reports) else 0))
   if driving.is_out_of_reach(place - last.value, fastest, moment - last.time) {
     proof driving.stays_in_reach(last.value, place, (moment - last.time).ms(), fastest, limits.road)
     return false

@@ -26,10 +26,10 @@ pub fn parse(start: Str, end: Str, km_per_hour: Str) -> Stretch {
 }
 
 pub fn Stretch.flaw_on(self, route: Route) -> Flaw? {
-  claim (result is none) == (@to <= route.length and @speed <= route.planned_speed)
+  claim (result is none) == (@to <= route.length and @speed <= route.usual_speed)
 
   if @to > route.length { return :off_route }
-  if @speed > route.planned_speed { :too_fast } else { none }
+  if @speed > route.usual_speed { :too_fast } else { none }
 }
 
 // The words that both files have for it.

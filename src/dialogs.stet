@@ -5,7 +5,7 @@ import ./hold_move
 import ./keyboard
 import ./route { Stop }
 import ./styles
-import ./units { Metres }
+import ./units
 import ./wording
 
 const width: ui.Length = :fixed(58)
@@ -70,7 +70,7 @@ fn ask(edit app: App, question: Question, now: Moment, rows: Size) {
       edit app,
       now,
       "Say where the road is slow",
-      "Its start and end in km, and its speed in km/h, as in 12 18 12. A speed of {units.exact_km(Metres(app.route().usual_speed))} clears it.",
+      "Its start and end in km, and its speed in km/h, as in 12 18 12. A speed of {units.exact_km_per_hour(app.route().usual_speed)} clears it.",
       wording.slow_road(app.situation.road, max(rows - rows_around_list, 1)),
     )
   }

@@ -108,7 +108,7 @@ pub fn Road.slow(self) -> List<Stretch> {
   for piece in 1..@changes.size {
     (start, end) = (@changes[piece - 1], @changes[piece])
     if start.speed < @usual_speed {
-      found.push(Stretch { from: start.at, to: end.at, speed: stretch.PlannedSpeed(start.speed) })
+      found.push(Stretch { from: start.at, to: end.at, speed: start.speed })
     }
   }
 

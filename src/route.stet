@@ -58,7 +58,7 @@ fn Draft.read_line(edit self, words: [Str]) {
     ["route", _, ..] => set_once(edit @name, words[1..].join(" "))
     ["length", km, "km"] => set_once(edit @length, positive_distance(km))
     ["radio", km, "km"] => set_once(edit @radio_range, positive_distance(km))
-    ["speed", km, "km/h"] => set_once(edit @usual_speed, speed(km))
+    ["speed", km_per_hour, "km/h"] => set_once(edit @usual_speed, speed(km_per_hour))
     ["silence", minutes, "min"] => set_once(edit @silent_after, 1m * positive_count(minutes))
     ["trucks", _, ..] => for name in words[1..] { @add_truck(name) }
     ["stop", km, "km", "room", room, _, ..] =>
@@ -86,10 +86,7 @@ fn set_once<T: Owned>(edit setting: T?, take value: T) {
   setting = some(value)
 }
 
-fn distance(km: Str) -> Metres {
-  units.parse_km(km)
-    else fail BadRoute { reason: "{km} isn't a number from 0 to 40000, with up to 3 decimals" }
-}
+fn distance(km: Str) -> Metres { units.parse_km(km) else fail not_a_number(km) }
 
 fn positive_distance(km: Str) -> Metres {
   metres = distance(km)
@@ -97,8 +94,13 @@ fn positive_distance(km: Str) -> Metres {
   metres
 }
 
-fn speed(km: Str) -> MovingSpeed {
-  MovingSpeed.of(distance(km)) else fail BadRoute { reason: "that has to be at least 1 km/h" }
+fn speed(km_per_hour: Str) -> MovingSpeed {
+  given = units.parse_km_per_hour(km_per_hour) else fail not_a_number(km_per_hour)
+  MovingSpeed.of(given) else fail BadRoute { reason: "that has to be at least 1 km/h" }
+}
+
+fn not_a_number(word: Str) -> BadRoute {
+  BadRoute { reason: "{word} isn't a number from 0 to 40000, with up to 3 decimals" }
 }
 
 fn positive_count(digits: Str) -> Size {

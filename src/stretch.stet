@@ -1,12 +1,10 @@
 // A stretch of slow road, as the route, the log or the coordinator gives it.
 import ./route { Route }
-import ./units { Metres }
-
-// It's read and written like a distance, so it has the same upper limit.
-pub type PlannedSpeed = Metres where it >= units.slowest_moving
+import ./units { Metres, MovingSpeed }
 
 // It includes `from`, and not `to`.
-pub data Stretch { from: Metres, to: Metres, speed: PlannedSpeed } where from < to
+pub data Stretch { from: Metres, to: Metres, speed: MovingSpeed }
+  where from < to and speed <= units.fastest_written
 
 pub table Flaw | message: Str {
   bad_number   | "a stretch takes numbers from 0 to 40000, with up to 3 decimals"
@@ -20,9 +18,9 @@ pub table Flaw | message: Str {
 pub fn parse(start: Str, end: Str, km_per_hour: Str) -> Stretch {
   from = units.parse_km(start) else fail Flaw.bad_number
   to = units.parse_km(end) else fail Flaw.bad_number
-  speed = units.parse_km(km_per_hour) else fail Flaw.bad_number
+  speed = units.parse_km_per_hour(km_per_hour) else fail Flaw.bad_number
   if from >= to { fail Flaw.backwards }
-  Stretch { from, to, speed: PlannedSpeed.of(speed) else fail Flaw.too_slow }
+  Stretch { from, to, speed: MovingSpeed.of(speed) else fail Flaw.too_slow }
 }
 
 pub fn Stretch.flaw_on(self, route: Route) -> Flaw? {
@@ -35,5 +33,5 @@ pub fn Stretch.flaw_on(self, route: Route) -> Flaw? {
 // The words that both files have for it.
 pub fn Stretch.line(self) -> Text {
   (from, to) = (units.exact_km(@from), units.exact_km(@to))
-  "slow from {from} km to {to} km at {units.exact_km(@speed)} km/h"
+  "slow from {from} km to {to} km at {units.exact_km_per_hour(@speed)} km/h"
 }

@@ -64,7 +64,7 @@ pub fn slow_road(road: Road, room: Size) -> List<Text> {
   var lines: List<Text> = ["Slow now:"]
   for slow in all[..shown] {
     (from, to) = (units.exact_km(slow.from), units.exact_km(slow.to))
-    lines.push("  km {from} to {to}, at {units.exact_km(slow.speed)} km/h")
+    lines.push("  km {from} to {to}, at {units.exact_km_per_hour(slow.speed)} km/h")
   }
 
   if shown < all.size { lines.push("  and {all.size - shown} more") }

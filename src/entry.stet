@@ -26,7 +26,7 @@ pub type BadEntry =
   | bad_slow_form
   | bad_stretch(Flaw)
 
-pub fn BadEntry.message(self) -> Str {
+pub fn BadEntry.message(self) -> Text {
   match self {
     :not_text => "it isn't UTF-8 text"
     :bad_time => "it doesn't begin with a time such as 2027-03-01T08:00:00Z"
@@ -34,7 +34,7 @@ pub fn BadEntry.message(self) -> Str {
     :bad_form => "expected TIME TRUCK N km"
     :off_route => "its distance is beyond the end of the route"
     :no_stop => "the route has no stop at that distance"
-    :bad_slow_form => "expected TIME slow from N km to N km at N km/h"
+    :bad_slow_form => "expected TIME {stretch.line_form}"
     :bad_stretch(flaw) => flaw.message
   }
 }
@@ -50,9 +50,7 @@ pub fn parse(line: Str) -> Entry {
     [name, "added"] => :truck(name, :added)
     ["hold", "at", km, "km"] => :hold(distance(km))
     ["hold", "lifted"] => :hold_lifted
-    ["slow", "from", from, "km", "to", to, "km", "at", km, "km/h"] =>
-      :slow(stretch.parse(from, to, km) catch flaw { fail BadEntry.bad_stretch(flaw) })
-    ["slow", "from", ..] => fail BadEntry.bad_slow_form
+    ["slow", "from", ..] => :slow(slow_road(words[1..]))
     else => fail BadEntry.bad_form
   }
 
@@ -60,6 +58,11 @@ pub fn parse(line: Str) -> Entry {
 }
 
 fn distance(km: Str) -> Metres { units.parse_km(km) else fail BadEntry.bad_distance }
+
+fn slow_road(words: [Str]) -> Stretch {
+  given = stretch.parse_line(words) catch flaw { fail BadEntry.bad_stretch(flaw) }
+  given else fail BadEntry.bad_slow_form
+}
 
 pub fn Entry.line(self) -> Text {
   rest = match @event {

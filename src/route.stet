@@ -63,9 +63,8 @@ fn Draft.read_line(edit self, words: [Str]) {
     ["trucks", _, ..] => for name in words[1..] { @add_truck(name) }
     ["stop", km, "km", "room", room, _, ..] =>
       @add_stop(Stop { name: words[5..].join(" "), at: distance(km), room: positive_count(room) })
-    ["slow", "from", from, "km", "to", to, "km", "at", km, "km/h"] =>
-      @slow.push(stretch.parse(from, to, km) catch flaw { fail BadRoute { reason: flaw.message } })
-    else => fail BadRoute { reason: "expected {line_form(words.first() else "")}" }
+    ["slow", ..] => @slow.push(slow_road(words))
+    else => fail misworded(words.first() else "")
   }
 }
 
@@ -77,9 +76,11 @@ table line_form(keyword: Str) -> Str {
   "silence" => "silence N min"
   "trucks"  => "trucks NAME NAME ..."
   "stop"    => "stop N km room N NAME"
-  "slow"    => "slow from N km to N km at N km/h"
+  "slow"    => stretch.line_form
   else      => "route, length, radio, speed, silence, trucks, stop or slow"
 }
+
+fn misworded(keyword: Str) -> BadRoute { BadRoute { reason: "expected {line_form(keyword)}" } }
 
 fn set_once<T: Owned>(edit setting: T?, take value: T) {
   if setting is not none { fail BadRoute { reason: "that was already given" } }
@@ -101,6 +102,11 @@ fn speed(km_per_hour: Str) -> MovingSpeed {
 
 fn not_a_number(word: Str) -> BadRoute {
   BadRoute { reason: "{word} isn't a number from 0 to 40000, with up to 3 decimals" }
+}
+
+fn slow_road(words: [Str]) -> Stretch {
+  given = stretch.parse_line(words) catch flaw { fail BadRoute { reason: flaw.message } }
+  given else fail misworded("slow")
 }
 
 fn positive_count(digits: Str) -> Size {

@@ -30,7 +30,15 @@ pub fn Stretch.flaw_on(self, route: Route) -> Flaw? {
   if @speed > route.usual_speed { :too_fast } else { none }
 }
 
-// The words that both files have for it.
+// The route and the log have the same words for a stretch.
+pub const line_form = "slow from N km to N km at N km/h"
+
+// Returns none if the words don't have that form.
+pub fn parse_line(words: [Str]) -> Stretch? {
+  ["slow", "from", from, "km", "to", to, "km", "at", speed, "km/h"] = words else return none
+  parse(from, to, speed)
+}
+
 pub fn Stretch.line(self) -> Text {
   (from, to) = (units.exact_km(@from), units.exact_km(@to))
   "slow from {from} km to {to} km at {units.exact_km_per_hour(@speed)} km/h"

@@ -1,21 +1,11 @@
 // Follows the log's file. The file is the only record of the journey: what the coordinator types is
 // added to it and then read back, like a line from any other program.
-import file_details
 import io
-import tasks
-import unix { Metadata }
 import ./convoy { Convoy }
 import ./entry { BadEntry, Entry }
+import ./log_file { LogFile }
 import ./losses { Losses }
 import ./route { Route }
-
-// The screen is frozen while another program has the log locked, so it doesn't wait for long.
-const lock_wait = 2s
-const between_tries = 1ms
-
-// Two changes within one tick of the disk's clock can leave a file's size and times the same. This
-// is FAT's tick.
-const longest_disk_tick = 2s
 
 pub data Skipped { line_number: Int, reason: BadEntry }
 
@@ -109,48 +99,24 @@ fn entry_on(bytes: [u8]) -> Entry? {
 }
 
 pub type Logbook {
-  path: Path,
+  file: LogFile,
   pub readonly contents: Contents,
   // The entries that have been saved since the file was last read.
   saved: List<Entry> = [],
-  // The file as it was then.
-  version: Metadata? = none,
-  // When to read it once more, even if it looks the same.
-  recheck_at: MonotonicTime? = none,
 }
 
 // A log that doesn't exist yet is an empty one.
 pub fn Logbook.open(path: Path, take route: Route) -> Logbook {
-  var logbook = Logbook { path, contents: Contents.new(route) }
+  var logbook = Logbook { file: LogFile.new(path), contents: Contents.new(route) }
   logbook.refresh()
   logbook
 }
 
 // If this fails, as when the file has gone, what was read before is kept.
 pub fn Logbook.refresh(edit self) {
-  // Reading a file may change the time that it was accessed.
-  version = file_details.metadata(@path, follow: true)
-    .map(found => Metadata { ..found, accessed: found.modified })
-  now = Clock.monotonic()
-  is_due = @recheck_at is some(time) and time <= now
-  if version == @version and @saved.is_empty() and not is_due { return }
-
-  @contents.catch_up(read_log(@path), @saved)
+  text = @file.read_if_changed() else return
+  @contents.catch_up(text, @saved)
   @saved.clear()
-  if version != @version {
-    (@version, @recheck_at) = (version, some(now + longest_disk_tick))
-  } else if is_due {
-    @recheck_at = none
-  }
-}
-
-// Reading a pipe or any other device might never end.
-fn read_log(path: Path) -> List<u8> {
-  if io.is_same_file(path, "/dev/null") {
-    []
-  } else {
-    file_details.open_regular_file(path).read_all()
-  }
 }
 
 // The entry is on the disk when this returns. The next `refresh` reads it. If the log is locked,
@@ -158,7 +124,7 @@ fn read_log(path: Path) -> List<u8> {
 pub fn Logbook.add(edit self, new_entry: Entry, is_cancelled: fn() -> Bool) {
   claim if succeeds {
     any io.append_lines(path, lines) returned _ {
-      identical(path, @path) and lines == new_entry.line().bytes + ['\n']
+      identical(path, @file.path) and lines == new_entry.line().bytes + ['\n']
     }
   }
 
@@ -169,16 +135,6 @@ pub fn Logbook.add(edit self, new_entry: Entry, is_cancelled: fn() -> Bool) {
       and (found is none or found?.kind == some(:file))
   }
 
-  deadline = Clock.monotonic() + lock_wait
-  loop {
-    if io.stat(@path) is some(found) and found.kind is not :file { fail io.error(@path, :not_file) }
-    io.append_lines(@path, "{new_entry.line()}\n", wait: 0s) catch e {
-      if e.reason is not :busy { fail e }
-      _ = tasks.sleep(between_tries)
-      if is_cancelled() or Clock.monotonic() >= deadline { fail e }
-      continue
-    }
-
-    return @saved.push(new_entry)
-  }
+  @file.append(new_entry.line(), is_cancelled)
+  @saved.push(new_entry)
 }

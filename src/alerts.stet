@@ -1,9 +1,10 @@
 // Reasons to doubt what the screen shows. The most serious come first.
 import unicode
 import ./app { App }
+import ./contents { Contents }
 import ./convoy { Convoy }
 import ./hold { Hold }
-import ./logbook { Contents }
+import ./logbook { Logbook }
 import ./report
 import ./situation { Situation }
 import ./wording
@@ -15,7 +16,7 @@ pub fn all(app: App) -> List<Text> {
   (now, contents) = (app.situation, app.logbook.contents)
   found: List<Text?> = [
     app.log_problem.map(problem => "New reports can't be read: {problem}"),
-    lost_entries(contents, now.column.moment),
+    lost_entries(app.logbook, now.column.moment),
     void_hold(now.hold),
     silent_leader(now),
     unlikely_pace(contents.convoy, now),
@@ -29,10 +30,10 @@ pub fn all(app: App) -> List<Text> {
   found.filter_map(alert => alert)
 }
 
-fn lost_entries(contents: Contents, moment: Moment) -> Text? {
-  lost = contents.losses
+fn lost_entries(logbook: Logbook, moment: Moment) -> Text? {
+  lost = logbook.losses
   if lost.count() == 0 { return none }
-  gone = lost.casualties(contents.convoy, moment)
+  gone = lost.casualties(logbook.contents.convoy, moment)
   var text = "{lost.count().with_noun("entry has", "entries have")} gone from the log."
   if gone.hold is some(stop) { text.add(" The hold at {stop.name} is lost.") }
   if not gone.trucks.is_empty() {

@@ -217,9 +217,9 @@ pub fn Convoy.period(self) -> (Moment, Moment)? {
   (try times.min(), try times.max())
 }
 
-// The entries about the head count and the hold, apart from those that a later line has replaced.
-pub fn Convoy.orders(self) -> List<Entry> {
-  var orders = @holds.items.map(called => Entry {
+// The entries that are decisions, apart from those that a later line has replaced.
+pub fn Convoy.decisions(self) -> List<Entry> {
+  var decisions = @holds.items.map(called => Entry {
     time: called.time,
     event: if called.value is some(index) { :hold(@route.stops[index].at) } else { :hold_lifted },
   })
@@ -227,11 +227,11 @@ pub fn Convoy.orders(self) -> List<Entry> {
   for _, truck in @trucks {
     for change in truck.membership.items {
       news: News = if change.value { :added } else { :removed }
-      orders.push(Entry { time: change.time, event: :truck(truck.name, news) })
+      decisions.push(Entry { time: change.time, event: :truck(truck.name, news) })
     }
   }
 
-  orders
+  decisions
 }
 
 // The trucks that someone has taken out of the head count.

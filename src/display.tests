@@ -1,7 +1,7 @@
 // What the program works out for one moment, in its own words but with no screen or file, for the
 // other tests to share.
 import zone { Zone }
-import ./logbook { Contents }
+import ./contents { Contents }
 import ./placing { Placed }
 import ./route { Route }
 import ./situation { Situation }
@@ -11,7 +11,7 @@ pub data Display { now: Situation }
 
 pub fn Display.of(route: Route, log: [u8], moment: Moment) -> Display {
   var contents = Contents.new(route)
-  contents.catch_up(log)
+  contents.read_on(log, _ => {})
   expect contents.skipped.is_empty()
   Display { now: Situation.at(contents.convoy, moment) }
 }

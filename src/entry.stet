@@ -16,6 +16,11 @@ pub type Event = truck(Text, News) | hold(Metres) | hold_lifted | slow(Stretch)
 // The time is in whole seconds.
 pub data Entry { time: Moment, event: Event }
 
+// A decision has a say in the head count or the hold.
+pub fn Entry.is_decision(self) -> Bool {
+  @event is :truck(_, :added | :removed) | :hold(_) | :hold_lifted
+}
+
 pub type BadEntry =
   | not_text
   | bad_time

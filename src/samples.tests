@@ -1,4 +1,5 @@
 // Two routes, a clock and a short way to write a log, for the other tests to share.
+import ./contents { Contents }
 import ./convoy { Convoy }
 import ./entry
 import ./route { Route }
@@ -77,4 +78,14 @@ pub fn convoy_after(lines: [Text]) -> Convoy {
   }
 
   convoy
+}
+
+pub fn contents_of(text: [u8]) -> Contents {
+  var contents = Contents.new(sample_route())
+  contents.read_on(text, _ => {})
+  contents
+}
+
+pub fn alphas_reports(contents: Contents) -> List<Int> {
+  contents.convoy.trucks["alpha"].reports.items.map(report => report.value)
 }

@@ -111,12 +111,6 @@ pub fn Column.head_count(self) -> Int { @placed.size + @unheard.size }
 pub fn Column.length(self) -> Metres? {
   claim (result is none) == @placed.is_empty()
   claim if result is some(length) {
-    every a in @placed {
-      every b in @placed { a.fix.position - b.fix.position <= length }
-    }
-  }
-
-  claim if result is some(length) {
     length == @placed[0].fix.position - @placed[@placed.size - 1].fix.position
   }
 

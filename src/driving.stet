@@ -110,7 +110,6 @@ spec fn speed_for(planned: Int, pace: Pace, usual_speed: MovingSpeed) -> Int {
 // Where a truck gets to in that time. It ends at `limit`, unless it began beyond that.
 pub inline fn drive(from: Metres, pace: Pace, time: Duration, limit: Metres, road: Road) -> Metres {
   require time >= 0s
-  claim result >= from
   claim if time == 0s { result == from }
   claim result == max(from, min(position_after(from, pace, time.ms(), road), limit))
 

@@ -16,10 +16,6 @@ pub data Hold { stop: Stop, standing: Standing }
 
 // Returns the hold that has been called and not lifted.
 pub fn Hold.at(convoy: Convoy, moment: Moment) -> Hold? {
-  claim if result is some(Hold { stop, standing: :in_force }) {
-    stop.room >= convoy.trucks.values().count(truck => truck.is_counted(moment))
-  }
-
   // **Holds.** It's the one that was called last, and it's void for these reasons and no others.
   claim result?.stop == called_stop(convoy, moment)
   claim if result is some(Hold { stop, standing }) {

@@ -4,7 +4,7 @@
 2027-01-05T06:00:00Z Delta 1.2 km
 2027-01-05T06:00:00Z Echo 0.8 km
 2027-01-05T06:00:00Z Foxtrot 0.4 km
-2027-01-05T06:00:00Z Golf -0.0 km
+2027-01-05T06:00:00Z Golf 0.0 km
 2027-01-05T06:03:20Z Foxtrot 1.9 km
 2027-01-05T06:03:30Z Alpha 4.2 km
 2027-01-05T06:03:30Z Charlie 3.3 km
@@ -33,7 +33,7 @@
 2027-01-05T06:18:20Z Charlie 10.7 km
 2027-01-05T06:18:50Z Bravo 11.5 km
 2027-01-05T06:19:20Z Delta 10.8 km
-# Echo overheats on the climb, and holds up the two behind it.
+# Echo overheats, and holds up the two behind it.
 2027-01-05T06:20:50Z Golf 10.0 km
 2027-01-05T06:21:30Z Echo 11.1 km
 2027-01-05T06:21:40Z Foxtrot 10.7 km

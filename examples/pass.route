@@ -1,4 +1,4 @@
-# A day's run over the pass, with a steep climb after the ford.
+# A day's run over the pass.
 route Port Amal to Keshi Camp
 length 64 km
 radio 3 km

@@ -42,6 +42,7 @@ pub fn exact_km_per_hour(speed: Speed) -> Text {
 test parse_km {
   "12"        => some(12_000)
   "0.25"      => some(250)
+  "-0.0"      => some(0)
   "40000"     => some(40_000_000)
   "40000.001" => none
   "-1"        => none

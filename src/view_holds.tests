@@ -2,7 +2,8 @@
 import io
 import system { FakeDisk }
 import ./desk { Desk, down, last_logged }
-import ./samples { camp_route, log_text, sample_route, split }
+import ./route
+import ./samples { camp_route, log_text, minute, sample_route, split }
 
 with Fs, Disk, FileInfo, FileControl = FakeDisk.new()
 
@@ -70,4 +71,21 @@ test "with nowhere to hold the front, h asks nothing and y adds nothing" {
   desk.press("h")
   expect desk.app.dialog is none
   desk.press_in_vain("y")
+}
+
+const small_route: [u8] = embed "../examples/small.route"
+
+test "the first journey in README.md goes as it says" {
+  var desk = Desk.start(route.parse(small_route.utf8_lossy()), minute(0))
+  desk.press("12\r")
+  desk.wait(1s)
+  expect desk.shows("1 Alpha 1 ~12.0 km")
+  desk.press(down + "7\r")
+  expect desk.shows("SPLIT INTO 2 GROUPS") and desk.shows("Regroup at Spring")
+  expect desk.shows("waits ~11 min for Bravo")
+  desk.press("hy")
+  expect desk.shows("Holding at Spring")
+  desk.wait(1m)
+  desk.press("hy")
+  expect desk.shows("Regroup at Spring") and io.read_text("log").lines().size == 4
 }

@@ -161,3 +161,21 @@ begins a whole such sequence, it's taken as that, and nothing is cancelled. So E
 ## Known limits
 - **Many silent trucks on slow road make it very slow.** With 1,000 trucks, half of them silent for 7 hours, and
   3,000 slow stretches, a key took about 30 seconds. New lines take as long to appear.
+- **An estimate can leap forward.** It does when its hold turns void, even by being outgrown, or is lifted in its
+  first second in force. A silent truck can also leap when the truck that held it back is removed.
+- **A halt that no report shows counts as slow driving.** The wait can then be hours too long, until the truck
+  has reported for 3 more minutes.
+- **`h` only offers a stop that's ahead of the leader.** If the leader is already there, add the hold to the log by
+  hand. And if a hold that you've moved turns void, the stop that you moved it from may be recommended again.
+- **`y` can miss another writer's change** that's added while yours is being saved, or is dated ahead of your
+  clock. It also lifts a hold that was lifted and called again at the same stop while you were being asked.
+- **Withdrawing goes by the time alone.** `w` doesn't bring back a report that the withdrawn one had replaced,
+  and a gateway that repeats a withdrawn line makes it count again.
+- **Some mistakes in the log raise no alert.** They are a wrong date in the past, a withdrawal that matches
+  nothing, an unknown call sign in a report that's already stale, and a line that's joined to a comment with no
+  newline. Of several trucks with impossible speeds, only the first is named.
+- **A gateway has to write whole lines.** If you save while it's part of the way through one, its line is skipped.
+- **The selection goes to the leader** if its truck is removed, so check the name in the question.
+- **Commas and # aren't special among the route's `trucks`.** They become part of a call sign, or one of their own.
+- **The screen can be too coarse.** The close-up has no ✕ for a split that's narrower than its cells, and the
+  table cuts short row 1000, an age of 100 hours and a gap of 1,000 km. The headline still shows the split.

@@ -228,8 +228,10 @@ test "the screen says which stops are reached by a report, and which only by an 
   for index, (km, name) in stops { settings.add("\nstop {km} km room {rooms[index]} {name}") }
 
   planned = route.parse(settings)
-  io.save("log", log_text(["0 hold at 20 km"] + scene.lines()))
-  for at in [6, 30, 55, 90] {
+
+  // A scene seldom has a report from the last stop, so there's one after it's over.
+  io.save("log", log_text(["0 hold at 20 km"] + scene.lines() + ["100 Alpha 60 km"]))
+  for at in [6, 30, 55, 90, 100] {
     var desk = Desk.start(planned, minute(at))
     now = desk.app.situation
     reported = now.column.placed.map(truck => truck.fix.last_report.value).max() else continue

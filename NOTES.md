@@ -41,7 +41,7 @@ None.
   time, with an alert if that's a minute or more away.
 - A log that's a pipe, a socket or any device but the null device is refused at the start, with a reason and exit
   status 1. If it turns into one later, or can't be read for another reason, the screen carries on from what it
-  had, with an alert, and nothing can be saved.
+  had, with an alert. An answer that can't be saved, then or to the null device, leaves its question open.
 
 ### Paces
 - A pace is measured from a truck's last report back to the newest one that's at least 3 minutes older.
